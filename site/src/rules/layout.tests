@@ -1,0 +1,34 @@
+fn planted(field: Field) -> List<Text> {
+  field.plots.map(plot => "{plot.number()} {field.grasses[plot.grass]}")
+}
+
+test "a typed map may have gaps, short rows and careless capitals" {
+  field = read_map("Rye, Bent, -, Fescue\r\n\n , bent ,RYE\n")
+  expect field.grasses == ["Bent", "Fescue", "Rye"]
+  expect planted(field) == ["101 Rye", "102 Bent", "104 Fescue", "202 Bent", "203 Rye"]
+  expect (field.rows(), field.columns()) == (2, 4)
+}
+
+test "a map from a spreadsheet may have commas in its names" {
+  expect planted(read_map("Rye, early\tBent")) == ["101 Rye, early", "102 Bent"]
+}
+
+test "a map that can't be a trial is refused" {
+  expect read_map("") fails :too_few_grasses
+  expect read_map("Rye, rye") fails :too_few_grasses
+  expect read_map("Rye,".repeat(98) + "Bent").columns() == 99
+  expect read_map("Rye,".repeat(99) + "Bent") fails :too_wide
+  expect read_map("Rye, Bent\n".repeat(1000)) fails :too_long
+}
+
+test "each block that's drawn has every grass once" (seed: Int, columns: Column) {
+  field = draw_lots("A\nB\n\nC\nD\nE", 3, columns, seed)
+  expect field.plots.size == 15
+  for block in field.plots.chunks(5) {
+    expect block.map(plot => Int(plot.grass)).sorted() == [0, 1, 2, 3, 4]
+  }
+}
+
+test "a grass can't be entered in the draw twice" {
+  expect draw_lots("Rye\nBent\nrye ", 3, 4, 1) fails :listed_twice("rye")
+}

@@ -1,0 +1,28 @@
+// A trial is a field, and what the breeder has decided about it. Its walks are kept separately.
+import json { Json }
+import time
+import ./field { Field }
+import ./route { Route }
+
+pub table Hemisphere | label: Str {
+  north              | "Northern: summer is June to August"
+  south              | "Southern: summer is December to February"
+}
+
+pub Hemisphere is Json
+
+// Both days are part of the drought.
+pub data Drought { first_day: time.Date, last_day: time.Date } where first_day <= last_day
+pub Drought is Json
+
+pub data Trial {
+  name: Text,
+  field: Field,
+  route: Route = :serpentine,
+  hemisphere: Hemisphere = :north,
+  droughts: List<Drought> = [],
+  // The numbers of the plots whose scores stay in the book, and are left out of the results.
+  plots_set_aside: List<Int> = [],
+}
+
+pub Trial is Json
