@@ -1,0 +1,36 @@
+// Arithmetic on scores. It's done in whole numbers, so that equal grasses come out exactly equal.
+
+// A figure to show, in points on the rater's scale.
+pub type Points = Decimal(1)
+
+// Sums are worked in parts of a point. This many make the mean of up to six scores exact.
+pub const parts_per_point = 12_000
+
+// Rounds to the nearest tenth, with halves going away from zero.
+pub fn from_parts(parts: Int) -> Points {
+  tenths = (parts.abs() * 10 + parts_per_point / 2) / parts_per_point
+  Points.units(if parts < 0 { -tenths } else { tenths })
+}
+
+pub fn signed(points: Points) -> Text {
+  if points > 0 { "+{points}" } else if points < 0 { "−{-points}" } else { "0.0" }
+}
+
+// With an even number of values, it's halfway between the middle two, rounded down.
+pub fn median(values: [Int]) -> Int? {
+  claim (result is none) == values.is_empty()
+  claim if result is some(middle) {
+    spec in_order = values.sorted()
+    in_order[(values.size - 1) / 2] <= middle <= in_order[values.size / 2]
+  }
+
+  if values.is_empty() { return none }
+  sorted = values.sorted()
+  (sorted[(values.size - 1) / 2] + sorted[values.size / 2]).floor_div(2)
+}
+
+expect median([9, 1, 4]) == 4
+expect median([10, 90, 20, 0]) == 15
+
+expect [599, 600, -600, -599].map(parts => signed(from_parts(parts)))
+  == ["0.0", "+0.1", "−0.1", "0.0"]
