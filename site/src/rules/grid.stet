@@ -37,10 +37,10 @@ pub fn Grid.meet(self, a: Int, b: Int) -> Bool {
 }
 
 // The part of the grid in which the chosen rows are compared with each other. The rest is emptied.
-pub fn Grid.among(self, chosen: [Int]) -> Grid {
+pub fn Grid.among(self, is_chosen: [Bool]) -> Grid {
   claim result.height() == @height()
 
-  kept = Grid.of(@height(), @width, (row, column) => if chosen.has(row) {
+  kept = Grid.of(@height(), @width, (row, column) => if is_chosen[row] {
     @rows[row][column]
   } else {
     none
