@@ -1,7 +1,7 @@
 // A trial is a field, and what the breeder has decided about it. Its walks are kept separately.
 import json { Json }
 import time
-import ./field { Field }
+import ./field { Field, Plot }
 import ./route { Route }
 
 pub table Hemisphere | label: Str {
@@ -26,3 +26,7 @@ pub data Trial {
 }
 
 pub Trial is Json
+
+pub fn Trial.counted_plots(self, grass: Int) -> List<Plot> {
+  @field.plots.filter(plot => plot.grass == grass and not @plots_set_aside.has(plot.number()))
+}

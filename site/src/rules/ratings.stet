@@ -1,0 +1,66 @@
+// The scores that count, gathered by grass and by walk. The standings are all made from these.
+import ./grid { Grid }
+import ./points { parts_per_point }
+import ./trial { Trial }
+import ./walk { Score, Walk }
+
+// `cells[grass][walk]` has a score for each plot that got one, and so may be empty.
+pub type Ratings { pub readonly cells: List<List<List<Score>>>, pub readonly walk_count: Size }
+  claim every row in @cells { row.size == @walk_count }
+
+pub fn Ratings.of(trial: Trial, walks: [Walk]) -> Ratings {
+  claim result.cells.size == trial.field.grasses.size and result.walk_count == walks.size
+  claim every grass in 0..result.cells.size {
+    every at, walk in walks { result.cells[grass][at] == as_entered(trial, walk, grass) }
+  }
+
+  cells = List.filled_by(trial.field.grasses.size, grass => row_for(trial, walks, grass))
+  Ratings { cells, walk_count: walks.size }
+}
+
+// What the rater last entered for each of a grass's plots, wherever that was a score.
+pub spec fn as_entered(trial: Trial, walk: Walk, grass: Int) -> [Score] {
+  if walk.is_set_aside { return [] }
+  trial.field.plots
+    .filter(plot => plot.grass == grass and not trial.plots_set_aside.has(plot.number()))
+    .filter_map(plot => match walk.history(plot.number()).last() {
+      some(:scored(score)) => some(score)
+      else => none
+    })
+}
+
+fn row_for(trial: Trial, walks: [Walk], grass: Int) -> List<List<Score>> {
+  claim result.size == walks.size
+  claim every at, walk in walks { result[at] == as_entered(trial, walk, grass) }
+
+  plots = trial.counted_plots(grass)
+  walks.map(walk => if walk.is_set_aside {
+    []
+  } else {
+    plots.filter_map(plot => walk.score(plot.number()))
+  })
+}
+
+// The mean of a grass's plots on each walk, in parts of a point.
+pub fn Ratings.means(self) -> Grid {
+  claim result.height() == @cells.size and result.width == @walk_count
+
+  // No cell is filled in for a grass that the walk didn't score.
+  claim every grass in 0..@cells.size {
+    every walk in 0..@walk_count {
+      (result.rows[grass][walk] is none) == @cells[grass][walk].is_empty()
+    }
+  }
+
+  Grid.of(@cells.size, @walk_count, (grass, walk) => mean(@cells[grass][walk]))
+}
+
+fn mean(scores: [Score]) -> Int? {
+  claim (result is none) == scores.is_empty()
+
+  // Nothing can drag a mean off the scale, as a zero would.
+  claim if result is some(parts) { parts_per_point <= parts <= 9 * parts_per_point }
+
+  if scores.is_empty() { return none }
+  scores.sum(score => Int(score)) * parts_per_point / scores.size
+}

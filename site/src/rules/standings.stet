@@ -1,0 +1,124 @@
+// Ranks the grasses over some set of walks, and says why any of them can't be ranked.
+import ./linking { is_island }
+import ./points { Points, from_parts }
+import ./polish
+import ./ratings { Ratings }
+import ./walk { Score }
+
+pub const min_scores = 4
+pub const min_walks = 2
+
+// `lead` is how far a grass is above the middle one. Only a ranked grass has any figure at all.
+pub type Verdict = ranked(lead: Points) | too_few_scores | unlinked
+
+pub data Standing { key grass: Int, scores: Int, walks: Int, verdict: Verdict }
+
+pub fn Standing.lead(self) -> Points? {
+  if @verdict is :ranked(lead) { lead } else { none }
+}
+
+// `levels` has what each walk gave a middling grass, in parts of a point, where that's known.
+pub data Standings { grasses: List<Standing>, levels: List<Int?> }
+
+pub fn Standings.of(ratings: Ratings) -> Standings {
+  claim result.grasses.size == ratings.cells.size
+
+  // A grass with too few scores is never ranked.
+  claim every grass, row in ratings.cells {
+    if result.grasses[grass].verdict is :ranked(_) {
+      row.sum(scores => scores.size) >= 4 and row.count(scores => not scores.is_empty()) >= 2
+    }
+  }
+
+  // However the grasses are split in two, if no walk scored on both sides, one side has no ranks.
+  claim every side: List<Bool> {
+    if no_walk_crosses(ratings, side) {
+      every a, first in result.grasses {
+        every b, second in result.grasses {
+          if first.verdict is :ranked(_) and second.verdict is :ranked(_) { side[a] == side[b] }
+        }
+      }
+    }
+  }
+
+  means = ratings.means()
+  is_shared = List.filled_by(means.width, walk => means.compares(walk))
+  is_candidate = ratings.cells.map(row => has_enough(row, is_shared))
+  is_ranked = linking.main_group(means, is_candidate)
+  prove every side: List<Bool> {
+    if no_walk_crosses(ratings, side) { is_island(means, is_candidate, side) }
+  }
+
+  fit = polish.polish(means.among(is_ranked))
+
+  grasses = List.filled_by(
+    ratings.cells.size,
+    grass => standing(
+      grass,
+      ratings.cells[grass],
+      if is_ranked[grass] { fit.effects[grass] } else { none },
+    ),
+  )
+  Standings { grasses, levels: fit.levels }
+}
+
+pub spec fn no_walk_crosses(ratings: Ratings, side: [Bool]) -> Bool {
+  side.size == ratings.cells.size and every walk in 0..ratings.walk_count {
+    every a, first in ratings.cells {
+      every b, second in ratings.cells {
+        if not first[walk].is_empty() and not second[walk].is_empty() { side[a] == side[b] }
+      }
+    }
+  }
+}
+
+// A walk that scored only one grass says nothing about it, since the rater might explain it all.
+fn has_enough(row: [List<Score>], is_shared: [Bool]) -> Bool {
+  claim if result {
+    row.sum(scores => scores.size) >= min_scores
+      and row.count(scores => not scores.is_empty()) >= min_walks
+  }
+
+  var scores = 0, walks = 0
+  for walk, cell in row {
+    invariant scores <= row[..walk].sum(it => it.size)
+      and walks <= row[..walk].count(it => not it.is_empty())
+
+    if cell.is_empty() or not is_shared[walk] { continue }
+    scores += cell.size
+    walks += 1
+  }
+
+  scores >= min_scores and walks >= min_walks
+}
+
+fn standing(grass: Int, row: [List<Score>], effect: Int?) -> Standing {
+  (scores, walks) = (row.sum(cell => cell.size), row.count(cell => not cell.is_empty()))
+  verdict: Verdict = match effect {
+    some(parts) => :ranked(from_parts(parts))
+    none if scores < min_scores or walks < min_walks => :too_few_scores
+    none => :unlinked
+  }
+
+  Standing { grass, scores, walks, verdict }
+}
+
+// Grasses that show the same lead share a rank.
+pub fn Standings.rank(self, grass: Int) -> Int? {
+  claim (result is none) == (@grasses[grass].verdict is not :ranked(_))
+
+  lead = try @grasses[grass].lead()
+  1 + @grasses.count(other => other.lead() is some(theirs) and theirs > lead)
+}
+
+// The ranked grasses from best to worst, and then the rest.
+pub fn Standings.in_order(self) -> List<Standing> {
+  claim is_permutation(result, @grasses)
+
+  @grasses.sorted_by(it => if it.lead() is some(lead) { (0, -lead.units) } else { (1, 0) })
+}
+
+// What a grass would score on a typical one of these walks.
+pub fn Standings.score(self, grass: Int) -> Points? {
+  (try @grasses[grass].lead()) + from_parts(try points.median(polish.present(@levels)))
+}

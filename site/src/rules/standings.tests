@@ -1,0 +1,78 @@
+import ./helpers { trial_of, walk_of }
+import ./trial { Trial }
+
+const two_each = "A,A,B,B,C,C"
+
+fn standings_for(trial: Trial, sheets: [Str]) -> Standings {
+  Standings.of(Ratings.of(trial, sheets.map(marks => walk_of(trial, "2026-05-04", "Ada", marks))))
+}
+
+fn verdicts(standings: Standings) -> Text {
+  standings.grasses.map(it => it.lead().map(points.signed) else it.verdict.name).join(" ")
+}
+
+test "a generous rater doesn't lift the grasses that only they scored" {
+  // By plain averages, C's 6.5 would beat A's 6.
+  standings = standings_for(trial_of(two_each), ["66 44 ..", "66 44 ..", ".. 77 67", ".. 77 76"])
+  expect verdicts(standings) == "+2.0 0.0 −0.5"
+  expect [0, 1, 2].map(grass => standings.score(grass)) == [some(7.5), some(5.5), some(5.0)]
+}
+
+test "a skip doesn't lower its grass, or count as a score" {
+  standings = standings_for(trial_of(two_each), ["8x 66 44", "x8 66 44", "88 66 44"])
+  expect verdicts(standings) == "+2.0 0.0 −2.0"
+  expect standings.grasses.map(it => it.scores) == [4, 6, 6]
+}
+
+test "three scores are too few, and so is one walk" {
+  expect verdicts(standings_for(trial_of(two_each), ["9x 66 44", "99 66 44"]))
+    == "too_few_scores +1.0 −1.0"
+  expect verdicts(standings_for(trial_of("A,A,A,A,B,B,B,B"), ["8888 4444"]))
+    == "too_few_scores too_few_scores"
+  expect verdicts(standings_for(trial_of(two_each), []))
+    == "too_few_scores too_few_scores too_few_scores"
+}
+
+test "a grass that's scored alone is unlinked, until two walks compare it" {
+  apart: List<Str> = ["99 .. ..", "99 .. ..", ".. 66 44", ".. 66 44"]
+  expect verdicts(standings_for(trial_of(two_each), apart)) == "unlinked +1.0 −1.0"
+  expect verdicts(standings_for(trial_of(two_each), apart + ["77 66 .."])) == "unlinked +1.0 −1.0"
+  expect verdicts(standings_for(trial_of(two_each), apart + ["77 66 ..", "77 66 .."]))
+    == "+1.0 0.0 −2.0"
+}
+
+test "what's set aside isn't counted" {
+  var trial = trial_of("A,A,A,B,B,B")
+  var walks =
+    ["881 666", "881 666", "111 999"].map(marks => walk_of(trial, "2026-05-04", "Ada", marks))
+  walks[2].set_aside(true)
+  trial.plots_set_aside.push(103)
+  expect verdicts(Standings.of(Ratings.of(trial, walks))) == "+1.0 −1.0"
+}
+
+test "equal grasses share a rank, and unranked ones come last" {
+  standings = standings_for(trial_of("A,B,C,D"), ["x 5 7 7"; 4])
+  expect [0, 1, 2, 3].map(grass => standings.rank(grass)) == [none, some(3), some(1), some(1)]
+  expect standings.in_order().map(it => it.grass) == [2, 3, 1, 0]
+}
+
+type Middling = Int where 3 <= it <= 7
+type Lean = Int where -2 <= it <= 2
+
+fn sheet(scores: [Middling?], lean: Int) -> Text {
+  scores.map(score => score.map(it => "{it + lean}") else "x").join("")
+}
+
+test "no rater's lean changes any verdict" (walks: [([Middling?; 8], Lean)]) {
+  trial = trial_of("A,B,C,D\nD,A,B,C")
+  fair = walks.map(((scores, _)) => sheet(scores, 0))
+  leaning = walks.map(((scores, lean)) => sheet(scores, lean))
+  expect standings_for(trial, leaning.map(it => it[..])).grasses
+    == standings_for(trial, fair.map(it => it[..])).grasses
+}
+
+test "two full walks rank every grass" (first: [Middling; 6], second: [Middling; 6]) {
+  sheets = [first, second].map(scores => scores.map(score => "{score}").join(""))
+  expect standings_for(trial_of(two_each), [sheets[0], sheets[1]]).grasses
+    .all(it => it.lead() is not none)
+}
