@@ -1,0 +1,28 @@
+import ./helpers { trial_of, walk_of }
+import ./ratings { Ratings }
+import ./standings { Standings }
+
+fn leans(sheets: [(Str, Str, Str)]) -> List<Text> {
+  trial = trial_of("A,A,B,B")
+  walks = sheets.map(((date, name, marks)) => walk_of(trial, date, name, marks))
+  raters_of(walks, Standings.of(Ratings.of(trial, walks)).levels).map(rater => {
+    lean = rater.lean.map(parts => points.signed(points.from_parts(parts))) else "?"
+    "{rater.name} {rater.walks} {lean}"
+  })
+}
+
+test "a rater who walks in bad weeks isn't taken for a strict one" {
+  // Cy gives the lowest scores, and yet gives a point more than Bo in the week that they share.
+  expect leans([
+    ("2026-05-04", "Ada", "66 44"), ("2026-05-10", "Bo", "88 66"),
+    ("2026-07-06", "bo", "33 11"), ("2026-07-07", "Cy", "44 22"),
+  ]) == ["Ada 1 −2.0", "Bo 2 0.0", "Cy 1 +1.0"]
+}
+
+test "a rater who never shares a week has no lean" {
+  expect leans([
+    ("2026-05-04", "Ada", "66 44"), ("2026-05-05", "Bo", "88 66"), ("2026-05-11", "Cy", "33 11"),
+  ]) == ["Ada 1 −1.0", "Bo 1 +1.0", "Cy 1 ?"]
+  expect leans([("2026-05-04", "Ada", "66 44"), ("2026-05-05", "Ada", "77 55")]) == ["Ada 2 ?"]
+  expect leans([]).is_empty()
+}
