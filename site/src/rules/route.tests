@@ -18,7 +18,7 @@ test "a path between two rows doesn't send the rater back to the start" {
 
 test "a walk resumes where it stopped, and then goes back for what it missed" {
   route = Route.by_rows.through(layout.read_map("A,B,C,D"))
-  var walk = Walk("trial", day("2026-05-04"), "Ada")
+  var walk = Walk("walk", "trial", day("2026-05-04"), "Ada")
   expect resume_at(route, walk) == 0
   walk.enter(103, :skipped)
   expect resume_at(route, walk) == 3

@@ -16,6 +16,7 @@ pub data Drought { first_day: time.Date, last_day: time.Date } where first_day <
 pub Drought is Json
 
 pub data Trial {
+  key id: Text,
   name: Text,
   field: Field,
   route: Route = :serpentine,

@@ -16,6 +16,7 @@ pub fn Mark.score(self) -> Score? {
 }
 
 pub type Walk {
+  pub readonly key id: Text,
   pub readonly trial_id: Text,
   pub readonly date: time.Date,
   pub readonly rater: Text,
@@ -34,10 +35,10 @@ pub spec fn keeps_marks(was: Walk, now: Walk) -> Bool {
   every plot: Int { now.history(plot).starts_with(was.history(plot)) }
 }
 
-pub fn Walk.new(trial_id: Str, date: time.Date, rater: Str, note: Str = "") -> Walk {
+pub fn Walk.new(id: Str, trial_id: Str, date: time.Date, rater: Str, note: Str = "") -> Walk {
   claim every plot: Int { result.history(plot).is_empty() }
 
-  Walk { trial_id, date, rater, note }
+  Walk { id, trial_id, date, rater, note }
 }
 
 pub fn Walk.history(self, plot: Int) -> [Mark] {

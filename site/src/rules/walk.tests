@@ -1,7 +1,7 @@
 import json
 import ./helpers { day }
 
-fn new_walk() -> Walk { Walk("trial", day("2026-05-04"), "Ada") }
+fn new_walk() -> Walk { Walk("walk", "trial", day("2026-05-04"), "Ada") }
 
 test "a skipped plot has a mark and no score, and one that wasn't reached has neither" {
   var walk = new_walk()

@@ -1,0 +1,145 @@
+// A made-up trial, so that the page has something to show on a first visit. Its scores come from a
+// known truth, which lets the tests check that the analysis finds what was planted.
+import random
+import time
+import ./field { Plot }
+import ./layout
+import ./seasons
+import ./trial { Drought, Trial }
+import ./walk { Mark, Score, Walk }
+
+pub const id = "sample"
+
+// `quality` is for spring, summer, autumn and winter. A drought costs a grass up to `wilt` points,
+// and it takes `days_to_heal` to get them back.
+table Grass  | label: Str   | quality: [F64; 4]    | wilt: F64 | days_to_heal: F64 {
+  bellwether | "Bellwether" | [7.1, 7.0, 7.2, 6.2] | 1.7       | 20.0
+  ironside   | "Ironside"   | [6.5, 7.2, 6.7, 5.6] | 0.9       | 30.0
+  kestrel    | "Kestrel"    | [7.7, 6.0, 7.5, 5.8] | 3.5       | 26.0
+  larkspur   | "Larkspur"   | [6.8, 5.7, 6.1, 4.6] | 2.7       | 70.0
+  marram     | "Marram"     | [5.4, 6.8, 5.9, 4.2] | 1.1       | 22.0
+  northgate  | "Northgate"  | [6.1, 5.4, 6.6, 6.6] | 2.9       | 45.0
+  old_common | "Old Common" | [4.6, 4.9, 4.8, 3.7] | 2.4       | 110.0
+  pennywort  | "Pennywort"  | [5.7, 5.8, 5.4, 4.9] | 2.2       | 55.0
+  quickstep  | "Quickstep"  | [7.3, 5.9, 5.6, 4.0] | 3.2       | 150.0
+  saltmarsh  | "Saltmarsh"  | [5.1, 6.4, 6.3, 5.2] | 1.6       | 34.0
+  tamarack   | "Tamarack"   | [6.6, 6.7, 6.9, 5.5] | 2.0       | 28.0
+  vesper     | "Vesper"     | [5.9, 7.3, 5.8, 3.2] | 1.2       | 40.0
+  // These two are in a nursery row, which the ordinary walks don't reach.
+  tf_207     | "TF-207"     | [6.5, 6.5, 6.5, 6.5] | 2.0       | 30.0
+  tf_311     | "TF-311"     | [6.0, 6.0, 6.0, 6.0] | 2.0       | 30.0
+}
+
+table Person | label: Str | lean: F64 {
+  ines       | "Ines"     | 0.0
+  marcus     | "Marcus"   | -1.1
+  priya      | "Priya"    | 1.0
+  tomas      | "Tomas"    | 0.3
+  wen        | "Wen"      | -0.4
+}
+
+const map = """
+  Marram, Kestrel, Old Common, Tamarack, Quickstep, Ironside, Pennywort, Vesper, Bellwether
+  Larkspur, Saltmarsh, Northgate, Vesper, Bellwether, Larkspur, Kestrel, Northgate, Marram
+  Ironside, Pennywort, Quickstep, Saltmarsh, Old Common, Tamarack, Northgate, Ironside, Kestrel
+  Tamarack, Bellwether, Marram, Larkspur, Pennywort, Vesper, Quickstep, Saltmarsh, Old Common
+  -, -, -, -, TF-311, TF-311, TF-207, TF-207, TF-207
+  """
+
+const main_plots = 36
+const compacted_plot = 304
+const leaky_plot = 403
+
+fn date(year: Int, month: Int, day: Int) -> time.Date {
+  time.Date.of(year, month, day) else panic("the sample's dates exist")
+}
+
+fn drought() -> Drought {
+  Drought { first_day: date(2026, 7, 1), last_day: date(2026, 8, 16) }
+}
+
+pub fn sample_trial() -> Trial {
+  field = layout.read_map(map) catch _ { panic("the sample's map is valid") }
+  Trial { id, name: "Sample: lawn grasses", field, droughts: [drought()] }
+}
+
+// The trial is walked every other week, and weekly as it recovers. Often a second person goes too.
+pub fn sample_walks() -> List<Walk> {
+  trial = sample_trial()
+  route = trial.route.through(trial.field)
+  var rng = random.new(7), walks = List<Walk>()
+  for week in 0..51 {
+    if week % 2 == 1 and not (37 <= week <= 43) { continue }
+    monday = date(2025, 12, 1).plus_days(week * 7) else panic("that's in 2026")
+    turn = walks.size
+    walks.push(score(trial, route[..main_plots], monday, Person.all[turn % 5], edit rng))
+    if week % 4 != 0 { continue }
+    tuesday = monday.plus_days(1) else panic("that's in 2026")
+    reached = if week % 12 == 4 { 21 } else { main_plots }
+    walks.push(
+      score(trial, route[..reached], tuesday, Person.all[(turn + 1 + week % 3) % 5], edit rng)
+    )
+  }
+
+  nursery = route[main_plots..]
+  walks.push(score(trial, nursery[2..], date(2026, 10, 22), :wen, edit rng))
+  walks.push(score(trial, nursery, date(2026, 11, 19), :wen, edit rng))
+  walks
+}
+
+fn score(
+  trial: Trial,
+  plots: [Plot],
+  day: time.Date,
+  person: Person,
+  edit rng: random.Rng,
+) -> Walk {
+  note = if plots.size < 10 {
+    "Nursery row only"
+  } else if plots.size < main_plots {
+    "Stopped for rain"
+  } else {
+    ""
+  }
+
+  var walk = Walk("{id}-{day}", id, day, person.label, note)
+  light = 0.12 * rng.normal()
+  for plot in plots {
+    grass = Grass.all.first_where(it => it.label == trial.field.grasses[plot.grass])
+      else panic("it's in the map")
+    seen = quality(grass, day) + ground(plot, day) + person.lean + light + 0.33 * rng.normal()
+    mark: Mark = if rng.chance(0.025) {
+      :skipped
+    } else {
+      :scored(Score(seen.round().to_int_clamped(1, 9)))
+    }
+
+    walk.enter(plot.number(), mark)
+  }
+
+  walk
+}
+
+fn quality(grass: Grass, day: time.Date) -> F64 {
+  grass.quality[Int(seasons.season_of(day.month, :north))] - grass.wilt * stress(grass, day)
+}
+
+// This rises from 0 to 1 during the drought, and falls again as the grass heals.
+fn stress(grass: Grass, day: time.Date) -> F64 {
+  days_dry = F64(time.days_between(drought().first_day, day))
+  days_healing = F64(time.days_between(drought().last_day, day))
+  fraction = if days_healing > 0.0 {
+    1.0 - days_healing / grass.days_to_heal
+  } else {
+    days_dry / 20.0
+  }
+
+  fraction.clamp(0.0, 1.0)
+}
+
+// One plot has always been poor, and a valve began to leak beside another in the autumn.
+fn ground(plot: Plot, day: time.Date) -> F64 {
+  if plot.number() == compacted_plot { return -2.3 }
+  if plot.number() == leaky_plot and day >= date(2026, 9, 20) { return 2.2 }
+  0.0
+}
