@@ -45,6 +45,10 @@ pub fn Seasons.lead(self, grass: Int, season: Season) -> Points? {
   @standings[Int(season)].grasses[grass].lead()
 }
 
+pub fn Seasons.has_ranks(self, season: Season) -> Bool {
+  @standings[Int(season)].grasses.any(it => it.lead() is not none)
+}
+
 // A grass that's below the middle in any season `slips`, and that's its worst season.
 pub type Form = holds_up | slips(Season) | unproven
 

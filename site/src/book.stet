@@ -1,0 +1,40 @@
+// The trials and walks that this browser has saved. Nothing else on the page writes to them.
+import storage
+import ./rules/sample
+import ./rules/trial { Trial }
+import ./rules/walk { Walk }
+
+// Each walk is a record of its own, so that saving one can't disturb another.
+live saved_trials = storage.records<Trial>("trials")
+live saved_walks = storage.records<Walk>("walks")
+
+// This is only read as the page opens, so that two tabs can show different trials.
+var open_id = Storage.get(:local, "open trial") else sample.id
+
+pub live is_loading = @saved_trials.is_loading or @saved_walks.is_loading
+pub live trials = @saved_trials.all.values().sorted_by(trial => trial.name)
+pub live open_trial: Trial? = @saved_trials.all.get(@open_id) else @trials.first()
+
+// The open trial's walks, oldest first.
+pub live walks: List<Walk> = @saved_walks.all.values()
+  .filter(walk => @open_trial?.id == walk.trial_id)
+  .sorted_by(walk => (walk.date, walk.rater, walk.id))
+
+task offer_sample {
+  run while not @is_loading
+
+  if not @saved_trials.all.is_empty() { return }
+  add_trial(sample.sample_trial())
+  for walk in sample.sample_walks() { add_walk(walk) }
+}
+
+// Adding never replaces what's saved, even if that can't be read.
+pub fn add_trial(trial: Trial) {
+  if @saved_trials.all.has(trial.id) or @saved_trials.unreadable.has(trial.id) { return }
+  @saved_trials.set(trial.id, trial)
+}
+
+pub fn add_walk(walk: Walk) {
+  if @saved_walks.all.has(walk.id) or @saved_walks.unreadable.has(walk.id) { return }
+  @saved_walks.set(walk.id, walk)
+}

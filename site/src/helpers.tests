@@ -1,0 +1,35 @@
+import json
+import test_tabs { BrowserTab, css, open_tab }
+import ./rules/helpers { trial_of, walk_of }
+import ./rules/trial { Trial }
+
+// Opens the page in a browser that has already saved this trial. Each sheet is a walk's date, its
+// rater and its marks, as `walk_of` takes them.
+pub fn open_with(trial: Trial, sheets: [(Str, Str, Str)], address: Str = "/") -> BrowserTab {
+  tab = open_tab("/")
+  tab.store_file("trials/{trial.id}", json.encode(trial).bytes)
+  for (date, rater, marks) in sheets {
+    walk = walk_of(trial, date, rater, marks)
+    tab.store_file("walks/{walk.id}", json.encode(walk).bytes)
+  }
+
+  tab.store(:local, "open trial", trial.id)
+  tab.visit(address)
+  tab
+}
+
+pub fn rows(tab: BrowserTab, table_id: Str) -> List<Text> { tab.texts(css("#{table_id} tbody tr")) }
+
+pub fn heading(tab: BrowserTab) -> Text { tab.texts(css("h1")).join("") }
+
+pub fn small_trial() -> Trial { trial_of("Bent, Fescue, Rye\nRye, Bent, Fescue") }
+
+// Two walks in each season, of which Bo's is always two points more generous than Ada's. On Ada's,
+// Bent, Fescue and Rye get 6, 5 and 7 in spring, 6, 4 and 2 in summer, 7, 5 and 6 in autumn, and 5,
+// 4 and 3 in winter.
+pub const small_year: [(Str, Str, Str)] = [
+  ("2025-04-07", "Ada", "657 765"), ("2025-04-08", "Bo", "879 987"),
+  ("2025-07-07", "Ada", "642 264"), ("2025-07-08", "Bo", "864 486"),
+  ("2025-10-06", "Ada", "756 675"), ("2025-10-07", "Bo", "978 897"),
+  ("2025-12-01", "Ada", "543 354"), ("2025-12-02", "Bo", "765 576"),
+]

@@ -1,0 +1,80 @@
+// The first screen, which says which grasses hold up through every season.
+import locale
+import ../rules/ratings { Ratings }
+import ../rules/seasons { Season, Seasons }
+import ../rules/standings { Standing, Standings, min_scores, min_walks }
+import ../rules/trial { Trial }
+import ../rules/walk { Walk }
+import ./standings_table { StandingsTable }
+
+pub view StandingsScreen(trial: Trial, walks: [Walk]) {
+  live overall = Standings.of(Ratings.of(trial, walks))
+  live by_season = Seasons.of(trial, walks)
+  live ranked = @overall.in_order().filter(it => it.lead() is not none)
+  live unranked = @overall.in_order().filter(it => it.lead() is none)
+  live holding = @ranked.filter(it => @by_season.form(it.grass) is :holds_up)
+
+  <header>
+    <hgroup>
+      <p class="eyebrow">"Standings"</p>
+      <h1>{headline(trial, @ranked, @holding, @by_season)}</h1>
+      <p id="summary">
+        "{@overall.grasses.sum(it => it.scores).with_noun("score", "scores")} of "
+        "{trial.field.grasses.size} grasses, with each walk's rater and day taken out."
+      </p>
+    </hgroup>
+  </header>
+  if not @ranked.is_empty() {
+    <section>
+      <h2>"The table"</h2>
+      <p class="muted">
+        "Score is what a grass would get on a typical walk. Each season shows its lead over the "
+        "middle grass, and to hold up it has to be level or ahead in all four."
+      </p>
+      <StandingsTable trial={trial} overall={@overall} by_season={@by_season}/>
+    </section>
+  }
+  if not @unranked.is_empty() { <Unranked trial={trial} grasses={@unranked}/> }
+}
+
+fn headline(trial: Trial, ranked: [Standing], holding: [Standing], by_season: Seasons) -> Text {
+  names = holding.map(it => trial.field.grasses[it.grass])
+  unranked_seasons = Season.all.filter(season => not by_season.has_ranks(season))
+  if ranked.is_empty() {
+    "No grass can be ranked yet"
+  } else if not unranked_seasons.is_empty() {
+    "Still waiting for {locale.list(unranked_seasons.map(season => Text(season.name)))}"
+  } else {
+    match names.size {
+      0 => "No grass has held up through every season"
+      1 => "{names[0]} holds up through every season"
+      2..=4 => "{locale.list(names)} hold up through every season"
+      else => "{names.size} grasses hold up through every season"
+    }
+  }
+}
+
+view Unranked(trial: Trial, grasses: [Standing]) {
+  <section>
+    <h2>"Not ranked"</h2>
+    <p class="muted">
+      "A grass needs {min_scores} scores over {min_walks} walks that also scored other grasses, "
+      "and a chain of such walks that links it to most of the trial."
+    </p>
+    <ul class="list" id="unranked">
+      for standing in grasses {
+        <li>
+          <div>
+            {trial.field.grasses[standing.grass]}
+            <small>
+              "{standing.scores.with_noun("score", "scores")} on {standing.walks.with_noun("walk", "walks")}"
+            </small>
+          </div>
+          <span class="badge">
+            if standing.verdict is :unlinked { "Not linked to the rest" } else { "Too few scores" }
+          </span>
+        </li>
+      }
+    </ul>
+  </section>
+}
