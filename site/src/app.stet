@@ -1,6 +1,7 @@
 // The frame of the page, and the choice of screen.
 import icons { Icon }
 import site
+import widgets/tooltips
 import ./book
 import ./screens/standings_screen { StandingsScreen }
 
@@ -17,5 +18,6 @@ view Page() {
         <StandingsScreen trial={trial} walks={book.walks}/>
       }
     </main>
+    <tooltips.Tooltips/>
   </div>
 }

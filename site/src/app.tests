@@ -1,4 +1,4 @@
-import test_tabs { css, open_tab }
+import test_tabs { css, open_tab, role }
 import ./helpers { heading, open_with, rows, small_trial, small_year }
 
 with test_tabs
@@ -40,4 +40,20 @@ test "one skip can leave a grass short of scores in a season" {
   tab = open_with(small_trial(), small_year[..7] + [("2025-12-02", "Bo", "765 5x6")])
   expect heading(tab) == "No grass has held up through every season"
   expect rows(tab, "standings")[0] == "1 Bent 7.0 0.0 +2.0 +1.0 – Not yet proven 15"
+}
+
+test "the seasons' chart draws each lead, and picks out the grasses that are asked for" {
+  tab = open_with(small_trial(), small_year)
+  expect tab.texts(css(".rule")) == ["−2.0", "−1.0", "0.0", "+1.0", "+2.0"]
+  expect tab.attribute(css(".picked path"), "d") == "M5,50h0 L35,0 L65,25 L95,25"
+  expect tab.is_visible(role(:img, "Bent in summer: +2.0"))
+  tab.click("Pick out Bent")
+  tab.click("Pick out Rye")
+  expect tab.attribute(css(".picked path"), "d") == "M5,25h0 L35,100 L65,50 L95,75"
+}
+
+test "a line isn't drawn across a season that has no standing" {
+  tab = open_with(small_trial(), small_year[..2] + small_year[4..])
+  for name in ["Fescue", "Rye"] { tab.click("Pick out {name}") }
+  expect tab.attribute(css(".picked path"), "d") == "M5,50h0 M65,0h0 L95,0"
 }

@@ -5,6 +5,7 @@ import ../rules/seasons { Season, Seasons }
 import ../rules/standings { Standing, Standings, min_scores, min_walks }
 import ../rules/trial { Trial }
 import ../rules/walk { Walk }
+import ./season_chart { SeasonChart }
 import ./standings_table { StandingsTable }
 
 pub view StandingsScreen(trial: Trial, walks: [Walk]) {
@@ -13,6 +14,7 @@ pub view StandingsScreen(trial: Trial, walks: [Walk]) {
   live ranked = @overall.in_order().filter(it => it.lead() is not none)
   live unranked = @overall.in_order().filter(it => it.lead() is none)
   live holding = @ranked.filter(it => @by_season.form(it.grass) is :holds_up)
+  live leaders = (if @holding.is_empty() { @ranked } else { @holding }).first_items(4).list()
 
   <header>
     <hgroup>
@@ -25,6 +27,16 @@ pub view StandingsScreen(trial: Trial, walks: [Walk]) {
     </hgroup>
   </header>
   if not @ranked.is_empty() {
+    <section>
+      <h2>"Season by season"</h2>
+      <p class="muted">"Points above or below the middle grass, which is the dashed line."</p>
+      <SeasonChart
+        trial={trial}
+        by_season={@by_season}
+        grasses={@ranked.map(it => it.grass)}
+        picked_first={@leaders.map(it => it.grass)}
+      />
+    </section>
     <section>
       <h2>"The table"</h2>
       <p class="muted">
