@@ -2,7 +2,7 @@
 import storage
 import ./rules/sample
 import ./rules/trial { Trial }
-import ./rules/walk { Walk }
+import ./rules/walk { Mark, Walk }
 
 // Each walk is a record of its own, so that saving one can't disturb another.
 live saved_trials = storage.records<Trial>("trials")
@@ -12,6 +12,7 @@ live saved_walks = storage.records<Walk>("walks")
 var open_id = Storage.get(:local, "open trial") else sample.id
 
 pub live is_loading = @saved_trials.is_loading or @saved_walks.is_loading
+pub live has_save_failed = @saved_trials.has_failed or @saved_walks.has_failed
 pub live trials = @saved_trials.all.values().sorted_by(trial => trial.name)
 pub live open_trial: Trial? = @saved_trials.all.get(@open_id) else @trials.first()
 
@@ -28,6 +29,10 @@ task offer_sample {
   for walk in sample.sample_walks() { add_walk(walk) }
 }
 
+pub fn trial(id: Str) -> Trial? { @saved_trials.all.get(id) }
+
+pub fn walk(id: Str) -> Walk? { @saved_walks.all.get(id) }
+
 // Adding never replaces what's saved, even if that can't be read.
 pub fn add_trial(trial: Trial) {
   if @saved_trials.all.has(trial.id) or @saved_trials.unreadable.has(trial.id) { return }
@@ -37,4 +42,8 @@ pub fn add_trial(trial: Trial) {
 pub fn add_walk(walk: Walk) {
   if @saved_walks.all.has(walk.id) or @saved_walks.unreadable.has(walk.id) { return }
   @saved_walks.set(walk.id, walk)
+}
+
+pub fn enter_mark(walk_id: Str, plot: Int, mark: Mark) {
+  @saved_walks.change(walk_id, it => it.enter(plot, mark))
 }

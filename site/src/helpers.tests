@@ -33,3 +33,9 @@ pub const small_year: [(Str, Str, Str)] = [
   ("2025-10-06", "Ada", "756 675"), ("2025-10-07", "Bo", "978 897"),
   ("2025-12-01", "Ada", "543 354"), ("2025-12-02", "Bo", "765 576"),
 ]
+
+pub fn start_walk(tab: BrowserTab, rater: Str) {
+  tab.click("Start a walk")
+  tab.type("Rater", rater)
+  tab.click("Start")
+}

@@ -1,0 +1,34 @@
+import icons { Icon }
+import page
+import router
+import time
+import ../book
+import ../parts/today { today }
+import ../rules/raters
+import ../rules/walk { Walk }
+import ./walk_form { Details, WalkForm }
+
+pub view StartWalk(trial_id: Str) {
+  var asked_on: time.Date? = none
+
+  fn start(details: Details) {
+    id = page.uuid()
+    book.add_walk(Walk(id, trial_id, details.date, details.rater, details.note))
+    @asked_on = none
+    router.push("?walk={id}")
+  }
+
+  <button class="primary" on.click={@asked_on = today()}>
+    <Icon name={icons.footprints}/>"Start a walk"
+  </button>
+  if @asked_on is some(date) {
+    <WalkForm
+      title="A new walk"
+      button="Start"
+      initial={Details { date }}
+      known_raters={raters.names_of(book.walks)}
+      on.save={start(value)}
+      on.close={@asked_on = none}
+    />
+  }
+}
