@@ -2,12 +2,14 @@
 import icons { Icon }
 import router
 import site
+import widgets/toasts
 import widgets/tooltips
 import ./book
 import ./rules/trial { Trial }
 import ./screens/scoring_screen { ScoringScreen }
 import ./screens/standings_screen { StandingsScreen }
 import ./screens/start_walk { StartWalk }
+import ./screens/walks_screen { WalksScreen }
 
 // Screens are chosen by the query string, so the page works from any folder of any static host.
 const config = site.Config { base: "./" }
@@ -24,15 +26,37 @@ view Page() {
   }
 }
 
+table Screen | label: Str {
+  standings  | "Standings"
+  walks      | "Walks"
+}
+
+live screen = Screen.from_name(router.query("view") else "") else :standings
+
 view Shell(trial: Trial) {
   <div class="shell">
+    <title>"{@screen.label} · Turf Plot Score Book"</title>
     <header>
       <a class="brand" href="?"><Icon name={icons.sprout}/>"Turf Plot Score Book"</a>
+      <nav>
+        <NavLink to={:standings}><Icon name={icons.trophy}/></NavLink>
+        <NavLink to={:walks}><Icon name={icons.notebook_text}/></NavLink>
+      </nav>
       <div class="actions"><StartWalk trial_id={trial.id}/></div>
     </header>
     <main class="flow" key={trial.id}>
-      <StandingsScreen trial={trial} walks={book.walks}/>
+      match @screen {
+        :standings => <StandingsScreen trial={trial} walks={book.walks}/>
+        :walks => <WalksScreen trial={trial} walks={book.walks}/>
+      }
     </main>
+    <toasts.ToastList/>
     <tooltips.Tooltips/>
   </div>
+}
+
+view NavLink(to: Screen, children: view()) {
+  <a href="?view={to.name}" aria-current={if to == @screen { "page" }}>
+    children() {to.label}
+  </a>
 }

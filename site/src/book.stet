@@ -1,5 +1,6 @@
 // The trials and walks that this browser has saved. Nothing else on the page writes to them.
 import storage
+import time
 import ./rules/sample
 import ./rules/trial { Trial }
 import ./rules/walk { Mark, Walk }
@@ -46,4 +47,19 @@ pub fn add_walk(walk: Walk) {
 
 pub fn enter_mark(walk_id: Str, plot: Int, mark: Mark) {
   @saved_walks.change(walk_id, it => it.enter(plot, mark))
+}
+
+pub fn describe_walk(id: Str, date: time.Date, rater: Str, note: Str) {
+  @saved_walks.change(id, it => it.describe(date, rater, note))
+}
+
+pub fn set_walk_aside(id: Str, is_set_aside: Bool) {
+  @saved_walks.change(id, it => it.set_aside(is_set_aside))
+}
+
+// A walk that has ever had a score can't be discarded.
+pub fn discard_walk(id: Str) -> Bool {
+  is_blank = walk(id)?.is_blank() else false
+  if is_blank { @saved_walks.remove(id) }
+  is_blank
 }

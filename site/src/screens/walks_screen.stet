@@ -1,0 +1,115 @@
+// The log of every walk, and the ways to put one right.
+import fields
+import icons { Icon }
+import locale
+import time
+import extra/data_table { DataTable, column }
+import widgets/menus { Menu, MenuItem }
+import widgets/toasts
+import ../book
+import ../rules/raters
+import ../rules/trial { Trial }
+import ../rules/walk { Walk }
+import ./walk_form { Details, WalkForm }
+
+data Row {
+  id: Text,
+  date: time.Date,
+  rater: Text,
+  scored: Int,
+  skipped: Int,
+  status: Text,
+  note: Text,
+}
+
+pub Row is fields.Fields
+
+pub view WalksScreen(trial: Trial, walks: [Walk]) {
+  var editing: Walk? = none
+  live columns = [
+    column("date", "Date", cell_class: "card-top"),
+    column("rater", "Rater", filter: true),
+    column("scored", "Scored"),
+    column("skipped", "Skipped"),
+    column("status", "Status", filter: true),
+    column("note", "Note", cell_class: "wrap"),
+    data_table.actions_column("Actions"),
+  ]
+  live table = data_table.table(
+    walks.map(walk => row_for(trial, walk)),
+    row => row.id,
+    @columns,
+    default_sort: "-date",
+  )
+
+  fn save(id: Str, details: Details) {
+    book.describe_walk(id, details.date, details.rater, details.note)
+    @editing = none
+  }
+
+  <header>
+    <hgroup>
+      <p class="eyebrow">"Walks"</p>
+      <h1>
+        "{walks.size.with_noun("walk", "walks")} by {raters.names_of(walks).size.with_noun("rater", "raters")}"
+      </h1>
+      <p>
+        "Open a walk to see its scores or carry on. One that went wrong can be set aside, and stays in the book."
+      </p>
+    </hgroup>
+  </header>
+  <DataTable table={@table} label="Walks" id="walks" empty="Nobody has walked this trial yet.">
+    view cell(row, field) {
+      match field {
+        "date" => <a href="?walk={row.id}">{locale.date(row.date)}</a>
+        "status" => <span class="badge" class.success={row.status == complete}>{row.status}</span>
+        "actions" => if book.walk(row.id) is some(walk) {
+          <Actions walk={walk} on.change_details={@editing = walk}/>
+        }
+        else => "{@table.cell_text(row, field)}"
+      }
+    }
+  </DataTable>
+  if @editing is some(walk) {
+    <WalkForm
+      title="This walk's details"
+      button="Save"
+      initial={Details { rater: walk.rater, date: walk.date, note: walk.note }}
+      known_raters={raters.names_of(walks.filter(other => other.id != walk.id))}
+      on.save={save(walk.id, value)}
+      on.close={@editing = none}
+    />
+  }
+}
+
+const complete = "Complete"
+
+fn row_for(trial: Trial, walk: Walk) -> Row {
+  (scored, skipped) = (walk.scored_count(), walk.skipped_count())
+  status = if walk.is_set_aside {
+    "Set aside"
+  } else if scored + skipped < trial.field.plots.size {
+    "Partial"
+  } else {
+    complete
+  }
+
+  Row { id: walk.id, date: walk.date, rater: walk.rater, scored, skipped, status, note: walk.note }
+}
+
+view Actions(walk: Walk, on.change_details) {
+  <Menu class="ghost icon small" aria-label="Actions for {walk.rater} on {locale.date(walk.date)}">
+    view label() { <Icon name={icons.ellipsis}/> }
+    <MenuItem on.click={on.change_details()}>"Change the rater, date or note"</MenuItem>
+    <MenuItem on.click={book.set_walk_aside(walk.id, not walk.is_set_aside)}>
+      if walk.is_set_aside { "Count it again" } else { "Set it aside" }
+    </MenuItem>
+    if walk.is_blank() {
+      <MenuItem
+        on.click={if book.discard_walk(walk.id) { toasts.show("The empty walk was discarded.") }}
+      >
+        "Discard this empty walk"
+      </MenuItem>
+    }
+  </Menu>
+}
