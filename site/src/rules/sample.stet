@@ -50,6 +50,9 @@ const main_plots = 36
 const compacted_plot = 304
 const leaky_plot = 403
 
+// On one walk a thumb slipped twice, and only the first slip was put right.
+const slipped_plots = [102, 205]
+
 fn date(year: Int, month: Int, day: Int) -> time.Date {
   time.Date.of(year, month, day) else panic("the sample's dates exist")
 }
@@ -114,7 +117,9 @@ fn score(
       :scored(Score(seen.round().to_int_clamped(1, 9)))
     }
 
-    walk.enter(plot.number(), mark)
+    is_slip = day == date(2026, 4, 20) and slipped_plots.has(plot.number())
+    if is_slip { walk.enter(plot.number(), :scored(2)) }
+    if not is_slip or plot.number() == slipped_plots[0] { walk.enter(plot.number(), mark) }
   }
 
   walk

@@ -1,0 +1,49 @@
+import ./helpers { trial_of, walk_of }
+import ./sample
+
+fn reports_for(trial: Trial, sheets: [Str]) -> List<Report> {
+  reports(trial, sheets.map(marks => walk_of(trial, "2026-05-04", "Ada", marks)))
+}
+
+fn findings(map: Str, sheets: [Str]) -> List<Finding> {
+  reports_for(trial_of(map), sheets).map(it => it.finding)
+}
+
+test "one bad plot is blamed, and the good ones beside it aren't" {
+  expect findings("A,A,A,B", ["7725", "5515", "9955"])
+    == [:agrees(0), :agrees(0), :disagrees(-4), :too_few_walks]
+}
+
+test "with two plots, there's no telling which is wrong" {
+  expect findings("A,A,B", ["755", "755", "755"])[..2] == [:disagrees(2), :disagrees(-2)]
+}
+
+test "a skip is no disagreement" {
+  expect findings("A,A,A,B", ["77x5", "77x5", "7775", "7775"])[..3]
+    == [:agrees(0), :agrees(0), :too_few_walks]
+}
+
+test "a point and a half is the least that counts" {
+  expect findings("A,A,B", ["765", "765", "755", "755"])[0] == :disagrees(1.5)
+  expect findings("A,A,B", ["765", "765", "755"])[0] == :agrees(1)
+}
+
+test "a plot that has just gone wrong is found, though its record is good" {
+  good: List<Str> = List.filled(6, "7775")
+  expect findings("A,A,A,B", good + ["7745", "7745"])[2] == :agrees(0)
+  expect findings("A,A,A,B", good + ["7745", "7745", "7745"])[2] == :disagrees_lately(-3)
+}
+
+test "a single wild score is a stray, and not an odd plot" {
+  trial = trial_of("A,A,A,B")
+  all = reports_for(trial, ["7775", "7475", "7755"])
+  expect odd_ones(all).is_empty()
+  expect strays(trial, all).map(((plot, it)) => (plot.number(), Int(it.score))) == [(102, 4)]
+}
+
+test "the faults that were planted in the sample are found, and nothing else" {
+  all = reports(sample.sample_trial(), sample.sample_walks())
+  expect odd_ones(all).map(it => "{it.plot.number()} {it.finding.name}")
+    == ["304 disagrees", "403 disagrees_lately"]
+  expect strays(sample.sample_trial(), all).map(((plot, _)) => plot.number()) == [205]
+}
