@@ -63,3 +63,10 @@ pub fn discard_walk(id: Str) -> Bool {
   if is_blank { @saved_walks.remove(id) }
   is_blank
 }
+
+pub fn set_plot_aside(trial_id: Str, plot: Int, is_set_aside: Bool) {
+  @saved_trials.change(trial_id, it => {
+    it.plots_set_aside.retain(other => other != plot)
+    if is_set_aside { it.plots_set_aside.push(plot) }
+  })
+}

@@ -1,4 +1,4 @@
-// A line for each grass, of which a few are picked out in color. Only the lines are SVG, so that
+// A line for each grass or plot, of which a few are picked out in color. Only the lines are SVG, so that
 // the words and dots keep their size on any screen.
 import ../rules/points { Points, signed }
 import ./scale { Scale }
@@ -7,7 +7,7 @@ import ./scale { Scale }
 pub data Dot { x: F64, value: Points, tip: Text }
 
 // The line breaks wherever a dot is missing.
-pub data Line { key grass: Int, name: Text, dots: List<Dot?> }
+pub data Line { key id: Int, name: Text, dots: List<Dot?> }
 
 pub data Tick { x: F64, label: Text }
 pub data Band { from: F64, to: F64 }
@@ -31,11 +31,11 @@ pub view LineChart(
       + if shows_leads { [0] } else { [] }
   )
 
-  fn toggle(grass: Int) {
-    @own_picks = if @picks.has(grass) {
-      @picks.filter(other => other != grass)
+  fn toggle(id: Int) {
+    @own_picks = if @picks.has(id) {
+      @picks.filter(other => other != id)
     } else {
-      @picks + [grass]
+      @picks + [id]
     }
 
     @pointed_at = none
@@ -53,21 +53,21 @@ pub view LineChart(
         <Trace
           line={line}
           scale={@scale}
-          pick={@picks.find(line.grass)}
-          is_pointed_at={@pointed_at == line.grass}
+          pick={@picks.find(line.id)}
+          is_pointed_at={@pointed_at == line.id}
         />
       }
     </div>
     if lines.size > 1 {
-      <div class="legend" role="group" aria-label="Grasses to pick out">
+      <div class="legend" role="group" aria-label="Lines to pick out">
         for line in lines {
-          pick = @picks.find(line.grass)
+          pick = @picks.find(line.id)
           <button
             class="plain chip color-{(pick else 0) % colors}"
             aria-pressed={pick is not none}
             aria-label="Pick out {line.name}"
-            on.click={toggle(line.grass)}
-            on.pointerenter={@pointed_at = line.grass}
+            on.click={toggle(line.id)}
+            on.pointerenter={@pointed_at = line.id}
             on.pointerleave={@pointed_at = none}
           >
             {line.name}

@@ -23,5 +23,5 @@ fn line_for(trial: Trial, by_season: Seasons, grass: Int) -> Line {
     tip: "{name} in {season.name}: {signed(lead)}",
   }))
 
-  Line { grass, name, dots }
+  Line { id: grass, name, dots }
 }

@@ -1,0 +1,54 @@
+import test_tabs { BrowserTab, css, role }
+import ../helpers { heading, open_with, rows }
+import ../rules/helpers as rule_helpers { trial_of }
+
+with test_tabs
+
+// Plot 103 is 3, 2 and 4 points below the other Bent, and plot 202 has one wild score.
+fn open_plots(walks: Size = 3) -> BrowserTab {
+  sheets: List<(Str, Str, Str)> = [
+    ("2025-04-01", "Ada", "774 555"), ("2025-04-06", "Bo", "997 727"),
+    ("2025-04-21", "Ada", "773 555"),
+  ]
+  open_with(trial_of("Bent, Bent, Bent\nRye, Rye, Rye"), sheets[..walks], "/?view=plots")
+}
+
+test "the map, the list and the chart show the plot that disagrees" {
+  tab = open_plots()
+  expect heading(tab) == "1 plot disagrees with the others of its grass"
+  expect tab.texts(css(".tile b")) == ["0.0", "0.0", "−3.0", "0.0", "0.0", "0.0"]
+  expect tab.texts(css("#odd li"))
+    == ["Plot 103, Bent It's usually 3.0 points below the others. −3.0"]
+  expect tab.attribute(css(".odd path"), "d") == "M0,0H100 M25,0V3.0 M50,0V2.0 M75,0V4.0"
+  expect tab.attribute(css(".picked path"), "d") == "M0,75h0 L25,50 L100,100"
+  expect tab.texts(css(".tick")) == ["Apr 1", "Apr 6", "Apr 11", "Apr 16", "Apr 21"]
+  tab.click(css(".tile", showing: "202"))
+  expect tab.is_visible(role(:img, "Bo gave 2 on Apr 6, 2025: −5.0"))
+}
+
+test "a stray score leads to its plot, where it can be corrected" {
+  tab = open_plots()
+  expect tab.texts(css("#strays li")) == ["Plot 202 got 2 from Bo Rye, Apr 6, 2025 −5.0"]
+  tab.click("Plot 202 got 2 from Bo")
+  tab.click("Score 7")
+  tab.visit("/?view=plots")
+  expect tab.count(css("#strays li")) == 0
+}
+
+test "a plot that's set aside leaves the standings, and can come back" {
+  tab = open_plots()
+  for (choice, scores) in [("Set this plot aside", "6"), ("Count this plot again", "9")] {
+    tab.click("Plots")
+    tab.click(choice)
+    tab.click("Standings")
+    expect rows(tab, "standings")[0].starts_with("1 Bent")
+      and rows(tab, "standings")[0].ends_with(" {scores}")
+  }
+}
+
+test "no plot is judged on two walks, or on none" {
+  tab = open_plots(walks: each(0, 2))
+  expect heading(tab) == "Plots can be compared after 3 walks"
+  tab.click(css(".tile", showing: "103"))
+  expect tab.has_text(css("#plot-detail"), "Too few walks")
+}
