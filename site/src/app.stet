@@ -29,7 +29,7 @@ view Page() {
 
 table Screen | label: Str {
   standings  | "Standings"
-  plots | "Plots"
+  plots      | "Plots"
   walks      | "Walks"
 }
 

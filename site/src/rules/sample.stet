@@ -6,7 +6,7 @@ import ./field { Plot }
 import ./layout
 import ./seasons
 import ./trial { Drought, Trial }
-import ./walk { Mark, Score, Walk }
+import ./walk { Score, Walk }
 
 pub const id = "sample"
 
@@ -25,7 +25,7 @@ table Grass  | label: Str   | quality: [F64; 4]    | wilt: F64 | days_to_heal: F
   saltmarsh  | "Saltmarsh"  | [5.1, 6.4, 6.3, 5.2] | 1.6       | 34.0
   tamarack   | "Tamarack"   | [6.6, 6.7, 6.9, 5.5] | 2.0       | 28.0
   vesper     | "Vesper"     | [5.9, 7.3, 5.8, 3.2] | 1.2       | 40.0
-  // These two are in a nursery row, which the ordinary walks don't reach.
+  // These two are in a nursery row, which the usual walks skip.
   tf_207     | "TF-207"     | [6.5, 6.5, 6.5, 6.5] | 2.0       | 30.0
   tf_311     | "TF-311"     | [6.0, 6.0, 6.0, 6.0] | 2.0       | 30.0
 }
@@ -46,12 +46,9 @@ const map = """
   -, -, -, -, TF-311, TF-311, TF-207, TF-207, TF-207
   """
 
-const main_plots = 36
+const nursery_row = 5
 const compacted_plot = 304
 const leaky_plot = 403
-
-// On one walk a thumb slipped twice, and only the first slip was put right.
-const slipped_plots = [102, 205]
 
 fn date(year: Int, month: Int, day: Int) -> time.Date {
   time.Date.of(year, month, day) else panic("the sample's dates exist")
@@ -66,63 +63,79 @@ pub fn sample_trial() -> Trial {
   Trial { id, name: "Sample: lawn grasses", field, droughts: [drought()] }
 }
 
-// The trial is walked every other week, and weekly as it recovers. Often a second person goes too.
-pub fn sample_walks() -> List<Walk> {
-  trial = sample_trial()
-  route = trial.route.through(trial.field)
-  var rng = random.new(7), walks = List<Walk>()
-  for week in 0..51 {
-    if week % 2 == 1 and not (37 <= week <= 43) { continue }
-    monday = date(2025, 12, 1).plus_days(week * 7) else panic("that's in 2026")
-    turn = walks.size
-    walks.push(score(trial, route[..main_plots], monday, Person.all[turn % 5], edit rng))
-    if week % 4 != 0 { continue }
-    tuesday = monday.plus_days(1) else panic("that's in 2026")
-    reached = if week % 12 == 4 { 21 } else { main_plots }
-    walks.push(
-      score(trial, route[..reached], tuesday, Person.all[(turn + 1 + week % 3) % 5], edit rng)
-    )
-  }
-
-  nursery = route[main_plots..]
-  walks.push(score(trial, nursery[2..], date(2026, 10, 22), :wen, edit rng))
-  walks.push(score(trial, nursery, date(2026, 11, 19), :wen, edit rng))
-  walks
+// `from` and `to` are steps of the route. The nursery is its last five.
+table Outing     | from: Size | to: Size | note: Str {
+  usual          | 0          | 41       | ""
+  rained_off     | 0          | 21       | "Stopped for rain"
+  nursery        | 36         | 41       | "Nursery row only"
+  end_of_nursery | 38         | 41       | "Nursery row only"
 }
 
-fn score(
-  trial: Trial,
-  plots: [Plot],
-  day: time.Date,
-  person: Person,
-  edit rng: random.Rng,
-) -> Walk {
-  note = if plots.size < 10 {
-    "Nursery row only"
-  } else if plots.size < main_plots {
-    "Stopped for rain"
-  } else {
-    ""
+data Visit { day: time.Date, person: Person, outing: Outing = :usual }
+
+// The trial is walked every other week, and weekly as it recovers. Often a second person goes too.
+fn schedule() -> List<Visit> {
+  var visits = List<Visit>()
+  for week in 0..51 {
+    if week % 2 == 1 and not (37 <= week <= 43) { continue }
+    turn = visits.size
+    visits.push(Visit { day: days_in(week * 7), person: Person.all[turn % 5] })
+    if week % 4 != 0 { continue }
+    outing: Outing = if week % 12 == 4 { :rained_off } else { :usual }
+    visits.push(Visit {
+      day: days_in(week * 7 + 1),
+      person: Person.all[(turn + 1 + week % 3) % 5],
+      outing,
+    })
   }
 
-  var walk = Walk("{id}-{day}", id, day, person.label, note)
-  light = 0.12 * rng.normal()
-  for plot in plots {
-    grass = Grass.all.first_where(it => it.label == trial.field.grasses[plot.grass])
-      else panic("it's in the map")
-    seen = quality(grass, day) + ground(plot, day) + person.lean + light + 0.33 * rng.normal()
-    mark: Mark = if rng.chance(0.025) {
-      :skipped
-    } else {
-      :scored(Score(seen.round().to_int_clamped(1, 9)))
+  visits + [
+    Visit { day: date(2026, 10, 22), person: :wen, outing: :end_of_nursery },
+    Visit { day: date(2026, 11, 19), person: :wen, outing: :nursery },
+  ]
+}
+
+fn days_in(days: Int) -> time.Date {
+  date(2025, 12, 1).plus_days(days) else panic("that's in 2026")
+}
+
+pub fn sample_walks() -> List<Walk> {
+  trial = sample_trial()
+  var rng = random.new(7)
+  schedule().map(visit => walk_for(trial, visit, edit rng))
+}
+
+fn walk_for(trial: Trial, visit: Visit, edit rng: random.Rng) -> Walk {
+  Visit { day, person, outing } = visit
+  var walk = Walk("{id}-{day}", id, day, person.label, outing.note)
+  bias = person.lean + 0.12 * rng.normal()
+  for plot in trial.route.through(trial.field)[outing.from..outing.to] {
+    if (plot.row == nursery_row and outing is :usual) or rng.chance(0.025) {
+      walk.enter(plot.number(), :skipped)
+      continue
     }
 
-    is_slip = day == date(2026, 4, 20) and slipped_plots.has(plot.number())
-    if is_slip { walk.enter(plot.number(), :scored(2)) }
-    if not is_slip or plot.number() == slipped_plots[0] { walk.enter(plot.number(), mark) }
+    seen = quality(grass_in(trial, plot), day) + ground(plot, day) + bias + 0.33 * rng.normal()
+    for score in keyed(Score(seen.round().to_int_clamped(1, 9)), plot, day) {
+      walk.enter(plot.number(), :scored(score))
+    }
   }
 
   walk
+}
+
+// On one walk a thumb slipped twice, and only the first slip was put right.
+fn keyed(meant: Score, plot: Plot, day: time.Date) -> List<Score> {
+  match (day == date(2026, 4, 20), plot.number()) {
+    (true, 102) => [2, meant]
+    (true, 205) => [2]
+    else => [meant]
+  }
+}
+
+fn grass_in(trial: Trial, plot: Plot) -> Grass {
+  Grass.all.first_where(it => it.label == trial.field.grasses[plot.grass])
+    else panic("it's in the map")
 }
 
 fn quality(grass: Grass, day: time.Date) -> F64 {
