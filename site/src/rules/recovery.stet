@@ -1,0 +1,150 @@
+// How each grass went into a drought and came out of it. Here the day's part of a score is the
+// point, so only the rater's lean is taken out.
+import time
+import ./points { Points, from_parts }
+import ./raters { Rater, lean_of }
+import ./ratings { Ratings }
+import ./standings { Standings }
+import ./trial { Drought, Trial }
+import ./walk { Walk }
+
+pub const days_either_side = 60
+
+// A grass is back once it's this close to where it was before.
+pub const close_enough: Points = 0.5
+
+pub type Phase = before | during | after
+
+// A walk doesn't count as before or after one drought if another lies in between.
+pub fn phase_of(date: time.Date, drought: Drought, all: [Drought]) -> Phase? {
+  claim (result is some(:during)) == (drought.first_day <= date <= drought.last_day)
+  claim if result is some(:before) { date < drought.first_day }
+  claim if result is some(:after) { date > drought.last_day }
+
+  if date < drought.first_day {
+    is_clear = not all.any(other => date <= other.last_day < drought.first_day)
+    if is_clear and time.days_between(date, drought.first_day) <= days_either_side {
+      :before
+    } else {
+      none
+    }
+  } else if date > drought.last_day {
+    is_clear = not all.any(other => drought.last_day < other.first_day <= date)
+    if is_clear and time.days_between(drought.last_day, date) <= days_either_side {
+      :after
+    } else {
+      none
+    }
+  } else {
+    :during
+  }
+}
+
+// A grass's mean on one walk, less the rater's lean.
+pub data Reading { date: time.Date, rater: Text, score: Points }
+
+// Days are counted from the end of the drought.
+pub type Comeback = by_day(Int) | not_by_day(Int) | unknown
+
+// A phase's score is none if the grass can't be ranked on that phase's walks alone.
+pub data Recovery {
+  grass: Int,
+  before: Points?,
+  during: Points?,
+  after: Points?,
+  readings: List<Reading>,
+  comeback: Comeback = :unknown,
+}
+
+pub fn Recovery.loss(self) -> Points? { (try @during) - (try @before) }
+
+pub fn Recovery.net_change(self) -> Points? { (try @after) - (try @before) }
+
+// `recoveries` has the best net change first. `uncorrected` names the raters whose lean is needed
+// and isn't known.
+pub data Study { recoveries: List<Recovery>, uncorrected: List<Text> }
+
+pub fn Study.of(trial: Trial, all_walks: [Walk], drought: Drought) -> Study {
+  leans = raters.raters_of(all_walks, Standings.of(Ratings.of(trial, all_walks)).levels)
+  walks = all_walks.filter(
+    walk => not walk.is_set_aside
+      and walk.scored_count() > 0
+      and phase_of(walk.date, drought, trial.droughts) is not none
+  )
+  phases = Phase.all.map(
+    phase => without_leans(
+      trial,
+      walks.filter(walk => phase_of(walk.date, drought, trial.droughts) == phase),
+      leans,
+    )
+  )
+  means = Ratings.of(trial, walks).means()
+  uncorrected = unknown_leans(walks, leans)
+
+  var recoveries = List<Recovery>()
+  for grass, row in means.rows {
+    scores = phases.map(standings => standings.score(grass))
+    if scores.all(score => score is none) { continue }
+    var recovery = Recovery {
+      grass,
+      before: scores[0],
+      during: scores[1],
+      after: scores[2],
+      readings: readings_of(row, walks, leans),
+    }
+
+    // One generous walk would pass for a comeback.
+    if uncorrected.is_empty() { recovery.comeback = comeback_of(recovery, drought) }
+    recoveries.push(recovery)
+  }
+
+  recoveries.sort_by(it => if it.net_change() is some(change) {
+    (0, -change.units)
+  } else {
+    (1, 0)
+  })
+
+  Study { recoveries, uncorrected }
+}
+
+fn without_leans(trial: Trial, walks: [Walk], leans: [Rater]) -> Standings {
+  var found = Standings.of(Ratings.of(trial, walks))
+  for at, walk in walks {
+    found.levels[at] = found.levels[at].map(level => level - (lean_of(leans, walk.rater) else 0))
+  }
+
+  found
+}
+
+// If one person did all the walks, their lean is the same throughout, and doesn't matter.
+fn unknown_leans(walks: [Walk], leans: [Rater]) -> List<Text> {
+  names = raters.names_of(walks)
+  if names.size == 1 { [] } else { names.filter(name => lean_of(leans, name) is none) }
+}
+
+fn readings_of(means: [Int?], walks: [Walk], leans: [Rater]) -> List<Reading> {
+  var readings = List<Reading>()
+  for at, walk in walks {
+    mean = means[at] else continue
+    readings.push(Reading {
+      date: walk.date,
+      rater: walk.rater,
+      score: from_parts(mean - (lean_of(leans, walk.rater) else 0)),
+    })
+  }
+
+  readings
+}
+
+fn comeback_of(recovery: Recovery, drought: Drought) -> Comeback {
+  before = recovery.before else return :unknown
+  var comeback = Comeback.unknown
+  for reading in recovery.readings {
+    day = time.days_between(drought.last_day, reading.date)
+    if day <= 0 { continue }
+    if reading.score >= before - close_enough { return :by_day(day) }
+    comeback = :not_by_day(day)
+  }
+
+  comeback
+}

@@ -1,0 +1,66 @@
+import ./helpers { day, trial_of, walk_of }
+import ./sample
+
+fn drought(first: Str, last: Str) -> Drought {
+  Drought { first_day: day(first), last_day: day(last) }
+}
+
+fn july() -> Drought { drought("2025-07-01", "2025-07-31") }
+
+fn study(sheets: [(Str, Str, Str)]) -> Study {
+  trial = Trial { ..trial_of("A,A,B,B"), droughts: [july()] }
+  Study.of(trial, sheets.map(((date, rater, marks)) => walk_of(trial, date, rater, marks)), july())
+}
+
+test "each phase runs to its last day, and no further" {
+  dates = [
+    "2025-05-01", "2025-05-02", "2025-06-30", "2025-07-01", "2025-07-31", "2025-08-01",
+    "2025-09-29", "2025-09-30",
+  ]
+  expect dates.map(date => phase_of(day(date), july(), [july()])?.name else "-").join(" ")
+    == "- before before during during after after -"
+}
+
+test "a neighboring drought cuts a phase short" {
+  all = [drought("2025-06-01", "2025-06-10"), july(), drought("2025-08-20", "2025-08-21")]
+  dates = ["2025-05-20", "2025-06-10", "2025-06-11", "2025-08-19", "2025-08-20", "2025-09-01"]
+  expect dates.map(date => phase_of(day(date), july(), all)?.name else "-").join(" ")
+    == "- - before after - -"
+}
+
+const strict_then_generous: [(Str, Str, Str)] = [
+  ("2025-06-02", "Ada", "77 55"), ("2025-06-16", "Ada", "77 55"),
+  ("2025-07-14", "Ada", "33 44"), ("2025-07-28", "Ada", "33 44"),
+  ("2025-08-10", "Bo", "77 77"), ("2025-08-30", "Bo", "77 77"),
+]
+
+test "a generous rater after the drought isn't taken for a recovery" {
+  // In March, Bo gave two points more than Ada. So each is a point from the middle.
+  found =
+    study([("2025-03-03", "Ada", "55 33"), ("2025-03-04", "Bo", "77 55")] + strict_then_generous)
+  expect found.uncorrected.is_empty()
+  expect found.recoveries.map(it => (it.grass, it.before, it.during, it.after, it.comeback)) == [
+    (1, some(6.0), some(5.0), some(6.0), :by_day(10)),
+    (0, some(8.0), some(4.0), some(6.0), :not_by_day(30)),
+  ]
+}
+
+test "if the raters can't be compared, that's said, and no comeback is claimed" {
+  found = study(strict_then_generous)
+  expect found.uncorrected == ["Ada", "Bo"]
+  expect found.recoveries.map(it => it.comeback) == [:unknown, :unknown]
+}
+
+test "a phase with one walk has no score, and a skip has no reading" {
+  found = study(strict_then_generous[..4] + [("2025-08-10", "Ada", "xx 55")])
+  expect found.recoveries.map(it => (it.loss(), it.net_change(), it.readings.size, it.comeback))
+    == [(some(-4.0), none, 4, :unknown), (some(-1.0), none, 5, :by_day(10))]
+}
+
+test "the sample's two slowest healers come last, with the grass that fades in autumn" {
+  trial = sample.sample_trial()
+  found = Study.of(trial, sample.sample_walks(), trial.droughts[0])
+  expect found.recoveries.size == 12
+  expect found.recoveries[9..].map(it => trial.field.grasses[it.grass]).sorted()
+    == ["Old Common", "Quickstep", "Vesper"]
+}
