@@ -6,6 +6,7 @@ import widgets/toasts
 import widgets/tooltips
 import ./book
 import ./rules/trial { Trial }
+import ./screens/drought_screen { DroughtScreen }
 import ./screens/plots_screen { PlotsScreen }
 import ./screens/scoring_screen { ScoringScreen }
 import ./screens/standings_screen { StandingsScreen }
@@ -29,6 +30,7 @@ view Page() {
 
 table Screen | label: Str {
   standings  | "Standings"
+  drought | "Drought"
   plots      | "Plots"
   walks      | "Walks"
 }
@@ -42,6 +44,7 @@ view Shell(trial: Trial) {
       <a class="brand" href="?"><Icon name={icons.sprout}/>"Turf Plot Score Book"</a>
       <nav>
         <NavLink to={:standings}><Icon name={icons.trophy}/></NavLink>
+        <NavLink to={:drought}><Icon name={icons.sun}/></NavLink>
         <NavLink to={:plots}><Icon name={icons.layout_grid}/></NavLink>
         <NavLink to={:walks}><Icon name={icons.notebook_text}/></NavLink>
       </nav>
@@ -50,6 +53,7 @@ view Shell(trial: Trial) {
     <main class="flow" key={trial.id}>
       match @screen {
         :standings => <StandingsScreen trial={trial} walks={book.walks}/>
+        :drought => <DroughtScreen trial={trial} walks={book.walks}/>
         :plots => <PlotsScreen trial={trial} walks={book.walks}/>
         :walks => <WalksScreen trial={trial} walks={book.walks}/>
       }

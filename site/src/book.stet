@@ -2,7 +2,7 @@
 import storage
 import time
 import ./rules/sample
-import ./rules/trial { Trial }
+import ./rules/trial { Drought, Trial }
 import ./rules/walk { Mark, Walk }
 
 // Each walk is a record of its own, so that saving one can't disturb another.
@@ -69,4 +69,14 @@ pub fn set_plot_aside(trial_id: Str, plot: Int, is_set_aside: Bool) {
     it.plots_set_aside.retain(other => other != plot)
     if is_set_aside { it.plots_set_aside.push(plot) }
   })
+}
+
+pub fn add_drought(trial_id: Str, drought: Drought) -> Bool {
+  var was_added = false
+  @saved_trials.change(trial_id, it => was_added = it.add_drought(drought))
+  was_added
+}
+
+pub fn remove_drought(trial_id: Str, drought: Drought) {
+  @saved_trials.change(trial_id, it => it.droughts.retain(other => other != drought))
 }

@@ -34,11 +34,11 @@
 .chip[aria-pressed="true"] { border-color: var(--series); background: var(--card); color: var(--foreground) }
 .chip[aria-pressed="true"]::before { background: var(--series) }
 
-.color-0 { --series: var(--chart-1) }
-.color-1 { --series: var(--chart-2) }
-.color-2 { --series: var(--chart-3) }
-.color-3 { --series: var(--chart-4) }
-.color-4 { --series: var(--chart-5) }
-.color-5 { --series: var(--chart-6) }
-.color-6 { --series: var(--chart-7) }
-.color-7 { --series: var(--chart-8) }
+.color-0 { --series: light-dark(#2f7040, #6cc47f) }
+.color-1 { --series: light-dark(#2563c9, #72a7f7) }
+.color-2 { --series: light-dark(#c2571a, #f29a5e) }
+.color-3 { --series: light-dark(#8a45b8, #c794ec) }
+.color-4 { --series: light-dark(#c03167, #f283ac) }
+.color-5 { --series: light-dark(#0c8a8f, #4fd0d5) }
+.color-6 { --series: light-dark(#8f7a00, #dcc64a) }
+.color-7 { --series: light-dark(#55606e, #b3bdca) }

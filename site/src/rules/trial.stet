@@ -31,3 +31,11 @@ pub Trial is Json
 pub fn Trial.counted_plots(self, grass: Int) -> List<Plot> {
   @field.plots.filter(plot => plot.grass == grass and not @plots_set_aside.has(plot.number()))
 }
+
+// Returns false, and adds nothing, if another drought has any of the same days.
+pub fn Trial.add_drought(edit self, drought: Drought) -> Bool {
+  if @droughts.any(it => it.first_day <= drought.last_day and drought.first_day <= it.last_day) { return false }
+  @droughts.push(drought)
+  @droughts.sort_by(it => it.first_day)
+  true
+}

@@ -1,0 +1,119 @@
+// The droughts that a trial has been through, and how each grass recovered.
+import icons { Icon }
+import locale
+import widgets/toasts
+import ../book
+import ../parts/line_chart { Dot, Line, LineChart }
+import ../parts/timeline { Timeline }
+import ../rules/recovery { Recovery, Study, days_either_side }
+import ../rules/standings { min_scores, min_walks }
+import ../rules/trial { Drought, Trial }
+import ../rules/walk { Walk }
+import ./drought_form { DroughtForm, describe_drought }
+import ./recovery_table { RecoveryTable }
+
+pub view DroughtScreen(trial: Trial, walks: [Walk]) {
+  var chosen: Drought? = none
+  var is_adding = false
+  live drought = trial.droughts.first_where(it => it == @chosen) else trial.droughts.last()
+  live study = @drought.map(it => Study.of(trial, walks, it))
+
+  <header>
+    <hgroup>
+      <p class="eyebrow">"Drought"</p>
+      <h1>{headline(trial, @study)}</h1>
+      <p>
+        "Each grass is followed from {days_either_side} days before a drought to {days_either_side} days "
+        "after it. The raters' leans are taken out, but a change of season isn't."
+      </p>
+    </hgroup>
+    <button on.click={@is_adding = true}><Icon name={icons.plus}/>"Record a drought"</button>
+  </header>
+  if @drought is some(shown) and @study is some(found) {
+    <div class="row">
+      <div class="segmented" role="group" aria-label="Droughts">
+        for each in trial.droughts key each.first_day {
+          <button aria-pressed={each == shown} on.click={@chosen = each}>
+            {describe_drought(each)}
+          </button>
+        }
+      </div>
+      <button class="ghost small" on.click={forget(trial.id, shown)}>"Forget this drought"</button>
+    </div>
+    <Findings key={shown.first_day} trial={trial} drought={shown} study={found}/>
+  }
+  if @is_adding {
+    <DroughtForm
+      trial={trial}
+      on.add={(@chosen, @is_adding) = (value, false)}
+      on.close={@is_adding = false}
+    />
+  }
+}
+
+action forget(trial_id: Text, drought: Drought) {
+  overlap if running
+
+  book.remove_drought(trial_id, drought)
+  if await toasts.show_with_button("The drought was forgotten. No scores were touched.", "Undo") {
+    if not book.add_drought(trial_id, drought) {
+      toasts.show("Another drought now covers those days.", kind: :warning)
+    }
+  }
+}
+
+fn headline(trial: Trial, study: Study?) -> Text {
+  found = study else return "No drought has been recorded"
+  best =
+    found.recoveries.first()?.net_change() else return "Too few walks to judge this drought yet"
+  names =
+    found.recoveries.filter(it => it.net_change() == best).map(it => trial.field.grasses[it.grass])
+  if names.size > 3 {
+    "{names.size} grasses came out of the drought equally well"
+  } else {
+    "{locale.list(names)} came out of the drought best"
+  }
+}
+
+view Findings(trial: Trial, drought: Drought, study: Study) {
+  live dates = study.recoveries.flat_map(it => it.readings.map(reading => reading.date))
+  live extremes = [study.recoveries.first(), study.recoveries.last()].filter_map(it => it?.grass)
+
+  if not study.uncorrected.is_empty() {
+    <p class="alert warning">
+      "There's no lean yet for {locale.list(study.uncorrected)}, so those scores count as given, and a "
+      "rise or fall that all the grasses share may only be the rater. Have two people walk in the same week."
+    </p>
+  }
+  if not @dates.is_empty()
+      and Timeline.over(@dates + [drought.first_day, drought.last_day]) is some(span) {
+    <LineChart
+      label="Each grass's score around the drought"
+      lines={study.recoveries.map(it => line_for(trial, it, span))}
+      ticks={span.ticks()}
+      droughts={span.bands([drought])}
+      picked_first={@extremes}
+    />
+  }
+  <section>
+    <h2>"Before, during and after"</h2>
+    <p class="muted">
+      "Each figure is a typical score for its period, for which a grass needs {min_scores} scores over {min_walks} "
+      "linked walks. Days are counted from the drought's end."
+    </p>
+    if not study.recoveries.is_empty() {
+      <RecoveryTable trial={trial} recoveries={study.recoveries}/>
+    }
+  </section>
+}
+
+fn line_for(trial: Trial, recovery: Recovery, span: Timeline) -> Line {
+  name = trial.field.grasses[recovery.grass]
+  dots = recovery.readings.map(it => some(Dot {
+    x: span.x(it.date),
+    value: it.score,
+    tip: "{name} on {locale.date(it.date)} ({it.rater}): {it.score}",
+  }))
+
+  Line { id: recovery.grass, name, dots }
+}

@@ -1,0 +1,78 @@
+import test_tabs { BrowserTab, css, role }
+import ../helpers { heading, open_with, rows }
+import ../rules/helpers as rule_helpers { trial_of }
+
+with test_tabs
+
+// The first two walks show that Bo gives two points more than Ada.
+const sheets: [(Str, Str, Str)] = [
+  ("2025-03-03", "Ada", "55 33"), ("2025-03-04", "Bo", "77 55"),
+  ("2025-06-01", "Ada", "77 55"), ("2025-06-21", "Ada", "77 55"),
+  ("2025-07-11", "Ada", "33 44"), ("2025-07-21", "Ada", "33 44"),
+  ("2025-08-10", "Bo", "77 77"), ("2025-09-09", "Bo", "77 77"),
+]
+
+fn record(tab: BrowserTab, first: Str, last: Str) {
+  tab.click("Record a drought")
+  tab.type("First dry day", first)
+  tab.type("Last dry day", last)
+  tab.click("Record")
+}
+
+fn after_july(walks: [(Str, Str, Str)]) -> BrowserTab {
+  tab = open_with(trial_of("Bent, Bent, Rye, Rye"), walks, "/?view=drought")
+  expect heading(tab) == "No drought has been recorded"
+  record(tab, "2025-07-01", "2025-07-31")
+  tab
+}
+
+test "the table and the chart show recovery with the raters' leans taken out" {
+  tab = after_july(sheets)
+  tab.reload()
+  expect heading(tab) == "Rye came out of the drought best"
+  expect tab.count(css(".alert")) == 0
+  expect rows(tab, "recovery")
+    == ["Rye 6.0 5.0 6.0 −1.0 0.0 By day 10", "Bent 8.0 4.0 6.0 −4.0 −2.0 Not by day 40"]
+
+  // The chart is 100 days wide, and runs from 4 points to 8.
+  tab.click("Pick out Rye")
+  expect tab.attribute(css(".picked path"), "d") == "M0,0h0 L20,0 L40,100 L50,100 L70,50 L100,50"
+  expect (tab.attribute(css(".drought"), "style") else "").replace(" ", "")
+    .starts_with("left:30%;width:30%")
+}
+
+test "raters who can't be compared get a warning" {
+  tab = after_july(sheets[2..])
+  expect tab.has_text(css(".alert"), "There's no lean yet for Ada and Bo")
+}
+
+test "a drought that has just ended, or that nobody walked, isn't judged" {
+  tab = after_july(sheets[..7])
+  expect heading(tab) == "Too few walks to judge this drought yet"
+  expect rows(tab, "recovery")[0] == "Bent 8.0 4.0 – −4.0 – Not by day 10"
+  record(tab, "2020-07-01", "2020-07-01")
+  expect tab.count(css("#recovery")) == 0
+  tab.click("Jul 1 to Jul 31, 2025")
+  expect tab.count(css("#recovery")) == 1
+}
+
+test "a drought needs two days in order, which no other has" {
+  tab = after_july(sheets)
+  for (first, last, problem) in [
+    ("2025-09-01", "", "Give both days."),
+    ("2025-09-02", "2025-09-01", "A drought can't end before it begins."),
+    ("2025-07-31", "2025-08-05", "Another drought already covers some of those days."),
+  ] {
+    record(tab, first, last)
+    expect tab.is_visible(problem)
+    tab.click("Cancel")
+  }
+}
+
+test "forgetting a drought can be undone" {
+  tab = after_july(sheets)
+  tab.click("Forget this drought")
+  expect heading(tab) == "No drought has been recorded"
+  tab.click("Undo")
+  expect heading(tab) == "Rye came out of the drought best"
+}

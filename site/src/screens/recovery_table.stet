@@ -1,0 +1,58 @@
+import extra/data_table { column }
+import fields
+import ../parts/figures { Lead }
+import ../rules/points { Points }
+import ../rules/recovery { Comeback, Recovery, close_enough }
+import ../rules/trial { Trial }
+
+data Row {
+  grass: Int, name: Text, before: Points?, during: Points?, after: Points?, loss: Points?, net_change: Points?,
+  days: Int?, comeback: Text,
+}
+pub Row is fields.Fields
+
+pub view RecoveryTable(trial: Trial, recoveries: [Recovery]) {
+  live columns = [
+    column("name", "Grass"), column("before", "Before"), column("during", "In drought"), column("after", "After"),
+    column("loss", "Change in drought"), column("net_change", "Net change"), column("days", "Back to within {close_enough}"),
+  ]
+  live table = data_table.table(recoveries.map(it => row_for(trial, it)), row => "{row.grass}", @columns, default_sort: "-net_change")
+
+  <data_table.Table table={@table} label="Recovery" id="recovery" cards={false}>
+    view cell(row, field) {
+      match field {
+        "name" => <strong>{row.name}</strong>
+        "loss" => <Lead points={row.loss}/>
+        "net_change" => <Lead points={row.net_change}/>
+        "days" => <span class.muted={row.days is none}>{row.comeback}</span>
+        else => {
+          text = @table.cell_text(row, field)
+          if text.is_empty() { "–" } else { {text} }
+        }
+      }
+    }
+  </data_table.Table>
+  if @table.page_count > 1 { <data_table.Footer table={@table}/> }
+}
+
+fn row_for(trial: Trial, recovery: Recovery) -> Row {
+  Row {
+    grass: recovery.grass,
+    name: trial.field.grasses[recovery.grass],
+    before: recovery.before,
+    during: recovery.during,
+    after: recovery.after,
+    loss: recovery.loss(),
+    net_change: recovery.net_change(),
+    days: if recovery.comeback is :by_day(day) { day } else { none },
+    comeback: describe(recovery.comeback),
+  }
+}
+
+fn describe(comeback: Comeback) -> Text {
+  match comeback {
+    :by_day(day) => "By day {day}"
+    :not_by_day(day) => "Not by day {day}"
+    :unknown => "–"
+  }
+}
