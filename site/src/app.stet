@@ -8,6 +8,7 @@ import ./book
 import ./rules/trial { Trial }
 import ./screens/drought_screen { DroughtScreen }
 import ./screens/plots_screen { PlotsScreen }
+import ./screens/raters_screen { RatersScreen }
 import ./screens/scoring_screen { ScoringScreen }
 import ./screens/standings_screen { StandingsScreen }
 import ./screens/start_walk { StartWalk }
@@ -32,6 +33,7 @@ table Screen | label: Str {
   standings  | "Standings"
   drought | "Drought"
   plots      | "Plots"
+  raters | "Raters"
   walks      | "Walks"
 }
 
@@ -46,6 +48,7 @@ view Shell(trial: Trial) {
         <NavLink to={:standings}><Icon name={icons.trophy}/></NavLink>
         <NavLink to={:drought}><Icon name={icons.sun}/></NavLink>
         <NavLink to={:plots}><Icon name={icons.layout_grid}/></NavLink>
+        <NavLink to={:raters}><Icon name={icons.scale}/></NavLink>
         <NavLink to={:walks}><Icon name={icons.notebook_text}/></NavLink>
       </nav>
       <div class="actions"><StartWalk trial_id={trial.id}/></div>
@@ -55,6 +58,7 @@ view Shell(trial: Trial) {
         :standings => <StandingsScreen trial={trial} walks={book.walks}/>
         :drought => <DroughtScreen trial={trial} walks={book.walks}/>
         :plots => <PlotsScreen trial={trial} walks={book.walks}/>
+        :raters => <RatersScreen trial={trial} walks={book.walks}/>
         :walks => <WalksScreen trial={trial} walks={book.walks}/>
       }
     </main>

@@ -1,4 +1,5 @@
 // Ranks the grasses over some set of walks, and says why any of them can't be ranked.
+import ./grid { Grid }
 import ./linking { is_island }
 import ./points { Points, from_parts }
 import ./polish
@@ -121,4 +122,12 @@ pub fn Standings.in_order(self) -> List<Standing> {
 // What a grass would score on a typical one of these walks.
 pub fn Standings.score(self, grass: Int) -> Points? {
   (try @grasses[grass].lead()) + from_parts(try points.median(polish.present(@levels)))
+}
+
+// How far a ranked grass was above the middle one on a single walk that scored it.
+pub fn Standings.lead_on(self, means: Grid, grass: Int, walk: Int) -> Points? {
+  claim if result is not none { means.rows[grass][walk] is not none and @grasses[grass].verdict is :ranked(_) }
+
+  if @grasses[grass].lead() is none { return none }
+  from_parts((try means.rows[grass][walk]) - (try @levels[walk]))
 }

@@ -1,0 +1,37 @@
+import test_tabs { css, role }
+import ../helpers { heading, open_with, small_trial, small_year }
+
+with test_tabs
+
+test "each rater's lean is shown, or the reason that it can't be" {
+  tab = open_with(small_trial(), small_year + [("2025-05-05", "Cy", "111 111")], "/?view=raters")
+  expect heading(tab) == "Bo gives 2.0 points more than Ada"
+  expect tab.texts(css("#leans li")) == [
+    "Ada 4 walks −1.0",
+    "Bo 4 walks +1.0",
+    "Cy 1 walk Not linked to the others by a shared week –",
+  ]
+  expect tab.count(css(".bar")) == 2 and tab.count(css("li:first-child .strict")) == 1
+}
+
+test "the picture follows a cell through the polish" {
+  // On that walk the level is 6, and Bent's usual lead is 1.5.
+  tab = open_with(small_trial(), small_year, "/?view=raters")
+  for (stage, value) in [("As scored", "8.0"), ("Walks taken out", "+2.0"), ("Left over", "+0.5")] {
+    tab.click(stage)
+    expect tab.is_visible(role(:img, "Bent, Bo on Jul 8, 2025: {value}"))
+  }
+}
+
+test "a grass that a walk skipped stays blank at every stage" {
+  tab = open_with(small_trial(), small_year + [("2025-05-05", "Cy", "x55 5x5")], "/?view=raters")
+  for stage in ["As scored", "Walks taken out", "Left over"] {
+    tab.click(stage)
+    expect (tab.count(css(".cell")), tab.count(css(".blank"))) == (26, 1)
+  }
+}
+
+test "with no walks, there's nobody to compare" {
+  expect heading(open_with(small_trial(), [], "/?view=raters"))
+    == "No two raters can be compared yet"
+}
