@@ -19,6 +19,8 @@ hgroup p, p.muted { max-width: 46rem }
 .brand { font-family: var(--font-heading); font-size: 1.1rem }
 .eyebrow { color: var(--primary-text); font-size: .8rem; font-weight: 600; letter-spacing: .06em; text-transform: uppercase }
 
+a.grass { color: inherit; font-weight: 600 }
+
 /* A figure above the middle is green, and one below it is the color of straw. */
 .lead {
   display: inline-block;

@@ -7,6 +7,7 @@ import widgets/tooltips
 import ./book
 import ./rules/trial { Trial }
 import ./screens/drought_screen { DroughtScreen }
+import ./screens/grass_screen { GrassScreen }
 import ./screens/plots_screen { PlotsScreen }
 import ./screens/raters_screen { RatersScreen }
 import ./screens/scoring_screen { ScoringScreen }
@@ -55,6 +56,7 @@ view Shell(trial: Trial) {
     </header>
     <main class="flow" key={trial.id}>
       match @screen {
+        :standings if asked_grass(trial) is some(grass) => <GrassScreen key={grass} trial={trial} walks={book.walks} grass={grass}/>
         :standings => <StandingsScreen trial={trial} walks={book.walks}/>
         :drought => <DroughtScreen trial={trial} walks={book.walks}/>
         :plots => <PlotsScreen trial={trial} walks={book.walks}/>
@@ -65,6 +67,11 @@ view Shell(trial: Trial) {
     <toasts.ToastList/>
     <tooltips.Tooltips/>
   </div>
+}
+
+fn asked_grass(trial: Trial) -> Size? {
+  grass = try Size.of(try router.query("grass")?.to_int())
+  if grass < trial.field.grasses.size { grass } else { none }
 }
 
 view NavLink(to: Screen, children: view()) {

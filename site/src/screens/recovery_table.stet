@@ -21,7 +21,7 @@ pub view RecoveryTable(trial: Trial, recoveries: [Recovery]) {
   <data_table.Table table={@table} label="Recovery" id="recovery" cards={false}>
     view cell(row, field) {
       match field {
-        "name" => <strong>{row.name}</strong>
+        "name" => <a class="grass" href="?grass={row.grass}">{row.name}</a>
         "loss" => <Lead points={row.loss}/>
         "net_change" => <Lead points={row.net_change}/>
         "days" => <span class.muted={row.days is none}>{row.comeback}</span>

@@ -77,7 +77,7 @@ view Unranked(trial: Trial, grasses: [Standing]) {
       for standing in grasses {
         <li>
           <div>
-            {trial.field.grasses[standing.grass]}
+            <a class="grass" href="?grass={standing.grass}">{trial.field.grasses[standing.grass]}</a>
             <small>
               "{standing.scores.with_noun("score", "scores")} on {standing.walks.with_noun("walk", "walks")}"
             </small>

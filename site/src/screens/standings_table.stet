@@ -43,7 +43,7 @@ pub view StandingsTable(trial: Trial, overall: Standings, by_season: Seasons) {
   <data_table.Table table={@table} label="Standings" id="standings" cards={false}>
     view cell(row, field) {
       match field {
-        "name" => <strong>{row.name}</strong>
+        "name" => <a class="grass" href="?grass={row.grass}">{row.name}</a>
         "spring" => <Lead points={row.spring}/>
         "summer" => <Lead points={row.summer}/>
         "autumn" => <Lead points={row.autumn}/>

@@ -1,0 +1,45 @@
+import test_tabs { css }
+import ../helpers { heading, open_with, rows, small_trial, small_year }
+
+with test_tabs
+
+test "a grass's page has its standing, its lead on each walk and its scores" {
+  tab = open_with(small_trial(), small_year)
+  tab.click("Rye")
+  expect tab.texts(css("#summary"))
+    == ["Ranked 2 of 3, with a typical score of 5.5, from 16 scores on 8 walks."]
+
+  // The walks' levels are 5, 4, 5.5 and 3.5 for Ada, and two more for Bo.
+  expect rows(tab, "scores") == [
+    "Dec 2, 2025 Bo 5 5 −0.5",
+    "Dec 1, 2025 Ada 3 3 −0.5",
+    "Oct 7, 2025 Bo 8 8 +0.5",
+    "Oct 6, 2025 Ada 6 6 +0.5",
+    "Jul 8, 2025 Bo 4 4 −2.0",
+    "Jul 7, 2025 Ada 2 2 −2.0",
+    "Apr 8, 2025 Bo 9 9 +2.0",
+    "Apr 7, 2025 Ada 7 7 +2.0",
+  ]
+  expect (tab.attribute(css(".picked path"), "d") else "").starts_with("M0,0h0 L0.4,0 L38,100")
+  expect tab.texts(css(".tick")) == ["May 2025", "Jul 2025", "Sep 2025", "Nov 2025"]
+}
+
+test "a skip and a corrected score are shown as they were entered" {
+  tab = open_with(small_trial(), [("2025-04-07", "Ada", "657 7x5")], "/?grass=0")
+  expect tab.texts(css("#summary")) == ["Not ranked, with only 1 score on 1 walk."]
+  tab.click("Apr 7, 2025")
+  tab.click("Plot 101: 6")
+  tab.click("Score 8")
+  tab.back()
+  expect rows(tab, "scores") == ["Apr 7, 2025 Ada 6 8 skipped –"]
+  expect tab.texts(css("del")) == ["6"]
+}
+
+test "an address that names nothing shows the standings" {
+  tab = open_with(
+    small_trial(),
+    small_year,
+    each("/?grass=3", "/?grass=-1", "/?walk=gone", "/?view=x"),
+  )
+  expect heading(tab) == "Bent holds up through every season"
+}
