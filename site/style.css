@@ -45,10 +45,17 @@ a.grass { color: inherit; font-weight: 600 }
 .score-8 { --turf: #37823f; --on-turf: #fff }
 .score-9 { --turf: #1b5e33; --on-turf: #fff }
 
-.field-map { display: grid; grid-template-columns: repeat(var(--columns), minmax(2.1rem, 8.5rem)); gap: 4px; margin: -4px; padding: 4px; overflow-x: auto }
+.field-map { display: grid; grid-template-columns: repeat(var(--columns), minmax(var(--least-width, 2.1rem), 8.5rem)); gap: 4px; margin: -4px; padding: 4px; overflow-x: auto }
+.field-map.roomy { --least-width: 5.5rem }
 .tile { display: grid; width: 100%; min-height: clamp(2.7rem, 5.4vw, 4.2rem); align-content: center; padding: 2px; overflow: hidden; border: 1px solid light-dark(#0000001a, #ffffff1a); border-radius: 6px; line-height: 1.25; text-align: center; text-decoration: none }
 .tile small { overflow: hidden; color: inherit; font-size: .72rem; text-overflow: ellipsis; white-space: nowrap }
 .tile b { min-height: 1.25em; font-size: clamp(.85rem, 1.6vw, 1.2rem) }
 .tile[aria-current="true"] { box-shadow: 0 0 0 1px var(--background), 0 0 0 3px var(--foreground) }
 
-.shell > header > .actions { display: flex; align-items: center; gap: .5rem }
+.shell > header > .actions { display: flex; align-items: center; gap: .5rem; min-width: 0 }
+.trial-menu { flex: 0 1 auto; min-width: 0; max-width: 13rem }
+.trial-menu span { overflow: hidden; text-overflow: ellipsis; white-space: nowrap }
+
+@media (max-width: 75rem) {
+  .brand span { position: absolute; width: 1px; overflow: hidden; clip-path: inset(50%) }
+}

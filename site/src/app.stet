@@ -2,17 +2,22 @@
 import icons { Icon }
 import router
 import site
+import widgets/dialog
 import widgets/toasts
 import widgets/tooltips
 import ./book
+import ./rules/sample
 import ./rules/trial { Trial }
 import ./screens/drought_screen { DroughtScreen }
 import ./screens/grass_screen { GrassScreen }
+import ./screens/new_trial_screen { NewTrialScreen }
 import ./screens/plots_screen { PlotsScreen }
 import ./screens/raters_screen { RatersScreen }
 import ./screens/scoring_screen { ScoringScreen }
 import ./screens/standings_screen { StandingsScreen }
 import ./screens/start_walk { StartWalk }
+import ./screens/trial_menu { TrialMenu }
+import ./screens/trial_screen { TrialScreen }
 import ./screens/walks_screen { WalksScreen }
 
 // Screens are chosen by the query string, so the page works from any folder of any static host.
@@ -32,10 +37,12 @@ view Page() {
 
 table Screen | label: Str {
   standings  | "Standings"
-  drought | "Drought"
+  drought    | "Drought"
   plots      | "Plots"
-  raters | "Raters"
+  raters     | "Raters"
   walks      | "Walks"
+  trial      | "Trial"
+  new_trial  | "New trial"
 }
 
 live screen = Screen.from_name(router.query("view") else "") else :standings
@@ -44,7 +51,7 @@ view Shell(trial: Trial) {
   <div class="shell">
     <title>"{@screen.label} · Turf Plot Score Book"</title>
     <header>
-      <a class="brand" href="?"><Icon name={icons.sprout}/>"Turf Plot Score Book"</a>
+      <a class="brand" href="?"><Icon name={icons.sprout}/><span>"Turf Plot Score Book"</span></a>
       <nav>
         <NavLink to={:standings}><Icon name={icons.trophy}/></NavLink>
         <NavLink to={:drought}><Icon name={icons.sun}/></NavLink>
@@ -52,18 +59,34 @@ view Shell(trial: Trial) {
         <NavLink to={:raters}><Icon name={icons.scale}/></NavLink>
         <NavLink to={:walks}><Icon name={icons.notebook_text}/></NavLink>
       </nav>
-      <div class="actions"><StartWalk trial_id={trial.id}/></div>
+      <div class="actions"><TrialMenu open={trial}/><StartWalk trial_id={trial.id}/></div>
     </header>
     <main class="flow" key={trial.id}>
+      if trial.id == sample.id and @screen is :standings {
+        <p class="alert sample">
+          <span>
+            "This trial is made up. Try a walk through it, or "
+            <a href="?view=new_trial">"set up your own"</a>"."
+          </span>
+        </p>
+      }
       match @screen {
-        :standings if asked_grass(trial) is some(grass) => <GrassScreen key={grass} trial={trial} walks={book.walks} grass={grass}/>
+        :standings if asked_grass(trial) is some(grass) => <GrassScreen
+          key={grass}
+          trial={trial}
+          walks={book.walks}
+          grass={grass}
+        />
         :standings => <StandingsScreen trial={trial} walks={book.walks}/>
         :drought => <DroughtScreen trial={trial} walks={book.walks}/>
         :plots => <PlotsScreen trial={trial} walks={book.walks}/>
         :raters => <RatersScreen trial={trial} walks={book.walks}/>
         :walks => <WalksScreen trial={trial} walks={book.walks}/>
+        :trial => <TrialScreen trial={trial} walks={book.walks}/>
+        :new_trial => <NewTrialScreen/>
       }
     </main>
+    <dialog.ConfirmDialog/>
     <toasts.ToastList/>
     <tooltips.Tooltips/>
   </div>

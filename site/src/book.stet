@@ -17,15 +17,18 @@ pub live has_save_failed = @saved_trials.has_failed or @saved_walks.has_failed
 pub live trials = @saved_trials.all.values().sorted_by(trial => trial.name)
 pub live open_trial: Trial? = @saved_trials.all.get(@open_id) else @trials.first()
 
-// The open trial's walks, oldest first.
-pub live walks: List<Walk> = @saved_walks.all.values()
-  .filter(walk => @open_trial?.id == walk.trial_id)
-  .sorted_by(walk => (walk.date, walk.rater, walk.id))
+pub live walks: List<Walk> = if @open_trial is some(shown) { walks_of(shown.id) } else { [] }
+
+// A trial's walks, oldest first.
+fn walks_of(trial_id: Str) -> List<Walk> {
+  @saved_walks.all.values()
+    .filter(it => it.trial_id == trial_id)
+    .sorted_by(it => (it.date, it.rater, it.id))
+}
 
 task offer_sample {
-  run while not @is_loading
+  run while not @is_loading and @saved_trials.all.is_empty()
 
-  if not @saved_trials.all.is_empty() { return }
   add_trial(sample.sample_trial())
   for walk in sample.sample_walks() { add_walk(walk) }
 }
@@ -64,19 +67,25 @@ pub fn discard_walk(id: Str) -> Bool {
   is_blank
 }
 
-pub fn set_plot_aside(trial_id: Str, plot: Int, is_set_aside: Bool) {
-  @saved_trials.change(trial_id, it => {
-    it.plots_set_aside.retain(other => other != plot)
-    if is_set_aside { it.plots_set_aside.push(plot) }
-  })
+// A trial can only be discarded while all its walks could be.
+pub fn discard_trial(id: Str) -> Bool {
+  its_walks = walks_of(id)
+  if not its_walks.all(it => it.is_blank()) { return false }
+  for blank in its_walks { _ = discard_walk(blank.id) }
+  @saved_trials.remove(id)
+  true
 }
+
+// A trial holds no scores, so unlike a walk, it can be changed in any way.
+pub fn change_trial(id: Str, change: fn(edit Trial)) { @saved_trials.change(id, change) }
 
 pub fn add_drought(trial_id: Str, drought: Drought) -> Bool {
   var was_added = false
-  @saved_trials.change(trial_id, it => was_added = it.add_drought(drought))
+  change_trial(trial_id, it => was_added = it.add_drought(drought))
   was_added
 }
 
-pub fn remove_drought(trial_id: Str, drought: Drought) {
-  @saved_trials.change(trial_id, it => it.droughts.retain(other => other != drought))
+pub fn open(id: Str) {
+  @open_id = id
+  _ = Storage.set(:local, "open trial", id)
 }

@@ -1,5 +1,5 @@
-// A line for each grass or plot, of which a few are picked out in color. Only the lines are SVG, so that
-// the words and dots keep their size on any screen.
+// A line for each grass or plot, of which a few are picked out in color. Only the lines are SVG, so
+// that the words and dots keep their size on any screen.
 import ../rules/points { Points, signed }
 import ./scale { Scale }
 
@@ -32,11 +32,7 @@ pub view LineChart(
   )
 
   fn toggle(id: Int) {
-    @own_picks = if @picks.has(id) {
-      @picks.filter(other => other != id)
-    } else {
-      @picks + [id]
-    }
+    @own_picks = if @picks.has(id) { @picks.filter(other => other != id) } else { @picks + [id] }
 
     @pointed_at = none
   }

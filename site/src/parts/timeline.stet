@@ -15,24 +15,32 @@ pub fn Timeline.over(dates: [time.Date]) -> Timeline? {
 
 fn Timeline.days(self) -> Int { time.days_between(@first, @last) }
 
-pub fn Timeline.x(self, date: time.Date) -> F64 { percent(time.days_between(@first, date), 0, @days()) }
+pub fn Timeline.x(self, date: time.Date) -> F64 {
+  percent(time.days_between(@first, date), 0, @days())
+}
 
 // A long span is marked by months, and a short one by days.
 pub fn Timeline.ticks(self) -> List<Tick> {
   months = @first.months_until(@last)
   if months < 5 {
     step = @days() / max_ticks + 1
-    dates = List.filled_by(@days() / step + 1, at => @first.plus_days(at * step)).filter_map(it => it)
+    dates =
+      List.filled_by(@days() / step + 1, at => @first.plus_days(at * step)).filter_map(it => it)
     return dates.map(date => Tick { x: @x(date), label: locale.date(date, :month_and_day) })
   }
 
-  List.filled_by(max_ticks, at => @first.with_day(1).plus_months(1 + at * (months / max_ticks + 1)))
+  List
+    .filled_by(max_ticks, at => @first.with_day(1).plus_months(1 + at * (months / max_ticks + 1)))
     .filter_map(it => it)
     .filter(date => date <= @last)
-    .map(date => Tick { x: @x(date), label: "{locale.month_name(date.month, short: true)} {date.year}" })
+    .map(date => Tick {
+      x: @x(date),
+      label: "{locale.month_name(date.month, short: true)} {date.year}",
+    })
 }
 
 pub fn Timeline.bands(self, droughts: [Drought]) -> List<Band> {
-  droughts.filter(it => it.last_day >= @first and it.first_day <= @last)
+  droughts
+    .filter(it => it.last_day >= @first and it.first_day <= @last)
     .map(it => Band { from: @x(max(it.first_day, @first)), to: @x(min(it.last_day, @last)) })
 }

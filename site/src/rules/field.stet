@@ -1,5 +1,6 @@
 // The plots on the ground, and the grass that grows in each.
 import json { Json }
+import unicode
 
 // A plot's number is its row followed by two digits for its column, so 305 is fifth in row 3.
 pub const max_columns = 99
@@ -40,4 +41,12 @@ pub fn Field.plot(self, number: Int) -> Plot? {
 
 pub fn Field.plots_of(self, grass: Int) -> List<Plot> { @plots.filter(plot => plot.grass == grass) }
 
-pub fn Field.rename(edit self, grass: Size, name: Str) { @grasses[grass] = name }
+// Returns false, and changes nothing, if the name is blank or is another grass's.
+pub fn Field.rename(edit self, grass: Size, name: Str) -> Bool {
+  claim @plots == old @plots
+
+  owner = @grasses.find_where(other => unicode.name_key(other) == unicode.name_key(name))
+  if name.is_blank() or (owner else grass) != grass { return false }
+  @grasses[grass] = name
+  true
+}

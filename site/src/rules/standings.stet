@@ -126,7 +126,9 @@ pub fn Standings.score(self, grass: Int) -> Points? {
 
 // How far a ranked grass was above the middle one on a single walk that scored it.
 pub fn Standings.lead_on(self, means: Grid, grass: Int, walk: Int) -> Points? {
-  claim if result is not none { means.rows[grass][walk] is not none and @grasses[grass].verdict is :ranked(_) }
+  claim if result is not none {
+    means.rows[grass][walk] is not none and @grasses[grass].verdict is :ranked(_)
+  }
 
   if @grasses[grass].lead() is none { return none }
   from_parts((try means.rows[grass][walk]) - (try @levels[walk]))

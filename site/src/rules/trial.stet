@@ -34,8 +34,16 @@ pub fn Trial.counted_plots(self, grass: Int) -> List<Plot> {
 
 // Returns false, and adds nothing, if another drought has any of the same days.
 pub fn Trial.add_drought(edit self, drought: Drought) -> Bool {
-  if @droughts.any(it => it.first_day <= drought.last_day and drought.first_day <= it.last_day) { return false }
+  if @droughts.any(it => it.first_day <= drought.last_day and drought.first_day <= it.last_day) {
+    return false
+  }
+
   @droughts.push(drought)
   @droughts.sort_by(it => it.first_day)
   true
+}
+
+pub fn Trial.set_plot_aside(edit self, plot: Int, is_set_aside: Bool) {
+  @plots_set_aside.retain(other => other != plot)
+  if is_set_aside { @plots_set_aside.push(plot) }
 }

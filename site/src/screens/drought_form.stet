@@ -14,10 +14,22 @@ pub view DroughtForm(trial: Trial, on.add: Drought, on.close) {
   var problem = ""
 
   fn save() {
-    (some(first), some(last)) = (@first_day, @last_day) else { @problem = "Give both days."; return }
-    if last < first { @problem = "A drought can't end before it begins."; return }
+    (some(first), some(last)) = (@first_day, @last_day) else {
+      @problem = "Give both days."
+      return
+    }
+
+    if last < first {
+      @problem = "A drought can't end before it begins."
+      return
+    }
+
     drought = Drought { first_day: first, last_day: last }
-    if book.add_drought(trial.id, drought) { on.add(drought) } else { @problem = "Another drought already covers some of those days." }
+    if book.add_drought(trial.id, drought) {
+      on.add(drought)
+    } else {
+      @problem = "Another drought already covers some of those days."
+    }
   }
 
   <dialog.Dialog aria-label="Record a drought" on.close={on.close()}>

@@ -54,7 +54,7 @@ pub view DroughtScreen(trial: Trial, walks: [Walk]) {
 action forget(trial_id: Text, drought: Drought) {
   overlap if running
 
-  book.remove_drought(trial_id, drought)
+  book.change_trial(trial_id, it => it.droughts.retain(other => other != drought))
   if await toasts.show_with_button("The drought was forgotten. No scores were touched.", "Undo") {
     if not book.add_drought(trial_id, drought) {
       toasts.show("Another drought now covers those days.", kind: :warning)

@@ -15,7 +15,9 @@ pub fn describe_finding(finding: Finding) -> Text {
   }
 }
 
-fn distance(gap: Points) -> Text { if gap < 0 { "{-gap} points below" } else { "{gap} points above" } }
+fn distance(gap: Points) -> Text {
+  if gap < 0 { "{-gap} points below" } else { "{gap} points above" }
+}
 
 // One plot's gap on each walk, beside those of the other plots of its grass.
 pub view PlotDetail(trial: Trial, report: Report, reports: [Report]) {
@@ -32,13 +34,21 @@ pub view PlotDetail(trial: Trial, report: Report, reports: [Report]) {
           if @is_set_aside { " Its scores are kept, and are left out of the standings." }
         </p>
       </hgroup>
-      <button on.click={book.set_plot_aside(trial.id, @number, not @is_set_aside)}>
+      <button
+        on.click={book.change_trial(trial.id, it => it.set_plot_aside(@number, not @is_set_aside))}
+      >
         if @is_set_aside { "Count this plot again" } else { "Set this plot aside" }
       </button>
     </header>
     if Timeline.over(@family.flat_map(it => it.comparisons.map(one => one.date))) is some(span) {
-      <LineChart label="Each plot's gap from the others, walk by walk" lines={@family.map(it => line_for(it, span))}
-        ticks={span.ticks()} droughts={span.bands(trial.droughts)} picked_first={[@number]} shows_leads={true}/>
+      <LineChart
+        label="Each plot's gap from the others, walk by walk"
+        lines={@family.map(it => line_for(it, span))}
+        ticks={span.ticks()}
+        droughts={span.bands(trial.droughts)}
+        picked_first={[@number]}
+        shows_leads={true}
+      />
     }
   </section>
 }
@@ -46,7 +56,12 @@ pub view PlotDetail(trial: Trial, report: Report, reports: [Report]) {
 fn line_for(report: Report, span: Timeline) -> Line {
   dots = report.comparisons.map(it => {
     gap = from_parts(it.gap)
-    some(Dot { x: span.x(it.date), value: gap, tip: "{it.rater} gave {it.score} on {locale.date(it.date)}: {signed(gap)}" })
+    some(Dot {
+      x: span.x(it.date),
+      value: gap,
+      tip: "{it.rater} gave {it.score} on {locale.date(it.date)}: {signed(gap)}",
+    })
   })
+
   Line { id: report.plot.number(), name: "Plot {report.plot.number()}", dots }
 }

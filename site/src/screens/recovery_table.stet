@@ -1,22 +1,40 @@
-import extra/data_table { column }
 import fields
+import extra/data_table { column }
 import ../parts/figures { Lead }
 import ../rules/points { Points }
 import ../rules/recovery { Comeback, Recovery, close_enough }
 import ../rules/trial { Trial }
 
 data Row {
-  grass: Int, name: Text, before: Points?, during: Points?, after: Points?, loss: Points?, net_change: Points?,
-  days: Int?, comeback: Text,
+  grass: Int,
+  name: Text,
+  before: Points?,
+  during: Points?,
+  after: Points?,
+  loss: Points?,
+  net_change: Points?,
+  days: Int?,
+  comeback: Text,
 }
+
 pub Row is fields.Fields
 
 pub view RecoveryTable(trial: Trial, recoveries: [Recovery]) {
   live columns = [
-    column("name", "Grass"), column("before", "Before"), column("during", "In drought"), column("after", "After"),
-    column("loss", "Change in drought"), column("net_change", "Net change"), column("days", "Back to within {close_enough}"),
+    column("name", "Grass"),
+    column("before", "Before"),
+    column("during", "In drought"),
+    column("after", "After"),
+    column("loss", "Change in drought"),
+    column("net_change", "Net change"),
+    column("days", "Back to within {close_enough}"),
   ]
-  live table = data_table.table(recoveries.map(it => row_for(trial, it)), row => "{row.grass}", @columns, default_sort: "-net_change")
+  live table = data_table.table(
+    recoveries.map(it => row_for(trial, it)),
+    row => "{row.grass}",
+    @columns,
+    default_sort: "-net_change",
+  )
 
   <data_table.Table table={@table} label="Recovery" id="recovery" cards={false}>
     view cell(row, field) {

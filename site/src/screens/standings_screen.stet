@@ -77,7 +77,9 @@ view Unranked(trial: Trial, grasses: [Standing]) {
       for standing in grasses {
         <li>
           <div>
-            <a class="grass" href="?grass={standing.grass}">{trial.field.grasses[standing.grass]}</a>
+            <a class="grass" href="?grass={standing.grass}">
+              {trial.field.grasses[standing.grass]}
+            </a>
             <small>
               "{standing.scores.with_noun("score", "scores")} on {standing.walks.with_noun("walk", "walks")}"
             </small>

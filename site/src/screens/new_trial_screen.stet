@@ -1,0 +1,138 @@
+// Sets up a trial, from a map of a field that's already sown or by drawing lots for a new one.
+import locale
+import page
+import router
+import unicode
+import widgets/tabs
+import ../book
+import ../parts/field_map { FieldMap }
+import ../rules/field { Column, Field, max_columns, max_rows }
+import ../rules/layout
+import ../rules/trial { Trial }
+
+table Source | label: Str {
+  map        | "I have a field map"
+  lots       | "Draw lots for me"
+}
+
+type Blocks = Int where 1 <= it <= max_rows, "Give a number from 1 to 999."
+type Plan = ready(Field) | refused(Text)
+
+pub view NewTrialScreen() {
+  var name = ""
+  var source = Source.map
+  var map = ""
+  var names = ""
+  var blocks: Blocks? = 3
+  var columns: Column? = 6
+  var seed = Random.below(1_000_000_000)
+  var has_tried = false
+  live plan: Plan = if @source is :map {
+    plan_from_map(@map)
+  } else {
+    plan_by_lots(@names, @blocks, @columns, @seed)
+  }
+
+  live problem: Text? = if @plan is :refused(why) {
+    why
+  } else if @name.is_blank() {
+    "Give the trial a name."
+  } else {
+    none
+  }
+
+  fn create() {
+    @has_tried = true
+    :ready(field) = @plan else return
+    if @problem is not none { return }
+    trial = Trial { id: page.uuid(), name: unicode.trim(@name), field }
+    book.add_trial(trial)
+    book.open(trial.id)
+    router.push("?view=trial")
+  }
+
+  <header>
+    <hgroup>
+      <p class="eyebrow">"New trial"</p>
+      <h1>"Lay out the field"</h1>
+      <p>
+        "Check the map before you create it, since scores are tied to plots and the layout can't change later."
+      </p>
+    </hgroup>
+  </header>
+  <form on.submit={create()}>
+    <label>"Name" <input placeholder="Tall fescue, sown 2026" value={edit @name}/></label>
+    <tabs.Tabs
+      id="source"
+      aria-label="Layout"
+      items={Source.all}
+      selected={@source}
+      on.select={@source = value}
+    >
+      view label(tab) { {tab.label} }
+    </tabs.Tabs>
+    <tabs.Panel id="source" class="stack">
+      if @source is :map {
+        <label>
+          "Field map"
+          <textarea
+            rows="4"
+            spellcheck="false"
+            placeholder="Kestrel, Marram, Vesper\nVesper, Kestrel, Marram"
+            value={edit @map}
+          ></textarea>
+          <small>
+            "Paste from a spreadsheet, or type a line for each row with commas between the grasses. A dash is a gap."
+          </small>
+        </label>
+      } else {
+        <label>
+          "Grasses"
+          <textarea rows="4" spellcheck="false" value={edit @names}></textarea>
+          <small>"One on each line."</small>
+        </label>
+        <div class="row lots">
+          <label>"Plots of each grass" <input inputmode="numeric" value={edit @blocks}/></label>
+          <label>"Plots in a row" <input inputmode="numeric" value={edit @columns}/></label>
+          <button type="button" on.click={@seed += 1}>"Draw again"</button>
+        </div>
+      }
+    </tabs.Panel>
+    if @plan is :ready(field) { <FieldPlan field={field}/> }
+    if @has_tried and @problem is some(why) { <p class="danger" role="alert">{why}</p> }
+    <footer><button class="primary">"Create the trial"</button></footer>
+  </form>
+}
+
+fn plan_from_map(map: Str) -> Plan {
+  :ready(layout.read_map(map) catch problem { return :refused(problem.message()) })
+}
+
+fn plan_by_lots(names: Str, blocks: Blocks?, columns: Column?, seed: Int) -> Plan {
+  count = blocks else return :refused("Say how many plots each grass gets.")
+  width = columns else return :refused("Say how many plots are in a row, up to {max_columns}.")
+  :ready(layout.draw_lots(names, count, width, seed) catch problem {
+    return :refused(problem.message())
+  })
+}
+
+pub view FieldPlan(field: Field) {
+  live singles = List
+    .filled_by(field.grasses.size, grass => grass)
+    .filter(grass => field.plots_of(grass).size == 1)
+
+  <p id="plan-summary" class="muted">
+    "{field.grasses.size} grasses in {field.plots.size} plots."
+    // A name that appears only once is often a misspelling.
+    if 1 <= @singles.size <= 5 {
+      " There's only one plot of {locale.list(@singles.map(grass => field.grasses[grass]))}."
+    }
+  </p>
+  <FieldMap field={field} label="The layout" class="roomy">
+    view tile(plot) {
+      <div class="tile sown">
+        <small>"{plot.number()}"</small><span>{field.grasses[plot.grass]}</span>
+      </div>
+    }
+  </FieldMap>
+}
