@@ -1,6 +1,7 @@
 // The trials and walks that this browser has saved. Nothing else on the page writes to them.
 import storage
 import time
+import ./rules/backup { Backup, spare_of }
 import ./rules/sample
 import ./rules/trial { Drought, Trial }
 import ./rules/walk { Mark, Walk }
@@ -43,9 +44,10 @@ pub fn add_trial(trial: Trial) {
   @saved_trials.set(trial.id, trial)
 }
 
-pub fn add_walk(walk: Walk) {
-  if @saved_walks.all.has(walk.id) or @saved_walks.unreadable.has(walk.id) { return }
-  @saved_walks.set(walk.id, walk)
+pub fn add_walk(new: Walk) -> ignorable Bool {
+  if @saved_walks.all.has(new.id) or @saved_walks.unreadable.has(new.id) { return false }
+  @saved_walks.set(new.id, new)
+  true
 }
 
 pub fn enter_mark(walk_id: Str, plot: Int, mark: Mark) {
@@ -88,4 +90,28 @@ pub fn add_drought(trial_id: Str, drought: Drought) -> Bool {
 pub fn open(id: Str) {
   @open_id = id
   _ = Storage.set(:local, "open trial", id)
+}
+
+pub type Arrival = added | extended | unchanged | differing
+
+// Adds what a backup has and this browser lacks. It's none, and nothing is added, if the same trial
+// is here with another layout.
+pub fn take_in(file: Backup) -> List<Arrival>? {
+  add_trial(file.trial)
+  if trial(file.trial.id)?.field.plots != file.trial.field.plots { return none }
+  file.walks.map(theirs => take_in_walk(theirs))
+}
+
+fn take_in_walk(theirs: Walk) -> Arrival {
+  if add_walk(theirs) { return :added }
+  var arrival = Arrival.differing
+  @saved_walks.change(theirs.id, mine => {
+    before = copy mine.marks
+    if mine.trial_id == theirs.trial_id and mine.catch_up(theirs) {
+      arrival = if mine.marks == before { :unchanged } else { :extended }
+    }
+  })
+
+  if arrival is :differing { add_walk(spare_of(theirs)) }
+  arrival
 }

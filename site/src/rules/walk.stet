@@ -15,6 +15,13 @@ pub fn Mark.score(self) -> Score? {
   }
 }
 
+pub fn Mark.describe(self) -> Text {
+  match self {
+    :scored(score) => "{score}"
+    :skipped => "skipped"
+  }
+}
+
 pub type Walk {
   pub readonly key id: Text,
   pub readonly trial_id: Text,
@@ -89,4 +96,34 @@ pub fn Walk.is_blank(self) -> Bool {
   }
 
   @marks.all((_, marks) => marks.all(mark => mark is :skipped))
+}
+
+// Takes the further marks that another device's copy of this walk has. Returns false, and takes
+// nothing, if the two copies tell different stories about some plot.
+pub fn Walk.catch_up(edit self, other: Walk) -> Bool {
+  claim if result { keeps_marks(other, self) } else { identical(self, old self) }
+
+  // No mark is made up. Each plot's marks are those of one copy or the other.
+  claim every plot: Int {
+    @history(plot) == (old self).history(plot) or @history(plot) == other.history(plot)
+  }
+
+  if not other.marks.all(
+    (plot, theirs) => theirs.starts_with(@history(plot)) or @history(plot).starts_with(theirs)
+  ) {
+    return false
+  }
+
+  for plot, theirs in other.marks {
+    if theirs.size > @history(plot).size { @marks[plot] = theirs }
+  }
+
+  true
+}
+
+// The same marks under another id, set aside so that they aren't counted twice.
+pub fn Walk.as_spare(self, id: Str, note: Str) -> Walk {
+  claim keeps_marks(self, result) and result.is_set_aside
+
+  Walk { ..self, id, note, is_set_aside: true }
 }

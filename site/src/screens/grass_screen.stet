@@ -12,7 +12,6 @@ import ../rules/ratings { Ratings }
 import ../rules/standings { Standings }
 import ../rules/trial { Trial }
 import ../rules/walk { Mark, Walk }
-import ./keypad { describe_mark }
 
 data Row { id: Text, at: Int, date: time.Date, rater: Text, lead: Points? }
 pub Row is fields.Fields
@@ -129,9 +128,9 @@ view ScoreTable(trial: Trial, walks: [Walk], grass: Size, rows: List<Row>) {
 view History(marks: [Mark]) {
   for at, mark in marks key at {
     if at + 1 < marks.size {
-      <del class="muted">{describe_mark(mark)}</del>" "
+      <del class="muted">{mark.describe()}</del>" "
     } else {
-      <span class="mark score-{mark.score() else 0}">{describe_mark(mark)}</span>
+      <span class="mark score-{mark.score() else 0}">{mark.describe()}</span>
     }
   }
 }

@@ -2,13 +2,6 @@ import icons { Icon }
 import widgets/shortcuts { KeyCaps }
 import ../rules/walk { Mark, Score }
 
-pub fn describe_mark(mark: Mark) -> Text {
-  match mark {
-    :scored(score) => "{score}"
-    :skipped => "skipped"
-  }
-}
-
 pub view Keypad(chosen: Mark?, can_go_back: Bool, on.mark: Mark, on.back, on.forward) {
   <div class="keypad">
     for score in 1..=9 {

@@ -10,7 +10,7 @@ import ../rules/field { Plot }
 import ../rules/route { next_unmarked, resume_at }
 import ../rules/trial { Trial }
 import ../rules/walk { Mark, Score, Walk }
-import ./keypad { Keypad, describe_mark }
+import ./keypad { Keypad }
 
 type Move = enter(Mark) | back | forward | refuse_zero
 
@@ -42,7 +42,7 @@ pub view ScoringScreen(trial: Trial, walk: Walk, first_plot: Int?) {
     number = @steps[at].number()
     book.enter_mark(walk.id, number, mark)
     @date_now = today()
-    @latest_news = "Plot {number}: {describe_mark(mark)}"
+    @latest_news = "Plot {number}: {mark.describe()}"
     @step = next_unmarked(@steps, book.walk(walk.id) else return, at + 1)
   }
 
@@ -129,7 +129,7 @@ view Position(plot: Plot, previous: Plot?, history: [Mark]) {
         </small>
       } else {
         <small class="warning">
-          "Entered {history.map(describe_mark).join(", then ")}. A change is kept beside it."
+          "Entered {history.map(it => it.describe()).join(", then ")}. A change is kept beside it."
         </small>
       }
     </p>
@@ -178,7 +178,7 @@ view Tile(number: Int, history: [Mark], is_current: Bool, on.choose) {
   <button
     class="plain tile score-{@mark?.score() else 0}"
     class.skipped={@mark is some(:skipped)}
-    aria-label="Plot {number}: {@mark.map(describe_mark) else "not reached"}"
+    aria-label="Plot {number}: {@mark.map(it => it.describe()) else "not reached"}"
     aria-current={is_current}
     on.click={on.choose()}
   >

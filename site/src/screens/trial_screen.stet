@@ -7,6 +7,7 @@ import ../book
 import ../rules/route { Route }
 import ../rules/trial { Hemisphere, Trial }
 import ../rules/walk { Walk }
+import ./files_section { FilesSection }
 import ./new_trial_screen { FieldPlan }
 
 pub view TrialScreen(trial: Trial, walks: [Walk]) {
@@ -26,6 +27,7 @@ pub view TrialScreen(trial: Trial, walks: [Walk]) {
     }
   </header>
   <FieldPlan field={trial.field}/>
+  <FilesSection trial={trial} walks={walks}/>
   <section>
     <h2>"Settings"</h2>
     <div class="columns">

@@ -1,0 +1,61 @@
+// The files that leave the page: a backup, which can come back in, and a spreadsheet.
+import codec
+import csv
+import json { Json }
+import sha256
+import ./field { Plot }
+import ./trial { Trial }
+import ./walk { Walk }
+
+pub data Backup { trial: Trial, walks: List<Walk> }
+pub Backup is Json { is_saved = true }
+
+// It's none unless every mark in it is for a plot of its own trial.
+pub fn read_backup(text: Str) -> Backup? {
+  backup = try json.try_decode<Backup>(text)
+  numbers = Set.of(backup.trial.field.plots.map(plot => plot.number()))
+  is_whole = backup.walks.all(
+    walk => walk.trial_id == backup.trial.id and walk.marks.all((plot, _) => numbers.has(plot))
+  )
+  if is_whole { backup } else { none }
+}
+
+// The id comes from the marks, so that opening a file twice makes only one spare.
+pub fn spare_of(walk: Walk) -> Walk {
+  digest = codec.hex(sha256.sha256(json.encode(walk.marks)))
+  walk.as_spare("{walk.id}-{digest[..16]}", "Another device's differing copy. {walk.note}".trim())
+}
+
+// There's a row for each plot that each walk reached. A skipped plot's score is blank.
+pub fn spreadsheet(trial: Trial, walks: [Walk]) -> Text {
+  var out = csv.Writer.for_people(',')
+  out.write_row([
+    "date", "rater", "plot", "row", "column", "grass", "score", "as entered", "set aside", "note",
+  ])
+  for walk in walks {
+    for plot in trial.field.plots {
+      if walk.mark(plot.number()) is not none { out.write_row(cells(trial, walk, plot)) }
+    }
+  }
+
+  // Excel needs this mark to read accents.
+  "\u{feff}{out.take_text()}"
+}
+
+fn cells(trial: Trial, walk: Walk, plot: Plot) -> List<Text> {
+  number = plot.number()
+  score = walk.score(number).map(it => "{it}") else ""
+  is_set_aside = walk.is_set_aside or trial.plots_set_aside.has(number)
+  [
+    "{walk.date}",
+    walk.rater,
+    "{number}",
+    "{plot.row}",
+    "{plot.column}",
+    trial.field.grasses[plot.grass],
+    score,
+    walk.history(number).map(mark => mark.describe()).join(" then "),
+    if is_set_aside { "yes" } else { "no" },
+    walk.note,
+  ]
+}

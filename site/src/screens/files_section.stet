@@ -1,0 +1,63 @@
+// Scores go from one device to another, or to a spreadsheet, as files.
+import browser
+import icons { Icon }
+import json
+import uploads { FileButton }
+import widgets/toasts
+import ../book { Arrival }
+import ../parts/today { today }
+import ../rules/backup { Backup, read_backup, spreadsheet }
+import ../rules/trial { Trial }
+import ../rules/walk { Walk }
+
+pub view FilesSection(trial: Trial, walks: [Walk]) {
+  fn download(text: Str, extension: Str) {
+    Files.download(File([text], "{trial.name} {today()}.{extension}"))
+  }
+
+  <section>
+    <h2>"Files"</h2>
+    <p class="muted">
+      "Scores are kept in this browser only, so save a backup now and then. Opening one from "
+      "another device adds its walks to yours, and never replaces a score."
+    </p>
+    <div class="row">
+      <button on.click={download(json.encode(Backup { trial, walks: walks.list() }), "json")}>
+        <Icon name={icons.download}/>"Save a backup"
+      </button>
+      <FileButton
+        accept=".json,application/json"
+        on.files={for file in value { open_backup(file) }}
+      >
+        <Icon name={icons.upload}/>"Open a backup"
+      </FileButton>
+      <button on.click={download(spreadsheet(trial, walks), "csv")}>
+        <Icon name={icons.sheet}/>"Export scores as CSV"
+      </button>
+    </div>
+  </section>
+}
+
+action open_backup(file: File) {
+  queue if running
+
+  text = await Files.read_text(file)
+  found = read_backup(text else "")
+    else return toasts.show("That file isn't a score book's backup.", kind: :error)
+  arrivals = book.take_in(found) else return toasts.show(
+    "That backup's layout doesn't match the trial that's here.",
+    kind: :error,
+  )
+  book.open(found.trial.id)
+  toasts.show(summary(arrivals), duration: 15s)
+}
+
+fn summary(arrivals: [Arrival]) -> Text {
+  var text = "{arrivals.count(it => it is :added).with_noun("walk", "walks")} added, and {arrivals.count(it => it is :extended)} brought up to date."
+  differing = arrivals.count(it => it is :differing)
+  if differing > 0 {
+    text.add(" {differing} differed from yours, so the file's version is kept too, set aside.")
+  }
+
+  text
+}
