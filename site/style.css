@@ -19,6 +19,7 @@ hgroup p, p.muted { max-width: 46rem }
 .brand { font-family: var(--font-heading); font-size: 1.1rem }
 .eyebrow { color: var(--primary-text); font-size: .8rem; font-weight: 600; letter-spacing: .06em; text-transform: uppercase }
 
+.sample-note { max-width: none; padding: .4rem .8rem; border-radius: var(--radius); background: color-mix(in oklab, var(--grass) 12%, transparent); font-size: .9rem }
 a.grass { color: inherit; font-weight: 600 }
 
 /* A figure above the middle is green, and one below it is the color of straw. */
@@ -58,4 +59,17 @@ a.grass { color: inherit; font-weight: 600 }
 
 @media (max-width: 75rem) {
   .brand span { position: absolute; width: 1px; overflow: hidden; clip-path: inset(50%) }
+}
+
+@media (40rem < width <= 60rem) {
+  .shell > header > nav svg { display: none }
+}
+
+/* On a phone each row is a card, and its figures sit four abreast under their labels. */
+@media (max-width: 40rem) {
+  .figures tbody tr { display: flex; flex-flow: row wrap; gap: .35rem 0 }
+  .figures tbody td:not(.wide-only) { display: grid; padding: 0; min-width: 0; flex: 0 0 25%; grid-template-columns: auto; justify-items: start; gap: .1rem }
+  .figures tbody td::before { width: auto; margin: 0; padding: 0 }
+  .figures tbody tr td.title { flex-basis: 100% }
+  .figures tbody tr td.half { flex-basis: 50% }
 }

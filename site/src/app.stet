@@ -32,6 +32,8 @@ view Page() {
     <ScoringScreen key={id} trial={trial} walk={walk} first_plot={router.query("plot")?.to_int()}/>
   } else if book.open_trial is some(trial) {
     <Shell trial={trial}/>
+  } else {
+    <main class="flow"><StorageWarnings/><NewTrialScreen/></main>
   }
 }
 
@@ -62,12 +64,12 @@ view Shell(trial: Trial) {
       <div class="actions"><TrialMenu open={trial}/><StartWalk trial_id={trial.id}/></div>
     </header>
     <main class="flow" key={trial.id}>
+      <StorageWarnings/>
       if trial.id == sample.id and @screen is :standings {
-        <p class="alert sample">
-          <span>
-            "This trial is made up. Try a walk through it, or "
-            <a href="?view=new_trial">"set up your own"</a>"."
-          </span>
+        <p class="sample-note">
+          "This trial is made up. Try a walk through it, or "
+          <a href="?view=new_trial">"set up your own"</a>
+          "."
         </p>
       }
       match @screen {
@@ -95,6 +97,19 @@ view Shell(trial: Trial) {
 fn asked_grass(trial: Trial) -> Size? {
   grass = try Size.of(try router.query("grass")?.to_int())
   if grass < trial.field.grasses.size { grass } else { none }
+}
+
+view StorageWarnings() {
+  if book.has_save_failed {
+    <p class="alert danger">
+      "This browser isn't saving. Save a backup before you close the page."
+    </p>
+  }
+  if book.unreadable_count > 0 {
+    <p class="alert warning">
+      "{book.unreadable_count.with_noun("saved record", "saved records")} can't be read. That's left as it is, and isn't in these results."
+    </p>
+  }
 }
 
 view NavLink(to: Screen, children: view()) {

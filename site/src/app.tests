@@ -17,16 +17,16 @@ test "the standings are those that were worked out by hand" {
   expect heading(tab) == "Bent holds up through every season"
   expect tab.has_text(css("#summary"), "48 scores of 3 grasses")
   expect rows(tab, "standings") == [
-    "1 Bent 7.0 0.0 +2.0 +1.0 +1.0 Holds up 16",
-    "2 Fescue 5.5 −1.0 0.0 −1.0 0.0 Weakest in spring 16",
-    "2 Rye 5.5 +1.0 −2.0 0.0 −1.0 Weakest in summer 16",
+    "Bent 1 7.0 Holds up 0.0 +2.0 +1.0 +1.0 16",
+    "Fescue 2 5.5 Weakest in spring −1.0 0.0 −1.0 0.0 16",
+    "Rye 2 5.5 Weakest in summer +1.0 −2.0 0.0 −1.0 16",
   ]
 }
 
 test "a season with one walk is left blank, and nobody holds up" {
   tab = open_with(small_trial(), small_year[..7])
   expect heading(tab) == "Still waiting for winter"
-  expect rows(tab, "standings")[0].ends_with("0.0 +2.0 +1.0 – Not yet proven 14")
+  expect rows(tab, "standings")[0].ends_with("Not yet proven 0.0 +2.0 +1.0 – 14")
 }
 
 test "a trial with no walks ranks nothing" {
@@ -39,7 +39,7 @@ test "a trial with no walks ranks nothing" {
 test "one skip can leave a grass short of scores in a season" {
   tab = open_with(small_trial(), small_year[..7] + [("2025-12-02", "Bo", "765 5x6")])
   expect heading(tab) == "No grass has held up through every season"
-  expect rows(tab, "standings")[0] == "1 Bent 7.0 0.0 +2.0 +1.0 – Not yet proven 15"
+  expect rows(tab, "standings")[0] == "Bent 1 7.0 Not yet proven 0.0 +2.0 +1.0 – 15"
 }
 
 test "the seasons' chart draws each lead, and picks out the grasses that are asked for" {
@@ -56,4 +56,49 @@ test "a line isn't drawn across a season that has no standing" {
   tab = open_with(small_trial(), small_year[..2] + small_year[4..])
   for name in ["Fescue", "Rye"] { tab.click("Pick out {name}") }
   expect tab.attribute(css(".picked path"), "d") == "M5,50h0 M65,0h0 L95,0"
+}
+
+test "a record that can't be read is reported, and left alone" {
+  tab = open_with(small_trial(), small_year)
+  expect tab.count(css(".alert")) == 0
+  tab.store_file("walks/torn", "\{".bytes)
+  tab.reload()
+  expect tab.has_text(css(".alert"), "1 saved record can't be read.")
+  expect tab.stored_file("walks/torn")?.text() == "\{"
+}
+
+test "if no trial can be read, one can still be set up" {
+  tab = open_tab("/")
+  tab.store_file("trials/sample", "\{".bytes)
+  tab.reload()
+  expect heading(tab) == "Lay out the field" and tab.count(css(".alert")) == 1
+}
+
+test "a link to a walk of another trial leads back to that trial" {
+  tab = open_with(small_trial(), small_year, "/?walk=sample-2025-12-01")
+  tab.click("Done")
+  expect heading(tab) == "45 walks by 5 raters"
+}
+
+test "every screen fits a phone and a tablet" {
+  set_time_limit(3m)
+  tab = open_tab("/")
+  tab.resize(each(360, 768), 740)
+  for query in [
+    "", "view=drought", "view=plots", "view=raters", "view=walks", "view=trial", "view=new_trial",
+    "grass=1", "walk=sample-2025-12-01",
+  ] {
+    tab.visit("/?{query}")
+    expect not tab.overflows_horizontally(css("html"))
+  }
+}
+
+test "nothing that's clicked or typed at random breaks the page" {
+  set_time_limit(3m)
+  tab = open_with(
+    small_trial(),
+    small_year,
+    each("/", "/?view=drought", "/?view=walks", "/?view=new_trial"),
+  )
+  tab.run_random_steps(40)
 }

@@ -15,6 +15,7 @@ var open_id = Storage.get(:local, "open trial") else sample.id
 
 pub live is_loading = @saved_trials.is_loading or @saved_walks.is_loading
 pub live has_save_failed = @saved_trials.has_failed or @saved_walks.has_failed
+pub live unreadable_count = @saved_trials.unreadable.size + @saved_walks.unreadable.size
 pub live trials = @saved_trials.all.values().sorted_by(trial => trial.name)
 pub live open_trial: Trial? = @saved_trials.all.get(@open_id) else @trials.first()
 

@@ -12,11 +12,11 @@
   inset-block: 0;
   min-width: 2px;
   padding-top: .2rem;
-  overflow: hidden;
+  display: flex;
+  justify-content: center;
   background: color-mix(in oklab, var(--straw) 17%, transparent);
   color: var(--warning);
   font-size: .75rem;
-  text-align: center;
 }
 
 .trace { position: absolute; inset: 0; color: var(--input); opacity: .45; pointer-events: none }

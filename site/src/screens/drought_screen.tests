@@ -32,7 +32,7 @@ test "the table and the chart show recovery with the raters' leans taken out" {
   expect heading(tab) == "Rye came out of the drought best"
   expect tab.count(css(".alert")) == 0
   expect rows(tab, "recovery")
-    == ["Rye 6.0 5.0 6.0 −1.0 0.0 By day 10", "Bent 8.0 4.0 6.0 −4.0 −2.0 Not by day 40"]
+    == ["Rye 6.0 5.0 6.0 0.0 −1.0 By day 10", "Bent 8.0 4.0 6.0 −2.0 −4.0 Not by day 40"]
 
   // The chart is 100 days wide, and runs from 4 points to 8.
   tab.click("Pick out Rye")
@@ -49,7 +49,7 @@ test "raters who can't be compared get a warning" {
 test "a drought that has just ended, or that nobody walked, isn't judged" {
   tab = after_july(sheets[..7])
   expect heading(tab) == "Too few walks to judge this drought yet"
-  expect rows(tab, "recovery")[0] == "Bent 8.0 4.0 – −4.0 – Not by day 10"
+  expect rows(tab, "recovery")[0] == "Bent 8.0 4.0 – – −4.0 Not by day 10"
   record(tab, "2020-07-01", "2020-07-01")
   expect tab.count(css("#recovery")) == 0
   tab.click("Jul 1 to Jul 31, 2025")

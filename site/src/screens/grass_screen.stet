@@ -99,15 +99,16 @@ view ScoreTable(trial: Trial, walks: [Walk], grass: Size, rows: List<Row>) {
     column("{plot.number()}", "Plot {plot.number()}{suffix}", has_data: false)
   })
 
-  live columns =
-    [column("date", "Date"), column("rater", "Rater")] + @plot_columns + [column("lead", "Lead")]
+  live columns = [column("date", "Date", cell_class: "title"), column("rater", "Rater")]
+    + @plot_columns
+    + [column("lead", "Lead")]
   live table = data_table.table(rows, row => row.id, @columns, default_sort: "-date")
 
   <data_table.Table
     table={@table}
     label="Scores"
     id="scores"
-    cards={false}
+    class="figures"
     empty="Nobody has reached its plots yet."
   >
     view cell(row, field) {

@@ -41,7 +41,7 @@ test "a plot that's set aside leaves the standings, and can come back" {
     tab.click("Plots")
     tab.click(choice)
     tab.click("Standings")
-    expect rows(tab, "standings")[0].starts_with("1 Bent")
+    expect rows(tab, "standings")[0].starts_with("Bent 1")
       and rows(tab, "standings")[0].ends_with(" {scores}")
   }
 }

@@ -21,13 +21,13 @@ pub Row is fields.Fields
 
 pub view RecoveryTable(trial: Trial, recoveries: [Recovery]) {
   live columns = [
-    column("name", "Grass"),
+    column("name", "Grass", cell_class: "title"),
     column("before", "Before"),
     column("during", "In drought"),
     column("after", "After"),
-    column("loss", "Change in drought"),
     column("net_change", "Net change"),
-    column("days", "Back to within {close_enough}"),
+    column("loss", "Change in drought", cell_class: "half"),
+    column("days", "Back to within {close_enough}", cell_class: "half"),
   ]
   live table = data_table.table(
     recoveries.map(it => row_for(trial, it)),
@@ -36,7 +36,7 @@ pub view RecoveryTable(trial: Trial, recoveries: [Recovery]) {
     default_sort: "-net_change",
   )
 
-  <data_table.Table table={@table} label="Recovery" id="recovery" cards={false}>
+  <data_table.Table table={@table} label="Recovery" id="recovery" class="figures">
     view cell(row, field) {
       match field {
         "name" => <a class="grass" href="?grass={row.grass}">{row.name}</a>

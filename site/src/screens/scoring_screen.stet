@@ -37,6 +37,9 @@ pub view ScoringScreen(trial: Trial, walk: Walk, first_plot: Int?) {
   var date_now = today()
   var listener = shortcuts.Listener()
 
+  // The address may be for a walk of another trial, and Done should lead back to that one.
+  task open_its_trial { book.open(trial.id) }
+
   fn enter(mark: Mark) {
     at = @step else return
     number = @steps[at].number()
@@ -113,6 +116,9 @@ pub view ScoringScreen(trial: Trial, walk: Walk, first_plot: Int?) {
           />
         }
       </FieldMap>
+      if walk.marks.any((_, history) => history.size > 1) {
+        <p class="muted">"* Corrected. Pick the plot to see what was entered first."</p>
+      }
       if not walk.note.is_empty() { <p class="muted">{walk.note}</p> }
     </section>
   </main>

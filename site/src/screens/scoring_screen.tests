@@ -79,7 +79,7 @@ test "two walks on the page are enough for standings" {
   press_each(tab, "9 7 5 7 9 5")
   tab.click("See the standings")
   expect rows(tab, "standings").map(row => row.words().list()[..3].map(it => Text(it)).join(" "))
-    == ["1 Bent 7.5", "2 Fescue 5.5", "3 Rye 3.5"]
+    == ["Bent 1 7.5", "Fescue 2 5.5", "Rye 3 3.5"]
 }
 
 test "a walk needs a rater, and a date that has come" {

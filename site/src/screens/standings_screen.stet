@@ -20,10 +20,7 @@ pub view StandingsScreen(trial: Trial, walks: [Walk]) {
     <hgroup>
       <p class="eyebrow">"Standings"</p>
       <h1>{headline(trial, @ranked, @holding, @by_season)}</h1>
-      <p id="summary">
-        "{@overall.grasses.sum(it => it.scores).with_noun("score", "scores")} of "
-        "{trial.field.grasses.size} grasses, with each walk's rater and day taken out."
-      </p>
+      <p id="summary">{summary(@overall)}</p>
     </hgroup>
   </header>
   if not @ranked.is_empty() {
@@ -64,6 +61,15 @@ fn headline(trial: Trial, ranked: [Standing], holding: [Standing], by_season: Se
       else => "{names.size} grasses hold up through every season"
     }
   }
+}
+
+fn summary(overall: Standings) -> Text {
+  scores = overall.grasses.sum(it => it.scores)
+  if scores == 0 {
+    return "Start a walk, and the page will lead you from plot to plot."
+  }
+
+  "{scores.with_noun("score", "scores")} of {overall.grasses.size} grasses, with each walk's rater and day taken out."
 }
 
 view Unranked(trial: Trial, grasses: [Standing]) {

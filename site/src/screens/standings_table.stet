@@ -23,15 +23,15 @@ pub Row is fields.Fields
 
 pub view StandingsTable(trial: Trial, overall: Standings, by_season: Seasons) {
   live columns = [
-    column("rank", "Rank", cell_class: "card-top"),
-    column("name", "Grass", cell_class: "card-top"),
+    column("name", "Grass", cell_class: "title"),
+    column("rank", "Rank"),
     column("score", "Score"),
+    column("form", "Through the year", cell_class: "half"),
     column("spring", "Spring"),
     column("summer", "Summer"),
     column("autumn", "Autumn"),
     column("winter", "Winter"),
-    column("form", "Through the year"),
-    column("scores", "Scores"),
+    column("scores", "Scores", cell_class: "wide-only"),
   ]
   live table = data_table.table(
     rows(trial, overall, by_season),
@@ -40,7 +40,7 @@ pub view StandingsTable(trial: Trial, overall: Standings, by_season: Seasons) {
     default_sort: "rank",
   )
 
-  <data_table.Table table={@table} label="Standings" id="standings" cards={false}>
+  <data_table.Table table={@table} label="Standings" id="standings" class="figures">
     view cell(row, field) {
       match field {
         "name" => <a class="grass" href="?grass={row.grass}">{row.name}</a>

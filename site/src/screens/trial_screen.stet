@@ -22,9 +22,6 @@ pub view TrialScreen(trial: Trial, walks: [Walk]) {
       <p class="eyebrow">"Trial"</p>
       <h1>{trial.name}</h1>
     </hgroup>
-    if walks.all(walk => walk.is_blank()) {
-      <button class="danger" on.click={delete(trial.id)}>"Delete this unscored trial"</button>
-    }
   </header>
   <FieldPlan field={trial.field}/>
   <FilesSection trial={trial} walks={walks}/>
@@ -60,6 +57,9 @@ pub view TrialScreen(trial: Trial, walks: [Walk]) {
         }
       </div>
     </details>
+    if walks.all(walk => walk.is_blank()) {
+      <p><button on.click={delete(trial.id)}>"Delete this unscored trial"</button></p>
+    }
   </section>
 }
 

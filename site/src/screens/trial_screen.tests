@@ -60,7 +60,7 @@ test "the settings change the seasons and the route, and a grass keeps its score
   }
 
   tab.click("Standings")
-  expect rows(tab, "standings")[2] == "2 Zoysia 5.5 0.0 −1.0 +1.0 −2.0 Weakest in winter 16"
+  expect rows(tab, "standings")[2] == "Zoysia 2 5.5 Weakest in winter 0.0 −1.0 +1.0 −2.0 16"
   start_walk(tab, "Cy")
   tab.press("5")
   expect tab.texts(css("#plot")) == ["Plot 201"]
