@@ -24,6 +24,8 @@ pub data Standings { grasses: List<Standing>, levels: List<Int?> }
 pub fn Standings.of(ratings: Ratings) -> Standings {
   claim result.grasses.size == ratings.cells.size
 
+  claim every grass, standing in result.grasses { standing.grass == grass }
+
   // A grass with too few scores is never ranked.
   claim every grass, row in ratings.cells {
     if result.grasses[grass].verdict is :ranked(_) {
@@ -54,7 +56,7 @@ pub fn Standings.of(ratings: Ratings) -> Standings {
 
   grasses = List.filled_by(
     ratings.cells.size,
-    grass => standing(
+    grass => standing_of(
       grass,
       ratings.cells[grass],
       if is_ranked[grass] { fit.effects[grass] } else { none },
@@ -93,7 +95,7 @@ fn has_enough(row: [List<Score>], is_shared: [Bool]) -> Bool {
   scores >= min_scores and walks >= min_walks
 }
 
-fn standing(grass: Int, row: [List<Score>], effect: Int?) -> Standing {
+fn standing_of(grass: Int, row: [List<Score>], effect: Int?) -> Standing {
   (scores, walks) = (row.sum(cell => cell.size), row.count(cell => not cell.is_empty()))
   verdict: Verdict = match effect {
     some(parts) => :ranked(from_parts(parts))
@@ -119,8 +121,19 @@ pub fn Standings.in_order(self) -> List<Standing> {
   @grasses.sorted_by(it => if it.lead() is some(lead) { (0, -lead.units) } else { (1, 0) })
 }
 
+pub proof fn a_greater_lead_ranks_higher(standings: Standings, a: Size, b: Size) {
+  require a < standings.grasses.size and b < standings.grasses.size
+  claim if standings.grasses[a].lead() is some(high)
+      and standings.grasses[b].lead() is some(low)
+      and high > low {
+    standings.rank(a) is some(better) and standings.rank(b) is some(worse) and better < worse
+  }
+}
+
 // What a grass would score on a typical one of these walks.
 pub fn Standings.score(self, grass: Int) -> Points? {
+  claim if result is not none { @grasses[grass].verdict is :ranked(_) }
+
   (try @grasses[grass].lead()) + from_parts(try points.median(polish.present(@levels)))
 }
 

@@ -1,3 +1,4 @@
+import random
 import ./helpers { trial_of, walk_of }
 import ./trial { Trial }
 
@@ -75,4 +76,42 @@ test "two full walks rank every grass" (first: [Middling; 6], second: [Middling;
   sheets = [first, second].map(scores => scores.map(score => "{score}").join(""))
   expect standings_for(trial_of(two_each), [sheets[0], sheets[1]]).grasses
     .all(it => it.lead() is not none)
+}
+
+// A plain model of who gets a rank. Each sheet says which of ten plots were scored, two to a grass.
+fn model_ranked(sheets: [[Bool; 10]]) -> List<Int> {
+  counts =
+    sheets.map(plots => List.filled_by(5, grass => plots[grass * 2..grass * 2 + 2].count(it => it)))
+  shared = counts.filter(walk => walk.count(scores => scores > 0) >= 2)
+  enough = [0, 1, 2, 3, 4].filter(
+    grass => shared.sum(walk => walk[grass]) >= 4 and shared.count(walk => walk[grass] > 0) >= 2
+  )
+  enough.filter(start => {
+    var group: List<Int> = [start]
+    for _ in 0..5 {
+      group = enough.filter(
+        grass => shared.any(walk => walk[grass] > 0 and group.any(member => walk[member] > 0))
+      )
+    }
+
+    group.size >= 2 and group.size * 2 > enough.size
+  })
+}
+
+// Most walks keep to one side of the field, so that islands are common.
+test "just the grasses that a plain model ranks are ranked" (seed: Int) {
+  var rng = random.new(seed), sheets = List<[Bool; 10]>()
+  for _ in 0..rng.below(12) {
+    (from, to) = [(0, 4), (4, 10), (0, 4), (4, 10), (2, 6), (0, 2)][rng.below(6)]
+    var plots = [false; 10]
+    for plot in from..to { plots[plot] = rng.chance(0.8) }
+    sheets.push(plots)
+  }
+
+  texts = sheets.map(
+    plots => plots.map(is_scored => if is_scored { "{1 + rng.below(9)}" } else { "x" }).join("")
+  )
+  standings = standings_for(trial_of("A,A,B,B,C,C,D,D,E,E"), texts.map(it => it[..]))
+  expect standings.grasses.filter(it => it.lead() is not none).map(it => it.grass)
+    == model_ranked(sheets)
 }
