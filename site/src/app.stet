@@ -21,7 +21,8 @@ import ./screens/trial_screen { TrialScreen }
 import ./screens/walks_screen { WalksScreen }
 
 // Screens are chosen by the query string, so the page works from any folder of any static host.
-const config = site.Config { base: "./" }
+// It also opens without a network, as it has to in a field.
+const config = site.Config { base: "./", offline: site.Offline { files: ["icon.svg"] } }
 
 view Page() {
   if book.is_loading {
