@@ -46,7 +46,7 @@ a.grass { color: inherit; font-weight: 600 }
 .score-8 { --turf: #37823f; --on-turf: #fff }
 .score-9 { --turf: #1b5e33; --on-turf: #fff }
 
-.field-map { display: grid; grid-template-columns: repeat(var(--columns), minmax(var(--least-width, 2.1rem), 8.5rem)); gap: 4px; margin: -4px; padding: 4px; overflow-x: auto }
+.field-map { display: grid; grid-template-columns: repeat(var(--columns), minmax(var(--least-width, 34px), 8.5rem)); gap: 4px; margin: -4px; padding: 4px; overflow-x: auto }
 .field-map.roomy { --least-width: 5.5rem }
 .tile { display: grid; width: 100%; min-height: clamp(2.7rem, 5.4vw, 4.2rem); align-content: center; padding: 2px; overflow: hidden; border: 1px solid light-dark(#0000001a, #ffffff1a); border-radius: 6px; line-height: 1.25; text-align: center; text-decoration: none }
 .tile small { overflow: hidden; color: inherit; font-size: .72rem; text-overflow: ellipsis; white-space: nowrap }

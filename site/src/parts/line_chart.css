@@ -20,6 +20,7 @@
 }
 
 .trace { position: absolute; inset: 0; color: var(--input); opacity: .45; pointer-events: none }
+.crowded .trace:not(.lit) { opacity: .15 }
 .trace.lit { z-index: 1; color: var(--foreground); opacity: 1 }
 .trace.picked { color: var(--series) }
 .trace svg { width: 100%; height: 100%; overflow: visible }
@@ -27,7 +28,7 @@
 .trace.lit path { stroke-width: 2.5 }
 .dot { position: absolute; width: 12px; height: 12px; border: 2px solid var(--background); border-radius: 50%; background: currentColor; translate: -50% -50%; pointer-events: auto }
 
-.legend { display: flex; flex: 1 1 14rem; flex-wrap: wrap; align-content: center; gap: .35rem; max-height: 25rem; overflow-y: auto; padding: 3px }
+.legend { display: flex; flex: 1 1 14rem; flex-wrap: wrap; align-content: safe center; gap: .35rem; max-height: 25rem; overflow-y: auto; padding: 3px }
 .chip { display: inline-flex; align-items: center; gap: .4rem; width: auto; padding: .25rem .7rem; border: 1px solid var(--border); border-radius: 1rem; color: var(--muted-foreground); font-size: .87rem }
 .chip::before { content: ""; width: .6rem; height: .6rem; border-radius: 50%; background: var(--border) }
 .chip:hover { color: var(--foreground) }

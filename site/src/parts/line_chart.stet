@@ -38,7 +38,7 @@ pub view LineChart(
   }
 
   <figure class="chart" aria-label={label}>
-    <div class="plot">
+    <div class="plot" class.crowded={lines.size > 40}>
       for at, band in droughts key at {
         <div class="drought" style.left="{band.from}%" style.width="{band.to - band.from}%">
           "Drought"

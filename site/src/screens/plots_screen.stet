@@ -97,7 +97,10 @@ view Tile(trial: Trial, report: Report, is_current: Bool, on.choose) {
     data-tip="{@name}. {describe_finding(report.finding)}"
     on.click={on.choose()}
   >
-    <small>"{report.plot.number()}" <span class="wide-only">" {@name}"</span></small>
+    <small>
+      "{report.plot.number()}"
+      if trial.field.columns() <= 12 { <span class="wide-only">" {@name}"</span> }
+    </small>
     <svg viewBox="0 -4 100 8" preserveAspectRatio="none" aria-hidden="true">
       <path d={bars(report)}/>
     </svg>

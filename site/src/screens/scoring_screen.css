@@ -22,3 +22,7 @@ h1 { font-size: 1.5rem }
 @media (max-width: 50rem) {
   .scoring { grid-template-columns: minmax(0, 1fr); gap: .85rem }
 }
+
+@media (width > 50rem) {
+  .pad { position: sticky; top: 1rem }
+}

@@ -12,6 +12,9 @@ import ../rules/trial { Trial }
 import ../rules/walk { Mark, Score, Walk }
 import ./keypad { Keypad }
 
+// This includes the gap, and matches `.field-map` in style.css.
+const narrowest_tile_pixels = 38
+
 type Move = enter(Mark) | back | forward | refuse_zero
 
 const commands: List<Command<Move>> = List.filled_by(9, at => Command {
@@ -39,6 +42,19 @@ pub view ScoringScreen(trial: Trial, walk: Walk, first_plot: Int?) {
 
   // The address may be for a walk of another trial, and Done should lead back to that one.
   task open_its_trial { book.open(trial.id) }
+
+  // Only the map scrolls, and only sideways, so that the keypad stays under the rater's thumb.
+  task follow_on_map {
+    restart on @step
+
+    plot = @steps[@step else return]
+    Window.scroll("walk-map", max(plot.column - 5, 0) * narrowest_tile_pixels, 0)
+  }
+
+  fn go_to(plot: Plot) {
+    @step = @steps.find(plot)
+    Window.scroll_into_view("pad")
+  }
 
   fn enter(mark: Mark) {
     at = @step else return
@@ -81,7 +97,7 @@ pub view ScoringScreen(trial: Trial, walk: Walk, first_plot: Int?) {
         "This walk is from {locale.date(walk.date)}. For what you see today, start a new one."
       </p>
     }
-    <section class="pad card">
+    <section class="pad card" id="pad">
       if @step is some(at) {
         <Position
           plot={@steps[at]}
@@ -106,13 +122,13 @@ pub view ScoringScreen(trial: Trial, walk: Walk, first_plot: Int?) {
     </section>
     <section class="overview">
       <Progress walk={walk} plots={@steps.size}/>
-      <FieldMap field={trial.field} label="Go to a plot">
+      <FieldMap field={trial.field} label="Go to a plot" id="walk-map">
         view tile(plot) {
           <Tile
             number={plot.number()}
             history={walk.history(plot.number())}
             is_current={@step is some(at) and @steps[at] == plot}
-            on.choose={@step = @steps.find(plot)}
+            on.choose={go_to(plot)}
           />
         }
       </FieldMap>

@@ -1,5 +1,6 @@
 import test_tabs { BrowserTab, css, open_tab, role, wait }
 import ../helpers { open_with, rows, small_trial, start_walk }
+import ../rules/helpers as rule_helpers { trial_of }
 
 with test_tabs
 
@@ -120,4 +121,12 @@ test "the rater is told if the browser can't save" {
   tab.set_storage_full(true)
   tab.press("7")
   expect tab.is_visible("Not saved")
+}
+
+test "in a wide field, the map follows the rater" {
+  tab = open_with(trial_of("A,B,".repeat(20)), [])
+  start_walk(tab, "Ada")
+  tab.resize(390, 800)
+  for _ in 0..30 { tab.press("5") }
+  expect 0.0 < tab.bounding_box("Plot 131: not reached").x < 350.0
 }
