@@ -5,19 +5,13 @@ h2, p { margin: 0 }
 hgroup { flex: 1; min-width: 0; overflow-wrap: anywhere }
 h1 { font-size: 1.5rem }
 
-.pad, .overview { display: grid; grid-template-columns: minmax(0, 1fr); gap: .85rem }
+.pad { display: grid; grid-template-columns: minmax(0, 1fr); gap: .85rem }
 .position { display: flex; align-items: center; justify-content: space-between; gap: 1rem; min-height: 4.5rem }
 .position h2 { font-size: 3rem; line-height: 1; font-variant-numeric: tabular-nums; letter-spacing: -.02em }
 .position h2 small { display: block; font-size: .85rem; font-weight: 500; letter-spacing: 0 }
 .position p { text-align: end }
 .position p small { display: block }
 #news { min-height: 1.5em; text-align: center }
-
-.progress { display: flex; flex-wrap: wrap; justify-content: space-between; gap: .4rem 1rem; font-size: .9rem }
-.progress progress { width: 100% }
-
-.tile { background: var(--turf, var(--muted)); color: var(--on-turf, var(--muted-foreground)) }
-.tile.skipped { background: repeating-linear-gradient(135deg, var(--muted) 0 5px, var(--accent) 5px 10px) }
 
 @media (max-width: 50rem) {
   .scoring { grid-template-columns: minmax(0, 1fr); gap: .85rem }

@@ -4,31 +4,30 @@ import icons { Icon }
 import locale
 import widgets/shortcuts { Command }
 import ../book
-import ../parts/field_map { FieldMap }
 import ../parts/today { today }
 import ../rules/field { Plot }
 import ../rules/route { next_unmarked, resume_at }
 import ../rules/trial { Trial }
 import ../rules/walk { Mark, Score, Walk }
 import ./keypad { Keypad }
-
-// This includes the gap, and matches `.field-map` in style.css.
-const narrowest_tile_pixels = 38
+import ./walk_map { WalkMap }
 
 type Move = enter(Mark) | back | forward | refuse_zero
 
-const commands: List<Command<Move>> = List.filled_by(9, at => Command {
-  id: Move.enter(:scored(Score(at + 1))),
-  label: "Score",
-  keys: "{at + 1}",
-})
-  + [
-    Command { id: Move.enter(:skipped), label: "Skip", keys: "s" },
-    Command { id: Move.back, label: "Back", keys: "left" },
-    Command { id: Move.back, label: "Back", keys: "backspace" },
-    Command { id: Move.forward, label: "Next", keys: "right" },
-    Command { id: Move.refuse_zero, label: "Zero", keys: "0" },
-  ]
+const commands: List<Command<Move>> =
+  List.filled_by(9, at => score_command(Score(at + 1))) + other_commands
+
+const other_commands: List<Command<Move>> = [
+  Command { id: :enter(:skipped), label: "Skip", keys: "s" },
+  Command { id: :back, label: "Back", keys: "left" },
+  Command { id: :back, label: "Back", keys: "backspace" },
+  Command { id: :forward, label: "Next", keys: "right" },
+  Command { id: :refuse_zero, label: "Zero", keys: "0" },
+]
+
+fn score_command(score: Score) -> Command<Move> {
+  Command { id: :enter(:scored(score)), label: "Score {score}", keys: "{score}" }
+}
 
 pub view ScoringScreen(trial: Trial, walk: Walk, first_plot: Int?) {
   live steps = trial.route.through(trial.field)
@@ -42,14 +41,6 @@ pub view ScoringScreen(trial: Trial, walk: Walk, first_plot: Int?) {
 
   // The address may be for a walk of another trial, and Done should lead back to that one.
   task open_its_trial { book.open(trial.id) }
-
-  // Only the map scrolls, and only sideways, so that the keypad stays under the rater's thumb.
-  task follow_on_map {
-    restart on @step
-
-    plot = @steps[@step else return]
-    Window.scroll("walk-map", max(plot.column - 5, 0) * narrowest_tile_pixels, 0)
-  }
 
   fn go_to(plot: Plot) {
     @step = @steps.find(plot)
@@ -99,11 +90,7 @@ pub view ScoringScreen(trial: Trial, walk: Walk, first_plot: Int?) {
     }
     <section class="pad card" id="pad">
       if @step is some(at) {
-        <Position
-          plot={@steps[at]}
-          previous={@steps.get(at - 1)}
-          history={walk.history(@steps[at].number())}
-        />
+        <Position plot={@steps[at]} is_first={at == 0} history={walk.history(@steps[at].number())}/>
         <Keypad
           chosen={walk.mark(@steps[at].number())}
           can_go_back={at > 0}
@@ -120,34 +107,23 @@ pub view ScoringScreen(trial: Trial, walk: Walk, first_plot: Int?) {
       }
       <p id="news" class="muted" role="status">{@latest_news}</p>
     </section>
-    <section class="overview">
-      <Progress walk={walk} plots={@steps.size}/>
-      <FieldMap field={trial.field} label="Go to a plot" id="walk-map">
-        view tile(plot) {
-          <Tile
-            number={plot.number()}
-            history={walk.history(plot.number())}
-            is_current={@step is some(at) and @steps[at] == plot}
-            on.choose={go_to(plot)}
-          />
-        }
-      </FieldMap>
-      if walk.marks.any((_, history) => history.size > 1) {
-        <p class="muted">"* Corrected. Pick the plot to see what was entered first."</p>
-      }
-      if not walk.note.is_empty() { <p class="muted">{walk.note}</p> }
-    </section>
+    <WalkMap
+      field={trial.field}
+      walk={walk}
+      current={@step.map(at => @steps[at])}
+      on.choose={go_to(value)}
+    />
   </main>
 }
 
-view Position(plot: Plot, previous: Plot?, history: [Mark]) {
+view Position(plot: Plot, is_first: Bool, history: [Mark]) {
   <div class="position">
     <h2 id="plot" aria-live="polite"><small>"Plot "</small>"{plot.number()}"</h2>
     <p id="place">
       "Row {plot.row}, column {plot.column}"
       if history.is_empty() {
         <small>
-          if previous is none { "The start of the route" } else { "1 is dead turf, and 9 is ideal" }
+          if is_first { "The start of the route" } else { "1 is dead turf, and 9 is ideal" }
         </small>
       } else {
         <small class="warning">
@@ -176,42 +152,4 @@ view RouteEnd(missed: Int, on.back, on.resume) {
       }
     </div>
   </div>
-}
-
-view Progress(walk: Walk, plots: Int) {
-  live left = plots - walk.scored_count() - walk.skipped_count()
-
-  <div class="progress">
-    <p id="progress">
-      "{walk.scored_count()} scored, {walk.skipped_count()} skipped, {@left} not reached"
-    </p>
-    if book.has_save_failed {
-      <span class="status danger">"Not saved"</span>
-    } else {
-      <span class="status success">"Saved as you go"</span>
-    }
-    <progress aria-label="Plots reached" max={plots} value={plots - @left}></progress>
-  </div>
-}
-
-view Tile(number: Int, history: [Mark], is_current: Bool, on.choose) {
-  live mark = history.last()
-
-  <button
-    class="plain tile score-{@mark?.score() else 0}"
-    class.skipped={@mark is some(:skipped)}
-    aria-label="Plot {number}: {@mark.map(it => it.describe()) else "not reached"}"
-    aria-current={is_current}
-    on.click={on.choose()}
-  >
-    <small>"{number}"</small>
-    <b>
-      match @mark {
-        some(:scored(score)) => "{score}"
-        some(:skipped) => "–"
-        none => ""
-      }
-      if history.size > 1 { "*" }
-    </b>
-  </button>
 }
