@@ -1,5 +1,5 @@
 import test_tabs { css, open_tab, role }
-import ./helpers { heading, open_with, rows, small_trial, small_year }
+import ./helpers { heading, open_with, rows, small_trial, small_year, style }
 
 with test_tabs
 
@@ -46,7 +46,9 @@ test "the seasons' chart draws each lead, and picks out the grasses that are ask
   tab = open_with(small_trial(), small_year)
   expect tab.texts(css(".rule")) == ["−2.0", "−1.0", "0.0", "+1.0", "+2.0"]
   expect tab.attribute(css(".picked path"), "d") == "M5,50h0 L35,0 L65,25 L95,25"
-  expect tab.is_visible(role(:img, "Bent in summer: +2.0"))
+  expect style(tab, role(:img, "Bent in autumn: +1.0")) == "left:65%;top:25%"
+  expect style(tab, css(".rule", text: "+1.0")) == "top:25%"
+  expect style(tab, css(".tick", text: "Autumn")) == "left:65%"
   tab.click("Pick out Bent")
   tab.click("Pick out Rye")
   expect tab.attribute(css(".picked path"), "d") == "M5,25h0 L35,100 L65,50 L95,75"

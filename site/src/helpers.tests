@@ -39,3 +39,9 @@ pub fn start_walk(tab: BrowserTab, rater: Str) {
   tab.type("Rater", rater)
   tab.click("Start")
 }
+
+// An element's own styles, with no spaces or final semicolon.
+pub fn style(tab: BrowserTab, target: Str) -> Text {
+  text = (tab.attribute(target, "style") else "").replace(" ", "")
+  text.strip_suffix(";") else text
+}

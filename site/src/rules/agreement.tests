@@ -47,3 +47,12 @@ test "the faults that were planted in the sample are found, and nothing else" {
     == ["304 disagrees", "403 disagrees_lately"]
   expect strays(sample.sample_trial(), all).map(((plot, _)) => plot.number()) == [205]
 }
+
+test "what's set aside is no yardstick" {
+  var trial = trial_of("A,A,A,B")
+  var walks = ["7555", "7555", "7555"].map(marks => walk_of(trial, "2026-05-04", "Ada", marks))
+  trial.set_plot_aside(103, true)
+  expect reports(trial, walks)[1].finding == :disagrees(-2)
+  walks[0].set_aside(true)
+  expect reports(trial, walks)[1].finding == :too_few_walks
+}

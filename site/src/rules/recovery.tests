@@ -64,3 +64,9 @@ test "the sample's two slowest healers come last, with the grass that fades in a
   expect found.recoveries[9..].map(it => trial.field.grasses[it.grass]).sorted()
     == ["Old Common", "Quickstep", "Vesper"]
 }
+
+test "half a point short counts as back, and the drought's last day is too soon" {
+  later: List<(Str, Str, Str)> = [("2025-07-31", "Ada", "77 55"), ("2025-08-01", "Ada", "76 44")]
+  expect study(strict_then_generous[..4] + later).recoveries.map(it => it.comeback)
+    == [:by_day(1), :not_by_day(1)]
+}

@@ -1,5 +1,5 @@
 import test_tabs { BrowserTab, css, role }
-import ../helpers { heading, open_with, rows }
+import ../helpers { heading, open_with, rows, style }
 import ../rules/helpers as rule_helpers { trial_of }
 
 with test_tabs
@@ -37,8 +37,7 @@ test "the table and the chart show recovery with the raters' leans taken out" {
   // The chart is 100 days wide, and runs from 4 points to 8.
   tab.click("Pick out Rye")
   expect tab.attribute(css(".picked path"), "d") == "M0,0h0 L20,0 L40,100 L50,100 L70,50 L100,50"
-  expect (tab.attribute(css(".drought"), "style") else "").replace(" ", "")
-    .starts_with("left:30%;width:30%")
+  expect style(tab, css(".drought")) == "left:30%;width:30%"
 }
 
 test "raters who can't be compared get a warning" {

@@ -1,5 +1,5 @@
 import test_tabs { css, role }
-import ../helpers { heading, open_with, small_trial, small_year }
+import ../helpers { heading, open_with, small_trial, small_year, style }
 
 with test_tabs
 
@@ -12,11 +12,14 @@ test "each rater's lean is shown, or the reason that it can't be" {
     "Cy 1 walk Not linked to the others by a shared week –",
   ]
   expect tab.count(css(".bar")) == 2 and tab.count(css("li:first-child .strict")) == 1
+  expect style(tab, css(".strict")) == "width:50%"
 }
 
 test "the picture follows a cell through the polish" {
   // On that walk the level is 6, and Bent's usual lead is 1.5.
   tab = open_with(small_trial(), small_year, "/?view=raters")
+  expect tab.attribute(role(:img, "Bent, Bo on Jul 8, 2025: 8.0"), "class") is some(classes)
+    and classes.contains("score-8")
   for (stage, value) in [("As scored", "8.0"), ("Walks taken out", "+2.0"), ("Left over", "+0.5")] {
     tab.click(stage)
     expect tab.is_visible(role(:img, "Bent, Bo on Jul 8, 2025: {value}"))
@@ -34,4 +37,12 @@ test "a grass that a walk skipped stays blank at every stage" {
 test "with no walks, there's nobody to compare" {
   expect heading(open_with(small_trial(), [], "/?view=raters"))
     == "No two raters can be compared yet"
+}
+
+test "a walk that's set aside isn't one of its rater's" {
+  tab = open_with(small_trial(), small_year, "/?view=walks")
+  tab.click("Actions for Bo on Dec 2, 2025")
+  tab.click("Set it aside")
+  tab.click("Raters")
+  expect tab.texts(css("#leans li")) == ["Ada 4 walks −1.0", "Bo 3 walks +1.0"]
 }

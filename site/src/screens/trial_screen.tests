@@ -80,3 +80,11 @@ test "a trial can be deleted until it has a score, even one from another tab" {
     expect tab.is_visible("set up your own")
   }
 }
+
+test "each plot is drawn where it lies, with gaps left open" {
+  tab = open_tab("/?view=new_trial")
+  tab.type(css("textarea"), "Rye, -, Bent\n-, Bent, Rye")
+  [a, b, c, d] = tab.bounding_boxes(css(".tile")) else panic("there are four plots")
+  expect a.y == b.y and b.y < c.y and c.y == d.y
+  expect a.x < c.x and c.x < b.x and b.x == d.x
+}

@@ -20,7 +20,12 @@ pub view WalkMap(field: Field, walk: Walk, current: Plot?, on.choose: Plot) {
     <Progress walk={walk} plots={field.plots.size}/>
     <FieldMap field={field} label="Go to a plot" id="walk-map">
       view tile(plot) {
-        <Tile number={plot.number()} history={walk.history(plot.number())} is_current={current == plot} on.choose={on.choose(plot)}/>
+        <Tile
+          number={plot.number()}
+          history={walk.history(plot.number())}
+          is_current={current == plot}
+          on.choose={on.choose(plot)}
+        />
       }
     </FieldMap>
     if walk.marks.any((_, history) => history.size > 1) {
