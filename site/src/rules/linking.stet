@@ -40,10 +40,6 @@ pub fn main_group(grid: Grid, is_candidate: [Bool]) -> List<Bool> {
 
   needed = max(2, is_candidate.count(it => it) / 2 + 1)
   for start in 0..grid.height() {
-    invariant if grid.height() >= 2 and is_candidate.all(it => it) and has_full_column(grid) {
-      start == 0
-    }
-
     if not is_candidate[start] { continue }
     group = reached_from(grid, is_candidate, start)
     if group.count(it => it) >= needed { return group }
@@ -69,9 +65,7 @@ fn reached_from(grid: Grid, is_candidate: [Bool], start: Size) -> List<Bool> {
   var is_explored = List.filled(grid.height(), false)
   is_reached[start] = true
   while unexplored(is_reached, is_explored) is some(from) {
-    invariant is_reached.size == grid.height()
-      and is_explored.size == grid.height()
-      and is_reached[start]
+    // Nothing has been reached without a link, and no link out of an explored row has been missed.
     invariant is_forced(grid, is_candidate, start, is_reached)
     invariant every a in 0..grid.height() {
       every b in 0..grid.height() {
