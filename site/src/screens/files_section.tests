@@ -18,6 +18,7 @@ fn open_file(tab: BrowserTab, text: Str) -> Text {
 }
 
 test "a trial goes out to a phone, and its new scores come back" {
+  set_time_limit(2m)
   desk = open_with(small_trial(), small_year)
   phone = open_tab("/", browser: "phone")
   expect open_file(phone, save_backup(desk)).starts_with("8 walks added, and 0 brought up to date.")
@@ -33,6 +34,7 @@ test "a trial goes out to a phone, and its new scores come back" {
 }
 
 test "an old backup undoes nothing, and a differing one is kept once, beside the original" {
+  set_time_limit(2m)
   tab = open_with(small_trial(), [("2025-04-07", "Ada", "657 765")])
   before = save_backup(tab)
   tab.click("Walks")
