@@ -24,6 +24,17 @@ pub fn heading(tab: BrowserTab) -> Text { tab.texts(css("h1")).join("") }
 
 pub fn small_trial() -> Trial { trial_of("Bent, Fescue, Rye\nRye, Bent, Fescue") }
 
+pub fn two_like_rows() -> Trial { trial_of("Bent, Fescue, Rye\nBent, Fescue, Rye") }
+
+// Ada walks `two_like_rows` on each date. Scores such as "871" go to both of its rows.
+pub fn open_with_ada(trial: Trial, walks: [(Text, Text)], address: Str = "/") -> BrowserTab {
+  marks = walks.map(((date, scores)) => (date, scores.repeat(2)))
+  open_with(trial, marks.map(it => (it.0[..], "Ada", it.1[..])), address)
+}
+
+// The names of the lines that the chart has picked out.
+pub fn picked(tab: BrowserTab) -> List<Text> { tab.texts(css(".chip[aria-pressed=true]")) }
+
 // Two walks in each season, of which Bo's is always two points more generous than Ada's. On Ada's,
 // Bent, Fescue and Rye get 6, 5 and 7 in spring, 6, 4 and 2 in summer, 7, 5 and 6 in autumn, and 5,
 // 4 and 3 in winter.

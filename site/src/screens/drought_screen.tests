@@ -1,5 +1,5 @@
 import test_tabs { BrowserTab, css, role }
-import ../helpers { heading, open_with, rows, style }
+import ../helpers { heading, open_with, open_with_ada, picked, rows, style, two_like_rows }
 import ../rules/helpers as rule_helpers { trial_of }
 
 with test_tabs
@@ -74,4 +74,49 @@ test "forgetting a drought can be undone" {
   expect heading(tab) == "No drought has been recorded"
   tab.click("Undo")
   expect heading(tab) == "Rye came out of the drought best"
+}
+
+// Two walks before July's drought, two in it, two after it, and then one on the day after its end.
+const dates: [Str] = [
+  "2025-06-10", "2025-06-24", "2025-07-15", "2025-07-29", "2025-08-14", "2025-08-28", "2025-08-01",
+]
+
+// `walks` has a word for each of those dates, with the scores of Bent, Fescue and Rye.
+fn around_july(walks: Str) -> BrowserTab {
+  scores = walks.split(' ').list()
+  tab = open_with_ada(
+    two_like_rows(),
+    List.filled_by(scores.size, at => (Text(dates[at]), Text(scores[at]))),
+    "/?view=drought",
+  )
+  record(tab, "2025-07-01", "2025-07-31")
+  tab
+}
+
+fn names(tab: BrowserTab) -> List<Text> { tab.texts(css("#recovery a.grass")) }
+
+test "the best grass has the highest After, and isn't the one that had nothing to lose" {
+  tab = around_july("871 871 641 641 751 761")
+  expect heading(tab) == "Bent came out of the drought best"
+  expect names(tab) == ["Bent", "Fescue", "Rye"]
+  expect picked(tab) == ["Bent", "Rye"]
+  tab.click("Net change")
+  expect names(tab) == ["Fescue", "Bent", "Rye"]
+}
+
+test "grasses with the same After share the heading" {
+  tab = around_july("872 872 642 642 772 772")
+  expect heading(tab) == "Bent and Fescue came out of the drought best"
+  expect names(tab) == ["Bent", "Fescue", "Rye"]
+}
+
+test "a grass needs no Before to be the best" {
+  tab = around_july("xxx xxx 641 641 578 578")
+  expect heading(tab) == "Rye came out of the drought best"
+}
+
+test "a grass with no After comes last, and isn't picked out as the lowest" {
+  tab = around_july("875 875 643 643 x46 x46")
+  expect names(tab) == ["Rye", "Fescue", "Bent"]
+  expect picked(tab) == ["Rye", "Fescue"]
 }
