@@ -107,6 +107,23 @@ pub fn Study.of(trial: Trial, all_walks: [Walk], drought: Drought) -> Study {
   Study { recoveries, uncorrected }
 }
 
+// The grasses that came out of the drought best. There are several if they tie.
+pub fn Study.best(self) -> List<Recovery> {
+  // No grass is called the best while another has a higher After.
+  claim every winner in result {
+    winner.after is some(top) and every other in @recoveries {
+      if other.after is some(after) { after <= top }
+    }
+  }
+
+  // Nobody who ties is left out, and there's a best as soon as any grass has an After.
+  claim every winner in result { result == @recoveries.filter(it => it.after == winner.after) }
+  claim result.is_empty() == @recoveries.all(it => it.after is none)
+
+  top = @recoveries.first()?.net_change() else return []
+  @recoveries.filter(it => it.net_change() == top)
+}
+
 fn without_leans(trial: Trial, walks: [Walk], leans: [Rater]) -> Standings {
   var found = Standings.of(Ratings.of(trial, walks))
   for at, walk in walks {

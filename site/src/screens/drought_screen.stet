@@ -64,11 +64,10 @@ action forget(trial_id: Text, drought: Drought) {
 
 fn headline(trial: Trial, study: Study?) -> Text {
   found = study else return "No drought has been recorded"
-  best =
-    found.recoveries.first()?.net_change() else return "Too few walks to judge this drought yet"
-  names =
-    found.recoveries.filter(it => it.net_change() == best).map(it => trial.field.grasses[it.grass])
-  if names.size > 3 {
+  names = found.best().map(it => trial.field.grasses[it.grass])
+  if names.is_empty() {
+    "Too few walks to judge this drought yet"
+  } else if names.size > 3 {
     "{names.size} grasses came out of the drought equally well"
   } else {
     "{locale.list(names)} came out of the drought best"
