@@ -60,8 +60,8 @@ pub fn Recovery.loss(self) -> Points? { (try @during) - (try @before) }
 
 pub fn Recovery.net_change(self) -> Points? { (try @after) - (try @before) }
 
-// `recoveries` has the best net change first. `uncorrected` names the raters whose lean is needed
-// and isn't known.
+// `recoveries` has the highest After first, and the grasses with none last. `uncorrected` names the
+// raters whose lean is needed and isn't known.
 pub data Study { recoveries: List<Recovery>, uncorrected: List<Text> }
 
 pub fn Study.of(trial: Trial, all_walks: [Walk], drought: Drought) -> Study {
@@ -98,16 +98,13 @@ pub fn Study.of(trial: Trial, all_walks: [Walk], drought: Drought) -> Study {
     recoveries.push(recovery)
   }
 
-  recoveries.sort_by(it => if it.net_change() is some(change) {
-    (0, -change.units)
-  } else {
-    (1, 0)
-  })
+  recoveries.sort_by(it => if it.after is some(after) { (0, -after.units) } else { (1, 0) })
 
   Study { recoveries, uncorrected }
 }
 
-// The grasses that came out of the drought best. There are several if they tie.
+// The grasses that came out of the drought best. Net change doesn't say, since dead turf loses
+// nothing.
 pub fn Study.best(self) -> List<Recovery> {
   // No grass is called the best while another has a higher After.
   claim every winner in result {
@@ -120,8 +117,14 @@ pub fn Study.best(self) -> List<Recovery> {
   claim every winner in result { result == @recoveries.filter(it => it.after == winner.after) }
   claim result.is_empty() == @recoveries.all(it => it.after is none)
 
-  top = @recoveries.first()?.net_change() else return []
-  @recoveries.filter(it => it.net_change() == top)
+  top = @recoveries.filter_map(it => it.after).max() else return []
+  @recoveries.filter(it => it.after == top)
+}
+
+// The grass with the highest After and the one with the lowest, if any has one.
+pub fn Study.extremes(self) -> List<Int> {
+  judged = @recoveries.filter(it => it.after is not none)
+  [judged.first(), judged.last()].filter_map(it => it?.grass)
 }
 
 fn without_leans(trial: Trial, walks: [Walk], leans: [Rater]) -> Standings {

@@ -40,8 +40,8 @@ test "a generous rater after the drought isn't taken for a recovery" {
     study([("2025-03-03", "Ada", "55 33"), ("2025-03-04", "Bo", "77 55")] + strict_then_generous)
   expect found.uncorrected.is_empty()
   expect found.recoveries.map(it => (it.grass, it.before, it.during, it.after, it.comeback)) == [
-    (1, some(6.0), some(5.0), some(6.0), :by_day(10)),
     (0, some(8.0), some(4.0), some(6.0), :not_by_day(30)),
+    (1, some(6.0), some(5.0), some(6.0), :by_day(10)),
   ]
 }
 
@@ -57,11 +57,13 @@ test "a phase with one walk has no score, and a skip has no reading" {
     == [(some(-4.0), none, 4, :unknown), (some(-1.0), none, 5, :by_day(10))]
 }
 
-test "the sample's two slowest healers come last, with the grass that fades in autumn" {
+test "the sample's two slowest healers lose the most, with the grass that fades in autumn" {
   trial = sample.sample_trial()
   found = Study.of(trial, sample.sample_walks(), trial.droughts[0])
   expect found.recoveries.size == 12
-  expect found.recoveries[9..].map(it => trial.field.grasses[it.grass]).sorted()
+  expect found.recoveries.all(it => it.net_change() is not none)
+  by_change = found.recoveries.sorted_by(it => it.net_change() else 0)
+  expect by_change[..3].map(it => trial.field.grasses[it.grass]).sorted()
     == ["Old Common", "Quickstep", "Vesper"]
 }
 

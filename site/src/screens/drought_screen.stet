@@ -24,7 +24,8 @@ pub view DroughtScreen(trial: Trial, walks: [Walk]) {
       <h1>{headline(trial, @study)}</h1>
       <p>
         "Each grass is followed from {days_either_side} days before a drought to {days_either_side} days "
-        "after it. The raters' leans are taken out, but a change of season isn't."
+        "after it, and the best is the one with the highest After. The raters' leans are taken out, but a "
+        "change of season isn't."
       </p>
     </hgroup>
     <button on.click={@is_adding = true}><Icon name={icons.plus}/>"Record a drought"</button>
@@ -76,7 +77,6 @@ fn headline(trial: Trial, study: Study?) -> Text {
 
 view Findings(trial: Trial, drought: Drought, study: Study) {
   live dates = study.recoveries.flat_map(it => it.readings.map(reading => reading.date))
-  live extremes = [study.recoveries.first(), study.recoveries.last()].filter_map(it => it?.grass)
 
   if not study.uncorrected.is_empty() {
     <p class="alert warning">
@@ -91,7 +91,7 @@ view Findings(trial: Trial, drought: Drought, study: Study) {
       lines={study.recoveries.map(it => line_for(trial, it, span))}
       ticks={span.ticks()}
       droughts={span.bands([drought])}
-      picked_first={@extremes}
+      picked_first={study.extremes()}
     />
   }
   <section>

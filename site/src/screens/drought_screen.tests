@@ -29,10 +29,10 @@ fn after_july(walks: [(Str, Str, Str)]) -> BrowserTab {
 test "the table and the chart show recovery with the raters' leans taken out" {
   tab = after_july(sheets)
   tab.reload()
-  expect heading(tab) == "Rye came out of the drought best"
+  expect heading(tab) == "Bent and Rye came out of the drought best"
   expect tab.count(css(".alert")) == 0
   expect rows(tab, "recovery")
-    == ["Rye 6.0 5.0 6.0 0.0 −1.0 By day 10", "Bent 8.0 4.0 6.0 −2.0 −4.0 Not by day 40"]
+    == ["Bent 8.0 4.0 6.0 −2.0 −4.0 Not by day 40", "Rye 6.0 5.0 6.0 0.0 −1.0 By day 10"]
 
   // The chart is 100 days wide, and runs from 4 points to 8.
   tab.click("Pick out Rye")
@@ -49,6 +49,7 @@ test "a drought that has just ended, or that nobody walked, isn't judged" {
   tab = after_july(sheets[..7])
   expect heading(tab) == "Too few walks to judge this drought yet"
   expect rows(tab, "recovery")[0] == "Bent 8.0 4.0 – – −4.0 Not by day 10"
+  expect picked(tab).is_empty()
   record(tab, "2020-07-01", "2020-07-01")
   expect tab.count(css("#recovery")) == 0
   tab.click("Jul 1 to Jul 31, 2025")
@@ -73,7 +74,7 @@ test "forgetting a drought can be undone" {
   tab.click("Forget this drought")
   expect heading(tab) == "No drought has been recorded"
   tab.click("Undo")
-  expect heading(tab) == "Rye came out of the drought best"
+  expect heading(tab) == "Bent and Rye came out of the drought best"
 }
 
 // Two walks before July's drought, two in it, two after it, and then one on the day after its end.
@@ -119,4 +120,11 @@ test "a grass with no After comes last, and isn't picked out as the lowest" {
   tab = around_july("875 875 643 643 x46 x46")
   expect names(tab) == ["Rye", "Fescue", "Bent"]
   expect picked(tab) == ["Rye", "Fescue"]
+}
+
+test "more than three grasses that tie are counted" {
+  sheets_of_four = dates[..6].map(date => (date, "Ada", "5555 5555"))
+  tab = open_with(trial_of("A,B,C,D\nA,B,C,D"), sheets_of_four, "/?view=drought")
+  record(tab, "2025-07-01", "2025-07-31")
+  expect heading(tab) == "4 grasses came out of the drought equally well"
 }

@@ -33,7 +33,7 @@ pub view RecoveryTable(trial: Trial, recoveries: [Recovery]) {
     recoveries.map(it => row_for(trial, it)),
     row => "{row.grass}",
     @columns,
-    default_sort: "-net_change",
+    default_sort: "-after",
   )
 
   <data_table.Table table={@table} label="Recovery" id="recovery" class="figures">
