@@ -128,3 +128,34 @@ test "more than three grasses that tie are counted" {
   record(tab, "2025-07-01", "2025-07-31")
   expect heading(tab) == "4 grasses came out of the drought equally well"
 }
+
+test "a grass that was dead before the drought isn't said to be back" {
+  expect rows(around_july("871 871 641 641 751 761"), "recovery") == [
+    "Bent 8.0 6.0 7.0 −1.0 −2.0 Not by day 28",
+    "Fescue 7.0 4.0 5.5 −1.5 −3.0 Not by day 28",
+    "Rye 1.0 1.0 1.0 0.0 0.0 Dead before it",
+  ]
+}
+
+test "a Before of exactly 2.0 isn't dead" {
+  expect rows(around_july("872 872 642 642 772 772"), "recovery") == [
+    "Bent 8.0 6.0 7.0 −1.0 −2.0 Not by day 28",
+    "Fescue 7.0 4.0 7.0 0.0 −3.0 By day 14",
+    "Rye 2.0 2.0 2.0 0.0 0.0 By day 14",
+  ]
+}
+
+test "a grass that came back and ended 2.0 or more below its Before fell again" {
+  expect rows(around_july("777 777 755 755 266 156 777"), "recovery") == [
+    "Fescue 7.0 5.0 6.0 −1.0 −2.0 Fell again by day 28",
+    "Rye 7.0 5.0 6.0 −1.0 −2.0 By day 1",
+    "Bent 7.0 7.0 2.0 −5.0 0.0 Fell again by day 28",
+  ]
+}
+
+test "dead grasses and those that fell again sort with those that have no day of recovery" {
+  tab = around_july("771 771 551 551 751 171")
+  tab.click("Back to within 0.5")
+  expect names(tab) == ["Fescue", "Bent", "Rye"]
+  expect tab.texts(css("#recovery td .muted")) == ["Fell again by day 28", "Dead before it"]
+}
