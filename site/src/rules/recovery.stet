@@ -47,14 +47,20 @@ pub data Reading { date: time.Date, rater: Text, score: Points }
 pub type Comeback = by_day(Int) | not_by_day(Int) | unknown
 
 // A phase's score is none if the grass can't be ranked on that phase's walks alone.
-pub data Recovery {
-  grass: Int,
-  before: Points?,
-  during: Points?,
-  after: Points?,
-  readings: List<Reading>,
-  comeback: Comeback = :unknown,
+pub type Recovery {
+  pub readonly grass: Int,
+  pub readonly before: Points?,
+  pub readonly during: Points?,
+  pub readonly after: Points?,
+  pub readonly readings: List<Reading>,
+  pub readonly comeback: Comeback = :unknown,
 }
+  // No grass is said to be back if it was dead to begin with, or ended well below where it began.
+  claim if @comeback is :by_day(_) {
+    @before is some(before) and before >= 2.0 and every last in @readings {
+      if @readings.all(it => it.date <= last.date) { last.score > before - 2.0 }
+    }
+  }
 
 pub fn Recovery.loss(self) -> Points? { (try @during) - (try @before) }
 
