@@ -13,6 +13,12 @@ pub const days_either_side = 60
 // A grass is back once it's this close to where it was before.
 pub const close_enough: Points = 0.5
 
+// A grass whose Before is under this had nothing to come back to.
+pub const least_alive: Points = 2.0
+
+// A grass that came back fell again if it ends this far below its Before, or further.
+pub const relapse: Points = 2.0
+
 pub type Phase = before | during | after
 
 // A walk doesn't count as before or after one drought if another lies in between.
@@ -44,7 +50,7 @@ pub fn phase_of(date: time.Date, drought: Drought, all: [Drought]) -> Phase? {
 pub data Reading { date: time.Date, rater: Text, score: Points }
 
 // Days are counted from the end of the drought.
-pub type Comeback = by_day(Int) | not_by_day(Int) | unknown
+pub type Comeback = by_day(Int) | not_by_day(Int) | fell_again(Int) | dead_before | unknown
 
 // A phase's score is none if the grass can't be ranked on that phase's walks alone.
 pub type Recovery {
@@ -53,7 +59,7 @@ pub type Recovery {
   pub readonly during: Points?,
   pub readonly after: Points?,
   pub readonly readings: List<Reading>,
-  pub readonly comeback: Comeback = :unknown,
+  pub readonly comeback: Comeback,
 }
   // No grass is said to be back if it was dead to begin with, or ended well below where it began.
   claim if @comeback is :by_day(_) {
@@ -91,17 +97,15 @@ pub fn Study.of(trial: Trial, all_walks: [Walk], drought: Drought) -> Study {
   for grass, row in means.rows {
     scores = phases.map(standings => standings.score(grass))
     if scores.all(score => score is none) { continue }
-    var recovery = Recovery {
+    readings = readings_of(row, walks, leans)
+    recoveries.push(Recovery {
       grass,
       before: scores[0],
       during: scores[1],
       after: scores[2],
-      readings: readings_of(row, walks, leans),
-    }
-
-    // One generous walk would pass for a comeback.
-    if uncorrected.is_empty() { recovery.comeback = comeback_of(recovery, drought) }
-    recoveries.push(recovery)
+      readings,
+      comeback: comeback_of(scores[0], readings, drought, uncorrected.is_empty()),
+    })
   }
 
   recoveries.sort_by(it => if it.after is some(after) { (0, -after.units) } else { (1, 0) })
@@ -162,15 +166,36 @@ fn readings_of(means: [Int?], walks: [Walk], leans: [Rater]) -> List<Reading> {
   readings
 }
 
-fn comeback_of(recovery: Recovery, drought: Drought) -> Comeback {
-  before = recovery.before else return :unknown
-  var comeback = Comeback.unknown
-  for reading in recovery.readings {
-    day = time.days_between(drought.last_day, reading.date)
-    if day <= 0 { continue }
-    if reading.score >= before - close_enough { return :by_day(day) }
-    comeback = :not_by_day(day)
+fn comeback_of(
+  before: Points?,
+  readings: [Reading],
+  drought: Drought,
+  are_leans_known: Bool,
+) -> Comeback {
+  claim (result is :dead_before) == (before is some(score) and score < 2.0)
+
+  // Only a score that was given can count against a grass.
+  claim if result is :fell_again(day) {
+    before is some(score) and any last in readings {
+      last.score <= score - 2.0
+        and day == time.days_between(drought.last_day, last.date)
+        and readings.all(it => it.date <= last.date)
+    }
   }
 
-  comeback
+  start = before else return :unknown
+  if start < least_alive { return :dead_before }
+
+  // One generous walk would pass for a comeback.
+  if not are_leans_known { return :unknown }
+
+  // Walks have no time of day, so of several on the last day, the lowest is taken.
+  last = readings.max_by(it => (it.date, -it.score.units)) else return :unknown
+  last_day = time.days_between(drought.last_day, last.date)
+  if last_day <= 0 { return :unknown }
+
+  back = readings.first_where(it => it.date > drought.last_day and it.score >= start - close_enough)
+    else return :not_by_day(last_day)
+  if last.score <= start - relapse { return :fell_again(last_day) }
+  :by_day(time.days_between(drought.last_day, back.date))
 }

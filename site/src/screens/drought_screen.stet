@@ -5,7 +5,7 @@ import widgets/toasts
 import ../book
 import ../parts/line_chart { Dot, Line, LineChart }
 import ../parts/timeline { Timeline }
-import ../rules/recovery { Recovery, Study, days_either_side }
+import ../rules/recovery { Recovery, Study, days_either_side, least_alive, relapse }
 import ../rules/standings { min_scores, min_walks }
 import ../rules/trial { Drought, Trial }
 import ../rules/walk { Walk }
@@ -98,7 +98,9 @@ view Findings(trial: Trial, drought: Drought, study: Study) {
     <h2>"Before, during and after"</h2>
     <p class="muted">
       "Each figure is a typical score for its period, for which a grass needs {min_scores} scores over {min_walks} "
-      "linked walks. Days are counted from the drought's end."
+      "linked walks. Days are counted from the drought's end. A grass whose Before is under {least_alive} "
+      "was dead before it. One that came back fell again if its last reading is {relapse} or more below "
+      "its Before."
     </p>
     if not study.recoveries.is_empty() {
       <RecoveryTable trial={trial} recoveries={study.recoveries}/>

@@ -71,6 +71,8 @@ fn describe(comeback: Comeback) -> Text {
   match comeback {
     :by_day(day) => "By day {day}"
     :not_by_day(day) => "Not by day {day}"
+    :fell_again(day) => "Fell again by day {day}"
+    :dead_before => "Dead before it"
     :unknown => "–"
   }
 }
