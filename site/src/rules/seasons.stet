@@ -24,21 +24,53 @@ pub table season_of(month: time.Month, hemisphere: Hemisphere) -> Season {
   _      | :south => :summer
 }
 
-// Each season is polished by itself, from its walks in every year.
-pub data Seasons { standings: [Standings; 4] }
+// A grass fell away if it was this far below the middle, or further, in one season of one year.
+pub const far_behind: Points = 1.0
+
+// One season of one year, known by when it begins.
+pub data Period { year: Int, month: time.Month, season: Season }
+
+// December goes with the January and February that follow it.
+fn period_of(date: time.Date, hemisphere: Hemisphere) -> Period {
+  season = season_of(date.month, hemisphere)
+  if date.month < 3 {
+    Period { year: date.year - 1, month: 12, season }
+  } else {
+    Period { year: date.year, month: date.month / 3 * 3, season }
+  }
+}
+
+pub fn Period.describe(self) -> Text {
+  if @month == 12 {
+    "{@season.name} {@year}–{((@year + 1) % 100).zero_pad(2)}"
+  } else {
+    "{@season.name} {@year}"
+  }
+}
+
+// In `standings`, each season is polished by itself, from its walks in every year. That hides one
+// bad year among good ones, so `periods` has each season of each year too.
+pub data Seasons { standings: [Standings; 4], periods: List<(Period, Standings)> }
 
 pub fn Seasons.of(trial: Trial, walks: [Walk]) -> Seasons {
+  periods = Set.of(walks.map(walk => period_of(walk.date, trial.hemisphere))).keys()
   Seasons {
     standings: [
       standings_in(:spring, trial, walks), standings_in(:summer, trial, walks),
       standings_in(:autumn, trial, walks), standings_in(:winter, trial, walks),
     ],
+    periods: periods.map(period => (period, standings_during(period, trial, walks))),
   }
 }
 
 fn standings_in(season: Season, trial: Trial, walks: [Walk]) -> Standings {
   in_season = walks.filter(walk => season_of(walk.date.month, trial.hemisphere) == season)
   Standings.of(Ratings.of(trial, in_season))
+}
+
+fn standings_during(period: Period, trial: Trial, walks: [Walk]) -> Standings {
+  in_period = walks.filter(walk => period_of(walk.date, trial.hemisphere) == period)
+  Standings.of(Ratings.of(trial, in_period))
 }
 
 pub fn Seasons.lead(self, grass: Int, season: Season) -> Points? {
@@ -49,13 +81,40 @@ pub fn Seasons.has_ranks(self, season: Season) -> Bool {
   @standings[Int(season)].grasses.any(it => it.lead() is not none)
 }
 
-// A grass that's below the middle in any season `slips`, and that's its worst season.
-pub type Form = holds_up | slips(Season) | unproven
+// The period in which a grass fell furthest behind, and the earliest of those if they tie.
+fn Seasons.fall(self, grass: Int) -> Period? {
+  leads =
+    @periods.filter_map(((period, standings)) => (try standings.grasses[grass].lead(), period))
+  (lowest, period) = try leads.min_by(((lead, it)) => (lead, it.year, it.month))
+  if lowest <= -far_behind { period } else { none }
+}
+
+// A grass that's below the middle in any season `slips`, and that's its worst season. Only one that
+// doesn't slip is said to have fallen away.
+pub type Form = holds_up | slips(Season) | fell_away(Period) | unproven
+
+pub spec fn never_fell(seasons: Seasons, grass: Int) -> Bool {
+  every single in seasons.periods {
+    if single.1.grasses[grass].lead() is some(lead) { lead > -1.0 }
+  }
+}
 
 pub fn Seasons.form(self, grass: Int) -> Form {
   // Nothing is assumed about a season in which the grass is unranked.
   claim (result is :holds_up)
-    == every season: Season { @lead(grass, season) is some(lead) and lead >= 0 }
+    == ((every season: Season { @lead(grass, season) is some(lead) and lead >= 0 })
+      and never_fell(self, grass))
+  claim (result is :slips(_))
+    == any season: Season { @lead(grass, season) is some(lead) and lead < 0 }
+  claim if result is :unproven { never_fell(self, grass) }
+
+  // It takes a rank in a period for that period to count against a grass.
+  claim if result is :fell_away(period) {
+    any single in @periods {
+      single.0 == period and single.1.grasses[grass].lead() is some(lead) and lead <= -1.0
+    }
+  }
+
   claim if result is :slips(worst) {
     @lead(grass, worst) is some(low) and low < 0 and every season: Season {
       if @lead(grass, season) is some(lead) { low <= lead }
@@ -70,5 +129,5 @@ pub fn Seasons.form(self, grass: Int) -> Form {
     }
   }
 
-  form
+  if form is not :slips(_) and @fall(grass) is some(period) { :fell_away(period) } else { form }
 }

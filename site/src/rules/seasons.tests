@@ -79,3 +79,55 @@ test "no grass holds up if it was a point below the middle in any one season" (
     }
   }
 }
+
+test "a grass that doesn't slip fell away in its worst single season, if that's bad enough" (
+  seed: Int,
+  hemisphere: Hemisphere,
+) {
+  trial = Trial { ..trial_of("A,B,C,D\nA,B,C,D"), hemisphere }
+  walks = drawn_walks(trial, seed)
+  seasons = Seasons.of(trial, walks)
+  for grass in 0..4 {
+    pooled = Season.all.filter_map(season => seasons.lead(grass, season))
+    falls = single_leads(trial, walks, grass).filter(((_, lead)) => lead <= -1.0)
+    worst = falls.first_where(fall => falls.all(other => fall.1 <= other.1))
+    form = seasons.form(grass)
+    if pooled.any(lead => lead < 0) {
+      expect form is :slips(_)
+    } else if worst is some((first, _)) {
+      season = season_of(first.month, hemisphere)
+      expect form == :fell_away(Period { year: first.year, month: first.month, season })
+    } else {
+      expect form == if pooled.size == 4 { :holds_up } else { :unproven }
+    }
+  }
+}
+
+// A is two points ahead in four summers, and nobody walks in the other seasons.
+fn form_of_a(more: [(Str, Str)]) -> Form {
+  summers = ["2020-07-01", "2021-07-01", "2022-07-01", "2023-07-01"].map(date => (date, "88 66 55"))
+  forms(trial_of("A,A,B,B,C,C"), summers + more)[0]
+}
+
+fn summer(of: Int) -> Form { :fell_away(Period { year: of, month: 6, season: :summer }) }
+
+test "the lowest lead is named, and the earliest of those, in whatever order the walks come" {
+  expect form_of_a([("2024-07-01", "44 66 55"), ("2025-07-01", "11 66 55")]) == summer(2025)
+  expect form_of_a([("2025-07-01", "11 66 55"), ("2024-07-01", "11 66 55")]) == summer(2024)
+}
+
+test "half a point behind, or too few scores, isn't falling away" {
+  expect form_of_a([("2024-07-01", "45 66 55")]) == :unproven
+  expect form_of_a([("2024-07-01", "xx 66 55")]) == :unproven
+  expect form_of_a([("2024-07-01", "1x 66 55")]) == :unproven
+  expect form_of_a([("2024-07-01", "11 .. .."), ("2024-07-02", ".. 66 55")]) == :unproven
+}
+
+test "a period that spans the new year is named for both years" {
+  dates = ["2025-11-30", "2025-12-01", "2026-02-28", "2026-03-01", "2000-01-01", "2008-12-31"]
+  expect dates.map(date => period_of(day(date), :north).describe()) == [
+    "autumn 2025", "winter 2025–26", "winter 2025–26", "spring 2026", "winter 1999–00",
+    "winter 2008–09",
+  ]
+  expect period_of(day("2026-07-01"), :south).describe() == "winter 2026"
+}

@@ -1,7 +1,7 @@
 // The first screen, which says which grasses hold up through every season.
 import locale
 import ../rules/ratings { Ratings }
-import ../rules/seasons { Season, Seasons }
+import ../rules/seasons { Season, Seasons, far_behind }
 import ../rules/standings { Standing, Standings, min_scores, min_walks }
 import ../rules/trial { Trial }
 import ../rules/walk { Walk }
@@ -38,7 +38,9 @@ pub view StandingsScreen(trial: Trial, walks: [Walk]) {
       <h2>"The table"</h2>
       <p class="muted">
         "Score is what a grass would get on a typical walk. Each season shows its lead over the "
-        "middle grass, and to hold up it has to be level or ahead in all four."
+        "middle grass, from all years together, and to hold up it has to be level or ahead in all four. "
+        "Even then, it fell away if it was ranked {far_behind} or more below the middle in any one season "
+        "of any one year."
       </p>
       <StandingsTable trial={trial} overall={@overall} by_season={@by_season}/>
     </section>

@@ -81,6 +81,7 @@ pub fn describe(form: Form) -> Text {
   match form {
     :holds_up => "Holds up"
     :slips(season) => "Weakest in {season.name}"
+    :fell_away(period) => "Fell away in {period.describe()}"
     :unproven => "Not yet proven"
   }
 }
