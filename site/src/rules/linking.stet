@@ -39,10 +39,19 @@ pub fn main_group(grid: Grid, is_candidate: [Bool]) -> List<Bool> {
   }
 
   needed = max(2, is_candidate.count(it => it) / 2 + 1)
+  var is_untried = is_candidate.list()
   for start in 0..grid.height() {
-    if not is_candidate[start] { continue }
+    // With a full column, the first start is the last.
+    invariant start == 0
+      or not (grid.height() >= 2 and is_candidate.all(it => it) and has_full_column(grid))
+    invariant if start == 0 { is_untried == is_candidate }
+
+    if not is_untried[start] { continue }
     group = reached_from(grid, is_candidate, start)
     if group.count(it => it) >= needed { return group }
+
+    // Any other row of this group would only lead to the same one.
+    is_untried = List.filled_by(grid.height(), row => is_untried[row] and not group[row])
   }
 
   List.filled(grid.height(), false)
