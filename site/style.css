@@ -71,5 +71,5 @@ a.grass { color: inherit; font-weight: 600 }
   .figures tbody td:not(.wide-only) { display: grid; padding: 0; min-width: 0; flex: 0 0 25%; grid-template-columns: auto; justify-items: start; gap: .1rem }
   .figures tbody td::before { width: auto; margin: 0; padding: 0 }
   .figures tbody tr td.title { flex-basis: 100% }
-  .figures tbody tr td.half { flex-basis: 50% }
+  .figures tbody tr td.half { flex-basis: 50%; text-wrap: balance }
 }
