@@ -53,3 +53,13 @@ test "one bad walk isn't falling away, even if it's all that its season has" {
   expect heading(tab) == "Bent and Fescue hold up through every season"
   expect rows(tab, "standings")[0] == "Bent 1 8.0 Holds up +2.0 +2.0 +2.0 +2.0 68"
 }
+
+test "a skipped year doesn't count against its grass" {
+  tab = three_years("2026-01", "2026-12", "x65")
+  expect heading(tab) == "Bent and Fescue hold up through every season"
+}
+
+test "the middle of a single season is that of the grasses that it ranks" {
+  tab = three_years("2025-06", "2025-08", "86x")
+  expect rows(tab, "standings")[1] == "Fescue 2 6.0 Fell away in summer 2025 0.0 0.0 0.0 0.0 72"
+}
