@@ -67,6 +67,13 @@ pub type Recovery {
       if @readings.all(it => it.date <= last.date) { last.score > before - 2.0 }
     }
   }
+  claim (@comeback is :dead_before) == (@before is some(before) and before < 2.0)
+  // Only a score that was given can count against a grass.
+  claim if @comeback is :fell_again(_) {
+    @before is some(before) and any last in @readings {
+      last.score <= before - 2.0 and @readings.all(it => it.date <= last.date)
+    }
+  }
 
 pub fn Recovery.loss(self) -> Points? { (try @during) - (try @before) }
 
@@ -172,13 +179,9 @@ fn comeback_of(
   drought: Drought,
   are_leans_known: Bool,
 ) -> Comeback {
-  claim (result is :dead_before) == (before is some(score) and score < 2.0)
-
-  // Only a score that was given can count against a grass.
   claim if result is :fell_again(day) {
-    before is some(score) and any last in readings {
-      last.score <= score - 2.0
-        and day == time.days_between(drought.last_day, last.date)
+    any last in readings {
+      day == time.days_between(drought.last_day, last.date)
         and readings.all(it => it.date <= last.date)
     }
   }
