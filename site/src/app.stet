@@ -19,13 +19,14 @@ import ./screens/start_walk { StartWalk }
 import ./screens/trial_menu { TrialMenu }
 import ./screens/trial_screen { TrialScreen }
 import ./screens/walks_screen { WalksScreen }
+import ./shelf
 
 // Screens are chosen by the query string, so the page works from any folder of any static host.
 // It also opens without a network, as it has to in a field.
 const config = site.Config { base: "./", offline: site.Offline { files: ["icon.svg"] } }
 
 view Page() {
-  if book.is_loading {
+  if shelf.is_loading {
     <main class="flow" aria-busy="true"></main>
   } else if router.query("walk") is some(id)
       and book.walk(id) is some(walk)
@@ -101,14 +102,14 @@ fn asked_grass(trial: Trial) -> Size? {
 }
 
 view StorageWarnings() {
-  if book.has_save_failed {
+  if shelf.has_save_failed {
     <p class="alert danger">
       "This browser isn't saving. Save a backup before you close the page."
     </p>
   }
-  if book.unreadable_count > 0 {
+  if shelf.unreadable_count > 0 {
     <p class="alert warning">
-      "{book.unreadable_count.with_noun("saved record", "saved records")} can't be read. That's left as it is, and isn't in these results."
+      "{shelf.unreadable_count.with_noun("saved record", "saved records")} can't be read. That's left as it is, and isn't in these results."
     </p>
   }
 }

@@ -1,5 +1,5 @@
 // How far a walk has got, with a map of what each plot was given.
-import ../book
+import ../shelf
 import ../parts/field_map { FieldMap }
 import ../rules/field { Field, Plot }
 import ../rules/walk { Mark, Walk }
@@ -42,7 +42,7 @@ view Progress(walk: Walk, plots: Int) {
     <p id="progress">
       "{walk.scored_count()} scored, {walk.skipped_count()} skipped, {@left} not reached"
     </p>
-    if book.has_save_failed {
+    if shelf.has_save_failed {
       <span class="status danger">"Not saved"</span>
     } else {
       <span class="status success">"Saved as you go"</span>

@@ -1,0 +1,42 @@
+// Reads, writes and erases this browser's records. package.stet lets no other file save anything.
+// It decides nothing, so a new kind of change belongs in book.stet, and not here.
+import storage
+import ./rules/trial { Trial }
+import ./rules/walk { Walk }
+
+// Each walk is a record of its own, so that saving one can't disturb another.
+live saved_trials = storage.records<Trial>("trials")
+live saved_walks = storage.records<Walk>("walks")
+
+pub live is_loading = @saved_trials.is_loading or @saved_walks.is_loading
+pub live has_save_failed = @saved_trials.has_failed or @saved_walks.has_failed
+pub live unreadable_count = @saved_trials.unreadable.size + @saved_walks.unreadable.size
+
+// What's saved under an id. It's `unknown` if it hasn't loaded yet, or can't be read.
+pub type Saved<T> = found(T) | missing | unknown
+
+pub fn trials() -> List<Trial> { @saved_trials.all.values() }
+
+pub fn walks() -> List<Walk> { @saved_walks.all.values() }
+
+pub fn read_trial(id: Str) -> Saved<Trial> {
+  if @saved_trials.all.get(id) is some(trial) { return :found(trial) }
+  if @is_loading or @saved_trials.unreadable.has(id) { :unknown } else { :missing }
+}
+
+pub fn read_walk(id: Str) -> Saved<Walk> {
+  if @saved_walks.all.get(id) is some(walk) { return :found(walk) }
+  if @is_loading or @saved_walks.unreadable.has(id) { :unknown } else { :missing }
+}
+
+pub fn write_trial(id: Str, take trial: Trial) { @saved_trials.set(id, trial) }
+
+pub fn write_walk(id: Str, take walk: Walk) { @saved_walks.set(id, walk) }
+
+pub fn erase_trial(id: Str) { @saved_trials.remove(id) }
+
+pub fn erase_walk(id: Str) { @saved_walks.remove(id) }
+
+pub fn read_open_id() -> Text? { Storage.get(:local, "open trial") }
+
+pub fn write_open_id(id: Str) { _ = Storage.set(:local, "open trial", id) }
