@@ -25,6 +25,12 @@ import ./shelf
 // It also opens without a network, as it has to in a field.
 const config = site.Config { base: "./", offline: site.Offline { files: ["icon.svg"] } }
 
+// No handler can go around these functions, whose claims say that no saved score is lost.
+claim never uses shelf.write_walk except [book.add_walk, book.change_walk]
+claim never uses shelf.erase_walk except [book.discard_walk]
+claim never uses shelf.write_trial except [book.add_trial, book.change_trial]
+claim never uses shelf.erase_trial except [book.discard_trial]
+
 view Page() {
   if shelf.is_loading {
     <main class="flow" aria-busy="true"></main>

@@ -1,9 +1,10 @@
 // The trials and walks that this browser has saved. Nothing else on the page changes them.
+// The claims here cover every handler, since app.stet rules out any other way to write or erase.
 import time
 import ./rules/backup { Backup, spare_of }
 import ./rules/sample
 import ./rules/trial { Drought, Trial }
-import ./rules/walk { Mark, Walk }
+import ./rules/walk { Mark, Walk, keeps_marks, was_never_scored }
 import ./shelf
 
 // This is only read as the page opens, so that two tabs can show different trials.
@@ -36,16 +37,31 @@ pub fn walk(id: Str) -> Walk? {
 
 // Adding never replaces what's saved, even if that can't be read.
 pub fn add_trial(new: Trial) {
+  claim before shelf.write_trial(id, trial) {
+    trial.id == id and last shelf.read_trial(id) returned :missing
+  }
+
   if shelf.read_trial(new.id) is :missing { shelf.write_trial(new.id, new) }
 }
 
 pub fn add_walk(new: Walk) -> ignorable Bool {
+  claim before shelf.write_walk(id, walk) {
+    walk.id == id and last shelf.read_walk(id) returned :missing
+  }
+
   if shelf.read_walk(new.id) is not :missing { return false }
   shelf.write_walk(new.id, new)
   true
 }
 
 pub fn change_trial(id: Str, change: fn(edit Trial)) {
+  // A new layout would give the saved scores to other grasses.
+  claim before shelf.write_trial(key, now) {
+    last shelf.read_trial(key) returned :found(was)
+      and now.id == was.id
+      and now.field.plots == was.field.plots
+  }
+
   :found(was) = shelf.read_trial(id) else return
   var now = was
   change(edit now)
@@ -53,6 +69,14 @@ pub fn change_trial(id: Str, change: fn(edit Trial)) {
 }
 
 fn change_walk(id: Str, change: fn(edit Walk)) {
+  // What replaces a saved walk has all of its marks, and is in the same trial.
+  claim before shelf.write_walk(key, now) {
+    last shelf.read_walk(key) returned :found(was)
+      and keeps_marks(was, now)
+      and now.id == was.id
+      and now.trial_id == was.trial_id
+  }
+
   :found(was) = shelf.read_walk(id) else return
   var now = was
   change(edit now)
@@ -73,6 +97,10 @@ pub fn set_walk_aside(id: Str, is_set_aside: Bool) {
 
 // A walk that has ever had a score can't be discarded.
 pub fn discard_walk(id: Str) -> Bool {
+  claim before shelf.erase_walk(key) {
+    last shelf.read_walk(key) returned :found(was) and was_never_scored(was)
+  }
+
   is_blank = walk(id)?.is_blank() else false
   if is_blank { shelf.erase_walk(id) }
   is_blank
@@ -80,6 +108,12 @@ pub fn discard_walk(id: Str) -> Bool {
 
 // A trial can only be discarded while all its walks could be.
 pub fn discard_trial(id: Str) -> Bool {
+  claim before shelf.erase_trial(key) {
+    last shelf.walks returned saved and every it in saved {
+      if it.trial_id == key { was_never_scored(it) }
+    }
+  }
+
   its_walks = walks_of(id)
   if not its_walks.all(it => it.is_blank()) { return false }
   for blank in its_walks { _ = discard_walk(blank.id) }

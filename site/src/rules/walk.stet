@@ -42,6 +42,12 @@ pub spec fn keeps_marks(was: Walk, now: Walk) -> Bool {
   every plot: Int { now.history(plot).starts_with(was.history(plot)) }
 }
 
+pub spec fn was_never_scored(walk: Walk) -> Bool {
+  every plot: Int {
+    every mark in walk.history(plot) { mark is :skipped }
+  }
+}
+
 pub fn Walk.new(id: Str, trial_id: Str, date: time.Date, rater: Str, note: Str = "") -> Walk {
   claim every plot: Int { result.history(plot).is_empty() }
 
