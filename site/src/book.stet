@@ -106,14 +106,18 @@ pub fn discard_walk(id: Str) -> Bool {
   is_blank
 }
 
-// A trial can only be discarded while all its walks could be.
+// A trial can only be discarded while all its walks could be. One that can't be read may be its
+// own, and without the layout, nobody could tell which grass those scores were for.
 pub fn discard_trial(id: Str) -> Bool {
   claim before shelf.erase_trial(key) {
-    last shelf.walks returned saved and every it in saved {
-      if it.trial_id == key { was_never_scored(it) }
-    }
+    last shelf.can_read_all_walks returned true
+      and last shelf.walks returned saved
+      and every it in saved {
+        if it.trial_id == key { was_never_scored(it) }
+      }
   }
 
+  if not shelf.can_read_all_walks() { return false }
   its_walks = walks_of(id)
   if not its_walks.all(it => it.is_blank()) { return false }
   for blank in its_walks { _ = discard_walk(blank.id) }

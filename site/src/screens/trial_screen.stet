@@ -7,6 +7,7 @@ import ../book
 import ../rules/route { Route }
 import ../rules/trial { Hemisphere, Trial }
 import ../rules/walk { Walk }
+import ../shelf
 import ./files_section { FilesSection }
 import ./new_trial_screen { FieldPlan }
 
@@ -84,6 +85,8 @@ action delete(id: Text) {
 
   if book.discard_trial(id) {
     router.push("?")
+  } else if not shelf.can_read_all_walks() {
+    toasts.show("A walk that can't be read may be this trial's, so it's kept.", kind: :warning)
   } else {
     toasts.show("It has scores now, so it's kept.", kind: :warning)
   }
