@@ -84,6 +84,14 @@ fn change_walk(id: Str, change: fn(edit Walk)) {
 }
 
 pub fn enter_mark(walk_id: Str, plot: Int, mark: Mark) {
+  // If the walk is there, the mark is written as it was entered, unless it already stands.
+  claim shelf.read_walk(walk_id) called
+  claim after shelf.read_walk(_) returned :found(was) {
+    was.mark(plot) == some(mark) or any shelf.write_walk(key, now) returned _ {
+      key == walk_id and now.history(plot) == was.history(plot) + [mark]
+    }
+  }
+
   change_walk(walk_id, it => it.enter(plot, mark))
 }
 

@@ -5,7 +5,7 @@ import json { Json }
 import sha256
 import ./field { Plot }
 import ./trial { Trial }
-import ./walk { Walk }
+import ./walk { Walk, keeps_marks }
 
 pub data Backup { trial: Trial, walks: List<Walk> }
 pub Backup is Json { is_saved = true }
@@ -22,6 +22,8 @@ pub fn read_backup(text: Str) -> Backup? {
 
 // The id comes from the marks, so that opening a file twice makes only one spare.
 pub fn spare_of(walk: Walk) -> Walk {
+  claim keeps_marks(walk, result) and result.is_set_aside and result.trial_id == walk.trial_id
+
   digest = codec.hex(sha256.sha256(json.encode(walk.marks)))
   walk.as_spare("{walk.id}-{digest[..16]}", "Another device's differing copy. {walk.note}".trim())
 }

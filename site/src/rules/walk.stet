@@ -95,11 +95,7 @@ pub fn Walk.skipped_count(self) -> Int { @marks.count((plot, _) => @mark(plot) i
 
 // Whether no score was ever entered, not even one that was taken back later.
 pub fn Walk.is_blank(self) -> Bool {
-  claim if result {
-    every _, marks in @marks {
-      every mark in marks { mark is :skipped }
-    }
-  }
+  claim result == was_never_scored(self)
 
   @marks.all((_, marks) => marks.all(mark => mark is :skipped))
 }
@@ -108,6 +104,10 @@ pub fn Walk.is_blank(self) -> Bool {
 // nothing, if the two copies tell different stories about some plot.
 pub fn Walk.catch_up(edit self, other: Walk) -> Bool {
   claim if result { keeps_marks(other, self) } else { identical(self, old self) }
+  claim result == every plot: Int {
+    other.history(plot).starts_with((old self).history(plot))
+      or (old self).history(plot).starts_with(other.history(plot))
+  }
 
   // No mark is made up. Each plot's marks are those of one copy or the other.
   claim every plot: Int {
