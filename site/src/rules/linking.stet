@@ -1,6 +1,8 @@
 // Two rows can only be compared if a chain of shared columns leads from one to the other.
 import ./grid { Grid }
 
+part proofs/linking
+
 // Whether a set of rows is an island: no column has a cell both in it and in a candidate outside
 // it.
 pub spec fn is_island(grid: Grid, is_candidate: [Bool], is_inside: [Bool]) -> Bool {
@@ -13,23 +15,42 @@ pub spec fn is_island(grid: Grid, is_candidate: [Bool], is_inside: [Bool]) -> Bo
     }
 }
 
+// Whether these rows are all candidates, and can't be split between two islands.
+pub spec fn is_linked(grid: Grid, is_candidate: [Bool], group: [Bool]) -> Bool {
+  group.size == grid.height() and is_within(group, is_candidate) and every island: List<Bool> {
+    if is_island(grid, is_candidate, island) {
+      every a in 0..group.size {
+        every b in 0..group.size {
+          if group[a] and group[b] { island[a] == island[b] }
+        }
+      }
+    }
+  }
+}
+
+pub spec fn is_within(part: [Bool], whole: [Bool]) -> Bool {
+  part.size == whole.size and every row in 0..part.size {
+    if part[row] { whole[row] }
+  }
+}
+
+// A row alone has nothing to be compared with, so it takes two.
+pub spec fn is_majority(group: [Bool], is_candidate: [Bool]) -> Bool {
+  group.count(it => it) >= 2 and group.count(it => it) * 2 > is_candidate.count(it => it)
+}
+
 // The candidates that are linked to each other, if they're more than half of all the candidates.
 // With no such majority there's no "rest" to be linked to, and the group is empty.
 pub fn main_group(grid: Grid, is_candidate: [Bool]) -> List<Bool> {
   proved require is_candidate.size == grid.height()
   claim is_island(grid, is_candidate, result)
-  claim every row in 0..result.size {
-    if result[row] { is_candidate[row] }
-  }
+  claim is_linked(grid, is_candidate, result)
+  claim is_majority(result, is_candidate) or result.all(it => not it)
 
-  // The group is never made of two islands.
-  claim every island: List<Bool> {
-    if is_island(grid, is_candidate, island) {
-      every a in 0..result.size {
-        every b in 0..result.size {
-          if result[a] and result[b] { island[a] == island[b] }
-        }
-      }
+  // If there's a linked majority, it's found.
+  claim every group: List<Bool> {
+    if is_linked(grid, is_candidate, group) and is_majority(group, is_candidate) {
+      is_within(group, result)
     }
   }
 
@@ -46,8 +67,27 @@ pub fn main_group(grid: Grid, is_candidate: [Bool]) -> List<Bool> {
       or not (grid.height() >= 2 and is_candidate.all(it => it) and has_full_column(grid))
     invariant if start == 0 { is_untried == is_candidate }
 
+    // No row of a linked majority has been passed over.
+    invariant every main: List<Bool> {
+      if is_linked(grid, is_candidate, main) and is_majority(main, is_candidate) {
+        every row in 0..main.size {
+          if main[row] { row >= start and is_untried[row] }
+        }
+      }
+    }
+
     if not is_untried[start] { continue }
     group = reached_from(grid, is_candidate, start)
+    prove every main: List<Bool> {
+      if is_linked(grid, is_candidate, main) and is_majority(main, is_candidate) {
+        every row in 0..main.size {
+          if main[row] { group[row] == is_majority(group, is_candidate) }
+        }
+      }
+    } by {
+      only_a_majority_holds_one(grid, is_candidate, group, main)
+    }
+
     if group.count(it => it) >= needed { return group }
 
     // Any other row of this group would only lead to the same one.
