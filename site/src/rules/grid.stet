@@ -17,6 +17,10 @@ pub fn Grid.of(height: Size, width: Size, cell: pure fn(Int, Int) -> Int?) -> Gr
 
 pub fn Grid.height(self) -> Size { @rows.size }
 
+pub spec fn Grid.has_cell(self, row: Int, column: Int) -> Bool {
+  0 <= row < @height() and 0 <= column < @width and @rows[row][column] is not none
+}
+
 pub fn Grid.column(self, column: Int) -> List<Int?> { @rows.map(row => row[column]) }
 
 // Whether a column compares one row with another, which takes at least two cells.

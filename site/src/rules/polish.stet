@@ -12,10 +12,16 @@ pub data Fit { effects: List<Int?>, levels: List<Int?> }
 
 // The rows that have cells must all be linked, as those of `linking.main_group` are.
 pub fn polish(grid: Grid) -> Fit {
+  claim result.effects.size == grid.height() and result.levels.size == grid.width
+  claim makes_nothing_up(grid, result.effects, result.levels)
+  claim follows_every_link(grid, result.effects, result.levels)
+
   columns = List.filled_by(grid.width, column => grid.column(column))
   var levels = starting_levels(grid, columns)
   var effects = sweep(grid.rows, levels)
   for _ in 0..max_sweeps {
+    invariant makes_nothing_up(grid, effects, levels) and follows_every_link(grid, effects, levels)
+
     levels = sweep(columns, effects)
     earlier = replace(edit effects, sweep(grid.rows, levels))
     if differences(effects, earlier).all(change => change.abs() <= settled_within) { break }
@@ -25,8 +31,48 @@ pub fn polish(grid: Grid) -> Fit {
   Fit { effects: shifted(effects, -middle), levels: shifted(levels, middle) }
 }
 
+// Only a row or a column that has a cell gets a figure.
+pub spec fn makes_nothing_up(grid: Grid, effects: [Int?], levels: [Int?]) -> Bool {
+  (every row, effect in effects {
+    if effect is not none {
+      any column in 0..grid.width { grid.has_cell(row, column) }
+    }
+  })
+    and every column, level in levels {
+      if level is not none {
+        any row in 0..grid.height() { grid.has_cell(row, column) }
+      }
+    }
+}
+
+// A cell's row has a figure just when its column has, and if there's any cell then some column has
+// one. So if the rows are linked, every row and column that has a cell has a figure.
+pub spec fn follows_every_link(grid: Grid, effects: [Int?], levels: [Int?]) -> Bool {
+  effects.size == grid.height() and levels.size == grid.width and every row in 0..grid.height() {
+    every column in 0..grid.width {
+      if grid.has_cell(row, column) {
+        (effects[row] is none) == (levels[column] is none) and levels.any(it => it is not none)
+      }
+    }
+  }
+}
+
+spec fn overlap(a: [Int?], b: [Int?]) -> Bool {
+  any at in 0..min(a.size, b.size) { a[at] is not none and b[at] is not none }
+}
+
+spec fn are_columns(grid: Grid, columns: [List<Int?>]) -> Bool {
+  columns.size == grid.width and every column in 0..grid.width {
+    columns[column].size == grid.height()
+      and every row in 0..grid.height() { columns[column][row] == grid.rows[row][column] }
+  }
+}
+
 // The typical value of each row or column, once the effects that cross it have been removed.
 fn sweep(lines: [List<Int?>], crossing: [Int?]) -> List<Int?> {
+  claim result.size == lines.size
+  claim every at, line in lines { (result[at] is not none) == overlap(line, crossing) }
+
   lines.map(line => median(differences(line, crossing)))
 }
 
@@ -34,15 +80,43 @@ fn sweep(lines: [List<Int?>], crossing: [Int?]) -> List<Int?> {
 // mistakes good rows for a high level, and the sweeps may never undo it. So a column starts from
 // the rows that it shares with those before it, which in a full table comes to the same thing.
 fn starting_levels(grid: Grid, columns: [List<Int?>]) -> List<Int?> {
+  proved require are_columns(grid, columns)
+  claim result.size == grid.width and makes_nothing_up(grid, [], result)
+  claim every row in 0..grid.height() {
+    every a in 0..grid.width {
+      every b in 0..grid.width {
+        if grid.has_cell(row, a) and grid.has_cell(row, b) {
+          (result[a] is none) == (result[b] is none) and result.any(it => it is not none)
+        }
+      }
+    }
+  }
+
   var levels: List<Int?> = List.filled(grid.width, none)
   fullest = columns.find_max_by(cells => present(cells).size) else return levels
   levels[fullest] = median(present(columns[fullest]))
   var effects = sweep(grid.rows, levels)
 
   while best_linked(columns, levels, effects) is some(next) {
+    invariant levels.size == grid.width and effects.size == grid.height()
+    invariant makes_nothing_up(grid, effects, levels)
+    invariant every row in 0..grid.height() {
+      every column in 0..grid.width {
+        if grid.has_cell(row, column) {
+          levels[fullest] is not none and (levels[column] is none or effects[row] is not none)
+        }
+      }
+    }
+
+    spec before = effects
     level = level_beside(columns[next], effects) else panic("the column shares a row")
     levels[next] = level
     for row, cell in columns[next] {
+      invariant effects.size == before.size and every at in 0..effects.size {
+        (effects[at] is not none)
+          == (before[at] is not none or (at < row and grid.has_cell(at, next)))
+      }
+
       if effects[row] is none and cell is some(value) { effects[row] = value - level }
     }
   }
@@ -52,6 +126,14 @@ fn starting_levels(grid: Grid, columns: [List<Int?>]) -> List<Int?> {
 
 // Of the columns that have no level yet, the one with the most rows whose effects are known.
 fn best_linked(columns: [List<Int?>], levels: [Int?], effects: [Int?]) -> Int? {
+  claim if result is some(best) {
+    0 <= best < columns.size and overlap(columns[best], effects)
+  } else {
+    every column, cells in columns {
+      column < levels.size and (levels[column] is not none or not overlap(cells, effects))
+    }
+  }
+
   shared = List.filled_by(columns.size, column => if levels[column] is none {
     differences(columns[column], effects).size
   } else {
@@ -68,6 +150,8 @@ fn level_beside(cells: [Int?], effects: [Int?]) -> Int? {
 }
 
 fn pairs(a: [Int?], b: [Int?]) -> List<(Int, Int)> {
+  claim result.is_empty() != overlap(a, b)
+
   var both = List<(Int, Int)>()
   for at in 0..a.size {
     if a[at] is some(x) and b[at] is some(y) { both.push((x, y)) }
@@ -79,6 +163,9 @@ fn pairs(a: [Int?], b: [Int?]) -> List<(Int, Int)> {
 fn differences(a: [Int?], b: [Int?]) -> List<Int> { pairs(a, b).map(((x, y)) => x - y) }
 
 fn shifted(values: [Int?], amount: Int) -> List<Int?> {
+  claim result.size == values.size
+    and every at, value in values { (result[at] is none) == (value is none) }
+
   values.map(value => value.map(it => it + amount))
 }
 
