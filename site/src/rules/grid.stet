@@ -24,7 +24,15 @@ pub spec fn Grid.has_cell(self, row: Int, column: Int) -> Bool {
 pub fn Grid.column(self, column: Int) -> List<Int?> { @rows.map(row => row[column]) }
 
 // Whether a column compares one row with another, which takes at least two cells.
-pub fn Grid.compares(self, column: Int) -> Bool { @rows.count(row => row[column] is not none) >= 2 }
+pub fn Grid.compares(self, column: Int) -> Bool {
+  require 0 <= column < @width
+  claim never panics
+  claim result == any a in 0..@height() {
+    any b in 0..a { @has_cell(a, column) and @has_cell(b, column) }
+  }
+
+  @rows.count(row => row[column] is not none) >= 2
+}
 
 // Whether some column has a cell in both of these rows.
 pub fn Grid.meet(self, a: Int, b: Int) -> Bool {
@@ -40,9 +48,21 @@ pub fn Grid.meet(self, a: Int, b: Int) -> Bool {
   false
 }
 
+pub spec fn is_among(whole: Grid, is_chosen: [Bool], part: Grid) -> Bool {
+  part.height() == whole.height() and part.width == whole.width and every row in 0..whole.height() {
+    every column in 0..whole.width {
+      spec is_kept = is_chosen.get(row) == true and any other in 0..whole.height() {
+        other != row and is_chosen.get(other) == true and whole.has_cell(other, column)
+      }
+
+      part.rows[row][column] == if is_kept { whole.rows[row][column] } else { none }
+    }
+  }
+}
+
 // The part of the grid in which the chosen rows are compared with each other. The rest is emptied.
 pub fn Grid.among(self, is_chosen: [Bool]) -> Grid {
-  claim result.height() == @height()
+  claim is_among(self, is_chosen, result)
 
   kept = Grid.of(@height(), @width, (row, column) => if is_chosen[row] {
     @rows[row][column]

@@ -43,16 +43,20 @@ fn row_for(trial: Trial, walks: [Walk], grass: Int) -> List<List<Score>> {
 
 // The mean of a grass's plots on each walk, in parts of a point.
 pub fn Ratings.means(self) -> Grid {
-  claim result.height() == @cells.size and result.width == @walk_count
-
-  // No cell is filled in for a grass that the walk didn't score.
-  claim every grass in 0..@cells.size {
-    every walk in 0..@walk_count {
-      (result.rows[grass][walk] is none) == @cells[grass][walk].is_empty()
-    }
-  }
+  claim has_same_holes(self, result)
 
   Grid.of(@cells.size, @walk_count, (grass, walk) => mean(@cells[grass][walk]))
+}
+
+// No cell is filled in for a grass that the walk didn't score, and none is left out for one it did.
+pub spec fn has_same_holes(ratings: Ratings, grid: Grid) -> Bool {
+  grid.height() == ratings.cells.size
+    and grid.width == ratings.walk_count
+    and every grass in 0..ratings.cells.size {
+      every walk in 0..ratings.walk_count {
+        (grid.rows[grass][walk] is none) == ratings.cells[grass][walk].is_empty()
+      }
+    }
 }
 
 fn mean(scores: [Score]) -> Int? {

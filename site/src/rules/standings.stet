@@ -1,10 +1,15 @@
 // Ranks the grasses over some set of walks, and says why any of them can't be ranked.
+import ./eligibility {
+  has_enough_scores, is_linked_majority, is_shared_walk, no_link_crosses, with_enough_scores,
+}
 import ./grid { Grid }
-import ./linking { is_island }
+import ./linking { is_island, is_linked, is_majority, is_within }
 import ./points { Points, from_parts }
 import ./polish
-import ./ratings { Ratings }
+import ./ratings { Ratings, has_same_holes }
 import ./walk { Score }
+
+part proofs/standings
 
 pub const min_scores = 4
 pub const min_walks = 2
@@ -44,15 +49,34 @@ pub fn Standings.of(ratings: Ratings) -> Standings {
     }
   }
 
+  // Only shared walks count, only grasses with enough scores make links, and it takes a majority.
+  spec ranked = result.grasses.map(it => it.verdict is :ranked(_))
+  claim is_linked_majority(ratings, ranked) or ranked.all(it => not it)
+
+  // Every grass that deserves a rank gets one.
+  claim every group: List<Bool> {
+    if is_linked_majority(ratings, group) { is_within(group, ranked) }
+  }
+
+  // A skip adds to no count, and "too few scores" is said just when those counts show it.
+  claim every grass, standing in result.grasses {
+    standing.scores == ratings.cells[grass].sum(scores => scores.size)
+      and standing.walks == ratings.cells[grass].count(scores => not scores.is_empty())
+      and (standing.verdict is :too_few_scores) == (standing.scores < 4 or standing.walks < 2)
+  }
+
   means = ratings.means()
-  is_shared = List.filled_by(means.width, walk => means.compares(walk))
-  is_candidate = ratings.cells.map(row => has_enough(row, is_shared))
+  is_candidate = candidates(ratings, means)
   is_ranked = linking.main_group(means, is_candidate)
   prove every side: List<Bool> {
     if no_walk_crosses(ratings, side) { is_island(means, is_candidate, side) }
   }
 
-  fit = polish.polish(means.among(is_ranked))
+  proof links_agree(ratings, means, is_candidate)
+
+  compared = means.among(is_ranked)
+  fit = polish.polish(compared)
+  proof the_group_gets_effects(means, is_candidate, is_ranked, compared, fit)
 
   grasses = List.filled_by(
     ratings.cells.size,
@@ -62,6 +86,8 @@ pub fn Standings.of(ratings: Ratings) -> Standings {
       if is_ranked[grass] { fit.effects[grass] } else { none },
     ),
   )
+  prove grasses.map(it => it.verdict is :ranked(_)) == is_ranked
+
   Standings { grasses, levels: fit.levels }
 }
 
@@ -75,8 +101,23 @@ pub spec fn no_walk_crosses(ratings: Ratings, side: [Bool]) -> Bool {
   }
 }
 
+fn candidates(ratings: Ratings, means: Grid) -> List<Bool> {
+  proved require has_same_holes(ratings, means)
+  claim result == with_enough_scores(ratings)
+
+  is_shared = List.filled_by(means.width, walk => means.compares(walk))
+  prove every walk in 0..means.width { is_shared[walk] == is_shared_walk(ratings, walk) } by {
+    sharing_agrees(ratings, means, walk)
+  }
+
+  ratings.cells.map(row => has_enough(row, is_shared))
+}
+
 // A walk that scored only one grass says nothing about it, since the rater might explain it all.
 fn has_enough(row: [List<Score>], is_shared: [Bool]) -> Bool {
+  proved require is_shared.size == row.size
+  spec shared = range_list(0, row.size).filter(walk => not row[walk].is_empty() and is_shared[walk])
+  claim result == (shared.sum(walk => row[walk].size) >= min_scores and shared.size >= min_walks)
   claim if result {
     row.sum(scores => scores.size) >= min_scores
       and row.count(scores => not scores.is_empty()) >= min_walks
@@ -84,6 +125,9 @@ fn has_enough(row: [List<Score>], is_shared: [Bool]) -> Bool {
 
   var scores = 0, walks = 0
   for walk, cell in row {
+    spec so_far = range_list(0, walk).filter(it => not row[it].is_empty() and is_shared[it])
+
+    invariant scores == so_far.sum(it => row[it].size) and walks == so_far.size
     invariant scores <= row[..walk].sum(it => it.size)
       and walks <= row[..walk].count(it => not it.is_empty())
 

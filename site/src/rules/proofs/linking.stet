@@ -36,3 +36,16 @@ proof fn parts_add_up(a: [Bool], b: [Bool], whole: [Bool]) {
     a[..n].count(it => it) + b[..n].count(it => it) <= whole[..n].count(it => it)
   }
 }
+
+// Otherwise it would be an island by itself.
+pub proof fn a_member_meets_another(grid: Grid, is_candidate: [Bool], group: [Bool], member: Int) {
+  require is_island(grid, is_candidate, group) and is_linked(grid, is_candidate, group)
+  require is_majority(group, is_candidate) and 0 <= member < group.size and group[member]
+  claim any other in 0..group.size {
+    other != member and group[other] and grid.meet(member, other)
+  }
+
+  alone = range_list(0, group.size).map(row => row == member)
+  prove any other in 0..group.size { other != member and group[other] }
+  prove not is_island(grid, is_candidate, alone)
+}
