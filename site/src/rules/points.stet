@@ -1,5 +1,7 @@
 // Arithmetic on scores. It's done in whole numbers, so that equal grasses come out exactly equal.
 
+part proofs/points
+
 // A figure to show, in points on the rater's scale.
 pub type Points = Decimal(1)
 
@@ -17,7 +19,29 @@ pub fn signed(points: Points) -> Text {
 }
 
 // With an even number of values, it's halfway between the middle two, rounded down.
+pub spec fn middle_of(values: [Int]) -> Int {
+  opaque
+
+  if values.is_empty() { return 0 }
+  half = values.size / 2
+  if values.size % 2 == 1 { return nth_lowest(values, half) }
+  (nth_lowest(values, half - 1) + nth_lowest(values, half)).floor_div(2)
+}
+
+// This is `values.sorted()[place]`, which a claim can't call on numbers that it has worked out. The
+// last value takes the place if it falls between the two that the others would put beside it.
+spec fn nth_lowest(values: [Int], place: Int) -> Int {
+  require 0 <= place < values.size
+
+  others = values[..values.size - 1]
+  var found = values[others.size]
+  if place > 0 { found = max(found, nth_lowest(others, place - 1)) }
+  if place < others.size { found = min(found, nth_lowest(others, place)) }
+  found
+}
+
 pub fn median(values: [Int]) -> Int? {
+  claim if result is some(middle) { middle == middle_of(values) }
   claim (result is none) == values.is_empty()
   claim if result is some(middle) {
     spec in_order = values.sorted()
@@ -25,6 +49,8 @@ pub fn median(values: [Int]) -> Int? {
   }
 
   if values.is_empty() { return none }
+  proof sorting_agrees(values, (values.size - 1) / 2)
+  proof sorting_agrees(values, values.size / 2)
   sorted = values.sorted()
   (sorted[(values.size - 1) / 2] + sorted[values.size / 2]).floor_div(2)
 }

@@ -1,7 +1,9 @@
 // Tukey's median polish, for a table with holes in it. Each cell is explained as its column's
 // level, plus its row's effect, plus what's left over. An empty cell takes no part in any median.
 import ./grid { Grid }
-import ./points { median, parts_per_point }
+import ./points { median, middle_of, parts_per_point }
+
+part proofs/polish
 
 // A polish usually settles in a few sweeps, but it isn't bound to.
 const max_sweeps = 50
@@ -16,19 +18,30 @@ pub fn polish(grid: Grid) -> Fit {
   claim makes_nothing_up(grid, result.effects, result.levels)
   claim follows_every_link(grid, result.effects, result.levels)
 
+  // Each row's effect is the median of how far its cells are above their columns' levels.
+  claim are_medians(result.effects, grid.rows, result.levels)
+  claim middle_of(result.effects.filter_map(it => it)) == 0
+
   columns = List.filled_by(grid.width, column => grid.column(column))
   var levels = starting_levels(grid, columns)
   var effects = sweep(grid.rows, levels)
   for _ in 0..max_sweeps {
     invariant makes_nothing_up(grid, effects, levels) and follows_every_link(grid, effects, levels)
+    invariant are_medians(effects, grid.rows, levels)
 
+    spec earlier_levels = levels
     levels = sweep(columns, effects)
     earlier = replace(edit effects, sweep(grid.rows, levels))
+    proof a_sweep_keeps_the_holes(grid, columns, earlier, earlier_levels, effects, levels)
     if differences(effects, earlier).all(change => change.abs() <= settled_within) { break }
   }
 
   middle = median(present(effects)) else 0
-  Fit { effects: shifted(effects, -middle), levels: shifted(levels, middle) }
+  fit = Fit { effects: shifted(effects, -middle), levels: shifted(levels, middle) }
+  proof only_the_holes_matter(grid, effects, levels, fit.effects, fit.levels)
+  proof centering_keeps_medians(grid.rows, effects, levels, fit.effects, fit.levels, -middle)
+  proof present_values_shift(effects, fit.effects, -middle)
+  fit
 }
 
 // Only a row or a column that has a cell gets a figure.
@@ -57,6 +70,36 @@ pub spec fn follows_every_link(grid: Grid, effects: [Int?], levels: [Int?]) -> B
   }
 }
 
+// How far each cell of a row or a column is above the figure that crosses it. A hole has no gap.
+pub spec fn gaps(line: [Int?], crossing: [Int?]) -> [Int] {
+  range_list(0, line.size).flat_map(at => gap_at(line, crossing, at))
+}
+
+spec fn gap_at(line: [Int?], crossing: [Int?], at: Int) -> [Int] {
+  match (line.get(at), crossing.get(at)) {
+    (some(some(cell)), some(some(figure))) => [cell - figure]
+    else => []
+  }
+}
+
+pub spec fn are_medians(figures: [Int?], lines: [List<Int?>], crossing: [Int?]) -> Bool {
+  figures.size == lines.size and every at, line in lines {
+    if figures[at] is some(figure) {
+      not gaps(line, crossing).is_empty() and figure == middle_of(gaps(line, crossing))
+    }
+  }
+}
+
+spec fn is_shifted(values: [Int?], moved: [Int?], amount: Int) -> Bool {
+  moved.size == values.size and every at, value in values {
+    if value is some(was) {
+      moved[at] is some(now) and now == was + amount
+    } else {
+      moved[at] is none
+    }
+  }
+}
+
 spec fn overlap(a: [Int?], b: [Int?]) -> Bool {
   any at in 0..min(a.size, b.size) { a[at] is not none and b[at] is not none }
 }
@@ -70,7 +113,7 @@ spec fn are_columns(grid: Grid, columns: [List<Int?>]) -> Bool {
 
 // The typical value of each row or column, once the effects that cross it have been removed.
 fn sweep(lines: [List<Int?>], crossing: [Int?]) -> List<Int?> {
-  claim result.size == lines.size
+  claim are_medians(result, lines, crossing)
   claim every at, line in lines { (result[at] is not none) == overlap(line, crossing) }
 
   lines.map(line => median(differences(line, crossing)))
@@ -151,20 +194,26 @@ fn level_beside(cells: [Int?], effects: [Int?]) -> Int? {
 
 fn pairs(a: [Int?], b: [Int?]) -> List<(Int, Int)> {
   claim result.is_empty() != overlap(a, b)
+  claim result.map(it => it.0 - it.1) == gaps(a, b)
 
   var both = List<(Int, Int)>()
   for at in 0..a.size {
+    invariant both.map(it => it.0 - it.1) == range_list(0, at).flat_map(it => gap_at(a, b, it))
+
     if a[at] is some(x) and b[at] is some(y) { both.push((x, y)) }
   }
 
   both
 }
 
-fn differences(a: [Int?], b: [Int?]) -> List<Int> { pairs(a, b).map(((x, y)) => x - y) }
+fn differences(a: [Int?], b: [Int?]) -> List<Int> {
+  claim result == gaps(a, b)
+
+  pairs(a, b).map(((x, y)) => x - y)
+}
 
 fn shifted(values: [Int?], amount: Int) -> List<Int?> {
-  claim result.size == values.size
-    and every at, value in values { (result[at] is none) == (value is none) }
+  claim is_shifted(values, result, amount)
 
   values.map(value => value.map(it => it + amount))
 }
