@@ -22,10 +22,17 @@ pub fn polish(grid: Grid) -> Fit {
   claim are_medians(result.effects, grid.rows, result.levels)
   claim middle_of(result.effects.filter_map(it => it)) == 0
 
+  // It only stops short of 50 sweeps each way once the levels are medians too, to 0.0005 of a
+  // point.
+  claim sweep.calls.size > 100
+    or are_near_medians(result.levels, columns_of(grid), result.effects, 6)
+
   columns = List.filled_by(grid.width, column => grid.column(column))
+  prove columns == columns_of(grid)
   var levels = starting_levels(grid, columns)
   var effects = sweep(grid.rows, levels)
-  for _ in 0..max_sweeps {
+  for pass in 0..max_sweeps {
+    invariant sweep.calls.size > 2 * pass
     invariant makes_nothing_up(grid, effects, levels) and follows_every_link(grid, effects, levels)
     invariant are_medians(effects, grid.rows, levels)
 
@@ -33,13 +40,17 @@ pub fn polish(grid: Grid) -> Fit {
     levels = sweep(columns, effects)
     earlier = replace(edit effects, sweep(grid.rows, levels))
     proof a_sweep_keeps_the_holes(grid, columns, earlier, earlier_levels, effects, levels)
-    if differences(effects, earlier).all(change => change.abs() <= settled_within) { break }
+    if differences(effects, earlier).all(change => change.abs() <= settled_within) {
+      proof small_changes_stay_small(columns, levels, earlier, effects)
+      break
+    }
   }
 
   middle = median(present(effects)) else 0
   fit = Fit { effects: shifted(effects, -middle), levels: shifted(levels, middle) }
   proof only_the_holes_matter(grid, effects, levels, fit.effects, fit.levels)
   proof centering_keeps_medians(grid.rows, effects, levels, fit.effects, fit.levels, -middle)
+  proof centering_keeps_medians(columns, levels, effects, fit.levels, fit.effects, middle)
   proof present_values_shift(effects, fit.effects, -middle)
   fit
 }
@@ -83,9 +94,19 @@ spec fn gap_at(line: [Int?], crossing: [Int?], at: Int) -> [Int] {
 }
 
 pub spec fn are_medians(figures: [Int?], lines: [List<Int?>], crossing: [Int?]) -> Bool {
+  are_near_medians(figures, lines, crossing, 0)
+}
+
+spec fn are_near_medians(
+  figures: [Int?],
+  lines: [List<Int?>],
+  crossing: [Int?],
+  within: Int,
+) -> Bool {
   figures.size == lines.size and every at, line in lines {
     if figures[at] is some(figure) {
-      not gaps(line, crossing).is_empty() and figure == middle_of(gaps(line, crossing))
+      not gaps(line, crossing).is_empty()
+        and (figure - middle_of(gaps(line, crossing))).abs() <= within
     }
   }
 }
@@ -102,6 +123,10 @@ spec fn is_shifted(values: [Int?], moved: [Int?], amount: Int) -> Bool {
 
 spec fn overlap(a: [Int?], b: [Int?]) -> Bool {
   any at in 0..min(a.size, b.size) { a[at] is not none and b[at] is not none }
+}
+
+spec fn columns_of(grid: Grid) -> [List<Int?>] {
+  range_list(0, grid.width).map(column => grid.rows.map(row => row[column]))
 }
 
 spec fn are_columns(grid: Grid, columns: [List<Int?>]) -> Bool {

@@ -9,9 +9,12 @@ proof fn centering_keeps_medians(
   new_crossing: [Int?],
   amount: Int,
 ) {
-  require are_medians(figures, lines, crossing)
   require is_shifted(figures, new_figures, amount) and is_shifted(crossing, new_crossing, -amount)
-  claim are_medians(new_figures, lines, new_crossing)
+  claim every within: Int {
+    if are_near_medians(figures, lines, crossing, within) {
+      are_near_medians(new_figures, lines, new_crossing, within)
+    }
+  }
 
   prove every line in lines {
     if not gaps(line, crossing).is_empty() {
@@ -81,6 +84,7 @@ proof fn a_sweep_keeps_the_holes(
   require new_levels.size == levels.size and new_effects.size == effects.size
   require every at, column in columns { (new_levels[at] is not none) == overlap(column, effects) }
   require every at, row in grid.rows { (new_effects[at] is not none) == overlap(row, new_levels) }
+  claim have_same_holes(effects, new_effects)
   claim makes_nothing_up(grid, new_effects, new_levels)
     and follows_every_link(grid, new_effects, new_levels)
 
@@ -104,4 +108,30 @@ proof fn only_the_holes_matter(
   require have_same_holes(effects, new_effects) and have_same_holes(levels, new_levels)
   claim makes_nothing_up(grid, new_effects, new_levels)
     and follows_every_link(grid, new_effects, new_levels)
+}
+
+// A median of gaps moves no further than the figures that cross it.
+proof fn small_changes_stay_small(
+  lines: [List<Int?>],
+  figures: [Int?],
+  crossing: [Int?],
+  new_crossing: [Int?],
+) {
+  require are_medians(figures, lines, crossing) and have_same_holes(crossing, new_crossing)
+  require every change in gaps(new_crossing, crossing) { change.abs() <= 6 }
+  claim are_near_medians(figures, lines, new_crossing, 6)
+
+  prove every at in 0..crossing.size {
+    if crossing[at] is some(was) and new_crossing[at] is some(now) { (now - was).abs() <= 6 }
+  } by {
+    prove gap_at(new_crossing, crossing, at).size == 1
+  }
+
+  prove every line in lines {
+    gaps(line, crossing).size == gaps(line, new_crossing).size
+      and (middle_of(gaps(line, new_crossing)) - middle_of(gaps(line, crossing))).abs() <= 6
+  } by {
+    gaps_rise(line, crossing, line, new_crossing, -6)
+    gaps_rise(line, new_crossing, line, crossing, -6)
+  }
 }
