@@ -9,7 +9,13 @@ pub type Points = Decimal(1)
 pub const parts_per_point = 12_000
 
 // Rounds to the nearest tenth, with halves going away from zero.
+pub spec fn tenths_in(parts: Int) -> Int {
+  if parts < 0 { -((600 - parts) / 1200) } else { (parts + 600) / 1200 }
+}
+
 pub fn from_parts(parts: Int) -> Points {
+  claim result.units == tenths_in(parts)
+
   tenths = (parts.abs() * 10 + parts_per_point / 2) / parts_per_point
   Points.units(if parts < 0 { -tenths } else { tenths })
 }

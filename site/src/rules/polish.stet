@@ -121,6 +121,11 @@ spec fn is_shifted(values: [Int?], moved: [Int?], amount: Int) -> Bool {
   }
 }
 
+// Whether both cells are empty, or both are filled and the first is at least the second.
+pub spec fn is_no_lower(high: Int?, low: Int?) -> Bool {
+  if low is some(least) { high is some(value) and value >= least } else { high is none }
+}
+
 spec fn overlap(a: [Int?], b: [Int?]) -> Bool {
   any at in 0..min(a.size, b.size) { a[at] is not none and b[at] is not none }
 }

@@ -44,6 +44,13 @@ fn row_for(trial: Trial, walks: [Walk], grass: Int) -> List<List<Score>> {
 // The mean of a grass's plots on each walk, in parts of a point.
 pub fn Ratings.means(self) -> Grid {
   claim has_same_holes(self, result)
+  claim every grass, row in @cells {
+    every walk, scores in row {
+      if result.rows[grass][walk] is some(parts) {
+        parts == scores.sum(it => Int(it)) * 12_000 / scores.size
+      }
+    }
+  }
 
   Grid.of(@cells.size, @walk_count, (grass, walk) => mean(@cells[grass][walk]))
 }

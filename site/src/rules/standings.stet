@@ -4,8 +4,8 @@ import ./eligibility {
 }
 import ./grid { Grid }
 import ./linking { is_island, is_linked, is_majority, is_within }
-import ./points { Points, from_parts }
-import ./polish
+import ./points { Points, from_parts, middle_of, tenths_in }
+import ./polish { gaps, is_no_lower }
 import ./ratings { Ratings, has_same_holes }
 import ./walk { Score }
 
@@ -65,6 +65,14 @@ pub fn Standings.of(ratings: Ratings) -> Standings {
       and (standing.verdict is :too_few_scores) == (standing.scores < 4 or standing.walks < 2)
   }
 
+  // A lead is the median of how far the grass was above each walk's level, to a tenth.
+  claim result.levels.size == ratings.walk_count
+  claim every grass, row in ratings.means().rows {
+    if result.grasses[grass].verdict is :ranked(lead) {
+      lead.units == tenths_in(middle_of(gaps(row, result.levels)))
+    }
+  }
+
   means = ratings.means()
   is_candidate = candidates(ratings, means)
   is_ranked = linking.main_group(means, is_candidate)
@@ -77,6 +85,7 @@ pub fn Standings.of(ratings: Ratings) -> Standings {
   compared = means.among(is_ranked)
   fit = polish.polish(compared)
   proof the_group_gets_effects(means, is_candidate, is_ranked, compared, fit)
+  proof effects_come_from_the_means(means, is_ranked, compared, fit)
 
   grasses = List.filled_by(
     ratings.cells.size,
@@ -171,6 +180,23 @@ pub proof fn a_greater_lead_ranks_higher(standings: Standings, a: Size, b: Size)
       and standings.grasses[b].lead() is some(low)
       and high > low {
     standings.rank(a) is some(better) and standings.rank(b) is some(worse) and better < worse
+  }
+}
+
+// Of two grasses that were scored on the same walks, one that never did worse is never behind.
+pub proof fn a_better_grass_is_never_behind(ratings: Ratings, a: Size, b: Size) {
+  require a < ratings.cells.size and b < ratings.cells.size
+
+  claim if ratings.means() returns means
+      and Standings.of(ratings) returns standings
+      and standings.grasses[a].verdict is :ranked(high)
+      and standings.grasses[b].verdict is :ranked(low)
+      and every walk in 0..means.width { is_no_lower(means.rows[a][walk], means.rows[b][walk]) } {
+    high >= low
+  }
+
+  if ratings.means() returns means and Standings.of(ratings) returns standings {
+    polish.a_higher_line_has_higher_gaps(means.rows[b], means.rows[a], standings.levels)
   }
 }
 

@@ -135,3 +135,13 @@ proof fn small_changes_stay_small(
     gaps_rise(line, new_crossing, line, crossing, -6)
   }
 }
+
+// Against the same figures, a line that's nowhere lower has a median gap that's no lower.
+pub proof fn a_higher_line_has_higher_gaps(low: [Int?], high: [Int?], crossing: [Int?]) {
+  require low.size == crossing.size and high.size == crossing.size
+  claim if every at in 0..crossing.size { crossing[at] is none or is_no_lower(high[at], low[at]) } {
+    middle_of(gaps(low, crossing)) <= middle_of(gaps(high, crossing))
+  } by {
+    gaps_rise(low, crossing, high, crossing, 0)
+  }
+}

@@ -67,3 +67,16 @@ proof fn the_group_gets_effects(
     prove any row in 0..group.size { has_effect[row] }
   }
 }
+
+// A walk only has a level if it compares ranked grasses, and then none of their cells is emptied.
+proof fn effects_come_from_the_means(means: Grid, group: [Bool], compared: Grid, fit: polish.Fit) {
+  require grid.is_among(means, group, compared) and fit.levels.size == means.width
+  require polish.makes_nothing_up(compared, fit.effects, fit.levels)
+  require polish.are_medians(fit.effects, compared.rows, fit.levels)
+  claim every row in 0..means.height() {
+    if fit.effects[row] is some(effect) { effect == middle_of(gaps(means.rows[row], fit.levels)) }
+  } by {
+    polish.a_higher_line_has_higher_gaps(means.rows[row], compared.rows[row], fit.levels)
+    polish.a_higher_line_has_higher_gaps(compared.rows[row], means.rows[row], fit.levels)
+  }
+}
