@@ -30,6 +30,26 @@ pub const far_behind: Points = 1.0
 // One season of one year, known by when it begins.
 pub data Period { year: Int, month: time.Month, season: Season }
 
+// The claims have a calendar of their own, in which a season is three months from its first.
+spec fn first_month(season: Season, hemisphere: Hemisphere) -> Int {
+  (north, south) = match season {
+    :spring => (3, 9)
+    :summer => (6, 12)
+    :autumn => (9, 3)
+    :winter => (12, 6)
+  }
+
+  if hemisphere is :north { north } else { south }
+}
+
+spec fn is_in_season(date: time.Date, season: Season, hemisphere: Hemisphere) -> Bool {
+  (date.month + 12 - first_month(season, hemisphere)) % 12 < 3
+}
+
+spec fn is_during(date: time.Date, period: Period) -> Bool {
+  0 <= (date.year - period.year) * 12 + date.month - period.month < 3
+}
+
 // December goes with the January and February that follow it.
 fn period_of(date: time.Date, hemisphere: Hemisphere) -> Period {
   season = season_of(date.month, hemisphere)
@@ -53,6 +73,23 @@ pub fn Period.describe(self) -> Text {
 pub data Seasons { standings: [Standings; 4], periods: List<(Period, Standings)> }
 
 pub fn Seasons.of(trial: Trial, walks: [Walk]) -> Seasons {
+  // Each season is ranked on all the walks of its three months, and on no others.
+  claim every season: Season {
+    spec its_walks = walks.filter(walk => is_in_season(walk.date, season, trial.hemisphere))
+    result.standings[Int(season)] == Standings.of(Ratings.of(trial, its_walks))
+  }
+
+  claim every single in result.periods {
+    spec its_walks = walks.filter(walk => is_during(walk.date, single.0))
+    single.0.month == first_month(single.0.season, trial.hemisphere)
+      and single.1 == Standings.of(Ratings.of(trial, its_walks))
+  }
+
+  // No single season that has a walk is missed.
+  claim every walk in walks {
+    any single in result.periods { is_during(walk.date, single.0) }
+  }
+
   periods = Set.of(walks.map(walk => period_of(walk.date, trial.hemisphere))).keys()
   Seasons {
     standings: [
@@ -64,12 +101,24 @@ pub fn Seasons.of(trial: Trial, walks: [Walk]) -> Seasons {
 }
 
 fn standings_in(season: Season, trial: Trial, walks: [Walk]) -> Standings {
+  spec its_walks = walks.filter(walk => is_in_season(walk.date, season, trial.hemisphere))
+  claim result == Standings.of(Ratings.of(trial, its_walks))
+
   in_season = walks.filter(walk => season_of(walk.date.month, trial.hemisphere) == season)
+  prove identical(
+    in_season,
+    walks.filter(walk => is_in_season(walk.date, season, trial.hemisphere)),
+  )
   Standings.of(Ratings.of(trial, in_season))
 }
 
 fn standings_during(period: Period, trial: Trial, walks: [Walk]) -> Standings {
+  proved require period.month == first_month(period.season, trial.hemisphere)
+  claim result
+    == Standings.of(Ratings.of(trial, walks.filter(walk => is_during(walk.date, period))))
+
   in_period = walks.filter(walk => period_of(walk.date, trial.hemisphere) == period)
+  prove identical(in_period, walks.filter(walk => is_during(walk.date, period)))
   Standings.of(Ratings.of(trial, in_period))
 }
 
@@ -108,10 +157,18 @@ pub fn Seasons.form(self, grass: Int) -> Form {
     == any season: Season { @lead(grass, season) is some(lead) and lead < 0 }
   claim if result is :unproven { never_fell(self, grass) }
 
-  // It takes a rank in a period for that period to count against a grass.
+  // It takes a rank in a period for that period to count against a grass. The one that's named has
+  // the lowest lead, and is the earliest of those.
   claim if result is :fell_away(period) {
     any single in @periods {
-      single.0 == period and single.1.grasses[grass].lead() is some(lead) and lead <= -1.0
+      single.0 == period
+        and single.1.grasses[grass].lead() is some(lead)
+        and lead <= -1.0
+        and every other in @periods {
+          if other.1.grasses[grass].lead() is some(theirs) {
+            (lead, period.year, period.month) <= (theirs, other.0.year, other.0.month)
+          }
+        }
     }
   }
 
@@ -130,4 +187,34 @@ pub fn Seasons.form(self, grass: Int) -> Form {
   }
 
   if form is not :slips(_) and @fall(grass) is some(period) { :fell_away(period) } else { form }
+}
+
+// Take any season of any year, and rank it on its own walks. No grass that's said to hold up is a
+// point behind there.
+pub proof fn no_bad_season_is_hidden(trial: Trial, walks: [Walk], grass: Size, period: Period) {
+  require grass < trial.field.grasses.size
+  require period.month == first_month(period.season, trial.hemisphere)
+
+  spec its_walks = walks.filter(walk => is_during(walk.date, period))
+  claim if Seasons.of(trial, walks) returns seasons
+      and seasons.form(grass) returns :holds_up
+      and Standings.of(Ratings.of(trial, its_walks)) returns own
+      and own.grasses[grass].verdict is :ranked(lead) {
+    lead > -1.0
+  }
+
+  if Seasons.of(trial, walks) returns seasons
+      and Standings.of(Ratings.of(trial, its_walks)) returns own {
+    if walks.first_where(walk => is_during(walk.date, period)) is some(first) {
+      prove every single in seasons.periods {
+        if is_during(first.date, single.0) { single.0 == period and single.1 == own }
+      }
+
+      prove any single in seasons.periods { single.1 == own }
+    } else {
+      prove its_walks.is_empty()
+      prove Ratings.of(trial, its_walks).cells[grass].is_empty()
+      prove own.grasses[grass].verdict is :too_few_scores
+    }
+  }
 }
