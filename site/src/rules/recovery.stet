@@ -52,6 +52,48 @@ pub data Reading { date: time.Date, rater: Text, score: Points }
 // Days are counted from the end of the drought.
 pub type Comeback = by_day(Int) | not_by_day(Int) | fell_again(Int) | dead_before | unknown
 
+// Just one comeback fits a grass's readings. As in the claims below, the numbers are written out,
+// so that a slip in a constant can't change this too.
+spec fn fits(
+  comeback: Comeback,
+  before: Points?,
+  readings: [Reading],
+  drought: Drought,
+  are_leans_known: Bool,
+) -> Bool {
+  start = before else return comeback is :unknown
+  if start < 2.0 { return comeback is :dead_before }
+  if not are_leans_known or readings.all(it => day_of(it, drought) <= 0) {
+    return comeback is :unknown
+  }
+
+  came_back = readings.any(it => is_back(it, start, drought))
+  ended_low = readings.any(it => is_last(it, readings) and it.score.units <= start.units - 20)
+  match comeback {
+    :by_day(day) => not ended_low
+      and readings.any(it => is_back(it, start, drought) and day_of(it, drought) == day)
+      and not readings.any(it => is_back(it, start, drought) and day_of(it, drought) < day)
+    :fell_again(day) => came_back and ended_low and ends_on(day, readings, drought)
+    :not_by_day(day) => not came_back and ends_on(day, readings, drought)
+    :dead_before | :unknown => false
+  }
+}
+
+spec fn day_of(reading: Reading, drought: Drought) -> Int {
+  time.days_between(drought.last_day, reading.date)
+}
+
+// A figure's units are tenths of a point.
+spec fn is_back(reading: Reading, before: Points, drought: Drought) -> Bool {
+  day_of(reading, drought) > 0 and reading.score.units >= before.units - 5
+}
+
+spec fn is_last(reading: Reading, all: [Reading]) -> Bool { all.all(it => it.date <= reading.date) }
+
+spec fn ends_on(day: Int, readings: [Reading], drought: Drought) -> Bool {
+  readings.any(it => is_last(it, readings) and day_of(it, drought) == day)
+}
+
 // A phase's score is none if the grass can't be ranked on that phase's walks alone.
 pub type Recovery {
   pub readonly grass: Int,
@@ -84,6 +126,10 @@ pub fn Recovery.net_change(self) -> Points? { (try @after) - (try @before) }
 pub data Study { recoveries: List<Recovery>, uncorrected: List<Text> }
 
 pub fn Study.of(trial: Trial, all_walks: [Walk], drought: Drought) -> Study {
+  claim every row in result.recoveries {
+    fits(row.comeback, row.before, row.readings, drought, result.uncorrected.is_empty())
+  }
+
   leans = raters.raters_of(all_walks, Standings.of(Ratings.of(trial, all_walks)).levels)
   walks = all_walks.filter(
     walk => not walk.is_set_aside
@@ -179,12 +225,7 @@ fn comeback_of(
   drought: Drought,
   are_leans_known: Bool,
 ) -> Comeback {
-  claim if result is :fell_again(day) {
-    any last in readings {
-      day == time.days_between(drought.last_day, last.date)
-        and readings.all(it => it.date <= last.date)
-    }
-  }
+  claim fits(result, before, readings, drought, are_leans_known)
 
   start = before else return :unknown
   if start < least_alive { return :dead_before }
@@ -197,7 +238,9 @@ fn comeback_of(
   last_day = time.days_between(drought.last_day, last.date)
   if last_day <= 0 { return :unknown }
 
-  back = readings.first_where(it => it.date > drought.last_day and it.score >= start - close_enough)
+  back = readings
+      .filter(it => it.date > drought.last_day and it.score >= start - close_enough)
+      .min_by(it => it.date)
     else return :not_by_day(last_day)
   if last.score <= start - relapse { return :fell_again(last_day) }
   :by_day(time.days_between(drought.last_day, back.date))

@@ -114,3 +114,7 @@ test "a grass was dead before, even with no leans or no walks since" {
   expect found.uncorrected == ["Ada", "Bo"]
   expect found.recoveries.map(it => it.comeback) == [:unknown, :dead_before]
 }
+
+test "the first day back is given, in whatever order the walks come" {
+  expect comebacks([("2025-08-30", "Ada", "77 55")] + both_back) == [:by_day(10), :by_day(10)]
+}
