@@ -21,8 +21,29 @@ pub const relapse: Points = 2.0
 
 pub type Phase = before | during | after
 
+// A period runs up to 60 days from the drought, and stops where it reaches another one.
+spec fn falls_in(phase: Phase, date: time.Date, drought: Drought, all: [Drought]) -> Bool {
+  match phase {
+    :before => 1 <= time.days_between(date, drought.first_day) <= 60
+      and all.all(other => other.last_day < date or other.last_day >= drought.first_day)
+    :during => drought.first_day <= date <= drought.last_day
+    :after => 1 <= time.days_between(drought.last_day, date) <= 60
+      and all.all(other => other.first_day > date or other.first_day <= drought.last_day)
+  }
+}
+
+spec fn counts_in(phase: Phase, walk: Walk, trial: Trial, drought: Drought) -> Bool {
+  not walk.is_set_aside
+    and walk.scored_count() > 0
+    and falls_in(phase, walk.date, drought, trial.droughts)
+}
+
 // A walk doesn't count as before or after one drought if another lies in between.
 pub fn phase_of(date: time.Date, drought: Drought, all: [Drought]) -> Phase? {
+  claim every phase: Phase {
+    (result == some(phase)) == falls_in(phase, date, drought, all)
+  }
+
   claim (result is some(:during)) == (drought.first_day <= date <= drought.last_day)
   claim if result is some(:before) { date < drought.first_day }
   claim if result is some(:after) { date > drought.last_day }
@@ -61,6 +82,8 @@ spec fn fits(
   drought: Drought,
   are_leans_known: Bool,
 ) -> Bool {
+  opaque
+
   start = before else return comeback is :unknown
   if start < 2.0 { return comeback is :dead_before }
   if not are_leans_known or readings.all(it => day_of(it, drought) <= 0) {
@@ -125,45 +148,92 @@ pub fn Recovery.net_change(self) -> Points? { (try @after) - (try @before) }
 // raters whose lean is needed and isn't known.
 pub data Study { recoveries: List<Recovery>, uncorrected: List<Text> }
 
+spec fn shows(rows: [Recovery], phase: Phase, scores: [Points?]) -> Bool {
+  (every row in rows {
+    0 <= row.grass < scores.size
+      and scores[row.grass] == match phase {
+        :before => row.before
+        :during => row.during
+        :after => row.after
+      }
+  }) and every grass, score in scores { score is none or rows.any(row => row.grass == grass) }
+}
+
 pub fn Study.of(trial: Trial, all_walks: [Walk], drought: Drought) -> Study {
+  spec their_leans = raters.raters_of(all_walks, Standings.of(Ratings.of(trial, all_walks)).levels)
+  spec around =
+    all_walks.filter(walk => any phase: Phase { counts_in(phase, walk, trial, drought) })
+
+  // Each figure is from just its own period's walks, and every grass that has one has a row.
+  claim every phase: Phase {
+    spec its_walks = all_walks.filter(walk => counts_in(phase, walk, trial, drought))
+    shows(result.recoveries, phase, typical_scores(trial, its_walks, their_leans))
+  }
+
+  claim result.uncorrected == unknown_leans(around, their_leans)
+  claim every row in result.recoveries {
+    row.readings
+      == readings_of(Ratings.of(trial, around).means().rows[row.grass], around, their_leans)
+  }
+
   claim every row in result.recoveries {
     fits(row.comeback, row.before, row.readings, drought, result.uncorrected.is_empty())
   }
 
   leans = raters.raters_of(all_walks, Standings.of(Ratings.of(trial, all_walks)).levels)
-  walks = all_walks.filter(
-    walk => not walk.is_set_aside
-      and walk.scored_count() > 0
-      and phase_of(walk.date, drought, trial.droughts) is not none
-  )
-  phases = Phase.all.map(
-    phase => without_leans(
-      trial,
-      walks.filter(walk => phase_of(walk.date, drought, trial.droughts) == phase),
-      leans,
-    )
-  )
-  means = Ratings.of(trial, walks).means()
+  walks = walks_around(trial, all_walks, drought)
+  before = typical_scores(trial, walks_in(:before, trial, all_walks, drought), leans)
+  during = typical_scores(trial, walks_in(:during, trial, all_walks, drought), leans)
+  after = typical_scores(trial, walks_in(:after, trial, all_walks, drought), leans)
+  readings = Ratings.of(trial, walks).means().rows.map(row => readings_of(row, walks, leans))
   uncorrected = unknown_leans(walks, leans)
+  recoveries = recoveries_of(before, during, after, readings, drought, uncorrected.is_empty())
+  Study { recoveries, uncorrected }
+}
+
+// Each list has an item for every grass.
+fn recoveries_of(
+  before: [Points?],
+  during: [Points?],
+  after: [Points?],
+  all_readings: [List<Reading>],
+  drought: Drought,
+  are_leans_known: Bool,
+) -> List<Recovery> {
+  proved require before.size == all_readings.size
+    and during.size == before.size
+    and after.size == before.size
+  claim shows(result, :before, before)
+    and shows(result, :during, during)
+    and shows(result, :after, after)
+  claim every row in result {
+    row.readings == all_readings[row.grass]
+      and fits(row.comeback, row.before, row.readings, drought, are_leans_known)
+  }
 
   var recoveries = List<Recovery>()
-  for grass, row in means.rows {
-    scores = phases.map(standings => standings.score(grass))
-    if scores.all(score => score is none) { continue }
-    readings = readings_of(row, walks, leans)
+  for grass, readings in all_readings {
+    invariant shows(recoveries, :before, before[..grass])
+      and shows(recoveries, :during, during[..grass])
+      and shows(recoveries, :after, after[..grass])
+    invariant every row in recoveries {
+      row.readings == all_readings[row.grass]
+        and fits(row.comeback, row.before, row.readings, drought, are_leans_known)
+    }
+
+    if before[grass] is none and during[grass] is none and after[grass] is none { continue }
     recoveries.push(Recovery {
       grass,
-      before: scores[0],
-      during: scores[1],
-      after: scores[2],
+      before: before[grass],
+      during: during[grass],
+      after: after[grass],
       readings,
-      comeback: comeback_of(scores[0], readings, drought, uncorrected.is_empty()),
+      comeback: comeback_of(before[grass], readings, drought, are_leans_known),
     })
   }
 
-  recoveries.sort_by(it => if it.after is some(after) { (0, -after.units) } else { (1, 0) })
-
-  Study { recoveries, uncorrected }
+  recoveries.sort_by(it => if it.after is some(score) { (0, -score.units) } else { (1, 0) })
+  recoveries
 }
 
 // The grasses that came out of the drought best. Net change doesn't say, since dead turf loses
@@ -190,7 +260,42 @@ pub fn Study.extremes(self) -> List<Int> {
   [judged.first(), judged.last()].filter_map(it => it?.grass)
 }
 
+fn walks_around(trial: Trial, walks: [Walk], drought: Drought) -> List<Walk> {
+  claim identical(result, walks.filter(walk => any phase: Phase {
+    counts_in(phase, walk, trial, drought)
+  }))
+
+  walks.filter(walk => phase_of_walk(walk, trial, drought) is not none)
+}
+
+fn walks_in(phase: Phase, trial: Trial, walks: [Walk], drought: Drought) -> List<Walk> {
+  claim identical(result, walks.filter(walk => counts_in(phase, walk, trial, drought)))
+
+  walks.filter(walk => phase_of_walk(walk, trial, drought) == phase)
+}
+
+fn phase_of_walk(walk: Walk, trial: Trial, drought: Drought) -> Phase? {
+  phase = try phase_of(walk.date, drought, trial.droughts)
+  if not walk.is_set_aside and walk.scored_count() > 0 { phase } else { none }
+}
+
+fn typical_scores(trial: Trial, walks: [Walk], leans: [Rater]) -> List<Points?> {
+  claim result.size == trial.field.grasses.size
+
+  // A grass has a figure for a period just when that period's walks rank it.
+  claim every grass, standing in Standings.of(Ratings.of(trial, walks)).grasses {
+    (result[grass] is not none) == (standing.verdict is :ranked(_))
+  }
+
+  found = without_leans(trial, walks, leans)
+  List.filled_by(found.grasses.size, grass => found.score(grass))
+}
+
 fn without_leans(trial: Trial, walks: [Walk], leans: [Rater]) -> Standings {
+  spec plain = Standings.of(Ratings.of(trial, walks))
+  claim result.grasses == plain.grasses and result.levels.size == plain.levels.size
+  claim every at, level in plain.levels { (result.levels[at] is none) == (level is none) }
+
   var found = Standings.of(Ratings.of(trial, walks))
   for at, walk in walks {
     found.levels[at] = found.levels[at].map(level => level - (lean_of(leans, walk.rater) else 0))

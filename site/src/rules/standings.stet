@@ -67,6 +67,7 @@ pub fn Standings.of(ratings: Ratings) -> Standings {
 
   // A lead is the median of how far the grass was above each walk's level, to a tenth.
   claim result.levels.size == ratings.walk_count
+  claim if ranked.any(it => it) { result.levels.any(it => it is not none) }
   claim every grass, row in ratings.means().rows {
     if result.grasses[grass].verdict is :ranked(lead) {
       lead.units == tenths_in(middle_of(gaps(row, result.levels)))
@@ -202,7 +203,8 @@ pub proof fn a_better_grass_is_never_behind(ratings: Ratings, a: Size, b: Size) 
 
 // What a grass would score on a typical one of these walks.
 pub fn Standings.score(self, grass: Int) -> Points? {
-  claim if result is not none { @grasses[grass].verdict is :ranked(_) }
+  claim (result is not none)
+    == (@grasses[grass].verdict is :ranked(_) and @levels.any(it => it is not none))
 
   (try @grasses[grass].lead()) + from_parts(try points.median(polish.present(@levels)))
 }
