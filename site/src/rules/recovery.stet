@@ -1,7 +1,7 @@
 // How each grass went into a drought and came out of it. Here the day's part of a score is the
 // point, so only the rater's lean is taken out.
 import time
-import ./points { Points, from_parts }
+import ./points { Points, from_parts, tenths_in }
 import ./raters { Rater, lean_of }
 import ./ratings { Ratings }
 import ./standings { Standings }
@@ -310,9 +310,27 @@ fn unknown_leans(walks: [Walk], leans: [Rater]) -> List<Text> {
   if names.size == 1 { [] } else { names.filter(name => lean_of(leans, name) is none) }
 }
 
+spec fn is_reading_of(reading: Reading, mean: Int?, walk: Walk, leans: [Rater]) -> Bool {
+  mean is some(parts)
+    and reading.date == walk.date
+    and reading.score.units == tenths_in(parts - (lean_of(leans, walk.rater) else 0))
+}
+
 fn readings_of(means: [Int?], walks: [Walk], leans: [Rater]) -> List<Reading> {
+  proved require means.size == walks.size
+
+  // There's a reading for each walk that scored the grass, and none for one that skipped it.
+  spec scored = range_list(0, walks.size).filter(at => means[at] is not none)
+  claim result.size == scored.size
+    and every i, at in scored { is_reading_of(result[i], means[at], walks[at], leans) }
+
   var readings = List<Reading>()
   for at, walk in walks {
+    spec so_far = range_list(0, at).filter(it => means[it] is not none)
+
+    invariant readings.size == so_far.size
+      and every i, it in so_far { is_reading_of(readings[i], means[it], walks[it], leans) }
+
     mean = means[at] else continue
     readings.push(Reading {
       date: walk.date,
