@@ -68,7 +68,7 @@ pub fn main_group(grid: Grid, is_candidate: [Bool]) -> List<Bool> {
     invariant if start == 0 { is_untried == is_candidate }
 
     // No row of a linked majority has been passed over.
-    invariant every main: List<Bool> {
+    invariant is_untried.size == grid.height() and every main: List<Bool> {
       if is_linked(grid, is_candidate, main) and is_majority(main, is_candidate) {
         every row in 0..main.size {
           if main[row] { row >= start and is_untried[row] }

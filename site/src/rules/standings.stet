@@ -67,7 +67,10 @@ pub fn Standings.of(ratings: Ratings) -> Standings {
 
   // A lead is the median of how far the grass was above each walk's level, to a tenth.
   claim result.levels.size == ratings.walk_count
-  claim if ranked.any(it => it) { result.levels.any(it => it is not none) }
+  claim every standing in result.grasses {
+    if standing.verdict is :ranked(_) { result.levels.any(it => it is not none) }
+  }
+
   claim every grass, row in ratings.means().rows {
     if result.grasses[grass].verdict is :ranked(lead) {
       lead.units == tenths_in(middle_of(gaps(row, result.levels)))
@@ -88,15 +91,15 @@ pub fn Standings.of(ratings: Ratings) -> Standings {
   proof the_group_gets_effects(means, is_candidate, is_ranked, compared, fit)
   proof effects_come_from_the_means(means, is_ranked, compared, fit)
 
-  grasses = List.filled_by(
-    ratings.cells.size,
-    grass => standing_of(
-      grass,
-      ratings.cells[grass],
-      if is_ranked[grass] { fit.effects[grass] } else { none },
-    ),
-  )
+  grasses = standing_of_each(ratings, fit.effects)
+  prove every grass in 0..grasses.size {
+    (grasses[grass].verdict is :ranked(_)) == is_ranked[grass]
+  }
+
   prove grasses.map(it => it.verdict is :ranked(_)) == is_ranked
+  prove every grass in 0..grasses.size {
+    if is_ranked[grass] { grasses[grass].scores >= 4 and grasses[grass].walks >= 2 }
+  }
 
   Standings { grasses, levels: fit.levels }
 }
@@ -114,6 +117,11 @@ pub spec fn no_walk_crosses(ratings: Ratings, side: [Bool]) -> Bool {
 fn candidates(ratings: Ratings, means: Grid) -> List<Bool> {
   proved require has_same_holes(ratings, means)
   claim result == with_enough_scores(ratings)
+  claim every grass, row in ratings.cells {
+    if result[grass] {
+      row.sum(scores => scores.size) >= 4 and row.count(scores => not scores.is_empty()) >= 2
+    }
+  }
 
   is_shared = List.filled_by(means.width, walk => means.compares(walk))
   prove every walk in 0..means.width { is_shared[walk] == is_shared_walk(ratings, walk) } by {
@@ -147,6 +155,22 @@ fn has_enough(row: [List<Score>], is_shared: [Bool]) -> Bool {
   }
 
   scores >= min_scores and walks >= min_walks
+}
+
+fn standing_of_each(ratings: Ratings, effects: [Int?]) -> List<Standing> {
+  proved require effects.size == ratings.cells.size
+  claim result.size == effects.size and every grass, standing in result {
+    standing.grass == grass
+      and standing.scores == ratings.cells[grass].sum(scores => scores.size)
+      and standing.walks == ratings.cells[grass].count(scores => not scores.is_empty())
+      and match standing.verdict {
+        :ranked(lead) => effects[grass] is some(parts) and lead.units == tenths_in(parts)
+        :too_few_scores => effects[grass] is none and (standing.scores < 4 or standing.walks < 2)
+        :unlinked => effects[grass] is none and standing.scores >= 4 and standing.walks >= 2
+      }
+  }
+
+  List.filled_by(effects.size, grass => standing_of(grass, ratings.cells[grass], effects[grass]))
 }
 
 fn standing_of(grass: Int, row: [List<Score>], effect: Int?) -> Standing {

@@ -47,6 +47,9 @@ proof fn the_group_gets_effects(
   require polish.makes_nothing_up(compared, fit.effects, fit.levels)
   require polish.follows_every_link(compared, fit.effects, fit.levels)
   claim every row in 0..group.size { (fit.effects[row] is not none) == group[row] }
+  claim every row in 0..group.size {
+    if group[row] { fit.levels.any(it => it is not none) }
+  }
 
   has_effect = fit.effects.map(it => it is not none)
   prove is_within(has_effect, group)
