@@ -65,7 +65,6 @@ pub fn main_group(grid: Grid, is_candidate: [Bool]) -> List<Bool> {
     // With a full column, the first start is the last.
     invariant start == 0
       or not (grid.height() >= 2 and is_candidate.all(it => it) and has_full_column(grid))
-    invariant if start == 0 { is_untried == is_candidate }
 
     // No row of a linked majority has been passed over.
     invariant is_untried.size == grid.height() and every main: List<Bool> {

@@ -55,7 +55,11 @@ pub fn median(values: [Int]) -> Int? {
   }
 
   if values.is_empty() { return none }
+
+  // Sorting finds the lower of the two middle values.
   proof sorting_agrees(values, (values.size - 1) / 2)
+
+  // It finds the upper one too.
   proof sorting_agrees(values, values.size / 2)
   sorted = values.sorted()
   (sorted[(values.size - 1) / 2] + sorted[values.size / 2]).floor_div(2)

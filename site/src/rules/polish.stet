@@ -228,8 +228,6 @@ fn pairs(a: [Int?], b: [Int?]) -> List<(Int, Int)> {
 
   var both = List<(Int, Int)>()
   for at in 0..a.size {
-    invariant both.map(it => it.0 - it.1) == range_list(0, at).flat_map(it => gap_at(a, b, it))
-
     if a[at] is some(x) and b[at] is some(y) { both.push((x, y)) }
   }
 

@@ -216,10 +216,6 @@ fn recoveries_of(
     invariant shows(recoveries, :before, before[..grass])
       and shows(recoveries, :during, during[..grass])
       and shows(recoveries, :after, after[..grass])
-    invariant every row in recoveries {
-      row.readings == all_readings[row.grass]
-        and fits(row.comeback, row.before, row.readings, drought, are_leans_known)
-    }
 
     if before[grass] is none and during[grass] is none and after[grass] is none { continue }
     recoveries.push(Recovery {

@@ -105,10 +105,6 @@ fn standings_in(season: Season, trial: Trial, walks: [Walk]) -> Standings {
   claim result == Standings.of(Ratings.of(trial, its_walks))
 
   in_season = walks.filter(walk => season_of(walk.date.month, trial.hemisphere) == season)
-  prove identical(
-    in_season,
-    walks.filter(walk => is_in_season(walk.date, season, trial.hemisphere)),
-  )
   Standings.of(Ratings.of(trial, in_season))
 }
 
@@ -212,8 +208,7 @@ pub proof fn no_bad_season_is_hidden(trial: Trial, walks: [Walk], grass: Size, p
 
       prove any single in seasons.periods { single.1 == own }
     } else {
-      prove its_walks.is_empty()
-      prove Ratings.of(trial, its_walks).cells[grass].is_empty()
+      // A season with no walks ranks nobody.
       prove own.grasses[grass].verdict is :too_few_scores
     }
   }

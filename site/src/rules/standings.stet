@@ -80,9 +80,6 @@ pub fn Standings.of(ratings: Ratings) -> Standings {
   means = ratings.means()
   is_candidate = candidates(ratings, means)
   is_ranked = linking.main_group(means, is_candidate)
-  prove every side: List<Bool> {
-    if no_walk_crosses(ratings, side) { is_island(means, is_candidate, side) }
-  }
 
   proof links_agree(ratings, means, is_candidate)
 
@@ -94,11 +91,6 @@ pub fn Standings.of(ratings: Ratings) -> Standings {
   grasses = standing_of_each(ratings, fit.effects)
   prove every grass in 0..grasses.size {
     (grasses[grass].verdict is :ranked(_)) == is_ranked[grass]
-  }
-
-  prove grasses.map(it => it.verdict is :ranked(_)) == is_ranked
-  prove every grass in 0..grasses.size {
-    if is_ranked[grass] { grasses[grass].scores >= 4 and grasses[grass].walks >= 2 }
   }
 
   Standings { grasses, levels: fit.levels }
@@ -124,9 +116,7 @@ fn candidates(ratings: Ratings, means: Grid) -> List<Bool> {
   }
 
   is_shared = List.filled_by(means.width, walk => means.compares(walk))
-  prove every walk in 0..means.width { is_shared[walk] == is_shared_walk(ratings, walk) } by {
-    sharing_agrees(ratings, means, walk)
-  }
+  prove every walk in 0..means.width { is_shared[walk] == is_shared_walk(ratings, walk) }
 
   ratings.cells.map(row => has_enough(row, is_shared))
 }

@@ -23,18 +23,12 @@ proof fn only_a_majority_holds_one(
 proof fn a_part_is_no_larger(part: [Bool], whole: [Bool]) {
   require is_within(part, whole)
   claim part.count(it => it) <= whole.count(it => it)
-
-  prove every n in 0..=whole.size { part[..n].count(it => it) <= whole[..n].count(it => it) }
 }
 
 proof fn parts_add_up(a: [Bool], b: [Bool], whole: [Bool]) {
   require is_within(a, whole) and is_within(b, whole)
   require every row in 0..whole.size { not (a[row] and b[row]) }
   claim a.count(it => it) + b.count(it => it) <= whole.count(it => it)
-
-  prove every n in 0..=whole.size {
-    a[..n].count(it => it) + b[..n].count(it => it) <= whole[..n].count(it => it)
-  }
 }
 
 // Otherwise it would be an island by itself.

@@ -19,15 +19,17 @@ pub proof fn the_middle_shifts(values: [Int], moved: [Int], shift: Int) {
   the_middle_rises(moved, values, -shift)
 }
 
-// More than `place` of the high values are within the limit, so as many of the low ones are too.
 proof fn each_place_rises(low: [Int], high: [Int], rise: Int, place: Int) {
   require low.size == high.size and 0 <= place < low.size
   require every at in 0..low.size { low[at] + rise <= high[at] }
   claim nth_lowest(low, place) + rise <= nth_lowest(high, place)
 
+  // More than `place` of the high values are within the limit, so as many of the low ones are too.
   limit = nth_lowest(high, place)
-  prove every n in 0..=low.size {
-    high[..n].count(it => it <= limit) <= low[..n].count(it => it <= limit - rise)
+  prove high.count(it => it <= limit) <= low.count(it => it <= limit - rise) by {
+    prove every n in 0..=low.size {
+      high[..n].count(it => it <= limit) <= low[..n].count(it => it <= limit - rise)
+    }
   }
 
   a_place_is_a_count(high, place, limit)
@@ -57,7 +59,6 @@ proof fn a_sorted_place_is_a_count(values: [Int], place: Int, limit: Int) {
   claim (values.sorted()[place] <= limit) == (values.count(it => it <= limit) > place)
 
   sorted = values.sorted()
-  prove sorted.count(it => it <= limit) == values.count(it => it <= limit)
   if sorted[place] <= limit {
     prove every n in 0..=sorted.size { sorted[..n].count(it => it <= limit) >= min(n, place + 1) }
   } else {

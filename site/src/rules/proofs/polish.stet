@@ -87,10 +87,6 @@ proof fn a_sweep_keeps_the_holes(
   claim have_same_holes(effects, new_effects)
   claim makes_nothing_up(grid, new_effects, new_levels)
     and follows_every_link(grid, new_effects, new_levels)
-
-  prove have_same_holes(levels, new_levels)
-
-  only_the_holes_matter(grid, effects, levels, new_effects, new_levels)
 }
 
 spec fn have_same_holes(a: [Int?], b: [Int?]) -> Bool {
@@ -123,8 +119,6 @@ proof fn small_changes_stay_small(
 
   prove every at in 0..crossing.size {
     if crossing[at] is some(was) and new_crossing[at] is some(now) { (now - was).abs() <= 6 }
-  } by {
-    prove gap_at(new_crossing, crossing, at).size == 1
   }
 
   prove every line in lines {

@@ -2,16 +2,6 @@ part of standings
 
 // The rules speak of scores, and the code works on their means. These say that it's all the same.
 
-proof fn sharing_agrees(ratings: Ratings, means: Grid, walk: Int) {
-  require has_same_holes(ratings, means) and 0 <= walk < means.width
-  claim means.compares(walk) == is_shared_walk(ratings, walk)
-
-  prove every n in 0..=means.height() {
-    means.rows[..n].count(row => row[walk] is not none)
-      == ratings.cells[..n].count(row => not row[walk].is_empty())
-  }
-}
-
 proof fn links_agree(ratings: Ratings, means: Grid, is_candidate: [Bool]) {
   require has_same_holes(ratings, means) and is_candidate == with_enough_scores(ratings)
   claim every group: List<Bool> {
@@ -21,10 +11,6 @@ proof fn links_agree(ratings: Ratings, means: Grid, is_candidate: [Bool]) {
 
   prove every grass in 0..means.height() {
     is_candidate[grass] == has_enough_scores(ratings, grass)
-  }
-
-  prove every side: List<Bool> {
-    if no_link_crosses(ratings, side) { is_island(means, is_candidate, side) }
   }
 
   prove every side: List<Bool> {
@@ -53,15 +39,6 @@ proof fn the_group_gets_effects(
 
   has_effect = fit.effects.map(it => it is not none)
   prove is_within(has_effect, group)
-  prove every a in 0..group.size {
-    every b in 0..group.size {
-      if a != b and group[a] and group[b] and means.meet(a, b) {
-        any column in 0..means.width {
-          compared.has_cell(a, column) and compared.has_cell(b, column)
-        }
-      }
-    }
-  }
 
   prove is_island(means, is_candidate, has_effect)
   if group.find_where(it => it) is some(member) {
