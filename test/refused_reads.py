@@ -100,11 +100,25 @@ def backup(scores):
     })
 
 
-READS_FAIL = """
-  for (const read of ['get', 'getAll', 'getAllKeys', 'openCursor', 'openKeyCursor']) {
-    IDBObjectStore.prototype[read] = () => { throw new DOMException('Refused', 'UnknownError') }
-  }
-"""
+READS = "IDBObjectStore", ["get", "getAll", "getAllKeys", "openCursor", "openKeyCursor"]
+OPENS = "IDBFactory", ["open"]
+
+# Which calls are refused, counting from 1. The trials may be read and the walks not, or the reverse.
+TIMES = ["true", "call == 1", "call == 2", "call == 3", "call > 1", "call > 2"]
+
+
+def refusing(kind, methods, when):
+    return f"""{{
+      let call = 0
+      for (const name of {methods}) {{
+        const real = {kind}.prototype[name]
+        {kind}.prototype[name] = function (...args) {{
+          call += 1
+          if ({when}) throw new DOMException('Refused', 'UnknownError')
+          return real.apply(this, args)
+        }}
+      }}
+    }}"""
 
 
 def an_old_backup_replaces_nothing(tab, fault):
@@ -118,7 +132,7 @@ def an_old_backup_replaces_nothing(tab, fault):
 
     tab.visit("?walk=w")
     progress = tab.text("#progress")
-    assert progress == "3 scored, 0 skipped, 1 not reached", progress
+    assert progress == "3 scored, 0 skipped, 1 not reached", f"{progress}, after {fault}"
 
 
 def main():
@@ -128,7 +142,9 @@ def main():
     server = http.server.ThreadingHTTPServer(("127.0.0.1", 0), files)
     threading.Thread(target=server.serve_forever, daemon=True).start()
     with Tab(chromium, f"http://127.0.0.1:{server.server_port}/") as tab:
-        an_old_backup_replaces_nothing(tab, READS_FAIL)
+        for kind, methods in [READS, OPENS]:
+            for when in TIMES:
+                an_old_backup_replaces_nothing(tab, refusing(kind, methods, when))
 
 
 main()

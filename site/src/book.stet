@@ -1,5 +1,6 @@
 // The trials and walks that this browser has saved. Nothing else on the page changes them.
 // The claims here cover every handler, since app.stet rules out any other way to write or erase.
+// They go by what was read, so each also says that the browser had handed over its records.
 import time
 import ./rules/backup { Backup, spare_of }
 import ./rules/sample
@@ -38,7 +39,9 @@ pub fn walk(id: Str) -> Walk? {
 // Adding never replaces what's saved, even if that can't be read.
 pub fn add_trial(new: Trial) {
   claim before shelf.write_trial(id, trial) {
-    trial.id == id and last shelf.read_trial(id) returned :missing
+    last shelf.has_records returned true
+      and trial.id == id
+      and last shelf.read_trial(id) returned :missing
   }
 
   if shelf.read_trial(new.id) is :missing { shelf.write_trial(new.id, new) }
@@ -46,7 +49,9 @@ pub fn add_trial(new: Trial) {
 
 pub fn add_walk(new: Walk) -> ignorable Bool {
   claim before shelf.write_walk(id, walk) {
-    walk.id == id and last shelf.read_walk(id) returned :missing
+    last shelf.has_records returned true
+      and walk.id == id
+      and last shelf.read_walk(id) returned :missing
   }
 
   if shelf.read_walk(new.id) is not :missing { return false }
@@ -57,7 +62,8 @@ pub fn add_walk(new: Walk) -> ignorable Bool {
 pub fn change_trial(id: Str, change: fn(edit Trial)) {
   // A new layout would give the saved scores to other grasses.
   claim before shelf.write_trial(key, now) {
-    last shelf.read_trial(key) returned :found(was)
+    last shelf.has_records returned true
+      and last shelf.read_trial(key) returned :found(was)
       and now.id == was.id
       and now.field.plots == was.field.plots
   }
@@ -71,7 +77,8 @@ pub fn change_trial(id: Str, change: fn(edit Trial)) {
 fn change_walk(id: Str, change: fn(edit Walk)) {
   // What replaces a saved walk has all of its marks, and is in the same trial.
   claim before shelf.write_walk(key, now) {
-    last shelf.read_walk(key) returned :found(was)
+    last shelf.has_records returned true
+      and last shelf.read_walk(key) returned :found(was)
       and keeps_marks(was, now)
       and now.id == was.id
       and now.trial_id == was.trial_id
@@ -106,7 +113,9 @@ pub fn set_walk_aside(id: Str, is_set_aside: Bool) {
 // A walk that has ever had a score can't be discarded.
 pub fn discard_walk(id: Str) -> Bool {
   claim before shelf.erase_walk(key) {
-    last shelf.read_walk(key) returned :found(was) and was_never_scored(was)
+    last shelf.has_records returned true
+      and last shelf.read_walk(key) returned :found(was)
+      and was_never_scored(was)
   }
 
   is_blank = walk(id)?.is_blank() else false
@@ -118,7 +127,8 @@ pub fn discard_walk(id: Str) -> Bool {
 // own, and without the layout, nobody could tell which grass those scores were for.
 pub fn discard_trial(id: Str) -> Bool {
   claim before shelf.erase_trial(key) {
-    last shelf.can_read_all_walks returned true
+    last shelf.has_records returned true
+      and last shelf.can_read_all_walks returned true
       and last shelf.walks returned saved
       and every it in saved {
         if it.trial_id == key { was_never_scored(it) }

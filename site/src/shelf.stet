@@ -12,6 +12,11 @@ pub live is_loading = @saved_trials.is_loading or @saved_walks.is_loading
 pub live has_save_failed = @saved_trials.has_failed or @saved_walks.has_failed
 pub live unreadable_count = @saved_trials.unreadable.size + @saved_walks.unreadable.size
 
+// Whether the browser has handed over its records. Until it has, any write might land on one.
+pub fn has_records() -> Bool {
+  not @is_loading and not @saved_trials.is_unavailable and not @saved_walks.is_unavailable
+}
+
 // What's saved under an id. It's `unknown` if it hasn't loaded yet, or can't be read.
 pub type Saved<T> = found(T) | missing | unknown
 
