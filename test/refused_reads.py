@@ -125,8 +125,10 @@ def an_old_backup_replaces_nothing(tab, fault):
     tab.visit("?view=trial")
     tab.open_backup([7, 5, 6])
 
-    # Someone whose trial seems to have gone would reach for last week's backup.
+    # The page has the trial, or says why not. It never looks as if the trial had gone.
     tab.visit("?view=trial", fault)
+    heading = tab.text("h1")
+    assert heading in ["North", "This browser wouldn't open the score book"], f"{heading}: {fault}"
     if tab.run("!!document.querySelector('input[type=file]')"):
         tab.open_backup([7])
 

@@ -34,6 +34,8 @@ claim never uses shelf.erase_trial except [book.discard_trial]
 view Page() {
   if shelf.is_loading {
     <main class="flow" aria-busy="true"></main>
+  } else if not shelf.has_records() {
+    <NoRecords/>
   } else if router.query("walk") is some(id)
       and book.walk(id) is some(walk)
       and book.trial(walk.trial_id) is some(trial) {
@@ -43,6 +45,16 @@ view Page() {
   } else {
     <main class="flow"><StorageWarnings/><NewTrialScreen/></main>
   }
+}
+
+view NoRecords() {
+  <main class="flow">
+    <h1>"This browser wouldn't open the score book"</h1>
+    <p>
+      "Any scores that it has are left as they are. Reload the page, and if that doesn't help, see "
+      "that the browser lets this site keep data."
+    </p>
+  </main>
 }
 
 table Screen | label: Str {

@@ -22,7 +22,7 @@ fn walks_of(trial_id: Str) -> List<Walk> {
 }
 
 task offer_sample {
-  run while not shelf.is_loading and @trials.is_empty()
+  run while shelf.has_records() and @trials.is_empty()
 
   add_trial(sample.sample_trial())
   for walk in sample.sample_walks() { add_walk(walk) }
@@ -44,6 +44,7 @@ pub fn add_trial(new: Trial) {
       and last shelf.read_trial(id) returned :missing
   }
 
+  if not shelf.has_records() { return }
   if shelf.read_trial(new.id) is :missing { shelf.write_trial(new.id, new) }
 }
 
@@ -54,7 +55,7 @@ pub fn add_walk(new: Walk) -> ignorable Bool {
       and last shelf.read_walk(id) returned :missing
   }
 
-  if shelf.read_walk(new.id) is not :missing { return false }
+  if not shelf.has_records() or shelf.read_walk(new.id) is not :missing { return false }
   shelf.write_walk(new.id, new)
   true
 }
@@ -68,6 +69,7 @@ pub fn change_trial(id: Str, change: fn(edit Trial)) {
       and now.field.plots == was.field.plots
   }
 
+  if not shelf.has_records() { return }
   :found(was) = shelf.read_trial(id) else return
   var now = was
   change(edit now)
@@ -84,6 +86,7 @@ fn change_walk(id: Str, change: fn(edit Walk)) {
       and now.trial_id == was.trial_id
   }
 
+  if not shelf.has_records() { return }
   :found(was) = shelf.read_walk(id) else return
   var now = was
   change(edit now)
@@ -92,7 +95,7 @@ fn change_walk(id: Str, change: fn(edit Walk)) {
 
 pub fn enter_mark(walk_id: Str, plot: Int, mark: Mark) {
   // If the walk is there, the mark is written as it was entered, unless it already stands.
-  claim shelf.read_walk(walk_id) called
+  claim shelf.read_walk(walk_id) called or shelf.has_records returned false
   claim after shelf.read_walk(_) returned :found(was) {
     was.mark(plot) == some(mark) or any shelf.write_walk(key, now) returned _ {
       key == walk_id and now.history(plot) == was.history(plot) + [mark]
@@ -118,6 +121,7 @@ pub fn discard_walk(id: Str) -> Bool {
       and was_never_scored(was)
   }
 
+  if not shelf.has_records() { return false }
   is_blank = walk(id)?.is_blank() else false
   if is_blank { shelf.erase_walk(id) }
   is_blank
@@ -135,11 +139,11 @@ pub fn discard_trial(id: Str) -> Bool {
       }
   }
 
-  if not shelf.can_read_all_walks() { return false }
+  if not shelf.has_records() or not shelf.can_read_all_walks() { return false }
   its_walks = walks_of(id)
   if not its_walks.all(it => it.is_blank()) { return false }
-  for blank in its_walks { _ = discard_walk(blank.id) }
   shelf.erase_trial(id)
+  for blank in its_walks { _ = discard_walk(blank.id) }
   true
 }
 

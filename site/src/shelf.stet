@@ -25,18 +25,16 @@ pub fn trials() -> List<Trial> { @saved_trials.all.values() }
 pub fn walks() -> List<Walk> { @saved_walks.all.values() }
 
 // Whether `walks` has every walk that's saved.
-pub fn can_read_all_walks() -> Bool {
-  not @is_loading and not @saved_walks.is_unavailable and @saved_walks.unreadable.is_empty()
-}
+pub fn can_read_all_walks() -> Bool { has_records() and @saved_walks.unreadable.is_empty() }
 
 pub fn read_trial(id: Str) -> Saved<Trial> {
   if @saved_trials.all.get(id) is some(trial) { return :found(trial) }
-  if @is_loading or @saved_trials.unreadable.has(id) { :unknown } else { :missing }
+  if not has_records() or @saved_trials.unreadable.has(id) { :unknown } else { :missing }
 }
 
 pub fn read_walk(id: Str) -> Saved<Walk> {
   if @saved_walks.all.get(id) is some(walk) { return :found(walk) }
-  if @is_loading or @saved_walks.unreadable.has(id) { :unknown } else { :missing }
+  if not has_records() or @saved_walks.unreadable.has(id) { :unknown } else { :missing }
 }
 
 pub fn write_trial(id: Str, take trial: Trial) { @saved_trials.set(id, trial) }
