@@ -115,3 +115,11 @@ test "just the grasses that a plain model ranks are ranked" (seed: Int) {
   expect standings.grasses.filter(it => it.lead() is not none).map(it => it.grass)
     == model_ranked(sheets)
 }
+
+test "one odd walk doesn't outvote two others because it came first" {
+  // X and Y are in a nursery, which has walks of its own. Two full walks of three put them on top.
+  sheets: List<Str> =
+    ["66 55 44 22 11", "66 55 44 88 77", "66 55 44 88 77"] + List.filled(4, ".. .. .. 88 77")
+  expect verdicts(standings_for(trial_of("A,A,B,B,C,C,X,X,Y,Y"), sheets))
+    == "0.0 −1.0 −2.0 +2.0 +1.0"
+}
