@@ -1,3 +1,4 @@
+import random
 import ./points { Points, from_parts }
 
 type Small = Int where -4 <= it <= 4
@@ -81,6 +82,52 @@ test "raising a whole column changes no row's effect" (
     (row, column) => plain.rows[row][column].map(cell => cell + raises[column] * parts_per_point),
   )
   expect polish(raised).effects == polish(plain).effects
+}
+
+test "the order of the columns changes no row's effect" (
+  cells: [Small; 25],
+  holes: u32,
+  seed: Int,
+) {
+  plain = Grid.of(5, 5, (row, column) => if is_filled(row, column, holes) {
+    cells[row * 5 + column] * parts_per_point
+  } else {
+    none
+  })
+
+  var rng = random.new(seed), order = [0, 1, 2, 3, 4]
+  rng.shuffle(edit order)
+  expect polish(Grid.of(5, 5, (row, column) => plain.rows[row][order[column]])).effects
+    == polish(plain).effects
+}
+
+// Each half of the table has columns of its own, and three more link some rows of each. All are
+// exact, but for one of those three.
+test "two links that agree outvote a wild one, however many columns don't link" (
+  effects: [Small; 7],
+  wild: [Small; 7],
+  seed: Int,
+) {
+  var rng = random.new(seed)
+  split = 2 + rng.below(4)
+  (first, last) = (rng.below(split), split + rng.below(7 - split))
+  var spans: List<(Int, Int, Bool)> = [
+    (first, last + 1, true),
+    (first, last + 1, false),
+    (first, last + 1, false),
+  ]
+  spans.append(List.filled(2 + rng.below(5), (0, split, false)))
+  spans.append(List.filled(2 + rng.below(5), (split, 7, false)))
+  rng.shuffle(edit spans)
+
+  fit = polish(Grid.of(7, spans.size, (row, column) => {
+    (from, to, is_wild) = spans[column]
+    score: Int = if is_wild { wild[row] } else { effects[row] + column }
+    if from <= row < to { score * parts_per_point } else { none }
+  }))
+
+  middle = effects.sorted()[3]
+  expect present(fit.effects) == effects.map(effect => (effect - middle) * parts_per_point)
 }
 
 fn float_median(values: [F64]) -> F64 {
