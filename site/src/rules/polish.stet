@@ -152,6 +152,7 @@ fn sweep(lines: [List<Int?>], crossing: [Int?]) -> List<Int?> {
 // The textbook starts each column at its median. For a column that has only the best rows, that
 // mistakes good rows for a high level, and the sweeps may never undo it. So a column starts from
 // the rows that it shares with those before it, which in a full table comes to the same thing.
+// The rows' effects are taken afresh from all of those, so that no one column decides them.
 fn starting_levels(grid: Grid, columns: [List<Int?>]) -> List<Int?> {
   proved require are_columns(grid, columns)
   claim result.size == grid.width and makes_nothing_up(grid, [], result)
@@ -166,46 +167,40 @@ fn starting_levels(grid: Grid, columns: [List<Int?>]) -> List<Int?> {
   }
 
   var levels: List<Int?> = List.filled(grid.width, none)
-  fullest = columns.find_max_by(cells => present(cells).size) else return levels
-  levels[fullest] = median(present(columns[fullest]))
-  var effects = sweep(grid.rows, levels)
 
-  while best_linked(columns, levels, effects) is some(next) {
-    invariant levels.size == grid.width and effects.size == grid.height()
-    invariant makes_nothing_up(grid, effects, levels)
+  // A tie goes by which cells are filled, so that the order of the columns doesn't matter.
+  fullest = columns.find_max_by(cells => (present(cells).size, cells.map(it => it is none)))
+    else return levels
+  levels[fullest] = median(present(columns[fullest]))
+
+  loop {
+    invariant levels.size == grid.width and makes_nothing_up(grid, [], levels)
     invariant every row in 0..grid.height() {
       every column in 0..grid.width {
-        if grid.has_cell(row, column) {
-          levels[fullest] is not none and (levels[column] is none or effects[row] is not none)
-        }
+        if grid.has_cell(row, column) { levels[fullest] is not none }
       }
     }
 
-    spec before = effects
-    level = level_beside(columns[next], effects) else panic("the column shares a row")
-    levels[next] = level
-    for row, cell in columns[next] {
-      invariant effects.size == before.size and every at in 0..effects.size {
-        (effects[at] is not none)
-          == (before[at] is not none or (at < row and grid.has_cell(at, next)))
-      }
-
-      if effects[row] is none and cell is some(value) { effects[row] = value - level }
-    }
+    effects = sweep(grid.rows, levels)
+    is_next = best_linked(columns, levels, effects)
+    if not is_next.has(true) { return levels }
+    levels = List.filled_by(grid.width, column => if is_next[column] {
+      level_beside(columns[column], effects) else panic("the column shares a row")
+    } else {
+      levels[column]
+    })
   }
-
-  levels
 }
 
-// Of the columns that have no level yet, the one with the most rows whose effects are known.
-fn best_linked(columns: [List<Int?>], levels: [Int?], effects: [Int?]) -> Int? {
-  claim if result is some(best) {
-    0 <= best < columns.size and overlap(columns[best], effects)
-  } else {
-    every column, cells in columns {
-      column < levels.size and (levels[column] is not none or not overlap(cells, effects))
-    }
+// Of the columns that have no level yet, those with the most rows whose effects are known.
+fn best_linked(columns: [List<Int?>], levels: [Int?], effects: [Int?]) -> List<Bool> {
+  proved require levels.size == columns.size
+  claim result.size == columns.size and every column, cells in columns {
+    if result[column] { overlap(cells, effects) }
   }
+
+  claim result.has(true)
+    or every column, cells in columns { levels[column] is not none or not overlap(cells, effects) }
 
   shared = List.filled_by(columns.size, column => if levels[column] is none {
     differences(columns[column], effects).size
@@ -213,8 +208,8 @@ fn best_linked(columns: [List<Int?>], levels: [Int?], effects: [Int?]) -> Int? {
     0
   })
 
-  best = try shared.find_max_by(count => count)
-  if shared[best] > 0 { best } else { none }
+  most = shared.max() else 0
+  shared.map(count => count > 0 and count == most)
 }
 
 fn level_beside(cells: [Int?], effects: [Int?]) -> Int? {
