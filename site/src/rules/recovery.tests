@@ -118,3 +118,13 @@ test "a grass was dead before, even with no leans or no walks since" {
 test "the first day back is given, in whatever order the walks come" {
   expect comebacks([("2025-08-30", "Ada", "77 55")] + both_back) == [:by_day(10), :by_day(10)]
 }
+
+test "dead turf isn't back because a strict rater scored it" {
+  // Ada's lean is −1.0, which lifts each 1 that she gives to 2.0.
+  found = study([
+    ("2025-03-03", "Ada", "55 33"), ("2025-03-04", "Bo", "77 55"),
+    ("2025-06-02", "Ada", "77 11"), ("2025-06-16", "Ada", "77 11"),
+    ("2025-08-10", "Ada", "77 11"), ("2025-08-30", "Ada", "77 11"),
+  ])
+  expect found.recoveries.map(it => it.comeback) == [:by_day(10), :not_by_day(30)]
+}
