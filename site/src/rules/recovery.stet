@@ -320,6 +320,11 @@ fn readings_of(means: [Int?], walks: [Walk], leans: [Rater]) -> List<Reading> {
   claim result.size == scored.size
     and every i, at in scored { is_reading_of(result[i], means[at], walks[at], leans) }
 
+  // Turf that got nothing but 1s is never within 0.5 of a living Before, whoever scored it.
+  claim every i, at in scored {
+    if means[at] == some(12_000) { result[i].score < 1.5 }
+  }
+
   var readings = List<Reading>()
   for at, walk in walks {
     spec so_far = range_list(0, at).filter(it => means[it] is not none)
