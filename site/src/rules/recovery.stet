@@ -1,7 +1,7 @@
 // How each grass went into a drought and came out of it. Here the day's part of a score is the
 // point, so only the rater's lean is taken out.
 import time
-import ./points { Points, from_parts, tenths_in }
+import ./points { Points, from_parts, parts_per_point, tenths_in }
 import ./raters { Rater, lean_of }
 import ./ratings { Ratings }
 import ./standings { Standings }
@@ -307,9 +307,11 @@ fn unknown_leans(walks: [Walk], leans: [Rater]) -> List<Text> {
 }
 
 spec fn is_reading_of(reading: Reading, mean: Int?, walk: Walk, leans: [Rater]) -> Bool {
-  mean is some(parts)
-    and reading.date == walk.date
-    and reading.score.units == tenths_in(parts - (lean_of(leans, walk.rater) else 0))
+  parts = mean else return false
+  lean = lean_of(leans, walk.rater) else 0
+  reading.date == walk.date
+    and reading.score.units
+      == if parts == 12_000 and lean < 0 { 10 } else { tenths_in(parts - lean) }
 }
 
 fn readings_of(means: [Int?], walks: [Walk], leans: [Rater]) -> List<Reading> {
@@ -336,11 +338,16 @@ fn readings_of(means: [Int?], walks: [Walk], leans: [Rater]) -> List<Reading> {
     readings.push(Reading {
       date: walk.date,
       rater: walk.rater,
-      score: from_parts(mean - (lean_of(leans, walk.rater) else 0)),
+      score: less_lean(mean, lean_of(leans, walk.rater) else 0),
     })
   }
 
   readings
+}
+
+// A 1 is dead turf, and a strict rater has nothing lower to give it. So no lean lifts it.
+fn less_lean(mean: Int, lean: Int) -> Points {
+  from_parts(if mean == parts_per_point { min(mean, mean - lean) } else { mean - lean })
 }
 
 fn comeback_of(

@@ -128,3 +128,13 @@ test "dead turf isn't back because a strict rater scored it" {
   ])
   expect found.recoveries.map(it => it.comeback) == [:by_day(10), :not_by_day(30)]
 }
+
+test "a grass that a strict rater finds dead has fallen again" {
+  // Ada's lean is −2.0, so B's Before is 4.0.
+  found = study([
+    ("2025-03-03", "Ada", "44 22"), ("2025-03-04", "Bo", "88 66"),
+    ("2025-06-02", "Ada", "55 22"), ("2025-06-16", "Ada", "55 22"),
+    ("2025-08-10", "Ada", "55 22"), ("2025-08-30", "Ada", "55 11"),
+  ])
+  expect found.recoveries.map(it => it.comeback) == [:by_day(10), :fell_again(30)]
+}
