@@ -138,3 +138,16 @@ test "a grass that a strict rater finds dead has fallen again" {
   ])
   expect found.recoveries.map(it => it.comeback) == [:by_day(10), :fell_again(30)]
 }
+
+// B has a third plot, which is set aside.
+fn study_without_105(sheets: [(Str, Str, Str)]) -> Study {
+  trial = Trial { ..trial_of("A,A,B,B,B"), droughts: [july()], plots_set_aside: [105] }
+  Study.of(trial, sheets.map(((date, rater, marks)) => walk_of(trial, date, rater, marks)), july())
+}
+
+test "a look at a plot that's set aside takes away no day of recovery" {
+  found =
+    study_without_105(strict_then_generous[..4] + both_back + [("2025-08-20", "Cy", ".. ..1")])
+  expect found.uncorrected.is_empty()
+  expect found.recoveries.map(it => it.comeback) == [:by_day(10), :by_day(10)]
+}
