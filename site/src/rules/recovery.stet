@@ -3,7 +3,7 @@
 import time
 import ./points { Points, from_parts, parts_per_point, tenths_in }
 import ./raters { Rater, lean_of }
-import ./ratings { Ratings }
+import ./ratings { Ratings, as_entered }
 import ./standings { Standings }
 import ./trial { Drought, Trial }
 import ./walk { Walk }
@@ -33,8 +33,7 @@ spec fn falls_in(phase: Phase, date: time.Date, drought: Drought, all: [Drought]
 }
 
 spec fn counts_in(phase: Phase, walk: Walk, trial: Trial, drought: Drought) -> Bool {
-  not walk.is_set_aside
-    and walk.scored_count() > 0
+  (any grass in 0..trial.field.grasses.size { not as_entered(trial, walk, grass).is_empty() })
     and falls_in(phase, walk.date, drought, trial.droughts)
 }
 

@@ -151,3 +151,24 @@ test "a look at a plot that's set aside takes away no day of recovery" {
   expect found.uncorrected.is_empty()
   expect found.recoveries.map(it => it.comeback) == [:by_day(10), :by_day(10)]
 }
+
+type Visit = Int where 0 <= it < 8
+type Who = Int where 0 <= it < 3
+
+test "whatever is entered for a plot that's set aside, the study is the same" (
+  extra: [(Visit, Who, Bool)],
+) {
+  dates = [
+    "2025-03-03", "2025-06-02", "2025-06-20", "2025-07-01", "2025-07-14", "2025-08-01",
+    "2025-08-10", "2025-09-29",
+  ]
+  usual = strict_then_generous[..4] + both_back
+  looks: List<(Str, Str, Str)> = extra.map(
+    ((visit, who, is_scored)) => (
+      dates[visit],
+      ["Ada", "Bo", "Cy"][who],
+      if is_scored { "xx xx9" } else { ".. ..x" },
+    )
+  )
+  expect study_without_105(usual + looks) == study_without_105(usual)
+}
