@@ -271,7 +271,14 @@ fn walks_in(phase: Phase, trial: Trial, walks: [Walk], drought: Drought) -> List
 
 fn phase_of_walk(walk: Walk, trial: Trial, drought: Drought) -> Phase? {
   phase = try phase_of(walk.date, drought, trial.droughts)
-  if not walk.is_set_aside and walk.scored_count() > 0 { phase } else { none }
+  if has_counted_score(walk, trial) { phase } else { none }
+}
+
+fn has_counted_score(walk: Walk, trial: Trial) -> Bool {
+  claim result
+    == any grass in 0..trial.field.grasses.size { not as_entered(trial, walk, grass).is_empty() }
+
+  Ratings.of(trial, [walk]).cells.any(row => not row[0].is_empty())
 }
 
 fn typical_scores(trial: Trial, walks: [Walk], leans: [Rater]) -> List<Points?> {
