@@ -1,4 +1,4 @@
-import test_tabs { BrowserTab, css, open_tab, role, wait }
+import test_tabs { BrowserTab, becomes_true, css, open_tab, role, wait }
 import ../helpers { open_with, rows, small_trial, start_walk }
 import ../rules/helpers as rule_helpers { trial_of }
 
@@ -113,6 +113,18 @@ test "two tabs that score one walk by turns lose nothing" {
   second.click("Plot 101: 3")
   expect second.has_text(css("#place"), "Entered 7, then 3.")
   expect second.is_visible("Plot 102: 8")
+}
+
+test "a save that comes late doesn't erase another tab's score" {
+  late = new_walk()
+  other = open_tab(late.address())
+  late.set_storage_full(true)
+  late.press("7")
+  late.set_storage_full(false)
+  other.click("Plot 103: not reached")
+  other.press("3")
+  late.press("8")
+  expect becomes_true(10s, () => late.texts(css(".tile"))[..3] == ["101 7", "102 8", "103 3"])
 }
 
 test "the rater is told if the browser can't save" {
