@@ -1,3 +1,5 @@
+import csv
+import random
 import test_tabs { BrowserTab, becomes_true, css, open_tab, role, wait }
 import ../helpers { open_with, rows, small_trial, start_walk }
 import ../rules/helpers as rule_helpers { trial_of }
@@ -125,6 +127,35 @@ test "a save that comes late doesn't erase another tab's score" {
   other.press("3")
   late.press("8")
   expect becomes_true(10s, () => late.texts(css(".tile"))[..3] == ["101 7", "102 8", "103 3"])
+}
+
+// Each plot's number with a mark that it was given, in any walk of the spreadsheet.
+fn exported_marks(tab: BrowserTab) -> List<(Text, Text)> {
+  tab.click("Export scores as CSV")
+  text = tab.downloads().last()?.text() else panic("a file was saved")
+  csv.rows(text, ',')[1..]
+    .flat_map(row => row[7].split_text(" then ").map(it => (row[2], Text(it))))
+}
+
+test "however two tabs take turns, and whichever saves fail, every score is kept" {
+  set_time_limit(3m)
+  first = new_walk()
+  tabs = [first, open_tab(first.address())]
+  var rng = random.new(each(0..6)), entered = List<(Text, Text)>()
+
+  // Each tab's last save works.
+  for turn in 1..=8 {
+    tab = tabs[if turn > 6 { turn - 7 } else { rng.below(2) }]
+    plot = "{101 + rng.below(3)}"
+    tab.set_storage_full(turn <= 6 and rng.chance(0.4))
+    tab.click(css(".tile", showing: plot))
+    tab.press("{turn}")
+    tab.set_storage_full(false)
+    entered.push((plot, "{turn}"))
+  }
+
+  reader = open_tab("/?view=trial")
+  expect becomes_true(5s, () => Set.of(exported_marks(reader)) == Set.of(entered))
 }
 
 test "the rater is told if the browser can't save" {
