@@ -11,6 +11,9 @@ import ./shelf
 // This is only read as the page opens, so that two tabs can show different trials.
 var open_id = shelf.read_open_id() else sample.id
 
+// Each walk that was scored in this tab, as it stood after the last mark here.
+var scored_here = Map<Text, Walk>()
+
 pub live trials = shelf.trials().sorted_by(trial => trial.name)
 pub live open_trial: Trial? = trial(@open_id) else @trials.first()
 
@@ -102,7 +105,16 @@ pub fn enter_mark(walk_id: Str, plot: Int, mark: Mark) {
     }
   }
 
-  change_walk(walk_id, it => it.enter(plot, mark))
+  change_walk(walk_id, it => {
+    it.enter(plot, mark)
+    if not it.is_blank() { @scored_here[walk_id] = it }
+  })
+}
+
+// A walk is saved whole, so a tab that hadn't heard of this one's scores may have saved over them.
+// They're taken back in as a backup's would be.
+pub fn restore_scores() {
+  for _, mine in @scored_here { _ = take_in_walk(mine) }
 }
 
 pub fn describe_walk(id: Str, date: time.Date, rater: Str, note: Str) {

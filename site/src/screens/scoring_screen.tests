@@ -108,9 +108,15 @@ test "a walk from another day says so" {
 test "two tabs that score one walk by turns lose nothing" {
   first = new_walk()
   second = open_tab(first.address())
-  first.press("7")
-  second.press("3")
-  first.press("8")
+  for (tab, key, other, tile) in [
+    (first, "7", second, "Plot 101: 7"),
+    (second, "3", first, "Plot 101: 3"),
+    (first, "8", second, "Plot 102: 8"),
+  ] {
+    tab.press(key)
+    expect becomes_true(10s, () => other.is_visible(tile))
+  }
+
   second.reload()
   second.click("Plot 101: 3")
   expect second.has_text(css("#place"), "Entered 7, then 3.")
