@@ -13,6 +13,15 @@ test "a map from a spreadsheet may have commas in its names" {
   expect planted(read_map("Rye, early\tBent")) == ["101 Rye, early", "102 Bent"]
 }
 
+test "an empty row of a spreadsheet is a path, and doesn't renumber the rows below it" {
+  expect planted(read_map("Rye\tBent\n\t\nBent\tRye"))
+    == ["101 Rye", "102 Bent", "301 Bent", "302 Rye"]
+}
+
+test "a long dash is a gap too" {
+  expect read_map("Rye, –, Bent, —").grasses == ["Bent", "Rye"]
+}
+
 test "a map that can't be a trial is refused" {
   expect read_map("") fails :too_few_grasses
   expect read_map("Rye, rye") fails :too_few_grasses
