@@ -22,6 +22,28 @@ test "a long dash is a gap too" {
   expect read_map("Rye, –, Bent, —").grasses == ["Bent", "Rye"]
 }
 
+test "each plot is where the map has it, however the gaps are written" (seed: Int) {
+  var rng = random.new(seed), lines = List<Text>(), expected = List<Text>()
+  separator = each("\t", ",", ", ")
+  for row in 1..=5 {
+    is_path = row < 5 and rng.chance(0.3)
+    var cells = List<Text>()
+    for column in 1..=3 {
+      if row < 5 and (is_path or rng.chance(0.3)) {
+        cells.push(["", "", "", " ", "-", "--", "–", "—", "−"][rng.below(9)])
+      } else {
+        name = ["Rye", "TF-207", "3–4"][column - 1]
+        cells.push(name)
+        expected.push("{row}0{column} {name}")
+      }
+    }
+
+    lines.push(cells.join(separator))
+  }
+
+  expect planted(read_map(lines.join(each("\n", "\r\n")))) == expected
+}
+
 test "a map that can't be a trial is refused" {
   expect read_map("") fails :too_few_grasses
   expect read_map("Rye, rye") fails :too_few_grasses
