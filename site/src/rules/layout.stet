@@ -15,10 +15,10 @@ pub fn Problem.message(self) -> Text {
 }
 
 // Reads a line for each row, with tabs or else commas between the names. A blank or a dash is a
-// place with no plot.
+// place with no plot. So a row of blank cells is a path, though an empty line is no row at all.
 pub fn read_map(text: Str) -> Field {
   separator: u8 = if text.has('\t') { '\t' } else { ',' }
-  lines = text.lines().filter(line => not line.is_blank())
+  lines = text.lines().filter(line => line.has(separator) or not line.is_blank())
   from_grid(lines.map(line => line.split(separator).map(cell => Text(unicode.trim(cell)))))
 }
 
@@ -45,7 +45,7 @@ fn read_names(text: Str) -> List<Text> {
   names
 }
 
-fn is_gap(name: Str) -> Bool { name.is_empty() or name == "-" }
+fn is_gap(name: Str) -> Bool { name.chars.all(it => it is '-' | '–' | '—' | '−') }
 
 fn from_grid(grid: [List<Text>]) -> Field {
   grasses = grasses_in(grid)
