@@ -25,3 +25,8 @@ test "the spreadsheet leaves a skip blank, keeps a correction, and has no formul
   expect csv.rows(spreadsheet(trial, [walk]), ',')[1..].map(row => row.join(","))
     == ["2026-05-04,Ada,101,1,1,'=A,4,7 then 4,no,", "2026-05-04,Ada,102,1,2,B,,skipped,yes,"]
 }
+
+test "a spreadsheet isn't left to read a grass's name as a number or a date" {
+  rows = csv.rows(spreadsheet(trial_of("007,3-4,TF-207"), [sheet("765")]), ',')
+  expect rows[1..].map(row => row[5]) == ["'007", "'3-4", "TF-207"]
+}
