@@ -30,7 +30,10 @@ pub fn spare_of(walk: Walk) -> Walk {
 
 // There's a row for each plot that each walk reached. A skipped plot's score is blank.
 pub fn spreadsheet(trial: Trial, walks: [Walk]) -> Text {
-  var out = csv.Writer.for_people(',')
+  // What people typed is in :words columns, so that a grass called 3-4 isn't read as a date.
+  var out = csv.Writer.for_people(',', columns: [
+    :general, :words, :general, :general, :general, :words, :general, :general, :general, :words,
+  ])
   out.write_row([
     "date", "rater", "plot", "row", "column", "grass", "score", "as entered", "set aside", "note",
   ])
