@@ -34,3 +34,14 @@ test "a backup doesn't write over a walk that can't be read" {
   expect tab.has_text(css(".toast"), "the file's version is kept too, set aside.")
   expect tab.stored_file("walks/{scored_walk().id}")?.text() == torn_record()
 }
+
+test "a backup of a trial that can't be read here isn't blamed for it" {
+  tab = open_with(small_trial(), [])
+  tab.store_file("trials/trial", "\{".bytes)
+  tab.visit("/?view=trial")
+  file = json.encode(Backup { trial: small_trial(), walks: [scored_walk()] })
+  tab.add_file("backup.json", "application/json", file.bytes)
+  tab.type(css("input[type=file]"), "backup.json")
+  expect tab.has_text(css(".toast"), "This browser's own copy of that trial can't be read")
+  expect tab.stored_file("trials/trial")?.text() == "\{"
+}
