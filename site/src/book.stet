@@ -172,12 +172,21 @@ pub fn open(id: Str) {
 
 pub type Arrival = added | extended | unchanged | differing
 
-// Adds what a backup has and this browser lacks. It's none, and nothing is added, if the same trial
-// is here with another layout.
-pub fn take_in(file: Backup) -> List<Arrival>? {
+pub type Intake = taken(List<Arrival>) | other_layout
+
+// Adds what a backup has and this browser lacks.
+pub fn take_in(file: Backup) -> Intake {
+  // It's taken if its trial is here with the same layout, and only blamed if that's different.
+  claim (result is :taken(_))
+    == (last shelf.read_trial(file.trial.id) returned :found(here)
+      and here.field.plots == file.trial.field.plots)
+  claim (result is :other_layout)
+    == (last shelf.read_trial(file.trial.id) returned :found(here)
+      and here.field.plots != file.trial.field.plots)
+
   add_trial(file.trial)
-  if trial(file.trial.id)?.field.plots != file.trial.field.plots { return none }
-  file.walks.map(theirs => take_in_walk(theirs))
+  if trial(file.trial.id)?.field.plots != file.trial.field.plots { return :other_layout }
+  :taken(file.walks.map(theirs => take_in_walk(theirs)))
 }
 
 fn take_in_walk(theirs: Walk) -> Arrival {

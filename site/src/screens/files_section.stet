@@ -44,12 +44,14 @@ action open_backup(file: File) {
   text = await Files.read_text(file)
   found = read_backup(text else "")
     else return toasts.show("That file isn't a score book's backup.", kind: :error)
-  arrivals = book.take_in(found) else return toasts.show(
-    "That backup's layout doesn't match the trial that's here.",
-    kind: :error,
-  )
-  book.open(found.trial.id)
-  toasts.show(summary(arrivals), duration: 15s)
+  match book.take_in(found) {
+    :taken(arrivals) => {
+      book.open(found.trial.id)
+      toasts.show(summary(arrivals), duration: 15s)
+    }
+    :other_layout =>
+      toasts.show("That backup's layout doesn't match the trial that's here.", kind: :error)
+  }
 }
 
 fn summary(arrivals: [Arrival]) -> Text {
