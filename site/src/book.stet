@@ -172,7 +172,7 @@ pub fn open(id: Str) {
 
 pub type Arrival = added | extended | unchanged | differing
 
-pub type Intake = taken(List<Arrival>) | other_layout
+pub type Intake = taken(List<Arrival>) | other_layout | unreadable_trial
 
 // Adds what a backup has and this browser lacks.
 pub fn take_in(file: Backup) -> Intake {
@@ -185,7 +185,8 @@ pub fn take_in(file: Backup) -> Intake {
       and here.field.plots != file.trial.field.plots)
 
   add_trial(file.trial)
-  if trial(file.trial.id)?.field.plots != file.trial.field.plots { return :other_layout }
+  saved = trial(file.trial.id) else return :unreadable_trial
+  if saved.field.plots != file.trial.field.plots { return :other_layout }
   :taken(file.walks.map(theirs => take_in_walk(theirs)))
 }
 

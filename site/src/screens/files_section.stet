@@ -51,6 +51,10 @@ action open_backup(file: File) {
     }
     :other_layout =>
       toasts.show("That backup's layout doesn't match the trial that's here.", kind: :error)
+    :unreadable_trial => toasts.show(
+      "This browser's own copy of that trial can't be read, and is left as it is. Keep the backup, and open it in another browser.",
+      kind: :error,
+    )
   }
 }
 
