@@ -88,3 +88,11 @@ test "each plot is drawn where it lies, with gaps left open" {
   expect a.y == b.y and b.y < c.y and c.y == d.y
   expect a.x < c.x and c.x < b.x and b.x == d.x
 }
+
+test "a field map that's being typed outlasts a look at another screen" {
+  tab = open_tab("/?view=new_trial")
+  tab.type(css("textarea"), "Rye, Bent")
+  tab.click("Walks")
+  tab.back()
+  expect tab.value(css("textarea")) == "Rye, Bent"
+}
