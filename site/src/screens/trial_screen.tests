@@ -96,3 +96,31 @@ test "a field map that's being typed outlasts a look at another screen" {
   tab.back()
   expect tab.value(css("textarea")) == "Rye, Bent"
 }
+
+test "all of a new trial is kept until it's created, however the screen is left" {
+  tab = open_with(small_trial(), [], "/?view=new_trial")
+  tab.type("Name", "South field")
+  if each(true, false) {
+    tab.type(css("textarea"), "A, B, -\nB, C, A")
+  } else {
+    tab.click("Draw lots for me")
+    tab.type(css("textarea"), "A\nB\nC\nD\nE")
+    tab.type("Plots of each grass", "2")
+    tab.type("Plots in a row", "4")
+    tab.click("Draw again")
+  }
+
+  plan = tab.texts(css(".tile"))
+  match each(0..4) {
+    0 => tab.reload()
+    1 => tab.click("Walks")
+    2 => start_walk(tab, "Ada")
+    else => tab.close()
+  }
+
+  later = open_tab("/?view=new_trial")
+  later.click("Create the trial")
+  expect heading(later) == "South field" and later.texts(css(".tile")) == plan
+  later.visit("/?view=new_trial")
+  expect later.value("Name") == "" and later.value(css("textarea")) == ""
+}
