@@ -49,3 +49,7 @@ pub fn erase_walk(id: Str) { @saved_walks.remove(id) }
 pub fn read_open_id() -> Text? { Storage.get(:local, "open trial") }
 
 pub fn write_open_id(id: Str) { _ = Storage.set(:local, "open trial", id) }
+
+pub fn read_draft() -> Text? { Storage.get(:local, "new trial") }
+
+pub fn write_draft(text: Str?) { _ = Storage.set(:local, "new trial", text) }

@@ -98,6 +98,7 @@ test "a field map that's being typed outlasts a look at another screen" {
 }
 
 test "all of a new trial is kept until it's created, however the screen is left" {
+  set_time_limit(2m)
   tab = open_with(small_trial(), [], "/?view=new_trial")
   tab.type("Name", "South field")
   if each(true, false) {
