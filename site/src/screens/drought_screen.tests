@@ -1,4 +1,4 @@
-import test_tabs { BrowserTab, css, role }
+import test_tabs { BrowserTab, becomes_true, css, role }
 import ../helpers { heading, open_with, open_with_ada, picked, rows, style, two_like_rows }
 import ../rules/helpers as rule_helpers { trial_of }
 
@@ -158,4 +158,11 @@ test "dead grasses and those that fell again sort with those that have no day of
   tab.click("Back to within 0.5")
   expect names(tab) == ["Fescue", "Bent", "Rye"]
   expect tab.texts(css("#recovery td .muted")) == ["Fell again by day 28", "Dead before it"]
+}
+
+test "a drought's readings can be read without a mouse" {
+  tab = after_july(sheets)
+  tab.press_in(role(:img, "Bent on Jun 1, 2025 (Ada): 8.0"), "end")
+  expect tab.is_focused(role(:img, "Bent on Sep 9, 2025 (Bo): 6.0"))
+  expect becomes_true(2s, () => tab.texts(role(:tooltip)) == ["Bent on Sep 9, 2025 (Bo): 6.0"])
 }
