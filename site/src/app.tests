@@ -1,5 +1,7 @@
-import test_tabs { css, open_tab, role }
+import test_tabs { BrowserTab, css, open_tab, role }
 import ./helpers { heading, open_with, rows, small_trial, small_year, style }
+import ./rules/helpers as rule_helpers { day }
+import ./rules/trial { Drought }
 
 with test_tabs
 
@@ -103,4 +105,41 @@ test "nothing that's clicked or typed at random breaks the page" {
     each("/", "/?view=drought", "/?view=walks", "/?view=new_trial"),
   )
   tab.run_random_steps(40)
+}
+
+// Tabs through the screen. Wherever there's a tooltip, it goes along each row with the arrows.
+fn tips_reached_by_keys(tab: BrowserTab) -> Set<Text> {
+  var tips = Set<Text>()
+  for _ in 0..tab.count(css("a, button, [tabindex='0']")) {
+    tab.press("tab")
+    while tab.count(css("[data-tip]:focus")) == 1 and tips.add(focused_tip(tab)) {
+      tab.press("right")
+      if not tips.has(focused_tip(tab)) { continue }
+      tab.press("down")
+      tab.press("home")
+    }
+  }
+
+  tips
+}
+
+fn focused_tip(tab: BrowserTab) -> Text {
+  "{tab.name_of(css(":focus"))}: {tab.attribute(css(":focus"), "data-tip") else ""}"
+}
+
+test "whatever a tooltip says, the keyboard can reach it" {
+  set_time_limit(3m)
+  drought = Drought { first_day: day("2025-07-01"), last_day: day("2025-07-31") }
+  tab = open_with(
+    Trial { ..small_trial(), droughts: [drought] },
+    small_year[..4] + [("2025-08-10", "Ada", "x42 2x4")],
+    each("/", "/?view=drought", "/?view=plots", "/?view=raters", "/?grass=0"),
+  )
+  if tab.is_visible("Pick out Bent") and tab.count(css(".dot")) == 0 { tab.click("Pick out Bent") }
+  if tab.is_visible("Plot 101") { tab.click("Plot 101") }
+  tab.focus(css(".brand"))
+
+  // The raters' initials only repeat what the cells below them say.
+  tips = tab.count(css("main [data-tip]:not(.initials *)"))
+  expect tips > 0 and tips_reached_by_keys(tab).size == tips
 }
