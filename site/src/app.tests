@@ -136,7 +136,7 @@ test "whatever a tooltip says, the keyboard can reach it" {
     each("/", "/?view=drought", "/?view=plots", "/?view=raters", "/?grass=0"),
   )
   if tab.is_visible("Pick out Bent") and tab.count(css(".dot")) == 0 { tab.click("Pick out Bent") }
-  if tab.is_visible("Plot 101") { tab.click("Plot 101") }
+  if tab.count(css(".tile")) > 0 { tab.click("Plot 101") }
   tab.focus(css(".brand"))
 
   // The raters' initials only repeat what the cells below them say.

@@ -1,6 +1,7 @@
 // A line for each grass or plot, of which a few are picked out in color. Only the lines are SVG, so
 // that the words and dots keep their size on any screen.
 import ../rules/points { Points, signed }
+import ./arrow_keys { place_after }
 import ./scale { Scale }
 
 // `x` is in percent of the chart's width.
@@ -94,6 +95,15 @@ view Axes(scale: Scale, ticks: [Tick], shows_leads: Bool) {
 
 view Trace(line: Line, scale: Scale, pick: Int?, is_pointed_at: Bool) {
   live is_lit = pick is not none or is_pointed_at
+  live dots = line.dots.filter_map(it => it)
+  var visited: Size = 0
+  live current: Size = if @visited < @dots.size { @visited } else { 0 }
+
+  fn move(key: KeyEvent) {
+    @visited = place_after(key.key, :row, @current, @dots.size) else return
+    key.prevent_default()
+    Window.focus("dot-{line.id}")
+  }
 
   <div
     class="trace color-{(pick else 0) % colors}"
@@ -104,12 +114,15 @@ view Trace(line: Line, scale: Scale, pick: Int?, is_pointed_at: Bool) {
       <path d={path(line.dots, scale)}/>
     </svg>
     if @is_lit {
-      for at, dot in line.dots.filter_map(it => it) key at {
+      for at, dot in @dots key at {
         <span
           class="dot"
           role="img"
           aria-label={dot.tip}
           data-tip={dot.tip}
+          id={if at == @current { "dot-{line.id}" }}
+          tabindex={if at == @current { 0 }}
+          on.keydown={move(event)}
           style.left="{dot.x}%"
           style.top="{scale.from_top(dot.value)}%"
         ></span>

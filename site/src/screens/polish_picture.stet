@@ -1,6 +1,7 @@
 // The table that's polished, as a heat map, at each stage of the polish.
 import locale
 import widgets/tabs
+import ../parts/arrow_keys { place_after }
 import ../parts/figures { tint_strength }
 import ../rules/grid { Grid }
 import ../rules/points { Points, from_parts, signed }
@@ -20,6 +21,23 @@ table Stage | label: Str        | caption: Str {
 pub view PolishPicture(trial: Trial, walks: [Walk], means: Grid, overall: Standings) {
   var stage = Stage.scored
   live first = max(walks.size - max_walks, 0)
+  live grasses = overall.in_order()
+
+  // The cell that the keyboard is on. Columns are counted from the first that's shown.
+  var row: Size = 0
+  var visited: Size = 0
+  live column: Size = if @first + @visited < walks.size { @visited } else { 0 }
+
+  fn move(key: KeyEvent) {
+    if place_after(key.key, :row, @column, walks.size - @first) is some(next) {
+      @visited = next
+    } else {
+      @row = place_after(key.key, :column, @row, @grasses.size) else return
+    }
+
+    key.prevent_default()
+    Window.focus("heat-cursor")
+  }
 
   <section>
     <h2>"How median polish sees the trial"</h2>
@@ -34,7 +52,7 @@ pub view PolishPicture(trial: Trial, walks: [Walk], means: Grid, overall: Standi
     </tabs.Tabs>
     <tabs.Panel id="stages">
       <p class="muted">{@stage.caption} " A blank is never filled in."</p>
-      <div class="heat" style.--walks="{walks.size - @first}">
+      <div class="heat" style.--walks="{walks.size - @first}" on.keydown={move(event)}>
         <div class="line initials" aria-hidden="true">
           <b>
             if @first > 0 { "Last {max_walks} walks" } else { "Rater" }
@@ -43,7 +61,7 @@ pub view PolishPicture(trial: Trial, walks: [Walk], means: Grid, overall: Standi
             <span data-tip={describe(walk)}>{initial(walk.rater)}</span>
           }
         </div>
-        for standing in overall.in_order() {
+        for place, standing in @grasses {
           name = trial.field.grasses[standing.grass]
           <div class="line">
             <b>{name}</b>
@@ -52,6 +70,7 @@ pub view PolishPicture(trial: Trial, walks: [Walk], means: Grid, overall: Standi
                 stage={@stage}
                 about="{name}, {describe(walks[at])}"
                 value={value_at(@stage, means, overall, standing.grass, at)}
+                is_current={place == @row and at == @first + @column}
               />
             }
           </div>
@@ -76,19 +95,21 @@ fn value_at(stage: Stage, means: Grid, overall: Standings, grass: Int, walk: Int
   }
 }
 
-view Cell(stage: Stage, about: Str, value: Points?) {
-  if value is some(points) {
-    is_score = stage is :scored
-    tip = "{about}: {if is_score { "{points}" } else { signed(points) }}"
-    <span
-      class="cell score-{if is_score { (points.units + 5) / 10 } else { 0 }}"
-      class.below={points < 0}
-      style.--strength="{tint_strength(points) * 3 / 2}%"
-      role="img"
-      aria-label={tip}
-      data-tip={tip}
-    ></span>
-  } else {
-    <span class="blank"></span>
-  }
+view Cell(stage: Stage, about: Str, value: Points?, is_current: Bool) {
+  live is_score = stage is :scored
+  live figure = value.map(points => if @is_score { "{points}" } else { signed(points) })
+  live tip = "{about}: {@figure else "blank"}"
+
+  <span
+    class="score-{if @is_score and value is some(points) { (points.units + 5) / 10 } else { 0 }}"
+    class.cell={value is not none}
+    class.blank={value is none}
+    class.below={(value else 0) < 0}
+    style.--strength="{tint_strength(value else 0) * 3 / 2}%"
+    role="img"
+    aria-label={@tip}
+    data-tip={@tip}
+    id={if is_current { "heat-cursor" }}
+    tabindex={if is_current { 0 }}
+  ></span>
 }
