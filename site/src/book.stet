@@ -3,6 +3,7 @@
 // They go by what was read, so each also says that the browser had handed over its records.
 import time
 import ./rules/backup { Backup, spare_of }
+import ./rules/field { keeps_layout }
 import ./rules/sample
 import ./rules/trial { Drought, Trial }
 import ./rules/walk { Mark, Walk, keeps_marks, was_never_scored }
@@ -69,7 +70,7 @@ pub fn change_trial(id: Str, change: fn(edit Trial)) {
     last shelf.has_records returned true
       and last shelf.read_trial(key) returned :found(was)
       and now.id == was.id
-      and now.field.plots == was.field.plots
+      and keeps_layout(was.field, now.field)
   }
 
   if not shelf.has_records() { return }
@@ -177,6 +178,7 @@ pub type Intake = taken(List<Arrival>) | other_layout | unreadable_trial
 // Adds what a backup has and this browser lacks.
 pub fn take_in(file: Backup) -> Intake {
   // It's taken if its trial is here with the same layout, and only blamed if that's different.
+  claim shelf.read_trial(file.trial.id) called
   claim (result is :taken(_))
     == (last shelf.read_trial(file.trial.id) returned :found(here)
       and here.field.plots == file.trial.field.plots)

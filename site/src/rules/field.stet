@@ -41,9 +41,20 @@ pub fn Field.plot(self, number: Int) -> Plot? {
 
 pub fn Field.plots_of(self, grass: Int) -> List<Plot> { @plots.filter(plot => plot.grass == grass) }
 
+// A plot knows its grass by position, so one name may be changed, and the names may not be moved.
+pub spec fn keeps_layout(was: Field, now: Field) -> Bool {
+  now.plots == was.plots
+    and now.grasses.size == was.grasses.size
+    and every a in 0..was.grasses.size {
+      every b in 0..a {
+        now.grasses[a] == was.grasses[a] or now.grasses[b] == was.grasses[b]
+      }
+    }
+}
+
 // Returns false, and changes nothing, if the name is blank or is another grass's.
 pub fn Field.rename(edit self, grass: Size, name: Str) -> Bool {
-  claim @plots == old @plots
+  claim keeps_layout(old self, self)
 
   owner = @grasses.find_where(other => unicode.name_key(other) == unicode.name_key(name))
   if name.is_blank() or (owner else grass) != grass { return false }

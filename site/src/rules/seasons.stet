@@ -119,6 +119,11 @@ fn standings_during(period: Period, trial: Trial, walks: [Walk]) -> Standings {
 }
 
 pub fn Seasons.lead(self, grass: Int, season: Season) -> Points? {
+  // The claims on `form` go by this, so a slip here would change them too.
+  claim every lead: Points {
+    (result == some(lead)) == (@standings[Int(season)].grasses[grass].verdict == :ranked(lead))
+  }
+
   @standings[Int(season)].grasses[grass].lead()
 }
 

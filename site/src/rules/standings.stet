@@ -20,6 +20,9 @@ pub type Verdict = ranked(lead: Points) | too_few_scores | unlinked
 pub data Standing { key grass: Int, scores: Int, walks: Int, verdict: Verdict }
 
 pub fn Standing.lead(self) -> Points? {
+  // The claims on ranks and seasons go by this, so a slip here would change them too.
+  claim every lead: Points { (result == some(lead)) == (@verdict == :ranked(lead)) }
+
   if @verdict is :ranked(lead) { lead } else { none }
 }
 

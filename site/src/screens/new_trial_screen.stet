@@ -37,7 +37,8 @@ data Draft {
 Draft is Json { is_saved = true }
 
 fn first_draft() -> Draft {
-  json.try_decode<Draft>(shelf.read_draft() else "") else Draft { seed: Random.below(1_000_000_000) }
+  json.try_decode<Draft>(shelf.read_draft() else "")
+    else Draft { seed: Random.below(1_000_000_000) }
 }
 
 pub view NewTrialScreen() {
@@ -115,7 +116,9 @@ pub view NewTrialScreen() {
           <small>"One on each line."</small>
         </label>
         <div class="row lots">
-          <label>"Plots of each grass" <input inputmode="numeric" value={edit @draft.blocks}/></label>
+          <label>
+            "Plots of each grass" <input inputmode="numeric" value={edit @draft.blocks}/>
+          </label>
           <label>"Plots in a row" <input inputmode="numeric" value={edit @draft.columns}/></label>
           <button type="button" on.click={@draft.seed += 1}>"Draw again"</button>
         </div>
