@@ -25,7 +25,7 @@ pub view DroughtScreen(trial: Trial, walks: [Walk]) {
       <p>
         "Each grass is followed from {days_either_side} days before a drought to {days_either_side} days "
         "after it, and the best is the one with the highest After. The raters' leans are taken out, but a "
-        "change of season isn't."
+        "change of season isn't. On the chart, turf that got only 1s stays dead however strict the rater."
       </p>
     </hgroup>
     <button on.click={@is_adding = true}><Icon name={icons.plus}/>"Record a drought"</button>
@@ -81,7 +81,8 @@ view Findings(trial: Trial, drought: Drought, study: Study) {
   if not study.uncorrected.is_empty() {
     <p class="alert warning">
       "There's no lean yet for {locale.list(study.uncorrected)}, so those scores count as given, and a "
-      "rise or fall that all the grasses share may only be the rater. Have two people walk in the same week."
+      "rise or fall that all the grasses share may only be the rater. Have them walk in the same week as "
+      "the trial's other raters."
     </p>
   }
   if not @dates.is_empty()

@@ -21,8 +21,9 @@ pub view RatersScreen(trial: Trial, walks: [Walk]) {
       <p class="eyebrow">"Raters"</p>
       <h1>{headline(@people)}</h1>
       <p>
-        "A rater's lean is found from the weeks in which someone else walked too. The standings "
-        "don't need it, since they take out each walk's whole level, rater and day together."
+        "A rater's lean is found from the weeks in which someone else walked too, once such weeks "
+        "link most of the people who have shared one. The standings don't need it, since they take out "
+        "each walk's whole level, rater and day together."
       </p>
     </hgroup>
   </header>
@@ -40,7 +41,7 @@ fn shown_lean(rater: Rater) -> Points? { rater.lean.map(from_parts) }
 fn headline(people: [Rater]) -> Text {
   known = people.filter(it => it.lean is not none)
   (some(strict), some(generous)) =
-    (known.first(), known.last()) else return "No two raters can be compared yet"
+    (known.first(), known.last()) else return "No rater has a lean yet"
   gap = (shown_lean(generous) else 0) - (shown_lean(strict) else 0)
   if gap == 0 {
     "The raters score alike"

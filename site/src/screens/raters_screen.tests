@@ -35,8 +35,13 @@ test "a grass that a walk skipped stays blank at every stage" {
 }
 
 test "with no walks, there's nobody to compare" {
-  expect heading(open_with(small_trial(), [], "/?view=raters"))
-    == "No two raters can be compared yet"
+  expect heading(open_with(small_trial(), [], "/?view=raters")) == "No rater has a lean yet"
+}
+
+test "two crews that never share a week have no leans" {
+  crews: List<(Str, Str, Str)> = [("2026-04-06", "Cy", "657 765"), ("2026-04-07", "Di", "879 987")]
+  expect heading(open_with(small_trial(), small_year + crews, "/?view=raters"))
+    == "No rater has a lean yet"
 }
 
 test "a walk that's set aside isn't one of its rater's" {
