@@ -63,3 +63,47 @@ test "the middle of a single season is that of the grasses that it ranks" {
   tab = three_years("2025-06", "2025-08", "86x")
   expect rows(tab, "standings")[1] == "Fescue 2 6.0 Fell away in summer 2025 0.0 0.0 0.0 0.0 72"
 }
+
+// There's a walk on the 15th of each month from January 2025, for each of these scores in turn.
+fn monthly(scores: [Str]) -> BrowserTab {
+  open_with_ada(
+    two_like_rows(),
+    List.filled_by(
+      scores.size,
+      at => ("{2025 + at / 12}-{(at % 12 + 1).zero_pad(2)}-15", Text(scores[at])),
+    ),
+  )
+}
+
+test "grasses that scored 1 all year don't hold up, though they're level with the middle" {
+  tab = monthly(["711"; 12])
+  expect heading(tab) == "Bent holds up through every season"
+  expect rows(tab, "standings") == [
+    "Bent 1 7.0 Holds up +6.0 +6.0 +6.0 +6.0 24",
+    "Fescue 2 1.0 Under 2.0 in winter 2024–25 0.0 0.0 0.0 0.0 24",
+    "Rye 2 1.0 Under 2.0 in winter 2024–25 0.0 0.0 0.0 0.0 24",
+  ]
+  expect picked(tab) == ["Bent"]
+}
+
+test "a mean of exactly 2.0 holds up, until one score is corrected to 1" {
+  tab = monthly(["722"; 12])
+  expect heading(tab) == "Bent, Fescue, and Rye hold up through every season"
+  tab.click("Rye")
+  tab.click("Jul 15, 2025")
+  tab.click("Plot 103: 2")
+  tab.click("Score 1")
+  tab.visit("/")
+  expect heading(tab) == "Bent and Fescue hold up through every season"
+  expect rows(tab, "standings")[2] == "Rye 2 2.0 Under 2.0 in summer 2025 0.0 0.0 0.0 0.0 24"
+}
+
+test "if the whole trial dies, no grass holds up, and each keeps its figures" {
+  tab = monthly(List.filled_by(24, month => if month < 17 { "864" } else { "111" }))
+  expect heading(tab) == "No grass has held up through every season"
+  expect rows(tab, "standings") == [
+    "Bent 1 8.0 Under 2.0 in summer 2026 +2.0 +1.0 +1.0 +2.0 48",
+    "Fescue 2 6.0 Under 2.0 in summer 2026 0.0 0.0 0.0 0.0 48",
+    "Rye 3 4.0 Weakest in spring −2.0 −1.0 −1.0 −2.0 48",
+  ]
+}
