@@ -1,10 +1,10 @@
 // Standings for each season, and which grasses hold up through all four.
 import time
 import ./points { Points }
-import ./ratings { Ratings }
+import ./ratings { Ratings, as_entered }
 import ./standings { Standings }
 import ./trial { Hemisphere, Trial }
-import ./walk { Walk }
+import ./walk { Score, Walk }
 
 pub table Season | label: Str {
   spring         | "Spring"
@@ -149,6 +149,11 @@ pub spec fn never_fell(seasons: Seasons, grass: Int) -> Bool {
   }
 }
 
+// Whether the plain mean of a grass's scores is under 2.0. Each score has the same weight.
+spec fn is_under_two(row: [List<Score>]) -> Bool {
+  row.sum(scores => scores.sum(it => Int(it))) < 2 * row.sum(scores => scores.size)
+}
+
 pub fn Seasons.form(self, grass: Int) -> Form {
   // Nothing is assumed about a season in which the grass is unranked.
   claim (result is :holds_up)
@@ -191,7 +196,7 @@ pub fn Seasons.form(self, grass: Int) -> Form {
 }
 
 // Take any season of any year, and rank it on its own walks. No grass that's said to hold up is a
-// point behind there.
+// point behind there, or has a plain mean under 2.0, however the other grasses did.
 pub proof fn no_bad_season_is_hidden(trial: Trial, walks: [Walk], grass: Size, period: Period) {
   require grass < trial.field.grasses.size
   require period.month == first_month(period.season, trial.hemisphere)
@@ -201,7 +206,7 @@ pub proof fn no_bad_season_is_hidden(trial: Trial, walks: [Walk], grass: Size, p
       and seasons.form(grass) returns :holds_up
       and Standings.of(Ratings.of(trial, its_walks)) returns own
       and own.grasses[grass].verdict is :ranked(lead) {
-    lead > -1.0
+    lead > -1.0 and not is_under_two(Ratings.of(trial, its_walks).cells[grass])
   }
 
   if Seasons.of(trial, walks) returns seasons
@@ -216,5 +221,19 @@ pub proof fn no_bad_season_is_hidden(trial: Trial, walks: [Walk], grass: Size, p
       // A season with no walks ranks nobody.
       prove own.grasses[grass].verdict is :too_few_scores
     }
+  }
+}
+
+// Nor was a grass that holds up ranked on nothing but 1s in any season of any year.
+pub proof fn dead_turf_never_holds_up(trial: Trial, walks: [Walk], grass: Size, period: Period) {
+  require grass < trial.field.grasses.size
+  require period.month == first_month(period.season, trial.hemisphere)
+
+  spec its_walks = walks.filter(walk => is_during(walk.date, period))
+  claim if Seasons.of(trial, walks) returns seasons
+      and seasons.form(grass) returns :holds_up
+      and Standings.of(Ratings.of(trial, its_walks)) returns own
+      and own.grasses[grass].verdict is :ranked(_) {
+    any walk in its_walks { as_entered(trial, walk, grass).any(score => score > 1) }
   }
 }
