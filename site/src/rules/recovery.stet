@@ -6,15 +6,12 @@ import ./raters { Rater, lean_of }
 import ./ratings { Ratings, as_entered }
 import ./standings { Standings }
 import ./trial { Drought, Trial }
-import ./walk { Walk }
+import ./walk { Walk, least_alive }
 
 pub const days_either_side = 60
 
 // A grass is back once it's this close to where it was before.
 pub const close_enough: Points = 0.5
-
-// A grass whose Before is under this had nothing to come back to.
-pub const least_alive: Points = 2.0
 
 // A grass that came back fell again if it ends this far below its Before, or further.
 pub const relapse: Points = 2.0

@@ -4,7 +4,7 @@ import ./points { Points }
 import ./ratings { Ratings, as_entered }
 import ./standings { Standings }
 import ./trial { Hemisphere, Trial }
-import ./walk { Score, Walk }
+import ./walk { Score, Walk, least_alive }
 
 pub table Season | label: Str {
   spring         | "Spring"
@@ -68,9 +68,12 @@ pub fn Period.describe(self) -> Text {
   }
 }
 
+// A period's own scores, and how they rank the grasses.
+pub data SingleSeason { period: Period, ratings: Ratings, standings: Standings }
+
 // In `standings`, each season is polished by itself, from its walks in every year. That hides one
 // bad year among good ones, so `periods` has each season of each year too.
-pub data Seasons { standings: [Standings; 4], periods: List<(Period, Standings)> }
+pub data Seasons { standings: [Standings; 4], periods: List<SingleSeason> }
 
 pub fn Seasons.of(trial: Trial, walks: [Walk]) -> Seasons {
   // Each season is ranked on all the walks of its three months, and on no others.
@@ -80,14 +83,15 @@ pub fn Seasons.of(trial: Trial, walks: [Walk]) -> Seasons {
   }
 
   claim every single in result.periods {
-    spec its_walks = walks.filter(walk => is_during(walk.date, single.0))
-    single.0.month == first_month(single.0.season, trial.hemisphere)
-      and single.1 == Standings.of(Ratings.of(trial, its_walks))
+    spec its_walks = walks.filter(walk => is_during(walk.date, single.period))
+    single.period.month == first_month(single.period.season, trial.hemisphere)
+      and single.ratings == Ratings.of(trial, its_walks)
+      and single.standings == Standings.of(Ratings.of(trial, its_walks))
   }
 
   // No single season that has a walk is missed.
   claim every walk in walks {
-    any single in result.periods { is_during(walk.date, single.0) }
+    any single in result.periods { is_during(walk.date, single.period) }
   }
 
   periods = Set.of(walks.map(walk => period_of(walk.date, trial.hemisphere))).keys()
@@ -96,7 +100,7 @@ pub fn Seasons.of(trial: Trial, walks: [Walk]) -> Seasons {
       standings_in(:spring, trial, walks), standings_in(:summer, trial, walks),
       standings_in(:autumn, trial, walks), standings_in(:winter, trial, walks),
     ],
-    periods: periods.map(period => (period, standings_during(period, trial, walks))),
+    periods: periods.map(period => single_season(period, trial, walks)),
   }
 }
 
@@ -108,14 +112,17 @@ fn standings_in(season: Season, trial: Trial, walks: [Walk]) -> Standings {
   Standings.of(Ratings.of(trial, in_season))
 }
 
-fn standings_during(period: Period, trial: Trial, walks: [Walk]) -> Standings {
+fn single_season(period: Period, trial: Trial, walks: [Walk]) -> SingleSeason {
   proved require period.month == first_month(period.season, trial.hemisphere)
-  claim result
-    == Standings.of(Ratings.of(trial, walks.filter(walk => is_during(walk.date, period))))
+  spec its_walks = walks.filter(walk => is_during(walk.date, period))
+  claim result.period == period
+    and result.ratings == Ratings.of(trial, its_walks)
+    and result.standings == Standings.of(Ratings.of(trial, its_walks))
 
   in_period = walks.filter(walk => period_of(walk.date, trial.hemisphere) == period)
-  prove identical(in_period, walks.filter(walk => is_during(walk.date, period)))
-  Standings.of(Ratings.of(trial, in_period))
+  prove identical(in_period, its_walks)
+  ratings = Ratings.of(trial, in_period)
+  SingleSeason { period, ratings, standings: Standings.of(ratings) }
 }
 
 pub fn Seasons.lead(self, grass: Int, season: Season) -> Points? {
@@ -133,19 +140,34 @@ pub fn Seasons.has_ranks(self, season: Season) -> Bool {
 
 // The period in which a grass fell furthest behind, and the earliest of those if they tie.
 fn Seasons.fall(self, grass: Int) -> Period? {
-  leads =
-    @periods.filter_map(((period, standings)) => (try standings.grasses[grass].lead(), period))
+  leads = @periods.filter_map(it => (try it.standings.grasses[grass].lead(), it.period))
   (lowest, period) = try leads.min_by(((lead, it)) => (lead, it.year, it.month))
   if lowest <= -far_behind { period } else { none }
 }
 
+// The earliest period that ranks a grass, and in which it was as good as dead.
+fn Seasons.first_low(self, grass: Int) -> Period? {
+  lows = @periods.filter(
+    it => it.standings.grasses[grass].lead() is not none and has_low_mean(it.ratings.cells[grass])
+  )
+  lows.min_by(it => (it.period.year, it.period.month))?.period
+}
+
+// It compares totals, so that nothing is rounded.
+fn has_low_mean(row: [List<Score>]) -> Bool {
+  claim result == is_under_two(row)
+
+  total = row.sum(scores => scores.sum(it => Int(it)))
+  Points.units(total * 10) < least_alive * row.sum(scores => scores.size)
+}
+
 // A grass that's below the middle in any season `slips`, and that's its worst season. Only one that
-// doesn't slip is said to have fallen away.
-pub type Form = holds_up | slips(Season) | fell_away(Period) | unproven
+// doesn't slip is said to have fallen away, and only one that did neither to have been too low.
+pub type Form = holds_up | slips(Season) | fell_away(Period) | too_low(Period) | unproven
 
 pub spec fn never_fell(seasons: Seasons, grass: Int) -> Bool {
   every single in seasons.periods {
-    if single.1.grasses[grass].lead() is some(lead) { lead > -1.0 }
+    if single.standings.grasses[grass].lead() is some(lead) { lead > -1.0 }
   }
 }
 
@@ -154,25 +176,43 @@ spec fn is_under_two(row: [List<Score>]) -> Bool {
   row.sum(scores => scores.sum(it => Int(it))) < 2 * row.sum(scores => scores.size)
 }
 
+spec fn was_too_low(single: SingleSeason, grass: Int) -> Bool {
+  single.standings.grasses[grass].lead() is not none and is_under_two(single.ratings.cells[grass])
+}
+
 pub fn Seasons.form(self, grass: Int) -> Form {
   // Nothing is assumed about a season in which the grass is unranked.
   claim (result is :holds_up)
     == ((every season: Season { @lead(grass, season) is some(lead) and lead >= 0 })
-      and never_fell(self, grass))
+      and never_fell(self, grass)
+      and not @periods.any(single => was_too_low(single, grass)))
   claim (result is :slips(_))
     == any season: Season { @lead(grass, season) is some(lead) and lead < 0 }
-  claim if result is :unproven { never_fell(self, grass) }
+  claim if result is :unproven {
+    never_fell(self, grass) and not @periods.any(single => was_too_low(single, grass))
+  }
+
+  // A low mean never hides a fall, and the period that's named is the earliest that had one.
+  claim if result is :too_low(period) {
+    never_fell(self, grass)
+      and @periods.any(single => single.period == period and was_too_low(single, grass))
+      and every other in @periods {
+        if was_too_low(other, grass) {
+          (period.year, period.month) <= (other.period.year, other.period.month)
+        }
+      }
+  }
 
   // It takes a rank in a period for that period to count against a grass. The one that's named has
   // the lowest lead, and is the earliest of those.
   claim if result is :fell_away(period) {
     any single in @periods {
-      single.0 == period
-        and single.1.grasses[grass].lead() is some(lead)
+      single.period == period
+        and single.standings.grasses[grass].lead() is some(lead)
         and lead <= -1.0
         and every other in @periods {
-          if other.1.grasses[grass].lead() is some(theirs) {
-            (lead, period.year, period.month) <= (theirs, other.0.year, other.0.month)
+          if other.standings.grasses[grass].lead() is some(theirs) {
+            (lead, period.year, period.month) <= (theirs, other.period.year, other.period.month)
           }
         }
     }
@@ -192,7 +232,9 @@ pub fn Seasons.form(self, grass: Int) -> Form {
     }
   }
 
-  if form is not :slips(_) and @fall(grass) is some(period) { :fell_away(period) } else { form }
+  if form is :slips(_) { return form }
+  if @fall(grass) is some(period) { return :fell_away(period) }
+  if @first_low(grass) is some(period) { :too_low(period) } else { form }
 }
 
 // Take any season of any year, and rank it on its own walks. No grass that's said to hold up is a
@@ -213,10 +255,12 @@ pub proof fn no_bad_season_is_hidden(trial: Trial, walks: [Walk], grass: Size, p
       and Standings.of(Ratings.of(trial, its_walks)) returns own {
     if walks.first_where(walk => is_during(walk.date, period)) is some(first) {
       prove every single in seasons.periods {
-        if is_during(first.date, single.0) { single.0 == period and single.1 == own }
+        if is_during(first.date, single.period) {
+          single.period == period and single.standings == own
+        }
       }
 
-      prove any single in seasons.periods { single.1 == own }
+      prove any single in seasons.periods { single.standings == own }
     } else {
       // A season with no walks ranks nobody.
       prove own.grasses[grass].verdict is :too_few_scores
@@ -235,5 +279,31 @@ pub proof fn dead_turf_never_holds_up(trial: Trial, walks: [Walk], grass: Size, 
       and Standings.of(Ratings.of(trial, its_walks)) returns own
       and own.grasses[grass].verdict is :ranked(_) {
     any walk in its_walks { as_entered(trial, walk, grass).any(score => score > 1) }
+  }
+
+  no_bad_season_is_hidden(trial, walks, grass, period)
+  if Ratings.of(trial, its_walks) returns ratings {
+    only_ones_are_under_two(ratings.cells[grass])
+    prove every at, walk in its_walks {
+      ratings.cells[grass][at].any(score => score > 1)
+        == as_entered(trial, walk, grass).any(score => score > 1)
+    }
+
+    if Standings.of(ratings) returns own and own.grasses[grass].verdict is :ranked(_) {
+      prove ratings.cells[grass].sum(scores => scores.size) > 0
+      prove is_under_two(ratings.cells[grass])
+        or any walk in its_walks { as_entered(trial, walk, grass).any(score => score > 1) }
+    }
+  }
+}
+
+proof fn only_ones_are_under_two(row: [List<Score>]) {
+  claim if row.sum(scores => scores.size) > 0 and not is_under_two(row) {
+    any at in 0..row.size { row[at].any(score => score > 1) }
+  }
+
+  if row.all(scores => scores.all(score => score <= 1)) {
+    prove every scores in row { scores.sum(it => Int(it)) == scores.size }
+    prove row.sum(scores => scores.sum(it => Int(it))) == row.sum(scores => scores.size)
   }
 }

@@ -32,7 +32,8 @@ test "each season has three months" {
 }
 
 // Up to three years of walks, from December 2023. A grass's worth mostly stays the same, but for
-// the odd bad stretch. Some months have no walk, and some plots are skipped.
+// the odd bad stretch, which may kill them all. Some months have no walk, and some plots are
+// skipped.
 fn drawn_walks(trial: Trial, seed: Int) -> List<Walk> {
   var rng = random.new(seed), walks = List<Walk>()
   usual = List.filled_by(4, _ => 5 + rng.below(4))
@@ -41,6 +42,8 @@ fn drawn_walks(trial: Trial, seed: Int) -> List<Walk> {
     if rng.chance(0.4) {
       worth = usual.map(it => if rng.chance(0.2) { 1 + rng.below(6) } else { it })
     }
+
+    if rng.chance(0.05) { worth = [1, 1, 1, 1] }
 
     for _ in 0..rng.below(3) {
       date = "{2023 + month / 12}-{(month % 12 + 1).zero_pad(2)}-{["01", "28"][rng.below(2)]}"
@@ -57,13 +60,28 @@ fn drawn_walks(trial: Trial, seed: Int) -> List<Walk> {
 fn single_leads(trial: Trial, walks: [Walk], grass: Int) -> List<(time.Date, Points)> {
   var leads = List<(time.Date, Points)>(), first = day("2023-12-01")
   while first.year < 2027 {
-    next = first.plus_months(3) else panic("that's by 2027")
-    own = Standings.of(Ratings.of(trial, walks.filter(walk => first <= walk.date < next)))
+    own = Standings.of(Ratings.of(trial, three_months_from(first, walks)))
     if own.grasses[grass].lead() is some(lead) { leads.push((first, lead)) }
-    first = next
+    first = next_season(first)
   }
 
   leads
+}
+
+fn next_season(first: time.Date) -> time.Date { first.plus_months(3) else panic("that's by 2027") }
+
+fn three_months_from(first: time.Date, walks: [Walk]) -> List<Walk> {
+  walks.filter(walk => first <= walk.date < next_season(first))
+}
+
+// Each grass has a plot in the same column of both rows.
+fn plain_mean(walks: [Walk], grass: Int) -> F64 {
+  scores = walks.flat_map(walk => [101, 201].filter_map(plot => walk.score(plot + grass)))
+  F64(scores.sum(it => Int(it))) / F64(scores.size)
+}
+
+fn period_from(first: time.Date, hemisphere: Hemisphere) -> Period {
+  Period { year: first.year, month: first.month, season: season_of(first.month, hemisphere) }
 }
 
 test "no grass holds up if it was a point below the middle in any one season" (
@@ -80,7 +98,7 @@ test "no grass holds up if it was a point below the middle in any one season" (
   }
 }
 
-test "a grass that doesn't slip fell away in its worst single season, if that's bad enough" (
+test "a grass that doesn't slip fell away in its worst single season, or else may be too low" (
   seed: Int,
   hemisphere: Hemisphere,
 ) {
@@ -91,12 +109,15 @@ test "a grass that doesn't slip fell away in its worst single season, if that's 
     pooled = Season.all.filter_map(season => seasons.lead(grass, season))
     falls = single_leads(trial, walks, grass).filter(((_, lead)) => lead <= -1.0)
     worst = falls.first_where(fall => falls.all(other => fall.1 <= other.1))
+    low = single_leads(trial, walks, grass)
+      .first_where(((first, _)) => plain_mean(three_months_from(first, walks), grass) < 2.0)
     form = seasons.form(grass)
     if pooled.any(lead => lead < 0) {
       expect form is :slips(_)
     } else if worst is some((first, _)) {
-      season = season_of(first.month, hemisphere)
-      expect form == :fell_away(Period { year: first.year, month: first.month, season })
+      expect form == :fell_away(period_from(first, hemisphere))
+    } else if low is some((first, _)) {
+      expect form == :too_low(period_from(first, hemisphere))
     } else {
       expect form == if pooled.size == 4 { :holds_up } else { :unproven }
     }
@@ -121,6 +142,32 @@ test "half a point behind, or too few scores, isn't falling away" {
   expect form_of_a([("2024-07-01", "xx 66 55")]) == :unproven
   expect form_of_a([("2024-07-01", "1x 66 55")]) == :unproven
   expect form_of_a([("2024-07-01", "11 .. .."), ("2024-07-02", ".. 66 55")]) == :unproven
+}
+
+fn low_summer(of: Int) -> Form { :too_low(Period { year: of, month: 6, season: :summer }) }
+
+test "the earliest low season is named, though a later one is lower, and a fall comes first" {
+  lows: List<(Str, Str)> = [("2025-07-01", "11 11 11"), ("2024-07-01", "12 11 11")]
+  expect form_of_a(lows) == low_summer(2024)
+  expect form_of_a(lows + [("2026-07-01", "44 66 55")]) == summer(2026)
+}
+
+test "a low mean isn't rounded, and gives each score the same weight" {
+  // That's 1.98.
+  expect form_of_a(List.filled(20, ("2024-07-01", "22 22 22")) + [("2024-07-02", "12 22 22")])
+    == low_summer(2024)
+
+  // The mean of the two walks' means would be 2.0.
+  expect form_of_a([("2024-07-01", "11 11 11"), ("2024-07-02", "3x 33 33")]) == low_summer(2024)
+}
+
+test "a season that doesn't rank a grass isn't a low one, and a skip doesn't make one" {
+  expect form_of_a([("2024-07-01", "1x 11 11")]) == :unproven
+  expect form_of_a([("2024-07-01", "22 22 22"), ("2024-07-02", "2x 22 22")]) == :unproven
+}
+
+test "a walk that scored only one grass is part of its mean" {
+  expect form_of_a([("2024-07-01", "22 22 22"), ("2024-07-02", "1. .. ..")]) == low_summer(2024)
 }
 
 test "a period that spans the new year is named for both years" {

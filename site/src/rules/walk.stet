@@ -1,8 +1,12 @@
 // One person's pass through a trial on one day, and all that they entered along the way.
 import json { Json }
 import time
+import ./points { Points }
 
 pub type Score = Int where 1 <= it <= 9, "must be from 1 to 9"
+
+// Turf that scores under this is dead, or as good as dead.
+pub const least_alive: Points = 2.0
 
 // A skip holds no number, so nothing can mistake it for a zero or add it to a total.
 pub type Mark = scored(Score) | skipped

@@ -5,10 +5,10 @@ import widgets/toasts
 import ../book
 import ../parts/line_chart { Dot, Line, LineChart }
 import ../parts/timeline { Timeline }
-import ../rules/recovery { Recovery, Study, days_either_side, least_alive, relapse }
+import ../rules/recovery { Recovery, Study, days_either_side, relapse }
 import ../rules/standings { min_scores, min_walks }
 import ../rules/trial { Drought, Trial }
-import ../rules/walk { Walk }
+import ../rules/walk { Walk, least_alive }
 import ./drought_form { DroughtForm, describe_drought }
 import ./recovery_table { RecoveryTable }
 

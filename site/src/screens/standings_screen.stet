@@ -4,7 +4,7 @@ import ../rules/ratings { Ratings }
 import ../rules/seasons { Season, Seasons, far_behind }
 import ../rules/standings { Standing, Standings, min_scores, min_walks }
 import ../rules/trial { Trial }
-import ../rules/walk { Walk }
+import ../rules/walk { Walk, least_alive }
 import ./season_chart { SeasonChart }
 import ./standings_table { StandingsTable }
 
@@ -40,7 +40,8 @@ pub view StandingsScreen(trial: Trial, walks: [Walk]) {
         "Score is what a grass would get on a typical walk. Each season shows its lead over the "
         "middle grass, from all years together, and to hold up it has to be level or ahead in all four. "
         "Even then, it fell away if it was ranked {far_behind} or more below the middle in any one season "
-        "of any one year."
+        "of any one year. Nor does it hold up if the plain mean of its scores, as entered, was under "
+        "{least_alive} in any such season that ranks it, even if the turf was only dormant. The earliest is named."
       </p>
       <StandingsTable trial={trial} overall={@overall} by_season={@by_season}/>
     </section>

@@ -5,6 +5,7 @@ import ../rules/points { Points }
 import ../rules/seasons { Form, Seasons }
 import ../rules/standings { Standings }
 import ../rules/trial { Trial }
+import ../rules/walk { least_alive }
 
 data Row {
   grass: Int,
@@ -82,6 +83,7 @@ pub fn describe(form: Form) -> Text {
     :holds_up => "Holds up"
     :slips(season) => "Weakest in {season.name}"
     :fell_away(period) => "Fell away in {period.describe()}"
+    :too_low(period) => "Under {least_alive} in {period.describe()}"
     :unproven => "Not yet proven"
   }
 }
