@@ -166,3 +166,44 @@ test "a drought's readings can be read without a mouse" {
   expect tab.is_focused(role(:img, "Bent on Sep 9, 2025 (Bo): 6.0"))
   expect becomes_true(2s, () => tab.texts(role(:tooltip)) == ["Bent on Sep 9, 2025 (Bo): 6.0"])
 }
+
+test "if every grass died, none came out best" {
+  tab = around_july("876 876 111 111 111 111")
+  expect heading(tab) == "No grass came through the drought"
+  expect names(tab) == ["Bent", "Fescue", "Rye"]
+}
+
+test "an After of exactly 2.0 can be the best" {
+  expect heading(around_july("876 876 111 111 211 211")) == "Bent came out of the drought best"
+}
+
+fn two_rows_around_july(walks: [(Str, Str, Str)]) -> BrowserTab {
+  tab = open_with(two_like_rows(), walks, "/?view=drought")
+  record(tab, "2025-07-01", "2025-07-31")
+  tab
+}
+
+test "a strict rater's 1s don't make a living Before" {
+  // April shows that Bo's lean is −2.0.
+  tab = two_rows_around_july([
+    ("2025-04-01", "Ada", "874 874"), ("2025-04-02", "Bo", "652 652"),
+    ("2025-04-03", "Cy", "874 874"),
+    (dates[0], "Bo", "651 651"), (dates[1], "Bo", "651 651"),
+    (dates[2], "Ada", "641 641"), (dates[3], "Ada", "641 641"),
+    (dates[4], "Ada", "871 871"), (dates[5], "Ada", "871 871"),
+  ])
+  expect rows(tab, "recovery") == [
+    "Bent 8.0 6.0 8.0 0.0 −2.0 By day 14",
+    "Fescue 7.0 4.0 7.0 0.0 −3.0 By day 14",
+    "Rye 1.0 1.0 1.0 0.0 0.0 Dead before it",
+  ]
+}
+
+test "a grass that came back and ended dead fell again, however small the drop" {
+  tab = two_rows_around_july([
+    (dates[0], "Ada", "873 872"), (dates[1], "Ada", "873 872"),
+    (dates[2], "Ada", "652 652"), (dates[3], "Ada", "652 652"),
+    (dates[4], "Ada", "872 872"), (dates[5], "Ada", "871 871"),
+  ])
+  expect rows(tab, "recovery")[2] == "Rye 2.5 2.0 1.5 −1.0 −0.5 Fell again by day 28"
+}
