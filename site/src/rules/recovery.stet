@@ -122,10 +122,13 @@ pub type Recovery {
   pub readonly readings: List<Reading>,
   pub readonly comeback: Comeback,
 }
-  // No grass is said to be back if it was dead to begin with, or ended well below where it began.
+  // No grass is said to be back if it was dead to begin with, ended dead, or ended well below where
+  // it began.
   claim if @comeback is :by_day(_) {
     @before is some(before) and before >= 2.0 and every last in @readings {
-      if @readings.all(it => it.date <= last.date) { last.score > before - 2.0 }
+      if @readings.all(it => it.date <= last.date) {
+        last.score > before - 2.0 and last.score > 1.0
+      }
     }
   }
   claim (@comeback is :dead_before) == (@before is some(before) and before < 2.0)
@@ -231,9 +234,9 @@ fn recoveries_of(
 // The grasses that came out of the drought best. Net change doesn't say, since dead turf loses
 // nothing.
 pub fn Study.best(self) -> List<Recovery> {
-  // No grass is called the best while another has a higher After.
+  // No grass is called the best if it's as good as dead, or while another has a higher After.
   claim every winner in result {
-    winner.after is some(top) and every other in @recoveries {
+    winner.after is some(top) and top >= 2.0 and every other in @recoveries {
       if other.after is some(after) { after <= top }
     }
   }
@@ -278,12 +281,21 @@ fn has_counted_score(walk: Walk, trial: Trial) -> Bool {
   Ratings.of(trial, [walk]).cells.any(row => not row[0].is_empty())
 }
 
+spec fn has_only_ones(trial: Trial, walks: [Walk], grass: Int) -> Bool {
+  every walk in walks { as_entered(trial, walk, grass).all(score => score == 1) }
+}
+
 fn typical_scores(trial: Trial, walks: [Walk], leans: [Rater]) -> List<Points?> {
   claim result.size == trial.field.grasses.size
 
   // A grass has a figure for a period just when that period's walks rank it.
   claim every grass, standing in Standings.of(Ratings.of(trial, walks)).grasses {
     (result[grass] is not none) == (standing.verdict is :ranked(_))
+  }
+
+  // A 1 is dead turf, whoever gives it, and however the other grasses did.
+  claim every grass, figure in result {
+    if figure is some(score) and has_only_ones(trial, walks, grass) { score <= 1.0 }
   }
 
   found = without_leans(trial, walks, leans)

@@ -1,3 +1,4 @@
+import random
 import ./helpers { day, trial_of, walk_of }
 import ./sample
 
@@ -171,4 +172,45 @@ test "whatever is entered for a plot that's set aside, the study is the same" (
     )
   )
   expect study_without_105(usual + looks) == study_without_105(usual)
+}
+
+// Three raters with leans of their own, which April shows, take turns on three walks in each
+// period. In a period, a grass is as likely as not to be dead. It returns those, for each period in
+// turn.
+fn drawn_study(seed: Int) -> (Study, List<List<Bool>>) {
+  var rng = random.new(seed)
+  trial = Trial { ..trial_of("A,B,C\nA,B,C"), droughts: [july()] }
+  people: List<Str> = ["Ada", "Bo", "Cy"]
+  var walks = people.map(name => walk_of(trial, "2025-04-01", name, "{2 + rng.below(7)}".repeat(6)))
+  is_dead = List.filled_by(3, _ => List.filled_by(3, _ => rng.chance(0.5)))
+  for at, month in ["06", "07", "08"] {
+    for date in ["2025-{month}-07", "2025-{month}-14", "2025-{month}-21"] {
+      marks = (is_dead[at] + is_dead[at]).map(it => if rng.chance(0.1) {
+        "x"
+      } else {
+        "{if it { 1 } else { 1 + rng.below(5) }}"
+      })
+
+      walks.push(walk_of(trial, date, people[rng.below(3)], marks.join("")))
+    }
+  }
+
+  (Study.of(trial, walks, july()), is_dead)
+}
+
+test "whoever scores it, dead turf has no figure over 1.0, and is never back or the best" (
+  seed: Int,
+) {
+  (found, is_dead) = drawn_study(seed)
+  for row in found.recoveries {
+    for at, figure in [row.before, row.during, row.after] {
+      if is_dead[at][row.grass] and figure is some(score) { expect score <= 1.0 }
+    }
+
+    if is_dead[0][row.grass] and row.before is not none { expect row.comeback is :dead_before }
+    if is_dead[2][row.grass] {
+      expect row.comeback is not :by_day(_) and row.comeback is not :fell_again(_)
+      expect not found.best().has(row)
+    }
+  }
 }
