@@ -8,13 +8,18 @@ import ./standings { Standings }
 import ./trial { Drought, Trial }
 import ./walk { Walk, least_alive }
 
+part proofs/recovery
+
 pub const days_either_side = 60
 
 // A grass is back once it's this close to where it was before.
 pub const close_enough: Points = 0.5
 
-// A grass that came back fell again if it ends this far below its Before, or further.
+// A grass that came back fell again if it ends this far below its Before, or further, or ends dead.
 pub const relapse: Points = 2.0
+
+// The lowest score that there is. It's dead turf, whoever gives it.
+pub const dead: Points = 1.0
 
 pub type Phase = before | during | after
 
@@ -87,7 +92,9 @@ spec fn fits(
   }
 
   came_back = readings.any(it => is_back(it, start, drought))
-  ended_low = readings.any(it => is_last(it, readings) and it.score.units <= start.units - 20)
+  ended_low = readings.any(
+    it => is_last(it, readings) and (it.score.units <= start.units - 20 or it.score <= 1.0)
+  )
   match comeback {
     :by_day(day) => not ended_low
       and readings.any(it => is_back(it, start, drought) and day_of(it, drought) == day)
@@ -135,7 +142,8 @@ pub type Recovery {
   // Only a score that was given can count against a grass.
   claim if @comeback is :fell_again(_) {
     @before is some(before) and any last in @readings {
-      last.score <= before - 2.0 and @readings.all(it => it.date <= last.date)
+      (last.score <= before - 2.0 or last.score <= 1.0)
+        and @readings.all(it => it.date <= last.date)
     }
   }
 
@@ -241,12 +249,44 @@ pub fn Study.best(self) -> List<Recovery> {
     }
   }
 
-  // Nobody who ties is left out, and there's a best as soon as any grass has an After.
+  // Nobody who ties is left out, and there's a best as soon as any After is 2.0 or more.
   claim every winner in result { result == @recoveries.filter(it => it.after == winner.after) }
-  claim result.is_empty() == @recoveries.all(it => it.after is none)
+  claim result.is_empty() == @recoveries.all(it => not (it.after is some(after) and after >= 2.0))
 
   top = @recoveries.filter_map(it => it.after).max() else return []
+  if top < least_alive { return [] }
   @recoveries.filter(it => it.after == top)
+}
+
+// A grass that's ranked on nothing but 1s after a drought is never back, or the best.
+pub proof fn dead_turf_never_recovers(trial: Trial, walks: [Walk], drought: Drought) {
+  spec walks_after = walks.filter(walk => counts_in(:after, walk, trial, drought))
+  claim if Study.of(trial, walks, drought) returns study and study.best() returns best {
+    every row in study.recoveries {
+      if has_only_ones(trial, walks_after, row.grass) {
+        row.comeback is not :by_day(_) and not best.has(row)
+      }
+    }
+  }
+
+  spec their_leans = raters.raters_of(walks, Standings.of(Ratings.of(trial, walks)).levels)
+  spec around = walks.filter(walk => any phase: Phase { counts_in(phase, walk, trial, drought) })
+  if Study.of(trial, walks, drought) returns study {
+    prove every row in study.recoveries {
+      if has_only_ones(trial, walks_after, row.grass) { row.comeback is not :by_day(_) }
+    } by {
+      if has_only_ones(trial, walks_after, row.grass) {
+        prove every walk in around {
+          if walk.date > drought.last_day {
+            as_entered(trial, walk, row.grass).all(score => score == 1)
+          }
+        }
+
+        ones_read_as_dead(trial, around, their_leans, row.grass, drought)
+        dead_readings_are_not_back(row, drought, study.uncorrected.is_empty())
+      }
+    }
+  }
 }
 
 // The grass with the highest After and the one with the lowest, if any has one.
@@ -298,16 +338,21 @@ fn typical_scores(trial: Trial, walks: [Walk], leans: [Rater]) -> List<Points?> 
     if figure is some(score) and has_only_ones(trial, walks, grass) { score <= 1.0 }
   }
 
-  found = without_leans(trial, walks, leans)
-  List.filled_by(found.grasses.size, grass => found.score(grass))
+  ratings = Ratings.of(trial, walks)
+  found = without_leans(ratings, walks, leans)
+  List.filled_by(found.grasses.size, grass => {
+    typical = try found.score(grass)
+    is_dead = ratings.cells[grass].all(scores => scores.all(score => score == 1))
+    if is_dead { min(typical, dead) } else { typical }
+  })
 }
 
-fn without_leans(trial: Trial, walks: [Walk], leans: [Rater]) -> Standings {
-  spec plain = Standings.of(Ratings.of(trial, walks))
+fn without_leans(ratings: Ratings, walks: [Walk], leans: [Rater]) -> Standings {
+  spec plain = Standings.of(ratings)
   claim result.grasses == plain.grasses and result.levels.size == plain.levels.size
   claim every at, level in plain.levels { (result.levels[at] is none) == (level is none) }
 
-  var found = Standings.of(Ratings.of(trial, walks))
+  var found = Standings.of(ratings)
   for at, walk in walks {
     found.levels[at] = found.levels[at].map(level => level - (lean_of(leans, walk.rater) else 0))
   }
@@ -388,6 +433,6 @@ fn comeback_of(
       .filter(it => it.date > drought.last_day and it.score >= start - close_enough)
       .min_by(it => it.date)
     else return :not_by_day(last_day)
-  if last.score <= start - relapse { return :fell_again(last_day) }
+  if last.score <= start - relapse or last.score <= dead { return :fell_again(last_day) }
   :by_day(time.days_between(drought.last_day, back.date))
 }

@@ -121,13 +121,25 @@ test "the first day back is given, in whatever order the walks come" {
 }
 
 test "dead turf isn't back because a strict rater scored it" {
-  // Ada's lean is −1.0, which lifts each 1 that she gives to 2.0.
+  // Ada's lean is −1.0, which would lift each 1 that she gives to 2.0.
+  (june, before, comeback) =
+    each(("77 11", Points(1), Comeback.dead_before), ("77 12", 2.5, :not_by_day(30)))
   found = study([
     ("2025-03-03", "Ada", "55 33"), ("2025-03-04", "Bo", "77 55"),
-    ("2025-06-02", "Ada", "77 11"), ("2025-06-16", "Ada", "77 11"),
+    ("2025-06-02", "Ada", june), ("2025-06-16", "Ada", june),
     ("2025-08-10", "Ada", "77 11"), ("2025-08-30", "Ada", "77 11"),
   ])
-  expect found.recoveries.map(it => it.comeback) == [:by_day(10), :not_by_day(30)]
+  expect found.recoveries.map(it => it.comeback) == [:by_day(10), comeback]
+  expect found.recoveries[1].before == before and found.recoveries[1].after == 1.0
+}
+
+test "a generous rater's 1s can make a figure under 1.0" {
+  // Bo's lean is +1.0.
+  found = study([
+    ("2025-03-03", "Ada", "55 33"), ("2025-03-04", "Bo", "77 55"),
+    ("2025-08-10", "Bo", "77 11"), ("2025-08-30", "Bo", "77 11"),
+  ])
+  expect found.recoveries.map(it => it.after) == [some(6.0), some(0.0)]
 }
 
 test "a grass that a strict rater finds dead has fallen again" {

@@ -5,7 +5,7 @@ import widgets/toasts
 import ../book
 import ../parts/line_chart { Dot, Line, LineChart }
 import ../parts/timeline { Timeline }
-import ../rules/recovery { Recovery, Study, days_either_side, relapse }
+import ../rules/recovery { Recovery, Study, days_either_side, dead, relapse }
 import ../rules/standings { min_scores, min_walks }
 import ../rules/trial { Drought, Trial }
 import ../rules/walk { Walk, least_alive }
@@ -24,8 +24,9 @@ pub view DroughtScreen(trial: Trial, walks: [Walk]) {
       <h1>{headline(trial, @study)}</h1>
       <p>
         "Each grass is followed from {days_either_side} days before a drought to {days_either_side} days "
-        "after it, and the best is the one with the highest After. The raters' leans are taken out, but a "
-        "change of season isn't. On the chart, turf that got only 1s stays dead however strict the rater."
+        "after it, and the best is the one with the highest After, if that's {least_alive} or more. The raters' "
+        "leans are taken out, but a change of season isn't. Turf that got only 1s stays dead however strict "
+        "the rater."
       </p>
     </hgroup>
     <button on.click={@is_adding = true}><Icon name={icons.plus}/>"Record a drought"</button>
@@ -66,8 +67,10 @@ action forget(trial_id: Text, drought: Drought) {
 fn headline(trial: Trial, study: Study?) -> Text {
   found = study else return "No drought has been recorded"
   names = found.best().map(it => trial.field.grasses[it.grass])
-  if names.is_empty() {
+  if found.recoveries.all(it => it.after is none) {
     "Too few walks to judge this drought yet"
+  } else if names.is_empty() {
+    "No grass came through the drought"
   } else if names.size > 3 {
     "{names.size} grasses came out of the drought equally well"
   } else {
@@ -101,7 +104,7 @@ view Findings(trial: Trial, drought: Drought, study: Study) {
       "Each figure is a typical score for its period, for which a grass needs {min_scores} scores over {min_walks} "
       "linked walks. Days are counted from the drought's end. A grass whose Before is under {least_alive} "
       "was dead before it. One that came back fell again if its last reading is {relapse} or more below "
-      "its Before."
+      "its Before, or is {dead} or lower."
     </p>
     if not study.recoveries.is_empty() {
       <RecoveryTable trial={trial} recoveries={study.recoveries}/>
