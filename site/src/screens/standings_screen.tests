@@ -1,7 +1,7 @@
 import json
 import test_tabs { BrowserTab, css }
-import ../helpers { heading, open_with_ada, picked, rows, two_like_rows }
-import ../rules/helpers as rule_helpers { walk_of }
+import ../helpers { heading, open_with, open_with_ada, picked, rows, two_like_rows }
+import ../rules/helpers as rule_helpers { trial_of, walk_of }
 import ../rules/trial { Hemisphere, Trial }
 
 with test_tabs
@@ -106,4 +106,25 @@ test "if the whole trial dies, no grass holds up, and each keeps its figures" {
     "Fescue 2 6.0 Under 2.0 in summer 2026 0.0 0.0 0.0 0.0 48",
     "Rye 3 4.0 Weakest in spring −2.0 −1.0 −1.0 −2.0 48",
   ]
+}
+
+// Poa's three scores on the 15th are shared only with Rye, which has too few.
+fn poa_beside_rye(address: Str) -> BrowserTab {
+  open_with(
+    trial_of("Bent, Fescue, Poa, Rye\nBent, Fescue, Poa, Poa"),
+    [
+      ("2025-04-01", "Ada", "659x 65xx"),
+      ("2025-04-08", "Ada", "65xx 65xx"),
+      ("2025-04-15", "Ada", "xx34 xx33"),
+    ],
+    address,
+  )
+}
+
+test "a grass doesn't come first on one score" {
+  tab = poa_beside_rye("/")
+  expect rows(tab, "standings")
+    == ["Bent 1 6.0 Not yet proven +0.5 – – – 4", "Fescue 2 5.0 Weakest in spring −0.5 – – – 4"]
+  expect tab.texts(css("#unranked li"))
+    == ["Poa 4 scores on 2 walks Too few scores", "Rye 1 score on 1 walk Too few scores"]
 }
