@@ -19,6 +19,31 @@ pub spec fn has_enough_scores(ratings: Ratings, grass: Int) -> Bool {
   shared.sum(walk => row[walk].size) >= 4 and shared.size >= 2
 }
 
+// The walks that scored both a grass and another one that's in the group.
+pub spec fn walks_beside(ratings: Ratings, group: [Bool], grass: Int) -> [Int] {
+  require 0 <= grass < ratings.cells.size and group.size == ratings.cells.size
+
+  range_list(0, ratings.walk_count).filter(
+    walk => not ratings.cells[grass][walk].is_empty() and any other in 0..group.size {
+      other != grass and group[other] and not ratings.cells[other][walk].is_empty()
+    }
+  )
+}
+
+pub spec fn has_enough_beside(ratings: Ratings, group: [Bool], grass: Int) -> Bool {
+  require 0 <= grass < ratings.cells.size and group.size == ratings.cells.size
+
+  shared = walks_beside(ratings, group, grass)
+  shared.sum(walk => ratings.cells[grass][walk].size) >= 4 and shared.size >= 2
+}
+
+// Whether each grass in a group has 4 scores over 2 walks that also scored another in the group.
+pub spec fn stands_alone(ratings: Ratings, group: [Bool]) -> Bool {
+  group.size == ratings.cells.size and every grass in 0..group.size {
+    if group[grass] { has_enough_beside(ratings, group, grass) }
+  }
+}
+
 pub spec fn with_enough_scores(ratings: Ratings) -> [Bool] {
   range_list(0, ratings.cells.size).map(grass => has_enough_scores(ratings, grass))
 }

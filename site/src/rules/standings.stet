@@ -1,6 +1,7 @@
 // Ranks the grasses over some set of walks, and says why any of them can't be ranked.
 import ./eligibility {
-  has_enough_scores, is_linked_majority, is_shared_walk, no_link_crosses, with_enough_scores,
+  has_enough_scores, is_linked_majority, is_shared_walk, no_link_crosses, stands_alone,
+  with_enough_scores,
 }
 import ./grid { Grid }
 import ./linking { is_island, is_linked, is_majority, is_within }
@@ -55,6 +56,9 @@ pub fn Standings.of(ratings: Ratings) -> Standings {
   // Only shared walks count, only grasses with enough scores make links, and it takes a majority.
   spec ranked = result.grasses.map(it => it.verdict is :ranked(_))
   claim is_linked_majority(ratings, ranked) or ranked.all(it => not it)
+
+  // Every ranked grass has 4 scores over 2 walks that also scored another ranked grass.
+  claim stands_alone(ratings, ranked)
 
   // Every grass that deserves a rank gets one.
   claim every group: List<Bool> {

@@ -78,19 +78,37 @@ test "two full walks rank every grass" (first: [Middling; 6], second: [Middling;
     .all(it => it.lead() is not none)
 }
 
-// A plain model of who gets a rank. Each sheet says which of ten plots were scored, two to a grass.
+// A sheet says which of ten plots a walk scored, two to a grass.
+fn scores_of(sheet: [Bool; 10], grass: Int) -> Int {
+  sheet[grass * 2..grass * 2 + 2].count(it => it)
+}
+
+fn has_enough_with(others: [Int], grass: Int, sheets: [[Bool; 10]]) -> Bool {
+  counts = sheets
+    .filter(plots => others.any(other => other != grass and scores_of(plots, other) > 0))
+    .map(plots => scores_of(plots, grass))
+  counts.sum() >= 4 and counts.count(it => it > 0) >= 2
+}
+
+// A plain model of who has enough scores, which strikes out one grass at a time.
+fn model_enough(sheets: [[Bool; 10]]) -> List<Int> {
+  var left: List<Int> = [0, 1, 2, 3, 4]
+  while left.find_where(grass => not has_enough_with(left, grass, sheets)) is some(short) {
+    left.remove(short)
+  }
+
+  left
+}
+
 fn model_ranked(sheets: [[Bool; 10]]) -> List<Int> {
-  counts =
-    sheets.map(plots => List.filled_by(5, grass => plots[grass * 2..grass * 2 + 2].count(it => it)))
-  shared = counts.filter(walk => walk.count(scores => scores > 0) >= 2)
-  enough = [0, 1, 2, 3, 4].filter(
-    grass => shared.sum(walk => walk[grass]) >= 4 and shared.count(walk => walk[grass] > 0) >= 2
-  )
+  enough = model_enough(sheets)
   enough.filter(start => {
     var group: List<Int> = [start]
     for _ in 0..5 {
       group = enough.filter(
-        grass => shared.any(walk => walk[grass] > 0 and group.any(member => walk[member] > 0))
+        grass => sheets.any(
+          plots => scores_of(plots, grass) > 0 and group.any(member => scores_of(plots, member) > 0)
+        )
       )
     }
 
@@ -114,6 +132,8 @@ test "just the grasses that a plain model ranks are ranked" (seed: Int) {
   standings = standings_for(trial_of("A,A,B,B,C,C,D,D,E,E"), texts.map(it => it[..]))
   expect standings.grasses.filter(it => it.lead() is not none).map(it => it.grass)
     == model_ranked(sheets)
+  expect standings.grasses.filter(it => it.verdict is not :too_few_scores).map(it => it.grass)
+    == model_enough(sheets)
 }
 
 test "one odd walk doesn't outvote two others because it came first" {
