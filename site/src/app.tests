@@ -8,10 +8,8 @@ with test_tabs
 test "a first visit shows the sample" {
   tab = open_tab("/")
   expect heading(tab) == "Bellwether, Ironside, and Tamarack hold up through every season"
-  expect tab.texts(css("#unranked li")) == [
-    "TF-207 6 scores on 2 walks Not linked to the rest",
-    "TF-311 2 scores on 1 walk Too few scores",
-  ]
+  expect tab.texts(css("#unranked li"))
+    == ["TF-207 6 scores on 2 walks Too few scores", "TF-311 2 scores on 1 walk Too few scores"]
 }
 
 test "the standings are those that were worked out by hand" {

@@ -3,37 +3,20 @@
 import ./linking { is_majority, is_within }
 import ./ratings { Ratings }
 
-pub spec fn is_shared_walk(ratings: Ratings, walk: Int) -> Bool {
+// Whether a walk scored both a grass and another one that's in the group.
+pub spec fn is_beside(ratings: Ratings, group: [Bool], grass: Int, walk: Int) -> Bool {
+  require 0 <= grass < ratings.cells.size and group.size == ratings.cells.size
   require 0 <= walk < ratings.walk_count
 
-  ratings.cells.count(row => not row[walk].is_empty()) >= 2
-}
-
-// A grass needs 4 scores over 2 walks, counting only walks that also scored another grass.
-pub spec fn has_enough_scores(ratings: Ratings, grass: Int) -> Bool {
-  require 0 <= grass < ratings.cells.size
-
-  row = ratings.cells[grass]
-  shared = range_list(0, ratings.walk_count)
-    .filter(walk => not row[walk].is_empty() and is_shared_walk(ratings, walk))
-  shared.sum(walk => row[walk].size) >= 4 and shared.size >= 2
-}
-
-// The walks that scored both a grass and another one that's in the group.
-pub spec fn walks_beside(ratings: Ratings, group: [Bool], grass: Int) -> [Int] {
-  require 0 <= grass < ratings.cells.size and group.size == ratings.cells.size
-
-  range_list(0, ratings.walk_count).filter(
-    walk => not ratings.cells[grass][walk].is_empty() and any other in 0..group.size {
-      other != grass and group[other] and not ratings.cells[other][walk].is_empty()
-    }
-  )
+  not ratings.cells[grass][walk].is_empty() and any other in 0..group.size {
+    other != grass and group[other] and not ratings.cells[other][walk].is_empty()
+  }
 }
 
 pub spec fn has_enough_beside(ratings: Ratings, group: [Bool], grass: Int) -> Bool {
   require 0 <= grass < ratings.cells.size and group.size == ratings.cells.size
 
-  shared = walks_beside(ratings, group, grass)
+  shared = range_list(0, ratings.walk_count).filter(walk => is_beside(ratings, group, grass, walk))
   shared.sum(walk => ratings.cells[grass][walk].size) >= 4 and shared.size >= 2
 }
 
@@ -42,6 +25,13 @@ pub spec fn stands_alone(ratings: Ratings, group: [Bool]) -> Bool {
   group.size == ratings.cells.size and every grass in 0..group.size {
     if group[grass] { has_enough_beside(ratings, group, grass) }
   }
+}
+
+// Striking out the grasses that fall short, until none does, leaves the largest such group.
+pub spec fn has_enough_scores(ratings: Ratings, grass: Int) -> Bool {
+  require 0 <= grass < ratings.cells.size
+
+  any group: List<Bool> { stands_alone(ratings, group) and group[grass] }
 }
 
 pub spec fn with_enough_scores(ratings: Ratings) -> [Bool] {

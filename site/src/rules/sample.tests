@@ -13,10 +13,10 @@ test "the three grasses that were planted as all-rounders are the ones that hold
   expect holding.map(it => trial.field.grasses[it.grass]) == ["Bellwether", "Ironside", "Tamarack"]
 }
 
-test "the nursery row shows both reasons for being unranked" {
+test "the nursery's grasses share a walk only with each other, and both fall short" {
   unranked = overall().grasses.filter(it => it.lead() is none)
   expect unranked.map(it => "{sample_trial().field.grasses[it.grass]} {it.verdict.name}")
-    == ["TF-207 unlinked", "TF-311 too_few_scores"]
+    == ["TF-207 too_few_scores", "TF-311 too_few_scores"]
 }
 
 test "each rater's planted lean is found, to within a third of a point" {

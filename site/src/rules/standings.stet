@@ -1,7 +1,7 @@
 // Ranks the grasses over some set of walks, and says why any of them can't be ranked.
 import ./eligibility {
-  has_enough_scores, is_linked_majority, is_shared_walk, no_link_crosses, stands_alone,
-  with_enough_scores,
+  has_enough_scores, is_linked_majority, has_enough_beside, is_beside, no_link_crosses,
+  stands_alone, with_enough_scores,
 }
 import ./grid { Grid }
 import ./linking { is_island, is_linked, is_majority, is_within }
@@ -65,11 +65,11 @@ pub fn Standings.of(ratings: Ratings) -> Standings {
     if is_linked_majority(ratings, group) { is_within(group, ranked) }
   }
 
-  // A skip adds to no count, and "too few scores" is said just when those counts show it.
+  // A skip adds to no count, and "too few scores" is said of just the grasses that were struck out.
   claim every grass, standing in result.grasses {
     standing.scores == ratings.cells[grass].sum(scores => scores.size)
       and standing.walks == ratings.cells[grass].count(scores => not scores.is_empty())
-      and (standing.verdict is :too_few_scores) == (standing.scores < 4 or standing.walks < 2)
+      and (standing.verdict is :too_few_scores) == not has_enough_scores(ratings, grass)
   }
 
   // A lead is the median of how far the grass was above each walk's level, to a tenth.
@@ -89,13 +89,14 @@ pub fn Standings.of(ratings: Ratings) -> Standings {
   is_ranked = linking.main_group(means, is_candidate)
 
   proof links_agree(ratings, means, is_candidate)
+  proof an_island_stands_alone(ratings, means, is_candidate, is_ranked)
 
   compared = means.among(is_ranked)
   fit = polish.polish(compared)
   proof the_group_gets_effects(means, is_candidate, is_ranked, compared, fit)
   proof effects_come_from_the_means(means, is_ranked, compared, fit)
 
-  grasses = standing_of_each(ratings, fit.effects)
+  grasses = standing_of_each(ratings, is_candidate, fit.effects)
   prove every grass in 0..grasses.size {
     (grasses[grass].verdict is :ranked(_)) == is_ranked[grass]
   }
@@ -113,26 +114,66 @@ pub spec fn no_walk_crosses(ratings: Ratings, side: [Bool]) -> Bool {
   }
 }
 
+// Strikes out the grasses that fall short, and counts again, until none does.
 fn candidates(ratings: Ratings, means: Grid) -> List<Bool> {
   proved require has_same_holes(ratings, means)
-  claim result == with_enough_scores(ratings)
+  claim result == with_enough_scores(ratings) and stands_alone(ratings, result)
   claim every grass, row in ratings.cells {
     if result[grass] {
       row.sum(scores => scores.size) >= 4 and row.count(scores => not scores.is_empty()) >= 2
     }
   }
 
-  is_shared = List.filled_by(means.width, walk => means.compares(walk))
-  prove every walk in 0..means.width { is_shared[walk] == is_shared_walk(ratings, walk) }
+  var is_left = List.filled(means.height(), true)
+  loop {
+    // No grass that has enough is ever struck out.
+    invariant is_left.size == means.height() and every group: List<Bool> {
+      if stands_alone(ratings, group) { is_within(group, is_left) }
+    }
 
-  ratings.cells.map(row => has_enough(row, is_shared))
+    is_kept = without_short(ratings, means, is_left)
+    prove every group: List<Bool> {
+      if stands_alone(ratings, group) { is_within(group, is_kept) }
+    } by {
+      if stands_alone(ratings, group) { more_grasses_share_more(ratings, group, is_left) }
+    }
+
+    if is_kept == is_left {
+      proof the_largest_has_enough(ratings, is_left)
+      return is_left
+    }
+
+    is_left = is_kept
+  }
 }
 
-// A walk that scored only one grass says nothing about it, since the rater might explain it all.
-fn has_enough(row: [List<Score>], is_shared: [Bool]) -> Bool {
-  proved require is_shared.size == row.size
-  spec shared = range_list(0, row.size).filter(walk => not row[walk].is_empty() and is_shared[walk])
-  claim result == (shared.sum(walk => row[walk].size) >= min_scores and shared.size >= min_walks)
+// A walk says nothing about a grass unless it scored another that's left, since the rater might
+// explain it all.
+fn without_short(ratings: Ratings, means: Grid, is_left: [Bool]) -> List<Bool> {
+  proved require has_same_holes(ratings, means) and is_left.size == means.height()
+  claim result.size == is_left.size and every grass in 0..result.size {
+    result[grass] == (is_left[grass] and has_enough_beside(ratings, is_left, grass))
+  }
+
+  claim every grass, row in ratings.cells {
+    if result[grass] {
+      row.sum(scores => scores.size) >= 4 and row.count(scores => not scores.is_empty()) >= 2
+    }
+  }
+
+  shared = means.among(is_left)
+  proof shared_walks_agree(ratings, means, is_left, shared)
+  List.filled_by(
+    is_left.size,
+    grass => is_left[grass] and has_enough(ratings.cells[grass], shared.rows[grass]),
+  )
+}
+
+fn has_enough(row: [List<Score>], shared: [Int?]) -> Bool {
+  proved require shared.size == row.size
+  spec counted =
+    range_list(0, row.size).filter(walk => not row[walk].is_empty() and shared[walk] is not none)
+  claim result == (counted.sum(walk => row[walk].size) >= min_scores and counted.size >= min_walks)
   claim if result {
     row.sum(scores => scores.size) >= min_scores
       and row.count(scores => not scores.is_empty()) >= min_walks
@@ -140,13 +181,14 @@ fn has_enough(row: [List<Score>], is_shared: [Bool]) -> Bool {
 
   var scores = 0, walks = 0
   for walk, cell in row {
-    spec so_far = range_list(0, walk).filter(it => not row[it].is_empty() and is_shared[it])
+    spec so_far =
+      range_list(0, walk).filter(it => not row[it].is_empty() and shared[it] is not none)
 
     invariant scores == so_far.sum(it => row[it].size) and walks == so_far.size
     invariant scores <= row[..walk].sum(it => it.size)
       and walks <= row[..walk].count(it => not it.is_empty())
 
-    if cell.is_empty() or not is_shared[walk] { continue }
+    if cell.is_empty() or shared[walk] is none { continue }
     scores += cell.size
     walks += 1
   }
@@ -154,28 +196,31 @@ fn has_enough(row: [List<Score>], is_shared: [Bool]) -> Bool {
   scores >= min_scores and walks >= min_walks
 }
 
-fn standing_of_each(ratings: Ratings, effects: [Int?]) -> List<Standing> {
-  proved require effects.size == ratings.cells.size
+fn standing_of_each(ratings: Ratings, is_candidate: [Bool], effects: [Int?]) -> List<Standing> {
+  proved require effects.size == ratings.cells.size and is_candidate.size == effects.size
   claim result.size == effects.size and every grass, standing in result {
     standing.grass == grass
       and standing.scores == ratings.cells[grass].sum(scores => scores.size)
       and standing.walks == ratings.cells[grass].count(scores => not scores.is_empty())
       and match standing.verdict {
         :ranked(lead) => effects[grass] is some(parts) and lead.units == tenths_in(parts)
-        :too_few_scores => effects[grass] is none and (standing.scores < 4 or standing.walks < 2)
-        :unlinked => effects[grass] is none and standing.scores >= 4 and standing.walks >= 2
+        :too_few_scores => effects[grass] is none and not is_candidate[grass]
+        :unlinked => effects[grass] is none and is_candidate[grass]
       }
   }
 
-  List.filled_by(effects.size, grass => standing_of(grass, ratings.cells[grass], effects[grass]))
+  List.filled_by(
+    effects.size,
+    grass => standing_of(grass, ratings.cells[grass], is_candidate[grass], effects[grass]),
+  )
 }
 
-fn standing_of(grass: Int, row: [List<Score>], effect: Int?) -> Standing {
+fn standing_of(grass: Int, row: [List<Score>], is_candidate: Bool, effect: Int?) -> Standing {
   (scores, walks) = (row.sum(cell => cell.size), row.count(cell => not cell.is_empty()))
   verdict: Verdict = match effect {
     some(parts) => :ranked(from_parts(parts))
-    none if scores < min_scores or walks < min_walks => :too_few_scores
-    none => :unlinked
+    none if is_candidate => :unlinked
+    none => :too_few_scores
   }
 
   Standing { grass, scores, walks, verdict }

@@ -34,12 +34,35 @@ test "three scores are too few, and so is one walk" {
     == "too_few_scores too_few_scores too_few_scores"
 }
 
-test "a grass that's scored alone is unlinked, until two walks compare it" {
+test "a grass that's scored alone has too few scores, until two walks compare it" {
   apart: List<Str> = ["99 .. ..", "99 .. ..", ".. 66 44", ".. 66 44"]
-  expect verdicts(standings_for(trial_of(two_each), apart)) == "unlinked +1.0 −1.0"
-  expect verdicts(standings_for(trial_of(two_each), apart + ["77 66 .."])) == "unlinked +1.0 −1.0"
+  expect verdicts(standings_for(trial_of(two_each), apart)) == "too_few_scores +1.0 −1.0"
+  expect verdicts(standings_for(trial_of(two_each), apart + ["77 66 .."]))
+    == "too_few_scores +1.0 −1.0"
   expect verdicts(standings_for(trial_of(two_each), apart + ["77 66 ..", "77 66 .."]))
     == "+1.0 0.0 −2.0"
+}
+
+const five = "A,A,B,B,C,C,D,D,E,E"
+
+test "striking out one grass can leave the next one short, and so on" {
+  chain: List<Str> = ["66 44 .. .. ..", "66 44 99 .. ..", ".. .. 99 88 ..", ".. .. .. 88 77"]
+  expect verdicts(standings_for(trial_of(five), chain))
+    == "+1.0 −1.0 too_few_scores too_few_scores too_few_scores"
+
+  // Once the last has enough, so have they all.
+  expect standings_for(trial_of(five), chain + [".. .. .. 88 77"]).grasses
+    .all(it => it.lead() is not none)
+}
+
+test "the majority is of the grasses that are left" {
+  sheets: List<Str> = ["66 44 .. .. ..", "66 44 .. .. ..", ".. .. 99 88 ..", ".. .. 99 88 7."]
+  expect verdicts(standings_for(trial_of(five), sheets))
+    == "unlinked unlinked unlinked unlinked too_few_scores"
+
+  // Here C and D have enough only by way of E, which hasn't.
+  expect verdicts(standings_for(trial_of(five), sheets[..3] + [".. .. 99 .. 7.", ".. .. .. 88 7."]))
+    == "+1.0 −1.0 too_few_scores too_few_scores too_few_scores"
 }
 
 test "what's set aside isn't counted" {
@@ -129,7 +152,7 @@ test "just the grasses that a plain model ranks are ranked" (seed: Int) {
   texts = sheets.map(
     plots => plots.map(is_scored => if is_scored { "{1 + rng.below(9)}" } else { "x" }).join("")
   )
-  standings = standings_for(trial_of("A,A,B,B,C,C,D,D,E,E"), texts.map(it => it[..]))
+  standings = standings_for(trial_of(five), texts.map(it => it[..]))
   expect standings.grasses.filter(it => it.lead() is not none).map(it => it.grass)
     == model_ranked(sheets)
   expect standings.grasses.filter(it => it.verdict is not :too_few_scores).map(it => it.grass)

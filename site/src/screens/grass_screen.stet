@@ -9,7 +9,7 @@ import ../parts/timeline { Timeline }
 import ../rules/grid { Grid }
 import ../rules/points { Points, signed }
 import ../rules/ratings { Ratings }
-import ../rules/standings { Standings }
+import ../rules/standings { Standings, min_scores, min_walks }
 import ../rules/trial { Trial }
 import ../rules/walk { Mark, Walk }
 
@@ -58,6 +58,7 @@ fn summary(overall: Standings, grass: Int) -> Text {
       "Ranked {rank} of {ranked}, with a typical score of {score}, from {evidence}."
     _ if standing.verdict is :unlinked =>
       "Not ranked. It has {evidence}, but too few shared walks link it to the rest."
+    _ if standing.scores >= min_scores and standing.walks >= min_walks => "Not ranked. It has {evidence}, but too few are from walks that also scored a grass with enough."
     else => "Not ranked, with only {evidence}."
   }
 }

@@ -79,8 +79,9 @@ view Unranked(trial: Trial, grasses: [Standing]) {
   <section>
     <h2>"Not ranked"</h2>
     <p class="muted">
-      "A grass needs {min_scores} scores over {min_walks} walks that also scored other grasses, "
-      "and a chain of such walks that links it to most of the trial."
+      "A grass needs {min_scores} scores over {min_walks} walks, and a walk only counts toward those if it "
+      "also scored another grass that has enough. So a grass can have too few even if it shows more here. "
+      "It also needs a chain of such walks that links it to most of the grasses that have enough."
     </p>
     <ul class="list" id="unranked">
       for standing in grasses {

@@ -128,3 +128,20 @@ test "a grass doesn't come first on one score" {
   expect tab.texts(css("#unranked li"))
     == ["Poa 4 scores on 2 walks Too few scores", "Rye 1 score on 1 walk Too few scores"]
 }
+
+test "a grass's own page says why its four scores are too few" {
+  expect poa_beside_rye("/?grass=2").texts(css("#summary")) == [
+    "Not ranked. It has 4 scores on 2 walks, but too few are from walks that also scored a grass with enough.",
+  ]
+}
+
+test "grasses with enough scores that no walk links to the rest are said to be unlinked" {
+  tab = open_with(trial_of("A,B,C,X,Y\nA,B,C,X,Y"), [
+    ("2025-04-01", "Ada", "654.. 654.."), ("2025-04-08", "Ada", "654.. 654.."),
+    ("2025-04-02", "Ada", "...98 ...98"), ("2025-04-09", "Ada", "...98 ...98"),
+  ])
+  expect tab.texts(css("#unranked li")) == [
+    "X 4 scores on 2 walks Not linked to the rest",
+    "Y 4 scores on 2 walks Not linked to the rest",
+  ]
+}

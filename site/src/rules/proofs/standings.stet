@@ -1,6 +1,86 @@
 part of standings
 
+// A grass that has enough beside some grasses has enough beside any that include those it met.
+proof fn enough_carries_over(ratings: Ratings, from: [Bool], to: [Bool], grass: Int) {
+  require from.size == ratings.cells.size and to.size == from.size and 0 <= grass < from.size
+  require has_enough_beside(ratings, from, grass)
+  require every walk in 0..ratings.walk_count {
+    if is_beside(ratings, from, grass, walk) { is_beside(ratings, to, grass, walk) }
+  }
+
+  claim has_enough_beside(ratings, to, grass)
+
+  prove every n in 0..=ratings.walk_count {
+    spec fewer = range_list(0, n).filter(walk => is_beside(ratings, from, grass, walk))
+    spec more = range_list(0, n).filter(walk => is_beside(ratings, to, grass, walk))
+    fewer.size <= more.size
+      and fewer.sum(walk => ratings.cells[grass][walk].size)
+        <= more.sum(walk => ratings.cells[grass][walk].size)
+  }
+}
+
+proof fn more_grasses_share_more(ratings: Ratings, group: [Bool], wider: [Bool]) {
+  require stands_alone(ratings, group) and is_within(group, wider)
+  claim every grass in 0..group.size {
+    if group[grass] { has_enough_beside(ratings, wider, grass) }
+  } by {
+    if group[grass] { enough_carries_over(ratings, group, wider, grass) }
+  }
+}
+
+proof fn the_largest_has_enough(ratings: Ratings, largest: List<Bool>) {
+  require stands_alone(ratings, largest) and every group: List<Bool> {
+    if stands_alone(ratings, group) { is_within(group, largest) }
+  }
+
+  claim largest == with_enough_scores(ratings)
+
+  prove every grass in 0..largest.size { largest[grass] == has_enough_scores(ratings, grass) }
+}
+
+// Each candidate that a member shares a walk with is a member too.
+proof fn an_island_stands_alone(
+  ratings: Ratings,
+  means: Grid,
+  is_candidate: [Bool],
+  island: [Bool],
+) {
+  require has_same_holes(ratings, means) and stands_alone(ratings, is_candidate)
+  require is_island(means, is_candidate, island) and is_within(island, is_candidate)
+  claim stands_alone(ratings, island)
+
+  prove every grass in 0..island.size {
+    if island[grass] { has_enough_beside(ratings, island, grass) }
+  } by {
+    if island[grass] { enough_carries_over(ratings, is_candidate, island, grass) }
+  }
+}
+
 // The rules speak of scores, and the code works on their means. These say that it's all the same.
+
+proof fn shared_walks_agree(ratings: Ratings, means: Grid, is_left: [Bool], shared: Grid) {
+  require has_same_holes(ratings, means) and is_left.size == means.height()
+  require grid.is_among(means, is_left, shared)
+  claim every grass, row in ratings.cells {
+    if is_left[grass] {
+      range_list(0, row.size).filter(walk => is_beside(ratings, is_left, grass, walk))
+        == range_list(0, row.size)
+          .filter(walk => not row[walk].is_empty() and shared.rows[grass][walk] is not none)
+    }
+  } by {
+    if is_left[grass] {
+      prove every walk in 0..row.size {
+        is_beside(ratings, is_left, grass, walk) == (shared.rows[grass][walk] is not none)
+      }
+
+      prove every n in 0..=row.size {
+        range_list(0, n).filter(walk => is_beside(ratings, is_left, grass, walk))
+          == range_list(0, n)
+            .filter(walk => not row[walk].is_empty() and shared.rows[grass][walk] is not none)
+      }
+    }
+  }
+}
 
 proof fn links_agree(ratings: Ratings, means: Grid, is_candidate: [Bool]) {
   require has_same_holes(ratings, means) and is_candidate == with_enough_scores(ratings)
