@@ -4,6 +4,7 @@
 import time
 import ./rules/backup { Backup, spare_of }
 import ./rules/field { keeps_layout }
+import ./rules/left_behind { Difference, differences }
 import ./rules/sample
 import ./rules/trial { Drought, Trial }
 import ./rules/walk { Mark, Walk, keeps_marks, was_never_scored }
@@ -173,13 +174,16 @@ pub fn open(id: Str) {
 
 pub type Arrival = added | extended | unchanged | differing
 
-pub type Intake = taken(List<Arrival>) | other_layout | unreadable_trial
+pub type Intake =
+  | taken(arrivals: List<Arrival>, left_behind: List<Difference>)
+  | other_layout
+  | unreadable_trial
 
-// Adds what a backup has and this browser lacks.
+// Adds the walks and marks that a backup has and this browser lacks, and says what's left behind.
 pub fn take_in(file: Backup) -> Intake {
   // It's taken if its trial is here with the same layout, and only blamed if that's different.
   claim shelf.read_trial(file.trial.id) called
-  claim (result is :taken(_))
+  claim (result is :taken(_, _))
     == (last shelf.read_trial(file.trial.id) returned :found(here)
       and here.field.plots == file.trial.field.plots)
   claim (result is :other_layout)
@@ -189,7 +193,8 @@ pub fn take_in(file: Backup) -> Intake {
   add_trial(file.trial)
   saved = trial(file.trial.id) else return :unreadable_trial
   if saved.field.plots != file.trial.field.plots { return :other_layout }
-  :taken(file.walks.map(theirs => take_in_walk(theirs)))
+  arrivals = file.walks.map(theirs => take_in_walk(theirs))
+  :taken(arrivals, differences(file, saved, walks_of(saved.id)))
 }
 
 fn take_in_walk(theirs: Walk) -> Arrival {

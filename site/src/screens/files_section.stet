@@ -9,6 +9,7 @@ import ../parts/today { today }
 import ../rules/backup { Backup, read_backup, spreadsheet }
 import ../rules/trial { Trial }
 import ../rules/walk { Walk }
+import ./left_behind_lists { LeftBehindLists }
 
 pub view FilesSection(trial: Trial, walks: [Walk]) {
   fn download(text: Str, extension: Str) {
@@ -35,6 +36,7 @@ pub view FilesSection(trial: Trial, walks: [Walk]) {
         <Icon name={icons.sheet}/>"Export scores as CSV"
       </button>
     </div>
+    <LeftBehindLists/>
   </section>
 }
 
@@ -45,9 +47,14 @@ action open_backup(file: File) {
   found = read_backup(text else "")
     else return toasts.show("That file isn't a score book's backup.", kind: :error)
   match book.take_in(found) {
-    :taken(arrivals) => {
+    :taken(arrivals, left_behind) => {
       book.open(found.trial.id)
       toasts.show(summary(arrivals), duration: 15s)
+      left_behind_lists.show(
+        Files.name(file),
+        book.trial(found.trial.id)?.name else found.trial.name,
+        left_behind,
+      )
     }
     :other_layout =>
       toasts.show("That backup's layout doesn't match the trial that's here.", kind: :error)

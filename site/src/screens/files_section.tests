@@ -1,5 +1,8 @@
-import test_tabs { BrowserTab, css, open_tab }
+import json
+import test_tabs { BrowserTab, css, open_tab, wait }
 import ../helpers { heading, open_with, rows, small_trial, small_year, start_walk }
+import ../rules/helpers as rule_helpers { day, walk_of }
+import ../rules/trial { Drought }
 
 with test_tabs
 
@@ -12,9 +15,13 @@ fn save_backup(tab: BrowserTab) -> Text {
 // Returns what the page says about it.
 fn open_file(tab: BrowserTab, text: Str) -> Text {
   tab.visit("/?view=trial")
-  tab.add_file("backup.json", "application/json", text.bytes)
-  tab.type(css("input[type=file]"), "backup.json")
+  choose_file(tab, "backup.json", text)
   tab.texts(css(".toast")).join("")
+}
+
+fn choose_file(tab: BrowserTab, name: Str, text: Str) {
+  tab.add_file(name, "application/json", text.bytes)
+  tab.type(css("input[type=file]"), name)
 }
 
 test "a trial goes out to a phone, and its new scores come back" {
@@ -73,4 +80,76 @@ test "the spreadsheet has a row for each mark" {
   file = tab.downloads()[0]
   expect file.name == "Test trial 2027-03-01.csv" and file.text().lines().size == 49
   expect file.text().lines()[3] == "2025-04-07,Ada,103,1,3,Rye,7,7,no,"
+}
+
+const june: [(Str, Str, Str)] = [("2025-06-10", "Ada", "657 765"), ("2025-06-24", "Ada", "642 264")]
+
+// It has June's scores, and differs from `small_trial` in each way that's listed.
+fn phones_backup() -> Text {
+  var walks = june.map(((date, rater, marks)) => walk_of(small_trial(), date, rater, marks))
+  walks[0].set_aside(true)
+  walks[1].describe(day("2025-06-24"), "Bo", "")
+  july = Drought { first_day: day("2025-07-01"), last_day: day("2025-07-31") }
+  json.encode(Backup {
+    trial: Trial { ..small_trial(), droughts: [july], plots_set_aside: [203] },
+    walks,
+  })
+}
+
+fn listed(tab: BrowserTab) -> List<Text> { tab.texts(css("#left-behind li")) }
+
+test "what a backup leaves behind is listed, and nothing here changes" {
+  set_time_limit(2m)
+  tab = open_with(small_trial(), june)
+  before = save_backup(tab)
+  expect open_file(tab, phones_backup()).starts_with("0 walks added, and 0 brought up to date.")
+  expect listed(tab) == [
+    "The drought of Jul 1, 2025 to Jul 31, 2025 is in the backup, and isn't here.",
+    "Plot 203 is set aside in the backup, and counts here.",
+    "Ada's walk of Jun 10, 2025 is set aside in the backup, and counts here.",
+    "Ada's walk of Jun 24, 2025 here is Bo's walk of Jun 24, 2025 in the backup.",
+  ]
+  expect save_backup(tab) == before
+  expect open_file(tab, before).starts_with("0 walks added") and tab.count(css(".alert")) == 0
+}
+
+test "a trial or a walk that's new here leaves nothing behind" {
+  fresh = open_tab("/", browser: "phone")
+  expect open_file(fresh, phones_backup()).starts_with("2 walks added") and listed(fresh).is_empty()
+  unwalked = open_with(small_trial(), [])
+  expect open_file(unwalked, phones_backup()).starts_with("2 walks added")
+    and listed(unwalked).size == 2
+}
+
+test "the list stays until it's dismissed, or the screen is left" {
+  set_time_limit(2m)
+  tab = open_with(small_trial(), june)
+  own = save_backup(tab)
+  for _ in 0..2 { choose_file(tab, "phone.json", phones_backup()) }
+  choose_file(tab, "own.json", own)
+  choose_file(tab, "torn.json", "\{")
+  wait(10m)
+  expect listed(tab).size == 4
+  tab.click(css("#left-behind button"))
+  expect tab.count(css(".alert")) == 0
+
+  choose_file(tab, "phone.json", phones_backup())
+  expect listed(tab).size == 4
+  tab.click("Walks")
+  tab.back()
+  expect heading(tab) == "Test trial" and tab.count(css(".alert")) == 0
+}
+
+test "each backup has its own list, even if another trial was open" {
+  tab = open_with(small_trial(), june)
+  tab.store(:local, "open trial", "sample")
+  tab.visit("/?view=trial")
+  choose_file(tab, "phone.json", phones_backup())
+  expect heading(tab) == "Test trial" and listed(tab).size == 4
+  tablets = Backup { trial: Trial { ..small_trial(), plots_set_aside: [101] }, walks: [] }
+  choose_file(tab, "tablet.json", json.encode(tablets))
+  expect tab.texts(css("#left-behind strong"))
+    == ["Not taken over from phone.json.", "Not taken over from tablet.json."]
+  tab.click(css("#left-behind > :first-child button"))
+  expect listed(tab) == ["Plot 101 is set aside in the backup, and counts here."]
 }
