@@ -6,6 +6,7 @@ import widgets/dialog
 import widgets/toasts
 import widgets/tooltips
 import ./book
+import ./keeping { BrowserKeeper, Keeper }
 import ./rules/sample
 import ./rules/trial { Trial }
 import ./screens/drought_screen { DroughtScreen }
@@ -24,6 +25,8 @@ import ./shelf
 // Screens are chosen by the query string, so the page works from any folder of any static host.
 // It also opens without a network, as it has to in a field.
 const config = site.Config { base: "./", offline: site.Offline { files: ["icon.svg"] } }
+
+with Keeper = BrowserKeeper {}
 
 // No handler can go around these functions, whose claims say that no saved score is lost.
 claim never uses shelf.write_walk except [book.add_walk, book.change_walk]

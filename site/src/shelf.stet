@@ -1,5 +1,6 @@
 // Reads, writes and erases this browser's records. package.stet lets no other file save anything.
 // It decides nothing, so a new kind of change belongs in book.stet, and not here.
+import browser
 import storage
 import ./book
 import ./rules/trial { Trial }
@@ -53,3 +54,19 @@ pub fn write_open_id(id: Str) { _ = Storage.set(:local, "open trial", id) }
 pub fn read_draft() -> Text? { Storage.get(:local, "new trial") }
 
 pub fn write_draft(text: Str?) { _ = Storage.set(:local, "new trial", text) }
+
+// Whether the browser has agreed to keep the site's data. If it can't say, it hasn't.
+pub fn is_persisted() -> Bool {
+  if not has_storage_method("persisted") { return false }
+  await navigator.storage.persisted() catch _ { false }
+}
+
+pub fn persist() -> Bool {
+  if not has_storage_method("persist") { return false }
+  await navigator.storage.persist() catch _ { false }
+}
+
+// A page that isn't served securely has no `navigator.storage`.
+fn has_storage_method(name: Literal) -> Bool {
+  navigator.supports("storage") and navigator.storage.supports(name)
+}

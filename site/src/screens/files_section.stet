@@ -5,6 +5,7 @@ import json
 import uploads { FileButton }
 import widgets/toasts
 import ../book { Arrival }
+import ../keeping
 import ../parts/today { today }
 import ../rules/backup { Backup, read_backup, spreadsheet }
 import ../rules/trial { Trial }
@@ -16,11 +17,22 @@ pub view FilesSection(trial: Trial, walks: [Walk]) {
     Files.download(File([text], "{trial.name} {today()}.{extension}"))
   }
 
+  task check_keeping { keeping.check() }
+
   <section>
     <h2>"Files"</h2>
     <p class="muted">
-      "Scores are kept in this browser only, so save a backup now and then. Opening one from "
-      "another device adds its walks to yours, and never replaces a score."
+      "Scores are kept in this browser only. Opening a backup from another device adds its walks to "
+      "yours, and never replaces a score."
+    </p>
+    <p id="keeping" class="muted">
+      if keeping.is_kept {
+        "This browser has agreed to keep the scores. Save backups all the same, since a device can be lost "
+        "and its data can be cleared by hand."
+      } else {
+        "This browser hasn't agreed to keep the scores, and may clear them when space is short or the page "
+        "is long unvisited. Save backups often."
+      }
     </p>
     <div class="row">
       <button on.click={download(json.encode(Backup { trial, walks: walks.list() }), "json")}>
@@ -49,6 +61,7 @@ action open_backup(file: File) {
   match book.take_in(found) {
     :taken(arrivals, left_behind) => {
       book.open(found.trial.id)
+      keeping.ask()
       toasts.show(summary(arrivals), duration: 15s)
       left_behind_lists.show(
         Files.name(file),

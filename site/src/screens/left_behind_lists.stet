@@ -34,7 +34,9 @@ pub view LeftBehindLists() {
             for line, difference in notice.differences key line { <li>{describe(difference)}</li> }
           </ul>
           <p>
-            <button class="small" on.click={@notices.retain(other => other != notice)}>"Dismiss"</button>
+            <button class="small" on.click={@notices.retain(other => other != notice)}>
+              "Dismiss"
+            </button>
           </p>
         </div>
       </div>
@@ -44,11 +46,11 @@ pub view LeftBehindLists() {
 
 fn describe(difference: Difference) -> Text {
   match difference {
-    :drought(it) =>
-      "The drought of {locale.date(it.first_day)} to {locale.date(it.last_day)} is in the backup, and isn't here."
+    :drought(it) => "The drought of {locale.date(it.first_day)} to {locale.date(it.last_day)} is in the backup, and isn't here."
     :plot_set_aside(number) => "Plot {number} is set aside in the backup, and counts here."
     :walk_set_aside(here) => "{walk_name(here)} is set aside in the backup, and counts here."
-    :other_visit(here, in_backup) => "{walk_name(here)} here is {walk_name(in_backup)} in the backup."
+    :other_visit(here, in_backup) =>
+      "{walk_name(here)} here is {walk_name(in_backup)} in the backup."
   }
 }
 

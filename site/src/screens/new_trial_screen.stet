@@ -6,6 +6,7 @@ import router
 import unicode
 import widgets/tabs
 import ../book
+import ../keeping
 import ../parts/field_map { FieldMap }
 import ../rules/field { Column, Field, max_columns, max_rows }
 import ../rules/layout
@@ -73,6 +74,7 @@ pub view NewTrialScreen() {
     book.open(trial.id)
     shelf.write_draft(none)
     router.push("?view=trial")
+    keeping.ask()
   }
 
   <header>

@@ -3,6 +3,7 @@ import page
 import router
 import time
 import ../book
+import ../keeping
 import ../parts/today { today }
 import ../rules/raters
 import ../rules/walk { Walk }
@@ -16,6 +17,7 @@ pub view StartWalk(trial_id: Str) {
     book.add_walk(Walk(id, trial_id, details.date, details.rater, details.note))
     @asked_on = none
     router.push("?walk={id}")
+    keeping.ask()
   }
 
   <button class="primary" on.click={@asked_on = today()}>
