@@ -21,7 +21,7 @@ pub spec fn has_enough_beside(ratings: Ratings, group: [Bool], grass: Int) -> Bo
 }
 
 // Whether each grass in a group has 4 scores over 2 walks that also scored another in the group.
-pub spec fn stands_alone(ratings: Ratings, group: [Bool]) -> Bool {
+pub spec fn all_have_enough(ratings: Ratings, group: [Bool]) -> Bool {
   group.size == ratings.cells.size and every grass in 0..group.size {
     if group[grass] { has_enough_beside(ratings, group, grass) }
   }
@@ -31,7 +31,7 @@ pub spec fn stands_alone(ratings: Ratings, group: [Bool]) -> Bool {
 pub spec fn has_enough_scores(ratings: Ratings, grass: Int) -> Bool {
   require 0 <= grass < ratings.cells.size
 
-  any group: List<Bool> { stands_alone(ratings, group) and group[grass] }
+  any group: List<Bool> { all_have_enough(ratings, group) and group[grass] }
 }
 
 pub spec fn with_enough_scores(ratings: Ratings) -> [Bool] {

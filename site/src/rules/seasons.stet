@@ -6,6 +6,8 @@ import ./standings { Standings }
 import ./trial { Hemisphere, Trial }
 import ./walk { Score, Walk, least_alive }
 
+part proofs/seasons
+
 pub table Season | label: Str {
   spring         | "Spring"
   summer         | "Summer"
@@ -290,20 +292,8 @@ pub proof fn dead_turf_never_holds_up(trial: Trial, walks: [Walk], grass: Size, 
     }
 
     if Standings.of(ratings) returns own and own.grasses[grass].verdict is :ranked(_) {
-      prove ratings.cells[grass].sum(scores => scores.size) > 0
       prove is_under_two(ratings.cells[grass])
         or any walk in its_walks { as_entered(trial, walk, grass).any(score => score > 1) }
     }
-  }
-}
-
-proof fn only_ones_are_under_two(row: [List<Score>]) {
-  claim if row.sum(scores => scores.size) > 0 and not is_under_two(row) {
-    any at in 0..row.size { row[at].any(score => score > 1) }
-  }
-
-  if row.all(scores => scores.all(score => score <= 1)) {
-    prove every scores in row { scores.sum(it => Int(it)) == scores.size }
-    prove row.sum(scores => scores.sum(it => Int(it))) == row.sum(scores => scores.size)
   }
 }

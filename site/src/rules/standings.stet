@@ -1,7 +1,7 @@
 // Ranks the grasses over some set of walks, and says why any of them can't be ranked.
 import ./eligibility {
   has_enough_scores, is_linked_majority, has_enough_beside, is_beside, no_link_crosses,
-  stands_alone, with_enough_scores,
+  all_have_enough, with_enough_scores,
 }
 import ./grid { Grid }
 import ./linking { is_island, is_linked, is_majority, is_within }
@@ -58,7 +58,7 @@ pub fn Standings.of(ratings: Ratings) -> Standings {
   claim is_linked_majority(ratings, ranked) or ranked.all(it => not it)
 
   // Every ranked grass has 4 scores over 2 walks that also scored another ranked grass.
-  claim stands_alone(ratings, ranked)
+  claim all_have_enough(ratings, ranked)
 
   // Every grass that deserves a rank gets one.
   claim every group: List<Bool> {
@@ -89,7 +89,7 @@ pub fn Standings.of(ratings: Ratings) -> Standings {
   is_ranked = linking.main_group(means, is_candidate)
 
   proof links_agree(ratings, means, is_candidate)
-  proof an_island_stands_alone(ratings, means, is_candidate, is_ranked)
+  proof an_island_has_enough(ratings, means, is_candidate, is_ranked)
 
   compared = means.among(is_ranked)
   fit = polish.polish(compared)
@@ -117,7 +117,7 @@ pub spec fn no_walk_crosses(ratings: Ratings, side: [Bool]) -> Bool {
 // Strikes out the grasses that fall short, and counts again, until none does.
 fn candidates(ratings: Ratings, means: Grid) -> List<Bool> {
   proved require has_same_holes(ratings, means)
-  claim result == with_enough_scores(ratings) and stands_alone(ratings, result)
+  claim result == with_enough_scores(ratings) and all_have_enough(ratings, result)
   claim every grass, row in ratings.cells {
     if result[grass] {
       row.sum(scores => scores.size) >= 4 and row.count(scores => not scores.is_empty()) >= 2
@@ -128,14 +128,14 @@ fn candidates(ratings: Ratings, means: Grid) -> List<Bool> {
   loop {
     // No grass that has enough is ever struck out.
     invariant is_left.size == means.height() and every group: List<Bool> {
-      if stands_alone(ratings, group) { is_within(group, is_left) }
+      if all_have_enough(ratings, group) { is_within(group, is_left) }
     }
 
     is_kept = without_short(ratings, means, is_left)
     prove every group: List<Bool> {
-      if stands_alone(ratings, group) { is_within(group, is_kept) }
+      if all_have_enough(ratings, group) { is_within(group, is_kept) }
     } by {
-      if stands_alone(ratings, group) { more_grasses_share_more(ratings, group, is_left) }
+      if all_have_enough(ratings, group) { more_grasses_share_more(ratings, group, is_left) }
     }
 
     if is_kept == is_left {

@@ -15,18 +15,6 @@ proof fn ones_read_as_dead(
   claim every reading in readings_of(Ratings.of(trial, walks).means().rows[grass], walks, leans) {
     if reading.date > drought.last_day { reading.score < 1.5 }
   }
-
-  spec ratings = Ratings.of(trial, walks)
-  prove every at, walk in walks {
-    if walk.date > drought.last_day and ratings.means().rows[grass][at] is some(parts) {
-      parts == 12_000
-    }
-  } by {
-    if walk.date > drought.last_day {
-      prove ratings.cells[grass][at].all(score => score == 1)
-      prove ratings.cells[grass][at].sum(it => Int(it)) == ratings.cells[grass][at].size
-    }
-  }
 }
 
 proof fn dead_readings_are_not_back(row: Recovery, drought: Drought, are_leans_known: Bool) {

@@ -20,7 +20,7 @@ proof fn enough_carries_over(ratings: Ratings, from: [Bool], to: [Bool], grass: 
 }
 
 proof fn more_grasses_share_more(ratings: Ratings, group: [Bool], wider: [Bool]) {
-  require stands_alone(ratings, group) and is_within(group, wider)
+  require all_have_enough(ratings, group) and is_within(group, wider)
   claim every grass in 0..group.size {
     if group[grass] { has_enough_beside(ratings, wider, grass) }
   } by {
@@ -29,25 +29,18 @@ proof fn more_grasses_share_more(ratings: Ratings, group: [Bool], wider: [Bool])
 }
 
 proof fn the_largest_has_enough(ratings: Ratings, largest: List<Bool>) {
-  require stands_alone(ratings, largest) and every group: List<Bool> {
-    if stands_alone(ratings, group) { is_within(group, largest) }
+  require all_have_enough(ratings, largest) and every group: List<Bool> {
+    if all_have_enough(ratings, group) { is_within(group, largest) }
   }
 
   claim largest == with_enough_scores(ratings)
-
-  prove every grass in 0..largest.size { largest[grass] == has_enough_scores(ratings, grass) }
 }
 
 // Each candidate that a member shares a walk with is a member too.
-proof fn an_island_stands_alone(
-  ratings: Ratings,
-  means: Grid,
-  is_candidate: [Bool],
-  island: [Bool],
-) {
-  require has_same_holes(ratings, means) and stands_alone(ratings, is_candidate)
+proof fn an_island_has_enough(ratings: Ratings, means: Grid, is_candidate: [Bool], island: [Bool]) {
+  require has_same_holes(ratings, means) and all_have_enough(ratings, is_candidate)
   require is_island(means, is_candidate, island) and is_within(island, is_candidate)
-  claim stands_alone(ratings, island)
+  claim all_have_enough(ratings, island)
 
   prove every grass in 0..island.size {
     if island[grass] { has_enough_beside(ratings, island, grass) }
@@ -72,12 +65,6 @@ proof fn shared_walks_agree(ratings: Ratings, means: Grid, is_left: [Bool], shar
       prove every walk in 0..row.size {
         is_beside(ratings, is_left, grass, walk) == (shared.rows[grass][walk] is not none)
       }
-
-      prove every n in 0..=row.size {
-        range_list(0, n).filter(walk => is_beside(ratings, is_left, grass, walk))
-          == range_list(0, n)
-            .filter(walk => not row[walk].is_empty() and shared.rows[grass][walk] is not none)
-      }
     }
   }
 }
@@ -87,10 +74,6 @@ proof fn links_agree(ratings: Ratings, means: Grid, is_candidate: [Bool]) {
   claim every group: List<Bool> {
     is_linked_majority(ratings, group)
       == (is_linked(means, is_candidate, group) and is_majority(group, is_candidate))
-  }
-
-  prove every grass in 0..means.height() {
-    is_candidate[grass] == has_enough_scores(ratings, grass)
   }
 
   prove every side: List<Bool> {
