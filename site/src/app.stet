@@ -8,6 +8,7 @@ import widgets/tooltips
 import ./book
 import ./keeping { BrowserKeeper, Keeper }
 import ./rules/sample
+import ./rules/sheet { Sheet }
 import ./rules/trial { Trial }
 import ./screens/drought_screen { DroughtScreen }
 import ./screens/grass_screen { GrassScreen }
@@ -73,6 +74,8 @@ table Screen | label: Str {
 live screen = Screen.from_name(router.query("view") else "") else :standings
 
 view Shell(trial: Trial) {
+  live sheets = book.walks.map(walk => Sheet.of(walk))
+
   <div class="shell">
     <title>"{@screen.label} · Turf Plot Score Book"</title>
     <header>
@@ -99,13 +102,13 @@ view Shell(trial: Trial) {
         :standings if asked_grass(trial) is some(grass) => <GrassScreen
           key={grass}
           trial={trial}
-          walks={book.walks}
+          walks={@sheets}
           grass={grass}
         />
-        :standings => <StandingsScreen trial={trial} walks={book.walks}/>
-        :drought => <DroughtScreen trial={trial} walks={book.walks}/>
-        :plots => <PlotsScreen trial={trial} walks={book.walks}/>
-        :raters => <RatersScreen trial={trial} walks={book.walks}/>
+        :standings => <StandingsScreen trial={trial} walks={@sheets}/>
+        :drought => <DroughtScreen trial={trial} walks={@sheets}/>
+        :plots => <PlotsScreen trial={trial} walks={@sheets}/>
+        :raters => <RatersScreen trial={trial} walks={@sheets}/>
         :walks => <WalksScreen trial={trial} walks={book.walks}/>
         :trial => <TrialScreen trial={trial} walks={book.walks}/>
         :new_trial => <NewTrialScreen/>

@@ -3,8 +3,9 @@
 import time
 import ./field { Plot }
 import ./points { Points, from_parts, median, parts_per_point }
+import ./sheet { Sheet }
 import ./trial { Trial }
-import ./walk { Score, Walk }
+import ./walk { Score }
 
 pub const min_comparisons = 3
 pub const recent_walks = 5
@@ -29,7 +30,7 @@ pub fn Finding.is_odd(self) -> Bool { self is :disagrees(_) | :disagrees_lately(
 pub data Report { plot: Plot, comparisons: List<Comparison>, finding: Finding }
 
 // The walks have to be in the order of their dates.
-pub fn reports(trial: Trial, walks: [Walk]) -> List<Report> {
+pub fn reports(trial: Trial, walks: [Sheet]) -> List<Report> {
   trial.field.plots.map(plot => {
     others = trial.counted_plots(plot.grass).filter(other => other != plot)
     comparisons = walks.filter_map(walk => compare(walk, plot, others))
@@ -37,7 +38,7 @@ pub fn reports(trial: Trial, walks: [Walk]) -> List<Report> {
   })
 }
 
-fn compare(walk: Walk, plot: Plot, others: [Plot]) -> Comparison? {
+fn compare(walk: Sheet, plot: Plot, others: [Plot]) -> Comparison? {
   // A plot that was skipped is never compared, and so can't be blamed.
   claim if result is some(found) {
     walk.score(plot.number()) == found.score and not walk.is_set_aside

@@ -1,8 +1,8 @@
-import ./helpers { trial_of, walk_of }
+import ./helpers { sample_sheets, sheet_of, trial_of }
 import ./sample
 
 fn reports_for(trial: Trial, sheets: [Str]) -> List<Report> {
-  reports(trial, sheets.map(marks => walk_of(trial, "2026-05-04", "Ada", marks)))
+  reports(trial, sheets.map(marks => sheet_of(trial, "2026-05-04", "Ada", marks)))
 }
 
 fn findings(map: Str, sheets: [Str]) -> List<Finding> {
@@ -42,7 +42,7 @@ test "a single wild score is a stray, and not an odd plot" {
 }
 
 test "the faults that were planted in the sample are found, and nothing else" {
-  all = reports(sample.sample_trial(), sample.sample_walks())
+  all = reports(sample.sample_trial(), sample_sheets())
   expect odd_ones(all).map(it => "{it.plot.number()} {it.finding.name}")
     == ["304 disagrees", "403 disagrees_lately"]
   expect strays(sample.sample_trial(), all).map(((plot, _)) => plot.number()) == [205]
@@ -50,9 +50,9 @@ test "the faults that were planted in the sample are found, and nothing else" {
 
 test "what's set aside is no yardstick" {
   var trial = trial_of("A,A,A,B")
-  var walks = ["7555", "7555", "7555"].map(marks => walk_of(trial, "2026-05-04", "Ada", marks))
+  var walks = ["7555", "7555", "7555"].map(marks => sheet_of(trial, "2026-05-04", "Ada", marks))
   trial.set_plot_aside(103, true)
   expect reports(trial, walks)[1].finding == :disagrees(-2)
-  walks[0].set_aside(true)
+  walks[0].is_set_aside = true
   expect reports(trial, walks)[1].finding == :too_few_walks
 }

@@ -1,5 +1,7 @@
 import time
 import ./layout
+import ./sample
+import ./sheet { Sheet }
 import ./trial { Trial }
 import ./walk { Score, Walk }
 
@@ -25,3 +27,9 @@ pub fn walk_of(trial: Trial, date: Str, rater: Str, marks: Str) -> Walk {
 
   walk
 }
+
+pub fn sheet_of(trial: Trial, date: Str, rater: Str, marks: Str) -> Sheet {
+  Sheet.of(walk_of(trial, date, rater, marks))
+}
+
+pub fn sample_sheets() -> List<Sheet> { sample.sample_walks().map(walk => Sheet.of(walk)) }

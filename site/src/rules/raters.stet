@@ -5,15 +5,15 @@ import ./grid { Grid }
 import ./linking
 import ./points
 import ./polish
-import ./walk { Walk }
+import ./sheet { Sheet }
 
 // `lean` is how much more a rater gives than the middle one, in parts of a point. It's none for
 // someone who can't be told apart from the days on which they walked.
 pub data Rater { key name: Text, walks: Int, lean: Int? }
 
 // Turf changes slowly enough that two raters who walk in the same week see much the same thing.
-pub fn raters_of(walks: [Walk], levels: [Int?]) -> List<Rater> {
-  names = names_of(walks)
+pub fn raters_of(walks: [Sheet], levels: [Int?]) -> List<Rater> {
+  names = names_of(walks.map(walk => walk.rater))
   rows = walks.map(walk => names.find_where(name => is_same_name(name, walk.rater)))
   weeks = Set.of(walks.map(walk => walk.date.monday())).keys()
   var cells = Map<(Int?, Int?), List<Int>>()
@@ -43,10 +43,10 @@ fn leans_in(grid: Grid) -> List<Int?> {
 }
 
 // Each rater once, in alphabetical order, spelled as on their first walk.
-pub fn names_of(walks: [Walk]) -> List<Text> {
+pub fn names_of(walkers: [Text]) -> List<Text> {
   var seen = Set<Text>(), names = List<Text>()
-  for walk in walks {
-    if seen.add(unicode.name_key(walk.rater)) { names.push(walk.rater) }
+  for name in walkers {
+    if seen.add(unicode.name_key(name)) { names.push(name) }
   }
 
   names.sorted_by(name => unicode.name_key(name))

@@ -1,10 +1,10 @@
-import ./helpers { trial_of, walk_of }
+import ./helpers { sheet_of, trial_of }
 import ./ratings { Ratings }
 import ./standings { Standings }
 
 fn leans(sheets: [(Str, Str, Str)]) -> List<Text> {
   trial = trial_of("A,A,B,B")
-  walks = sheets.map(((date, name, marks)) => walk_of(trial, date, name, marks))
+  walks = sheets.map(((date, name, marks)) => sheet_of(trial, date, name, marks))
   raters_of(walks, Standings.of(Ratings.of(trial, walks)).levels).map(rater => {
     lean = rater.lean.map(parts => points.signed(points.from_parts(parts))) else "?"
     "{rater.name} {rater.walks} {lean}"

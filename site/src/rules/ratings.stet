@@ -1,14 +1,15 @@
 // The scores that count, gathered by grass and by walk. The standings are all made from these.
 import ./grid { Grid }
 import ./points { parts_per_point }
+import ./sheet { Sheet }
 import ./trial { Trial }
-import ./walk { Score, Walk }
+import ./walk { Score }
 
 // `cells[grass][walk]` has a score for each plot that got one, and so may be empty.
 pub type Ratings { pub readonly cells: List<List<List<Score>>>, pub readonly walk_count: Size }
   claim every row in @cells { row.size == @walk_count }
 
-pub fn Ratings.of(trial: Trial, walks: [Walk]) -> Ratings {
+pub fn Ratings.of(trial: Trial, walks: [Sheet]) -> Ratings {
   claim result.cells.size == trial.field.grasses.size and result.walk_count == walks.size
   claim every grass in 0..result.cells.size {
     every at, walk in walks { result.cells[grass][at] == as_entered(trial, walk, grass) }
@@ -19,7 +20,7 @@ pub fn Ratings.of(trial: Trial, walks: [Walk]) -> Ratings {
 }
 
 // What the rater last entered for each of a grass's plots, wherever that was a score.
-pub spec fn as_entered(trial: Trial, walk: Walk, grass: Int) -> [Score] {
+pub spec fn as_entered(trial: Trial, walk: Sheet, grass: Int) -> [Score] {
   if walk.is_set_aside { return [] }
   trial.field.plots
     .filter(plot => plot.grass == grass and not trial.plots_set_aside.has(plot.number()))
@@ -29,7 +30,7 @@ pub spec fn as_entered(trial: Trial, walk: Walk, grass: Int) -> [Score] {
     })
 }
 
-fn row_for(trial: Trial, walks: [Walk], grass: Int) -> List<List<Score>> {
+fn row_for(trial: Trial, walks: [Sheet], grass: Int) -> List<List<Score>> {
   claim result.size == walks.size
   claim every at, walk in walks { result[at] == as_entered(trial, walk, grass) }
 

@@ -4,9 +4,10 @@ import time
 import ./points { Points, from_parts, parts_per_point, tenths_in }
 import ./raters { Rater, lean_of }
 import ./ratings { Ratings, as_entered }
+import ./sheet { Sheet }
 import ./standings { Standings }
 import ./trial { Drought, Trial }
-import ./walk { Walk, least_alive }
+import ./walk { least_alive }
 
 part proofs/recovery
 
@@ -34,7 +35,7 @@ spec fn falls_in(phase: Phase, date: time.Date, drought: Drought, all: [Drought]
   }
 }
 
-spec fn counts_in(phase: Phase, walk: Walk, trial: Trial, drought: Drought) -> Bool {
+spec fn counts_in(phase: Phase, walk: Sheet, trial: Trial, drought: Drought) -> Bool {
   (any grass in 0..trial.field.grasses.size { not as_entered(trial, walk, grass).is_empty() })
     and falls_in(phase, walk.date, drought, trial.droughts)
 }
@@ -166,7 +167,7 @@ spec fn shows(rows: [Recovery], phase: Phase, scores: [Points?]) -> Bool {
   }) and every grass, score in scores { score is none or rows.any(row => row.grass == grass) }
 }
 
-pub fn Study.of(trial: Trial, all_walks: [Walk], drought: Drought) -> Study {
+pub fn Study.of(trial: Trial, all_walks: [Sheet], drought: Drought) -> Study {
   spec their_leans = raters.raters_of(all_walks, Standings.of(Ratings.of(trial, all_walks)).levels)
   spec around =
     all_walks.filter(walk => any phase: Phase { counts_in(phase, walk, trial, drought) })
@@ -259,7 +260,7 @@ pub fn Study.best(self) -> List<Recovery> {
 }
 
 // A grass that's ranked on nothing but 1s after a drought is never back, or the best.
-pub proof fn dead_turf_never_recovers(trial: Trial, walks: [Walk], drought: Drought) {
+pub proof fn dead_turf_never_recovers(trial: Trial, walks: [Sheet], drought: Drought) {
   spec walks_after = walks.filter(walk => counts_in(:after, walk, trial, drought))
   claim if Study.of(trial, walks, drought) returns study and study.best() returns best {
     every row in study.recoveries {
@@ -295,7 +296,7 @@ pub fn Study.extremes(self) -> List<Int> {
   [judged.first(), judged.last()].filter_map(it => it?.grass)
 }
 
-fn walks_around(trial: Trial, walks: [Walk], drought: Drought) -> List<Walk> {
+fn walks_around(trial: Trial, walks: [Sheet], drought: Drought) -> List<Sheet> {
   claim identical(result, walks.filter(walk => any phase: Phase {
     counts_in(phase, walk, trial, drought)
   }))
@@ -303,29 +304,29 @@ fn walks_around(trial: Trial, walks: [Walk], drought: Drought) -> List<Walk> {
   walks.filter(walk => phase_of_walk(walk, trial, drought) is not none)
 }
 
-fn walks_in(phase: Phase, trial: Trial, walks: [Walk], drought: Drought) -> List<Walk> {
+fn walks_in(phase: Phase, trial: Trial, walks: [Sheet], drought: Drought) -> List<Sheet> {
   claim identical(result, walks.filter(walk => counts_in(phase, walk, trial, drought)))
 
   walks.filter(walk => phase_of_walk(walk, trial, drought) == phase)
 }
 
-fn phase_of_walk(walk: Walk, trial: Trial, drought: Drought) -> Phase? {
+fn phase_of_walk(walk: Sheet, trial: Trial, drought: Drought) -> Phase? {
   phase = try phase_of(walk.date, drought, trial.droughts)
   if has_counted_score(walk, trial) { phase } else { none }
 }
 
-fn has_counted_score(walk: Walk, trial: Trial) -> Bool {
+fn has_counted_score(walk: Sheet, trial: Trial) -> Bool {
   claim result
     == any grass in 0..trial.field.grasses.size { not as_entered(trial, walk, grass).is_empty() }
 
   Ratings.of(trial, [walk]).cells.any(row => not row[0].is_empty())
 }
 
-spec fn has_only_ones(trial: Trial, walks: [Walk], grass: Int) -> Bool {
+spec fn has_only_ones(trial: Trial, walks: [Sheet], grass: Int) -> Bool {
   every walk in walks { as_entered(trial, walk, grass).all(score => score == 1) }
 }
 
-fn typical_scores(trial: Trial, walks: [Walk], leans: [Rater]) -> List<Points?> {
+fn typical_scores(trial: Trial, walks: [Sheet], leans: [Rater]) -> List<Points?> {
   claim result.size == trial.field.grasses.size
 
   // A grass has a figure for a period just when that period's walks rank it.
@@ -347,7 +348,7 @@ fn typical_scores(trial: Trial, walks: [Walk], leans: [Rater]) -> List<Points?> 
   })
 }
 
-fn without_leans(ratings: Ratings, walks: [Walk], leans: [Rater]) -> Standings {
+fn without_leans(ratings: Ratings, walks: [Sheet], leans: [Rater]) -> Standings {
   spec plain = Standings.of(ratings)
   claim result.grasses == plain.grasses and result.levels.size == plain.levels.size
   claim every at, level in plain.levels { (result.levels[at] is none) == (level is none) }
@@ -361,12 +362,12 @@ fn without_leans(ratings: Ratings, walks: [Walk], leans: [Rater]) -> Standings {
 }
 
 // If one person did all the walks, their lean is the same throughout, and doesn't matter.
-fn unknown_leans(walks: [Walk], leans: [Rater]) -> List<Text> {
-  names = raters.names_of(walks)
+fn unknown_leans(walks: [Sheet], leans: [Rater]) -> List<Text> {
+  names = raters.names_of(walks.map(walk => walk.rater))
   if names.size == 1 { [] } else { names.filter(name => lean_of(leans, name) is none) }
 }
 
-spec fn is_reading_of(reading: Reading, mean: Int?, walk: Walk, leans: [Rater]) -> Bool {
+spec fn is_reading_of(reading: Reading, mean: Int?, walk: Sheet, leans: [Rater]) -> Bool {
   parts = mean else return false
   lean = lean_of(leans, walk.rater) else 0
   reading.date == walk.date
@@ -374,7 +375,7 @@ spec fn is_reading_of(reading: Reading, mean: Int?, walk: Walk, leans: [Rater]) 
       == if parts == 12_000 and lean < 0 { 10 } else { tenths_in(parts - lean) }
 }
 
-fn readings_of(means: [Int?], walks: [Walk], leans: [Rater]) -> List<Reading> {
+fn readings_of(means: [Int?], walks: [Sheet], leans: [Rater]) -> List<Reading> {
   proved require means.size == walks.size
 
   // There's a reading for each walk that scored the grass, and none for one that skipped it.

@@ -1,5 +1,5 @@
 import random
-import ./helpers { day, trial_of, walk_of }
+import ./helpers { day, sample_sheets, sheet_of, trial_of }
 import ./sample
 
 fn drought(first: Str, last: Str) -> Drought {
@@ -10,7 +10,7 @@ fn july() -> Drought { drought("2025-07-01", "2025-07-31") }
 
 fn study(sheets: [(Str, Str, Str)]) -> Study {
   trial = Trial { ..trial_of("A,A,B,B"), droughts: [july()] }
-  Study.of(trial, sheets.map(((date, rater, marks)) => walk_of(trial, date, rater, marks)), july())
+  Study.of(trial, sheets.map(((date, rater, marks)) => sheet_of(trial, date, rater, marks)), july())
 }
 
 test "each phase runs to its last day, and no further" {
@@ -60,7 +60,7 @@ test "a phase with one walk has no score, and a skip has no reading" {
 
 test "the sample's two slowest healers lose the most, with the grass that fades in autumn" {
   trial = sample.sample_trial()
-  found = Study.of(trial, sample.sample_walks(), trial.droughts[0])
+  found = Study.of(trial, sample_sheets(), trial.droughts[0])
   expect found.recoveries.size == 12
   expect found.recoveries.all(it => it.net_change() is not none)
   by_change = found.recoveries.sorted_by(it => it.net_change() else 0)
@@ -155,7 +155,7 @@ test "a grass that a strict rater finds dead has fallen again" {
 // B has a third plot, which is set aside.
 fn study_without_105(sheets: [(Str, Str, Str)]) -> Study {
   trial = Trial { ..trial_of("A,A,B,B,B"), droughts: [july()], plots_set_aside: [105] }
-  Study.of(trial, sheets.map(((date, rater, marks)) => walk_of(trial, date, rater, marks)), july())
+  Study.of(trial, sheets.map(((date, rater, marks)) => sheet_of(trial, date, rater, marks)), july())
 }
 
 test "a look at a plot that's set aside takes away no day of recovery" {
@@ -193,7 +193,8 @@ fn drawn_study(seed: Int) -> (Study, List<List<Bool>>) {
   var rng = random.new(seed)
   trial = Trial { ..trial_of("A,B,C\nA,B,C"), droughts: [july()] }
   people: List<Str> = ["Ada", "Bo", "Cy"]
-  var walks = people.map(name => walk_of(trial, "2025-04-01", name, "{2 + rng.below(7)}".repeat(6)))
+  var walks =
+    people.map(name => sheet_of(trial, "2025-04-01", name, "{2 + rng.below(7)}".repeat(6)))
   is_dead = List.filled_by(3, _ => List.filled_by(3, _ => rng.chance(0.5)))
   for at, month in ["06", "07", "08"] {
     for date in ["2025-{month}-07", "2025-{month}-14", "2025-{month}-21"] {
@@ -203,7 +204,7 @@ fn drawn_study(seed: Int) -> (Study, List<List<Bool>>) {
         "{if it { 1 } else { 1 + rng.below(5) }}"
       })
 
-      walks.push(walk_of(trial, date, people[rng.below(3)], marks.join("")))
+      walks.push(sheet_of(trial, date, people[rng.below(3)], marks.join("")))
     }
   }
 

@@ -2,9 +2,10 @@
 import time
 import ./points { Points }
 import ./ratings { Ratings, as_entered }
+import ./sheet { Sheet }
 import ./standings { Standings }
 import ./trial { Hemisphere, Trial }
-import ./walk { Score, Walk, least_alive }
+import ./walk { Score, least_alive }
 
 part proofs/seasons
 
@@ -77,7 +78,7 @@ pub data SingleSeason { period: Period, ratings: Ratings, standings: Standings }
 // bad year among good ones, so `periods` has each season of each year too.
 pub data Seasons { standings: [Standings; 4], periods: List<SingleSeason> }
 
-pub fn Seasons.of(trial: Trial, walks: [Walk]) -> Seasons {
+pub fn Seasons.of(trial: Trial, walks: [Sheet]) -> Seasons {
   // Each season is ranked on all the walks of its three months, and on no others.
   claim every season: Season {
     spec its_walks = walks.filter(walk => is_in_season(walk.date, season, trial.hemisphere))
@@ -106,7 +107,7 @@ pub fn Seasons.of(trial: Trial, walks: [Walk]) -> Seasons {
   }
 }
 
-fn standings_in(season: Season, trial: Trial, walks: [Walk]) -> Standings {
+fn standings_in(season: Season, trial: Trial, walks: [Sheet]) -> Standings {
   spec its_walks = walks.filter(walk => is_in_season(walk.date, season, trial.hemisphere))
   claim result == Standings.of(Ratings.of(trial, its_walks))
 
@@ -114,7 +115,7 @@ fn standings_in(season: Season, trial: Trial, walks: [Walk]) -> Standings {
   Standings.of(Ratings.of(trial, in_season))
 }
 
-fn single_season(period: Period, trial: Trial, walks: [Walk]) -> SingleSeason {
+fn single_season(period: Period, trial: Trial, walks: [Sheet]) -> SingleSeason {
   proved require period.month == first_month(period.season, trial.hemisphere)
   spec its_walks = walks.filter(walk => is_during(walk.date, period))
   claim result.period == period
@@ -241,7 +242,7 @@ pub fn Seasons.form(self, grass: Int) -> Form {
 
 // Take any season of any year, and rank it on its own walks. No grass that's said to hold up is a
 // point behind there, or has a plain mean under 2.0, however the other grasses did.
-pub proof fn no_bad_season_is_hidden(trial: Trial, walks: [Walk], grass: Size, period: Period) {
+pub proof fn no_bad_season_is_hidden(trial: Trial, walks: [Sheet], grass: Size, period: Period) {
   require grass < trial.field.grasses.size
   require period.month == first_month(period.season, trial.hemisphere)
 
@@ -271,7 +272,7 @@ pub proof fn no_bad_season_is_hidden(trial: Trial, walks: [Walk], grass: Size, p
 }
 
 // Nor was a grass that holds up ranked on nothing but 1s in any season of any year.
-pub proof fn dead_turf_never_holds_up(trial: Trial, walks: [Walk], grass: Size, period: Period) {
+pub proof fn dead_turf_never_holds_up(trial: Trial, walks: [Sheet], grass: Size, period: Period) {
   require grass < trial.field.grasses.size
   require period.month == first_month(period.season, trial.hemisphere)
 

@@ -1,8 +1,8 @@
 import random
-import ./helpers { day, trial_of, walk_of }
+import ./helpers { day, sheet_of, trial_of }
 
 fn forms(trial: Trial, sheets: [(Str, Str)]) -> List<Form> {
-  walks = sheets.map(((date, marks)) => walk_of(trial, date, "Ada", marks))
+  walks = sheets.map(((date, marks)) => sheet_of(trial, date, "Ada", marks))
   seasons = Seasons.of(trial, walks + walks)
   List.filled_by(trial.field.grasses.size, grass => seasons.form(grass))
 }
@@ -34,8 +34,8 @@ test "each season has three months" {
 // Up to three years of walks, from December 2023. A grass's worth mostly stays the same, but for
 // the odd bad stretch, which may kill them all. Some months have no walk, and some plots are
 // skipped.
-fn drawn_walks(trial: Trial, seed: Int) -> List<Walk> {
-  var rng = random.new(seed), walks = List<Walk>()
+fn drawn_walks(trial: Trial, seed: Int) -> List<Sheet> {
+  var rng = random.new(seed), walks = List<Sheet>()
   usual = List.filled_by(4, _ => 5 + rng.below(4))
   var worth = copy usual
   for month in 11..12 + rng.below(37) {
@@ -48,7 +48,7 @@ fn drawn_walks(trial: Trial, seed: Int) -> List<Walk> {
     for _ in 0..rng.below(3) {
       date = "{2023 + month / 12}-{(month % 12 + 1).zero_pad(2)}-{["01", "28"][rng.below(2)]}"
       marks = (worth + worth).map(it => if rng.chance(0.1) { "x" } else { "{it + rng.below(2)}" })
-      walks.push(walk_of(trial, date, "Ada", marks.join("")))
+      walks.push(sheet_of(trial, date, "Ada", marks.join("")))
     }
   }
 
@@ -57,7 +57,7 @@ fn drawn_walks(trial: Trial, seed: Int) -> List<Walk> {
 }
 
 // The first day of each season that those walks can reach, and a grass's lead on its walks alone.
-fn single_leads(trial: Trial, walks: [Walk], grass: Int) -> List<(time.Date, Points)> {
+fn single_leads(trial: Trial, walks: [Sheet], grass: Int) -> List<(time.Date, Points)> {
   var leads = List<(time.Date, Points)>(), first = day("2023-12-01")
   while first.year < 2027 {
     own = Standings.of(Ratings.of(trial, three_months_from(first, walks)))
@@ -70,12 +70,12 @@ fn single_leads(trial: Trial, walks: [Walk], grass: Int) -> List<(time.Date, Poi
 
 fn next_season(first: time.Date) -> time.Date { first.plus_months(3) else panic("that's by 2027") }
 
-fn three_months_from(first: time.Date, walks: [Walk]) -> List<Walk> {
+fn three_months_from(first: time.Date, walks: [Sheet]) -> List<Sheet> {
   walks.filter(walk => first <= walk.date < next_season(first))
 }
 
 // Each grass has a plot in the same column of both rows.
-fn plain_mean(walks: [Walk], grass: Int) -> F64 {
+fn plain_mean(walks: [Sheet], grass: Int) -> F64 {
   scores = walks.flat_map(walk => [101, 201].filter_map(plot => walk.score(plot + grass)))
   F64(scores.sum(it => Int(it))) / F64(scores.size)
 }

@@ -1,11 +1,11 @@
 import random
-import ./helpers { trial_of, walk_of }
+import ./helpers { sheet_of, trial_of }
 import ./trial { Trial }
 
 const two_each = "A,A,B,B,C,C"
 
 fn standings_for(trial: Trial, sheets: [Str]) -> Standings {
-  Standings.of(Ratings.of(trial, sheets.map(marks => walk_of(trial, "2026-05-04", "Ada", marks))))
+  Standings.of(Ratings.of(trial, sheets.map(marks => sheet_of(trial, "2026-05-04", "Ada", marks))))
 }
 
 fn verdicts(standings: Standings) -> Text {
@@ -68,8 +68,8 @@ test "the majority is of the grasses that are left" {
 test "what's set aside isn't counted" {
   var trial = trial_of("A,A,A,B,B,B")
   var walks =
-    ["881 666", "881 666", "111 999"].map(marks => walk_of(trial, "2026-05-04", "Ada", marks))
-  walks[2].set_aside(true)
+    ["881 666", "881 666", "111 999"].map(marks => sheet_of(trial, "2026-05-04", "Ada", marks))
+  walks[2].is_set_aside = true
   trial.plots_set_aside.push(103)
   expect verdicts(Standings.of(Ratings.of(trial, walks))) == "+1.0 −1.0"
 }

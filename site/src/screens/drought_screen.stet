@@ -6,13 +6,14 @@ import ../book
 import ../parts/line_chart { Dot, Line, LineChart }
 import ../parts/timeline { Timeline }
 import ../rules/recovery { Recovery, Study, days_either_side, dead, relapse }
+import ../rules/sheet { Sheet }
 import ../rules/standings { min_scores, min_walks }
 import ../rules/trial { Drought, Trial }
-import ../rules/walk { Walk, least_alive }
+import ../rules/walk { least_alive }
 import ./drought_form { DroughtForm, describe_drought }
 import ./recovery_table { RecoveryTable }
 
-pub view DroughtScreen(trial: Trial, walks: [Walk]) {
+pub view DroughtScreen(trial: Trial, walks: [Sheet]) {
   var chosen: Drought? = none
   var is_adding = false
   live drought = trial.droughts.first_where(it => it == @chosen) else trial.droughts.last()

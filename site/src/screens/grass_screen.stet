@@ -9,14 +9,15 @@ import ../parts/timeline { Timeline }
 import ../rules/grid { Grid }
 import ../rules/points { Points, signed }
 import ../rules/ratings { Ratings }
+import ../rules/sheet { Sheet }
 import ../rules/standings { Standings, min_scores, min_walks }
 import ../rules/trial { Trial }
-import ../rules/walk { Mark, Walk }
+import ../rules/walk { Mark }
 
 data Row { id: Text, at: Int, date: time.Date, rater: Text, lead: Points? }
 pub Row is fields.Fields
 
-pub view GrassScreen(trial: Trial, walks: [Walk], grass: Size) {
+pub view GrassScreen(trial: Trial, walks: [Sheet], grass: Size) {
   live ratings = Ratings.of(trial, walks)
   live overall = Standings.of(@ratings)
   live rows = rows_for(trial, walks, @overall, @ratings.means(), grass)
@@ -64,11 +65,17 @@ fn summary(overall: Standings, grass: Int) -> Text {
 }
 
 // There's a row for each walk that reached any of the grass's plots.
-fn rows_for(trial: Trial, walks: [Walk], overall: Standings, means: Grid, grass: Int) -> List<Row> {
+fn rows_for(
+  trial: Trial,
+  walks: [Sheet],
+  overall: Standings,
+  means: Grid,
+  grass: Int,
+) -> List<Row> {
   plots = trial.field.plots_of(grass)
   var rows = List<Row>()
   for at, walk in walks {
-    if plots.all(plot => walk.mark(plot.number()) is none) { continue }
+    if plots.all(plot => walk.history(plot.number()).is_empty()) { continue }
     rows.push(Row {
       id: walk.id,
       at,
@@ -94,7 +101,7 @@ fn dots(rows: [Row], span: Timeline) -> List<Dot?> {
     .map(dot => some(dot))
 }
 
-view ScoreTable(trial: Trial, walks: [Walk], grass: Size, rows: List<Row>) {
+view ScoreTable(trial: Trial, walks: [Sheet], grass: Size, rows: List<Row>) {
   live plot_columns = trial.field.plots_of(grass).map(plot => {
     suffix = if trial.plots_set_aside.has(plot.number()) { " (set aside)" } else { "" }
     column("{plot.number()}", "Plot {plot.number()}{suffix}", has_data: false)

@@ -7,11 +7,11 @@ import ../rules/agreement {
   Finding, Report, disagrees_from, min_comparisons, recent_walks, stray_from,
 }
 import ../rules/points { from_parts, signed }
+import ../rules/sheet { Sheet }
 import ../rules/trial { Trial }
-import ../rules/walk { Walk }
 import ./plot_detail { PlotDetail, describe_finding }
 
-pub view PlotsScreen(trial: Trial, walks: [Walk]) {
+pub view PlotsScreen(trial: Trial, walks: [Sheet]) {
   var chosen: Int? = none
   live reports = agreement.reports(trial, walks)
   live odd = agreement.odd_ones(@reports)

@@ -5,9 +5,9 @@ import ../parts/arrow_keys { place_after }
 import ../parts/figures { tint_strength }
 import ../rules/grid { Grid }
 import ../rules/points { Points, from_parts, signed }
+import ../rules/sheet { Sheet }
 import ../rules/standings { Standings }
 import ../rules/trial { Trial }
-import ../rules/walk { Walk }
 
 // Any more would be too narrow to see.
 const max_walks = 60
@@ -18,7 +18,7 @@ table Stage | label: Str        | caption: Str {
   left_over | "Left over"       | "With each grass's typical lead taken away too, what's left is seasons, drought and chance."
 }
 
-pub view PolishPicture(trial: Trial, walks: [Walk], means: Grid, overall: Standings) {
+pub view PolishPicture(trial: Trial, walks: [Sheet], means: Grid, overall: Standings) {
   var stage = Stage.scored
   live first = max(walks.size - max_walks, 0)
   live grasses = overall.in_order()
@@ -80,7 +80,7 @@ pub view PolishPicture(trial: Trial, walks: [Walk], means: Grid, overall: Standi
   </section>
 }
 
-fn describe(walk: Walk) -> Text { "{walk.rater} on {locale.date(walk.date)}" }
+fn describe(walk: Sheet) -> Text { "{walk.rater} on {locale.date(walk.date)}" }
 
 fn initial(name: Str) -> Text {
   for letter in name.chars { return "{letter}" }

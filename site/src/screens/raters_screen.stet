@@ -3,12 +3,12 @@ import ../parts/figures { Lead }
 import ../rules/points { Points, from_parts }
 import ../rules/raters { Rater }
 import ../rules/ratings { Ratings }
+import ../rules/sheet { Sheet }
 import ../rules/standings { Standings }
 import ../rules/trial { Trial }
-import ../rules/walk { Walk }
 import ./polish_picture { PolishPicture }
 
-pub view RatersScreen(trial: Trial, walks: [Walk]) {
+pub view RatersScreen(trial: Trial, walks: [Sheet]) {
   live counted = walks.filter(walk => not walk.is_set_aside)
   live ratings = Ratings.of(trial, @counted)
   live overall = Standings.of(@ratings)

@@ -2,13 +2,14 @@
 import locale
 import ../rules/ratings { Ratings }
 import ../rules/seasons { Season, Seasons, far_behind }
+import ../rules/sheet { Sheet }
 import ../rules/standings { Standing, Standings, min_scores, min_walks }
 import ../rules/trial { Trial }
-import ../rules/walk { Walk, least_alive }
+import ../rules/walk { least_alive }
 import ./season_chart { SeasonChart }
 import ./standings_table { StandingsTable }
 
-pub view StandingsScreen(trial: Trial, walks: [Walk]) {
+pub view StandingsScreen(trial: Trial, walks: [Sheet]) {
   live overall = Standings.of(Ratings.of(trial, walks))
   live by_season = Seasons.of(trial, walks)
   live ranked = @overall.in_order().filter(it => it.lead() is not none)

@@ -28,7 +28,7 @@ pub view StartWalk(trial_id: Str) {
       title="A new walk"
       button="Start"
       initial={Details { date }}
-      known_raters={raters.names_of(book.walks)}
+      known_raters={raters.names_of(book.walks.map(walk => walk.rater))}
       on.save={start(value)}
       on.close={@asked_on = none}
     />

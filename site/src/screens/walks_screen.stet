@@ -26,6 +26,7 @@ pub Row is fields.Fields
 
 pub view WalksScreen(trial: Trial, walks: [Walk]) {
   var editing: Walk? = none
+  live people = raters.names_of(walks.map(walk => walk.rater))
   live columns = [
     column("date", "Date", cell_class: "card-top"),
     column("rater", "Rater", filter: true),
@@ -51,7 +52,7 @@ pub view WalksScreen(trial: Trial, walks: [Walk]) {
     <hgroup>
       <p class="eyebrow">"Walks"</p>
       <h1>
-        "{walks.size.with_noun("walk", "walks")} by {raters.names_of(walks).size.with_noun("rater", "raters")}"
+        "{walks.size.with_noun("walk", "walks")} by {@people.size.with_noun("rater", "raters")}"
       </h1>
       <p>
         "Open a walk to see its scores or carry on. One that went wrong can be set aside, and stays in the book."
@@ -75,7 +76,9 @@ pub view WalksScreen(trial: Trial, walks: [Walk]) {
       title="This walk's details"
       button="Save"
       initial={Details { rater: walk.rater, date: walk.date, note: walk.note }}
-      known_raters={raters.names_of(walks.filter(other => other.id != walk.id))}
+      known_raters={raters.names_of(
+        walks.filter(other => other.id != walk.id).map(other => other.rater)
+      )}
       on.save={save(walk.id, value)}
       on.close={@editing = none}
     />

@@ -2,7 +2,7 @@ part of recovery
 
 proof fn ones_read_as_dead(
   trial: Trial,
-  walks: [Walk],
+  walks: [Sheet],
   leans: [Rater],
   grass: Int,
   drought: Drought,
