@@ -8,7 +8,8 @@ import widgets/tooltips
 import ./book
 import ./keeping { BrowserKeeper, Keeper }
 import ./rules/sample
-import ./rules/sheet { Sheet }
+import ./rules/sheet { sheets_in }
+import ./rules/traits { quality }
 import ./rules/trial { Trial }
 import ./screens/drought_screen { DroughtScreen }
 import ./screens/grass_screen { GrassScreen }
@@ -74,7 +75,7 @@ table Screen | label: Str {
 live screen = Screen.from_name(router.query("view") else "") else :standings
 
 view Shell(trial: Trial) {
-  live sheets = book.walks.map(walk => Sheet.of(walk))
+  live sheets = sheets_in(quality.id, book.walks)
 
   <div class="shell">
     <title>"{@screen.label} · Turf Plot Score Book"</title>

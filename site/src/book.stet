@@ -7,7 +7,7 @@ import ./rules/field { keeps_layout }
 import ./rules/left_behind { Difference, differences }
 import ./rules/sample
 import ./rules/trial { Drought, Trial }
-import ./rules/walk { Mark, Walk, keeps_marks, was_never_scored }
+import ./rules/walk { Mark, Walk, has_same_traits, keeps_marks, was_never_scored }
 import ./shelf
 
 // This is only read as the page opens, so that two tabs can show different trials.
@@ -82,11 +82,12 @@ pub fn change_trial(id: Str, change: fn(edit Trial)) {
 }
 
 fn change_walk(id: Str, change: fn(edit Walk)) {
-  // What replaces a saved walk has all of its marks, and is in the same trial.
+  // What replaces a saved walk has all of its marks and the same traits, and is in the same trial.
   claim before shelf.write_walk(key, now) {
     last shelf.has_records returned true
       and last shelf.read_walk(key) returned :found(was)
       and keeps_marks(was, now)
+      and has_same_traits(was, now)
       and now.id == was.id
       and now.trial_id == was.trial_id
   }
@@ -98,17 +99,20 @@ fn change_walk(id: Str, change: fn(edit Walk)) {
   if now != was { shelf.write_walk(id, now) }
 }
 
-pub fn enter_mark(walk_id: Str, plot: Int, mark: Mark) {
-  // If the walk is there, the mark is written as it was entered, unless it already stands.
+pub fn enter_mark(walk_id: Str, trait: Str, plot: Int, mark: Mark) {
+  // If the walk is there and has the trait, the mark is written as it was entered, unless it
+  // already stands.
   claim shelf.read_walk(walk_id) called or shelf.has_records returned false
   claim after shelf.read_walk(_) returned :found(was) {
-    was.mark(plot) == some(mark) or any shelf.write_walk(key, now) returned _ {
-      key == walk_id and now.history(plot) == was.history(plot) + [mark]
-    }
+    not was.has(trait)
+      or was.mark(trait, plot) == some(mark)
+      or any shelf.write_walk(key, now) returned _ {
+        key == walk_id and now.history(trait, plot) == was.history(trait, plot) + [mark]
+      }
   }
 
   change_walk(walk_id, it => {
-    it.enter(plot, mark)
+    it.enter(trait, plot, mark)
     if not it.is_blank() { @scored_here[walk_id] = it }
   })
 }
@@ -172,7 +176,8 @@ pub fn open(id: Str) {
   shelf.write_open_id(id)
 }
 
-pub type Arrival = added | extended | unchanged | differing
+// A copy is `partly_taken` if it differs in one trait, and had further marks in another.
+pub type Arrival = added | extended | unchanged | differing | partly_taken
 
 pub type Intake =
   | taken(arrivals: List<Arrival>, left_behind: List<Difference>)
@@ -201,12 +206,17 @@ fn take_in_walk(theirs: Walk) -> Arrival {
   if add_walk(theirs) { return :added }
   var arrival = Arrival.differing
   change_walk(theirs.id, mine => {
+    if mine.trial_id != theirs.trial_id { return }
     before = copy mine.marks
-    if mine.trial_id == theirs.trial_id and mine.catch_up(theirs) {
-      arrival = if mine.marks == before { :unchanged } else { :extended }
+    do_agree = mine.catch_up(theirs)
+    arrival = match (do_agree, mine.marks == before) {
+      (true, true) => :unchanged
+      (true, false) => :extended
+      (false, true) => :differing
+      (false, false) => :partly_taken
     }
   })
 
-  if arrival is :differing { add_walk(spare_of(theirs)) }
+  if arrival is :differing | :partly_taken { add_walk(spare_of(theirs)) }
   arrival
 }

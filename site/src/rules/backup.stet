@@ -4,6 +4,7 @@ import csv
 import json { Json }
 import sha256
 import ./field { Plot }
+import ./traits { quality }
 import ./trial { Trial }
 import ./walk { Walk, keeps_marks }
 
@@ -15,7 +16,8 @@ pub fn read_backup(text: Str) -> Backup? {
   backup = try json.try_decode<Backup>(text)
   numbers = Set.of(backup.trial.field.plots.map(plot => plot.number()))
   is_whole = backup.walks.all(
-    walk => walk.trial_id == backup.trial.id and walk.marks.all((plot, _) => numbers.has(plot))
+    walk => walk.trial_id == backup.trial.id
+      and walk.marks.all((_, marks) => marks.all((plot, _) => numbers.has(plot)))
   )
   if is_whole { backup } else { none }
 }
@@ -24,7 +26,13 @@ pub fn read_backup(text: Str) -> Backup? {
 pub fn spare_of(walk: Walk) -> Walk {
   claim keeps_marks(walk, result) and result.is_set_aside and result.trial_id == walk.trial_id
 
-  digest = codec.hex(sha256.sha256(json.encode(walk.marks)))
+  // A walk for Quality alone gets the id that it did before there were traits.
+  text = match walk.marks.get(quality.id) {
+    some(marks) if walk.marks.size == 1 => json.encode(marks)
+    else => json.encode(walk.marks)
+  }
+
+  digest = codec.hex(sha256.sha256(text))
   walk.as_spare("{walk.id}-{digest[..16]}", "Another device's differing copy. {walk.note}".trim())
 }
 
@@ -39,7 +47,9 @@ pub fn spreadsheet(trial: Trial, walks: [Walk]) -> Text {
   ])
   for walk in walks {
     for plot in trial.field.plots {
-      if walk.mark(plot.number()) is not none { out.write_row(cells(trial, walk, plot)) }
+      if walk.mark(quality.id, plot.number()) is not none {
+        out.write_row(cells(trial, walk, plot))
+      }
     }
   }
 
@@ -49,7 +59,7 @@ pub fn spreadsheet(trial: Trial, walks: [Walk]) -> Text {
 
 fn cells(trial: Trial, walk: Walk, plot: Plot) -> List<Text> {
   number = plot.number()
-  score = walk.score(number).map(it => "{it}") else ""
+  score = walk.mark(quality.id, number)?.score().map(it => "{it}") else ""
   is_set_aside = walk.is_set_aside or trial.plots_set_aside.has(number)
   [
     "{walk.date}",
@@ -59,7 +69,7 @@ fn cells(trial: Trial, walk: Walk, plot: Plot) -> List<Text> {
     "{plot.column}",
     trial.field.grasses[plot.grass],
     score,
-    walk.history(number).map(mark => mark.describe()).join(" then "),
+    walk.history(quality.id, number).map(mark => mark.describe()).join(" then "),
     if is_set_aside { "yes" } else { "no" },
     walk.note,
   ]

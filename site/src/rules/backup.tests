@@ -21,7 +21,7 @@ test "two copies of a walk are joined, unless they differ on a plot" {
 test "the spreadsheet leaves a skip blank, keeps a correction, and has no formulas" {
   trial = Trial { ..trial_of("=A,B,C"), plots_set_aside: [102] }
   var walk = sheet("7x.")
-  walk.enter(101, :scored(4))
+  walk.enter("quality", 101, :scored(4))
   expect csv.rows(spreadsheet(trial, [walk]), ',')[1..].map(row => row.join(","))
     == ["2026-05-04,Ada,101,1,1,'=A,4,7 then 4,no,", "2026-05-04,Ada,102,1,2,B,,skipped,yes,"]
 }
@@ -29,4 +29,24 @@ test "the spreadsheet leaves a skip blank, keeps a correction, and has no formul
 test "a spreadsheet isn't left to read a grass's name as a number or a date" {
   rows = csv.rows(spreadsheet(trial_of("007,3-4,TF-207"), [sheet("765")]), ',')
   expect rows[1..].map(row => row[5]) == ["'007", "'3-4", "TF-207"]
+}
+
+test "two copies of a walk are joined trait by trait" {
+  var mine = sheet("Quality: 7.., Color: 35.")
+  expect mine.catch_up(sheet("Color: 3.., Quality: 76."))
+  expect mine.marks == sheet("Quality: 76., Color: 35.").marks
+  expect not mine.catch_up(sheet("Quality: 765, Color: 4.7"))
+  expect mine.marks == sheet("Quality: 765, Color: 35.").marks
+}
+
+test "copies that have different traits differ" {
+  var mine = sheet("Quality: 7.., Color: ...")
+  other = sheet(each("765", "Quality: 765, Disease: ...", "Quality: 765, Color: ..., Disease: ..."))
+  expect not mine.catch_up(other) and mine == sheet("Quality: 7.., Color: ...")
+}
+
+test "a spare's id is what it was before there were traits, and tells traits apart" {
+  expect spare_of(sheet("7x5")).id == "2026-05-04 Ada 7x5-6e93db5a70c49a92"
+  copies = ["7x5", "Color: 7x5", "Quality: 7x5, Color: ...", "Quality: 7x5, Color: 3.."]
+  expect Set.of(copies.map(marks => spare_of(sheet(marks).as_spare("walk", "")).id)).size == 4
 }

@@ -1,7 +1,8 @@
 import time
 import ./layout
 import ./sample
-import ./sheet { Sheet }
+import ./sheet { Sheet, sheets_in }
+import ./traits { Trait, quality }
 import ./trial { Trial }
 import ./walk { Score, Walk }
 
@@ -16,20 +17,28 @@ pub fn trial_of(map: Str) -> Trial {
 }
 
 // `marks` has a character for each plot, in the order of their numbers. That's a score, an x for a
-// skip, or a dot for a plot that wasn't reached. Spaces are only for the reader.
+// skip, or a dot for a plot that wasn't reached. Spaces are only for the reader. They're Quality's,
+// unless each trait is named, as in "Quality: 864, Color: 357".
 pub fn walk_of(trial: Trial, date: Str, rater: Str, marks: Str) -> Walk {
-  var walk = Walk("{date} {rater} {marks}", trial.id, day(date), rater)
-  for at, mark in marks.replace(" ", "").bytes {
-    plot = trial.field.plots[at].number()
-    if mark == 'x' { walk.enter(plot, :skipped) }
-    if mark.is_digit() { walk.enter(plot, :scored(Score(mark - '0'))) }
+  by_trait = marks.split(',').map(part => match part.cut(':') {
+    (name, some(its_marks)) => (Trait.named(name).id, Text(its_marks))
+    (_, none) => (quality.id, Text(part))
+  })
+
+  var walk = Walk("{date} {rater} {marks}", trial.id, by_trait.map(it => it.0), day(date), rater)
+  for (trait, its_marks) in by_trait {
+    for at, mark in its_marks.replace(" ", "").bytes {
+      plot = trial.field.plots[at].number()
+      if mark == 'x' { walk.enter(trait, plot, :skipped) }
+      if mark.is_digit() { walk.enter(trait, plot, :scored(Score(mark - '0'))) }
+    }
   }
 
   walk
 }
 
 pub fn sheet_of(trial: Trial, date: Str, rater: Str, marks: Str) -> Sheet {
-  Sheet.of(walk_of(trial, date, rater, marks))
+  Sheet.of(walk_of(trial, date, rater, marks), quality.id) else panic("the marks are Quality's")
 }
 
-pub fn sample_sheets() -> List<Sheet> { sample.sample_walks().map(walk => Sheet.of(walk)) }
+pub fn sample_sheets() -> List<Sheet> { sheets_in(quality.id, sample.sample_walks()) }

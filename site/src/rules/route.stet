@@ -1,6 +1,7 @@
 // The order in which a rater walks the plots.
 import json { Json }
 import ./field { Field, Plot }
+import ./traits { quality }
 import ./walk { Walk }
 
 pub table Route | label: Str {
@@ -38,13 +39,15 @@ fn zigzag(all_lanes: [Int], lane: Int, along: Int) -> (Int, Int) {
 pub fn next_unmarked(route: [Plot], walk: Walk, from: Size) -> Size? {
   // The page never moves on to a plot that has a mark, and never past one that has none.
   claim if result is some(step) {
-    from <= step < route.size and walk.mark(route[step].number()) is none
+    from <= step < route.size and walk.mark(quality.id, route[step].number()) is none
   }
 
-  claim every step in from..(result else route.size) { walk.mark(route[step].number()) is not none }
+  claim every step in from..(result else route.size) {
+    walk.mark(quality.id, route[step].number()) is not none
+  }
 
   for step in from..route.size {
-    if walk.mark(route[step].number()) is none { return step }
+    if walk.mark(quality.id, route[step].number()) is none { return step }
   }
 
   none
@@ -52,7 +55,6 @@ pub fn next_unmarked(route: [Plot], walk: Walk, from: Size) -> Size? {
 
 // Where to pick a walk up: after the plot that was reached last, or else at one that was missed.
 pub fn resume_at(route: [Plot], walk: Walk) -> Size? {
-  latest = walk.marks.keys().last()
-  from = route.find_where(plot => some(plot.number()) == latest) else 0
+  from = route.find_where(plot => some(plot.number()) == walk.latest_plot) else 0
   next_unmarked(route, walk, from) else next_unmarked(route, walk, 0)
 }

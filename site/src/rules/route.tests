@@ -18,12 +18,12 @@ test "a path between two rows doesn't send the rater back to the start" {
 
 test "a walk resumes where it stopped, and then goes back for what it missed" {
   route = Route.by_rows.through(layout.read_map("A,B,C,D"))
-  var walk = Walk("walk", "trial", day("2026-05-04"), "Ada")
+  var walk = Walk("walk", "trial", ["quality"], day("2026-05-04"), "Ada")
   expect resume_at(route, walk) == 0
-  walk.enter(103, :skipped)
+  walk.enter("quality", 103, :skipped)
   expect resume_at(route, walk) == 3
-  walk.enter(104, :scored(5))
+  walk.enter("quality", 104, :scored(5))
   expect resume_at(route, walk) == 0
-  for plot in [101, 102] { walk.enter(plot, :scored(5)) }
+  for plot in [101, 102] { walk.enter("quality", plot, :scored(5)) }
   expect resume_at(route, walk) is none
 }

@@ -5,6 +5,7 @@ import time
 import ./field { Plot }
 import ./layout
 import ./seasons
+import ./traits { quality }
 import ./trial { Drought, Trial }
 import ./walk { Score, Walk }
 
@@ -107,17 +108,17 @@ pub fn sample_walks() -> List<Walk> {
 
 fn walk_for(trial: Trial, visit: Visit, edit rng: random.Rng) -> Walk {
   Visit { day, person, outing } = visit
-  var walk = Walk("{id}-{day}", id, day, person.label, outing.note)
+  var walk = Walk("{id}-{day}", id, [quality.id], day, person.label, outing.note)
   bias = person.lean + 0.12 * rng.normal()
   for plot in trial.route.through(trial.field)[outing.from..outing.to] {
     if (plot.row == nursery_row and outing is :usual) or rng.chance(0.025) {
-      walk.enter(plot.number(), :skipped)
+      walk.enter(quality.id, plot.number(), :skipped)
       continue
     }
 
-    seen = quality(grass_in(trial, plot), day) + ground(plot, day) + bias + 0.33 * rng.normal()
+    seen = true_quality(grass_in(trial, plot), day) + ground(plot, day) + bias + 0.33 * rng.normal()
     for score in keyed(Score(seen.round().to_int_clamped(1, 9)), plot, day) {
-      walk.enter(plot.number(), :scored(score))
+      walk.enter(quality.id, plot.number(), :scored(score))
     }
   }
 
@@ -138,7 +139,7 @@ fn grass_in(trial: Trial, plot: Plot) -> Grass {
     else panic("it's in the map")
 }
 
-fn quality(grass: Grass, day: time.Date) -> F64 {
+fn true_quality(grass: Grass, day: time.Date) -> F64 {
   grass.quality[Int(seasons.season_of(day.month, :north))] - grass.wilt * stress(grass, day)
 }
 

@@ -2,6 +2,7 @@
 import json { Json }
 import time
 import ./points { Points }
+import ./traits { quality }
 
 pub type Score = Int where 1 <= it <= 9, "must be from 1 to 9"
 
@@ -26,6 +27,13 @@ pub fn Mark.describe(self) -> Text {
   }
 }
 
+// All of one trait's marks for each plot's number, oldest first.
+pub type Marks = Map<Int, List<Mark>>
+
+pub fn history_in(marks: Marks, plot: Int) -> [Mark] {
+  if marks.get(plot) is some(history) { history[..] } else { [] }
+}
+
 pub type Walk {
   pub readonly key id: Text,
   pub readonly trial_id: Text,
@@ -34,57 +42,116 @@ pub type Walk {
   pub readonly note: Text = "",
   // A walk that's set aside stays in the book, and is left out of the results.
   pub readonly is_set_aside: Bool = false,
-  // All the marks for each plot's number, oldest first.
-  pub readonly marks: Map<Int, List<Mark>> = Map(),
+  // The keys are the ids of the walk's traits, even those that have no mark yet.
+  pub readonly marks: Map<Text, Marks>,
+  // The plot that was reached last. A correction doesn't move it.
+  pub readonly latest_plot: Int? = none,
 }
-  // Whatever is done to a walk, each mark stays where it was entered.
-  claim every method { keeps_marks(old self, self) }
+  // Whatever is done to a walk, each mark stays where it was entered, and its traits are fixed.
+  claim every method {
+    keeps_marks(old self, self) and has_same_traits(old self, self)
+  }
 
-pub Walk is Json
+// A tab that still runs the page from before traits can't read this, and so can't save over it
+// without its other traits.
+pub Walk is Json {
+  is_saved = true
+  version = 2
+
+  fn upgrade(take old: WalkV1) -> Walk {
+    WalkV1 { id, trial_id, date, rater, note, is_set_aside, marks } = take old
+    latest_plot = marks.keys().last()
+    var by_trait = Map<Text, Marks>()
+    by_trait[quality.id] = marks
+    Walk { id, trial_id, date, rater, note, is_set_aside, marks: by_trait, latest_plot }
+  }
+}
+
+// A walk as it was saved before there were traits.
+data WalkV1 {
+  id: Text,
+  trial_id: Text,
+  date: time.Date,
+  rater: Text,
+  note: Text = "",
+  is_set_aside: Bool = false,
+  marks: Map<Int, List<Mark>> = Map(),
+}
+
+pub WalkV1 is Json
 
 pub spec fn keeps_marks(was: Walk, now: Walk) -> Bool {
-  every plot: Int { now.history(plot).starts_with(was.history(plot)) }
+  every trait: Text {
+    every plot: Int {
+      now.history(trait, plot).starts_with(was.history(trait, plot))
+    }
+  }
+}
+
+pub spec fn has_same_traits(a: Walk, b: Walk) -> Bool {
+  every trait: Text { a.has(trait) == b.has(trait) }
 }
 
 pub spec fn was_never_scored(walk: Walk) -> Bool {
-  every plot: Int {
-    every mark in walk.history(plot) { mark is :skipped }
+  every trait: Text {
+    every plot: Int {
+      every mark in walk.history(trait, plot) { mark is :skipped }
+    }
   }
 }
 
-pub fn Walk.new(id: Str, trial_id: Str, date: time.Date, rater: Str, note: Str = "") -> Walk {
-  claim every plot: Int { result.history(plot).is_empty() }
-
-  Walk { id, trial_id, date, rater, note }
-}
-
-pub fn Walk.history(self, plot: Int) -> [Mark] {
-  if @marks.get(plot) is some(marks) { marks[..] } else { [] }
-}
-
-// The mark that stands for a plot, which is the last one entered.
-pub fn Walk.mark(self, plot: Int) -> Mark? { @history(plot).last() }
-
-// A plot that was skipped or never reached has no score.
-pub fn Walk.score(self, plot: Int) -> Score? {
-  claim every score: Score {
-    (result == some(score)) == (@history(plot).last() == some(Mark.scored(score)))
+// Here and in the methods below, a trait is given by its id.
+pub fn Walk.new(
+  id: Str,
+  trial_id: Str,
+  traits: [Text],
+  date: time.Date,
+  rater: Str,
+  note: Str = "",
+) -> Walk {
+  claim every trait: Text { result.has(trait) == traits.has(trait) }
+  claim every trait: Text {
+    every plot: Int { result.history(trait, plot).is_empty() }
   }
 
-  (try @mark(plot)).score()
+  var marks = Map<Text, Marks>()
+  for trait in traits { marks[trait] = Map() }
+  Walk { id, trial_id, date, rater, note, marks }
 }
 
-// Enters a mark. If the plot already has one, this is a correction, and both are kept.
-pub fn Walk.enter(edit self, plot: Int, mark: Mark) {
-  claim @mark(plot) == some(mark)
-  claim @history(plot)
-    == (old self).history(plot) + if (old self).mark(plot) == some(mark) { [] } else { [mark] }
+pub fn Walk.has(self, trait: Str) -> Bool { @marks.has(trait) }
+
+pub fn Walk.history(self, trait: Str, plot: Int) -> [Mark] {
+  if @marks.get(trait) is some(marks) { history_in(marks, plot) } else { [] }
+}
+
+// The mark that stands for a plot's trait, which is the last one entered.
+pub fn Walk.mark(self, trait: Str, plot: Int) -> Mark? { @history(trait, plot).last() }
+
+// Enters a mark. If that trait of the plot already has one, this is a correction, and both are
+// kept.
+pub fn Walk.enter(edit self, trait: Str, plot: Int, mark: Mark) {
+  claim if @has(trait) {
+    @mark(trait, plot) == some(mark)
+      and @history(trait, plot)
+        == (old self).history(trait, plot)
+          + if (old self).mark(trait, plot) == some(mark) { [] } else { [mark] }
+  }
+
   claim every other: Int {
-    other == plot or @history(other) == (old self).history(other)
+    other == plot or @history(trait, other) == (old self).history(trait, other)
   }
 
-  if @mark(plot) == some(mark) { return }
-  @marks.get_or_insert(plot, []).push(mark)
+  claim every other: Text {
+    other == trait or identical(@marks.get(other), (old self).marks.get(other))
+  }
+
+  standing = @mark(trait, plot)
+  if standing == some(mark) { return }
+  if edit @marks.get(trait) is some(marks) {
+    marks.get_or_insert(plot, []).push(mark)
+    if standing is none { @latest_plot = plot }
+  }
 }
 
 pub fn Walk.describe(edit self, date: time.Date, rater: Str, note: Str) {
@@ -93,39 +160,89 @@ pub fn Walk.describe(edit self, date: time.Date, rater: Str, note: Str) {
 
 pub fn Walk.set_aside(edit self, is_set_aside: Bool) { @is_set_aside = is_set_aside }
 
-pub fn Walk.scored_count(self) -> Int { @marks.count((plot, _) => @score(plot) is not none) }
+pub fn Walk.scored_count(self) -> Int { @count_standing(mark => mark is :scored(_)) }
 
-pub fn Walk.skipped_count(self) -> Int { @marks.count((plot, _) => @mark(plot) is some(:skipped)) }
+pub fn Walk.skipped_count(self) -> Int { @count_standing(mark => mark is :skipped) }
+
+fn Walk.count_standing(self, is_wanted: fn(Mark) -> Bool) -> Int {
+  var total = 0
+  for _, marks in @marks {
+    total += marks.count((_, history) => history.last() is some(mark) and is_wanted(mark))
+  }
+
+  total
+}
 
 // Whether no score was ever entered, not even one that was taken back later.
 pub fn Walk.is_blank(self) -> Bool {
   claim result == was_never_scored(self)
 
-  @marks.all((_, marks) => marks.all(mark => mark is :skipped))
+  @marks.all((_, marks) => marks.all((_, history) => history.all(mark => mark is :skipped)))
 }
 
-// Takes the further marks that another device's copy of this walk has. Returns false, and takes
-// nothing, if the two copies tell different stories about some plot.
+// Whether, on every plot, one copy's marks for a trait carry on from the other's.
+spec fn agree_in(trait: Str, a: Walk, b: Walk) -> Bool {
+  every plot: Int {
+    a.history(trait, plot).starts_with(b.history(trait, plot))
+      or b.history(trait, plot).starts_with(a.history(trait, plot))
+  }
+}
+
+// Takes the further marks that another device's copy of this walk has, in each trait in which the
+// two tell the same story. Returns false if they differ in any, or don't have the same traits.
 pub fn Walk.catch_up(edit self, other: Walk) -> Bool {
-  claim if result { keeps_marks(other, self) } else { identical(self, old self) }
-  claim result == every plot: Int {
-    other.history(plot).starts_with((old self).history(plot))
-      or (old self).history(plot).starts_with(other.history(plot))
+  claim result
+    == (has_same_traits(old self, other) and every trait: Text { agree_in(trait, old self, other) })
+  claim if result { keeps_marks(other, self) }
+  claim if not has_same_traits(old self, other) { identical(self, old self) }
+
+  // What becomes of a trait goes by that trait's marks alone.
+  claim every trait: Text {
+    if has_same_traits(old self, other) and agree_in(trait, old self, other) {
+      every plot: Int {
+        @history(trait, plot).starts_with(other.history(trait, plot))
+      }
+    } else {
+      identical(@marks.get(trait), (old self).marks.get(trait))
+    }
   }
 
-  // No mark is made up. Each plot's marks are those of one copy or the other.
-  claim every plot: Int {
-    @history(plot) == (old self).history(plot) or @history(plot) == other.history(plot)
+  // No mark is made up, or moved to another trait. Each history is that of one copy or the other.
+  claim every trait: Text {
+    every plot: Int {
+      @history(trait, plot) == (old self).history(trait, plot)
+        or @history(trait, plot) == other.history(trait, plot)
+    }
   }
 
-  if not other.marks.all(
-    (plot, theirs) => theirs.starts_with(@history(plot)) or @history(plot).starts_with(theirs)
+  if not (@marks.all((trait, _) => other.has(trait))
+      and other.marks.all((trait, _) => @has(trait))) {
+    return false
+  }
+
+  var do_all_agree = true
+  for trait, theirs in other.marks {
+    if not @catch_up_in(trait, theirs) { do_all_agree = false }
+  }
+
+  do_all_agree
+}
+
+fn Walk.catch_up_in(edit self, trait: Str, theirs: Marks) -> Bool {
+  if not theirs.all(
+    (plot, history) => history.starts_with(@history(trait, plot))
+      or @history(trait, plot).starts_with(history)
   ) {
     return false
   }
 
-  for plot, theirs in other.marks {
-    if theirs.size > @history(plot).size { @marks[plot] = theirs }
+  if edit @marks.get(trait) is some(mine) {
+    for plot, history in theirs {
+      known = history_in(mine, plot).size
+      if history.size <= known { continue }
+      mine[plot] = history
+      if known == 0 { @latest_plot = plot }
+    }
   }
 
   true

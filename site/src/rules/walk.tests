@@ -1,30 +1,35 @@
 import json
 import ./helpers { day }
+import ./sheet { Sheet }
 
-fn new_walk() -> Walk { Walk("walk", "trial", day("2026-05-04"), "Ada") }
+fn new_walk() -> Walk {
+  Walk("walk", "trial", ["quality", "color"], day("2026-05-04"), "Ada")
+}
+
+fn score(walk: Walk, plot: Int) -> Score? { (try Sheet.of(walk, "quality")).score(plot) }
 
 test "a skipped plot has a mark and no score, and one that wasn't reached has neither" {
   var walk = new_walk()
-  walk.enter(101, :scored(7))
-  walk.enter(102, :skipped)
-  expect [101, 102, 103].map(plot => walk.score(plot)) == [some(7), none, none]
-  expect walk.mark(102) == some(:skipped) and walk.mark(103) is none
+  walk.enter("quality", 101, :scored(7))
+  walk.enter("quality", 102, :skipped)
+  expect [101, 102, 103].map(plot => score(walk, plot)) == [some(7), none, none]
+  expect walk.mark("quality", 102) == some(:skipped) and walk.mark("quality", 103) is none
   expect (walk.scored_count(), walk.skipped_count()) == (1, 1)
 }
 
 test "a correction counts, and the original is kept" {
   var walk = new_walk()
-  for mark in [Mark.scored(7), :scored(4), :scored(4)] { walk.enter(101, mark) }
-  expect walk.score(101) == 4
-  expect walk.history(101) == [:scored(7), :scored(4)]
+  for mark in [Mark.scored(7), :scored(4), :scored(4)] { walk.enter("quality", 101, mark) }
+  expect score(walk, 101) == 4
+  expect walk.history("quality", 101) == [:scored(7), :scored(4)]
 }
 
 test "a walk whose only score was taken back isn't blank" {
   var walk = new_walk()
-  walk.enter(101, :skipped)
+  walk.enter("quality", 101, :skipped)
   expect walk.is_blank()
-  walk.enter(102, :scored(3))
-  walk.enter(102, :skipped)
+  walk.enter("quality", 102, :scored(3))
+  walk.enter("quality", 102, :skipped)
   expect walk.scored_count() == 0 and not walk.is_blank()
 }
 
@@ -34,6 +39,33 @@ test "a walk reads back as it was saved" (walk: Walk) {
 
 test "a saved score of zero isn't read" {
   var walk = new_walk()
-  walk.enter(101, :scored(7))
+  walk.enter("quality", 101, :scored(7))
   expect json.try_decode<Walk>(json.encode(walk).replace(`"scored":7`, `"scored":0`)) is none
+}
+
+test "each trait of a plot has its own marks, and a walk gains no trait" {
+  var walk = new_walk()
+  walk.enter("color", 101, :scored(5))
+  expect score(walk, 101) is none and not walk.is_blank()
+  walk.enter("quality", 101, :scored(7))
+  walk.enter("color", 101, :skipped)
+  walk.enter("disease", 101, :scored(2))
+  expect walk.history("quality", 101) == [:scored(7)]
+  expect walk.history("color", 101) == [:scored(5), :skipped]
+  expect (walk.scored_count(), walk.skipped_count()) == (1, 1) and not walk.has("disease")
+}
+
+test "a walk that was saved before there were traits is Quality, and keeps all that it had" {
+  saved = `{"id":"walk","trial_id":"trial","date":"2026-05-04","rater":"Ada","note":"Dew",`
+    + `"is_set_aside":true,"marks":[[103,[{"scored":7},{"scored":4}]],[102,["skipped"]]]}`
+  var walk = Walk("walk", "trial", ["quality"], day("2026-05-04"), "Ada", "Dew")
+  walk.enter("quality", 103, :scored(7))
+  walk.enter("quality", 102, :skipped)
+  walk.enter("quality", 103, :scored(4))
+  walk.set_aside(true)
+  expect json.try_decode<Walk>(saved) == walk and walk.latest_plot == 102
+}
+
+test "the page from before traits can't read a walk, and so can't save it without them" {
+  expect json.try_decode<WalkV1>(json.encode(new_walk())) is none
 }

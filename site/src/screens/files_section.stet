@@ -79,8 +79,8 @@ action open_backup(file: File) {
 }
 
 fn summary(arrivals: [Arrival]) -> Text {
-  var text = "{arrivals.count(it => it is :added).with_noun("walk", "walks")} added, and {arrivals.count(it => it is :extended)} brought up to date."
-  differing = arrivals.count(it => it is :differing)
+  var text = "{arrivals.count(it => it is :added).with_noun("walk", "walks")} added, and {arrivals.count(it => it is :extended | :partly_taken)} brought up to date."
+  differing = arrivals.count(it => it is :differing | :partly_taken)
   if differing > 0 {
     text.add(" {differing} differed from yours, so the file's version is kept too, set aside.")
   }

@@ -8,6 +8,7 @@ import ../parts/today { today }
 import ../rules/field { Plot }
 import ../rules/route { next_unmarked, resume_at }
 import ../rules/trial { Trial }
+import ../rules/traits { quality }
 import ../rules/walk { Mark, Score, Walk }
 import ./keypad { Keypad }
 import ./walk_map { WalkMap }
@@ -50,7 +51,7 @@ pub view ScoringScreen(trial: Trial, walk: Walk, first_plot: Int?) {
   fn enter(mark: Mark) {
     at = @step else return
     number = @steps[at].number()
-    book.enter_mark(walk.id, number, mark)
+    book.enter_mark(walk.id, quality.id, number, mark)
     @date_now = today()
     @latest_news = "Plot {number}: {mark.describe()}"
     @step = next_unmarked(@steps, book.walk(walk.id) else return, at + 1)
@@ -90,9 +91,13 @@ pub view ScoringScreen(trial: Trial, walk: Walk, first_plot: Int?) {
     }
     <section class="pad card" id="pad">
       if @step is some(at) {
-        <Position plot={@steps[at]} is_first={at == 0} history={walk.history(@steps[at].number())}/>
+        <Position
+          plot={@steps[at]}
+          is_first={at == 0}
+          history={walk.history(quality.id, @steps[at].number())}
+        />
         <Keypad
-          chosen={walk.mark(@steps[at].number())}
+          chosen={walk.mark(quality.id, @steps[at].number())}
           can_go_back={at > 0}
           on.mark={enter(value)}
           on.back={run(:back)}
@@ -100,7 +105,7 @@ pub view ScoringScreen(trial: Trial, walk: Walk, first_plot: Int?) {
         />
       } else {
         <RouteEnd
-          missed={@steps.count(plot => walk.mark(plot.number()) is none)}
+          missed={@steps.count(plot => walk.mark(quality.id, plot.number()) is none)}
           on.back={run(:back)}
           on.resume={@step = next_unmarked(@steps, walk, 0)}
         />

@@ -6,6 +6,7 @@ import ../book
 import ../keeping
 import ../parts/today { today }
 import ../rules/raters
+import ../rules/traits { quality }
 import ../rules/walk { Walk }
 import ./walk_form { Details, WalkForm }
 
@@ -14,7 +15,7 @@ pub view StartWalk(trial_id: Str) {
 
   fn start(details: Details) {
     id = page.uuid()
-    book.add_walk(Walk(id, trial_id, details.date, details.rater, details.note))
+    book.add_walk(Walk(id, trial_id, [quality.id], details.date, details.rater, details.note))
     @asked_on = none
     router.push("?walk={id}")
     keeping.ask()

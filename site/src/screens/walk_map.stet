@@ -2,6 +2,7 @@
 import ../shelf
 import ../parts/field_map { FieldMap }
 import ../rules/field { Field, Plot }
+import ../rules/traits { quality }
 import ../rules/walk { Mark, Walk }
 
 // This includes the gap, and matches `.field-map` in style.css.
@@ -22,13 +23,13 @@ pub view WalkMap(field: Field, walk: Walk, current: Plot?, on.choose: Plot) {
       view tile(plot) {
         <Tile
           number={plot.number()}
-          history={walk.history(plot.number())}
+          history={walk.history(quality.id, plot.number())}
           is_current={current == plot}
           on.choose={on.choose(plot)}
         />
       }
     </FieldMap>
-    if walk.marks.any((_, history) => history.size > 1) {
+    if walk.marks.any((_, marks) => marks.any((_, history) => history.size > 1)) {
       <p class="muted">"* Corrected. Pick the plot to see what was entered first."</p>
     }
     if not walk.note.is_empty() { <p class="muted">{walk.note}</p> }
