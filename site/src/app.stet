@@ -9,7 +9,7 @@ import ./book
 import ./keeping { BrowserKeeper, Keeper }
 import ./rules/sample
 import ./rules/sheet { sheets_in }
-import ./rules/traits { quality }
+import ./rules/traits { AddedTraits, quality }
 import ./rules/trial { Trial }
 import ./screens/drought_screen { DroughtScreen }
 import ./screens/grass_screen { GrassScreen }
@@ -35,6 +35,7 @@ claim never uses shelf.write_walk except [book.add_walk, book.change_walk]
 claim never uses shelf.erase_walk except [book.discard_walk]
 claim never uses shelf.write_trial except [book.add_trial, book.change_trial]
 claim never uses shelf.erase_trial except [book.discard_trial]
+claim never uses AddedTraits.remove except [book.remove_trait]
 
 view Page() {
   if shelf.is_loading {

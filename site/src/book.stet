@@ -6,6 +6,7 @@ import ./rules/backup { Backup, spare_of }
 import ./rules/field { keeps_layout }
 import ./rules/left_behind { Difference, differences }
 import ./rules/sample
+import ./rules/traits { Refusal, Trait }
 import ./rules/trial { Drought, Trial }
 import ./rules/walk { Mark, Walk, has_same_traits, keeps_marks, was_never_scored }
 import ./shelf
@@ -20,6 +21,7 @@ pub live trials = shelf.trials().sorted_by(trial => trial.name)
 pub live open_trial: Trial? = trial(@open_id) else @trials.first()
 
 pub live walks: List<Walk> = if @open_trial is some(shown) { walks_of(shown.id) } else { [] }
+pub live traits: List<Trait> = @open_trial?.traits(@walks) else []
 
 // A trial's walks, oldest first.
 fn walks_of(trial_id: Str) -> List<Walk> {
@@ -171,6 +173,28 @@ pub fn add_drought(trial_id: Str, drought: Drought) -> Bool {
   was_added
 }
 
+// Returns why not, if it's refused.
+pub fn add_trait(trial_id: Str, name: Str) -> Refusal? {
+  var refusal: Refusal? = none
+  change_trial(trial_id, it => refusal = it.added_traits.add(name))
+  refusal
+}
+
+// A trait stays while any walk has it, and one that can't be read may.
+pub fn remove_trait(trial_id: Str, trait: Str) -> Bool {
+  claim before shelf.write_trial(_, _) {
+    last shelf.can_read_all_walks returned true
+      and last shelf.walks returned saved
+      and every it in saved {
+        if it.trial_id == trial_id { not it.has(trait) }
+      }
+  }
+
+  if not shelf.can_read_all_walks() or walks_of(trial_id).any(it => it.has(trait)) { return false }
+  change_trial(trial_id, it => it.added_traits.remove(trait))
+  true
+}
+
 pub fn open(id: Str) {
   @open_id = id
   shelf.write_open_id(id)
@@ -184,7 +208,8 @@ pub type Intake =
   | other_layout
   | unreadable_trial
 
-// Adds the walks and marks that a backup has and this browser lacks, and says what's left behind.
+// Adds the traits, walks and marks that a backup has and this browser lacks, and says what's left
+// behind.
 pub fn take_in(file: Backup) -> Intake {
   // It's taken if its trial is here with the same layout, and only blamed if that's different.
   claim shelf.read_trial(file.trial.id) called
@@ -196,6 +221,11 @@ pub fn take_in(file: Backup) -> Intake {
       and here.field.plots != file.trial.field.plots)
 
   add_trial(file.trial)
+  change_trial(file.trial.id, here => {
+    if here.field.plots != file.trial.field.plots { return }
+    for name in file.trial.added_traits.names { _ = here.added_traits.add(name) }
+  })
+
   saved = trial(file.trial.id) else return :unreadable_trial
   if saved.field.plots != file.trial.field.plots { return :other_layout }
   arrivals = file.walks.map(theirs => take_in_walk(theirs))

@@ -26,6 +26,12 @@ pub fn small_trial() -> Trial { trial_of("Bent, Fescue, Rye\nRye, Bent, Fescue")
 
 pub fn two_like_rows() -> Trial { trial_of("Bent, Fescue, Rye\nBent, Fescue, Rye") }
 
+pub fn with_traits(names: [Str]) -> Trial {
+  var trial = two_like_rows()
+  for name in names { _ = trial.added_traits.add(name) }
+  trial
+}
+
 // Ada walks `two_like_rows` on each date. Scores such as "871" go to both of its rows.
 pub fn open_with_ada(trial: Trial, walks: [(Text, Text)], address: Str = "/") -> BrowserTab {
   marks = walks.map(((date, scores)) => (date, scores.repeat(2)))
@@ -55,4 +61,19 @@ pub fn start_walk(tab: BrowserTab, rater: Str) {
 pub fn style(tab: BrowserTab, target: Str) -> Text {
   text = (tab.attribute(target, "style") else "").replace(" ", "")
   text.strip_suffix(";") else text
+}
+
+// `two_like_rows`, and a walk that scored 8, 6 and 4, as the page saved them before it had traits.
+pub const old_trial =
+  `{"id":"trial","name":"Test trial","field":{"grasses":["Bent","Fescue","Rye"],`
+    + `"plots":[{"row":1,"column":1,"grass":0},{"row":1,"column":2,"grass":1},`
+    + `{"row":1,"column":3,"grass":2},{"row":2,"column":1,"grass":0},{"row":2,"column":2,"grass":1},`
+    + `{"row":2,"column":3,"grass":2}]},"route":"serpentine","hemisphere":"north","droughts":[],`
+    + `"plots_set_aside":[]}`
+
+pub fn old_walk(date: Str) -> Text {
+  record = `{"id":"DATE","trial_id":"trial","date":"DATE","rater":"Ada","note":"",`
+    + `"is_set_aside":false,"marks":[[101,[{"scored":8}]],[102,[{"scored":6}]],[103,[{"scored":4}]],`
+    + `[203,[{"scored":4}]],[202,[{"scored":6}]],[201,[{"scored":8}]]]}`
+  record.replace("DATE", date)
 }

@@ -4,23 +4,28 @@ import csv
 import json { Json }
 import sha256
 import ./field { Plot }
-import ./traits { quality }
+import ./traits { Trait, quality }
 import ./trial { Trial }
 import ./walk { Walk, keeps_marks }
 
 pub data Backup { trial: Trial, walks: List<Walk> }
 pub Backup is Json { is_saved = true }
 
-// It's none unless every mark in it is for a plot of its own trial.
+// It's none unless every walk in it is for some trait, and every mark for a plot of its own trial.
 pub fn read_backup(text: Str) -> Backup? {
   backup = try json.try_decode<Backup>(text)
   numbers = Set.of(backup.trial.field.plots.map(plot => plot.number()))
   is_whole = backup.walks.all(
     walk => walk.trial_id == backup.trial.id
-      and walk.marks.all((_, marks) => marks.all((plot, _) => numbers.has(plot)))
+      and not walk.marks.is_empty()
+      and walk.marks.all(
+        (trait, marks) => is_id(trait) and marks.all((plot, _) => numbers.has(plot))
+      )
   )
   if is_whole { backup } else { none }
 }
+
+fn is_id(text: Str) -> Bool { not text.is_empty() and Trait.named(text).id == text }
 
 // The id comes from the marks, so that opening a file twice makes only one spare.
 pub fn spare_of(walk: Walk) -> Walk {
@@ -36,19 +41,23 @@ pub fn spare_of(walk: Walk) -> Walk {
   walk.as_spare("{walk.id}-{digest[..16]}", "Another device's differing copy. {walk.note}".trim())
 }
 
-// There's a row for each plot that each walk reached. A skipped plot's score is blank.
+// There's a row for each mark that stands. A skip's score is blank.
 pub fn spreadsheet(trial: Trial, walks: [Walk]) -> Text {
   // What people typed is in :words columns, so that a grass called 3-4 isn't read as a date.
   var out = csv.Writer.for_people(',', columns: [
     :general, :words, :general, :general, :general, :words, :general, :general, :general, :words,
+    :words,
   ])
   out.write_row([
     "date", "rater", "plot", "row", "column", "grass", "score", "as entered", "set aside", "note",
+    "trait",
   ])
+  all_traits = trial.traits(walks)
   for walk in walks {
     for plot in trial.field.plots {
-      if walk.mark(quality.id, plot.number()) is not none {
-        out.write_row(cells(trial, walk, plot))
+      for trait in all_traits {
+        if walk.mark(trait.id, plot.number()) is none { continue }
+        out.write_row(cells(trial, walk, plot, trait))
       }
     }
   }
@@ -57,9 +66,9 @@ pub fn spreadsheet(trial: Trial, walks: [Walk]) -> Text {
   "\u{feff}{out.take_text()}"
 }
 
-fn cells(trial: Trial, walk: Walk, plot: Plot) -> List<Text> {
+fn cells(trial: Trial, walk: Walk, plot: Plot, trait: Trait) -> List<Text> {
   number = plot.number()
-  score = walk.mark(quality.id, number)?.score().map(it => "{it}") else ""
+  score = walk.mark(trait.id, number)?.score().map(it => "{it}") else ""
   is_set_aside = walk.is_set_aside or trial.plots_set_aside.has(number)
   [
     "{walk.date}",
@@ -69,8 +78,9 @@ fn cells(trial: Trial, walk: Walk, plot: Plot) -> List<Text> {
     "{plot.column}",
     trial.field.grasses[plot.grass],
     score,
-    walk.history(quality.id, number).map(mark => mark.describe()).join(" then "),
+    walk.history(trait.id, number).map(mark => mark.describe()).join(" then "),
     if is_set_aside { "yes" } else { "no" },
     walk.note,
+    trait.name,
   ]
 }

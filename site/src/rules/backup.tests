@@ -22,8 +22,10 @@ test "the spreadsheet leaves a skip blank, keeps a correction, and has no formul
   trial = Trial { ..trial_of("=A,B,C"), plots_set_aside: [102] }
   var walk = sheet("7x.")
   walk.enter("quality", 101, :scored(4))
-  expect csv.rows(spreadsheet(trial, [walk]), ',')[1..].map(row => row.join(","))
-    == ["2026-05-04,Ada,101,1,1,'=A,4,7 then 4,no,", "2026-05-04,Ada,102,1,2,B,,skipped,yes,"]
+  expect csv.rows(spreadsheet(trial, [walk]), ',')[1..].map(row => row.join(",")) == [
+    "2026-05-04,Ada,101,1,1,'=A,4,7 then 4,no,,Quality",
+    "2026-05-04,Ada,102,1,2,B,,skipped,yes,,Quality",
+  ]
 }
 
 test "a spreadsheet isn't left to read a grass's name as a number or a date" {
@@ -49,4 +51,28 @@ test "a spare's id is what it was before there were traits, and tells traits apa
   expect spare_of(sheet("7x5")).id == "2026-05-04 Ada 7x5-6e93db5a70c49a92"
   copies = ["7x5", "Color: 7x5", "Quality: 7x5, Color: ...", "Quality: 7x5, Color: 3.."]
   expect Set.of(copies.map(marks => spare_of(sheet(marks).as_spare("walk", "")).id)).size == 4
+}
+
+test "a backup reads back with its traits, unless they're damaged" {
+  var trial = trial_of("A,B,C")
+  for name in ["Color", "Disease"] { _ = trial.added_traits.add(name) }
+  backup = Backup { trial, walks: [sheet("Color: 7x5")] }
+  expect read_backup(json.encode(backup)) == backup
+  (good, bad) = each(
+    (`"Disease"`, `"COLOR"`),
+    (`"Disease"`, `"quality"`),
+    (`"Disease"`, `" "`),
+    (`"color"`, `"Color"`),
+    (`"color"`, `""`),
+    (`[103,`, `[104,`),
+  )
+  expect read_backup(json.encode(backup).replace(good, bad)) is none
+}
+
+test "the spreadsheet has a row for each trait's mark, in the trial's order" {
+  var trial = trial_of("A,B,C")
+  _ = trial.added_traits.add("3-4")
+  rows = csv.rows(spreadsheet(trial, [sheet("3-4: x5., Quality: 7..")]), ',')
+  expect rows.map(row => "{row[2]},{row[6]},{row[10]}")
+    == ["plot,score,trait", "101,7,Quality", "101,,'3-4", "102,5,'3-4"]
 }

@@ -3,6 +3,8 @@ import json { Json }
 import time
 import ./field { Field, Plot }
 import ./route { Route }
+import ./traits { AddedTraits, Trait, none_added, quality }
+import ./walk { Walk }
 
 pub table Hemisphere | label: Str {
   north              | "Northern: summer is June to August"
@@ -24,9 +26,28 @@ pub data Trial {
   droughts: List<Drought> = [],
   // The numbers of the plots whose scores stay in the book, and are left out of the results.
   plots_set_aside: List<Int> = [],
+  added_traits: AddedTraits = none_added,
 }
 
 pub Trial is Json
+
+// A trial is saved apart from its walks, so another tab may have saved it without a trait that one
+// of them has. That trait comes last, and goes by its id until it's added again.
+pub fn Trial.traits(self, walks: [Walk]) -> List<Trait> {
+  claim result.starts_with([quality] + @added_traits.names.map(name => Trait.named(name)))
+
+  // No score is ever under a trait that can't be shown.
+  claim every walk in walks {
+    every id, _ in walk.marks { result.any(it => it.id == id) }
+  }
+
+  var all = [quality] + @added_traits.names.map(name => Trait.named(name))
+  for id in walks.flat_map(walk => walk.marks.keys()) {
+    if not all.any(it => it.id == id) { all.push(Trait { id, name: id }) }
+  }
+
+  all
+}
 
 pub fn Trial.counted_plots(self, grass: Int) -> List<Plot> {
   @field.plots.filter(plot => plot.grass == grass and not @plots_set_aside.has(plot.number()))

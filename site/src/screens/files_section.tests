@@ -1,6 +1,9 @@
+import csv
 import json
 import test_tabs { BrowserTab, css, open_tab, wait }
-import ../helpers { heading, open_with, rows, small_trial, small_year, start_walk }
+import ../helpers {
+  heading, old_trial, old_walk, open_with, rows, small_trial, small_year, start_walk, with_traits,
+}
 import ../rules/helpers as rule_helpers { day, walk_of }
 import ../rules/trial { Drought }
 
@@ -79,7 +82,7 @@ test "the spreadsheet has a row for each mark" {
   tab.click("Export scores as CSV")
   file = tab.downloads()[0]
   expect file.name == "Test trial 2027-03-01.csv" and file.text().lines().size == 49
-  expect file.text().lines()[3] == "2025-04-07,Ada,103,1,3,Rye,7,7,no,"
+  expect file.text().lines()[3] == "2025-04-07,Ada,103,1,3,Rye,7,7,no,,Quality"
 }
 
 const june: [(Str, Str, Str)] = [("2025-06-10", "Ada", "657 765"), ("2025-06-24", "Ada", "642 264")]
@@ -152,4 +155,53 @@ test "each backup has its own list, even if another trial was open" {
     == ["Not taken over from phone.json.", "Not taken over from tablet.json."]
   tab.click(css("#left-behind > :first-child button"))
   expect listed(tab) == ["Plot 101 is set aside in the backup, and counts here."]
+}
+
+fn backup_of(trial: Trial, marks: Str) -> Text {
+  walk = walk_of(trial, "2025-04-01", "Ada", marks)
+  json.encode(Backup { trial, walks: [walk] }).replace(walk.id, "walk")
+}
+
+// Each row's plot, score, whether it's set aside, and trait.
+fn exported(tab: BrowserTab) -> List<Text> {
+  tab.click("Export scores as CSV")
+  text = tab.downloads().last()?.text() else panic("a file was saved")
+  csv.rows(text, ',')[1..].map(row => [row[2], row[6], row[8], row[10]].join(" "))
+}
+
+test "a backup's traits are matched by name, and the others are added last" {
+  set_time_limit(2m)
+  tab = open_with(with_traits(["Color"]), [])
+  file = backup_of(with_traits(["Disease", "COLOR"]), "Disease: 982, COLOR: 357")
+  expect open_file(tab, file.replace(`"grass":0`, `"grass":1`)).contains("layout doesn't match")
+  expect tab.count(css("#traits li")) == 2
+  for summary in ["1 walk added, and 0", "0 walks added, and 0 brought up to date."] {
+    expect open_file(tab, file).starts_with(summary)
+    expect tab.texts(css("#traits li")) == ["Quality 0 walks", "Color 1 walk", "Disease 1 walk"]
+    expect exported(tab) == [
+      "101 3 no Color", "101 9 no Disease", "102 5 no Color", "102 8 no Disease", "103 7 no Color",
+      "103 2 no Disease",
+    ]
+  }
+}
+
+test "a copy that differs in one trait still brings another up to date" {
+  set_time_limit(2m)
+  (tab, trial) = (open_tab("/"), with_traits(["Color"]))
+  _ = open_file(tab, backup_of(trial, "Quality: 8., Color: 3."))
+  expect open_file(tab, backup_of(trial, "Quality: 86, Color: 45"))
+    .starts_with("0 walks added, and 1 brought up to date. 1 differed from yours")
+  expect exported(tab) == [
+    "101 8 no Quality", "101 3 no Color", "102 6 no Quality",
+    "101 8 yes Quality", "101 4 yes Color", "102 6 yes Quality", "102 5 yes Color",
+  ]
+}
+
+test "a backup from before there were traits opens, and its walks are Quality" {
+  set_time_limit(2m)
+  tab = open_with(with_traits(["Color"]), [])
+  expect open_file(tab, `{"trial":` + old_trial + `,"walks":[` + old_walk("2025-04-01") + "]}")
+    .starts_with("1 walk added")
+  expect tab.texts(css("#traits li")) == ["Quality 1 walk", "Color 0 walks Remove"]
+  expect exported(tab)[..3] == ["101 8 no Quality", "102 6 no Quality", "103 4 no Quality"]
 }

@@ -10,6 +10,7 @@ import ../rules/walk { Walk }
 import ../shelf
 import ./files_section { FilesSection }
 import ./new_trial_screen { FieldPlan }
+import ./traits_section { TraitsSection }
 
 pub view TrialScreen(trial: Trial, walks: [Walk]) {
   fn rename(name: Str) {
@@ -26,6 +27,7 @@ pub view TrialScreen(trial: Trial, walks: [Walk]) {
   </header>
   <FieldPlan field={trial.field}/>
   <FilesSection trial={trial} walks={walks}/>
+  <TraitsSection trial_id={trial.id} traits={book.traits} walks={walks}/>
   <section>
     <h2>"Settings"</h2>
     <div class="columns">

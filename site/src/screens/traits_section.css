@@ -1,0 +1,3 @@
+.list, form { max-width: 28rem; overflow-wrap: anywhere }
+.row { align-items: end }
+.row label { flex: 1 }
