@@ -45,7 +45,13 @@ view Page() {
   } else if router.query("walk") is some(id)
       and book.walk(id) is some(walk)
       and book.trial(walk.trial_id) is some(trial) {
-    <ScoringScreen key={id} trial={trial} walk={walk} first_plot={router.query("plot")?.to_int()}/>
+    <ScoringScreen
+      key={id}
+      trial={trial}
+      walk={walk}
+      first_plot={router.query("plot")?.to_int()}
+      first_trait={router.query("trait")}
+    />
   } else if book.open_trial is some(trial) {
     <Shell trial={trial}/>
   } else {
@@ -111,7 +117,7 @@ view Shell(trial: Trial) {
         :drought => <DroughtScreen trial={trial} walks={@sheets}/>
         :plots => <PlotsScreen trial={trial} walks={@sheets}/>
         :raters => <RatersScreen trial={trial} walks={@sheets}/>
-        :walks => <WalksScreen trial={trial} walks={book.walks}/>
+        :walks => <WalksScreen trial={trial} traits={book.traits} walks={book.walks}/>
         :trial => <TrialScreen trial={trial} walks={book.walks}/>
         :new_trial => <NewTrialScreen/>
       }

@@ -113,8 +113,14 @@ pub fn enter_mark(walk_id: Str, trait: Str, plot: Int, mark: Mark) {
       }
   }
 
+  mark_here(walk_id, it => it.enter(trait, plot, mark))
+}
+
+pub fn skip_plot(walk_id: Str, plot: Int) { mark_here(walk_id, it => it.skip_rest(plot)) }
+
+fn mark_here(walk_id: Str, change: fn(edit Walk)) {
   change_walk(walk_id, it => {
-    it.enter(trait, plot, mark)
+    change(edit it)
     if not it.is_blank() { @scored_here[walk_id] = it }
   })
 }

@@ -1,5 +1,5 @@
 import json
-import test_tabs { BrowserTab, css, open_tab }
+import test_tabs { BrowserTab, css, open_tab, role }
 import ./rules/helpers { trial_of, walk_of }
 import ./rules/trial { Trial }
 
@@ -51,8 +51,10 @@ pub const small_year: [(Str, Str, Str)] = [
   ("2025-12-01", "Ada", "543 354"), ("2025-12-02", "Bo", "765 576"),
 ]
 
-pub fn start_walk(tab: BrowserTab, rater: Str) {
+// It clicks the box of each trait in `toggled`.
+pub fn start_walk(tab: BrowserTab, rater: Str, toggled: [Str] = []) {
   tab.click("Start a walk")
+  for trait in toggled { tab.click(role(:checkbox, trait)) }
   tab.type("Rater", rater)
   tab.click("Start")
 }

@@ -1,8 +1,8 @@
 // The order in which a rater walks the plots.
 import json { Json }
 import ./field { Field, Plot }
-import ./traits { quality }
-import ./walk { Walk }
+import ./traits { Trait }
+import ./walk { Mark, Walk }
 
 pub table Route | label: Str {
   serpentine    | "Along each row, turning at the end"
@@ -35,26 +35,48 @@ fn zigzag(all_lanes: [Int], lane: Int, along: Int) -> (Int, Int) {
   (lane, if is_outward { along } else { -along })
 }
 
-// The first step of the route, at or after `from`, whose plot has no mark.
-pub fn next_unmarked(route: [Plot], walk: Walk, from: Size) -> Size? {
-  // The page never moves on to a plot that has a mark, and never past one that has none.
-  claim if result is some(step) {
-    from <= step < route.size and walk.mark(quality.id, route[step].number()) is none
+// One thing that the page asks for.
+pub data Step { plot: Plot, trait: Trait }
+
+pub fn Step.mark(self, walk: Walk) -> Mark? { walk.mark(@trait.id, @plot.number()) }
+
+// At each plot the page asks for each trait, and then moves on.
+pub fn steps_along(route: [Plot], traits: [Trait]) -> List<Step> {
+  claim result.size == route.size * traits.size
+  claim every plot in route {
+    every trait in traits { result.has(Step { plot, trait }) }
   }
 
-  claim every step in from..(result else route.size) {
-    walk.mark(quality.id, route[step].number()) is not none
+  route.flat_map(plot => traits.map(trait => Step { plot, trait }))
+}
+
+// The first step, at or after `from`, that has no mark.
+pub fn next_unmarked(steps: [Step], walk: Walk, from: Size) -> Size? {
+  // The page never moves on to a plot's trait that has a mark, and never past one that has none.
+  claim if result is some(at) {
+    from <= at < steps.size and walk.mark(steps[at].trait.id, steps[at].plot.number()) is none
   }
 
-  for step in from..route.size {
-    if walk.mark(quality.id, route[step].number()) is none { return step }
+  claim every at in from..(result else steps.size) {
+    walk.mark(steps[at].trait.id, steps[at].plot.number()) is not none
+  }
+
+  for at in from..steps.size {
+    if steps[at].mark(walk) is none { return at }
   }
 
   none
 }
 
-// Where to pick a walk up: after the plot that was reached last, or else at one that was missed.
-pub fn resume_at(route: [Plot], walk: Walk) -> Size? {
-  from = route.find_where(plot => some(plot.number()) == walk.latest_plot) else 0
-  next_unmarked(route, walk, from) else next_unmarked(route, walk, 0)
+// Where to pick a walk up: at the plot that was reached last if that's half done, or else after it,
+// or else at one that was missed.
+pub fn resume_at(steps: [Step], walk: Walk) -> Size? {
+  from = steps.find_where(step => some(step.plot.number()) == walk.latest_plot) else 0
+  next_unmarked(steps, walk, from) else next_unmarked(steps, walk, 0)
+}
+
+// Where to go when a plot is picked: to its first trait that has no mark, or else to its first.
+pub fn step_for(steps: [Step], walk: Walk, plot: Int) -> Size? {
+  steps.find_where(step => step.plot.number() == plot and step.mark(walk) is none)
+    else steps.find_where(step => step.plot.number() == plot)
 }

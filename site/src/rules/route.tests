@@ -1,5 +1,6 @@
 import ./helpers { day }
 import ./layout
+import ./traits { quality }
 
 fn numbers(route: Route, map: Str) -> List<Int> {
   route.through(layout.read_map(map)).map(plot => plot.number())
@@ -17,7 +18,7 @@ test "a path between two rows doesn't send the rater back to the start" {
 }
 
 test "a walk resumes where it stopped, and then goes back for what it missed" {
-  route = Route.by_rows.through(layout.read_map("A,B,C,D"))
+  route = steps_along(Route.by_rows.through(layout.read_map("A,B,C,D")), [quality])
   var walk = Walk("walk", "trial", ["quality"], day("2026-05-04"), "Ada")
   expect resume_at(route, walk) == 0
   walk.enter("quality", 103, :skipped)
@@ -26,4 +27,19 @@ test "a walk resumes where it stopped, and then goes back for what it missed" {
   expect resume_at(route, walk) == 0
   for plot in [101, 102] { walk.enter("quality", plot, :scored(5)) }
   expect resume_at(route, walk) is none
+}
+
+test "a half-done plot is finished first, whichever of its traits is missing" {
+  plots = Route.by_rows.through(layout.read_map("A,B,C"))
+  steps = steps_along(plots, [quality, Trait.named("Color")])
+  var walk = Walk("walk", "trial", ["quality", "color"], day("2026-05-04"), "Ada")
+  walk.enter("quality", 103, :scored(5))
+  expect resume_at(steps, walk) == 5 and step_for(steps, walk, 103) == 5
+  walk.enter("color", 102, :scored(5))
+  walk.enter("quality", 103, :scored(6))
+  expect resume_at(steps, walk) == 2
+  walk.skip_rest(102)
+  expect resume_at(steps, walk) == 5 and step_for(steps, walk, 102) == 2
+  walk.skip_rest(103)
+  expect resume_at(steps, walk) == 0 and step_for(steps, walk, 104) is none
 }

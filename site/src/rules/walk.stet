@@ -154,6 +154,24 @@ pub fn Walk.enter(edit self, trait: Str, plot: Int, mark: Mark) {
   }
 }
 
+// Skips each of a plot's traits that has no mark yet.
+pub fn Walk.skip_rest(edit self, plot: Int) {
+  claim every trait: Text {
+    every other: Int {
+      spec was = (old self).history(trait, other)
+      if @has(trait) and other == plot and was.is_empty() {
+        @history(trait, other) == [Mark.skipped]
+      } else {
+        @history(trait, other) == was
+      }
+    }
+  }
+
+  for trait in @marks.keys() {
+    if @mark(trait, plot) is none { @enter(trait, plot, :skipped) }
+  }
+}
+
 pub fn Walk.describe(edit self, date: time.Date, rater: Str, note: Str) {
   (@date, @rater, @note) = (date, rater, note)
 }

@@ -4,4 +4,5 @@
 .key:hover { filter: brightness(1.06) }
 .key:active { scale: .96 }
 .key[aria-pressed="true"] { box-shadow: 0 0 0 2px var(--card), 0 0 0 4px var(--foreground) }
+.skip-plot { grid-column: 1 / -1 }
 .hints { margin: 0; font-size: .85rem; text-align: center }

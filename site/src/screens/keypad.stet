@@ -2,7 +2,15 @@ import icons { Icon }
 import widgets/shortcuts { KeyCaps }
 import ../rules/walk { Mark, Score }
 
-pub view Keypad(chosen: Mark?, can_go_back: Bool, on.mark: Mark, on.back, on.forward) {
+pub view Keypad(
+  chosen: Mark?,
+  can_go_back: Bool,
+  can_skip_plot: Bool,
+  on.mark: Mark,
+  on.skip_plot,
+  on.back,
+  on.forward,
+) {
   <div class="keypad">
     for score in 1..=9 {
       mark = Mark.scored(Score(score))
@@ -20,6 +28,9 @@ pub view Keypad(chosen: Mark?, can_go_back: Bool, on.mark: Mark, on.back, on.for
     </button>
     <button on.click={on.mark(:skipped)}>"Skip"</button>
     <button on.click={on.forward()}>"Next"<Icon name={icons.arrow_right}/></button>
+    if can_skip_plot {
+      <button class="skip-plot" on.click={on.skip_plot()}>"Skip plot"</button>
+    }
   </div>
   <p class="hints muted wide-only">
     <KeyCaps keys="1"/>" to "<KeyCaps keys="9"/>" score, "<KeyCaps keys="s"/>" skips, and "

@@ -6,9 +6,9 @@ import widgets/shortcuts { Command }
 import ../book
 import ../parts/today { today }
 import ../rules/field { Plot }
-import ../rules/route { next_unmarked, resume_at }
+import ../rules/route { Step, next_unmarked, resume_at, step_for, steps_along }
+import ../rules/traits { Trait, quality }
 import ../rules/trial { Trial }
-import ../rules/traits { quality }
 import ../rules/walk { Mark, Score, Walk }
 import ./keypad { Keypad }
 import ./walk_map { WalkMap }
@@ -30,12 +30,16 @@ fn score_command(score: Score) -> Command<Move> {
   Command { id: :enter(:scored(score)), label: "Score {score}", keys: "{score}" }
 }
 
-pub view ScoringScreen(trial: Trial, walk: Walk, first_plot: Int?) {
-  live steps = trial.route.through(trial.field)
+pub view ScoringScreen(trial: Trial, walk: Walk, first_plot: Int?, first_trait: Text?) {
+  live trials_traits = trial.traits([walk])
+  live traits = @trials_traits.filter(trait => walk.has(trait.id))
+  live names_traits = @trials_traits.size > 1
+  live steps = steps_along(trial.route.through(trial.field), @traits)
 
   // This is none at the end of the route.
-  var step: Int? =
-    @steps.find_where(plot => first_plot == plot.number()) else resume_at(@steps, walk)
+  var step: Int? = @steps.find_where(
+    it => first_plot == it.plot.number() and it.trait.id == (first_trait else @traits[0].id)
+  ) else resume_at(@steps, walk)
   var latest_news = ""
   var date_now = today()
   var listener = shortcuts.Listener()
@@ -44,17 +48,29 @@ pub view ScoringScreen(trial: Trial, walk: Walk, first_plot: Int?) {
   task open_its_trial { book.open(trial.id) }
 
   fn go_to(plot: Plot) {
-    @step = @steps.find(plot)
+    @step = step_for(@steps, walk, plot.number())
     Window.scroll_into_view("pad")
   }
 
   fn enter(mark: Mark) {
     at = @step else return
-    number = @steps[at].number()
-    book.enter_mark(walk.id, quality.id, number, mark)
+    Step { plot, trait } = @steps[at]
+    book.enter_mark(walk.id, trait.id, plot.number(), mark)
+    named = if @names_traits { ", {trait.name}" } else { "" }
+    move_on(at, "Plot {plot.number()}{named}: {mark.describe()}")
+  }
+
+  fn skip_plot() {
+    at = @step else return
+    number = @steps[at].plot.number()
+    book.skip_plot(walk.id, number)
+    move_on(at, "Plot {number}: skipped whatever had no mark")
+  }
+
+  fn move_on(from: Int, news: Str) {
     @date_now = today()
-    @latest_news = "Plot {number}: {mark.describe()}"
-    @step = next_unmarked(@steps, book.walk(walk.id) else return, at + 1)
+    @latest_news = news
+    @step = next_unmarked(@steps, book.walk(walk.id) else return, from + 1)
   }
 
   fn run(move: Move) {
@@ -64,8 +80,12 @@ pub view ScoringScreen(trial: Trial, walk: Walk, first_plot: Int?) {
       :forward => if @step is some(at) {
         @step = if at + 1 < @steps.size { at + 1 } else { none }
       }
-      :refuse_zero => @latest_news =
-        "There's no zero. Dead turf is a 1, and a plot that you can't judge is a skip."
+      :refuse_zero => {
+        asked = @step.map(at => @steps[at].trait) else @traits[0]
+        lowest = if asked == quality { "Dead turf" } else { "The worst" }
+        @latest_news =
+          "There's no zero. {lowest} is a 1, and a plot that you can't judge is a skip."
+      }
     }
   }
 
@@ -91,21 +111,29 @@ pub view ScoringScreen(trial: Trial, walk: Walk, first_plot: Int?) {
     }
     <section class="pad card" id="pad">
       if @step is some(at) {
+        Step { plot, trait } = @steps[at]
         <Position
-          plot={@steps[at]}
+          plot={plot}
           is_first={at == 0}
-          history={walk.history(quality.id, @steps[at].number())}
+          is_quality={trait == quality}
+          history={walk.history(trait.id, plot.number())}
         />
+        if @names_traits {
+          <TraitBanner trait={trait} place={@trials_traits.find(trait) else 0}/>
+        }
         <Keypad
-          chosen={walk.mark(quality.id, @steps[at].number())}
+          chosen={@steps[at].mark(walk)}
           can_go_back={at > 0}
+          can_skip_plot={@traits.size > 1}
           on.mark={enter(value)}
+          on.skip_plot={skip_plot()}
           on.back={run(:back)}
           on.forward={run(:forward)}
         />
       } else {
         <RouteEnd
-          missed={@steps.count(plot => walk.mark(quality.id, plot.number()) is none)}
+          missed={Set.of(@steps.filter(it => it.mark(walk) is none).map(it => it.plot)).size}
+          missed_as={if @traits.size > 1 { "not finished" } else { "not reached" }}
           on.back={run(:back)}
           on.resume={@step = next_unmarked(@steps, walk, 0)}
         />
@@ -115,20 +143,25 @@ pub view ScoringScreen(trial: Trial, walk: Walk, first_plot: Int?) {
     <WalkMap
       field={trial.field}
       walk={walk}
-      current={@step.map(at => @steps[at])}
+      traits={@traits}
+      current={@step.map(at => @steps[at].plot)}
       on.choose={go_to(value)}
     />
   </main>
 }
 
-view Position(plot: Plot, is_first: Bool, history: [Mark]) {
+view Position(plot: Plot, is_first: Bool, is_quality: Bool, history: [Mark]) {
   <div class="position">
     <h2 id="plot" aria-live="polite"><small>"Plot "</small>"{plot.number()}"</h2>
     <p id="place">
       "Row {plot.row}, column {plot.column}"
       if history.is_empty() {
         <small>
-          if is_first { "The start of the route" } else { "1 is dead turf, and 9 is ideal" }
+          if is_first {
+            "The start of the route"
+          } else if is_quality {
+            "1 is dead turf, and 9 is ideal"
+          }
         </small>
       } else {
         <small class="warning">
@@ -139,7 +172,15 @@ view Position(plot: Plot, is_first: Bool, history: [Mark]) {
   </div>
 }
 
-view RouteEnd(missed: Int, on.back, on.resume) {
+// The trial's first few traits each have a color of their own, so that a change catches the eye.
+view TraitBanner(trait: Trait, place: Int) {
+  <div class="trait color-{place % 5}">
+    <h2 id="trait" aria-live="polite">{trait.name}</h2>
+    if trait != quality { <small>"1 is worst, and 9 is best"</small> }
+  </div>
+}
+
+view RouteEnd(missed: Int, missed_as: Str, on.back, on.resume) {
   <div class="empty">
     <Icon name={icons.flag}/>
     <h2>
@@ -150,7 +191,7 @@ view RouteEnd(missed: Int, on.back, on.resume) {
       <button on.click={on.back()}>"Back"</button>
       if missed > 0 {
         <button class="primary" on.click={on.resume()}>
-          "Go to the {missed.with_noun("plot", "plots")} not reached"
+          "Go to the {missed.with_noun("plot", "plots")} {missed_as}"
         </button>
       } else {
         <a class="button primary" href="?">"See the standings"</a>

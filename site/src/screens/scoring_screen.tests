@@ -1,7 +1,7 @@
 import csv
 import random
 import test_tabs { BrowserTab, becomes_true, css, open_tab, role, wait }
-import ../helpers { open_with, rows, small_trial, start_walk }
+import ../helpers { open_with, rows, small_trial, start_walk, with_traits }
 import ../rules/helpers as rule_helpers { trial_of }
 
 with test_tabs
@@ -178,4 +178,96 @@ test "in a wide field, the map follows the rater" {
   tab.resize(390, 800)
   for _ in 0..30 { tab.press("5") }
   expect 0.0 < tab.bounding_box("Plot 131: not reached").x < 350.0
+}
+
+fn walk_for_both() -> BrowserTab {
+  tab = open_with(with_traits(["Color"]), [])
+  start_walk(tab, "Ada", ["Color"])
+  tab
+}
+
+fn asked(tab: BrowserTab) -> Text { "{text(tab, "trait")} at {text(tab, "plot")}" }
+
+test "a walk for two traits asks for each in turn, and is one walk in the log" {
+  set_time_limit(2m)
+  tab = walk_for_both()
+  press_each(tab, "7 5 6 s 4")
+  tab.reload()
+  expect asked(tab) == "Color at Plot 103"
+  tab.click("Back")
+  expect asked(tab) == "Quality at Plot 103"
+  tab.click("Score 5")
+  expect asked(tab) == "Color at Plot 103" and text(tab, "news") == "Plot 103, Quality: 5"
+  tab.click("Score 8")
+  tab.click("Skip plot")
+  expect asked(tab) == "Quality at Plot 202"
+  expect text(tab, "progress") == "5 scored, 3 skipped, 4 not reached"
+  expect tab.texts(css(".tile")) == ["101 7 5", "102 6 –", "103 5* 8", "201", "202", "203 – –"]
+
+  tab.click("Done")
+  expect rows(tab, "walks") == ["Mar 1, 2027 Ada Quality, Color 5 3 Partial"]
+  tab.visit("/?view=trial")
+  tab.click("Export scores as CSV")
+  expect csv.rows(tab.downloads()[0].text(), ',')[1..]
+      .map(it => [it[2], it[6], it[7], it[10]].join(","))
+    == [
+      "101,7,7,Quality", "101,5,5,Color", "102,6,6,Quality", "102,,skipped,Color",
+      "103,5,4 then 5,Quality", "103,8,8,Color", "203,,skipped,Quality", "203,,skipped,Color",
+    ]
+}
+
+test "Skip plot leaves a trait that has a mark, and a walk is complete when every trait has one" {
+  set_time_limit(2m)
+  tab = walk_for_both()
+  press_each(tab, "7 left")
+  tab.click("Skip plot")
+  press_each(tab, "right 3 1 1 2 2 3 3 4 4")
+  expect tab.is_visible("Plot 101: Quality 7, Color skipped")
+  tab.click("Go to the 1 plot not finished")
+  expect asked(tab) == "Quality at Plot 102"
+  tab.click("Skip plot")
+  expect tab.is_visible("That's every plot")
+  tab.click("Plot 102: Quality skipped, Color 3")
+  expect asked(tab) == "Quality at Plot 102"
+  tab.click("Done")
+  expect rows(tab, "walks") == ["Mar 1, 2027 Ada Quality, Color 10 2 Complete"]
+}
+
+test "a walk needs a trait, and asks for those that were ticked in the trial's order" {
+  tab = open_with(with_traits(["Disease", "Color"]), [])
+  start_walk(tab, "Ada", ["Quality"])
+  expect tab.has_text(role(:alert), "Tick at least one trait") and tab.address() == "/"
+  for name in ["Color", "Disease"] { tab.click(role(:checkbox, name)) }
+  tab.click("Start")
+  for step in ["Disease at Plot 101", "Color at Plot 101", "Disease at Plot 102"] {
+    expect asked(tab) == step and tab.is_visible("1 is worst, and 9 is best")
+    tab.press("0")
+    expect not tab.screen().lower_ascii().contains("dead")
+    tab.press("5")
+  }
+}
+
+test "a trial with only Quality has no trait to tick or name" {
+  tab = open_with(small_trial(), [])
+  tab.click("Start a walk")
+  expect tab.count(css("input[type=checkbox]")) == 0
+  tab.type("Rater", "Ada")
+  tab.click("Start")
+  tab.press("5")
+  expect not tab.screen().contains("Quality") and not tab.is_visible("Skip plot")
+  expect tab.is_visible("1 is dead turf, and 9 is ideal")
+}
+
+test "two tabs that score different traits at once keep each score under its own" {
+  set_time_limit(2m)
+  late = walk_for_both()
+  other = open_tab(late.address())
+  late.set_storage_full(true)
+  late.press("7")
+  late.set_storage_full(false)
+  press_each(other, "right 3")
+  press_each(late, "right 8")
+  for tab in [late, other] {
+    expect becomes_true(10s, () => tab.texts(css(".tile"))[..2] == ["101 7 3", "102 8"])
+  }
 }

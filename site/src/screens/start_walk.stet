@@ -6,7 +6,6 @@ import ../book
 import ../keeping
 import ../parts/today { today }
 import ../rules/raters
-import ../rules/traits { quality }
 import ../rules/walk { Walk }
 import ./walk_form { Details, WalkForm }
 
@@ -15,7 +14,7 @@ pub view StartWalk(trial_id: Str) {
 
   fn start(details: Details) {
     id = page.uuid()
-    book.add_walk(Walk(id, trial_id, [quality.id], details.date, details.rater, details.note))
+    book.add_walk(Walk(id, trial_id, details.traits, details.date, details.rater, details.note))
     @asked_on = none
     router.push("?walk={id}")
     keeping.ask()
@@ -30,6 +29,7 @@ pub view StartWalk(trial_id: Str) {
       button="Start"
       initial={Details { date }}
       known_raters={raters.names_of(book.walks.map(walk => walk.rater))}
+      offered={book.traits}
       on.save={start(value)}
       on.close={@asked_on = none}
     />

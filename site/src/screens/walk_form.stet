@@ -7,21 +7,32 @@ import widgets/combobox
 import widgets/dialog
 import ../parts/today { today }
 import ../rules/raters
+import ../rules/traits { Trait, quality }
 
-pub data Details { rater: Text = "", date: time.Date, note: Text = "" }
+// `traits` has the ids of those that were ticked.
+pub data Details { rater: Text = "", date: time.Date, note: Text = "", traits: List<Text> = [] }
 
+// A walk's traits are fixed once it has started, so `offered` is only for a new one.
 pub view WalkForm(
   title: Str,
   button: Str,
   initial: Details,
   known_raters: [Text],
+  offered: [Trait] = [],
   on.save: Details,
   on.close,
 ) {
   var rater = initial.rater
   var date: time.Date? = initial.date
   var note = initial.note
+  var ticked: List<Text> = [quality.id]
   var problem = ""
+  live has_choice = offered.size > 1
+
+  fn tick(trait: Trait, is_ticked: Bool) {
+    @ticked.retain(id => id != trait.id)
+    if is_ticked { @ticked.push(trait.id) }
+  }
 
   fn save() {
     name = unicode.trim(@rater)
@@ -40,8 +51,19 @@ pub view WalkForm(
       return
     }
 
+    chosen = offered.map(it => it.id).filter(id => not @has_choice or @ticked.has(id))
+    if @has_choice and chosen.is_empty() {
+      @problem = "Tick at least one trait to score."
+      return
+    }
+
     usual_spelling = known_raters.first_where(known => raters.is_same_name(known, name))
-    on.save(Details { rater: usual_spelling else name, date: day, note: unicode.trim(@note) })
+    on.save(Details {
+      rater: usual_spelling else name,
+      date: day,
+      note: unicode.trim(@note),
+      traits: chosen,
+    })
   }
 
   <dialog.Dialog aria-label={title} on.close={on.close()}>
@@ -59,6 +81,21 @@ pub view WalkForm(
         </combobox.Combobox>
       </label>
       <label>"Date" <input type="date" value={edit @date}/></label>
+      if @has_choice {
+        <fieldset>
+          <legend>"Traits to score"</legend>
+          for trait in offered {
+            <label>
+              <input
+                type="checkbox"
+                checked={@ticked.has(trait.id)}
+                on.change={tick(trait, checked)}
+              />
+              {trait.name}
+            </label>
+          }
+        </fieldset>
+      }
       <label>"Note" <input placeholder="Overcast, mown yesterday" value={edit @note}/></label>
       if not @problem.is_empty() { <p class="danger" role="alert">{@problem}</p> }
       <footer>

@@ -6,3 +6,5 @@ p { margin: 0 }
 
 .tile { background: var(--turf, var(--muted)); color: var(--on-turf, var(--muted-foreground)) }
 .tile.skipped { background: repeating-linear-gradient(135deg, var(--muted) 0 5px, var(--accent) 5px 10px) }
+.tile b { border-radius: 4px; background: var(--turf, none); color: var(--on-turf, inherit) }
+.tile b + b { margin-top: 2px }

@@ -1,14 +1,15 @@
 // How far a walk has got, with a map of what each plot was given.
+import locale
 import ../shelf
 import ../parts/field_map { FieldMap }
 import ../rules/field { Field, Plot }
-import ../rules/traits { quality }
-import ../rules/walk { Mark, Walk }
+import ../rules/traits { Trait }
+import ../rules/walk { Walk }
 
 // This includes the gap, and matches `.field-map` in style.css.
 const narrowest_tile_pixels = 38
 
-pub view WalkMap(field: Field, walk: Walk, current: Plot?, on.choose: Plot) {
+pub view WalkMap(field: Field, walk: Walk, traits: [Trait], current: Plot?, on.choose: Plot) {
   // Only the map scrolls, and only sideways, so that the keypad stays under the rater's thumb.
   task follow {
     restart on current
@@ -18,12 +19,16 @@ pub view WalkMap(field: Field, walk: Walk, current: Plot?, on.choose: Plot) {
   }
 
   <section class="overview">
-    <Progress walk={walk} plots={field.plots.size}/>
+    <Progress walk={walk} steps={field.plots.size * traits.size}/>
+    if traits.size > 1 {
+      <p class="muted">"From the top, each plot shows {locale.list(traits.map(it => it.name))}."</p>
+    }
     <FieldMap field={field} label="Go to a plot" id="walk-map">
       view tile(plot) {
         <Tile
           number={plot.number()}
-          history={walk.history(quality.id, plot.number())}
+          walk={walk}
+          traits={traits}
           is_current={current == plot}
           on.choose={on.choose(plot)}
         />
@@ -36,8 +41,8 @@ pub view WalkMap(field: Field, walk: Walk, current: Plot?, on.choose: Plot) {
   </section>
 }
 
-view Progress(walk: Walk, plots: Int) {
-  live left = plots - walk.scored_count() - walk.skipped_count()
+view Progress(walk: Walk, steps: Int) {
+  live left = steps - walk.scored_count() - walk.skipped_count()
 
   <div class="progress">
     <p id="progress">
@@ -48,28 +53,41 @@ view Progress(walk: Walk, plots: Int) {
     } else {
       <span class="status success">"Saved as you go"</span>
     }
-    <progress aria-label="Plots reached" max={plots} value={plots - @left}></progress>
+    <progress aria-label="Plots reached" max={steps} value={steps - @left}></progress>
   </div>
 }
 
-view Tile(number: Int, history: [Mark], is_current: Bool, on.choose) {
-  live mark = history.last()
+// With one trait, the whole tile takes its mark's color. With more, each has a line of its own.
+view Tile(number: Int, walk: Walk, traits: [Trait], is_current: Bool, on.choose) {
+  live only_mark = if traits is [only] { walk.mark(only.id, number) } else { none }
 
   <button
-    class="plain tile score-{@mark?.score() else 0}"
-    class.skipped={@mark is some(:skipped)}
-    aria-label="Plot {number}: {@mark.map(it => it.describe()) else "not reached"}"
+    class="plain tile score-{@only_mark?.score() else 0}"
+    class.skipped={@only_mark is some(:skipped)}
+    aria-label="Plot {number}: {describe(walk, traits, number)}"
     aria-current={is_current}
     on.click={on.choose()}
   >
     <small>"{number}"</small>
-    <b>
-      match @mark {
-        some(:scored(score)) => "{score}"
-        some(:skipped) => "–"
-        none => ""
-      }
-      if history.size > 1 { "*" }
-    </b>
+    for trait in traits {
+      history = walk.history(trait.id, number)
+      <b class="score-{history.last()?.score() else 0}">
+        match history.last() {
+          some(:scored(score)) => "{score}"
+          some(:skipped) => "–"
+          none => ""
+        }
+        if history.size > 1 { "*" }
+      </b>
+    }
   </button>
+}
+
+fn describe(walk: Walk, traits: [Trait], plot: Int) -> Text {
+  traits
+    .map(trait => {
+      mark = walk.mark(trait.id, plot)?.describe() else "not reached"
+      if traits.size > 1 { "{trait.name} {mark}" } else { mark }
+    })
+    .join(", ")
 }

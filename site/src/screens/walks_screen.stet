@@ -8,6 +8,7 @@ import widgets/menus { Menu, MenuItem }
 import widgets/toasts
 import ../book
 import ../rules/raters
+import ../rules/traits { Trait }
 import ../rules/trial { Trial }
 import ../rules/walk { Walk }
 import ./walk_form { Details, WalkForm }
@@ -16,6 +17,7 @@ data Row {
   id: Text,
   date: time.Date,
   rater: Text,
+  traits: Text,
   scored: Int,
   skipped: Int,
   status: Text,
@@ -24,20 +26,21 @@ data Row {
 
 pub Row is fields.Fields
 
-pub view WalksScreen(trial: Trial, walks: [Walk]) {
+pub view WalksScreen(trial: Trial, traits: [Trait], walks: [Walk]) {
   var editing: Walk? = none
   live people = raters.names_of(walks.map(walk => walk.rater))
   live columns = [
     column("date", "Date", cell_class: "card-top"),
     column("rater", "Rater", filter: true),
+    column("traits", "Traits", cell_class: "wrap"),
     column("scored", "Scored"),
     column("skipped", "Skipped"),
     column("status", "Status", filter: true),
     column("note", "Note", cell_class: "wrap"),
     data_table.actions_column("Actions"),
-  ]
+  ].filter(it => it.field != "traits" or traits.size > 1)
   live table = data_table.table(
-    walks.map(walk => row_for(trial, walk)),
+    walks.map(walk => row_for(trial, traits, walk)),
     row => row.id,
     @columns,
     default_sort: "-date",
@@ -87,17 +90,27 @@ pub view WalksScreen(trial: Trial, walks: [Walk]) {
 
 const complete = "Complete"
 
-fn row_for(trial: Trial, walk: Walk) -> Row {
+fn row_for(trial: Trial, traits: [Trait], walk: Walk) -> Row {
   (scored, skipped) = (walk.scored_count(), walk.skipped_count())
+  names = traits.filter(it => walk.has(it.id)).map(it => it.name)
   status = if walk.is_set_aside {
     "Set aside"
-  } else if scored + skipped < trial.field.plots.size {
+  } else if scored + skipped < trial.field.plots.size * names.size {
     "Partial"
   } else {
     complete
   }
 
-  Row { id: walk.id, date: walk.date, rater: walk.rater, scored, skipped, status, note: walk.note }
+  Row {
+    id: walk.id,
+    date: walk.date,
+    rater: walk.rater,
+    traits: names.join(", "),
+    scored,
+    skipped,
+    status,
+    note: walk.note,
+  }
 }
 
 view Actions(walk: Walk, on.change_details) {
