@@ -9,7 +9,7 @@ import ./book
 import ./keeping { BrowserKeeper, Keeper }
 import ./rules/sample
 import ./rules/sheet { sheets_in }
-import ./rules/traits { AddedTraits, quality }
+import ./rules/traits { AddedTraits }
 import ./rules/trial { Trial }
 import ./screens/drought_screen { DroughtScreen }
 import ./screens/grass_screen { GrassScreen }
@@ -19,6 +19,7 @@ import ./screens/raters_screen { RatersScreen }
 import ./screens/scoring_screen { ScoringScreen }
 import ./screens/standings_screen { StandingsScreen }
 import ./screens/start_walk { StartWalk }
+import ./screens/trait_choice { TraitChoice }
 import ./screens/trial_menu { TrialMenu }
 import ./screens/trial_screen { TrialScreen }
 import ./screens/walks_screen { WalksScreen }
@@ -82,7 +83,7 @@ table Screen | label: Str {
 live screen = Screen.from_name(router.query("view") else "") else :standings
 
 view Shell(trial: Trial) {
-  live sheets = sheets_in(quality.id, book.walks)
+  live sheets = sheets_in(book.shown_trait.id, book.walks)
 
   <div class="shell">
     <title>"{@screen.label} · Turf Plot Score Book"</title>
@@ -106,6 +107,7 @@ view Shell(trial: Trial) {
           "."
         </p>
       }
+      if @screen is :standings | :drought | :plots | :raters { <TraitChoice/> }
       match @screen {
         :standings if asked_grass(trial) is some(grass) => <GrassScreen
           key={grass}
@@ -113,9 +115,9 @@ view Shell(trial: Trial) {
           walks={@sheets}
           grass={grass}
         />
-        :standings => <StandingsScreen trial={trial} walks={@sheets}/>
-        :drought => <DroughtScreen trial={trial} walks={@sheets}/>
-        :plots => <PlotsScreen trial={trial} walks={@sheets}/>
+        :standings => <StandingsScreen trial={trial} trait={book.shown_trait} walks={@sheets}/>
+        :drought => <DroughtScreen trial={trial} trait={book.shown_trait} walks={@sheets}/>
+        :plots => <PlotsScreen trial={trial} trait={book.shown_trait} walks={@sheets}/>
         :raters => <RatersScreen trial={trial} walks={@sheets}/>
         :walks => <WalksScreen trial={trial} traits={book.traits} walks={book.walks}/>
         :trial => <TrialScreen trial={trial} walks={book.walks}/>

@@ -6,13 +6,14 @@ import ./rules/backup { Backup, spare_of }
 import ./rules/field { keeps_layout }
 import ./rules/left_behind { Difference, differences }
 import ./rules/sample
-import ./rules/traits { Refusal, Trait }
+import ./rules/traits { Refusal, Trait, quality }
 import ./rules/trial { Drought, Trial }
 import ./rules/walk { Mark, Walk, has_same_traits, keeps_marks, was_never_scored }
 import ./shelf
 
-// This is only read as the page opens, so that two tabs can show different trials.
+// These are only read as the page opens, so that two tabs can show different trials and traits.
 var open_id = shelf.read_open_id() else sample.id
+var chosen_trait = shelf.read_shown_trait() else quality.id
 
 // Each walk that was scored in this tab, as it stood after the last mark here.
 var scored_here = Map<Text, Walk>()
@@ -22,6 +23,7 @@ pub live open_trial: Trial? = trial(@open_id) else @trials.first()
 
 pub live walks: List<Walk> = if @open_trial is some(shown) { walks_of(shown.id) } else { [] }
 pub live traits: List<Trait> = @open_trial?.traits(@walks) else []
+pub live shown_trait: Trait = @traits.first_where(it => it.id == @chosen_trait) else quality
 
 // A trial's walks, oldest first.
 fn walks_of(trial_id: Str) -> List<Walk> {
@@ -204,6 +206,11 @@ pub fn remove_trait(trial_id: Str, trait: Str) -> Bool {
 pub fn open(id: Str) {
   @open_id = id
   shelf.write_open_id(id)
+}
+
+pub fn show_trait(id: Str) {
+  @chosen_trait = id
+  shelf.write_shown_trait(id)
 }
 
 // A copy is `partly_taken` if it differs in one trait, and had further marks in another.

@@ -51,6 +51,10 @@ pub fn read_open_id() -> Text? { Storage.get(:local, "open trial") }
 
 pub fn write_open_id(id: Str) { _ = Storage.set(:local, "open trial", id) }
 
+pub fn read_shown_trait() -> Text? { Storage.get(:local, "shown trait") }
+
+pub fn write_shown_trait(id: Str) { _ = Storage.set(:local, "shown trait", id) }
+
 pub fn read_draft() -> Text? { Storage.get(:local, "new trial") }
 
 pub fn write_draft(text: Str?) { _ = Storage.set(:local, "new trial", text) }

@@ -8,12 +8,14 @@ import ../parts/timeline { Timeline }
 import ../rules/recovery { Recovery, Study, days_either_side, dead, relapse }
 import ../rules/sheet { Sheet }
 import ../rules/standings { min_scores, min_walks }
+import ../rules/traits { Trait, quality }
 import ../rules/trial { Drought, Trial }
 import ../rules/walk { least_alive }
 import ./drought_form { DroughtForm, describe_drought }
 import ./recovery_table { RecoveryTable }
+import ./trait_choice { ShownTrait }
 
-pub view DroughtScreen(trial: Trial, walks: [Sheet]) {
+pub view DroughtScreen(trial: Trial, trait: Trait, walks: [Sheet]) {
   var chosen: Drought? = none
   var is_adding = false
   live drought = trial.droughts.first_where(it => it == @chosen) else trial.droughts.last()
@@ -21,13 +23,14 @@ pub view DroughtScreen(trial: Trial, walks: [Sheet]) {
 
   <header>
     <hgroup>
-      <p class="eyebrow">"Drought"</p>
+      <p class="eyebrow">"Drought"<ShownTrait/></p>
       <h1>{headline(trial, @study)}</h1>
       <p>
         "Each grass is followed from {days_either_side} days before a drought to {days_either_side} days "
         "after it, and the best is the one with the highest After, if that's {least_alive} or more. The raters' "
-        "leans are taken out, but a change of season isn't. Turf that got only 1s stays dead however strict "
-        "the rater."
+        "leans are taken out, but a change of season isn't. Turf that got only 1s stays "
+        if trait == quality { "dead" } else { "at {dead}" }
+        " however strict the rater."
       </p>
     </hgroup>
     <button on.click={@is_adding = true}><Icon name={icons.plus}/>"Record a drought"</button>
@@ -43,7 +46,7 @@ pub view DroughtScreen(trial: Trial, walks: [Sheet]) {
       </div>
       <button class="ghost small" on.click={forget(trial.id, shown)}>"Forget this drought"</button>
     </div>
-    <Findings key={shown.first_day} trial={trial} drought={shown} study={found}/>
+    <Findings key={shown.first_day} trial={trial} trait={trait} drought={shown} study={found}/>
   }
   if @is_adding {
     <DroughtForm
@@ -79,7 +82,7 @@ fn headline(trial: Trial, study: Study?) -> Text {
   }
 }
 
-view Findings(trial: Trial, drought: Drought, study: Study) {
+view Findings(trial: Trial, trait: Trait, drought: Drought, study: Study) {
   live dates = study.recoveries.flat_map(it => it.readings.map(reading => reading.date))
 
   if not study.uncorrected.is_empty() {
@@ -104,11 +107,12 @@ view Findings(trial: Trial, drought: Drought, study: Study) {
     <p class="muted">
       "Each figure is a typical score for its period, for which a grass needs {min_scores} scores over {min_walks} "
       "linked walks. Days are counted from the drought's end. A grass whose Before is under {least_alive} "
-      "was dead before it. One that came back fell again if its last reading is {relapse} or more below "
+      if trait == quality { "was dead before it." } else { "has no day of recovery." }
+      " One that came back fell again if its last reading is {relapse} or more below "
       "its Before, or is {dead} or lower."
     </p>
     if not study.recoveries.is_empty() {
-      <RecoveryTable trial={trial} recoveries={study.recoveries}/>
+      <RecoveryTable trial={trial} trait={trait} recoveries={study.recoveries}/>
     }
   </section>
 }

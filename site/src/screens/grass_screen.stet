@@ -13,6 +13,7 @@ import ../rules/sheet { Sheet }
 import ../rules/standings { Standings, min_scores, min_walks }
 import ../rules/trial { Trial }
 import ../rules/walk { Mark }
+import ./trait_choice { ShownTrait }
 
 data Row { id: Text, at: Int, date: time.Date, rater: Text, lead: Points? }
 pub Row is fields.Fields
@@ -25,7 +26,7 @@ pub view GrassScreen(trial: Trial, walks: [Sheet], grass: Size) {
 
   <header>
     <hgroup>
-      <p class="eyebrow"><a href="?view=standings">"All grasses"</a></p>
+      <p class="eyebrow"><a href="?view=standings">"All grasses"</a><ShownTrait/></p>
       <h1>{@name}</h1>
       <p id="summary">{summary(@overall, grass)}</p>
     </hgroup>

@@ -8,10 +8,12 @@ import ../rules/agreement {
 }
 import ../rules/points { from_parts, signed }
 import ../rules/sheet { Sheet }
+import ../rules/traits { Trait }
 import ../rules/trial { Trial }
 import ./plot_detail { PlotDetail, describe_finding }
+import ./trait_choice { ShownTrait }
 
-pub view PlotsScreen(trial: Trial, walks: [Sheet]) {
+pub view PlotsScreen(trial: Trial, trait: Trait, walks: [Sheet]) {
   var chosen: Int? = none
   live reports = agreement.reports(trial, walks)
   live odd = agreement.odd_ones(@reports)
@@ -24,7 +26,7 @@ pub view PlotsScreen(trial: Trial, walks: [Sheet]) {
 
   <header>
     <hgroup>
-      <p class="eyebrow">"Plots"</p>
+      <p class="eyebrow">"Plots"<ShownTrait/></p>
       <h1>{headline(@reports, @odd.size)}</h1>
       <p>
         "The bars show how far a plot was from the others of its grass on each walk. It's flagged if it's "
@@ -66,7 +68,7 @@ pub view PlotsScreen(trial: Trial, walks: [Sheet]) {
         }
       </ul>
     </section>
-    <Strays trial={trial} reports={@reports}/>
+    <Strays trial={trial} trait={trait} reports={@reports}/>
   </div>
 }
 
@@ -118,7 +120,7 @@ fn bars(report: Report) -> Text {
   path
 }
 
-view Strays(trial: Trial, reports: [Report]) {
+view Strays(trial: Trial, trait: Trait, reports: [Report]) {
   live strays = agreement.strays(trial, reports)
 
   <section>
@@ -130,7 +132,7 @@ view Strays(trial: Trial, reports: [Report]) {
       for (plot, stray) in @strays key (plot.number(), stray.walk_id) {
         <li>
           <div>
-            <a href="?walk={stray.walk_id}&plot={plot.number()}">
+            <a href="?walk={stray.walk_id}&plot={plot.number()}&trait={trait.id}">
               "Plot {plot.number()} got {stray.score} from {stray.rater}"
             </a>
             <small>"{trial.field.grasses[plot.grass]}, {locale.date(stray.date)}"</small>

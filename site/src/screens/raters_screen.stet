@@ -7,6 +7,7 @@ import ../rules/sheet { Sheet }
 import ../rules/standings { Standings }
 import ../rules/trial { Trial }
 import ./polish_picture { PolishPicture }
+import ./trait_choice { ShownTrait }
 
 pub view RatersScreen(trial: Trial, walks: [Sheet]) {
   live counted = walks.filter(walk => not walk.is_set_aside)
@@ -18,7 +19,7 @@ pub view RatersScreen(trial: Trial, walks: [Sheet]) {
 
   <header>
     <hgroup>
-      <p class="eyebrow">"Raters"</p>
+      <p class="eyebrow">"Raters"<ShownTrait/></p>
       <h1>{headline(@people)}</h1>
       <p>
         "A rater's lean is found from the weeks in which someone else walked too, once such weeks "

@@ -3,7 +3,9 @@ import extra/data_table { column }
 import ../parts/figures { Lead }
 import ../rules/points { Points }
 import ../rules/recovery { Comeback, Recovery, close_enough }
+import ../rules/traits { Trait, quality }
 import ../rules/trial { Trial }
+import ../rules/walk { least_alive }
 
 data Row {
   grass: Int,
@@ -19,7 +21,7 @@ data Row {
 
 pub Row is fields.Fields
 
-pub view RecoveryTable(trial: Trial, recoveries: [Recovery]) {
+pub view RecoveryTable(trial: Trial, trait: Trait, recoveries: [Recovery]) {
   live columns = [
     column("name", "Grass", cell_class: "title"),
     column("before", "Before"),
@@ -30,7 +32,7 @@ pub view RecoveryTable(trial: Trial, recoveries: [Recovery]) {
     column("days", "Back to within {close_enough}", cell_class: "half"),
   ]
   live table = data_table.table(
-    recoveries.map(it => row_for(trial, it)),
+    recoveries.map(it => row_for(trial, trait, it)),
     row => "{row.grass}",
     @columns,
     default_sort: "-after",
@@ -53,7 +55,7 @@ pub view RecoveryTable(trial: Trial, recoveries: [Recovery]) {
   if @table.page_count > 1 { <data_table.Footer table={@table}/> }
 }
 
-fn row_for(trial: Trial, recovery: Recovery) -> Row {
+fn row_for(trial: Trial, trait: Trait, recovery: Recovery) -> Row {
   Row {
     grass: recovery.grass,
     name: trial.field.grasses[recovery.grass],
@@ -63,16 +65,17 @@ fn row_for(trial: Trial, recovery: Recovery) -> Row {
     loss: recovery.loss(),
     net_change: recovery.net_change(),
     days: if recovery.comeback is :by_day(day) { day } else { none },
-    comeback: describe(recovery.comeback),
+    comeback: describe(recovery.comeback, trait),
   }
 }
 
-fn describe(comeback: Comeback) -> Text {
+fn describe(comeback: Comeback, trait: Trait) -> Text {
   match comeback {
     :by_day(day) => "By day {day}"
     :not_by_day(day) => "Not by day {day}"
     :fell_again(day) => "Fell again by day {day}"
-    :dead_before => "Dead before it"
+    :dead_before if trait == quality => "Dead before it"
+    :dead_before => "Under {least_alive} before it"
     :unknown => "–"
   }
 }

@@ -4,12 +4,14 @@ import ../rules/ratings { Ratings }
 import ../rules/seasons { Season, Seasons, far_behind }
 import ../rules/sheet { Sheet }
 import ../rules/standings { Standing, Standings, min_scores, min_walks }
+import ../rules/traits { Trait, quality }
 import ../rules/trial { Trial }
 import ../rules/walk { least_alive }
 import ./season_chart { SeasonChart }
 import ./standings_table { StandingsTable }
+import ./trait_choice { ShownTrait }
 
-pub view StandingsScreen(trial: Trial, walks: [Sheet]) {
+pub view StandingsScreen(trial: Trial, trait: Trait, walks: [Sheet]) {
   live overall = Standings.of(Ratings.of(trial, walks))
   live by_season = Seasons.of(trial, walks)
   live ranked = @overall.in_order().filter(it => it.lead() is not none)
@@ -19,8 +21,8 @@ pub view StandingsScreen(trial: Trial, walks: [Sheet]) {
 
   <header>
     <hgroup>
-      <p class="eyebrow">"Standings"</p>
-      <h1>{headline(trial, @ranked, @holding, @by_season)}</h1>
+      <p class="eyebrow">"Standings"<ShownTrait/></p>
+      <h1>{headline(trial, trait, @ranked, @holding, @by_season)}</h1>
       <p id="summary">{summary(@overall)}</p>
     </hgroup>
   </header>
@@ -50,11 +52,19 @@ pub view StandingsScreen(trial: Trial, walks: [Sheet]) {
   if not @unranked.is_empty() { <Unranked trial={trial} grasses={@unranked}/> }
 }
 
-fn headline(trial: Trial, ranked: [Standing], holding: [Standing], by_season: Seasons) -> Text {
+fn headline(
+  trial: Trial,
+  trait: Trait,
+  ranked: [Standing],
+  holding: [Standing],
+  by_season: Seasons,
+) -> Text {
   names = holding.map(it => trial.field.grasses[it.grass])
   unranked_seasons = Season.all.filter(season => not by_season.has_ranks(season))
   if ranked.is_empty() {
     "No grass can be ranked yet"
+  } else if trait != quality {
+    first_rank(trial, trait, ranked)
   } else if not unranked_seasons.is_empty() {
     "Still waiting for {locale.list(unranked_seasons.map(season => Text(season.name)))}"
   } else {
@@ -64,6 +74,17 @@ fn headline(trial: Trial, ranked: [Standing], holding: [Standing], by_season: Se
       2..=4 => "{locale.list(names)} hold up through every season"
       else => "{names.size} grasses hold up through every season"
     }
+  }
+}
+
+// Some traits are only scored in one season, so no grass could hold up in them.
+fn first_rank(trial: Trial, trait: Trait, ranked: [Standing]) -> Text {
+  names =
+    ranked.filter(it => it.lead() == ranked[0].lead()).map(it => trial.field.grasses[it.grass])
+  match names.size {
+    1 => "{names[0]} leads in {trait.name}"
+    2..=4 => "{locale.list(names)} lead in {trait.name}"
+    else => "{names.size} grasses lead in {trait.name}"
   }
 }
 

@@ -1,0 +1,144 @@
+import json
+import test_tabs { BrowserTab, css, open_tab, role }
+import ../helpers { heading, old_trial, old_walk, open_with, rows, start_walk, with_traits }
+import ../rules/helpers as rule_helpers { day, walk_of }
+import ../rules/trial { Drought, Trial }
+
+with test_tabs
+
+fn choose(tab: BrowserTab, trait: Str) { tab.click(css(".segmented button", text: trait)) }
+
+fn eyebrow(tab: BrowserTab) -> Text { tab.texts(css(".eyebrow")).join("") }
+
+// The marks for both rows, in Quality and in Color.
+fn both(quality: Str, color: Str) -> Text { "Quality: {quality} {quality}, Color: {color} {color}" }
+
+fn open_april(first: Str, second: Str) -> BrowserTab {
+  open_with(with_traits(["Color"]), [("2025-04-01", "Ada", first), ("2025-04-08", "Ada", second)])
+}
+
+fn ranks(tab: BrowserTab) -> List<Text> {
+  rows(tab, "standings").map(row => Text(row.cut_text(" Not yet").0.cut_text(" Weakest").0))
+}
+
+test "a trial from before there were traits has the same figures, and none to choose" {
+  tab = open_tab("/")
+  tab.store_file("trials/trial", old_trial.bytes)
+  for date in ["2025-04-01", "2025-04-08"] { tab.store_file("walks/{date}", old_walk(date).bytes) }
+  tab.store(:local, "open trial", "trial")
+  tab.reload()
+  expect ranks(tab) == ["Bent 1 8.0", "Fescue 2 6.0", "Rye 3 4.0"]
+  expect tab.count(css(".alert, .segmented")) == 0 and not tab.screen().contains("Quality")
+  tab.click("Walks")
+  expect rows(tab, "walks") == ["Apr 8, 2025 Ada 6 0 Complete", "Apr 1, 2025 Ada 6 0 Complete"]
+}
+
+test "each trait has its own standings, and outside Quality the heading names the first rank" {
+  tab = open_april(both("864", "357"), both("864", "357"))
+  expect heading(tab) == "Still waiting for summer, autumn, and winter"
+  expect eyebrow(tab) == "Standings · Quality" and ranks(tab)[0] == "Bent 1 8.0"
+  choose(tab, "Color")
+  expect heading(tab) == "Rye leads in Color" and eyebrow(tab) == "Standings · Color"
+  expect ranks(tab) == ["Rye 1 7.0", "Fescue 2 5.0", "Bent 3 3.0"]
+  tab.click(css("#standings a", text: "Rye"))
+  expect eyebrow(tab) == "All grasses · Color"
+  expect rows(tab, "scores") == ["Apr 8, 2025 Ada 7 7 +2.0", "Apr 1, 2025 Ada 7 7 +2.0"]
+}
+
+test "the heading names all that share the first rank, or says that there's none" {
+  (color, headline) =
+    each(("757", "Bent and Rye lead in Color"), ("xxx", "No grass can be ranked yet"))
+  tab = open_april(both("864", color), both("864", color))
+  choose(tab, "Color")
+  expect heading(tab) == headline
+}
+
+test "a skip can leave a grass short in one trait alone" {
+  tab = open_april(both("864", "357"), "Quality: 864 864, Color: 357 35x")
+  expect ranks(tab) == ["Bent 1 8.0", "Fescue 2 6.0", "Rye 3 4.0"]
+  choose(tab, "Color")
+  expect ranks(tab) == ["Fescue 1 5.0", "Bent 2 3.0"]
+  expect tab.texts(css("#unranked li")) == ["Rye 3 scores on 2 walks Too few scores"]
+}
+
+test "each trait has its own leans, and the choice lasts except in a trial that lacks it" {
+  (usual, bos) = (both("874", "456"), both("652", "567"))
+  tab = open_with(
+    with_traits(["Color"]),
+    [("2025-04-01", "Ada", usual), ("2025-04-02", "Bo", bos), ("2025-04-03", "Cy", usual)],
+    "/?view=raters",
+  )
+  expect tab.texts(css("#leans li")) == ["Bo 1 walk −2.0", "Ada 1 walk 0.0", "Cy 1 walk 0.0"]
+  choose(tab, "Color")
+  expect tab.texts(css("#leans li")) == ["Ada 1 walk 0.0", "Cy 1 walk 0.0", "Bo 1 walk +1.0"]
+  expect eyebrow(tab) == "Raters · Color"
+  tab.click("Standings")
+  tab.reload()
+  expect heading(tab) == "Rye leads in Color"
+
+  for (added, shown) in [("Disease", "Quality"), ("COLOR", "COLOR")] {
+    other = Trial { ..with_traits([added]), id: added }
+    tab.store_file("trials/{other.id}", json.encode(other).bytes)
+    tab.store(:local, "open trial", other.id)
+    tab.reload()
+    expect eyebrow(tab) == "Standings · {shown}"
+  }
+}
+
+fn comebacks(tab: BrowserTab) -> List<Text> { tab.texts(css("#recovery tbody td:last-child")) }
+
+test "a drought is judged in each trait, and a walk for one leaves the other as it was" {
+  july = Drought { first_day: day("2025-07-01"), last_day: day("2025-07-31") }
+  trial = Trial { ..with_traits(["Color"]), droughts: [july] }
+  walks = [
+    ("2025-06-10", both("876", "761")), ("2025-06-24", both("876", "761")),
+    ("2025-07-15", both("654", "431")), ("2025-07-29", both("654", "431")),
+    ("2025-08-14", both("876", "741")), ("2025-08-28", both("876", "761")),
+  ]
+  tab = open_with(trial, walks.map(it => (it.0[..], "Ada", it.1[..])), "/?view=drought")
+  expect comebacks(tab) == ["By day 14", "By day 14", "By day 14"]
+  in_quality = tab.screen()
+  choose(tab, "Color")
+  expect comebacks(tab) == ["By day 14", "By day 28", "Under 2.0 before it"]
+  expect eyebrow(tab) == "Drought · Color" and not tab.screen().lower_ascii().contains("dead")
+
+  dis = walk_of(trial, "2025-08-20", "Di", "Color: 771 771")
+  tab.store_file("walks/{dis.id}", json.encode(dis).bytes)
+  tab.reload()
+  expect comebacks(tab) == ["–", "–", "Under 2.0 before it"]
+  choose(tab, "Quality")
+  expect tab.screen() == in_quality
+}
+
+fn open_three_walks(last: Str) -> BrowserTab {
+  marks = "Quality: 864 864, Color: 353 357"
+  walks: List<(Str, Str, Str)> = [
+    ("2025-04-01", "Ada", marks),
+    ("2025-04-08", "Ada", marks),
+    ("2025-04-15", "Ada", last),
+  ]
+  open_with(with_traits(["Color"]), walks, "/?view=plots")
+}
+
+test "plots disagree in one trait, and one that's set aside is left out of all" {
+  tab = open_three_walks("Quality: 864 864, Color: 353 357")
+  expect heading(tab) == "No plot disagrees with the others of its grass"
+  choose(tab, "Color")
+  expect tab.texts(css(".tile b")) == ["0.0", "0.0", "−4.0", "0.0", "0.0", "+4.0"]
+  expect tab.texts(css("#odd button")) == ["Plot 103, Rye", "Plot 203, Rye"]
+  expect eyebrow(tab) == "Plots · Color"
+  tab.click("Set this plot aside")
+  tab.click("Standings")
+  for trait in ["Color", "Quality"] {
+    choose(tab, trait)
+    expect tab.texts(css("#unranked li")) == ["Rye 3 scores on 3 walks Too few scores"]
+  }
+}
+
+test "a stray score leads to its own trait" {
+  tab = open_three_walks("Quality: 864 864, Color: 313 357")
+  choose(tab, "Color")
+  tab.click("Plot 102 got 1 from Ada")
+  tab.click("Score 5")
+  expect tab.texts(css(".tile"))[1] == "102 6 5*"
+}
