@@ -1,5 +1,6 @@
 // The first screen, which says which grasses hold up through every season.
 import locale
+import ../book
 import ../rules/ratings { Ratings }
 import ../rules/seasons { Season, Seasons, far_behind }
 import ../rules/sheet { Sheet }
@@ -8,6 +9,7 @@ import ../rules/traits { Trait, quality }
 import ../rules/trial { Trial }
 import ../rules/walk { least_alive }
 import ./season_chart { SeasonChart }
+import ./side_by_side_table { SideBySideTable }
 import ./standings_table { StandingsTable }
 import ./trait_choice { ShownTrait }
 
@@ -50,6 +52,9 @@ pub view StandingsScreen(trial: Trial, trait: Trait, walks: [Sheet]) {
     </section>
   }
   if not @unranked.is_empty() { <Unranked trial={trial} grasses={@unranked}/> }
+  if book.traits.size > 1 {
+    <SideBySideTable trial={trial}/>
+  }
 }
 
 fn headline(
