@@ -14,6 +14,7 @@
 main.flow { max-width: 74rem }
 h1 { font-size: clamp(1.55rem, 3.4vw, 2.15rem); line-height: 1.15; text-wrap: balance }
 h2 { font-size: 1.25rem }
+hgroup { min-width: 0; overflow-wrap: anywhere }
 hgroup p, p.muted { max-width: 46rem }
 
 .brand { font-family: var(--font-heading); font-size: 1.1rem }

@@ -1,5 +1,7 @@
 import test_tabs { BrowserTab, css, open_tab, role }
-import ./helpers { heading, open_with, rows, small_trial, small_year, style }
+import ./helpers {
+  heading, open_with, rows, small_trial, small_year, start_walk, style, with_traits,
+}
 import ./rules/helpers as rule_helpers { day }
 import ./rules/trial { Drought }
 
@@ -79,7 +81,7 @@ test "if no trial can be read, one can still be set up" {
 test "a link to a walk of another trial leads back to that trial" {
   tab = open_with(small_trial(), small_year, "/?walk=sample-2025-12-01")
   tab.click("Done")
-  expect heading(tab) == "45 walks by 5 raters"
+  expect heading(tab) == "63 walks by 5 raters"
 }
 
 test "every screen fits a phone and a tablet" {
@@ -93,6 +95,36 @@ test "every screen fits a phone and a tablet" {
     tab.visit("/?{query}")
     expect not tab.overflows_horizontally(css("html"))
   }
+}
+
+test "many traits, one with a long name, still fit a phone" {
+  set_time_limit(3m)
+  long = "Resistance".repeat(6)
+  walks: List<(Str, Str, Str)> = [("2025-04-01", "Ada", "Quality: 8, Color: 3")]
+  tab = open_with(with_traits(["Color", "Density", "Brown patch", long]), walks)
+  tab.resize(360, 740)
+  tab.click(css(".segmented button", text: long))
+  expect not tab.overflows_horizontally(css("html"))
+  tab.visit("/?view=trial")
+  expect not tab.overflows_horizontally(css("html"))
+  start_walk(tab, "Bo", ["Color", long])
+  for _ in 0..3 {
+    tab.press("5")
+    expect not tab.overflows_horizontally(css("html"))
+  }
+
+  tab.click("Done")
+  expect not tab.overflows_horizontally(css("html"))
+}
+
+test "nothing that's clicked or typed at random breaks a trial with several traits" {
+  set_time_limit(3m)
+  walks: List<(Str, Str, Str)> = [
+    ("2025-04-01", "Ada", "Quality: 864 864, Color: 357 357"),
+    ("2025-04-02", "Bo", "Color: 357 35x"),
+  ]
+  tab = open_with(with_traits(["Color", "Disease"]), walks, each("/", "/?view=trial"))
+  tab.run_random_steps(40)
 }
 
 test "nothing that's clicked or typed at random breaks the page" {

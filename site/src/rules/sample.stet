@@ -5,30 +5,31 @@ import time
 import ./field { Plot }
 import ./layout
 import ./seasons
-import ./traits { quality }
+import ./traits { Trait, quality }
 import ./trial { Drought, Trial }
 import ./walk { Score, Walk }
 
 pub const id = "sample"
 
 // `quality` is for spring, summer, autumn and winter. A drought costs a grass up to `wilt` points,
-// and it takes `days_to_heal` to get them back.
-table Grass  | label: Str   | quality: [F64; 4]    | wilt: F64 | days_to_heal: F64 {
-  bellwether | "Bellwether" | [7.1, 7.0, 7.2, 6.2] | 1.7       | 20.0
-  ironside   | "Ironside"   | [6.5, 7.2, 6.7, 5.6] | 0.9       | 30.0
-  kestrel    | "Kestrel"    | [7.7, 6.0, 7.5, 5.8] | 3.5       | 26.0
-  larkspur   | "Larkspur"   | [6.8, 5.7, 6.1, 4.6] | 2.7       | 70.0
-  marram     | "Marram"     | [5.4, 6.8, 5.9, 4.2] | 1.1       | 22.0
-  northgate  | "Northgate"  | [6.1, 5.4, 6.6, 6.6] | 2.9       | 45.0
-  old_common | "Old Common" | [4.6, 4.9, 4.8, 3.7] | 2.4       | 110.0
-  pennywort  | "Pennywort"  | [5.7, 5.8, 5.4, 4.9] | 2.2       | 55.0
-  quickstep  | "Quickstep"  | [7.3, 5.9, 5.6, 4.0] | 3.2       | 150.0
-  saltmarsh  | "Saltmarsh"  | [5.1, 6.4, 6.3, 5.2] | 1.6       | 34.0
-  tamarack   | "Tamarack"   | [6.6, 6.7, 6.9, 5.5] | 2.0       | 28.0
-  vesper     | "Vesper"     | [5.9, 7.3, 5.8, 3.2] | 1.2       | 40.0
+// and it takes `days_to_heal` to get them back. `color` is the same all year, but for half of that
+// loss.
+table Grass  | label: Str   | quality: [F64; 4]    | wilt: F64 | days_to_heal: F64 | color: F64 {
+  bellwether | "Bellwether" | [7.1, 7.0, 7.2, 6.2] | 1.7       | 20.0              | 6.4
+  ironside   | "Ironside"   | [6.5, 7.2, 6.7, 5.6] | 0.9       | 30.0              | 5.6
+  kestrel    | "Kestrel"    | [7.7, 6.0, 7.5, 5.8] | 3.5       | 26.0              | 7.9
+  larkspur   | "Larkspur"   | [6.8, 5.7, 6.1, 4.6] | 2.7       | 70.0              | 6.9
+  marram     | "Marram"     | [5.4, 6.8, 5.9, 4.2] | 1.1       | 22.0              | 4.4
+  northgate  | "Northgate"  | [6.1, 5.4, 6.6, 6.6] | 2.9       | 45.0              | 7.1
+  old_common | "Old Common" | [4.6, 4.9, 4.8, 3.7] | 2.4       | 110.0             | 4.7
+  pennywort  | "Pennywort"  | [5.7, 5.8, 5.4, 4.9] | 2.2       | 55.0              | 5.9
+  quickstep  | "Quickstep"  | [7.3, 5.9, 5.6, 4.0] | 3.2       | 150.0             | 6.7
+  saltmarsh  | "Saltmarsh"  | [5.1, 6.4, 6.3, 5.2] | 1.6       | 34.0              | 5.1
+  tamarack   | "Tamarack"   | [6.6, 6.7, 6.9, 5.5] | 2.0       | 28.0              | 6.1
+  vesper     | "Vesper"     | [5.9, 7.3, 5.8, 3.2] | 1.2       | 40.0              | 5.4
   // These two are in a nursery row, which the usual walks skip.
-  tf_207     | "TF-207"     | [6.5, 6.5, 6.5, 6.5] | 2.0       | 30.0
-  tf_311     | "TF-311"     | [6.0, 6.0, 6.0, 6.0] | 2.0       | 30.0
+  tf_207     | "TF-207"     | [6.5, 6.5, 6.5, 6.5] | 2.0       | 30.0              | 6.0
+  tf_311     | "TF-311"     | [6.0, 6.0, 6.0, 6.0] | 2.0       | 30.0              | 6.0
 }
 
 table Person | label: Str | lean: F64 {
@@ -47,6 +48,8 @@ const map = """
   -, -, -, -, TF-311, TF-311, TF-207, TF-207, TF-207
   """
 
+const color = Trait.named("Color")
+
 const nursery_row = 5
 const compacted_plot = 304
 const leaky_plot = 403
@@ -61,7 +64,9 @@ fn drought() -> Drought {
 
 pub fn sample_trial() -> Trial {
   field = layout.read_map(map) catch _ { panic("the sample's map is valid") }
-  Trial { id, name: "Sample: lawn grasses", field, droughts: [drought()] }
+  var trial = Trial { id, name: "Sample: lawn grasses", field, droughts: [drought()] }
+  _ = trial.added_traits.add(color.name)
+  trial
 }
 
 // `from` and `to` are steps of the route. The nursery is its last five.
@@ -103,7 +108,31 @@ fn days_in(days: Int) -> time.Date {
 pub fn sample_walks() -> List<Walk> {
   trial = sample_trial()
   var rng = random.new(7)
-  schedule().map(visit => walk_for(trial, visit, edit rng))
+  for_quality = schedule().map(visit => walk_for(trial, visit, edit rng))
+
+  // Color has walks of its own, so that the others still match a backup of the sample without it.
+  growing = schedule().filter(it => 5 <= it.day.month <= 9 and it.outing is :usual)
+  for_quality + growing.map(visit => color_walk_for(trial, visit, edit rng))
+}
+
+fn color_walk_for(trial: Trial, visit: Visit, edit rng: random.Rng) -> Walk {
+  day = visit.day.plus_days(2) else panic("that's in 2026")
+
+  // Only two people score Color, and they share enough weeks to have leans.
+  person: Person = if visit.day.weekday() == 1 { :ines } else { :marcus }
+  var walk = Walk("{id}-{day}", id, [color.id], day, person.label)
+  for plot in trial.route.through(trial.field) {
+    grass = grass_in(trial, plot)
+    seen = grass.color - grass.wilt * stress(grass, day) / 2.0 + person.lean + 0.33 * rng.normal()
+    score = Score(seen.round().to_int_clamped(1, 9))
+    walk.enter(
+      color.id,
+      plot.number(),
+      if plot.row == nursery_row { :skipped } else { :scored(score) },
+    )
+  }
+
+  walk
 }
 
 fn walk_for(trial: Trial, visit: Visit, edit rng: random.Rng) -> Walk {

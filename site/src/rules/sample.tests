@@ -1,8 +1,12 @@
+import codec
+import json
+import sha256
 import ./helpers { sample_sheets }
 import ./points
 import ./raters
 import ./ratings { Ratings }
 import ./seasons { Seasons }
+import ./sheet { sheets_in }
 import ./standings { Standings }
 
 fn overall() -> Standings { Standings.of(Ratings.of(sample_trial(), sample_sheets())) }
@@ -30,4 +34,16 @@ test "each rater's planted lean is found, to within a third of a point" {
 
 test "no two walks have the same id" {
   expect Set.of(sample_walks().map(walk => walk.id)).size == sample_walks().size
+}
+
+test "the sample's Quality marks are those that it had before it had Color" {
+  marks = json.encode(sample_sheets().map(it => it.marks))
+  expect codec.hex(sha256.sha256(marks))
+    == "079e89bd0f6eef92c36f9167332d88f9b0160e3928305f6c82258fd547282eed"
+  expect sample_walks().all(walk => walk.marks.size == 1)
+}
+
+test "the grass that was planted with the best color leads in it" {
+  found = Standings.of(Ratings.of(sample_trial(), sheets_in(color.id, sample_walks())))
+  expect sample_trial().field.grasses[found.in_order()[0].grass] == "Kestrel"
 }

@@ -19,7 +19,7 @@ h1 { font-size: 1.5rem }
 .trait.color-2 { background: #a3195b }
 .trait.color-3 { background: #0b6470 }
 .trait.color-4 { background: #6431b5 }
-#news { min-height: 1.5em; text-align: center }
+#news { min-height: 1.5em; overflow-wrap: anywhere; text-align: center }
 
 @media (max-width: 50rem) {
   .scoring { grid-template-columns: minmax(0, 1fr); gap: .85rem }

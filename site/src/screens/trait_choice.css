@@ -1,2 +1,2 @@
 .segmented { flex-wrap: wrap; max-width: 100% }
-button { height: auto; white-space: normal; overflow-wrap: anywhere }
+button { flex: 0 1 auto; height: auto; white-space: normal; overflow-wrap: anywhere }

@@ -23,7 +23,7 @@ test "a trial made from a map is empty, is kept, and leaves the sample alone" {
   tab.click("Trials")
   tab.click("Sample: lawn grasses")
   tab.click("Walks")
-  expect heading(tab) == "45 walks by 5 raters"
+  expect heading(tab) == "63 walks by 5 raters"
 }
 
 test "a trial needs a name and two grasses, and what was typed is kept" {

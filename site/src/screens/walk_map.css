@@ -1,5 +1,5 @@
 .overview { display: grid; grid-template-columns: minmax(0, 1fr); gap: .85rem }
-p { margin: 0 }
+p { margin: 0; overflow-wrap: anywhere }
 
 .progress { display: flex; flex-wrap: wrap; justify-content: space-between; gap: .4rem 1rem; font-size: .9rem }
 .progress progress { width: 100% }
