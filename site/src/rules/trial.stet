@@ -42,7 +42,10 @@ pub fn Trial.traits(self, walks: [Walk]) -> List<Trait> {
   }
 
   var all = [quality] + @added_traits.names.map(name => Trait.named(name))
-  for id in walks.flat_map(walk => walk.marks.keys()) {
+  walked = walks.flat_map(walk => walk.marks.keys())
+  for at, id in walked {
+    invariant every done in walked[..at] { all.any(it => it.id == done) }
+
     if not all.any(it => it.id == id) { all.push(Trait { id, name: id }) }
   }
 

@@ -167,7 +167,20 @@ pub fn Walk.skip_rest(edit self, plot: Int) {
     }
   }
 
-  for trait in @marks.keys() {
+  traits = @marks.keys()
+  for at, trait in traits {
+    invariant every it: Text {
+      every other: Int {
+        spec was = (old self).history(it, other)
+        @history(it, other)
+          == if traits[..at].has(it) and other == plot and was.is_empty() {
+            [Mark.skipped]
+          } else {
+            was
+          }
+      }
+    }
+
     if @mark(trait, plot) is none { @enter(trait, plot, :skipped) }
   }
 }
@@ -239,14 +252,40 @@ pub fn Walk.catch_up(edit self, other: Walk) -> Bool {
   }
 
   var do_all_agree = true
-  for trait, theirs in other.marks {
-    if not @catch_up_in(trait, theirs) { do_all_agree = false }
+  for trait, _ in other.marks {
+    invariant has_same_traits(old self, self) and keeps_marks(old self, self)
+    invariant do_all_agree
+      == every done: Text { _rest.has(done) or agree_in(done, old self, other) }
+    invariant every it: Text {
+      if not _rest.has(it) and agree_in(it, old self, other) {
+        has_longer_of(it, self, old self, other)
+      } else {
+        identical(@marks.get(it), (old self).marks.get(it))
+      }
+    }
+
+    if not @catch_up_in(trait, other) { do_all_agree = false }
   }
 
   do_all_agree
 }
 
-fn Walk.catch_up_in(edit self, trait: Str, theirs: Marks) -> Bool {
+spec fn has_longer_of(trait: Str, now: Walk, a: Walk, b: Walk) -> Bool {
+  every plot: Int {
+    spec (first, second) = (a.history(trait, plot), b.history(trait, plot))
+    now.history(trait, plot) == if first.size < second.size { second } else { first }
+  }
+}
+
+fn Walk.catch_up_in(edit self, trait: Str, other: Walk) -> Bool {
+  proved require @has(trait)
+  claim result == agree_in(trait, old self, other)
+  claim if result { has_longer_of(trait, self, old self, other) } else { identical(self, old self) }
+  claim every it: Text {
+    it == trait or identical(@marks.get(it), (old self).marks.get(it))
+  }
+
+  theirs = other.marks.get(trait) else return true
   if not theirs.all(
     (plot, history) => history.starts_with(@history(trait, plot))
       or @history(trait, plot).starts_with(history)

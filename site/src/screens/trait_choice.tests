@@ -1,4 +1,5 @@
 import json
+import random
 import test_tabs { BrowserTab, css, open_tab, role }
 import ../helpers { heading, old_trial, old_walk, open_with, rows, start_walk, with_traits }
 import ../rules/helpers as rule_helpers { day, walk_of }
@@ -141,4 +142,51 @@ test "a stray score leads to its own trait" {
   tab.click("Plot 102 got 1 from Ada")
   tab.click("Score 5")
   expect tab.texts(css(".tile"))[1] == "102 6 5*"
+}
+
+// All the figures on the screens that show results, without the words around them.
+fn figures(tab: BrowserTab) -> List<Text> {
+  ["/", "/?view=drought", "/?view=plots", "/?view=raters", "/?grass=2"].flat_map(address => {
+    tab.visit(address)
+    tab.texts(
+      css(
+        "#summary, #standings tr, #unranked li, #recovery td:not(:last-child), .tile b, #strays li, #leans li, .initials, #scores tr"
+      )
+    )
+  })
+}
+
+test "each trait's figures are those of a trial that was scored for it alone" {
+  set_time_limit(3m)
+  var rng = random.new(each(0..3))
+  july = Drought { first_day: day("2025-07-01"), last_day: day("2025-07-31") }
+  dates = ["06-10", "06-11", "06-24", "07-15", "07-16", "07-29", "08-14", "08-15", "08-28"]
+  var together = List<(Text, Text, Text)>(), apart = Map<Text, List<(Text, Text, Text)>>()
+  for date in dates {
+    (rater, left_out) = (["Ada", "Bo"][rng.below(2)], rng.below(6))
+    var parts = List<Text>()
+    for at, trait in ["Quality", "Color"] {
+      if at == left_out { continue }
+      marks = List
+        .filled_by(6, _ => ["1", "3", "4", "5", "5", "6", "7", "8", "9", "x", "."][rng.below(11)])
+        .join("")
+      parts.push("{trait}: {marks}")
+      apart.get_or_insert(trait, []).push(("2025-{date}", rater, marks))
+    }
+
+    together.push(("2025-{date}", rater, parts.join(",")))
+  }
+
+  trait = each("Quality", "Color")
+  alone = open_with(
+    Trial { ..with_traits([]), id: "alone", droughts: [july] },
+    apart[trait].map(it => (it.0[..], it.1[..], it.2[..])),
+  )
+  expected = figures(alone)
+  tab = open_with(
+    Trial { ..with_traits(["Color"]), droughts: [july] },
+    together.map(it => (it.0[..], it.1[..], it.2[..])),
+  )
+  choose(tab, trait)
+  expect figures(tab) == expected and expected.size > 20
 }
