@@ -4,7 +4,7 @@ import ../shelf
 import ../parts/field_map { FieldMap }
 import ../rules/field { Field, Plot }
 import ../rules/traits { Trait }
-import ../rules/walk { Walk }
+import ../rules/walk { Mark, Walk }
 
 // This includes the gap, and matches `.field-map` in style.css.
 const narrowest_tile_pixels = 38
@@ -27,8 +27,8 @@ pub view WalkMap(field: Field, walk: Walk, traits: [Trait], current: Plot?, on.c
       view tile(plot) {
         <Tile
           number={plot.number()}
-          walk={walk}
           traits={traits}
+          histories={traits.map(trait => walk.history(trait.id, plot.number()).list())}
           is_current={current == plot}
           on.choose={on.choose(plot)}
         />
@@ -58,19 +58,18 @@ view Progress(walk: Walk, steps: Int) {
 }
 
 // With one trait, the whole tile takes its mark's color. With more, each has a line of its own.
-view Tile(number: Int, walk: Walk, traits: [Trait], is_current: Bool, on.choose) {
-  live only_mark = if traits is [only] { walk.mark(only.id, number) } else { none }
+view Tile(number: Int, traits: [Trait], histories: List<List<Mark>>, is_current: Bool, on.choose) {
+  live only_mark = if histories is [only] { only.last() } else { none }
 
   <button
     class="plain tile score-{@only_mark?.score() else 0}"
     class.skipped={@only_mark is some(:skipped)}
-    aria-label="Plot {number}: {describe(walk, traits, number)}"
+    aria-label="Plot {number}: {describe(traits, histories)}"
     aria-current={is_current}
     on.click={on.choose()}
   >
     <small>"{number}"</small>
-    for trait in traits {
-      history = walk.history(trait.id, number)
+    for at, history in histories key at {
       <b class="score-{history.last()?.score() else 0}">
         match history.last() {
           some(:scored(score)) => "{score}"
@@ -83,11 +82,8 @@ view Tile(number: Int, walk: Walk, traits: [Trait], is_current: Bool, on.choose)
   </button>
 }
 
-fn describe(walk: Walk, traits: [Trait], plot: Int) -> Text {
-  traits
-    .map(trait => {
-      mark = walk.mark(trait.id, plot)?.describe() else "not reached"
-      if traits.size > 1 { "{trait.name} {mark}" } else { mark }
-    })
-    .join(", ")
+fn describe(traits: [Trait], histories: [List<Mark>]) -> Text {
+  marks = histories.map(history => history.last()?.describe() else "not reached")
+  if marks is [only] { return only }
+  List.filled_by(marks.size, at => "{traits[at].name} {marks[at]}").join(", ")
 }
