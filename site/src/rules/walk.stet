@@ -253,6 +253,7 @@ pub fn Walk.catch_up(edit self, other: Walk) -> Bool {
 
   var do_all_agree = true
   for trait, _ in other.marks {
+    // Each trait that's done has been merged if the copies agree in it, and the rest are untouched.
     invariant has_same_traits(old self, self) and keeps_marks(old self, self)
     invariant do_all_agree
       == every done: Text { _rest.has(done) or agree_in(done, old self, other) }
