@@ -8,7 +8,7 @@ import ./rules/left_behind { Difference, differences }
 import ./rules/sample
 import ./rules/traits { Refusal, Trait, quality }
 import ./rules/trial { Drought, Trial }
-import ./rules/walk { Mark, Walk, has_same_traits, keeps_marks, was_never_scored }
+import ./rules/walk { Mark, Walk, keeps_marks, was_never_scored }
 import ./shelf
 
 // These are only read as the page opens, so that two tabs can show different trials and traits.
@@ -86,12 +86,11 @@ pub fn change_trial(id: Str, change: fn(edit Trial)) {
 }
 
 fn change_walk(id: Str, change: fn(edit Walk)) {
-  // What replaces a saved walk has all of its marks and the same traits, and is in the same trial.
+  // What replaces a saved walk has all of its marks, and is in the same trial.
   claim before shelf.write_walk(key, now) {
     last shelf.has_records returned true
       and last shelf.read_walk(key) returned :found(was)
       and keeps_marks(was, now)
-      and has_same_traits(was, now)
       and now.id == was.id
       and now.trial_id == was.trial_id
   }

@@ -41,10 +41,24 @@ test "two copies of a walk are joined trait by trait" {
   expect mine.marks == sheet("Quality: 765, Color: 35.").marks
 }
 
-test "copies that have different traits differ" {
+test "copies don't differ just because their traits do, and my ticks stand" {
   var mine = sheet("Quality: 7.., Color: ...")
-  other = sheet(each("765", "Quality: 765, Disease: ...", "Quality: 765, Color: ..., Disease: ..."))
-  expect not mine.catch_up(other) and mine == sheet("Quality: 7.., Color: ...")
+  other = sheet(each("765", "Quality: 765, Disease: xx.", "Quality: 765, Color: ..., Disease: ..."))
+  expect mine.catch_up(other) and mine.marks == sheet("Quality: 765, Color: ...").marks
+}
+
+test "a trait that has had a score in the other copy joins mine, with its skips" {
+  var mine = sheet("7.."), other = sheet("Color: x3., Disease: 2..")
+  other.enter("disease", 101, :skipped)
+  expect mine.catch_up(other) and mine.marks.keys() == ["quality", "color", "disease"]
+  expect mine.marks.get("color") == other.marks.get("color")
+  expect mine.history("disease", 101) == [:scored(2), :skipped]
+}
+
+test "a trait joins even if the copies differ in another" {
+  var mine = sheet("7..")
+  expect not mine.catch_up(sheet("Quality: 65., Color: 3.."))
+  expect mine.marks == sheet("Quality: 7.., Color: 3..").marks
 }
 
 test "a spare's id is what it was before there were traits, and tells traits apart" {

@@ -47,10 +47,9 @@ pub type Walk {
   // The plot that was reached last. A correction doesn't move it.
   pub readonly latest_plot: Int? = none,
 }
-  // Whatever is done to a walk, each mark stays where it was entered, and its traits are fixed.
-  claim every method {
-    keeps_marks(old self, self) and has_same_traits(old self, self)
-  }
+  // Whatever is done to a walk, each mark stays where it was entered.
+  claim every method { keeps_marks(old self, self) }
+  claim every method except [catch_up] { has_same_traits(old self, self) }
 
 // A tab that still runs the page from before traits can't read this, and so can't save over it
 // without its other traits.
@@ -88,15 +87,30 @@ pub spec fn keeps_marks(was: Walk, now: Walk) -> Bool {
   }
 }
 
-pub spec fn has_same_traits(a: Walk, b: Walk) -> Bool {
+// Each trait keeps all of its marks, unless it never had a score and is no longer on the walk.
+pub spec fn keeps_scores(was: Walk, now: Walk) -> Bool {
+  every trait: Text {
+    if now.has(trait) {
+      every plot: Int {
+        now.history(trait, plot).starts_with(was.history(trait, plot))
+      }
+    } else {
+      was_never_scored_in(trait, was)
+    }
+  }
+}
+
+spec fn has_same_traits(a: Walk, b: Walk) -> Bool {
   every trait: Text { a.has(trait) == b.has(trait) }
 }
 
 pub spec fn was_never_scored(walk: Walk) -> Bool {
-  every trait: Text {
-    every plot: Int {
-      every mark in walk.history(trait, plot) { mark is :skipped }
-    }
+  every trait: Text { was_never_scored_in(trait, walk) }
+}
+
+pub spec fn was_never_scored_in(trait: Str, walk: Walk) -> Bool {
+  every plot: Int {
+    every mark in walk.history(trait, plot) { mark is :skipped }
   }
 }
 
@@ -211,6 +225,14 @@ pub fn Walk.is_blank(self) -> Bool {
   @marks.all((_, marks) => marks.all((_, history) => history.all(mark => mark is :skipped)))
 }
 
+// Whether a trait has ever had a score, even one that was taken back later.
+pub fn Walk.was_scored_in(self, trait: Str) -> Bool {
+  claim result == not was_never_scored_in(trait, self)
+
+  marks = @marks.get(trait) else return false
+  marks.any((_, history) => history.any(mark => mark is :scored(_)))
+}
+
 // Whether, on every plot, one copy's marks for a trait carry on from the other's.
 spec fn agree_in(trait: Str, a: Walk, b: Walk) -> Bool {
   every plot: Int {
@@ -220,16 +242,19 @@ spec fn agree_in(trait: Str, a: Walk, b: Walk) -> Bool {
 }
 
 // Takes the further marks that another device's copy of this walk has, in each trait in which the
-// two tell the same story. Returns false if they differ in any, or don't have the same traits.
+// two tell the same story. Returns false if they differ in any.
 pub fn Walk.catch_up(edit self, other: Walk) -> Bool {
-  claim result
-    == (has_same_traits(old self, other) and every trait: Text { agree_in(trait, old self, other) })
-  claim if result { keeps_marks(other, self) }
-  claim if not has_same_traits(old self, other) { identical(self, old self) }
+  claim result == every trait: Text { agree_in(trait, old self, other) }
+  claim if result { keeps_scores(other, self) }
+
+  // A trait that only the other copy has joins just if it has ever had a score there.
+  claim every trait: Text {
+    @has(trait) == ((old self).has(trait) or not was_never_scored_in(trait, other))
+  }
 
   // What becomes of a trait goes by that trait's marks alone.
   claim every trait: Text {
-    if has_same_traits(old self, other) and agree_in(trait, old self, other) {
+    if @has(trait) and agree_in(trait, old self, other) {
       every plot: Int {
         @history(trait, plot).starts_with(other.history(trait, plot))
       }
@@ -246,23 +271,27 @@ pub fn Walk.catch_up(edit self, other: Walk) -> Bool {
     }
   }
 
-  if not (@marks.all((trait, _) => other.has(trait))
-      and other.marks.all((trait, _) => @has(trait))) {
-    return false
-  }
-
   var do_all_agree = true
   for trait, _ in other.marks {
     // Each trait that's done has been merged if the copies agree in it, and the rest are untouched.
-    invariant has_same_traits(old self, self) and keeps_marks(old self, self)
+    invariant keeps_marks(old self, self)
+    invariant every it: Text {
+      @has(it) == ((old self).has(it) or (not _rest.has(it) and not was_never_scored_in(it, other)))
+    }
+
     invariant do_all_agree
       == every done: Text { _rest.has(done) or agree_in(done, old self, other) }
     invariant every it: Text {
-      if not _rest.has(it) and agree_in(it, old self, other) {
+      if not _rest.has(it) and @has(it) and agree_in(it, old self, other) {
         has_longer_of(it, self, old self, other)
       } else {
         identical(@marks.get(it), (old self).marks.get(it))
       }
+    }
+
+    if not @has(trait) {
+      if not other.was_scored_in(trait) { continue }
+      @marks[trait] = Map()
     }
 
     if not @catch_up_in(trait, other) { do_all_agree = false }
