@@ -75,6 +75,13 @@ pub fn resume_at(steps: [Step], walk: Walk) -> Size? {
   next_unmarked(steps, walk, from) else next_unmarked(steps, walk, 0)
 }
 
+// Where a step is among `steps`. If its trait has come off the walk, the rater carries on from its
+// plot.
+pub fn place_of(step: Step, steps: [Step], walk: Walk) -> Size? {
+  steps.find_where(it => it.plot == step.plot and it.trait.id == step.trait.id)
+    else next_unmarked(steps, walk, try steps.find_where(it => it.plot == step.plot))
+}
+
 // Where to go when a plot is picked: to its first trait that has no mark, or else to its first.
 pub fn step_for(steps: [Step], walk: Walk, plot: Int) -> Size? {
   steps.find_where(step => step.plot.number() == plot and step.mark(walk) is none)

@@ -6,7 +6,7 @@ import widgets/shortcuts { Command }
 import ../book
 import ../parts/today { today }
 import ../rules/field { Plot }
-import ../rules/route { Step, next_unmarked, resume_at, step_for, steps_along }
+import ../rules/route { Step, next_unmarked, place_of, resume_at, step_for, steps_along }
 import ../rules/traits { Trait, quality }
 import ../rules/trial { Trial }
 import ../rules/walk { Mark, Score, Walk }
@@ -36,10 +36,12 @@ pub view ScoringScreen(trial: Trial, walk: Walk, first_plot: Int?, first_trait: 
   live names_traits = @trials_traits.size > 1
   live steps = steps_along(trial.route.through(trial.field), @traits)
 
-  // This is none at the end of the route.
-  var step: Int? = @steps.find_where(
+  // These are none at the end of the route. Another tab may change the walk's traits, after which
+  // the same place among the steps would be another plot's, so it's the step that's kept.
+  var reached: Step? = @steps.first_where(
     it => first_plot == it.plot.number() and it.trait.id == (first_trait else @traits[0].id)
-  ) else resume_at(@steps, walk)
+  ) else resume_at(@steps, walk).map(at => @steps[at])
+  live step: Int? = if @reached is some(it) { place_of(it, @steps, walk) } else { none }
   var latest_news = ""
   var date_now = today()
   var listener = shortcuts.Listener()
@@ -47,8 +49,10 @@ pub view ScoringScreen(trial: Trial, walk: Walk, first_plot: Int?, first_trait: 
   // The address may be for a walk of another trial, and Done should lead back to that one.
   task open_its_trial { book.open(trial.id) }
 
+  fn move_to(place: Int?) { @reached = place.map(at => @steps[at]) }
+
   fn go_to(plot: Plot) {
-    @step = step_for(@steps, walk, plot.number())
+    move_to(step_for(@steps, walk, plot.number()))
     Window.scroll_into_view("pad")
   }
 
@@ -70,15 +74,15 @@ pub view ScoringScreen(trial: Trial, walk: Walk, first_plot: Int?, first_trait: 
   fn move_on(from: Int, news: Str) {
     @date_now = today()
     @latest_news = news
-    @step = next_unmarked(@steps, book.walk(walk.id) else return, from + 1)
+    move_to(next_unmarked(@steps, book.walk(walk.id) else return, from + 1))
   }
 
   fn run(move: Move) {
     match move {
       :enter(mark) => enter(mark)
-      :back => @step = max((@step else @steps.size) - 1, 0)
+      :back => move_to(max((@step else @steps.size) - 1, 0))
       :forward => if @step is some(at) {
-        @step = if at + 1 < @steps.size { at + 1 } else { none }
+        move_to(if at + 1 < @steps.size { at + 1 } else { none })
       }
       :refuse_zero => {
         asked = @step.map(at => @steps[at].trait) else @traits[0]
@@ -135,7 +139,7 @@ pub view ScoringScreen(trial: Trial, walk: Walk, first_plot: Int?, first_trait: 
           missed={Set.of(@steps.filter(it => it.mark(walk) is none).map(it => it.plot)).size}
           missed_as={if @traits.size > 1 { "not finished" } else { "not reached" }}
           on.back={run(:back)}
-          on.resume={@step = next_unmarked(@steps, walk, 0)}
+          on.resume={move_to(next_unmarked(@steps, walk, 0))}
         />
       }
       <p id="news" class="muted" role="status">{@latest_news}</p>

@@ -1,8 +1,9 @@
 import csv
+import json
 import random
 import test_tabs { BrowserTab, becomes_true, css, open_tab, role, wait }
 import ../helpers { open_with, rows, small_trial, start_walk, with_traits }
-import ../rules/helpers as rule_helpers { trial_of }
+import ../rules/helpers as rule_helpers { trial_of, walk_of }
 
 with test_tabs
 
@@ -270,4 +271,33 @@ test "two tabs that score different traits at once keep each score under its own
   for tab in [late, other] {
     expect becomes_true(10s, () => tab.texts(css(".tile"))[..2] == ["101 7 3", "102 8"])
   }
+}
+
+// Saves a walk as another tab would.
+fn save_walk(tab: BrowserTab, marks: Str) {
+  walk = walk_of(with_traits([]), "2025-04-01", "Ada", marks)
+  tab.store_file("walks/walk", json.encode(walk).replace(walk.id, "walk").bytes)
+}
+
+test "the rater keeps their place when another tab changes the walk's traits" {
+  tab = open_with(with_traits(["Color", "Disease"]), [])
+  save_walk(tab, "Disease: 98.")
+  tab.visit("/?walk=walk&plot=201")
+  for (marks, left) in [("Disease: 98., Color: ..., Quality: ...", 16), ("Disease: 98.", 4)] {
+    save_walk(tab, marks)
+    expect becomes_true(10s, () => text(tab, "progress").ends_with(", {left} not reached"))
+    expect asked(tab) == "Disease at Plot 201"
+  }
+
+  tab.press("5")
+  expect text(tab, "news") == "Plot 201, Disease: 5"
+}
+
+test "if the trait that's being asked for comes off, the rater moves on to what has no mark" {
+  tab = open_with(with_traits(["Color"]), [])
+  save_walk(tab, "Quality: 864, Color: xx.")
+  tab.visit("/?walk=walk&plot=103&trait=color")
+  expect asked(tab) == "Color at Plot 103"
+  save_walk(tab, "864")
+  expect becomes_true(10s, () => asked(tab) == "Quality at Plot 203")
 }
