@@ -11,13 +11,12 @@ import ./walk { Walk, keeps_marks }
 pub data Backup { trial: Trial, walks: List<Walk> }
 pub Backup is Json { is_saved = true }
 
-// It's none unless every walk in it is for some trait, and every mark for a plot of its own trial.
+// It's none unless every mark in it is for some trait, and for a plot of its own trial.
 pub fn read_backup(text: Str) -> Backup? {
   backup = try json.try_decode<Backup>(text)
   numbers = Set.of(backup.trial.field.plots.map(plot => plot.number()))
   is_whole = backup.walks.all(
     walk => walk.trial_id == backup.trial.id
-      and not walk.marks.is_empty()
       and walk.marks.all(
         (trait, marks) => is_id(trait) and marks.all((plot, _) => numbers.has(plot))
       )

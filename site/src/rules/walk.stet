@@ -47,9 +47,13 @@ pub type Walk {
   // The plot that was reached last. A correction doesn't move it.
   pub readonly latest_plot: Int? = none,
 }
-  // Whatever is done to a walk, each mark stays where it was entered.
-  claim every method { keeps_marks(old self, self) }
-  claim every method except [catch_up] { has_same_traits(old self, self) }
+  // A walk always has at least one trait.
+  claim not @marks.is_empty()
+  // Whatever is done to a walk, each score stays where it was entered. So does each skip, unless
+  // its trait is unticked.
+  claim every method { keeps_scores(old self, self) }
+  claim every method except [set_traits] { keeps_marks(old self, self) }
+  claim every method except [set_traits, catch_up] { has_same_traits(old self, self) }
 
 // A tab that still runs the page from before traits can't read this, and so can't save over it
 // without its other traits.
@@ -123,6 +127,7 @@ pub fn Walk.new(
   rater: Str,
   note: Str = "",
 ) -> Walk {
+  require not traits.is_empty()
   claim every trait: Text { result.has(trait) == traits.has(trait) }
   claim every trait: Text {
     every plot: Int { result.history(trait, plot).is_empty() }
@@ -201,6 +206,40 @@ pub fn Walk.skip_rest(edit self, plot: Int) {
 
 pub fn Walk.describe(edit self, date: time.Date, rater: Str, note: Str) {
   (@date, @rater, @note) = (date, rater, note)
+}
+
+// Gives the walk the traits that are ticked. One that has ever had a score stays all the same, and
+// nothing changes if none would be left.
+pub fn Walk.set_traits(edit self, ticked: [Text]) {
+  claim if ticked.is_empty() and was_never_scored(old self) {
+    identical(self, old self)
+  } else {
+    every trait: Text {
+      @has(trait) == (ticked.has(trait) or not was_never_scored_in(trait, old self))
+    }
+  }
+
+  // A trait that stays has just the marks that it had, and one that joins has none.
+  claim every trait: Text {
+    every plot: Int {
+      if @has(trait) { @history(trait, plot) == (old self).history(trait, plot) }
+    }
+  }
+
+  claim identical(self, Walk { ..old self, marks: @marks, latest_plot: @latest_plot })
+
+  if ticked.is_empty() and @is_blank() { return }
+  unticked = @marks.keys().filter(trait => not ticked.has(trait) and not @was_scored_in(trait))
+  for trait in ticked {
+    if not @marks.has(trait) { @marks[trait] = Map() }
+  }
+
+  if unticked.is_empty() { return }
+  @marks.retain((trait, _) => not unticked.has(trait))
+
+  // The latest plot may have been reached only by a skip that has now gone.
+  reached_last = @marks.values().filter_map(marks => marks.keys().last())
+  if not reached_last.any(plot => plot == @latest_plot) { @latest_plot = reached_last.first() }
 }
 
 pub fn Walk.set_aside(edit self, is_set_aside: Bool) { @is_set_aside = is_set_aside }

@@ -1,5 +1,5 @@
 import json
-import ./helpers { day }
+import ./helpers { day, trial_of, walk_of }
 import ./sheet { Sheet }
 
 fn new_walk() -> Walk {
@@ -68,4 +68,50 @@ test "a walk that was saved before there were traits is Quality, and keeps all t
 
 test "the page from before traits can't read a walk, and so can't save it without them" {
   expect json.try_decode<WalkV1>(json.encode(new_walk())) is none
+}
+
+fn walk_with(marks: Str) -> Walk { walk_of(trial_of("A,B,C"), "2026-05-04", "Ada", marks) }
+
+test "a ticked trait has no marks, and an unticked one takes its skips with it" {
+  var walk = walk_with("Quality: 8x., Color: xx.")
+  walk.set_traits(["quality", "disease"])
+  expect walk.marks == walk_with("Quality: 8x., Disease: ...").marks
+  walk.set_traits(["quality", "color"])
+  expect walk.marks == walk_with("Quality: 8x., Color: ...").marks
+}
+
+test "a trait that has had a score stays, even if that was taken back" {
+  var walk = walk_with("Quality: 8.., Color: 3.., Disease: x..")
+  walk.enter("color", 101, :skipped)
+  walk.set_traits([])
+  expect walk.marks.keys() == ["quality", "color"]
+  expect walk.history("color", 101) == [:scored(3), :skipped]
+}
+
+test "a walk is never left with no trait, and isn't read with none" {
+  var walk = walk_with("x..")
+  walk.set_traits([])
+  expect walk == walk_with("x..")
+  saved = json.encode(walk_with("..."))
+  expect json.try_decode<Walk>(saved) is not none
+  expect json.try_decode<Walk>(saved.replace(`["quality",[]]`, "").replace(`"quality":[]`, ""))
+    is none
+}
+
+test "a walk is as if an unticked trait had never been ticked, down to where it resumes" (
+  entries: List<(Bool, u8, Mark)>,
+) {
+  var walk = new_walk(), never_ticked = Walk("walk", "trial", ["quality"], day("2026-05-04"), "Ada")
+  for (is_color, place, mark) in entries {
+    plot = 101 + Int(place % 6)
+    if is_color {
+      walk.enter("color", plot, :skipped)
+    } else {
+      walk.enter("quality", plot, mark)
+      never_ticked.enter("quality", plot, mark)
+    }
+  }
+
+  walk.set_traits(["quality"])
+  expect walk == never_ticked
 }
