@@ -8,7 +8,7 @@ import ./rules/left_behind { Difference, differences }
 import ./rules/sample
 import ./rules/traits { Refusal, Trait, quality }
 import ./rules/trial { Drought, Trial }
-import ./rules/walk { Mark, Walk, keeps_marks, was_never_scored }
+import ./rules/walk { Mark, Walk, keeps_scores, was_never_scored }
 import ./shelf
 
 // These are only read as the page opens, so that two tabs can show different trials and traits.
@@ -86,11 +86,12 @@ pub fn change_trial(id: Str, change: fn(edit Trial)) {
 }
 
 fn change_walk(id: Str, change: fn(edit Walk)) {
-  // What replaces a saved walk has all of its marks, and is in the same trial.
+  // What replaces a saved walk is in the same trial, and has all of its marks, but for those of an
+  // unticked trait that never had a score.
   claim before shelf.write_walk(key, now) {
     last shelf.has_records returned true
       and last shelf.read_walk(key) returned :found(was)
-      and keeps_marks(was, now)
+      and keeps_scores(was, now)
       and now.id == was.id
       and now.trial_id == was.trial_id
   }
@@ -132,8 +133,16 @@ pub fn restore_scores() {
   for _, mine in @scored_here { _ = take_in_walk(mine) }
 }
 
-pub fn describe_walk(id: Str, date: time.Date, rater: Str, note: Str) {
-  change_walk(id, it => it.describe(date, rater, note))
+pub fn describe_walk(id: Str, date: time.Date, rater: Str, note: Str, ticked: [Text]) {
+  // No other walk changes, and nor does the trial.
+  claim before shelf.write_walk(key, _) { key == id }
+  claim never uses shelf.erase_walk
+  claim never uses shelf.write_trial
+
+  change_walk(id, it => {
+    it.describe(date, rater, note)
+    it.set_traits(ticked)
+  })
 }
 
 pub fn set_walk_aside(id: Str, is_set_aside: Bool) {

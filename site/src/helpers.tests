@@ -59,6 +59,32 @@ pub fn start_walk(tab: BrowserTab, rater: Str, toggled: [Str] = []) {
   tab.click("Start")
 }
 
+pub fn text(tab: BrowserTab, id: Str) -> Text { tab.texts(css("#{id}")).join("") }
+
+pub fn press_each(tab: BrowserTab, keys: Str) {
+  for key in keys.words() { tab.press(key) }
+}
+
+pub fn asked(tab: BrowserTab) -> Text { "{text(tab, "trait")} at {text(tab, "plot")}" }
+
+pub fn save_backup(tab: BrowserTab) -> Text {
+  tab.visit("/?view=trial")
+  tab.click("Save a backup")
+  tab.downloads().last()?.text() else panic("a file was saved")
+}
+
+// Returns what the page says about it.
+pub fn open_file(tab: BrowserTab, text: Str) -> Text {
+  tab.visit("/?view=trial")
+  choose_file(tab, "backup.json", text)
+  tab.texts(css(".toast")).join("")
+}
+
+pub fn choose_file(tab: BrowserTab, name: Str, text: Str) {
+  tab.add_file(name, "application/json", text.bytes)
+  tab.type(css("input[type=file]"), name)
+}
+
 // An element's own styles, with no spaces or final semicolon.
 pub fn style(tab: BrowserTab, target: Str) -> Text {
   text = (tab.attribute(target, "style") else "").replace(" ", "")

@@ -2,30 +2,13 @@ import csv
 import json
 import test_tabs { BrowserTab, css, open_tab, wait }
 import ../helpers {
-  heading, old_trial, old_walk, open_with, rows, small_trial, small_year, start_walk, with_traits,
+  choose_file, heading, old_trial, old_walk, open_file, open_with, rows, save_backup, small_trial,
+  small_year, start_walk, with_traits,
 }
 import ../rules/helpers as rule_helpers { day, walk_of }
 import ../rules/trial { Drought }
 
 with test_tabs
-
-fn save_backup(tab: BrowserTab) -> Text {
-  tab.visit("/?view=trial")
-  tab.click("Save a backup")
-  tab.downloads().last()?.text() else panic("a file was saved")
-}
-
-// Returns what the page says about it.
-fn open_file(tab: BrowserTab, text: Str) -> Text {
-  tab.visit("/?view=trial")
-  choose_file(tab, "backup.json", text)
-  tab.texts(css(".toast")).join("")
-}
-
-fn choose_file(tab: BrowserTab, name: Str, text: Str) {
-  tab.add_file(name, "application/json", text.bytes)
-  tab.type(css("input[type=file]"), name)
-}
 
 test "a trial goes out to a phone, and its new scores come back" {
   set_time_limit(2m)

@@ -2,7 +2,7 @@ import csv
 import json
 import random
 import test_tabs { BrowserTab, becomes_true, css, open_tab, role, wait }
-import ../helpers { open_with, rows, small_trial, start_walk, with_traits }
+import ../helpers { asked, open_with, press_each, rows, small_trial, start_walk, text, with_traits }
 import ../rules/helpers as rule_helpers { trial_of, walk_of }
 
 with test_tabs
@@ -11,12 +11,6 @@ fn new_walk() -> BrowserTab {
   tab = open_with(small_trial(), [])
   start_walk(tab, "Ada")
   tab
-}
-
-fn text(tab: BrowserTab, id: Str) -> Text { tab.texts(css("#{id}")).join("") }
-
-fn press_each(tab: BrowserTab, keys: Str) {
-  for key in keys.words() { tab.press(key) }
 }
 
 test "the page advances in walking order, by button or by key" {
@@ -186,8 +180,6 @@ fn walk_for_both() -> BrowserTab {
   start_walk(tab, "Ada", ["Color"])
   tab
 }
-
-fn asked(tab: BrowserTab) -> Text { "{text(tab, "trait")} at {text(tab, "plot")}" }
 
 test "a walk for two traits asks for each in turn, and is one walk in the log" {
   set_time_limit(2m)

@@ -6,6 +6,7 @@ import ../book
 import ../keeping
 import ../parts/today { today }
 import ../rules/raters
+import ../rules/traits { quality }
 import ../rules/walk { Walk }
 import ./walk_form { Details, WalkForm }
 
@@ -27,7 +28,7 @@ pub view StartWalk(trial_id: Str) {
     <WalkForm
       title="A new walk"
       button="Start"
-      initial={Details { date }}
+      initial={Details { date, traits: [quality.id] }}
       known_raters={raters.names_of(book.walks.map(walk => walk.rater))}
       offered={book.traits}
       on.save={start(value)}

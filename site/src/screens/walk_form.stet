@@ -1,4 +1,4 @@
-// Asks who walked and when, for a new walk or to put one right.
+// Asks who walked, when and for which traits, for a new walk or to put one right.
 import locale
 import text_search
 import time
@@ -7,32 +7,35 @@ import widgets/combobox
 import widgets/dialog
 import ../parts/today { today }
 import ../rules/raters
-import ../rules/traits { Trait, quality }
+import ../rules/traits { Trait }
 
 // `traits` has the ids of those that were ticked.
-pub data Details { rater: Text = "", date: time.Date, note: Text = "", traits: List<Text> = [] }
+pub data Details { rater: Text = "", date: time.Date, note: Text = "", traits: List<Text> }
 
-// A walk's traits are fixed once it has started, so `offered` is only for a new one.
+// `scored` has the ids of the traits that have had a score on the walk, and so can't be unticked.
 pub view WalkForm(
   title: Str,
   button: Str,
   initial: Details,
   known_raters: [Text],
-  offered: [Trait] = [],
+  offered: [Trait],
+  scored: [Text] = [],
   on.save: Details,
   on.close,
 ) {
   var rater = initial.rater
   var date: time.Date? = initial.date
   var note = initial.note
-  var ticked: List<Text> = [quality.id]
+
+  // The boxes that haven't been clicked follow the walk, which another tab may change meanwhile.
+  var clicked = Map<Text, Bool>()
   var problem = ""
   live has_choice = offered.size > 1
-
-  fn tick(trait: Trait, is_ticked: Bool) {
-    @ticked.retain(id => id != trait.id)
-    if is_ticked { @ticked.push(trait.id) }
-  }
+  live ticked = offered
+    .map(it => it.id)
+    .filter(
+      id => not @has_choice or scored.has(id) or (@clicked.get(id) else initial.traits.has(id))
+    )
 
   fn save() {
     name = unicode.trim(@rater)
@@ -51,8 +54,7 @@ pub view WalkForm(
       return
     }
 
-    chosen = offered.map(it => it.id).filter(id => not @has_choice or @ticked.has(id))
-    if @has_choice and chosen.is_empty() {
+    if @ticked.is_empty() {
       @problem = "Tick at least one trait to score."
       return
     }
@@ -62,7 +64,7 @@ pub view WalkForm(
       rater: usual_spelling else name,
       date: day,
       note: unicode.trim(@note),
-      traits: chosen,
+      traits: @ticked,
     })
   }
 
@@ -89,10 +91,16 @@ pub view WalkForm(
               <input
                 type="checkbox"
                 checked={@ticked.has(trait.id)}
-                on.change={tick(trait, checked)}
+                disabled={scored.has(trait.id)}
+                on.change={@clicked[trait.id] = checked}
               />
               {trait.name}
             </label>
+          }
+          if not scored.is_empty() {
+            <small id="scored-traits">
+              "A trait that has had a score on this walk can't be unticked, since scores are always kept."
+            </small>
           }
         </fieldset>
       }

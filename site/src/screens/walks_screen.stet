@@ -27,7 +27,7 @@ data Row {
 pub Row is fields.Fields
 
 pub view WalksScreen(trial: Trial, traits: [Trait], walks: [Walk]) {
-  var editing: Walk? = none
+  var editing_id: Text? = none
   live people = raters.names_of(walks.map(walk => walk.rater))
   live columns = [
     column("date", "Date", cell_class: "card-top"),
@@ -47,8 +47,8 @@ pub view WalksScreen(trial: Trial, traits: [Trait], walks: [Walk]) {
   )
 
   fn save(id: Str, details: Details) {
-    book.describe_walk(id, details.date, details.rater, details.note)
-    @editing = none
+    book.describe_walk(id, details.date, details.rater, details.note, details.traits)
+    @editing_id = none
   }
 
   <header>
@@ -68,22 +68,33 @@ pub view WalksScreen(trial: Trial, traits: [Trait], walks: [Walk]) {
         "date" => <a href="?walk={row.id}">{locale.date(row.date)}</a>
         "status" => <span class="badge" class.success={row.status == complete}>{row.status}</span>
         "actions" => if book.walk(row.id) is some(walk) {
-          <Actions walk={walk} on.change_details={@editing = walk}/>
+          <Actions
+            walk={walk}
+            has_trait_choice={traits.size > 1}
+            on.change_details={@editing_id = walk.id}
+          />
         }
         else => "{@table.cell_text(row, field)}"
       }
     }
   </DataTable>
-  if @editing is some(walk) {
+  if @editing_id is some(id) and book.walk(id) is some(walk) {
     <WalkForm
       title="This walk's details"
       button="Save"
-      initial={Details { rater: walk.rater, date: walk.date, note: walk.note }}
+      initial={Details {
+        rater: walk.rater,
+        date: walk.date,
+        note: walk.note,
+        traits: walk.marks.keys(),
+      }}
       known_raters={raters.names_of(
         walks.filter(other => other.id != walk.id).map(other => other.rater)
       )}
+      offered={traits}
+      scored={walk.marks.keys().filter(trait => walk.was_scored_in(trait))}
       on.save={save(walk.id, value)}
-      on.close={@editing = none}
+      on.close={@editing_id = none}
     />
   }
 }
@@ -113,10 +124,16 @@ fn row_for(trial: Trial, traits: [Trait], walk: Walk) -> Row {
   }
 }
 
-view Actions(walk: Walk, on.change_details) {
+view Actions(walk: Walk, has_trait_choice: Bool, on.change_details) {
   <Menu class="ghost icon small" aria-label="Actions for {walk.rater} on {locale.date(walk.date)}">
     view label() { <Icon name={icons.ellipsis}/> }
-    <MenuItem on.click={on.change_details()}>"Change the rater, date or note"</MenuItem>
+    <MenuItem on.click={on.change_details()}>
+      if has_trait_choice {
+        "Change the rater, date, traits or note"
+      } else {
+        "Change the rater, date or note"
+      }
+    </MenuItem>
     <MenuItem on.click={book.set_walk_aside(walk.id, not walk.is_set_aside)}>
       if walk.is_set_aside { "Count it again" } else { "Set it aside" }
     </MenuItem>

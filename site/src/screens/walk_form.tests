@@ -1,0 +1,165 @@
+import csv
+import test_tabs { BrowserTab, css, open_tab, role }
+import ../helpers {
+  asked, open_file, open_with, press_each, rows, save_backup, start_walk, two_like_rows,
+  with_traits,
+}
+
+with test_tabs
+
+const start_date = "Mar 1, 2027"
+
+fn three_traits() -> BrowserTab { open_with(with_traits(["Color", "Disease"]), []) }
+
+fn log(tab: BrowserTab) -> List<Text> {
+  tab.visit("/?view=walks")
+  rows(tab, "walks")
+}
+
+fn open_form(tab: BrowserTab, date: Str = start_date) {
+  tab.visit("/?view=walks")
+  tab.click("Actions for Ada on {date}")
+  tab.click("Change the rater, date, traits or note")
+}
+
+fn box(tab: BrowserTab, trait: Str) { tab.click(role(:checkbox, trait)) }
+
+fn ticks(tab: BrowserTab) -> List<Str> {
+  ["Quality", "Color", "Disease"].filter(trait => tab.is_checked(role(:checkbox, trait)))
+}
+
+fn toggle(tab: BrowserTab, trait: Str, date: Str = start_date) {
+  open_form(tab, date)
+  box(tab, trait)
+  tab.click("Save")
+}
+
+test "a trait that's ticked halfway joins the walk, and then joins an older copy of it" {
+  set_time_limit(3m)
+  tab = three_traits()
+  start_walk(tab, "Ada")
+  press_each(tab, "8 6 4")
+  older = save_backup(tab)
+  toggle(tab, "Disease")
+  tab.click(start_date)
+  expect asked(tab) == "Disease at Plot 103"
+  tab.press("2")
+  expect asked(tab) == "Quality at Plot 203"
+  press_each(tab, "4 2 6 8 8 9")
+  expect tab.is_visible("Go to the 2 plots not finished")
+  expect log(tab) == ["Mar 1, 2027 Ada Quality, Disease 10 0 Partial"]
+  tab.click(start_date)
+  for (step, score) in [("Disease at Plot 101", "9"), ("Disease at Plot 102", "8")] {
+    expect asked(tab) == step
+    tab.press(score)
+  }
+
+  expect log(tab) == ["Mar 1, 2027 Ada Quality, Disease 12 0 Complete"]
+
+  office = open_tab("/", browser: "office")
+  _ = open_file(office, older)
+  expect log(office) == ["Mar 1, 2027 Ada Quality 3 0 Partial"]
+  expect open_file(office, save_backup(tab)) == "0 walks added, and 1 brought up to date. ×"
+  expect log(office) == ["Mar 1, 2027 Ada Quality, Disease 12 0 Complete"]
+  merged = save_backup(office)
+  expect open_file(office, older) == "0 walks added, and 0 brought up to date. ×"
+  expect save_backup(office) == merged
+}
+
+fn walk_that_skips_color() -> BrowserTab {
+  tab = three_traits()
+  start_walk(tab, "Ada", ["Color"])
+  press_each(tab, "8 s 6 s")
+  tab
+}
+
+test "a trait that's unticked comes off the walk, and can then be removed from the trial" {
+  set_time_limit(2m)
+  tab = walk_that_skips_color()
+  toggle(tab, "Color")
+  tab.reload()
+  expect rows(tab, "walks") == ["Mar 1, 2027 Ada Quality 2 0 Partial"]
+  tab.click(start_date)
+  expect asked(tab) == "Quality at Plot 103" and not tab.is_visible("Skip plot")
+  tab.visit("/?view=trial")
+  tab.click("Export scores as CSV")
+  expect csv.rows(tab.downloads()[0].text(), ',')[1..].map(row => "{row[2]} {row[6]} {row[10]}")
+    == ["101 8 Quality", "102 6 Quality"]
+  tab.click("Remove Color")
+  expect tab.texts(css("#traits li")) == ["Quality 1 walk", "Disease 0 walks Remove"]
+}
+
+test "a backup doesn't bring back a trait that was unticked" {
+  set_time_limit(2m)
+  tab = walk_that_skips_color()
+  before = save_backup(tab)
+  toggle(tab, "Color")
+  expect open_file(tab, before) == "0 walks added, and 0 brought up to date. ×"
+  expect log(tab) == ["Mar 1, 2027 Ada Quality 2 0 Partial"]
+}
+
+test "the ticks take effect on Save, and at least one must be ticked" {
+  set_time_limit(2m)
+  tab = three_traits()
+  start_walk(tab, "Ada")
+  open_form(tab)
+  box(tab, "Quality")
+  tab.click("Save")
+  expect tab.has_text(role(:alert), "Tick at least one trait")
+  box(tab, "Disease")
+  tab.click("Cancel")
+  expect rows(tab, "walks") == ["Mar 1, 2027 Ada Quality 0 0 Partial"]
+
+  tab.click("Actions for Ada on {start_date}")
+  tab.click("Change the rater, date, traits or note")
+  expect ticks(tab) == ["Quality"] and tab.count(css("#scored-traits")) == 0
+  for trait in ["Color", "Quality"] { box(tab, trait) }
+  tab.click("Save")
+  tab.click(start_date)
+  expect asked(tab) == "Color at Plot 101"
+}
+
+test "ticking a trait changes no other walk, and no figure" {
+  set_time_limit(2m)
+  walks: List<(Str, Str, Str)> = [
+    ("2025-04-01", "Ada", "864 864"), ("2025-04-08", "Ada", "864 864"),
+  ]
+  tab = open_with(with_traits(["Color", "Disease"]), walks)
+  before = rows(tab, "standings")
+  toggle(tab, "Color", "Apr 1, 2025")
+  expect rows(tab, "walks")
+    == ["Apr 8, 2025 Ada Quality 6 0 Complete", "Apr 1, 2025 Ada Quality, Color 6 0 Partial"]
+  tab.click("Standings")
+  expect rows(tab, "standings") == before and before[0].starts_with("Bent 1 8.0")
+  tab.click(css(".segmented button", text: "Color"))
+  expect tab.texts(css("#unranked li"))
+    == ["Bent", "Fescue", "Rye"].map(grass => "{grass} 0 scores on 0 walks Too few scores")
+}
+
+test "a trait that has had a score can't be unticked, even if that was corrected to a skip" {
+  set_time_limit(2m)
+  tab = three_traits()
+  start_walk(tab, "Ada", ["Quality", "Color", "Disease"])
+  press_each(tab, "5 left s s")
+  open_form(tab)
+  expect ticks(tab) == ["Color", "Disease"]
+  expect tab.is_disabled(role(:checkbox, "Color"))
+    and tab.has_text(css("#scored-traits"), "always kept")
+  box(tab, "Disease")
+  tab.click("Save")
+  expect rows(tab, "walks") == ["Mar 1, 2027 Ada Color 0 1 Partial"]
+}
+
+test "a trial with only Quality has nothing to tick, and its walks stay Quality's" {
+  set_time_limit(2m)
+  tab = open_with(two_like_rows(), [("2025-04-01", "Ada", each("864", "x.."))], "/?view=walks")
+  tab.click("Actions for Ada on Apr 1, 2025")
+  tab.click("Change the rater, date or note")
+  expect tab.count(css("dialog input[type=checkbox]")) == 0
+    and not tab.screen().lower_ascii().contains("trait")
+  tab.type("Note", "Dew")
+  tab.click("Save")
+  expect rows(tab, "walks")[0].ends_with("Partial Dew")
+  tab.visit("/?view=trial")
+  expect tab.texts(css("#traits li")) == ["Quality 1 walk"]
+}
