@@ -15,7 +15,8 @@ import ./shelf
 var open_id = shelf.read_open_id() else sample.id
 var chosen_trait = shelf.read_shown_trait() else quality.id
 
-// Each walk that was scored in this tab, as it stood after the last mark here.
+// Each walk that was scored in this tab, as it stood after the last mark here, less the traits that
+// have been unticked since.
 var scored_here = Map<Text, Walk>()
 
 pub live trials = shelf.trials().sorted_by(trial => trial.name)
@@ -130,7 +131,19 @@ fn mark_here(walk_id: Str, change: fn(edit Walk)) {
 // A walk is saved whole, so a tab that hadn't heard of this one's scores may have saved over them.
 // They're taken back in as a backup's would be.
 pub fn restore_scores() {
+  forget_unticked()
   for _, mine in @scored_here { _ = take_in_walk(mine) }
+}
+
+// The skips of a trait that has been unticked would otherwise be taken back in if it were ticked
+// again. A trait that has had a score here isn't forgotten.
+fn forget_unticked() {
+  for id in @scored_here.keys() {
+    ticked = walk(id)?.marks.keys() else continue
+    if edit @scored_here.get(id) is some(mine) {
+      mine.set_traits(ticked.filter(trait => mine.has(trait)))
+    }
+  }
 }
 
 pub fn describe_walk(id: Str, date: time.Date, rater: Str, note: Str, ticked: [Text]) {
@@ -143,6 +156,8 @@ pub fn describe_walk(id: Str, date: time.Date, rater: Str, note: Str, ticked: [T
     it.describe(date, rater, note)
     it.set_traits(ticked)
   })
+
+  forget_unticked()
 }
 
 pub fn set_walk_aside(id: Str, is_set_aside: Bool) {

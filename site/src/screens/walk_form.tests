@@ -1,5 +1,5 @@
 import csv
-import test_tabs { BrowserTab, css, open_tab, role }
+import test_tabs { BrowserTab, becomes_true, css, open_tab, role }
 import ../helpers {
   asked, open_file, open_with, press_each, rows, save_backup, start_walk, two_like_rows,
   with_traits,
@@ -162,4 +162,68 @@ test "a trial with only Quality has nothing to tick, and its walks stay Quality'
   expect rows(tab, "walks")[0].ends_with("Partial Dew")
   tab.visit("/?view=trial")
   expect tab.texts(css("#traits li")) == ["Quality 1 walk"]
+}
+
+// It doesn't reload the page, so the tab still knows what was scored in it.
+fn toggle_from_log(tab: BrowserTab, trait: Str) {
+  tab.click("Actions for Ada on {start_date}")
+  tab.click("Change the rater, date, traits or note")
+  box(tab, trait)
+  tab.click("Save")
+}
+
+fn comes_to_log(tab: BrowserTab, row: Str) -> Bool {
+  becomes_true(10s, () => rows(tab, "walks") == ["{start_date} Ada {row}"])
+}
+
+test "the tab that skipped a trait doesn't bring its skips back once it has been unticked" {
+  set_time_limit(2m)
+  scorer = walk_that_skips_color()
+  scorer.click("Done")
+  other = open_tab("/?view=walks")
+  editor = if each(true, false) { scorer } else { other }
+  for row in ["Quality 2 0 Partial", "Quality, Color 2 0 Partial"] {
+    toggle_from_log(editor, "Color")
+    expect comes_to_log(scorer, row) and comes_to_log(other, row)
+  }
+
+  other.click(start_date)
+  other.click("Plot 101: Quality 8, Color not reached")
+  other.press("5")
+  expect comes_to_log(scorer, "Quality, Color 3 0 Partial")
+}
+
+test "a score that another tab unticked without having heard of it comes back" {
+  set_time_limit(2m)
+  scorer = walk_that_skips_color()
+  editor = open_tab("/?view=walks")
+  editor.set_storage_full(true)
+  toggle_from_log(editor, "Color")
+  editor.set_storage_full(false)
+  press_each(scorer, "4 7")
+  expect comes_to_log(editor, "Quality 2 0 Partial")
+
+  // This save works, and has no Color.
+  toggle_from_log(editor, "Disease")
+  expect comes_to_log(editor, "Quality, Color, Disease 4 2 Partial")
+  expect becomes_true(
+    10s,
+    () => scorer.is_visible("Plot 103: Quality 4, Color 7, Disease not reached"),
+  )
+  expect asked(scorer) == "Quality at Plot 203"
+}
+
+test "an open form follows what other tabs score and tick" {
+  set_time_limit(2m)
+  scorer = walk_that_skips_color()
+  (editor, other) = (open_tab("/"), open_tab("/"))
+  open_form(editor)
+  box(editor, "Color")
+  press_each(scorer, "4 7")
+  expect becomes_true(10s, () => ticks(editor) == ["Quality", "Color"])
+  toggle(other, "Disease")
+  expect becomes_true(10s, () => ticks(editor) == ["Quality", "Color", "Disease"])
+  editor.type("Note", "Dew")
+  editor.click("Save")
+  expect comes_to_log(other, "Quality, Color, Disease 4 2 Partial Dew")
 }
