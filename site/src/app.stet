@@ -11,6 +11,7 @@ import ./rules/sample
 import ./rules/sheet { sheets_in }
 import ./rules/traits { AddedTraits }
 import ./rules/trial { Trial }
+import ./rules/walk { Walk }
 import ./screens/drought_screen { DroughtScreen }
 import ./screens/grass_screen { GrassScreen }
 import ./screens/new_trial_screen { NewTrialScreen }
@@ -37,6 +38,7 @@ claim never uses shelf.erase_walk except [book.discard_walk]
 claim never uses shelf.write_trial except [book.add_trial, book.change_trial]
 claim never uses shelf.erase_trial except [book.discard_trial]
 claim never uses AddedTraits.remove except [book.remove_trait]
+claim never uses Walk.set_traits except [book.describe_walk, book.forget_unticked]
 
 view Page() {
   if shelf.is_loading {

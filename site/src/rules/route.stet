@@ -78,6 +78,14 @@ pub fn resume_at(steps: [Step], walk: Walk) -> Size? {
 // Where a step is among `steps`. If its trait has come off the walk, the rater carries on from its
 // plot.
 pub fn place_of(step: Step, steps: [Step], walk: Walk) -> Size? {
+  // While the walk has that trait, the rater stays at the same trait of the same plot.
+  claim if steps.any(it => it.plot == step.plot and it.trait.id == step.trait.id) {
+    result is some(at) and steps[at].plot == step.plot and steps[at].trait.id == step.trait.id
+  } else if result is some(at) {
+    // Otherwise their next tap corrects nothing.
+    walk.mark(steps[at].trait.id, steps[at].plot.number()) is none
+  }
+
   steps.find_where(it => it.plot == step.plot and it.trait.id == step.trait.id)
     else next_unmarked(steps, walk, try steps.find_where(it => it.plot == step.plot))
 }

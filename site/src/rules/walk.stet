@@ -228,14 +228,23 @@ pub fn Walk.set_traits(edit self, ticked: [Text]) {
 
   claim identical(self, Walk { ..old self, marks: @marks, latest_plot: @latest_plot })
 
-  if ticked.is_empty() and @is_blank() { return }
-  unticked = @marks.keys().filter(trait => not ticked.has(trait) and not @was_scored_in(trait))
-  for trait in ticked {
+  wanted = ticked + @marks.keys().filter(trait => @was_scored_in(trait))
+  prove every it: Text {
+    wanted.has(it) == (ticked.has(it) or not was_never_scored_in(it, self))
+  }
+
+  if wanted.is_empty() { return }
+  for at, trait in wanted {
+    invariant every it: Text { @has(it) == ((old self).has(it) or wanted[..at].has(it)) }
+    invariant every it: Text {
+      every plot: Int { @history(it, plot) == (old self).history(it, plot) }
+    }
+
     if not @marks.has(trait) { @marks[trait] = Map() }
   }
 
-  if unticked.is_empty() { return }
-  @marks.retain((trait, _) => not unticked.has(trait))
+  @marks.retain((trait, _) => wanted.has(trait))
+  prove @marks.has(wanted[0])
 
   // The latest plot may have been reached only by a skip that has now gone.
   reached_last = @marks.values().filter_map(marks => marks.keys().last())
