@@ -94,8 +94,7 @@ test "a walk is never left with no trait, and isn't read with none" {
   expect walk == walk_with("x..")
   saved = json.encode(walk_with("..."))
   expect json.try_decode<Walk>(saved) is not none
-  expect json.try_decode<Walk>(saved.replace(`["quality",[]]`, "").replace(`"quality":[]`, ""))
-    is none
+  expect json.try_decode<Walk>(saved.replace(`"quality":[]`, "")) is none
 }
 
 test "a walk is as if an unticked trait had never been ticked, down to where it resumes" (
