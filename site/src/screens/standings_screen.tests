@@ -108,6 +108,30 @@ test "if the whole trial dies, no grass holds up, and each keeps its figures" {
   ]
 }
 
+// Each season from spring 2025 to winter 2025–26 has two walks that give 8, 6 and 4.
+fn a_good_year_and(later: [(Str, Str, Str)]) -> BrowserTab {
+  dates = [
+    "2025-04-01", "2025-04-15", "2025-07-01", "2025-07-15", "2025-10-01", "2025-10-15",
+    "2026-01-05", "2026-01-15",
+  ]
+  good: List<(Str, Str, Str)> = dates.map(date => (date, "Ada", "864 864"))
+  open_with(two_like_rows(), good + later)
+}
+
+test "a grass that's dead on a season's only walk doesn't hold up, and keeps its rank" {
+  tab = a_good_year_and(
+    ["2026-04-01", "2026-07-01", "2026-10-01"].map(date => (date, "Ada", "164 164"))
+  )
+  expect heading(tab) == "Fescue holds up through every season"
+  expect rows(tab, "standings")[0].starts_with("Bent 1 8.0 Under 2.0 in spring 2026 +")
+}
+
+test "one score in a season is too few to be under 2.0" {
+  tab = a_good_year_and([("2026-04-01", "Ada", "164 ...")])
+  expect heading(tab) == "Bent and Fescue hold up through every season"
+  expect rows(tab, "standings")[0].starts_with("Bent 1 8.0 Holds up +")
+}
+
 // Poa's three scores on the 15th are shared only with Rye, which has too few.
 fn poa_beside_rye(address: Str) -> BrowserTab {
   open_with(
