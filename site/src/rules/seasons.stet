@@ -241,7 +241,7 @@ pub fn Seasons.form(self, grass: Int) -> Form {
 }
 
 // Take any season of any year, and rank it on its own walks. No grass that's said to hold up is a
-// point behind there, or has a plain mean under 2.0, however the other grasses did.
+// point behind there. Ranked or not, nor has it two or more scores with a plain mean under 2.0.
 pub proof fn no_bad_season_is_hidden(trial: Trial, walks: [Sheet], grass: Size, period: Period) {
   require grass < trial.field.grasses.size
   require period.month == first_month(period.season, trial.hemisphere)
@@ -251,7 +251,14 @@ pub proof fn no_bad_season_is_hidden(trial: Trial, walks: [Sheet], grass: Size, 
       and seasons.form(grass) returns :holds_up
       and Standings.of(Ratings.of(trial, its_walks)) returns own
       and own.grasses[grass].verdict is :ranked(lead) {
-    lead > -1.0 and not is_under_two(Ratings.of(trial, its_walks).cells[grass])
+    lead > -1.0
+  }
+
+  claim if Seasons.of(trial, walks) returns seasons
+      and seasons.form(grass) returns :holds_up
+      and Ratings.of(trial, its_walks) returns ratings
+      and ratings.cells[grass].sum(scores => scores.size) >= 2 {
+    not is_under_two(ratings.cells[grass])
   }
 
   if Seasons.of(trial, walks) returns seasons
@@ -271,7 +278,7 @@ pub proof fn no_bad_season_is_hidden(trial: Trial, walks: [Sheet], grass: Size, 
   }
 }
 
-// Nor was a grass that holds up ranked on nothing but 1s in any season of any year.
+// A grass whose two or more scores in one season of one year are all 1s never holds up.
 pub proof fn dead_turf_never_holds_up(trial: Trial, walks: [Sheet], grass: Size, period: Period) {
   require grass < trial.field.grasses.size
   require period.month == first_month(period.season, trial.hemisphere)
@@ -279,8 +286,8 @@ pub proof fn dead_turf_never_holds_up(trial: Trial, walks: [Sheet], grass: Size,
   spec its_walks = walks.filter(walk => is_during(walk.date, period))
   claim if Seasons.of(trial, walks) returns seasons
       and seasons.form(grass) returns :holds_up
-      and Standings.of(Ratings.of(trial, its_walks)) returns own
-      and own.grasses[grass].verdict is :ranked(_) {
+      and Ratings.of(trial, its_walks) returns ratings
+      and ratings.cells[grass].sum(scores => scores.size) >= 2 {
     any walk in its_walks { as_entered(trial, walk, grass).any(score => score > 1) }
   }
 
@@ -292,7 +299,7 @@ pub proof fn dead_turf_never_holds_up(trial: Trial, walks: [Sheet], grass: Size,
         == as_entered(trial, walk, grass).any(score => score > 1)
     }
 
-    if Standings.of(ratings) returns own and own.grasses[grass].verdict is :ranked(_) {
+    if ratings.cells[grass].sum(scores => scores.size) >= 2 {
       prove is_under_two(ratings.cells[grass])
         or any walk in its_walks { as_entered(trial, walk, grass).any(score => score > 1) }
     }

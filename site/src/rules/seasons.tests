@@ -56,16 +56,17 @@ fn drawn_walks(trial: Trial, seed: Int) -> List<Sheet> {
   walks
 }
 
-// The first day of each season that those walks can reach, and a grass's lead on its walks alone.
-fn single_leads(trial: Trial, walks: [Sheet], grass: Int) -> List<(time.Date, Points)> {
-  var leads = List<(time.Date, Points)>(), first = day("2023-12-01")
-  while first.year < 2027 {
-    own = Standings.of(Ratings.of(trial, three_months_from(first, walks)))
-    if own.grasses[grass].lead() is some(lead) { leads.push((first, lead)) }
-    first = next_season(first)
-  }
+// The first day of each season that those walks can reach.
+fn first_days() -> List<time.Date> {
+  List.filled_by(13, at => day("2023-12-01").plus_months(at * 3) else panic("that's by 2027"))
+}
 
-  leads
+// Each of those in which a grass is ranked, and its lead on that season's walks alone.
+fn single_leads(trial: Trial, walks: [Sheet], grass: Int) -> List<(time.Date, Points)> {
+  first_days().filter_map(first => {
+    own = Standings.of(Ratings.of(trial, three_months_from(first, walks)))
+    (first, try own.grasses[grass].lead())
+  })
 }
 
 fn next_season(first: time.Date) -> time.Date { first.plus_months(3) else panic("that's by 2027") }
@@ -75,9 +76,9 @@ fn three_months_from(first: time.Date, walks: [Sheet]) -> List<Sheet> {
 }
 
 // Each grass has a plot in the same column of both rows.
-fn plain_mean(walks: [Sheet], grass: Int) -> F64 {
+fn is_low_on(walks: [Sheet], grass: Int) -> Bool {
   scores = walks.flat_map(walk => [101, 201].filter_map(plot => walk.score(plot + grass)))
-  F64(scores.sum(it => Int(it))) / F64(scores.size)
+  scores.size >= 2 and F64(scores.sum(it => Int(it))) / F64(scores.size) < 2.0
 }
 
 fn period_from(first: time.Date, hemisphere: Hemisphere) -> Period {
@@ -109,14 +110,13 @@ test "a grass that doesn't slip fell away in its worst single season, or else ma
     pooled = Season.all.filter_map(season => seasons.lead(grass, season))
     falls = single_leads(trial, walks, grass).filter(((_, lead)) => lead <= -1.0)
     worst = falls.first_where(fall => falls.all(other => fall.1 <= other.1))
-    low = single_leads(trial, walks, grass)
-      .first_where(((first, _)) => plain_mean(three_months_from(first, walks), grass) < 2.0)
+    low = first_days().first_where(first => is_low_on(three_months_from(first, walks), grass))
     form = seasons.form(grass)
     if pooled.any(lead => lead < 0) {
       expect form is :slips(_)
     } else if worst is some((first, _)) {
       expect form == :fell_away(period_from(first, hemisphere))
-    } else if low is some((first, _)) {
+    } else if low is some(first) {
       expect form == :too_low(period_from(first, hemisphere))
     } else {
       expect form == if pooled.size == 4 { :holds_up } else { :unproven }
