@@ -30,6 +30,9 @@ pub table season_of(month: time.Month, hemisphere: Hemisphere) -> Season {
 // A grass fell away if it was this far below the middle, or further, in one season of one year.
 pub const far_behind: Points = 1.0
 
+// It takes this many scores in one season of one year to show that a grass was as good as dead.
+pub const min_low_scores = 2
+
 // One season of one year, known by when it begins.
 pub data Period { year: Int, month: time.Month, season: Season }
 
@@ -148,20 +151,18 @@ fn Seasons.fall(self, grass: Int) -> Period? {
   if lowest <= -far_behind { period } else { none }
 }
 
-// The earliest period that ranks a grass, and in which it was as good as dead.
+// The earliest period in which a grass was as good as dead, whether or not that period ranks it.
 fn Seasons.first_low(self, grass: Int) -> Period? {
-  lows = @periods.filter(
-    it => it.standings.grasses[grass].lead() is not none and has_low_mean(it.ratings.cells[grass])
-  )
+  lows = @periods.filter(it => has_low_mean(it.ratings.cells[grass]))
   lows.min_by(it => (it.period.year, it.period.month))?.period
 }
 
 // It compares totals, so that nothing is rounded.
 fn has_low_mean(row: [List<Score>]) -> Bool {
-  claim result == is_under_two(row)
+  claim result == (row.sum(scores => scores.size) >= 2 and is_under_two(row))
 
-  total = row.sum(scores => scores.sum(it => Int(it)))
-  Points.units(total * 10) < least_alive * row.sum(scores => scores.size)
+  (total, count) = (row.sum(scores => scores.sum(it => Int(it))), row.sum(scores => scores.size))
+  count >= min_low_scores and Points.units(total * 10) < least_alive * count
 }
 
 // A grass that's below the middle in any season `slips`, and that's its worst season. Only one that
@@ -180,7 +181,8 @@ spec fn is_under_two(row: [List<Score>]) -> Bool {
 }
 
 spec fn was_too_low(single: SingleSeason, grass: Int) -> Bool {
-  single.standings.grasses[grass].lead() is not none and is_under_two(single.ratings.cells[grass])
+  single.ratings.cells[grass].sum(scores => scores.size) >= 2
+    and is_under_two(single.ratings.cells[grass])
 }
 
 pub fn Seasons.form(self, grass: Int) -> Form {
@@ -206,8 +208,8 @@ pub fn Seasons.form(self, grass: Int) -> Form {
       }
   }
 
-  // It takes a rank in a period for that period to count against a grass. The one that's named has
-  // the lowest lead, and is the earliest of those.
+  // It takes a rank in a period to have fallen away in it. The one that's named has the lowest
+  // lead, and is the earliest of those.
   claim if result is :fell_away(period) {
     any single in @periods {
       single.period == period
@@ -261,19 +263,20 @@ pub proof fn no_bad_season_is_hidden(trial: Trial, walks: [Sheet], grass: Size, 
     not is_under_two(ratings.cells[grass])
   }
 
-  if Seasons.of(trial, walks) returns seasons
-      and Standings.of(Ratings.of(trial, its_walks)) returns own {
+  if Seasons.of(trial, walks) returns seasons and Ratings.of(trial, its_walks) returns ratings {
     if walks.first_where(walk => is_during(walk.date, period)) is some(first) {
       prove every single in seasons.periods {
         if is_during(first.date, single.period) {
-          single.period == period and single.standings == own
+          single.period == period and single.ratings == ratings
         }
       }
 
-      prove any single in seasons.periods { single.standings == own }
+      prove any single in seasons.periods {
+        single.ratings == ratings and single.standings == Standings.of(ratings)
+      }
     } else {
-      // A season with no walks ranks nobody.
-      prove own.grasses[grass].verdict is :too_few_scores
+      // A season with no walks has no scores.
+      prove ratings.cells[grass].is_empty()
     }
   }
 }
