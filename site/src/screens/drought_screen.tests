@@ -1,6 +1,7 @@
 import test_tabs { BrowserTab, becomes_true, css, role }
 import ../helpers { heading, open_with, open_with_ada, picked, rows, style, two_like_rows }
-import ../rules/helpers as rule_helpers { trial_of }
+import ../rules/helpers as rule_helpers { day, trial_of }
+import ../rules/trial { Drought, Trial }
 
 with test_tabs
 
@@ -206,4 +207,39 @@ test "a grass that came back and ended dead fell again, however small the drop" 
     (dates[4], "Ada", "872 872"), (dates[5], "Ada", "871 871"),
   ])
   expect rows(tab, "recovery")[2] == "Rye 2.5 2.0 1.5 −1.0 −0.5 Fell again by day 28"
+}
+
+// The drought is from 1 July to 15 August 2025. Each stretch has some days of that year, and the
+// marks that Ada gave on each of them.
+fn long_drought(stretches: [(Str, Str)], trial: Trial = two_like_rows()) -> BrowserTab {
+  var walks = List<(Text, Text)>()
+  for (days, marks) in stretches {
+    for date in days.words() { walks.push(("2025-{date}", marks)) }
+  }
+
+  drought = Drought { first_day: day("2025-07-01"), last_day: day("2025-08-15") }
+  open_with(
+    Trial { ..trial, droughts: [drought] },
+    walks.map(it => (it.0[..], "Ada", it.1[..])),
+    "/?view=drought",
+  )
+}
+
+fn ending_with(october: Str) -> BrowserTab {
+  long_drought([("06-10 06-20 08-20 08-27 09-03", "864 864"), ("10-04 10-11", october)])
+}
+
+test "a grass that ended dead isn't the best, and keeps its place in the table and the chart" {
+  tab = ending_with("164 164")
+  expect heading(tab) == "Fescue came out of the drought best"
+  expect rows(tab, "recovery")[0] == "Bent 8.0 – 8.0 0.0 – Fell again by day 57"
+  expect picked(tab) == ["Bent", "Rye"]
+}
+
+test "a last reading of exactly 2.0 can be the best" {
+  expect heading(ending_with("264 264")) == "Bent came out of the drought best"
+}
+
+test "if every grass ended dead, none came through, whatever its After" {
+  expect heading(ending_with("111 111")) == "No grass came through the drought"
 }
