@@ -290,6 +290,26 @@ pub proof fn dead_turf_never_recovers(trial: Trial, walks: [Sheet], drought: Dro
   }
 }
 
+// Whether no later one of these walks scored a grass, and this one gave it nothing but 1s.
+spec fn leaves_dead(last: Sheet, walks: [Sheet], trial: Trial, grass: Int) -> Bool {
+  not as_entered(trial, last, grass).is_empty()
+    and as_entered(trial, last, grass).all(score => score == 1)
+    and every walk in walks {
+      walk.date <= last.date or as_entered(trial, walk, grass).is_empty()
+    }
+}
+
+// However well a grass did until then, and whoever scored it, one that ended dead is never the
+// best.
+pub proof fn a_dead_end_is_never_the_best(trial: Trial, walks: [Sheet], drought: Drought) {
+  spec walks_after = walks.filter(walk => counts_in(:after, walk, trial, drought))
+  claim if Study.of(trial, walks, drought) returns study and study.best() returns best {
+    every winner in best {
+      every last in walks_after { not leaves_dead(last, walks_after, trial, winner.grass) }
+    }
+  }
+}
+
 // The grass with the highest After and the one with the lowest, if any has one.
 pub fn Study.extremes(self) -> List<Int> {
   judged = @recoveries.filter(it => it.after is not none)
