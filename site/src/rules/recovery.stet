@@ -117,6 +117,12 @@ spec fn is_back(reading: Reading, before: Points, drought: Drought) -> Bool {
 
 spec fn is_last(reading: Reading, all: [Reading]) -> Bool { all.all(it => it.date <= reading.date) }
 
+spec fn ends_under_two(readings: [Reading]) -> Bool {
+  opaque
+
+  readings.any(it => is_last(it, readings) and it.score < 2.0)
+}
+
 spec fn ends_on(day: Int, readings: [Reading], drought: Drought) -> Bool {
   readings.any(it => is_last(it, readings) and day_of(it, drought) == day)
 }
@@ -152,6 +158,15 @@ pub fn Recovery.loss(self) -> Points? { (try @during) - (try @before) }
 
 pub fn Recovery.net_change(self) -> Points? { (try @after) - (try @before) }
 
+fn Recovery.ended_dead(self) -> Bool {
+  claim result == ends_under_two(@readings)
+
+  last_of(@readings) is some(last) and last.score < least_alive
+}
+
+// Walks have no time of day, so of several on the last day, the lowest is taken.
+fn last_of(readings: [Reading]) -> Reading? { readings.max_by(it => (it.date, -it.score.units)) }
+
 // `recoveries` has the highest After first, and the grasses with none last. `uncorrected` names the
 // raters whose lean is needed and isn't known.
 pub data Study { recoveries: List<Recovery>, uncorrected: List<Text> }
@@ -185,6 +200,10 @@ pub fn Study.of(trial: Trial, all_walks: [Sheet], drought: Drought) -> Study {
   }
 
   claim every row in result.recoveries {
+    if has_dead_end(trial, around, row.grass) { ends_under_two(row.readings) }
+  }
+
+  claim every row in result.recoveries {
     fits(row.comeback, row.before, row.readings, drought, result.uncorrected.is_empty())
   }
 
@@ -194,6 +213,12 @@ pub fn Study.of(trial: Trial, all_walks: [Sheet], drought: Drought) -> Study {
   during = typical_scores(trial, walks_in(:during, trial, all_walks, drought), leans)
   after = typical_scores(trial, walks_in(:after, trial, all_walks, drought), leans)
   readings = Ratings.of(trial, walks).means().rows.map(row => readings_of(row, walks, leans))
+  prove every grass, its_readings in readings {
+    if has_dead_end(trial, walks, grass) { ends_under_two(its_readings) }
+  } by {
+    if has_dead_end(trial, walks, grass) { a_dead_end_reads_as_dead(trial, walks, leans, grass) }
+  }
+
   uncorrected = unknown_leans(walks, leans)
   recoveries = recoveries_of(before, during, after, readings, drought, uncorrected.is_empty())
   Study { recoveries, uncorrected }
@@ -215,7 +240,7 @@ fn recoveries_of(
     and shows(result, :during, during)
     and shows(result, :after, after)
   claim every row in result {
-    row.readings == all_readings[row.grass]
+    identical(row.readings, all_readings[row.grass])
       and fits(row.comeback, row.before, row.readings, drought, are_leans_known)
   }
 
@@ -240,23 +265,32 @@ fn recoveries_of(
   recoveries
 }
 
+spec fn came_through(row: Recovery) -> Bool {
+  row.after is some(after) and after >= 2.0 and not ends_under_two(row.readings)
+}
+
 // The grasses that came out of the drought best. Net change doesn't say, since dead turf loses
-// nothing.
+// nothing. Nor does After alone, since a typical score hides a late death.
 pub fn Study.best(self) -> List<Recovery> {
-  // No grass is called the best if it's as good as dead, or while another has a higher After.
+  // No grass is called the best unless it came through, or while another that did has a higher
+  // After.
   claim every winner in result {
-    winner.after is some(top) and top >= 2.0 and every other in @recoveries {
-      if other.after is some(after) { after <= top }
+    came_through(winner) and winner.after is some(top) and every other in @recoveries {
+      if came_through(other) and other.after is some(after) { after <= top }
     }
   }
 
-  // Nobody who ties is left out, and there's a best as soon as any After is 2.0 or more.
-  claim every winner in result { result == @recoveries.filter(it => it.after == winner.after) }
-  claim result.is_empty() == @recoveries.all(it => not (it.after is some(after) and after >= 2.0))
+  // Nobody who ties is left out, and there's a best as soon as any grass came through.
+  claim every winner in result {
+    result == @recoveries.filter(it => came_through(it) and it.after == winner.after)
+  }
 
-  top = @recoveries.filter_map(it => it.after).max() else return []
+  claim result.is_empty() == not @recoveries.any(came_through)
+
+  top = @recoveries.filter(it => not it.ended_dead()).filter_map(it => it.after).max()
+    else return []
   if top < least_alive { return [] }
-  @recoveries.filter(it => it.after == top)
+  @recoveries.filter(it => it.after == top and not it.ended_dead())
 }
 
 // A grass that's ranked on nothing but 1s after a drought is never back, or the best.
@@ -290,7 +324,11 @@ pub proof fn dead_turf_never_recovers(trial: Trial, walks: [Sheet], drought: Dro
   }
 }
 
-// Whether no later one of these walks scored a grass, and this one gave it nothing but 1s.
+// Whether one of these walks gave a grass nothing but 1s, and no later one scored it.
+spec fn has_dead_end(trial: Trial, walks: [Sheet], grass: Int) -> Bool {
+  any last in walks { leaves_dead(last, walks, trial, grass) }
+}
+
 spec fn leaves_dead(last: Sheet, walks: [Sheet], trial: Trial, grass: Int) -> Bool {
   not as_entered(trial, last, grass).is_empty()
     and as_entered(trial, last, grass).all(score => score == 1)
@@ -302,11 +340,9 @@ spec fn leaves_dead(last: Sheet, walks: [Sheet], trial: Trial, grass: Int) -> Bo
 // However well a grass did until then, and whoever scored it, one that ended dead is never the
 // best.
 pub proof fn a_dead_end_is_never_the_best(trial: Trial, walks: [Sheet], drought: Drought) {
-  spec walks_after = walks.filter(walk => counts_in(:after, walk, trial, drought))
+  spec around = walks.filter(walk => any phase: Phase { counts_in(phase, walk, trial, drought) })
   claim if Study.of(trial, walks, drought) returns study and study.best() returns best {
-    every winner in best {
-      every last in walks_after { not leaves_dead(last, walks_after, trial, winner.grass) }
-    }
+    every winner in best { not has_dead_end(trial, around, winner.grass) }
   }
 }
 
@@ -445,8 +481,7 @@ fn comeback_of(
   // One generous walk would pass for a comeback.
   if not are_leans_known { return :unknown }
 
-  // Walks have no time of day, so of several on the last day, the lowest is taken.
-  last = readings.max_by(it => (it.date, -it.score.units)) else return :unknown
+  last = last_of(readings) else return :unknown
   last_day = time.days_between(drought.last_day, last.date)
   if last_day <= 0 { return :unknown }
 

@@ -27,8 +27,9 @@ pub view DroughtScreen(trial: Trial, trait: Trait, walks: [Sheet]) {
       <h1>{headline(trial, @study)}</h1>
       <p>
         "Each grass is followed from {days_either_side} days before a drought to {days_either_side} days "
-        "after it, and the best is the one with the highest After, if that's {least_alive} or more. The raters' "
-        "leans are taken out, but a change of season isn't. Turf that got only 1s stays "
+        "after it. One whose last reading is under {least_alive} is never the best. Of the rest, the best has the "
+        "highest After, if that's {least_alive} or more. The raters' leans are taken out, but a change of season "
+        "isn't. Turf that got only 1s stays "
         if trait == quality { "dead" } else { "at {dead}" }
         " however strict the rater."
       </p>

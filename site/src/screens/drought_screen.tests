@@ -234,6 +234,7 @@ test "a grass that ended dead isn't the best, and keeps its place in the table a
   expect heading(tab) == "Fescue came out of the drought best"
   expect rows(tab, "recovery")[0] == "Bent 8.0 – 8.0 0.0 – Fell again by day 57"
   expect picked(tab) == ["Bent", "Rye"]
+  expect tab.has_text(css("hgroup"), "One whose last reading is under 2.0 is never the best.")
 }
 
 test "a last reading of exactly 2.0 can be the best" {
