@@ -227,3 +227,27 @@ test "an open form follows what other tabs score and tick" {
   editor.click("Save")
   expect comes_to_log(other, "Quality, Color, Disease 4 2 Partial Dew")
 }
+
+fn open_april(tab: BrowserTab) {
+  tab.click("Actions for Ada on Apr 1, 2025")
+  tab.click("Change the rater, date or note")
+}
+
+test "saving a form keeps the rater, date and note that another tab has changed meanwhile" {
+  set_time_limit(2m)
+  first = open_with(two_like_rows(), [("2025-04-01", "Ada", "864 864")], "/?view=walks")
+  second = open_tab("/?view=walks")
+  open_april(first)
+  open_april(second)
+  second.type("Rater", "Bo")
+  second.type("Date", "2025-05-05")
+  second.type("Note", "Scalped by the mower")
+  second.click("Save")
+  bos = "May 5, 2025 Bo 6 0 Complete"
+  expect becomes_true(10s, () => rows(first, "walks") == ["{bos} Scalped by the mower"])
+
+  typed = each("", "Dew")
+  if not typed.is_empty() { first.type("Note", typed) }
+  first.click("Save")
+  expect log(first) == ["{bos} {if typed.is_empty() { "Scalped by the mower" } else { typed }}"]
+}
