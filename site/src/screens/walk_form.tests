@@ -1,9 +1,12 @@
 import csv
+import json
 import test_tabs { BrowserTab, becomes_true, css, open_tab, role }
 import ../helpers {
   asked, open_file, open_with, press_each, rows, save_backup, start_walk, two_like_rows,
   with_traits,
 }
+import ../rules/helpers as rule_helpers { day }
+import ../rules/walk { Walk }
 
 with test_tabs
 
@@ -250,4 +253,51 @@ test "saving a form keeps the rater, date and note that another tab has changed 
   if not typed.is_empty() { first.type("Note", typed) }
   first.click("Save")
   expect log(first) == ["{bos} {if typed.is_empty() { "Scalped by the mower" } else { typed }}"]
+}
+
+// What the form has for the rater, the date and the note, and whether Color is ticked.
+type Entries = [Str; 4]
+
+// Color has a skip if it's ticked, unless that was done in this form.
+fn walk_from(entries: Entries, has_skip: Bool = true) -> Walk {
+  traits: List<Text> = if entries[3] == "ticked" { ["quality", "color"] } else { ["quality"] }
+  var walk = Walk("walk", "trial", traits, day(entries[1]), entries[0], entries[2])
+  walk.enter("quality", 101, :scored(8))
+  if has_skip { walk.enter("color", 101, :skipped) }
+  walk
+}
+
+fn enter(tab: BrowserTab, field: Size, entries: Entries) {
+  if field == 3 {
+    box(tab, "Color")
+  } else {
+    tab.type(["Rater", "Date", "Note"][field], entries[field])
+  }
+}
+
+test "a form saves just the field that was changed in it, and not one that was put back" {
+  set_time_limit(3m)
+
+  // A backup can bring a name and a note that the form would have tidied.
+  opened: Entries = ["ADA", "2025-04-01", " Wet ", ""]
+  mine: Entries = ["Cy", "2025-06-06", "Dew", "ticked"]
+  theirs: Entries = if each(true, false) { ["Bo", "2025-05-05", "Mown", "ticked"] } else { opened }
+  (field, is_put_back) = (each(0..4), each(false, true))
+
+  tab = open_with(with_traits(["Color"]), [("2025-03-01", "Ada", "864")], "/?view=walks")
+  tab.store_file("walks/walk", json.encode(walk_from(opened)).bytes)
+  tab.reload()
+  tab.click("Actions for ADA on Apr 1, 2025")
+  tab.click("Change the rater, date, traits or note")
+  enter(tab, field, mine)
+  if is_put_back { enter(tab, field, opened) }
+  tab.store_file("walks/walk", json.encode(walk_from(theirs)).bytes)
+  expect becomes_true(10s, () => rows(tab, "walks")[0].contains(theirs[0]))
+  tab.click("Save")
+  tab.reload()
+
+  var expected = copy theirs
+  if not is_put_back { expected[field] = mine[field] }
+  expect json.try_decode<Walk>(tab.stored_file("walks/walk")?.text() else "")
+    == walk_from(expected, has_skip: theirs[3] == "ticked")
 }
