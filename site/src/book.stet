@@ -146,14 +146,26 @@ fn forget_unticked() {
   }
 }
 
-pub fn describe_walk(id: Str, date: time.Date, rater: Str, note: Str, ticked: [Text]) {
+// `opened` is the walk as it was when its form was opened. Another tab may have changed it since.
+pub fn describe_walk(opened: Walk, date: time.Date, rater: Str, note: Str, ticked: [Text]) {
+  // What the form left as it was keeps what the walk has by now.
+  claim before shelf.write_walk(key, now) {
+    last shelf.read_walk(key) returned :found(was)
+      and now.date == (if date == opened.date { was.date } else { date })
+      and now.rater == (if rater == opened.rater { was.rater[..] } else { rater })
+      and now.note == (if note == opened.note { was.note[..] } else { note })
+      and now.is_set_aside == was.is_set_aside
+  }
+
   // No other walk changes, and nor does the trial.
-  claim before shelf.write_walk(key, _) { key == id }
+  claim before shelf.write_walk(key, _) { key == opened.id }
   claim never uses shelf.erase_walk
   claim never uses shelf.write_trial
 
-  change_walk(id, it => {
-    it.describe(date, rater, note)
+  change_walk(opened.id, it => {
+    if date != opened.date { it.describe(date, it.rater, it.note) }
+    if rater != opened.rater { it.describe(it.date, rater, it.note) }
+    if note != opened.note { it.describe(it.date, it.rater, note) }
     it.set_traits(ticked)
   })
 

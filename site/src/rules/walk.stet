@@ -54,6 +54,10 @@ pub type Walk {
   claim every method { keeps_scores(old self, self) }
   claim every method except [set_traits] { keeps_marks(old self, self) }
   claim every method except [set_traits, catch_up] { has_same_traits(old self, self) }
+  // No mark or merge changes who walked, when, or what they noted.
+  claim every method except [describe] {
+    (@date, @rater, @note) == (old @date, old @rater, old @note)
+  }
 
 // A tab that still runs the page from before traits can't read this, and so can't save over it
 // without its other traits.

@@ -27,7 +27,8 @@ pub view WalkForm(
   var date: time.Date? = initial.date
   var note = initial.note
 
-  // The boxes that haven't been clicked follow the walk, which another tab may change meanwhile.
+  // The boxes that haven't been clicked follow the walk, which another tab may change meanwhile. So
+  // do those that have been clicked back.
   var clicked = Map<Text, Bool>()
   var problem = ""
   live has_choice = offered.size > 1
@@ -36,6 +37,11 @@ pub view WalkForm(
     .filter(
       id => not @has_choice or scored.has(id) or (@clicked.get(id) else initial.traits.has(id))
     )
+
+  fn tick(id: Str, is_ticked: Bool) {
+    @clicked[id] = is_ticked
+    if is_ticked == initial.traits.has(id) { _ = @clicked.swap_remove(id) }
+  }
 
   fn save() {
     name = unicode.trim(@rater)
@@ -59,11 +65,12 @@ pub view WalkForm(
       return
     }
 
+    // Only what was typed here is tidied, so that a field that was left alone isn't a change.
     usual_spelling = known_raters.first_where(known => raters.is_same_name(known, name))
     on.save(Details {
-      rater: usual_spelling else name,
+      rater: if @rater == initial.rater { @rater } else { usual_spelling else name },
       date: day,
-      note: unicode.trim(@note),
+      note: if @note == initial.note { @note } else { unicode.trim(@note) },
       traits: @ticked,
     })
   }
@@ -92,7 +99,7 @@ pub view WalkForm(
                 type="checkbox"
                 checked={@ticked.has(trait.id)}
                 disabled={scored.has(trait.id)}
-                on.change={@clicked[trait.id] = checked}
+                on.change={tick(trait.id, checked)}
               />
               {trait.name}
             </label>

@@ -27,7 +27,8 @@ data Row {
 pub Row is fields.Fields
 
 pub view WalksScreen(trial: Trial, traits: [Trait], walks: [Walk]) {
-  var editing_id: Text? = none
+  // The walk whose form is open, as it was when that was opened.
+  var editing: Walk? = none
   live people = raters.names_of(walks.map(walk => walk.rater))
   live columns = [
     column("date", "Date", cell_class: "card-top"),
@@ -46,9 +47,9 @@ pub view WalksScreen(trial: Trial, traits: [Trait], walks: [Walk]) {
     default_sort: "-date",
   )
 
-  fn save(id: Str, details: Details) {
-    book.describe_walk(id, details.date, details.rater, details.note, details.traits)
-    @editing_id = none
+  fn save(opened: Walk, details: Details) {
+    book.describe_walk(opened, details.date, details.rater, details.note, details.traits)
+    @editing = none
   }
 
   <header>
@@ -71,21 +72,21 @@ pub view WalksScreen(trial: Trial, traits: [Trait], walks: [Walk]) {
           <Actions
             walk={walk}
             has_trait_choice={traits.size > 1}
-            on.change_details={@editing_id = walk.id}
+            on.change_details={@editing = walk}
           />
         }
         else => "{@table.cell_text(row, field)}"
       }
     }
   </DataTable>
-  if @editing_id is some(id) and book.walk(id) is some(walk) {
+  if @editing is some(opened) and book.walk(opened.id) is some(walk) {
     <WalkForm
       title="This walk's details"
       button="Save"
       initial={Details {
-        rater: walk.rater,
-        date: walk.date,
-        note: walk.note,
+        rater: opened.rater,
+        date: opened.date,
+        note: opened.note,
         traits: walk.marks.keys(),
       }}
       known_raters={raters.names_of(
@@ -93,8 +94,8 @@ pub view WalksScreen(trial: Trial, traits: [Trait], walks: [Walk]) {
       )}
       offered={traits}
       scored={walk.marks.keys().filter(trait => walk.was_scored_in(trait))}
-      on.save={save(walk.id, value)}
-      on.close={@editing_id = none}
+      on.save={save(opened, value)}
+      on.close={@editing = none}
     />
   }
 }
