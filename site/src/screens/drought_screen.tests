@@ -244,3 +244,11 @@ test "a last reading of exactly 2.0 can be the best" {
 test "if every grass ended dead, none came through, whatever its After" {
   expect heading(ending_with("111 111")) == "No grass came through the drought"
 }
+
+test "nothing but 8s is a Before of 8.0, so a reading of 7.5 is back" {
+  tab = long_drought(
+    [("06-10 06-20", "85 84"), ("08-20 09-08", "85 74")],
+    trial: trial_of("Bent, Fescue\nBent, Fescue"),
+  )
+  expect rows(tab, "recovery")[0] == "Bent 8.0 – 7.5 −0.5 – By day 5"
+}

@@ -1,5 +1,5 @@
 import json
-import test_tabs { BrowserTab, css }
+import test_tabs { BrowserTab, css, open_tab }
 import ../helpers { heading, open_with, open_with_ada, picked, rows, two_like_rows }
 import ../rules/helpers as rule_helpers { trial_of, walk_of }
 import ../rules/trial { Hemisphere, Trial }
@@ -134,6 +134,20 @@ test "one score in a season is too few to be under 2.0" {
   tab = a_good_year_and([("2026-04-01", "Ada", "164 ...")])
   expect heading(tab) == "Bent and Fescue hold up through every season"
   expect rows(tab, "standings")[0].starts_with("Bent 1 8.0 Holds up +")
+}
+
+test "nothing but 9s is a Score of 9.0" {
+  tab = open_with(
+    trial_of("Bent, Fescue\nBent, Fescue"),
+    ["2025-06-10", "2025-06-20"].map(date => (date, "Ada", "95 94")),
+  )
+  expect rows(tab, "standings")
+    == ["Bent 1 9.0 Not yet proven – +2.3 – – 4", "Fescue 2 4.5 Weakest in summer – −2.3 – – 4"]
+}
+
+test "the sample's Scores are rounded once" {
+  expect rows(open_tab("/"), "standings")[..3].map(row => row.words().list()[..3].join(" "))
+    == ["Bellwether 1 6.5", "Kestrel 1 6.5", "Ironside 3 6.2"]
 }
 
 // Poa's three scores on the 15th are shared only with Rye, which has too few.
