@@ -34,6 +34,14 @@ pub spec fn middle_of(values: [Int]) -> Int {
   (nth_lowest(values, half - 1) + nth_lowest(values, half)).floor_div(2)
 }
 
+// Twice the median, which unlike the median itself never has to be rounded.
+pub spec fn twice_middle_of(values: [Int]) -> Int {
+  opaque
+
+  if values.is_empty() { return 0 }
+  nth_lowest(values, (values.size - 1) / 2) + nth_lowest(values, values.size / 2)
+}
+
 // This is `values.sorted()[place]`, which a claim can't call on numbers that it has worked out. The
 // last value takes the place if it falls between the two that the others would put beside it.
 spec fn nth_lowest(values: [Int], place: Int) -> Int {

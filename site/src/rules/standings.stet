@@ -5,7 +5,7 @@ import ./eligibility {
 }
 import ./grid { Grid }
 import ./linking { is_island, is_linked, is_majority, is_within }
-import ./points { Points, from_parts, middle_of, tenths_in }
+import ./points { Points, from_parts, middle_of, tenths_in, twice_middle_of }
 import ./polish { gaps, is_no_lower }
 import ./ratings { Ratings, has_same_holes }
 import ./walk { Score }
@@ -84,6 +84,13 @@ pub fn Standings.of(ratings: Ratings) -> Standings {
     }
   }
 
+  // A score is that lead before it's rounded, plus the median level. Only their sum is rounded.
+  claim every grass, row in ratings.means().rows {
+    if result.score(grass) is some(score) {
+      score.units == exact_tenths(gaps(row, result.levels), result.levels.filter_map(it => it))
+    }
+  }
+
   means = ratings.means()
   is_candidate = candidates(ratings, means)
   is_ranked = linking.main_group(means, is_candidate)
@@ -102,6 +109,12 @@ pub fn Standings.of(ratings: Ratings) -> Standings {
   }
 
   Standings { grasses, levels: fit.levels }
+}
+
+// The sum of two medians. Halving it can drop half a part, but only toward zero, so that never
+// takes it across the halfway mark between two tenths.
+pub spec fn exact_tenths(leads: [Int], levels: [Int]) -> Int {
+  tenths_in((twice_middle_of(leads) + twice_middle_of(levels)) / 2)
 }
 
 pub spec fn no_walk_crosses(ratings: Ratings, side: [Bool]) -> Bool {

@@ -166,3 +166,16 @@ test "one odd walk doesn't outvote two others because it came first" {
   expect verdicts(standings_for(trial_of("A,A,B,B,C,C,X,X,Y,Y"), sheets))
     == "0.0 −1.0 −2.0 +2.0 +1.0"
 }
+
+// With four plots, half of the means are halfway between two tenths.
+test "a grass that got the same scores on every walk has their mean as its score" (seed: Int) {
+  var rng = random.new(seed)
+  steady = List.filled_by(4, _ => 1 + rng.below(9))
+  sheets = List.filled_by(
+    2 + rng.below(5),
+    _ => (steady + List.filled_by(12, _ => 1 + rng.below(9))).map(it => "{it}").join(""),
+  )
+  standings =
+    standings_for(trial_of("A,A,A,A\nB,B,B,B\nC,C,C,C\nD,D,D,D"), sheets.map(it => it[..]))
+  expect standings.score(0) == Points.units((steady.sum() * 10 + 2) / 4)
+}
