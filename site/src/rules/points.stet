@@ -62,6 +62,17 @@ pub fn median(values: [Int]) -> Int? {
     in_order[(values.size - 1) / 2] <= middle <= in_order[values.size / 2]
   }
 
+  (try twice_median(values)).floor_div(2)
+}
+
+pub fn twice_median(values: [Int]) -> Int? {
+  claim (result is none) == values.is_empty()
+  claim if result is some(twice) {
+    spec in_order = values.sorted()
+    twice == twice_middle_of(values)
+      and twice == in_order[(values.size - 1) / 2] + in_order[values.size / 2]
+  }
+
   if values.is_empty() { return none }
 
   // Sorting finds the lower of the two middle values.
@@ -70,7 +81,7 @@ pub fn median(values: [Int]) -> Int? {
   // It finds the upper one too.
   proof sorting_agrees(values, values.size / 2)
   sorted = values.sorted()
-  (sorted[(values.size - 1) / 2] + sorted[values.size / 2]).floor_div(2)
+  sorted[(values.size - 1) / 2] + sorted[values.size / 2]
 }
 
 expect median([9, 1, 4]) == 4

@@ -1,7 +1,7 @@
 // Tukey's median polish, for a table with holes in it. Each cell is explained as its column's
 // level, plus its row's effect, plus what's left over. An empty cell takes no part in any median.
 import ./grid { Grid }
-import ./points { median, middle_of, parts_per_point }
+import ./points { median, middle_of, parts_per_point, twice_middle_of }
 
 part proofs/polish
 
@@ -229,7 +229,7 @@ fn pairs(a: [Int?], b: [Int?]) -> List<(Int, Int)> {
   both
 }
 
-fn differences(a: [Int?], b: [Int?]) -> List<Int> {
+pub fn differences(a: [Int?], b: [Int?]) -> List<Int> {
   claim result == gaps(a, b)
 
   pairs(a, b).map(((x, y)) => x - y)

@@ -2,10 +2,11 @@
 // point, so only the rater's lean is taken out.
 import time
 import ./points { Points, from_parts, parts_per_point, tenths_in }
+import ./polish
 import ./raters { Rater, lean_of }
 import ./ratings { Ratings, as_entered }
 import ./sheet { Sheet }
-import ./standings { Standings }
+import ./standings { Standings, typical_score }
 import ./trial { Drought, Trial }
 import ./walk { least_alive }
 
@@ -396,25 +397,22 @@ fn typical_scores(trial: Trial, walks: [Sheet], leans: [Rater]) -> List<Points?>
   }
 
   ratings = Ratings.of(trial, walks)
-  found = without_leans(ratings, walks, leans)
+  (found, means) = (Standings.of(ratings), ratings.means())
+  levels = without_leans(found.levels, walks, leans)
   List.filled_by(found.grasses.size, grass => {
-    typical = try found.score(grass)
+    if found.score(grass) is none { return none }
+    typical = try typical_score(polish.differences(means.rows[grass], found.levels), levels)
     is_dead = ratings.cells[grass].all(scores => scores.all(score => score == 1))
     if is_dead { min(typical, dead) } else { typical }
   })
 }
 
-fn without_leans(ratings: Ratings, walks: [Sheet], leans: [Rater]) -> Standings {
-  spec plain = Standings.of(ratings)
-  claim result.grasses == plain.grasses and result.levels.size == plain.levels.size
-  claim every at, level in plain.levels { (result.levels[at] is none) == (level is none) }
+// The levels that are known, each less its rater's lean.
+fn without_leans(levels: [Int?], walks: [Sheet], leans: [Rater]) -> List<Int> {
+  proved require levels.size == walks.size
+  claim result.is_empty() == levels.all(it => it is none)
 
-  var found = Standings.of(ratings)
-  for at, walk in walks {
-    found.levels[at] = found.levels[at].map(level => level - (lean_of(leans, walk.rater) else 0))
-  }
-
-  found
+  polish.present(List.filled_by(walks.size, at => (try levels[at]) - (lean_of(leans, walks[at].rater) else 0)))
 }
 
 // If one person did all the walks, their lean is the same throughout, and doesn't matter.

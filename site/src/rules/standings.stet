@@ -5,7 +5,7 @@ import ./eligibility {
 }
 import ./grid { Grid }
 import ./linking { is_island, is_linked, is_majority, is_within }
-import ./points { Points, from_parts, middle_of, tenths_in, twice_middle_of }
+import ./points { Points, from_parts, middle_of, tenths_in, twice_median, twice_middle_of }
 import ./polish { gaps, is_no_lower }
 import ./ratings { Ratings, has_same_holes }
 import ./walk { Score }
@@ -28,7 +28,15 @@ pub fn Standing.lead(self) -> Points? {
 }
 
 // `levels` has what each walk gave a middling grass, in parts of a point, where that's known.
-pub data Standings { grasses: List<Standing>, levels: List<Int?> }
+pub type Standings {
+  pub readonly grasses: List<Standing>,
+  pub readonly levels: List<Int?>,
+  scores: List<Points?>,
+}
+  // Just the ranked grasses have a score.
+  claim @scores.size == @grasses.size and every grass, standing in @grasses {
+    (@scores[grass] is not none) == (standing.verdict is :ranked(_))
+  }
 
 pub fn Standings.of(ratings: Ratings) -> Standings {
   claim result.grasses.size == ratings.cells.size
@@ -80,7 +88,8 @@ pub fn Standings.of(ratings: Ratings) -> Standings {
 
   claim every grass, row in ratings.means().rows {
     if result.grasses[grass].verdict is :ranked(lead) {
-      lead.units == tenths_in(middle_of(gaps(row, result.levels)))
+      not gaps(row, result.levels).is_empty()
+        and lead.units == tenths_in(middle_of(gaps(row, result.levels)))
     }
   }
 
@@ -108,7 +117,22 @@ pub fn Standings.of(ratings: Ratings) -> Standings {
     (grasses[grass].verdict is :ranked(_)) == is_ranked[grass]
   }
 
-  Standings { grasses, levels: fit.levels }
+  scores = List.filled_by(grasses.size, grass => if is_ranked[grass] {
+    typical_score(polish.differences(means.rows[grass], fit.levels), polish.present(fit.levels))
+  } else {
+    none
+  })
+
+  Standings { grasses, levels: fit.levels, scores }
+}
+
+// A grass's median lead over the walks that scored it, plus the median walk's level. Even rounding
+// each of those to a whole part could cost a score that's halfway between two tenths.
+pub fn typical_score(leads: [Int], levels: [Int]) -> Points? {
+  claim (result is none) == (leads.is_empty() or levels.is_empty())
+  claim if result is some(score) { score.units == exact_tenths(leads, levels) }
+
+  from_parts(((try twice_median(leads)) + (try twice_median(levels))) / 2)
 }
 
 // The sum of two medians. Halving it can drop half a part, but only toward zero, so that never
@@ -239,27 +263,31 @@ fn standing_of(grass: Int, row: [List<Score>], is_candidate: Bool, effect: Int?)
   Standing { grass, scores, walks, verdict }
 }
 
-// Grasses that show the same lead share a rank.
+// What a grass would score on a typical one of these walks.
+pub fn Standings.score(self, grass: Int) -> Points? { @scores[grass] }
+
+// Grasses that show the same score share a rank.
 pub fn Standings.rank(self, grass: Int) -> Int? {
   claim (result is none) == (@grasses[grass].verdict is not :ranked(_))
 
-  lead = try @grasses[grass].lead()
-  1 + @grasses.count(other => other.lead() is some(theirs) and theirs > lead)
+  score = try @score(grass)
+  1 + @scores.count(other => other is some(theirs) and theirs > score)
 }
 
 // The ranked grasses from best to worst, and then the rest.
 pub fn Standings.in_order(self) -> List<Standing> {
   claim is_permutation(result, @grasses)
 
-  @grasses.sorted_by(it => if it.lead() is some(lead) { (0, -lead.units) } else { (1, 0) })
+  @grasses.sorted_by(it => if @score(it.grass) is some(score) { (0, -score.units) } else { (1, 0) })
 }
 
-pub proof fn a_greater_lead_ranks_higher(standings: Standings, a: Size, b: Size) {
+pub proof fn ranks_go_by_score(standings: Standings, a: Size, b: Size) {
   require a < standings.grasses.size and b < standings.grasses.size
-  claim if standings.grasses[a].lead() is some(high)
-      and standings.grasses[b].lead() is some(low)
-      and high > low {
-    standings.rank(a) is some(better) and standings.rank(b) is some(worse) and better < worse
+  claim if standings.score(a) is some(first) and standings.score(b) is some(second) {
+    standings.rank(a) is some(its_rank)
+      and standings.rank(b) is some(other_rank)
+      and (first == second) == (its_rank == other_rank)
+      and (first > second) == (its_rank < other_rank)
   }
 }
 
@@ -273,19 +301,14 @@ pub proof fn a_better_grass_is_never_behind(ratings: Ratings, a: Size, b: Size) 
       and standings.grasses[b].verdict is :ranked(low)
       and every walk in 0..means.width { is_no_lower(means.rows[a][walk], means.rows[b][walk]) } {
     high >= low
+      and standings.score(a) is some(higher)
+      and standings.score(b) is some(lower)
+      and higher >= lower
   }
 
   if ratings.means() returns means and Standings.of(ratings) returns standings {
     polish.a_higher_line_has_higher_gaps(means.rows[b], means.rows[a], standings.levels)
   }
-}
-
-// What a grass would score on a typical one of these walks.
-pub fn Standings.score(self, grass: Int) -> Points? {
-  claim (result is not none)
-    == (@grasses[grass].verdict is :ranked(_) and @levels.any(it => it is not none))
-
-  (try @grasses[grass].lead()) + from_parts(try points.median(polish.present(@levels)))
 }
 
 // How far a ranked grass was above the middle one on a single walk that scored it.

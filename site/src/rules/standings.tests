@@ -179,3 +179,13 @@ test "a grass that got the same scores on every walk has their mean as its score
     standings_for(trial_of("A,A,A,A\nB,B,B,B\nC,C,C,C\nD,D,D,D"), sheets.map(it => it[..]))
   expect standings.score(0) == Points.units((steady.sum() * 10 + 2) / 4)
 }
+
+test "a score that's exactly halfway goes up, though its lead and the level aren't whole parts" {
+  sheets: List<Str> = [
+    "8568 6597 6494 6398",
+    "8568 4653 3445 8364",
+    "8568 8985 7679 7547",
+    "8568 8333 9884 6334",
+  ]
+  expect standings_for(trial_of("A,A,A,A\nB,B,B,B\nC,C,C,C\nD,D,D,D"), sheets).score(0) == 6.8
+}

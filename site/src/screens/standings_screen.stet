@@ -24,7 +24,7 @@ pub view StandingsScreen(trial: Trial, trait: Trait, walks: [Sheet]) {
   <header>
     <hgroup>
       <p class="eyebrow">"Standings"<ShownTrait/></p>
-      <h1>{headline(trial, trait, @ranked, @holding, @by_season)}</h1>
+      <h1>{headline(trial, trait, @overall, @holding, @by_season)}</h1>
       <p id="summary">{summary(@overall)}</p>
     </hgroup>
   </header>
@@ -61,16 +61,16 @@ pub view StandingsScreen(trial: Trial, trait: Trait, walks: [Sheet]) {
 fn headline(
   trial: Trial,
   trait: Trait,
-  ranked: [Standing],
+  overall: Standings,
   holding: [Standing],
   by_season: Seasons,
 ) -> Text {
   names = holding.map(it => trial.field.grasses[it.grass])
   unranked_seasons = Season.all.filter(season => not by_season.has_ranks(season))
-  if ranked.is_empty() {
+  if overall.grasses.all(it => it.lead() is none) {
     "No grass can be ranked yet"
   } else if trait != quality {
-    first_rank(trial, trait, ranked)
+    first_rank(trial, trait, overall)
   } else if not unranked_seasons.is_empty() {
     "Still waiting for {locale.list(unranked_seasons.map(season => Text(season.name)))}"
   } else {
@@ -84,9 +84,10 @@ fn headline(
 }
 
 // Some traits are only scored in one season, so no grass could hold up in them.
-fn first_rank(trial: Trial, trait: Trait, ranked: [Standing]) -> Text {
-  names =
-    ranked.filter(it => it.lead() == ranked[0].lead()).map(it => trial.field.grasses[it.grass])
+fn first_rank(trial: Trial, trait: Trait, overall: Standings) -> Text {
+  names = overall.grasses
+    .filter(it => overall.rank(it.grass) == 1)
+    .map(it => trial.field.grasses[it.grass])
   match names.size {
     1 => "{names[0]} leads in {trait.name}"
     2..=4 => "{locale.list(names)} lead in {trait.name}"

@@ -54,6 +54,27 @@ test "the heading names all that share the first rank, or says that there's none
   expect heading(tab) == headline
 }
 
+test "the ranks, their order and the heading go by the Score as shown, and not by the lead" {
+  // In the first, Fescue's lead is 0.0 and Rye's is +0.1. In the second, Bent's and Fescue's are
+  // 0.0.
+  (colors, expected, headline) = each(
+    (
+      ["757 588", "485 877", "445 858", "588 666"],
+      "Fescue 1 6.6, Rye 1 6.6, Bent 3 6.0",
+      "Fescue and Rye lead in Color",
+    ),
+    (
+      ["564 456", "665 885", "845 554", "454 785"],
+      "Fescue 1 5.6, Bent 2 5.5, Rye 3 4.5",
+      "Fescue leads in Color",
+    ),
+  )
+  walks = List.filled_by(4, at => ("2025-04-0{at + 1}", "Color: {colors[at]}"))
+  tab = open_with(with_traits(["Color"]), walks.map(it => (it.0[..], "Ada", it.1[..])))
+  choose(tab, "Color")
+  expect ranks(tab).join(", ") == expected and heading(tab) == headline
+}
+
 test "a skip can leave a grass short in one trait alone" {
   tab = open_april(both("864", "357"), "Quality: 864 864, Color: 357 35x")
   expect ranks(tab) == ["Bent 1 8.0", "Fescue 2 6.0", "Rye 3 4.0"]

@@ -5,6 +5,7 @@ pub proof fn the_middle_rises(low: [Int], high: [Int], rise: Int) {
   require low.size == high.size and low.size > 0
   require every at in 0..low.size { low[at] + rise <= high[at] }
   claim middle_of(low) + rise <= middle_of(high)
+  claim twice_middle_of(low) + 2 * rise <= twice_middle_of(high)
 
   each_place_rises(low, high, rise, (low.size - 1) / 2)
   each_place_rises(low, high, rise, low.size / 2)

@@ -46,6 +46,7 @@ proof fn gaps_rise(
   spec (before, after) = (gaps(low, low_crossing), gaps(high, high_crossing))
   claim before.size == after.size
     and (before.is_empty() or middle_of(before) + rise <= middle_of(after))
+  claim before.is_empty() or twice_middle_of(before) + 2 * rise <= twice_middle_of(after)
 
   prove every n in 0..=low.size {
     each_rises(
@@ -134,7 +135,9 @@ proof fn small_changes_stay_small(
 pub proof fn a_higher_line_has_higher_gaps(low: [Int?], high: [Int?], crossing: [Int?]) {
   require low.size == crossing.size and high.size == crossing.size
   claim if every at in 0..crossing.size { crossing[at] is none or is_no_lower(high[at], low[at]) } {
-    middle_of(gaps(low, crossing)) <= middle_of(gaps(high, crossing))
+    gaps(low, crossing).size == gaps(high, crossing).size
+      and middle_of(gaps(low, crossing)) <= middle_of(gaps(high, crossing))
+      and twice_middle_of(gaps(low, crossing)) <= twice_middle_of(gaps(high, crossing))
   } by {
     gaps_rise(low, crossing, high, crossing, 0)
   }

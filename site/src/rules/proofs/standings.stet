@@ -117,7 +117,10 @@ proof fn effects_come_from_the_means(means: Grid, group: [Bool], compared: Grid,
   require polish.makes_nothing_up(compared, fit.effects, fit.levels)
   require polish.are_medians(fit.effects, compared.rows, fit.levels)
   claim every row in 0..means.height() {
-    if fit.effects[row] is some(effect) { effect == middle_of(gaps(means.rows[row], fit.levels)) }
+    if fit.effects[row] is some(effect) {
+      spec its_gaps = gaps(means.rows[row], fit.levels)
+      not its_gaps.is_empty() and effect == middle_of(its_gaps)
+    }
   } by {
     polish.a_higher_line_has_higher_gaps(means.rows[row], compared.rows[row], fit.levels)
     polish.a_higher_line_has_higher_gaps(compared.rows[row], means.rows[row], fit.levels)
