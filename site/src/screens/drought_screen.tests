@@ -252,3 +252,33 @@ test "nothing but 8s is a Before of 8.0, so a reading of 7.5 is back" {
   )
   expect rows(tab, "recovery")[0] == "Bent 8.0 – 7.5 −0.5 – By day 5"
 }
+
+test "a grass that was skipped on the bad days isn't dead before the drought" {
+  tab = long_drought([("05-05 05-12 08-20 08-27", "576 576"), ("06-10 06-17 06-24", "x32 x32")])
+  expect rows(tab, "recovery")
+    == ["Fescue 3.0 – 7.0 +4.0 – By day 5", "Rye 2.0 – 6.0 +4.0 – By day 5", "Bent – – 5.0 – – –"]
+}
+
+fn skipping_bent(autumn: Str) -> BrowserTab {
+  long_drought([
+    ("06-10 06-20", "765 765"),
+    ("08-20 08-27", "322 322"),
+    ("09-20 09-27 10-04", autumn),
+  ])
+}
+
+test "a grass that was skipped on the good days isn't the best" {
+  tab = skipping_bent("x76 x76")
+  expect heading(tab) == "Fescue came out of the drought best"
+  expect rows(tab, "recovery") == [
+    "Fescue 6.0 – 7.0 +1.0 – By day 36",
+    "Rye 5.0 – 6.0 +1.0 – By day 36",
+    "Bent 7.0 – – – – Not by day 12",
+  ]
+}
+
+test "a figure that's just 0.5 above the grass's readings is given" {
+  tab = skipping_bent("x32 x32")
+  expect heading(tab) == "Bent came out of the drought best"
+  expect rows(tab, "recovery")[0] == "Bent 7.0 – 3.5 −3.5 – Not by day 12"
+}
