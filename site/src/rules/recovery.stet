@@ -383,6 +383,12 @@ spec fn has_only_ones(trial: Trial, walks: [Sheet], grass: Int) -> Bool {
   every walk in walks { as_entered(trial, walk, grass).all(score => score == 1) }
 }
 
+// Whether a figure is no more than 0.5 above the highest reading, or below the lowest.
+spec fn is_borne_out(tenths: Int, readings: [Reading]) -> Bool {
+  (any reading in readings { tenths <= reading.score.units + 5 })
+    and any reading in readings { tenths >= reading.score.units - 5 }
+}
+
 fn typical_scores(trial: Trial, walks: [Sheet], leans: [Rater]) -> List<Points?> {
   claim result.size == trial.field.grasses.size
 
@@ -394,6 +400,13 @@ fn typical_scores(trial: Trial, walks: [Sheet], leans: [Rater]) -> List<Points?>
   // A 1 is dead turf, whoever gives it, and however the other grasses did.
   claim every grass, figure in result {
     if figure is some(score) and has_only_ones(trial, walks, grass) { score <= 1.0 }
+  }
+
+  // Any other figure is borne out by the grass's own readings, whichever walks skipped it.
+  claim every grass, row in Ratings.of(trial, walks).means().rows {
+    if result[grass] is some(score) and not has_only_ones(trial, walks, grass) {
+      is_borne_out(score.units, readings_of(row, walks, leans))
+    }
   }
 
   ratings = Ratings.of(trial, walks)
@@ -412,7 +425,9 @@ fn without_leans(levels: [Int?], walks: [Sheet], leans: [Rater]) -> List<Int> {
   proved require levels.size == walks.size
   claim result.is_empty() == levels.all(it => it is none)
 
-  polish.present(List.filled_by(walks.size, at => (try levels[at]) - (lean_of(leans, walks[at].rater) else 0)))
+  polish.present(
+    List.filled_by(walks.size, at => (try levels[at]) - (lean_of(leans, walks[at].rater) else 0))
+  )
 }
 
 // If one person did all the walks, their lean is the same throughout, and doesn't matter.

@@ -243,3 +243,32 @@ test "whoever scores it, dead turf has no figure over 1.0, and is never back or 
     }
   }
 }
+
+// Two raters with leans of their own take turns on five walks in each period. The turf swings from
+// walk to walk, no score is a 1, and a grass is often skipped altogether.
+fn study_with_skips(seed: Int) -> Study {
+  var rng = random.new(seed)
+  trial = Trial { ..trial_of("A,B,C\nA,B,C"), droughts: [july()] }
+  people: List<Str> = ["Ada", "Bo"]
+  var walks =
+    people.map(name => sheet_of(trial, "2025-04-01", name, "{4 + rng.below(3)}".repeat(6)))
+  for month in ["06", "07", "08"] {
+    for date in ["01", "08", "15", "22", "29"] {
+      (level, is_skipped) = (2 + rng.below(6), List.filled_by(3, _ => rng.chance(0.35)))
+      marks = (is_skipped + is_skipped).map(it => if it { "x" } else { "{level + rng.below(3)}" })
+      walks.push(sheet_of(trial, "2025-{month}-{date}", people[rng.below(2)], marks.join("")))
+    }
+  }
+
+  Study.of(trial, walks, july())
+}
+
+test "no figure is more than 0.5 outside the readings that are charted for its period" (seed: Int) {
+  for row in study_with_skips(seed).recoveries {
+    for at, figure in [row.before, row.during, row.after] {
+      score = figure else continue
+      own = row.readings.filter(it => it.date.month == 6 + at).map(it => it.score)
+      expect own.any(it => score <= it + 0.5) and own.any(it => score >= it - 0.5)
+    }
+  }
+}
