@@ -2,11 +2,11 @@
 // point, so only the rater's lean is taken out.
 import time
 import ./points { Points, from_parts, parts_per_point, tenths_in }
-import ./polish
+import ./polish { gaps }
 import ./raters { Rater, lean_of }
 import ./ratings { Ratings, as_entered }
 import ./sheet { Sheet }
-import ./standings { Standings, typical_score }
+import ./standings { Standings, exact_tenths, typical_score }
 import ./trial { Drought, Trial }
 import ./walk { least_alive }
 
@@ -19,6 +19,10 @@ pub const close_enough: Points = 0.5
 
 // A grass that came back fell again if it ends this far below its Before, or further, or ends dead.
 pub const relapse: Points = 2.0
+
+// A period's figure is for its typical walk, which may have skipped the grass. So it's only given
+// if it's no further than this outside the grass's own readings.
+pub const leeway: Points = 0.5
 
 // The lowest score that there is. It's dead turf, whoever gives it.
 pub const dead: Points = 1.0
@@ -128,7 +132,8 @@ spec fn ends_on(day: Int, readings: [Reading], drought: Drought) -> Bool {
   readings.any(it => is_last(it, readings) and day_of(it, drought) == day)
 }
 
-// A phase's score is none if the grass can't be ranked on that phase's walks alone.
+// A phase's score is none if the grass can't be ranked on that phase's walks alone, or if its
+// readings there don't bear the score out.
 pub type Recovery {
   pub readonly grass: Int,
   pub readonly before: Points?,
@@ -183,6 +188,38 @@ spec fn shows(rows: [Recovery], phase: Phase, scores: [Points?]) -> Bool {
   }) and every grass, score in scores { score is none or rows.any(row => row.grass == grass) }
 }
 
+// No lean hides a 1, whether the grass got nothing else after the drought or only ended that way.
+spec fn shows_death(
+  readings: [Reading],
+  grass: Int,
+  trial: Trial,
+  walks: [Sheet],
+  drought: Drought,
+) -> Bool {
+  (not has_dead_end(trial, walks, grass) or ends_under_two(readings))
+    and (not is_dead_after(trial, walks, grass, drought)
+      or readings.all(it => it.date <= drought.last_day or it.score < 1.5))
+}
+
+spec fn is_dead_after(trial: Trial, walks: [Sheet], grass: Int, drought: Drought) -> Bool {
+  every walk in walks {
+    if walk.date > drought.last_day { as_entered(trial, walk, grass).all(score => score == 1) }
+  }
+}
+
+// Whether one of these walks gave a grass nothing but 1s, and no later one scored it.
+spec fn has_dead_end(trial: Trial, walks: [Sheet], grass: Int) -> Bool {
+  any last in walks { leaves_dead(last, walks, trial, grass) }
+}
+
+spec fn leaves_dead(last: Sheet, walks: [Sheet], trial: Trial, grass: Int) -> Bool {
+  not as_entered(trial, last, grass).is_empty()
+    and as_entered(trial, last, grass).all(score => score == 1)
+    and every walk in walks {
+      walk.date <= last.date or as_entered(trial, walk, grass).is_empty()
+    }
+}
+
 pub fn Study.of(trial: Trial, all_walks: [Sheet], drought: Drought) -> Study {
   spec their_leans = raters.raters_of(all_walks, Standings.of(Ratings.of(trial, all_walks)).levels)
   spec around =
@@ -201,7 +238,7 @@ pub fn Study.of(trial: Trial, all_walks: [Sheet], drought: Drought) -> Study {
   }
 
   claim every row in result.recoveries {
-    if has_dead_end(trial, around, row.grass) { ends_under_two(row.readings) }
+    shows_death(row.readings, row.grass, trial, around, drought)
   }
 
   claim every row in result.recoveries {
@@ -214,10 +251,11 @@ pub fn Study.of(trial: Trial, all_walks: [Sheet], drought: Drought) -> Study {
   during = typical_scores(trial, walks_in(:during, trial, all_walks, drought), leans)
   after = typical_scores(trial, walks_in(:after, trial, all_walks, drought), leans)
   readings = Ratings.of(trial, walks).means().rows.map(row => readings_of(row, walks, leans))
-  prove every grass, its_readings in readings {
-    if has_dead_end(trial, walks, grass) { ends_under_two(its_readings) }
-  } by {
+  prove every grass, own in readings { shows_death(own, grass, trial, walks, drought) } by {
     if has_dead_end(trial, walks, grass) { a_dead_end_reads_as_dead(trial, walks, leans, grass) }
+    if is_dead_after(trial, walks, grass, drought) {
+      ones_read_as_dead(trial, walks, leans, grass, drought)
+    }
   }
 
   uncorrected = unknown_leans(walks, leans)
@@ -305,37 +343,17 @@ pub proof fn dead_turf_never_recovers(trial: Trial, walks: [Sheet], drought: Dro
     }
   }
 
-  spec their_leans = raters.raters_of(walks, Standings.of(Ratings.of(trial, walks)).levels)
   spec around = walks.filter(walk => any phase: Phase { counts_in(phase, walk, trial, drought) })
   if Study.of(trial, walks, drought) returns study {
     prove every row in study.recoveries {
       if has_only_ones(trial, walks_after, row.grass) { row.comeback is not :by_day(_) }
     } by {
       if has_only_ones(trial, walks_after, row.grass) {
-        prove every walk in around {
-          if walk.date > drought.last_day {
-            as_entered(trial, walk, row.grass).all(score => score == 1)
-          }
-        }
-
-        ones_read_as_dead(trial, around, their_leans, row.grass, drought)
+        prove is_dead_after(trial, around, row.grass, drought)
         dead_readings_are_not_back(row, drought, study.uncorrected.is_empty())
       }
     }
   }
-}
-
-// Whether one of these walks gave a grass nothing but 1s, and no later one scored it.
-spec fn has_dead_end(trial: Trial, walks: [Sheet], grass: Int) -> Bool {
-  any last in walks { leaves_dead(last, walks, trial, grass) }
-}
-
-spec fn leaves_dead(last: Sheet, walks: [Sheet], trial: Trial, grass: Int) -> Bool {
-  not as_entered(trial, last, grass).is_empty()
-    and as_entered(trial, last, grass).all(score => score == 1)
-    and every walk in walks {
-      walk.date <= last.date or as_entered(trial, walk, grass).is_empty()
-    }
 }
 
 // However well a grass did until then, and whoever scored it, one that ended dead is never the
@@ -390,11 +408,22 @@ spec fn is_borne_out(tenths: Int, readings: [Reading]) -> Bool {
 }
 
 fn typical_scores(trial: Trial, walks: [Sheet], leans: [Rater]) -> List<Points?> {
+  spec own = Standings.of(Ratings.of(trial, walks))
   claim result.size == trial.field.grasses.size
 
-  // A grass has a figure for a period just when that period's walks rank it.
-  claim every grass, standing in Standings.of(Ratings.of(trial, walks)).grasses {
-    (result[grass] is not none) == (standing.verdict is :ranked(_))
+  // A grass has a figure for a period just when that period's walks rank it, and either it got
+  // nothing but 1s, or its own readings bear the figure out.
+  claim every grass, row in Ratings.of(trial, walks).means().rows {
+    spec tenths = exact_tenths(gaps(row, own.levels), without_leans(own.levels, walks, leans))
+    if own.grasses[grass].verdict is not :ranked(_) {
+      result[grass] is none
+    } else if has_only_ones(trial, walks, grass) {
+      result[grass] is some(score) and score.units == min(tenths, 10)
+    } else if is_borne_out(tenths, readings_of(row, walks, leans)) {
+      result[grass] is some(score) and score.units == tenths
+    } else {
+      result[grass] is none
+    }
   }
 
   // A 1 is dead turf, whoever gives it, and however the other grasses did.
@@ -416,8 +445,16 @@ fn typical_scores(trial: Trial, walks: [Sheet], leans: [Rater]) -> List<Points?>
     if found.score(grass) is none { return none }
     typical = try typical_score(polish.differences(means.rows[grass], found.levels), levels)
     is_dead = ratings.cells[grass].all(scores => scores.all(score => score == 1))
-    if is_dead { min(typical, dead) } else { typical }
+    if is_dead { return min(typical, dead) }
+    if is_near(typical, readings_of(means.rows[grass], walks, leans)) { typical } else { none }
   })
+}
+
+fn is_near(figure: Points, readings: [Reading]) -> Bool {
+  claim result == is_borne_out(figure.units, readings)
+
+  readings.any(it => figure <= it.score + leeway)
+    and readings.any(it => figure >= it.score - leeway)
 }
 
 // The levels that are known, each less its rater's lean.

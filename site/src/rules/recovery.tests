@@ -168,6 +168,27 @@ test "a grass that a strict rater finds dead has fallen again" {
   expect found.recoveries.map(it => it.comeback) == [:by_day(10), :fell_again(30)]
 }
 
+// A gets `seen` on two walks in the drought, where the others get 5s. Three more skip A, and give
+// the others `later`.
+fn during_with_skips(seen: Str, later: Str) -> Points? {
+  trial = Trial { ..trial_of("A,A,B,B,C,C"), droughts: [july()] }
+  walks = List.filled_by(5, at => {
+    marks = if at < 2 { "{seen} 55 55" } else { "xx {later} {later}" }
+    sheet_of(trial, "2025-07-0{at + 1}", "Ada", marks)
+  })
+
+  Study.of(trial, walks, july()).recoveries.first_where(it => it.grass == 0)?.during
+}
+
+test during_with_skips {
+  "44", "56" => 4.5
+  "44", "66" => none
+  "44", "45" => 3.5
+  "44", "44" => none
+  "11", "88" => 1.0
+  "11", "33" => -1.0
+}
+
 // B has a third plot, which is set aside.
 fn study_without_105(sheets: [(Str, Str, Str)]) -> Study {
   trial = Trial { ..trial_of("A,A,B,B,B"), droughts: [july()], plots_set_aside: [105] }

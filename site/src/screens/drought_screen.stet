@@ -5,7 +5,7 @@ import widgets/toasts
 import ../book
 import ../parts/line_chart { Dot, Line, LineChart }
 import ../parts/timeline { Timeline }
-import ../rules/recovery { Recovery, Study, days_either_side, dead, relapse }
+import ../rules/recovery { Recovery, Study, days_either_side, dead, leeway, relapse }
 import ../rules/sheet { Sheet }
 import ../rules/standings { min_scores, min_walks }
 import ../rules/traits { Trait, quality }
@@ -107,7 +107,9 @@ view Findings(trial: Trial, trait: Trait, drought: Drought, study: Study) {
     <h2>"Before, during and after"</h2>
     <p class="muted">
       "Each figure is a typical score for its period, for which a grass needs {min_scores} scores over {min_walks} "
-      "linked walks. Days are counted from the drought's end. A grass whose Before is under {least_alive} "
+      "linked walks. A dash means that it has too few, or that the figure would be more than {leeway} outside its "
+      "own readings in that period, as skips can make it. Nothing but 1s keeps its figure. "
+      "Days are counted from the drought's end. A grass whose Before is under {least_alive} "
       if trait == quality { "was dead before it." } else { "has no day of recovery." }
       " One that came back fell again if its last reading is {relapse} or more below "
       "its Before, or is {dead} or lower."

@@ -257,6 +257,7 @@ test "a grass that was skipped on the bad days isn't dead before the drought" {
   tab = long_drought([("05-05 05-12 08-20 08-27", "576 576"), ("06-10 06-17 06-24", "x32 x32")])
   expect rows(tab, "recovery")
     == ["Fescue 3.0 – 7.0 +4.0 – By day 5", "Rye 2.0 – 6.0 +4.0 – By day 5", "Bent – – 5.0 – – –"]
+  expect tab.screen().contains("or that the figure would be more than 0.5 outside its own readings")
 }
 
 fn skipping_bent(autumn: Str) -> BrowserTab {

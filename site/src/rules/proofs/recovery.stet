@@ -7,11 +7,7 @@ proof fn ones_read_as_dead(
   grass: Int,
   drought: Drought,
 ) {
-  require 0 <= grass < trial.field.grasses.size
-  require every walk in walks {
-    if walk.date > drought.last_day { as_entered(trial, walk, grass).all(score => score == 1) }
-  }
-
+  require 0 <= grass < trial.field.grasses.size and is_dead_after(trial, walks, grass, drought)
   claim every reading in readings_of(Ratings.of(trial, walks).means().rows[grass], walks, leans) {
     if reading.date > drought.last_day { reading.score < 1.5 }
   }
