@@ -52,3 +52,38 @@ test "no plot is judged on two walks, or on none" {
   tab.click(css(".tile", showing: "103"))
   expect tab.has_text(css("#plot-detail"), "Too few walks")
 }
+
+// There's a walk each week from 1 April, with scores for Bent's plots 101, 201 and 301.
+fn weekly(bent: [Str]) -> BrowserTab {
+  walks = List.filled_by(
+    bent.size,
+    at => ("2025-04-{(1 + 7 * at).zero_pad(2)}", bent[at].replace(" ", "5") + "5"),
+  )
+  open_with(
+    trial_of("Bent, Fescue\n".repeat(3)),
+    walks.map(it => (it.0[..], "Ada", it.1[..])),
+    "/?view=plots",
+  )
+}
+
+const a_slip: [Str] = ["8 8 6", "8 8 6", "8 8 6", "1 8 6"]
+
+test "a slip of the thumb is listed, though another plot of its grass disagrees" {
+  tab = weekly(a_slip)
+  expect tab.texts(css("#strays li")) == ["Plot 101 got 1 from Ada Bent, Apr 22, 2025 −5.0"]
+  expect tab.texts(css("#odd li"))
+    == ["Plot 301, Bent It's usually 2.0 points below the others. −2.0"]
+  expect not tab.screen().contains("No other score")
+}
+
+test "so is one on the plot that disagrees, if it's far from that plot's usual gap" {
+  expect weekly(a_slip + ["8 8 1"]).texts(css("#strays li")) == [
+    "Plot 101 got 1 from Ada Bent, Apr 22, 2025 −5.0",
+    "Plot 301 got 1 from Ada Bent, Apr 29, 2025 −7.0",
+  ]
+}
+
+test "a plot that's always far out has no scores to check" {
+  tab = weekly(["8 8 4"; 4])
+  expect tab.texts(css("#odd .lead")) == ["−4.0"] and tab.count(css("#strays li")) == 0
+}
