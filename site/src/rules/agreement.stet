@@ -2,7 +2,7 @@
 // the rater and the day cancel out.
 import time
 import ./field { Plot }
-import ./points { Points, from_parts, median, parts_per_point }
+import ./points { Points, from_parts, median, parts_per_point, tenths_in }
 import ./sheet { Sheet }
 import ./trial { Trial }
 import ./walk { Score }
@@ -77,9 +77,33 @@ pub fn odd_ones(all: [Report]) -> List<Report> {
   all.filter(it => it.finding.is_odd()).sorted_by(it => -(it.finding.gap() else 0).units.abs())
 }
 
+// It goes by a plot's own report, so nothing that's found of another plot can hide a score.
+spec fn needs_checking(one: Comparison, report: Report, trial: Trial) -> Bool {
+  gap = tenths_in(one.gap)
+  not trial.plots_set_aside.has(report.plot.number()) and gap.abs() >= 30 and match report.finding {
+    :disagrees(shown) | :disagrees_lately(shown) => (gap - shown.units).abs() >= 30
+    :agrees(_) | :too_few_walks => true
+  }
+}
+
 // Single scores that are far out, as a slip of the thumb would be. A grass that has an odd plot is
 // passed over, since that explains its gaps already.
 pub fn strays(trial: Trial, all: [Report]) -> List<(Plot, Comparison)> {
+  // No score that needs checking is missed, and no other is listed.
+  claim every report in all {
+    every one in report.comparisons {
+      if needs_checking(one, report, trial) { result.has((report.plot, one)) }
+    }
+  }
+
+  claim every stray in result {
+    any report in all {
+      report.plot == stray.0
+        and report.comparisons.has(stray.1)
+        and needs_checking(stray.1, report, trial)
+    }
+  }
+
   counted = all.filter(it => not trial.plots_set_aside.has(it.plot.number()))
   explained = odd_ones(counted).map(it => it.plot.grass)
   counted
