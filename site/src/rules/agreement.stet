@@ -86,8 +86,7 @@ spec fn needs_checking(one: Comparison, report: Report, trial: Trial) -> Bool {
   }
 }
 
-// Single scores that are far out, as a slip of the thumb would be. A grass that has an odd plot is
-// passed over, since that explains its gaps already.
+// Single scores that are far out, as a slip of the thumb would be.
 pub fn strays(trial: Trial, all: [Report]) -> List<(Plot, Comparison)> {
   // No score that needs checking is missed, and no other is listed.
   claim every report in all {
@@ -104,13 +103,19 @@ pub fn strays(trial: Trial, all: [Report]) -> List<(Plot, Comparison)> {
     }
   }
 
-  counted = all.filter(it => not trial.plots_set_aside.has(it.plot.number()))
-  explained = odd_ones(counted).map(it => it.plot.grass)
-  counted
-    .filter(it => not explained.has(it.plot.grass))
+  all
+    .filter(it => not trial.plots_set_aside.has(it.plot.number()))
     .flat_map(
       report => report.comparisons
-        .filter(it => is_beyond(from_parts(it.gap), stray_from))
+        .filter(it => is_stray(from_parts(it.gap), report.finding))
         .map(it => (report.plot, it))
     )
+}
+
+// A plot that disagrees explains those of its own scores that are near the gap that it shows.
+fn is_stray(gap: Points, finding: Finding) -> Bool {
+  is_beyond(gap, stray_from) and match finding {
+    :disagrees(usual) | :disagrees_lately(usual) => is_beyond(gap - usual, stray_from)
+    else => true
+  }
 }

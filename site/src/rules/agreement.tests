@@ -41,11 +41,32 @@ test "a single wild score is a stray, and not an odd plot" {
   expect strays(trial, all).map(((plot, it)) => (plot.number(), Int(it.score))) == [(102, 4)]
 }
 
-test "the faults that were planted in the sample are found, and nothing else" {
+fn stray_scores(trial: Trial, sheets: [Str]) -> List<(Int, Int)> {
+  strays(trial, reports_for(trial, sheets)).map(((plot, it)) => (plot.number(), Int(it.score)))
+}
+
+test "on a plot that disagrees, a score has to be 3.0 from both its grass and the plot's gap" {
+  low: List<Str> = List.filled(5, "7755")
+  expect stray_scores(trial_of("A,A,A,B"), low + ["7735", "7725", "7795"]) == [(103, 2)]
+
+  // The gap that's shown for this one is its last five walks', which is −4.0.
+  lately = List.filled(6, "7775") + ["7735", "7735", "7735", "9925"]
+  expect stray_scores(trial_of("A,A,A,B"), lately.map(it => it[..])) == [(103, 2)]
+}
+
+test "a plot that's set aside has no scores to check" {
+  trial = Trial { ..trial_of("A,A,A,B"), plots_set_aside: [103] }
+  expect stray_scores(trial, ["7775", "7775", "7715"]).is_empty()
+}
+
+test "the faults that were planted in the sample are found" {
   all = reports(sample.sample_trial(), sample_sheets())
   expect odd_ones(all).map(it => "{it.plot.number()} {it.finding.name}")
     == ["304 disagrees", "403 disagrees_lately"]
-  expect strays(sample.sample_trial(), all).map(((plot, _)) => plot.number()) == [205]
+
+  // The slip is 205's. 202 and 408 are each 3.0 above 304 on a walk that has no score for the
+  // other.
+  expect strays(sample.sample_trial(), all).map(((plot, _)) => plot.number()) == [202, 205, 408]
 }
 
 test "what's set aside is no yardstick" {

@@ -128,6 +128,11 @@ view Strays(trial: Trial, trait: Trait, reports: [Report]) {
     if @strays.is_empty() {
       <p class="muted">"No other score is {stray_from} points from the rest of its grass."</p>
     }
+    if reports.any(it => it.finding.is_odd()) {
+      <p class="muted">
+        "On a plot that disagrees, a score is only listed if it's also {stray_from} from that plot's own gap."
+      </p>
+    }
     <ul class="list" id="strays">
       for (plot, stray) in @strays key (plot.number(), stray.walk_id) {
         <li>

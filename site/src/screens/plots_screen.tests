@@ -86,4 +86,5 @@ test "so is one on the plot that disagrees, if it's far from that plot's usual g
 test "a plot that's always far out has no scores to check" {
   tab = weekly(["8 8 4"; 4])
   expect tab.texts(css("#odd .lead")) == ["−4.0"] and tab.count(css("#strays li")) == 0
+  expect tab.screen().contains("a score is only listed if it's also 3.0 from that plot's own gap")
 }
