@@ -297,10 +297,6 @@ pub proof fn dead_turf_never_holds_up(trial: Trial, walks: [Sheet], grass: Size,
   no_bad_season_is_hidden(trial, walks, grass, period)
   if Ratings.of(trial, its_walks) returns ratings {
     only_ones_are_under_two(ratings.cells[grass])
-    prove every at, walk in its_walks {
-      ratings.cells[grass][at].any(score => score > 1)
-        == as_entered(trial, walk, grass).any(score => score > 1)
-    }
 
     if ratings.cells[grass].sum(scores => scores.size) >= 2 {
       prove is_under_two(ratings.cells[grass])

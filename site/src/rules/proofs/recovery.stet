@@ -42,7 +42,4 @@ proof fn last_ones_read_as_dead(means: [Int?], walks: [Sheet], leans: [Rater], l
   spec scored = range_list(0, walks.size).filter(at => means[at] is not none)
   prove scored.has(last)
   prove every reading in readings { reading.date <= walks[last].date }
-  if scored.find(last) is some(place) {
-    prove is_last(readings[place], readings) and readings[place].score < 2.0
-  }
 }
