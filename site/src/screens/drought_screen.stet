@@ -108,7 +108,7 @@ view Findings(trial: Trial, trait: Trait, drought: Drought, study: Study) {
     <p class="muted">
       "Each figure is a typical score for its period, for which a grass needs {min_scores} scores over {min_walks} "
       "linked walks. A dash means that it has too few, or that the figure would be more than {leeway} outside its "
-      "own readings in that period, as skips can make it. Nothing but 1s keeps its figure. "
+      "own readings in that period, as skips can make it. A period of nothing but 1s keeps its figure. "
       "Days are counted from the drought's end. A grass whose Before is under {least_alive} "
       if trait == quality { "was dead before it." } else { "has no day of recovery." }
       " One that came back fell again if its last reading is {relapse} or more below "

@@ -46,8 +46,8 @@ pub view StandingsScreen(trial: Trial, trait: Trait, walks: [Sheet]) {
         "middle grass, from all years together, and to hold up it has to be level or ahead in all four. "
         "Even then, it fell away if it was ranked {far_behind} or more below the middle in any one season "
         "of any one year. Nor does it hold up if the plain mean of its scores, as entered, was under "
-        "{least_alive} in any such season in which it has {min_low_scores} or more, ranked or not, even if the turf "
-        "was only dormant. The earliest is named."
+        "{least_alive} in any such season in which it has {min_low_scores} or more scores, ranked or not, even if the "
+        "turf was only dormant. The earliest is named."
       </p>
       <StandingsTable trial={trial} overall={@overall} by_season={@by_season}/>
     </section>
