@@ -233,8 +233,7 @@ pub fn Study.of(trial: Trial, all_walks: [Sheet], drought: Drought) -> Study {
 
   claim result.uncorrected == unknown_leans(around, their_leans)
   claim every row in result.recoveries {
-    row.readings
-      == readings_of(Ratings.of(trial, around).means().rows[row.grass], around, their_leans)
+    row.readings == readings_of_each(trial, around, their_leans)[row.grass]
   }
 
   claim every row in result.recoveries {
@@ -250,14 +249,7 @@ pub fn Study.of(trial: Trial, all_walks: [Sheet], drought: Drought) -> Study {
   before = typical_scores(trial, walks_in(:before, trial, all_walks, drought), leans)
   during = typical_scores(trial, walks_in(:during, trial, all_walks, drought), leans)
   after = typical_scores(trial, walks_in(:after, trial, all_walks, drought), leans)
-  readings = Ratings.of(trial, walks).means().rows.map(row => readings_of(row, walks, leans))
-  prove every grass, own in readings { shows_death(own, grass, trial, walks, drought) } by {
-    if has_dead_end(trial, walks, grass) { a_dead_end_reads_as_dead(trial, walks, leans, grass) }
-    if is_dead_after(trial, walks, grass, drought) {
-      ones_read_as_dead(trial, walks, leans, grass, drought)
-    }
-  }
-
+  readings = readings_of_each(trial, walks, leans)
   uncorrected = unknown_leans(walks, leans)
   recoveries = recoveries_of(before, during, after, readings, drought, uncorrected.is_empty())
   Study { recoveries, uncorrected }
@@ -479,6 +471,24 @@ spec fn is_reading_of(reading: Reading, mean: Int?, walk: Sheet, leans: [Rater])
   reading.date == walk.date
     and reading.score.units
       == if parts == 12_000 and lean < 0 { 10 } else { tenths_in(parts - lean) }
+}
+
+fn readings_of_each(trial: Trial, walks: [Sheet], leans: [Rater]) -> List<List<Reading>> {
+  claim result.size == trial.field.grasses.size
+  claim every grass, row in Ratings.of(trial, walks).means().rows {
+    result[grass] == readings_of(row, walks, leans)
+  }
+
+  claim every drought: Drought {
+    every grass, own in result { shows_death(own, grass, trial, walks, drought) }
+  } by {
+    if has_dead_end(trial, walks, grass) { a_dead_end_reads_as_dead(trial, walks, leans, grass) }
+    if is_dead_after(trial, walks, grass, drought) {
+      ones_read_as_dead(trial, walks, leans, grass, drought)
+    }
+  }
+
+  Ratings.of(trial, walks).means().rows.map(row => readings_of(row, walks, leans))
 }
 
 fn readings_of(means: [Int?], walks: [Sheet], leans: [Rater]) -> List<Reading> {
