@@ -1,5 +1,7 @@
 import test_tabs { BrowserTab, becomes_true, css, role }
-import ../helpers { heading, open_with, open_with_ada, picked, rows, style, two_like_rows }
+import ../helpers {
+  heading, open_with, open_with_ada, picked, rows, style, two_like_rows, with_traits,
+}
 import ../rules/helpers as rule_helpers { day, trial_of }
 import ../rules/trial { Drought, Trial }
 
@@ -282,4 +284,38 @@ test "a figure that's just 0.5 above the grass's readings is given" {
   tab = skipping_bent("x32 x32")
   expect heading(tab) == "Bent came out of the drought best"
   expect rows(tab, "recovery")[0] == "Bent 7.0 – 3.5 −3.5 – Not by day 12"
+}
+
+test "a grass that skips leave with no figure has no row and no line" {
+  tab = long_drought([("08-20 08-27", "576 576"), ("09-03 09-10 09-17", "x32 x32")])
+  expect heading(tab) == "Fescue came out of the drought best"
+  expect rows(tab, "recovery") == ["Fescue – – 3.0 – – –", "Rye – – 2.0 – – –"]
+  expect tab.texts(css(".chip")) == ["Fescue", "Rye"] and tab.count(css(".trace")) == 2
+}
+
+test "each trait has its own best grass, and one that ended under 2.0 in it isn't that" {
+  tab = long_drought(
+    [
+      ("06-10 06-20 08-20 08-27 09-03", "Quality: 468 468, Color: 861 861"),
+      ("10-04 10-11", "Quality: 468 468, Color: 161 161"),
+    ],
+    trial: with_traits(["Color"]),
+  )
+  expect heading(tab) == "Rye came out of the drought best"
+  tab.click(css(".segmented button", text: "Color"))
+  expect heading(tab) == "Fescue came out of the drought best"
+  expect rows(tab, "recovery") == [
+    "Bent 8.0 – 8.0 0.0 – Fell again by day 57",
+    "Fescue 6.0 – 6.0 0.0 – By day 5",
+    "Rye 1.0 – 1.0 0.0 – Under 2.0 before it",
+  ]
+}
+
+test "a forgotten drought doesn't come back over one that was recorded since" {
+  tab = long_drought([])
+  tab.click("Forget this drought")
+  record(tab, "2025-08-10", "2025-08-20")
+  tab.click("Undo")
+  expect tab.is_visible("Another drought now covers those days.")
+  expect tab.texts(css("[aria-label=Droughts] button")) == ["Aug 10 to Aug 20, 2025"]
 }

@@ -1,5 +1,6 @@
+import csv
 import test_tabs { css }
-import ../helpers { heading, open_with, rows, small_trial, small_year }
+import ../helpers { heading, open_with, rows, small_trial, small_year, two_like_rows }
 
 with test_tabs
 
@@ -42,4 +43,22 @@ test "an address that names nothing shows the standings" {
     each("/?grass=3", "/?grass=-1", "/?walk=gone", "/?view=x"),
   )
   expect heading(tab) == "Bent holds up through every season"
+}
+
+test "a plot that's set aside counts for nothing, and its scores are still shown and exported" {
+  walks: List<(Str, Str, Str)> =
+    ["2025-04-01", "2025-04-08", "2025-04-15"].map(date => (date, "Ada", "864 864"))
+  tab = open_with(two_like_rows(), walks, "/?view=plots")
+  tab.click("Plot 201")
+  tab.click("Set this plot aside")
+  tab.visit("/?grass=0")
+  expect tab.texts(css("#summary")) == ["Not ranked, with only 3 scores on 3 walks."]
+  expect tab.texts(css("#scores th"))[2..4] == ["Plot 101", "Plot 201 (set aside)"]
+  expect rows(tab, "scores") == [15, 8, 1].map(date => "Apr {date}, 2025 Ada 8 8 –")
+
+  tab.visit("/?view=trial")
+  tab.click("Export scores as CSV")
+  exported = csv.rows(tab.downloads()[0].text(), ',')
+  expect exported[0][8] == "set aside" and exported[1..].size == 18
+  expect exported.filter(row => row[8] == "yes").map(row => row[2]) == ["201", "201", "201"]
 }

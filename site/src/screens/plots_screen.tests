@@ -88,3 +88,20 @@ test "a plot that's always far out has no scores to check" {
   expect tab.texts(css("#odd .lead")) == ["−4.0"] and tab.count(css("#strays li")) == 0
   expect tab.screen().contains("a score is only listed if it's also 3.0 from that plot's own gap")
 }
+
+test "a plot that has lately gone wrong is listed above one with a smaller gap" {
+  dates = ["04-01", "04-08", "04-15", "04-22", "04-29", "05-06", "05-13"]
+  walks =
+    List.filled_by(7, at => ("2025-{dates[at]}", if at < 4 { "75 75 73" } else { "75 75 43" }))
+  tab = open_with(
+    trial_of("Bent, Fescue\n".repeat(3)),
+    walks.map(it => (it.0[..], "Ada", it.1[..])),
+    "/?view=plots",
+  )
+  expect heading(tab) == "2 plots disagree with the others of their grass"
+  expect tab.texts(css("#odd li")) == [
+    "Plot 301, Bent Lately it's been 3.0 points below the others. −3.0",
+    "Plot 302, Fescue It's usually 2.0 points below the others. −2.0",
+  ]
+  expect tab.count(css("#strays li")) == 0
+}

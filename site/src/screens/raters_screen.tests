@@ -1,5 +1,5 @@
 import test_tabs { css, role }
-import ../helpers { heading, open_with, small_trial, small_year, style }
+import ../helpers { heading, open_with, small_trial, small_year, style, two_like_rows }
 
 with test_tabs
 
@@ -50,4 +50,14 @@ test "a walk that's set aside isn't one of its rater's" {
   tab.click("Set it aside")
   tab.click("Raters")
   expect tab.texts(css("#leans li")) == ["Ada 4 walks −1.0", "Bo 3 walks +1.0"]
+}
+
+test "raters who give the same scores in one week score alike" {
+  tab = open_with(
+    two_like_rows(),
+    [("2025-04-01", "Ada", "864 864"), ("2025-04-02", "Bo", "864 864")],
+    "/?view=raters",
+  )
+  expect heading(tab) == "The raters score alike"
+  expect tab.texts(css("#leans li")) == ["Ada 1 walk 0.0", "Bo 1 walk 0.0"]
 }

@@ -187,3 +187,28 @@ test "grasses with enough scores that no walk links to the rest are said to be u
     "Y 4 scores on 2 walks Not linked to the rest",
   ]
 }
+
+fn five_grasses_all_year(scores: Str) -> BrowserTab {
+  dates = [
+    "2025-04-01", "2025-04-15", "2025-07-01", "2025-07-15", "2025-10-01", "2025-10-15",
+    "2026-01-05", "2026-01-15",
+  ]
+  open_with_ada(
+    trial_of("Bent, Fescue, Poa, Rye, Zoysia\n".repeat(2)),
+    dates.map(date => (Text(date), Text(scores))),
+  )
+}
+
+test "five grasses that hold up are counted" {
+  tab = five_grasses_all_year("66666")
+  expect heading(tab) == "5 grasses hold up through every season"
+  expect rows(tab, "standings") == ["Bent", "Fescue", "Poa", "Rye", "Zoysia"].map(
+    it => "{it} 1 6.0 Holds up 0.0 0.0 0.0 0.0 16"
+  )
+}
+
+test "four grasses that hold up are named" {
+  tab = five_grasses_all_year("66665")
+  expect heading(tab) == "Bent, Fescue, Poa, and Rye hold up through every season"
+  expect rows(tab, "standings")[4] == "Zoysia 5 5.0 Weakest in spring −1.0 −1.0 −1.0 −1.0 16"
+}

@@ -255,6 +255,47 @@ test "saving a form keeps the rater, date and note that another tab has changed 
   expect log(first) == ["{bos} {if typed.is_empty() { "Scalped by the mower" } else { typed }}"]
 }
 
+test "saving a form leaves a walk set aside, if another tab did that meanwhile" {
+  set_time_limit(2m)
+  first = open_with(two_like_rows(), [("2025-04-01", "Ada", "864 864")], "/?view=walks")
+  second = open_tab("/?view=walks")
+  open_april(first)
+  first.type("Note", "Dew")
+  second.click("Actions for Ada on Apr 1, 2025")
+  second.click("Set it aside")
+  expect becomes_true(10s, () => rows(first, "walks") == ["Apr 1, 2025 Ada 6 0 Set aside"])
+  first.click("Save")
+  expect log(first) == ["Apr 1, 2025 Ada 6 0 Set aside Dew"]
+}
+
+test "a name or a note that's tidied back to what it was isn't a change" {
+  set_time_limit(2m)
+  first = open_with(two_like_rows(), [("2025-04-01", "Ada", "864 864")], "/?view=walks")
+  second = open_tab("/?view=walks")
+  open_april(first)
+  first.type("Rater", " Ada ")
+  first.type("Note", " ")
+  open_april(second)
+  second.type("Rater", "Bo")
+  second.type("Note", "Mown")
+  second.click("Save")
+  expect becomes_true(10s, () => rows(first, "walks") == ["Apr 1, 2025 Bo 6 0 Complete Mown"])
+  first.click("Save")
+  expect log(first) == ["Apr 1, 2025 Bo 6 0 Complete Mown"]
+}
+
+test "a tick is dropped if another tab removes its trait from the trial" {
+  set_time_limit(2m)
+  tab = three_traits()
+  start_walk(tab, "Ada")
+  open_form(tab)
+  box(tab, "Color")
+  open_tab("/?view=trial").click("Remove Color")
+  expect becomes_true(10s, () => tab.count(css("dialog input[type=checkbox]")) == 2)
+  tab.click("Save")
+  expect log(tab) == ["Mar 1, 2027 Ada Quality 0 0 Partial"]
+}
+
 // What the form has for the rater, the date and the note, and whether Color is ticked.
 type Entries = [Str; 4]
 
