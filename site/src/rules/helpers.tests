@@ -3,10 +3,16 @@ import ./layout
 import ./sample
 import ./sheet { Sheet, sheets_in }
 import ./traits { Trait, quality }
-import ./trial { Trial }
+import ./trial { Drought, Trial }
 import ./walk { Score, Walk }
 
 pub fn day(text: Str) -> time.Date { time.Date.parse(text) else panic("that's not a date") }
+
+pub fn drought_of(first: Str, last: Str) -> Drought {
+  Drought { first_day: day(first), last_day: day(last) }
+}
+
+pub fn july() -> Drought { drought_of("2025-07-01", "2025-07-31") }
 
 pub fn trial_of(map: Str) -> Trial {
   Trial {

@@ -5,7 +5,12 @@ import widgets/toasts
 import ../book
 import ../parts/line_chart { Dot, Line, LineChart }
 import ../parts/timeline { Timeline }
-import ../rules/recovery { Recovery, Study, days_either_side, dead, leeway, relapse }
+import ../rules/drought/best { best_of }
+import ../rules/drought/calendar { days_either_side }
+import ../rules/drought/comeback { relapse }
+import ../rules/drought/figures { leeway }
+import ../rules/drought/readings { dead }
+import ../rules/drought/recovery { Recovery, Study }
 import ../rules/sheet { Sheet }
 import ../rules/standings { min_scores, min_walks }
 import ../rules/traits { Trait, quality }
@@ -71,7 +76,7 @@ action forget(trial_id: Text, drought: Drought) {
 
 fn headline(trial: Trial, study: Study?) -> Text {
   found = study else return "No drought has been recorded"
-  names = found.best().map(it => trial.field.grasses[it.grass])
+  names = best_of(found.recoveries).map(it => trial.field.grasses[it.grass])
   if found.recoveries.all(it => it.after is none) {
     "Too few walks to judge this drought yet"
   } else if names.is_empty() {

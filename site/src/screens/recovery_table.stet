@@ -1,8 +1,9 @@
 import fields
 import extra/data_table { column }
 import ../parts/figures { Lead }
+import ../rules/drought/comeback { Comeback, close_enough }
+import ../rules/drought/recovery { Recovery }
 import ../rules/points { Points }
-import ../rules/recovery { Comeback, Recovery, close_enough }
 import ../rules/traits { Trait, quality }
 import ../rules/trial { Trial }
 import ../rules/walk { least_alive }

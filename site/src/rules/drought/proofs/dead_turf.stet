@@ -1,6 +1,8 @@
-part of recovery
+part of dead_turf
 
-proof fn ones_read_as_dead(
+import ../comeback
+
+pub proof fn ones_read_as_dead(
   trial: Trial,
   walks: [Sheet],
   leans: [Rater],
@@ -14,7 +16,7 @@ proof fn ones_read_as_dead(
 }
 
 proof fn dead_readings_are_not_back(row: Recovery, drought: Drought, are_leans_known: Bool) {
-  require fits(row.comeback, row.before, row.readings, drought, are_leans_known)
+  require comeback.fits(row.comeback, row.before, row.readings, drought, are_leans_known)
   require every reading in row.readings {
     if reading.date > drought.last_day { reading.score < 1.5 }
   }
@@ -22,7 +24,7 @@ proof fn dead_readings_are_not_back(row: Recovery, drought: Drought, are_leans_k
   claim row.comeback is not :by_day(_)
 }
 
-proof fn a_dead_end_reads_as_dead(trial: Trial, walks: [Sheet], leans: [Rater], grass: Int) {
+pub proof fn a_dead_end_reads_as_dead(trial: Trial, walks: [Sheet], leans: [Rater], grass: Int) {
   require 0 <= grass < trial.field.grasses.size and has_dead_end(trial, walks, grass)
   claim ends_under_two(readings_of(Ratings.of(trial, walks).means().rows[grass], walks, leans))
 

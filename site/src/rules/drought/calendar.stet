@@ -1,0 +1,80 @@
+// Which walks are before a drought, in it, or after it.
+import time
+import ../ratings { Ratings, as_entered }
+import ../sheet { Sheet }
+import ../trial { Drought, Trial }
+
+pub const days_either_side = 60
+
+pub type Phase = before | during | after
+
+// A period runs up to 60 days from the drought, and stops where it reaches another one.
+spec fn falls_in(phase: Phase, date: time.Date, drought: Drought, all: [Drought]) -> Bool {
+  match phase {
+    :before => 1 <= time.days_between(date, drought.first_day) <= 60
+      and all.all(other => other.last_day < date or other.last_day >= drought.first_day)
+    :during => drought.first_day <= date <= drought.last_day
+    :after => 1 <= time.days_between(drought.last_day, date) <= 60
+      and all.all(other => other.first_day > date or other.first_day <= drought.last_day)
+  }
+}
+
+pub spec fn counts_in(phase: Phase, walk: Sheet, trial: Trial, drought: Drought) -> Bool {
+  (any grass in 0..trial.field.grasses.size { not as_entered(trial, walk, grass).is_empty() })
+    and falls_in(phase, walk.date, drought, trial.droughts)
+}
+
+// A walk doesn't count as before or after one drought if another lies in between.
+pub fn phase_of(date: time.Date, drought: Drought, all: [Drought]) -> Phase? {
+  claim every phase: Phase {
+    (result == some(phase)) == falls_in(phase, date, drought, all)
+  }
+
+  claim (result is some(:during)) == (drought.first_day <= date <= drought.last_day)
+  claim if result is some(:before) { date < drought.first_day }
+  claim if result is some(:after) { date > drought.last_day }
+
+  if date < drought.first_day {
+    is_clear = not all.any(other => date <= other.last_day < drought.first_day)
+    if is_clear and time.days_between(date, drought.first_day) <= days_either_side {
+      :before
+    } else {
+      none
+    }
+  } else if date > drought.last_day {
+    is_clear = not all.any(other => drought.last_day < other.first_day <= date)
+    if is_clear and time.days_between(drought.last_day, date) <= days_either_side {
+      :after
+    } else {
+      none
+    }
+  } else {
+    :during
+  }
+}
+
+pub fn walks_around(trial: Trial, walks: [Sheet], drought: Drought) -> List<Sheet> {
+  claim identical(result, walks.filter(walk => any phase: Phase {
+    counts_in(phase, walk, trial, drought)
+  }))
+
+  walks.filter(walk => phase_of_walk(walk, trial, drought) is not none)
+}
+
+pub fn walks_in(phase: Phase, trial: Trial, walks: [Sheet], drought: Drought) -> List<Sheet> {
+  claim identical(result, walks.filter(walk => counts_in(phase, walk, trial, drought)))
+
+  walks.filter(walk => phase_of_walk(walk, trial, drought) == phase)
+}
+
+fn phase_of_walk(walk: Sheet, trial: Trial, drought: Drought) -> Phase? {
+  phase = try phase_of(walk.date, drought, trial.droughts)
+  if has_counted_score(walk, trial) { phase } else { none }
+}
+
+fn has_counted_score(walk: Sheet, trial: Trial) -> Bool {
+  claim result
+    == any grass in 0..trial.field.grasses.size { not as_entered(trial, walk, grass).is_empty() }
+
+  Ratings.of(trial, [walk]).cells.any(row => not row[0].is_empty())
+}

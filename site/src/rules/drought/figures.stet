@@ -1,0 +1,83 @@
+// A grass's Before, In drought or After, which is its typical score on that period's walks.
+import ../points { Points }
+import ../polish { gaps }
+import ../raters { Rater, lean_of }
+import ../ratings { Ratings, as_entered }
+import ../sheet { Sheet }
+import ../standings { Standings, exact_tenths, typical_score }
+import ../trial { Trial }
+import ./readings { Reading, dead, readings_of }
+
+// A period's figure is for its typical walk, which may have skipped the grass. So it's only given
+// if it's no further than this outside the grass's own readings.
+pub const leeway: Points = 0.5
+
+pub spec fn has_only_ones(trial: Trial, walks: [Sheet], grass: Int) -> Bool {
+  every walk in walks { as_entered(trial, walk, grass).all(score => score == 1) }
+}
+
+// Whether a figure is no more than 0.5 above the highest reading, or below the lowest.
+spec fn is_borne_out(tenths: Int, readings: [Reading]) -> Bool {
+  (any reading in readings { tenths <= reading.score.units + 5 })
+    and any reading in readings { tenths >= reading.score.units - 5 }
+}
+
+pub fn typical_scores(trial: Trial, walks: [Sheet], leans: [Rater]) -> List<Points?> {
+  spec own = Standings.of(Ratings.of(trial, walks))
+  claim result.size == trial.field.grasses.size
+
+  // A grass has a figure for a period just when that period's walks rank it, and either it got
+  // nothing but 1s, or its own readings bear the figure out.
+  claim every grass, row in Ratings.of(trial, walks).means().rows {
+    spec tenths = exact_tenths(gaps(row, own.levels), without_leans(own.levels, walks, leans))
+    if own.grasses[grass].verdict is not :ranked(_) {
+      result[grass] is none
+    } else if has_only_ones(trial, walks, grass) {
+      result[grass] is some(score) and score.units == min(tenths, 10)
+    } else if is_borne_out(tenths, readings_of(row, walks, leans)) {
+      result[grass] is some(score) and score.units == tenths
+    } else {
+      result[grass] is none
+    }
+  }
+
+  // A 1 is dead turf, whoever gives it, and however the other grasses did.
+  claim every grass, figure in result {
+    if figure is some(score) and has_only_ones(trial, walks, grass) { score <= 1.0 }
+  }
+
+  // Any other figure is borne out by the grass's own readings, whichever walks skipped it.
+  claim every grass, row in Ratings.of(trial, walks).means().rows {
+    if result[grass] is some(score) and not has_only_ones(trial, walks, grass) {
+      is_borne_out(score.units, readings_of(row, walks, leans))
+    }
+  }
+
+  ratings = Ratings.of(trial, walks)
+  (found, means) = (Standings.of(ratings), ratings.means())
+  levels = without_leans(found.levels, walks, leans)
+  List.filled_by(found.grasses.size, grass => {
+    if found.score(grass) is none { return none }
+    typical = try typical_score(polish.differences(means.rows[grass], found.levels), levels)
+    is_dead = ratings.cells[grass].all(scores => scores.all(score => score == 1))
+    if is_dead { return min(typical, dead) }
+    if is_near(typical, readings_of(means.rows[grass], walks, leans)) { typical } else { none }
+  })
+}
+
+fn is_near(figure: Points, readings: [Reading]) -> Bool {
+  claim result == is_borne_out(figure.units, readings)
+
+  readings.any(it => figure <= it.score + leeway)
+    and readings.any(it => figure >= it.score - leeway)
+}
+
+// The levels that are known, each less its rater's lean.
+fn without_leans(levels: [Int?], walks: [Sheet], leans: [Rater]) -> List<Int> {
+  proved require levels.size == walks.size
+  claim result.is_empty() == levels.all(it => it is none)
+
+  polish.present(
+    List.filled_by(walks.size, at => (try levels[at]) - (lean_of(leans, walks[at].rater) else 0))
+  )
+}
