@@ -45,6 +45,8 @@ fn row_for(trial: Trial, walks: [Sheet], grass: Int) -> List<List<Score>> {
 // The mean of a grass's plots on each walk, in parts of a point.
 pub fn Ratings.means(self) -> Grid {
   claim has_same_holes(self, result)
+
+  // The 12,000 is `parts_per_point`, written out so that a slip in that can't change this too.
   claim every grass, row in @cells {
     every walk, scores in row {
       if result.rows[grass][walk] is some(parts) {

@@ -9,7 +9,7 @@ import ../rules/drought/best { best_of }
 import ../rules/drought/calendar { days_either_side }
 import ../rules/drought/comeback { relapse }
 import ../rules/drought/figures { leeway }
-import ../rules/drought/readings { dead }
+import ../rules/drought/readings { lowest_score }
 import ../rules/drought/recovery { Recovery, Study }
 import ../rules/sheet { Sheet }
 import ../rules/standings { min_scores, min_walks }
@@ -35,7 +35,7 @@ pub view DroughtScreen(trial: Trial, trait: Trait, walks: [Sheet]) {
         "after it. One whose last reading is under {least_alive} is never the best. Of the rest, the best has the "
         "highest After, if that's {least_alive} or more. The raters' leans are taken out, but a change of season "
         "isn't. Turf that got only 1s stays "
-        if trait == quality { "dead" } else { "at {dead}" }
+        if trait == quality { "dead" } else { "at {lowest_score}" }
         " however strict the rater."
       </p>
     </hgroup>
@@ -117,7 +117,7 @@ view Findings(trial: Trial, trait: Trait, drought: Drought, study: Study) {
       "Days are counted from the drought's end. A grass whose Before is under {least_alive} "
       if trait == quality { "was dead before it." } else { "has no day of recovery." }
       " One that came back fell again if its last reading is {relapse} or more below "
-      "its Before, or is {dead} or lower."
+      "its Before, or is {lowest_score} or lower."
     </p>
     if not study.recoveries.is_empty() {
       <RecoveryTable trial={trial} trait={trait} recoveries={study.recoveries}/>

@@ -1,10 +1,10 @@
 // Which grasses came out of a drought best.
 import ../walk { least_alive }
-import ./readings { ends_under_two, last_of }
+import ./readings { ends_dead, last_of }
 import ./recovery { Recovery }
 
 spec fn came_through(row: Recovery) -> Bool {
-  row.after is some(after) and after >= 2.0 and not ends_under_two(row.readings)
+  row.after is some(after) and after >= 2.0 and not ends_dead(row.readings)
 }
 
 // The grasses that came out of the drought best. Net change doesn't say, since dead turf loses
@@ -31,7 +31,7 @@ pub fn best_of(recoveries: [Recovery]) -> List<Recovery> {
 }
 
 fn ended_dead(row: Recovery) -> Bool {
-  claim result == ends_under_two(row.readings)
+  claim result == ends_dead(row.readings)
 
   last_of(row.readings) is some(last) and last.score < least_alive
 }

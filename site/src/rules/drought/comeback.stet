@@ -3,18 +3,19 @@ import time
 import ../points { Points }
 import ../trial { Drought }
 import ../walk { least_alive }
-import ./readings { Reading, dead, is_last, last_of }
+import ./readings { Reading, is_last, last_of, lowest_score }
 
 // A grass is back once it's this close to where it was before.
 pub const close_enough: Points = 0.5
 
-// A grass that came back fell again if it ends this far below its Before, or further, or ends dead.
+// A grass that came back fell again if it ends this far below its Before, or further, or ends at
+// the lowest score or under it.
 pub const relapse: Points = 2.0
 
-// Days are counted from the end of the drought.
+// Days are counted from the end of the drought. A grass was dead before if its Before is under 2.0.
 pub type Comeback = by_day(Int) | not_by_day(Int) | fell_again(Int) | dead_before | unknown
 
-// Just one comeback fits a grass's readings. As in the claims below, the numbers are written out,
+// Just one comeback fits a grass's readings. As in all the claims, the numbers are written out,
 // so that a slip in a constant can't change this too.
 pub spec fn fits(
   comeback: Comeback,
@@ -49,7 +50,7 @@ spec fn day_of(reading: Reading, drought: Drought) -> Int {
   time.days_between(drought.last_day, reading.date)
 }
 
-// A figure's units are tenths of a point.
+// A figure's units are tenths of a point, so 5 is 0.5, and the 20 in `fits` is 2.0.
 spec fn is_back(reading: Reading, before: Points, drought: Drought) -> Bool {
   day_of(reading, drought) > 0 and reading.score.units >= before.units - 5
 }
@@ -80,6 +81,6 @@ pub fn comeback_of(
       .filter(it => it.date > drought.last_day and it.score >= start - close_enough)
       .min_by(it => it.date)
     else return :not_by_day(last_day)
-  if last.score <= start - relapse or last.score <= dead { return :fell_again(last_day) }
+  if last.score <= start - relapse or last.score <= lowest_score { return :fell_again(last_day) }
   :by_day(time.days_between(drought.last_day, back.date))
 }

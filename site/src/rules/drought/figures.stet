@@ -2,21 +2,18 @@
 import ../points { Points }
 import ../polish { gaps }
 import ../raters { Rater, lean_of }
-import ../ratings { Ratings, as_entered }
+import ../ratings { Ratings }
 import ../sheet { Sheet }
 import ../standings { Standings, exact_tenths, typical_score }
 import ../trial { Trial }
-import ./readings { Reading, dead, readings_of }
+import ./readings { Reading, has_only_ones, lowest_score, readings_of }
 
 // A period's figure is for its typical walk, which may have skipped the grass. So it's only given
 // if it's no further than this outside the grass's own readings.
 pub const leeway: Points = 0.5
 
-pub spec fn has_only_ones(trial: Trial, walks: [Sheet], grass: Int) -> Bool {
-  every walk in walks { as_entered(trial, walk, grass).all(score => score == 1) }
-}
-
-// Whether a figure is no more than 0.5 above the highest reading, or below the lowest.
+// Whether a figure is no more than 0.5 above the highest reading, or below the lowest. It's in
+// tenths of a point.
 spec fn is_borne_out(tenths: Int, readings: [Reading]) -> Bool {
   (any reading in readings { tenths <= reading.score.units + 5 })
     and any reading in readings { tenths >= reading.score.units - 5 }
@@ -32,7 +29,7 @@ pub fn typical_scores(trial: Trial, walks: [Sheet], leans: [Rater]) -> List<Poin
     spec tenths = exact_tenths(gaps(row, own.levels), without_leans(own.levels, walks, leans))
     if own.grasses[grass].verdict is not :ranked(_) {
       result[grass] is none
-    } else if has_only_ones(trial, walks, grass) {
+    } else if walks.all(it => has_only_ones(trial, it, grass)) {
       result[grass] is some(score) and score.units == min(tenths, 10)
     } else if is_borne_out(tenths, readings_of(row, walks, leans)) {
       result[grass] is some(score) and score.units == tenths
@@ -43,12 +40,12 @@ pub fn typical_scores(trial: Trial, walks: [Sheet], leans: [Rater]) -> List<Poin
 
   // A 1 is dead turf, whoever gives it, and however the other grasses did.
   claim every grass, figure in result {
-    if figure is some(score) and has_only_ones(trial, walks, grass) { score <= 1.0 }
+    if figure is some(score) and walks.all(it => has_only_ones(trial, it, grass)) { score <= 1.0 }
   }
 
   // Any other figure is borne out by the grass's own readings, whichever walks skipped it.
   claim every grass, row in Ratings.of(trial, walks).means().rows {
-    if result[grass] is some(score) and not has_only_ones(trial, walks, grass) {
+    if result[grass] is some(score) and not walks.all(it => has_only_ones(trial, it, grass)) {
       is_borne_out(score.units, readings_of(row, walks, leans))
     }
   }
@@ -59,8 +56,8 @@ pub fn typical_scores(trial: Trial, walks: [Sheet], leans: [Rater]) -> List<Poin
   List.filled_by(found.grasses.size, grass => {
     if found.score(grass) is none { return none }
     typical = try typical_score(polish.differences(means.rows[grass], found.levels), levels)
-    is_dead = ratings.cells[grass].all(scores => scores.all(score => score == 1))
-    if is_dead { return min(typical, dead) }
+    got_only_ones = ratings.cells[grass].all(scores => scores.all(score => score == 1))
+    if got_only_ones { return min(typical, lowest_score) }
     if is_near(typical, readings_of(means.rows[grass], walks, leans)) { typical } else { none }
   })
 }

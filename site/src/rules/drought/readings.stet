@@ -3,25 +3,45 @@
 import time
 import ../points { Points, from_parts, parts_per_point, tenths_in }
 import ../raters { Rater, lean_of }
-import ../ratings { Ratings }
+import ../ratings { Ratings, as_entered }
 import ../sheet { Sheet }
 import ../trial { Drought, Trial }
-import ./dead_turf {
-  a_dead_end_reads_as_dead, has_dead_end, is_dead_after, ones_read_as_dead, shows_death,
-}
 
-// The lowest score that there is. It's dead turf, whoever gives it.
-pub const dead: Points = 1.0
+part proofs/readings
+
+// A strict rater has nothing lower to give, so a 1 means the same from anyone.
+pub const lowest_score: Points = 1.0
 
 // A grass's mean on one walk, less the rater's lean.
 pub data Reading { date: time.Date, rater: Text, score: Points }
 
+// Whether a walk gave a grass no score but 1, which is also true if it gave none.
+pub spec fn has_only_ones(trial: Trial, walk: Sheet, grass: Int) -> Bool {
+  as_entered(trial, walk, grass).all(score => score == 1)
+}
+
+// Whether one of these walks gave a grass nothing but 1s, and no later one scored it.
+pub spec fn ends_on_ones(trial: Trial, walks: [Sheet], grass: Int) -> Bool {
+  any last in walks {
+    not as_entered(trial, last, grass).is_empty()
+      and has_only_ones(trial, last, grass)
+      and every walk in walks {
+        walk.date <= last.date or as_entered(trial, walk, grass).is_empty()
+      }
+  }
+}
+
+// Means and leans are in parts, of which a point has 12,000. No score is under 1, so only 1s have a
+// mean of exactly one point.
+spec fn is_mean_of_ones(mean: Int?) -> Bool { mean == some(12_000) }
+
+// A figure's units are tenths of a point, so 10 is 1.0.
 spec fn is_reading_of(reading: Reading, mean: Int?, walk: Sheet, leans: [Rater]) -> Bool {
   parts = mean else return false
   lean = lean_of(leans, walk.rater) else 0
   reading.date == walk.date
     and reading.score.units
-      == if parts == 12_000 and lean < 0 { 10 } else { tenths_in(parts - lean) }
+      == if is_mean_of_ones(mean) and lean < 0 { 10 } else { tenths_in(parts - lean) }
 }
 
 pub fn readings_of_each(trial: Trial, walks: [Sheet], leans: [Rater]) -> List<List<Reading>> {
@@ -30,12 +50,24 @@ pub fn readings_of_each(trial: Trial, walks: [Sheet], leans: [Rater]) -> List<Li
     result[grass] == readings_of(row, walks, leans)
   }
 
-  claim every drought: Drought {
-    every grass, own in result { shows_death(own, grass, trial, walks, drought) }
+  // No lean hides a 1, whether the grass ended on 1s or got nothing else after a drought.
+  claim every grass, own in result {
+    if ends_on_ones(trial, walks, grass) { ends_dead(own) }
   } by {
-    if has_dead_end(trial, walks, grass) { a_dead_end_reads_as_dead(trial, walks, leans, grass) }
-    if is_dead_after(trial, walks, grass, drought) {
-      ones_read_as_dead(trial, walks, leans, grass, drought)
+    if ends_on_ones(trial, walks, grass) {
+      ending_on_ones_reads_as_dead(trial, walks, leans, grass)
+    }
+  }
+
+  claim every drought: Drought {
+    every grass, own in result {
+      if walks.all(it => it.date <= drought.last_day or has_only_ones(trial, it, grass)) {
+        own.all(it => it.date <= drought.last_day or it.score <= 1.0)
+      }
+    }
+  } by {
+    if walks.all(it => it.date <= drought.last_day or has_only_ones(trial, it, grass)) {
+      no_lean_lifts_ones(trial, walks, leans, grass, drought)
     }
   }
 
@@ -50,9 +82,9 @@ pub fn readings_of(means: [Int?], walks: [Sheet], leans: [Rater]) -> List<Readin
   claim result.size == scored.size
     and every i, at in scored { is_reading_of(result[i], means[at], walks[at], leans) }
 
-  // Turf that got nothing but 1s is never within 0.5 of a living Before, whoever scored it.
+  // Turf that got nothing but 1s reads 1.0 at most, whoever scored it.
   claim every i, at in scored {
-    if means[at] == some(12_000) { result[i].score < 1.5 }
+    if is_mean_of_ones(means[at]) { result[i].score <= 1.0 }
   }
 
   var readings = List<Reading>()
@@ -73,7 +105,7 @@ pub fn readings_of(means: [Int?], walks: [Sheet], leans: [Rater]) -> List<Readin
   readings
 }
 
-// A 1 is dead turf, and a strict rater has nothing lower to give it. So no lean lifts it.
+// A generous rater's lean can lower a mean of nothing but 1s, and a strict one's can't lift it.
 fn less_lean(mean: Int, lean: Int) -> Points {
   from_parts(if mean == parts_per_point { min(mean, mean - lean) } else { mean - lean })
 }
@@ -82,7 +114,8 @@ pub spec fn is_last(reading: Reading, all: [Reading]) -> Bool {
   all.all(it => it.date <= reading.date)
 }
 
-pub spec fn ends_under_two(readings: [Reading]) -> Bool {
+// Turf that reads under 2.0 is dead, or as good as dead.
+pub spec fn ends_dead(readings: [Reading]) -> Bool {
   opaque
 
   readings.any(it => is_last(it, readings) and it.score < 2.0)

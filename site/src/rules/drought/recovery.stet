@@ -8,9 +8,10 @@ import ../standings { Standings }
 import ../trial { Drought, Trial }
 import ./calendar { Phase, counts_in, walks_around, walks_in }
 import ./comeback { Comeback, comeback_of, fits }
-import ./dead_turf { shows_death }
 import ./figures { typical_scores }
-import ./readings { Reading, readings_of_each, unknown_leans }
+import ./readings {
+  Reading, ends_dead, ends_on_ones, has_only_ones, readings_of_each, unknown_leans,
+}
 
 // A phase's score is none if the grass can't be ranked on that phase's walks alone, or if its
 // readings there don't bear the score out.
@@ -22,8 +23,8 @@ pub type Recovery {
   pub readonly readings: List<Reading>,
   pub readonly comeback: Comeback,
 }
-  // No grass is said to be back if it was dead to begin with, ended dead, or ended well below where
-  // it began.
+  // No grass is said to be back if it was dead to begin with, ended at 1.0 or lower, or ended well
+  // below where it began.
   claim if @comeback is :by_day(_) {
     @before is some(before) and before >= 2.0 and every last in @readings {
       if @readings.all(it => it.date <= last.date) {
@@ -75,8 +76,15 @@ pub fn Study.of(trial: Trial, all_walks: [Sheet], drought: Drought) -> Study {
     row.readings == readings_of_each(trial, around, their_leans)[row.grass]
   }
 
+  // These two only hand on what `readings_of_each` claims of 1s, for the proofs in dead_turf.stet.
   claim every row in result.recoveries {
-    shows_death(row.readings, row.grass, trial, around, drought)
+    if ends_on_ones(trial, around, row.grass) { ends_dead(row.readings) }
+  }
+
+  claim every row in result.recoveries {
+    if around.all(it => it.date <= drought.last_day or has_only_ones(trial, it, row.grass)) {
+      row.readings.all(it => it.date <= drought.last_day or it.score <= 1.0)
+    }
   }
 
   claim every row in result.recoveries {
