@@ -41,6 +41,10 @@ pub type Recovery {
     }
   }
 
+fn Recovery.has_a_figure(self) -> Bool {
+  @before is not none or @during is not none or @after is not none
+}
+
 pub fn Recovery.loss(self) -> Points? { (try @during) - (try @before) }
 
 pub fn Recovery.net_change(self) -> Points? { (try @after) - (try @before) }
@@ -98,49 +102,32 @@ pub fn Study.of(trial: Trial, all_walks: [Sheet], drought: Drought) -> Study {
   after = typical_scores(trial, walks_in(:after, trial, all_walks, drought), leans)
   readings = readings_of_each(trial, walks, leans)
   uncorrected = unknown_leans(walks, leans)
-  recoveries = recoveries_of(before, during, after, readings, drought, uncorrected.is_empty())
-  Study { recoveries, uncorrected }
+  rows = List.filled_by(readings.size, grass => Recovery {
+    grass,
+    before: before[grass],
+    during: during[grass],
+    after: after[grass],
+    readings: readings[grass],
+    comeback: comeback_of(before[grass], readings[grass], drought, uncorrected.is_empty()),
+  })
+
+  prove shows(rows, :before, before) and shows(rows, :during, during) and shows(rows, :after, after)
+  Study { recoveries: as_listed(rows), uncorrected }
 }
 
-// Each list has an item for every grass.
-fn recoveries_of(
-  before: [Points?],
-  during: [Points?],
-  after: [Points?],
-  all_readings: [List<Reading>],
-  drought: Drought,
-  are_leans_known: Bool,
-) -> List<Recovery> {
-  proved require before.size == all_readings.size
-    and during.size == before.size
-    and after.size == before.size
-  claim shows(result, :before, before)
-    and shows(result, :during, during)
-    and shows(result, :after, after)
-  claim every row in result {
-    identical(row.readings, all_readings[row.grass])
-      and fits(row.comeback, row.before, row.readings, drought, are_leans_known)
+// The rows that have any figure, with the highest After first.
+fn as_listed(take rows: List<Recovery>) -> List<Recovery> {
+  // These only help to prove the claims of `Study.of`.
+  claim every row in result { (old rows).has(row) }
+  claim every phase: Phase {
+    every figures: List<Points?> {
+      if shows(old rows, phase, figures) { shows(result, phase, figures) }
+    }
   }
 
-  var recoveries = List<Recovery>()
-  for grass, readings in all_readings {
-    invariant shows(recoveries, :before, before[..grass])
-      and shows(recoveries, :during, during[..grass])
-      and shows(recoveries, :after, after[..grass])
-
-    if before[grass] is none and during[grass] is none and after[grass] is none { continue }
-    recoveries.push(Recovery {
-      grass,
-      before: before[grass],
-      during: during[grass],
-      after: after[grass],
-      readings,
-      comeback: comeback_of(before[grass], readings, drought, are_leans_known),
-    })
-  }
-
-  recoveries.sort_by(it => if it.after is some(score) { (0, -score.units) } else { (1, 0) })
-  recoveries
+  rows.retain(it => it.has_a_figure())
+  rows.sort_by(it => if it.after is some(score) { (0, -score.units) } else { (1, 0) })
+  rows
 }
 
 // The grass with the highest After and the one with the lowest, if any has one.
