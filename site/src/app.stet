@@ -38,8 +38,8 @@ claim never uses shelf.erase_walk except [book.discard_walk]
 claim never uses shelf.write_trial except [book.add_trial, book.change_trial]
 claim never uses shelf.erase_trial except [book.discard_trial]
 claim never uses AddedTraits.remove except [book.remove_trait]
-claim never uses Walk.describe except [book.describe_walk]
-claim never uses Walk.set_traits except [book.describe_walk, book.forget_unticked]
+claim never uses Walk.set_details except [book.amend_walk]
+claim never uses Walk.set_traits except [book.amend_walk, book.forget_unticked]
 
 view Page() {
   if shelf.is_loading {

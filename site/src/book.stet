@@ -1,7 +1,6 @@
 // The trials and walks that this browser has saved. Nothing else on the page changes them.
 // The claims here cover every handler, since app.stet rules out any other way to write or erase.
 // They go by what was read, so each also says that the browser had handed over its records.
-import time
 import ./rules/backup { Backup, spare_of }
 import ./rules/field { keeps_layout }
 import ./rules/left_behind { Difference, differences }
@@ -9,6 +8,7 @@ import ./rules/sample
 import ./rules/traits { Refusal, Trait, quality }
 import ./rules/trial { Drought, Trial }
 import ./rules/walk { Mark, Walk, keeps_scores, was_never_scored }
+import ./rules/walk_draft { Changes, Details }
 import ./shelf
 
 // These are only read as the page opens, so that two tabs can show different trials and traits.
@@ -146,27 +146,26 @@ fn forget_unticked() {
   }
 }
 
-// `opened` is the walk as it was when its form was opened. Another tab may have changed it since.
-pub fn describe_walk(opened: Walk, date: time.Date, rater: Str, note: Str, ticked: [Text]) {
-  // What the form left as it was keeps what the walk has by now.
+// Saves what was changed in a walk's form.
+pub fn amend_walk(id: Str, changes: Changes) {
+  // What the form didn't change keeps what the walk has by now.
   claim before shelf.write_walk(key, now) {
     last shelf.read_walk(key) returned :found(was)
-      and now.date == (if date == opened.date { was.date } else { date })
-      and now.rater == (if rater == opened.rater { was.rater[..] } else { rater })
-      and now.note == (if note == opened.note { was.note[..] } else { note })
+      and now.date == (changes.date else was.date)
+      and now.rater == (changes.rater else was.rater)
+      and now.note == (changes.note else was.note)
       and now.is_set_aside == was.is_set_aside
   }
 
   // No other walk changes, and nor does the trial.
-  claim before shelf.write_walk(key, _) { key == opened.id }
+  claim before shelf.write_walk(key, _) { key == id }
   claim never uses shelf.erase_walk
   claim never uses shelf.write_trial
 
-  change_walk(opened.id, it => {
-    if date != opened.date { it.describe(date, it.rater, it.note) }
-    if rater != opened.rater { it.describe(it.date, rater, it.note) }
-    if note != opened.note { it.describe(it.date, it.rater, note) }
-    it.set_traits(ticked)
+  change_walk(id, it => {
+    details = Details.of(it).after(changes)
+    it.set_details(details.date, details.rater, details.note)
+    it.set_traits(details.traits)
   })
 
   forget_unticked()

@@ -11,7 +11,7 @@ fn visit(date: Str, rater: Str) -> Visit { Visit { date: day(date), rater } }
 // A copy of one walk, which has the same id whatever is passed.
 fn one_walk(date: Str = "2025-06-10", rater: Str = "Ada", is_set_aside: Bool = false) -> Walk {
   var walk = walk_of(plain(), "2025-06-10", "Ada", "765")
-  walk.describe(day(date), rater, "")
+  walk.set_details(day(date), rater, "")
   walk.set_aside(is_set_aside)
   walk
 }

@@ -55,7 +55,7 @@ pub type Walk {
   claim every method except [set_traits] { keeps_marks(old self, self) }
   claim every method except [set_traits, catch_up] { has_same_traits(old self, self) }
   // No mark or merge changes who walked, when, or what they noted.
-  claim every method except [describe] {
+  claim every method except [set_details] {
     (@date, @rater, @note) == (old @date, old @rater, old @note)
   }
 
@@ -208,7 +208,7 @@ pub fn Walk.skip_rest(edit self, plot: Int) {
   }
 }
 
-pub fn Walk.describe(edit self, date: time.Date, rater: Str, note: Str) {
+pub fn Walk.set_details(edit self, date: time.Date, rater: Str, note: Str) {
   (@date, @rater, @note) = (date, rater, note)
 }
 

@@ -74,7 +74,7 @@ const june: [(Str, Str, Str)] = [("2025-06-10", "Ada", "657 765"), ("2025-06-24"
 fn phones_backup() -> Text {
   var walks = june.map(((date, rater, marks)) => walk_of(small_trial(), date, rater, marks))
   walks[0].set_aside(true)
-  walks[1].describe(day("2025-06-24"), "Bo", "")
+  walks[1].set_details(day("2025-06-24"), "Bo", "")
   july = Drought { first_day: day("2025-07-01"), last_day: day("2025-07-31") }
   json.encode(Backup {
     trial: Trial { ..small_trial(), droughts: [july], plots_set_aside: [203] },

@@ -8,7 +8,8 @@ import ../parts/today { today }
 import ../rules/raters
 import ../rules/traits { quality }
 import ../rules/walk { Walk }
-import ./walk_form { Details, WalkForm }
+import ../rules/walk_draft { Details }
+import ./walk_form { WalkForm }
 
 pub view StartWalk(trial_id: Str) {
   var asked_on: time.Date? = none
@@ -25,13 +26,14 @@ pub view StartWalk(trial_id: Str) {
     <Icon name={icons.footprints}/>"Start a walk"
   </button>
   if @asked_on is some(date) {
+    blank = Details { date, traits: [quality.id] }
     <WalkForm
       title="A new walk"
       button="Start"
-      initial={Details { date, traits: [quality.id] }}
+      current={blank}
       known_raters={raters.names_of(book.walks.map(walk => walk.rater))}
       offered={book.traits}
-      on.save={start(value)}
+      on.save={start(blank.after(value))}
       on.close={@asked_on = none}
     />
   }

@@ -1,56 +1,35 @@
 // Asks who walked, when and for which traits, for a new walk or to put one right.
 import locale
 import text_search
-import time
 import unicode
 import widgets/combobox
 import widgets/dialog
 import ../parts/today { today }
-import ../rules/raters
 import ../rules/traits { Trait }
+import ../rules/walk_draft { Changes, Details, WalkDraft }
 
-// `traits` has the ids of those that were ticked.
-pub data Details { rater: Text = "", date: time.Date, note: Text = "", traits: List<Text> }
-
-// `scored` has the ids of the traits that have had a score on the walk, and so can't be unticked.
+// `current` is the walk as it is by now, which another tab may change while the form is open.
 pub view WalkForm(
   title: Str,
   button: Str,
-  initial: Details,
+  current: Details,
   known_raters: [Text],
   offered: [Trait],
-  scored: [Text] = [],
-  on.save: Details,
+  on.save: Changes,
   on.close,
 ) {
-  var rater = initial.rater
-  var date: time.Date? = initial.date
-  var note = initial.note
-
-  // The boxes that haven't been clicked follow the walk, which another tab may change meanwhile. So
-  // do those that have been clicked back.
-  var clicked = Map<Text, Bool>()
+  var draft = WalkDraft.of(current)
   var problem = ""
-  live has_choice = offered.size > 1
-  live ticked = offered
-    .map(it => it.id)
-    .filter(
-      id => not @has_choice or scored.has(id) or (@clicked.get(id) else initial.traits.has(id))
-    )
-
-  fn tick(id: Str, is_ticked: Bool) {
-    @clicked[id] = is_ticked
-    if is_ticked == initial.traits.has(id) { _ = @clicked.swap_remove(id) }
-  }
+  live changes = @draft.changes(current, offered, known_raters)
+  live ticked = current.after(@changes).traits
 
   fn save() {
-    name = unicode.trim(@rater)
-    if name.is_empty() {
+    if unicode.trim(@draft.rater).is_empty() {
       @problem = "Say who is scoring, so that their lean can be allowed for."
       return
     }
 
-    day = @date else {
+    day = @draft.date else {
       @problem = "Give the date of the walk."
       return
     }
@@ -65,14 +44,7 @@ pub view WalkForm(
       return
     }
 
-    // Only what was typed here is tidied, so that a field that was left alone isn't a change.
-    usual_spelling = known_raters.first_where(known => raters.is_same_name(known, name))
-    on.save(Details {
-      rater: if @rater == initial.rater { @rater } else { usual_spelling else name },
-      date: day,
-      note: if @note == initial.note { @note } else { unicode.trim(@note) },
-      traits: @ticked,
-    })
+    on.save(@changes)
   }
 
   <dialog.Dialog aria-label={title} on.close={on.close()}>
@@ -81,16 +53,16 @@ pub view WalkForm(
       <label>
         "Rater"
         <combobox.Combobox
-          text={@rater}
-          options={known_raters.filter(name => text_search.contains(name, @rater))}
-          on.input={@rater = value}
-          on.pick={@rater = value}
+          text={@draft.rater}
+          options={known_raters.filter(name => text_search.contains(name, @draft.rater))}
+          on.input={@draft.rater = value}
+          on.pick={@draft.rater = value}
         >
           view row(name) { {name} }
         </combobox.Combobox>
       </label>
-      <label>"Date" <input type="date" value={edit @date}/></label>
-      if @has_choice {
+      <label>"Date" <input type="date" value={edit @draft.date}/></label>
+      if offered.size > 1 {
         <fieldset>
           <legend>"Traits to score"</legend>
           for trait in offered {
@@ -98,20 +70,20 @@ pub view WalkForm(
               <input
                 type="checkbox"
                 checked={@ticked.has(trait.id)}
-                disabled={scored.has(trait.id)}
-                on.change={tick(trait.id, checked)}
+                disabled={current.scored.has(trait.id)}
+                on.change={@draft.tick(trait.id, checked, current)}
               />
               {trait.name}
             </label>
           }
-          if not scored.is_empty() {
+          if not current.scored.is_empty() {
             <small id="scored-traits">
               "A trait that has had a score on this walk can't be unticked, since scores are always kept."
             </small>
           }
         </fieldset>
       }
-      <label>"Note" <input placeholder="Overcast, mown yesterday" value={edit @note}/></label>
+      <label>"Note" <input placeholder="Overcast, mown yesterday" value={edit @draft.note}/></label>
       if not @problem.is_empty() { <p class="danger" role="alert">{@problem}</p> }
       <footer>
         <button type="button" on.click={on.close()}>"Cancel"</button>

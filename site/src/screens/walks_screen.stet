@@ -11,7 +11,8 @@ import ../rules/raters
 import ../rules/traits { Trait }
 import ../rules/trial { Trial }
 import ../rules/walk { Walk }
-import ./walk_form { Details, WalkForm }
+import ../rules/walk_draft { Changes, Details }
+import ./walk_form { WalkForm }
 
 data Row {
   id: Text,
@@ -27,8 +28,8 @@ data Row {
 pub Row is fields.Fields
 
 pub view WalksScreen(trial: Trial, traits: [Trait], walks: [Walk]) {
-  // The walk whose form is open, as it was when that was opened.
-  var editing: Walk? = none
+  // The id of the walk whose form is open.
+  var editing: Text? = none
   live people = raters.names_of(walks.map(walk => walk.rater))
   live columns = [
     column("date", "Date", cell_class: "card-top"),
@@ -47,8 +48,8 @@ pub view WalksScreen(trial: Trial, traits: [Trait], walks: [Walk]) {
     default_sort: "-date",
   )
 
-  fn save(opened: Walk, details: Details) {
-    book.describe_walk(opened, details.date, details.rater, details.note, details.traits)
+  fn save(id: Str, changes: Changes) {
+    book.amend_walk(id, changes)
     @editing = none
   }
 
@@ -72,29 +73,23 @@ pub view WalksScreen(trial: Trial, traits: [Trait], walks: [Walk]) {
           <Actions
             walk={walk}
             has_trait_choice={traits.size > 1}
-            on.change_details={@editing = walk}
+            on.change_details={@editing = walk.id}
           />
         }
         else => "{@table.cell_text(row, field)}"
       }
     }
   </DataTable>
-  if @editing is some(opened) and book.walk(opened.id) is some(walk) {
+  if @editing is some(id) and book.walk(id) is some(walk) {
     <WalkForm
       title="This walk's details"
       button="Save"
-      initial={Details {
-        rater: opened.rater,
-        date: opened.date,
-        note: opened.note,
-        traits: walk.marks.keys(),
-      }}
+      current={Details.of(walk)}
       known_raters={raters.names_of(
         walks.filter(other => other.id != walk.id).map(other => other.rater)
       )}
       offered={traits}
-      scored={walk.marks.keys().filter(trait => walk.was_scored_in(trait))}
-      on.save={save(opened, value)}
+      on.save={save(id, value)}
       on.close={@editing = none}
     />
   }
