@@ -1,4 +1,7 @@
 // Ranks the grasses over some set of walks, and says why any of them can't be ranked.
+//
+// The claims on the pub functions state the rules. Those on the private ones only help to prove
+// them.
 import ./eligibility {
   has_enough_scores, is_linked_majority, has_enough_beside, is_beside, no_link_crosses,
   all_have_enough, with_enough_scores,
@@ -39,27 +42,10 @@ pub type Standings {
   }
 
 pub fn Standings.of(ratings: Ratings) -> Standings {
+  // There's a standing for each grass, and a place for each walk's level.
   claim result.grasses.size == ratings.cells.size
-
   claim every grass, standing in result.grasses { standing.grass == grass }
-
-  // A grass with too few scores is never ranked.
-  claim every grass, row in ratings.cells {
-    if result.grasses[grass].verdict is :ranked(_) {
-      row.sum(scores => scores.size) >= 4 and row.count(scores => not scores.is_empty()) >= 2
-    }
-  }
-
-  // However the grasses are split in two, if no walk scored on both sides, one side has no ranks.
-  claim every side: List<Bool> {
-    if no_walk_crosses(ratings, side) {
-      every a, first in result.grasses {
-        every b, second in result.grasses {
-          if first.verdict is :ranked(_) and second.verdict is :ranked(_) { side[a] == side[b] }
-        }
-      }
-    }
-  }
+  claim result.levels.size == ratings.walk_count
 
   // Only shared walks count, only grasses with enough scores make links, and it takes a majority.
   spec ranked = result.grasses.map(it => it.verdict is :ranked(_))
@@ -81,11 +67,6 @@ pub fn Standings.of(ratings: Ratings) -> Standings {
   }
 
   // A lead is the median of how far the grass was above each walk's level, to a tenth.
-  claim result.levels.size == ratings.walk_count
-  claim every standing in result.grasses {
-    if standing.verdict is :ranked(_) { result.levels.any(it => it is not none) }
-  }
-
   claim every grass, row in ratings.means().rows {
     if result.grasses[grass].verdict is :ranked(lead) {
       not gaps(row, result.levels).is_empty()
@@ -98,6 +79,11 @@ pub fn Standings.of(ratings: Ratings) -> Standings {
     if result.score(grass) is some(score) {
       score.units == exact_tenths(gaps(row, result.levels), result.levels.filter_map(it => it))
     }
+  }
+
+  // This follows from the claim on leads, and only helps to prove the drought's figures.
+  claim every standing in result.grasses {
+    if standing.verdict is :ranked(_) { result.levels.any(it => it is not none) }
   }
 
   means = ratings.means()
@@ -141,25 +127,10 @@ pub spec fn exact_tenths(leads: [Int], levels: [Int]) -> Int {
   tenths_in((twice_middle_of(leads) + twice_middle_of(levels)) / 2)
 }
 
-pub spec fn no_walk_crosses(ratings: Ratings, side: [Bool]) -> Bool {
-  side.size == ratings.cells.size and every walk in 0..ratings.walk_count {
-    every a, first in ratings.cells {
-      every b, second in ratings.cells {
-        if not first[walk].is_empty() and not second[walk].is_empty() { side[a] == side[b] }
-      }
-    }
-  }
-}
-
 // Strikes out the grasses that fall short, and counts again, until none does.
 fn candidates(ratings: Ratings, means: Grid) -> List<Bool> {
   proved require has_same_holes(ratings, means)
   claim result == with_enough_scores(ratings) and all_have_enough(ratings, result)
-  claim every grass, row in ratings.cells {
-    if result[grass] {
-      row.sum(scores => scores.size) >= 4 and row.count(scores => not scores.is_empty()) >= 2
-    }
-  }
 
   var is_left = List.filled(means.height(), true)
   loop {
@@ -192,12 +163,6 @@ fn without_short(ratings: Ratings, means: Grid, is_left: [Bool]) -> List<Bool> {
     result[grass] == (is_left[grass] and has_enough_beside(ratings, is_left, grass))
   }
 
-  claim every grass, row in ratings.cells {
-    if result[grass] {
-      row.sum(scores => scores.size) >= 4 and row.count(scores => not scores.is_empty()) >= 2
-    }
-  }
-
   shared = means.among(is_left)
   proof shared_walks_agree(ratings, means, is_left, shared)
   List.filled_by(
@@ -211,10 +176,6 @@ fn has_enough(row: [List<Score>], shared: [Int?]) -> Bool {
   spec counted =
     range_list(0, row.size).filter(walk => not row[walk].is_empty() and shared[walk] is not none)
   claim result == (counted.sum(walk => row[walk].size) >= min_scores and counted.size >= min_walks)
-  claim if result {
-    row.sum(scores => scores.size) >= min_scores
-      and row.count(scores => not scores.is_empty()) >= min_walks
-  }
 
   var scores = 0, walks = 0
   for walk, cell in row {
@@ -222,8 +183,6 @@ fn has_enough(row: [List<Score>], shared: [Int?]) -> Bool {
       range_list(0, walk).filter(it => not row[it].is_empty() and shared[it] is not none)
 
     invariant scores == so_far.sum(it => row[it].size) and walks == so_far.size
-    invariant scores <= row[..walk].sum(it => it.size)
-      and walks <= row[..walk].count(it => not it.is_empty())
 
     if cell.is_empty() or shared[walk] is none { continue }
     scores += cell.size

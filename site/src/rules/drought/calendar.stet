@@ -30,10 +30,6 @@ pub fn phase_of(date: time.Date, drought: Drought, all: [Drought]) -> Phase? {
     (result == some(phase)) == falls_in(phase, date, drought, all)
   }
 
-  claim (result is some(:during)) == (drought.first_day <= date <= drought.last_day)
-  claim if result is some(:before) { date < drought.first_day }
-  claim if result is some(:after) { date > drought.last_day }
-
   if date < drought.first_day {
     is_clear = not all.any(other => date <= other.last_day < drought.first_day)
     if is_clear and time.days_between(date, drought.first_day) <= days_either_side {

@@ -6,6 +6,7 @@ import ../ratings { Ratings }
 import ../sheet { Sheet }
 import ../standings { Standings, exact_tenths, typical_score }
 import ../trial { Trial }
+import ../walk { Score }
 import ./readings { Reading, has_only_ones, lowest_score, readings_of }
 
 // A period's figure is for its typical walk, which may have skipped the grass. So it's only given
@@ -24,7 +25,8 @@ pub fn typical_scores(trial: Trial, walks: [Sheet], leans: [Rater]) -> List<Poin
   claim result.size == trial.field.grasses.size
 
   // A grass has a figure for a period just when that period's walks rank it, and either it got
-  // nothing but 1s, or its own readings bear the figure out.
+  // nothing but 1s, or its own readings bear the figure out. Nothing but 1s is 10 tenths at most,
+  // whoever gave them.
   claim every grass, row in Ratings.of(trial, walks).means().rows {
     spec tenths = exact_tenths(gaps(row, own.levels), without_leans(own.levels, walks, leans))
     if own.grasses[grass].verdict is not :ranked(_) {
@@ -38,28 +40,21 @@ pub fn typical_scores(trial: Trial, walks: [Sheet], leans: [Rater]) -> List<Poin
     }
   }
 
-  // A 1 is dead turf, whoever gives it, and however the other grasses did.
-  claim every grass, figure in result {
-    if figure is some(score) and walks.all(it => has_only_ones(trial, it, grass)) { score <= 1.0 }
-  }
-
-  // Any other figure is borne out by the grass's own readings, whichever walks skipped it.
-  claim every grass, row in Ratings.of(trial, walks).means().rows {
-    if result[grass] is some(score) and not walks.all(it => has_only_ones(trial, it, grass)) {
-      is_borne_out(score.units, readings_of(row, walks, leans))
-    }
-  }
-
   ratings = Ratings.of(trial, walks)
   (found, means) = (Standings.of(ratings), ratings.means())
   levels = without_leans(found.levels, walks, leans)
   List.filled_by(found.grasses.size, grass => {
     if found.score(grass) is none { return none }
     typical = try typical_score(polish.differences(means.rows[grass], found.levels), levels)
-    got_only_ones = ratings.cells[grass].all(scores => scores.all(score => score == 1))
-    if got_only_ones { return min(typical, lowest_score) }
+    if are_all_ones(ratings.cells[grass]) { return min(typical, lowest_score) }
     if is_near(typical, readings_of(means.rows[grass], walks, leans)) { typical } else { none }
   })
+}
+
+fn are_all_ones(row: [List<Score>]) -> Bool {
+  claim result == every scores in row { scores.all(score => score == 1) }
+
+  row.all(scores => scores.all(score => score == 1))
 }
 
 fn is_near(figure: Points, readings: [Reading]) -> Bool {
