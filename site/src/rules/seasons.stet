@@ -34,7 +34,7 @@ pub const far_behind: Points = 1.0
 pub const min_low_scores = 2
 
 // One season of one year, known by when it begins.
-pub data Period { year: Int, month: time.Month, season: Season }
+pub data SingleSeason { year: Int, month: time.Month, season: Season }
 
 // The claims have a calendar of their own, in which a season is three months from its first.
 spec fn first_month(season: Season, hemisphere: Hemisphere) -> Int {
@@ -52,21 +52,21 @@ spec fn is_in_season(date: time.Date, season: Season, hemisphere: Hemisphere) ->
   (date.month + 12 - first_month(season, hemisphere)) % 12 < 3
 }
 
-spec fn is_during(date: time.Date, period: Period) -> Bool {
-  0 <= (date.year - period.year) * 12 + date.month - period.month < 3
+spec fn is_during(date: time.Date, single: SingleSeason) -> Bool {
+  0 <= (date.year - single.year) * 12 + date.month - single.month < 3
 }
 
 // December goes with the January and February that follow it.
-fn period_of(date: time.Date, hemisphere: Hemisphere) -> Period {
+fn single_season_of(date: time.Date, hemisphere: Hemisphere) -> SingleSeason {
   season = season_of(date.month, hemisphere)
   if date.month < 3 {
-    Period { year: date.year - 1, month: 12, season }
+    SingleSeason { year: date.year - 1, month: 12, season }
   } else {
-    Period { year: date.year, month: date.month / 3 * 3, season }
+    SingleSeason { year: date.year, month: date.month / 3 * 3, season }
   }
 }
 
-pub fn Period.describe(self) -> Text {
+pub fn SingleSeason.describe(self) -> Text {
   if @month == 12 {
     "{@season.name} {@year}–{((@year + 1) % 100).zero_pad(2)}"
   } else {
@@ -74,12 +74,12 @@ pub fn Period.describe(self) -> Text {
   }
 }
 
-// A period's own scores, and how they rank the grasses.
-pub data SingleSeason { period: Period, ratings: Ratings, standings: Standings }
+// A single season's own scores, and how they rank the grasses.
+pub data SeasonRecord { single: SingleSeason, ratings: Ratings, standings: Standings }
 
 // In `standings`, each season is polished by itself, from its walks in every year. That hides one
-// bad year among good ones, so `periods` has each season of each year too.
-pub data Seasons { standings: [Standings; 4], periods: List<SingleSeason> }
+// bad year among good ones, so `records` has each season of each year too.
+pub data Seasons { standings: [Standings; 4], records: List<SeasonRecord> }
 
 pub fn Seasons.of(trial: Trial, walks: [Sheet]) -> Seasons {
   // Each season is ranked on all the walks of its three months, and on no others.
@@ -88,25 +88,25 @@ pub fn Seasons.of(trial: Trial, walks: [Sheet]) -> Seasons {
     result.standings[Int(season)] == Standings.of(Ratings.of(trial, its_walks))
   }
 
-  claim every single in result.periods {
-    spec its_walks = walks.filter(walk => is_during(walk.date, single.period))
-    single.period.month == first_month(single.period.season, trial.hemisphere)
-      and single.ratings == Ratings.of(trial, its_walks)
-      and single.standings == Standings.of(Ratings.of(trial, its_walks))
+  claim every record in result.records {
+    spec its_walks = walks.filter(walk => is_during(walk.date, record.single))
+    record.single.month == first_month(record.single.season, trial.hemisphere)
+      and record.ratings == Ratings.of(trial, its_walks)
+      and record.standings == Standings.of(Ratings.of(trial, its_walks))
   }
 
   // No single season that has a walk is missed.
   claim every walk in walks {
-    any single in result.periods { is_during(walk.date, single.period) }
+    any record in result.records { is_during(walk.date, record.single) }
   }
 
-  periods = Set.of(walks.map(walk => period_of(walk.date, trial.hemisphere))).keys()
+  singles = Set.of(walks.map(walk => single_season_of(walk.date, trial.hemisphere))).keys()
   Seasons {
     standings: [
       standings_in(:spring, trial, walks), standings_in(:summer, trial, walks),
       standings_in(:autumn, trial, walks), standings_in(:winter, trial, walks),
     ],
-    periods: periods.map(period => single_season(period, trial, walks)),
+    records: singles.map(single => record_of(single, trial, walks)),
   }
 }
 
@@ -118,17 +118,17 @@ fn standings_in(season: Season, trial: Trial, walks: [Sheet]) -> Standings {
   Standings.of(Ratings.of(trial, in_season))
 }
 
-fn single_season(period: Period, trial: Trial, walks: [Sheet]) -> SingleSeason {
-  proved require period.month == first_month(period.season, trial.hemisphere)
-  spec its_walks = walks.filter(walk => is_during(walk.date, period))
-  claim result.period == period
+fn record_of(single: SingleSeason, trial: Trial, walks: [Sheet]) -> SeasonRecord {
+  proved require single.month == first_month(single.season, trial.hemisphere)
+  spec its_walks = walks.filter(walk => is_during(walk.date, single))
+  claim result.single == single
     and result.ratings == Ratings.of(trial, its_walks)
     and result.standings == Standings.of(Ratings.of(trial, its_walks))
 
-  in_period = walks.filter(walk => period_of(walk.date, trial.hemisphere) == period)
-  prove identical(in_period, its_walks)
-  ratings = Ratings.of(trial, in_period)
-  SingleSeason { period, ratings, standings: Standings.of(ratings) }
+  in_single = walks.filter(walk => single_season_of(walk.date, trial.hemisphere) == single)
+  prove identical(in_single, its_walks)
+  ratings = Ratings.of(trial, in_single)
+  SeasonRecord { single, ratings, standings: Standings.of(ratings) }
 }
 
 pub fn Seasons.lead(self, grass: Int, season: Season) -> Points? {
@@ -144,17 +144,17 @@ pub fn Seasons.has_ranks(self, season: Season) -> Bool {
   @standings[Int(season)].grasses.any(it => it.lead() is not none)
 }
 
-// The period in which a grass fell furthest behind, and the earliest of those if they tie.
-fn Seasons.fall(self, grass: Int) -> Period? {
-  leads = @periods.filter_map(it => (try it.standings.grasses[grass].lead(), it.period))
-  (lowest, period) = try leads.min_by(((lead, it)) => (lead, it.year, it.month))
-  if lowest <= -far_behind { period } else { none }
+// The single season in which a grass fell furthest behind, and the earliest of those if they tie.
+fn Seasons.fall(self, grass: Int) -> SingleSeason? {
+  leads = @records.filter_map(it => (try it.standings.grasses[grass].lead(), it.single))
+  (lowest, single) = try leads.min_by(((lead, it)) => (lead, it.year, it.month))
+  if lowest <= -far_behind { single } else { none }
 }
 
-// The earliest period in which a grass was as good as dead, whether or not that period ranks it.
-fn Seasons.first_low(self, grass: Int) -> Period? {
-  lows = @periods.filter(it => has_low_mean(it.ratings.cells[grass]))
-  lows.min_by(it => (it.period.year, it.period.month))?.period
+// The earliest single season in which a grass was as good as dead, whether or not it ranks it.
+fn Seasons.first_low(self, grass: Int) -> SingleSeason? {
+  lows = @records.filter(it => has_low_mean(it.ratings.cells[grass]))
+  lows.min_by(it => (it.single.year, it.single.month))?.single
 }
 
 // It compares totals, so that nothing is rounded.
@@ -167,11 +167,16 @@ fn has_low_mean(row: [List<Score>]) -> Bool {
 
 // A grass that's below the middle in any season `slips`, and that's its worst season. Only one that
 // doesn't slip is said to have fallen away, and only one that did neither to have been too low.
-pub type Form = holds_up | slips(Season) | fell_away(Period) | too_low(Period) | unproven
+pub type Form =
+  | holds_up
+  | slips(Season)
+  | fell_away(SingleSeason)
+  | too_low(SingleSeason)
+  | unproven
 
 pub spec fn never_fell(seasons: Seasons, grass: Int) -> Bool {
-  every single in seasons.periods {
-    if single.standings.grasses[grass].lead() is some(lead) { lead > -1.0 }
+  every record in seasons.records {
+    if record.standings.grasses[grass].lead() is some(lead) { lead > -1.0 }
   }
 }
 
@@ -180,9 +185,9 @@ spec fn is_under_two(row: [List<Score>]) -> Bool {
   row.sum(scores => scores.sum(it => Int(it))) < 2 * row.sum(scores => scores.size)
 }
 
-spec fn was_too_low(single: SingleSeason, grass: Int) -> Bool {
-  single.ratings.cells[grass].sum(scores => scores.size) >= 2
-    and is_under_two(single.ratings.cells[grass])
+spec fn was_too_low(record: SeasonRecord, grass: Int) -> Bool {
+  record.ratings.cells[grass].sum(scores => scores.size) >= 2
+    and is_under_two(record.ratings.cells[grass])
 }
 
 pub fn Seasons.form(self, grass: Int) -> Form {
@@ -190,34 +195,34 @@ pub fn Seasons.form(self, grass: Int) -> Form {
   claim (result is :holds_up)
     == ((every season: Season { @lead(grass, season) is some(lead) and lead >= 0 })
       and never_fell(self, grass)
-      and not @periods.any(single => was_too_low(single, grass)))
+      and not @records.any(record => was_too_low(record, grass)))
   claim (result is :slips(_))
     == any season: Season { @lead(grass, season) is some(lead) and lead < 0 }
   claim if result is :unproven {
-    never_fell(self, grass) and not @periods.any(single => was_too_low(single, grass))
+    never_fell(self, grass) and not @records.any(record => was_too_low(record, grass))
   }
 
-  // A low mean never hides a fall, and the period that's named is the earliest that had one.
-  claim if result is :too_low(period) {
+  // A low mean never hides a fall, and the single season that's named is the earliest that had one.
+  claim if result is :too_low(single) {
     never_fell(self, grass)
-      and @periods.any(single => single.period == period and was_too_low(single, grass))
-      and every other in @periods {
+      and @records.any(record => record.single == single and was_too_low(record, grass))
+      and every other in @records {
         if was_too_low(other, grass) {
-          (period.year, period.month) <= (other.period.year, other.period.month)
+          (single.year, single.month) <= (other.single.year, other.single.month)
         }
       }
   }
 
-  // It takes a rank in a period to have fallen away in it. The one that's named has the lowest
-  // lead, and is the earliest of those.
-  claim if result is :fell_away(period) {
-    any single in @periods {
-      single.period == period
-        and single.standings.grasses[grass].lead() is some(lead)
+  // It takes a rank in a single season to have fallen away in it. The one that's named has the
+  // lowest lead, and is the earliest of those.
+  claim if result is :fell_away(single) {
+    any record in @records {
+      record.single == single
+        and record.standings.grasses[grass].lead() is some(lead)
         and lead <= -1.0
-        and every other in @periods {
+        and every other in @records {
           if other.standings.grasses[grass].lead() is some(theirs) {
-            (lead, period.year, period.month) <= (theirs, other.period.year, other.period.month)
+            (lead, single.year, single.month) <= (theirs, other.single.year, other.single.month)
           }
         }
     }
@@ -238,17 +243,22 @@ pub fn Seasons.form(self, grass: Int) -> Form {
   }
 
   if form is :slips(_) { return form }
-  if @fall(grass) is some(period) { return :fell_away(period) }
-  if @first_low(grass) is some(period) { :too_low(period) } else { form }
+  if @fall(grass) is some(single) { return :fell_away(single) }
+  if @first_low(grass) is some(single) { :too_low(single) } else { form }
 }
 
 // Take any season of any year, and rank it on its own walks. No grass that's said to hold up is a
 // point behind there. Ranked or not, nor has it two or more scores with a plain mean under 2.0.
-pub proof fn no_bad_season_is_hidden(trial: Trial, walks: [Sheet], grass: Size, period: Period) {
+pub proof fn no_bad_season_is_hidden(
+  trial: Trial,
+  walks: [Sheet],
+  grass: Size,
+  single: SingleSeason,
+) {
   require grass < trial.field.grasses.size
-  require period.month == first_month(period.season, trial.hemisphere)
+  require single.month == first_month(single.season, trial.hemisphere)
 
-  spec its_walks = walks.filter(walk => is_during(walk.date, period))
+  spec its_walks = walks.filter(walk => is_during(walk.date, single))
   claim if Seasons.of(trial, walks) returns seasons
       and seasons.form(grass) returns :holds_up
       and Standings.of(Ratings.of(trial, its_walks)) returns own
@@ -264,15 +274,15 @@ pub proof fn no_bad_season_is_hidden(trial: Trial, walks: [Sheet], grass: Size, 
   }
 
   if Seasons.of(trial, walks) returns seasons and Ratings.of(trial, its_walks) returns ratings {
-    if walks.first_where(walk => is_during(walk.date, period)) is some(first) {
-      prove every single in seasons.periods {
-        if is_during(first.date, single.period) {
-          single.period == period and single.ratings == ratings
+    if walks.first_where(walk => is_during(walk.date, single)) is some(first) {
+      prove every record in seasons.records {
+        if is_during(first.date, record.single) {
+          record.single == single and record.ratings == ratings
         }
       }
 
-      prove any single in seasons.periods {
-        single.ratings == ratings and single.standings == Standings.of(ratings)
+      prove any record in seasons.records {
+        record.ratings == ratings and record.standings == Standings.of(ratings)
       }
     } else {
       // A season with no walks has no scores.
@@ -282,11 +292,16 @@ pub proof fn no_bad_season_is_hidden(trial: Trial, walks: [Sheet], grass: Size, 
 }
 
 // A grass whose two or more scores in one season of one year are all 1s never holds up.
-pub proof fn dead_turf_never_holds_up(trial: Trial, walks: [Sheet], grass: Size, period: Period) {
+pub proof fn dead_turf_never_holds_up(
+  trial: Trial,
+  walks: [Sheet],
+  grass: Size,
+  single: SingleSeason,
+) {
   require grass < trial.field.grasses.size
-  require period.month == first_month(period.season, trial.hemisphere)
+  require single.month == first_month(single.season, trial.hemisphere)
 
-  spec its_walks = walks.filter(walk => is_during(walk.date, period))
+  spec its_walks = walks.filter(walk => is_during(walk.date, single))
   claim if Seasons.of(trial, walks) returns seasons
       and seasons.form(grass) returns :holds_up
       and Ratings.of(trial, its_walks) returns ratings
@@ -294,7 +309,7 @@ pub proof fn dead_turf_never_holds_up(trial: Trial, walks: [Sheet], grass: Size,
     any walk in its_walks { as_entered(trial, walk, grass).any(score => score > 1) }
   }
 
-  no_bad_season_is_hidden(trial, walks, grass, period)
+  no_bad_season_is_hidden(trial, walks, grass, single)
   if Ratings.of(trial, its_walks) returns ratings {
     only_ones_are_under_two(ratings.cells[grass])
 

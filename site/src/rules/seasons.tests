@@ -81,8 +81,8 @@ fn is_low_on(walks: [Sheet], grass: Int) -> Bool {
   scores.size >= 2 and F64(scores.sum(it => Int(it))) / F64(scores.size) < 2.0
 }
 
-fn period_from(first: time.Date, hemisphere: Hemisphere) -> Period {
-  Period { year: first.year, month: first.month, season: season_of(first.month, hemisphere) }
+fn single_season_from(first: time.Date, hemisphere: Hemisphere) -> SingleSeason {
+  SingleSeason { year: first.year, month: first.month, season: season_of(first.month, hemisphere) }
 }
 
 test "no grass holds up if it was a point below the middle in any one season" (
@@ -115,9 +115,9 @@ test "a grass that doesn't slip fell away in its worst single season, or else ma
     if pooled.any(lead => lead < 0) {
       expect form is :slips(_)
     } else if worst is some((first, _)) {
-      expect form == :fell_away(period_from(first, hemisphere))
+      expect form == :fell_away(single_season_from(first, hemisphere))
     } else if low is some(first) {
-      expect form == :too_low(period_from(first, hemisphere))
+      expect form == :too_low(single_season_from(first, hemisphere))
     } else {
       expect form == if pooled.size == 4 { :holds_up } else { :unproven }
     }
@@ -130,7 +130,9 @@ fn form_of_a(more: [(Str, Str)]) -> Form {
   forms(trial_of("A,A,B,B,C,C"), summers + more)[0]
 }
 
-fn summer(of: Int) -> Form { :fell_away(Period { year: of, month: 6, season: :summer }) }
+fn summer(of: Int) -> Form {
+  :fell_away(SingleSeason { year: of, month: 6, season: :summer })
+}
 
 test "the lowest lead is named, and the earliest of those, in whatever order the walks come" {
   expect form_of_a([("2024-07-01", "44 66 55"), ("2025-07-01", "11 66 55")]) == summer(2025)
@@ -144,7 +146,9 @@ test "half a point behind, or too few scores, isn't falling away" {
   expect form_of_a([("2024-07-01", "22 .. .."), ("2024-07-02", ".. 66 55")]) == :unproven
 }
 
-fn low_summer(of: Int) -> Form { :too_low(Period { year: of, month: 6, season: :summer }) }
+fn low_summer(of: Int) -> Form {
+  :too_low(SingleSeason { year: of, month: 6, season: :summer })
+}
 
 test "the earliest low season is named, though a later one is lower, and a fall comes first" {
   lows: List<(Str, Str)> = [("2025-07-01", "11 11 11"), ("2024-07-01", "12 11 11")]
@@ -172,11 +176,11 @@ test "a walk that scored only one grass is part of its mean" {
   expect form_of_a([("2024-07-01", "22 22 22"), ("2024-07-02", "1. .. ..")]) == low_summer(2024)
 }
 
-test "a period that spans the new year is named for both years" {
+test "a single season that spans the new year is named for both years" {
   dates = ["2025-11-30", "2025-12-01", "2026-02-28", "2026-03-01", "2000-01-01", "2008-12-31"]
-  expect dates.map(date => period_of(day(date), :north).describe()) == [
+  expect dates.map(date => single_season_of(day(date), :north).describe()) == [
     "autumn 2025", "winter 2025–26", "winter 2025–26", "spring 2026", "winter 1999–00",
     "winter 2008–09",
   ]
-  expect period_of(day("2026-07-01"), :south).describe() == "winter 2026"
+  expect single_season_of(day("2026-07-01"), :south).describe() == "winter 2026"
 }

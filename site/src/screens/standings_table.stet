@@ -82,8 +82,8 @@ pub fn describe(form: Form) -> Text {
   match form {
     :holds_up => "Holds up"
     :slips(season) => "Weakest in {season.name}"
-    :fell_away(period) => "Fell away in {period.describe()}"
-    :too_low(period) => "Under {least_alive} in {period.describe()}"
+    :fell_away(single) => "Fell away in {single.describe()}"
+    :too_low(single) => "Under {least_alive} in {single.describe()}"
     :unproven => "Not yet proven"
   }
 }

@@ -6,11 +6,11 @@ import ../trial { Drought, Trial }
 
 pub const days_either_side = 60
 
-pub type Phase = before | during | after
+pub type Period = before | during | after
 
 // A period runs up to 60 days from the drought, and stops where it reaches another one.
-spec fn falls_in(phase: Phase, date: time.Date, drought: Drought, all: [Drought]) -> Bool {
-  match phase {
+spec fn falls_in(period: Period, date: time.Date, drought: Drought, all: [Drought]) -> Bool {
+  match period {
     :before => 1 <= time.days_between(date, drought.first_day) <= 60
       and all.all(other => other.last_day < date or other.last_day >= drought.first_day)
     :during => drought.first_day <= date <= drought.last_day
@@ -19,15 +19,15 @@ spec fn falls_in(phase: Phase, date: time.Date, drought: Drought, all: [Drought]
   }
 }
 
-pub spec fn counts_in(phase: Phase, walk: Sheet, trial: Trial, drought: Drought) -> Bool {
+pub spec fn counts_in(period: Period, walk: Sheet, trial: Trial, drought: Drought) -> Bool {
   (any grass in 0..trial.field.grasses.size { not as_entered(trial, walk, grass).is_empty() })
-    and falls_in(phase, walk.date, drought, trial.droughts)
+    and falls_in(period, walk.date, drought, trial.droughts)
 }
 
 // A walk doesn't count as before or after one drought if another lies in between.
-pub fn phase_of(date: time.Date, drought: Drought, all: [Drought]) -> Phase? {
-  claim every phase: Phase {
-    (result == some(phase)) == falls_in(phase, date, drought, all)
+pub fn period_of(date: time.Date, drought: Drought, all: [Drought]) -> Period? {
+  claim every period: Period {
+    (result == some(period)) == falls_in(period, date, drought, all)
   }
 
   if date < drought.first_day {
@@ -50,22 +50,22 @@ pub fn phase_of(date: time.Date, drought: Drought, all: [Drought]) -> Phase? {
 }
 
 pub fn walks_around(trial: Trial, walks: [Sheet], drought: Drought) -> List<Sheet> {
-  claim identical(result, walks.filter(walk => any phase: Phase {
-    counts_in(phase, walk, trial, drought)
+  claim identical(result, walks.filter(walk => any period: Period {
+    counts_in(period, walk, trial, drought)
   }))
 
-  walks.filter(walk => phase_of_walk(walk, trial, drought) is not none)
+  walks.filter(walk => period_of_walk(walk, trial, drought) is not none)
 }
 
-pub fn walks_in(phase: Phase, trial: Trial, walks: [Sheet], drought: Drought) -> List<Sheet> {
-  claim identical(result, walks.filter(walk => counts_in(phase, walk, trial, drought)))
+pub fn walks_in(period: Period, trial: Trial, walks: [Sheet], drought: Drought) -> List<Sheet> {
+  claim identical(result, walks.filter(walk => counts_in(period, walk, trial, drought)))
 
-  walks.filter(walk => phase_of_walk(walk, trial, drought) == phase)
+  walks.filter(walk => period_of_walk(walk, trial, drought) == period)
 }
 
-fn phase_of_walk(walk: Sheet, trial: Trial, drought: Drought) -> Phase? {
-  phase = try phase_of(walk.date, drought, trial.droughts)
-  if has_counted_score(walk, trial) { phase } else { none }
+fn period_of_walk(walk: Sheet, trial: Trial, drought: Drought) -> Period? {
+  period = try period_of(walk.date, drought, trial.droughts)
+  if has_counted_score(walk, trial) { period } else { none }
 }
 
 fn has_counted_score(walk: Sheet, trial: Trial) -> Bool {

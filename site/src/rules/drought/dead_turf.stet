@@ -5,7 +5,7 @@
 import ../sheet { Sheet }
 import ../trial { Drought, Trial }
 import ./best { best_of }
-import ./calendar { Phase, counts_in }
+import ./calendar { Period, counts_in }
 import ./comeback { fits }
 import ./readings { ends_on_ones, has_only_ones }
 import ./recovery { Recovery, Study }
@@ -22,7 +22,7 @@ pub proof fn only_ones_never_recover(trial: Trial, walks: [Sheet], drought: Drou
     }
   }
 
-  spec around = walks.filter(walk => any phase: Phase { counts_in(phase, walk, trial, drought) })
+  spec around = walks.filter(walk => any period: Period { counts_in(period, walk, trial, drought) })
   if Study.of(trial, walks, drought) returns study {
     prove every row in study.recoveries {
       if walks_after.all(it => has_only_ones(trial, it, row.grass)) {
@@ -40,7 +40,7 @@ pub proof fn only_ones_never_recover(trial: Trial, walks: [Sheet], drought: Drou
 // However well a grass did until then, and whoever scored it, one that ended on 1s is never the
 // best.
 pub proof fn ending_on_ones_is_never_best(trial: Trial, walks: [Sheet], drought: Drought) {
-  spec around = walks.filter(walk => any phase: Phase { counts_in(phase, walk, trial, drought) })
+  spec around = walks.filter(walk => any period: Period { counts_in(period, walk, trial, drought) })
   claim if Study.of(trial, walks, drought) returns study
       and best_of(study.recoveries) returns best {
     every winner in best { not ends_on_ones(trial, around, winner.grass) }

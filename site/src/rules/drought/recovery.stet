@@ -6,14 +6,14 @@ import ../ratings { Ratings }
 import ../sheet { Sheet }
 import ../standings { Standings }
 import ../trial { Drought, Trial }
-import ./calendar { Phase, counts_in, walks_around, walks_in }
+import ./calendar { Period, counts_in, walks_around, walks_in }
 import ./comeback { Comeback, comeback_of, fits }
 import ./figures { typical_scores }
 import ./readings {
   Reading, ends_dead, ends_on_ones, has_only_ones, readings_of_each, unknown_leans,
 }
 
-// A phase's score is none if the grass can't be ranked on that phase's walks alone, or if its
+// A period's score is none if the grass can't be ranked on that period's walks alone, or if its
 // readings there don't bear the score out.
 pub type Recovery {
   pub readonly grass: Int,
@@ -53,10 +53,10 @@ pub fn Recovery.net_change(self) -> Points? { (try @after) - (try @before) }
 // raters whose lean is needed and isn't known.
 pub data Study { recoveries: List<Recovery>, uncorrected: List<Text> }
 
-spec fn shows(rows: [Recovery], phase: Phase, scores: [Points?]) -> Bool {
+spec fn shows(rows: [Recovery], period: Period, scores: [Points?]) -> Bool {
   (every row in rows {
     0 <= row.grass < scores.size
-      and scores[row.grass] == match phase {
+      and scores[row.grass] == match period {
         :before => row.before
         :during => row.during
         :after => row.after
@@ -67,12 +67,12 @@ spec fn shows(rows: [Recovery], phase: Phase, scores: [Points?]) -> Bool {
 pub fn Study.of(trial: Trial, all_walks: [Sheet], drought: Drought) -> Study {
   spec their_leans = raters.raters_of(all_walks, Standings.of(Ratings.of(trial, all_walks)).levels)
   spec around =
-    all_walks.filter(walk => any phase: Phase { counts_in(phase, walk, trial, drought) })
+    all_walks.filter(walk => any period: Period { counts_in(period, walk, trial, drought) })
 
   // Each figure is from just its own period's walks, and every grass that has one has a row.
-  claim every phase: Phase {
-    spec its_walks = all_walks.filter(walk => counts_in(phase, walk, trial, drought))
-    shows(result.recoveries, phase, typical_scores(trial, its_walks, their_leans))
+  claim every period: Period {
+    spec its_walks = all_walks.filter(walk => counts_in(period, walk, trial, drought))
+    shows(result.recoveries, period, typical_scores(trial, its_walks, their_leans))
   }
 
   claim result.uncorrected == unknown_leans(around, their_leans)
@@ -119,9 +119,9 @@ pub fn Study.of(trial: Trial, all_walks: [Sheet], drought: Drought) -> Study {
 fn as_listed(take rows: List<Recovery>) -> List<Recovery> {
   // These only help to prove the claims of `Study.of`.
   claim every row in result { (old rows).has(row) }
-  claim every phase: Phase {
+  claim every period: Period {
     every figures: List<Points?> {
-      if shows(old rows, phase, figures) { shows(result, phase, figures) }
+      if shows(old rows, period, figures) { shows(result, period, figures) }
     }
   }
 

@@ -19,7 +19,7 @@ test "if the raters can't be compared, that's said, and no comeback is claimed" 
   expect found.recoveries.map(it => it.comeback) == [:unknown, :unknown]
 }
 
-test "a phase with one walk has no score, and a skip has no reading" {
+test "a period with one walk has no score, and a skip has no reading" {
   found = study(strict_then_generous[..4] + [("2025-08-10", "Ada", "xx 55")])
   expect found.recoveries.map(it => (it.loss(), it.net_change(), it.readings.size, it.comeback))
     == [(some(-4.0), none, 4, :unknown), (some(-1.0), none, 5, :by_day(10))]
