@@ -9,7 +9,7 @@ import ./sheet { Sheet }
 
 // `lean` is how much more a rater gives than the middle one, in parts of a point. It's none for
 // someone who can't be told apart from the days on which they walked.
-pub data Rater { key name: Text, walks: Int, lean: Int? }
+pub data Rater { key name: Text, walk_count: Int, lean: Int? }
 
 // Turf changes slowly enough that two raters who walk in the same week see much the same thing.
 pub fn raters_of(walks: [Sheet], levels: [Int?]) -> List<Rater> {
@@ -31,7 +31,7 @@ pub fn raters_of(walks: [Sheet], levels: [Int?]) -> List<Rater> {
   leans = leans_in(grid)
   List.filled_by(names.size, row => Rater {
     name: names[row],
-    walks: rows.count(it => it == row),
+    walk_count: rows.count(it => it == row),
     lean: leans[row],
   })
 }

@@ -7,7 +7,7 @@ fn leans(sheets: [(Str, Str, Str)]) -> List<Text> {
   walks = sheets.map(((date, name, marks)) => sheet_of(trial, date, name, marks))
   raters_of(walks, Standings.of(Ratings.of(trial, walks)).levels).map(rater => {
     lean = rater.lean.map(parts => points.signed(points.from_parts(parts))) else "?"
-    "{rater.name} {rater.walks} {lean}"
+    "{rater.name} {rater.walk_count} {lean}"
   })
 }
 

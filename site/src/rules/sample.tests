@@ -19,7 +19,7 @@ test "the three grasses that were planted as all-rounders are the ones that hold
 }
 
 test "the nursery's grasses share a walk only with each other, and both fall short" {
-  unranked = overall().grasses.filter(it => it.lead() is none)
+  unranked = overall().grasses.filter(it => not it.is_ranked())
   expect unranked.map(it => "{sample_trial().field.grasses[it.grass]} {it.verdict.name}")
     == ["TF-207 too_few_scores", "TF-311 too_few_scores"]
 }

@@ -141,7 +141,7 @@ pub fn Seasons.lead(self, grass: Int, season: Season) -> Points? {
 }
 
 pub fn Seasons.has_ranks(self, season: Season) -> Bool {
-  @standings[Int(season)].grasses.any(it => it.lead() is not none)
+  @standings[Int(season)].grasses.any(it => it.is_ranked())
 }
 
 // The single season in which a grass fell furthest behind, and the earliest of those if they tie.

@@ -10,7 +10,7 @@ import ./trial { Trial }
 import ./walk { Walk }
 
 // Each list has an item for each trait, which is none where the grass is unranked.
-pub data Row { grass: Int, name: Text, scores: List<Points?>, ranks: List<Int?> }
+pub data Row { grass: Int, name: Text, typical_scores: List<Points?>, ranks: List<Int?> }
 pub Row is fields.Fields
 
 // The rows are in the first trait's order, with the unranked last.
@@ -23,7 +23,8 @@ pub fn rows_for(trial: Trial, traits: [Trait], walks: [Walk]) -> List<Row> {
   claim every row in result {
     every at, trait in traits {
       spec own = Standings.of(Ratings.of(trial, sheets_in(trait.id, walks)))
-      row.scores[at] == own.score(row.grass) and row.ranks[at] == own.rank(row.grass)
+      row.typical_scores[at] == own.typical_score(row.grass)
+        and row.ranks[at] == own.rank(row.grass)
     }
   }
 
@@ -31,7 +32,7 @@ pub fn rows_for(trial: Trial, traits: [Trait], walks: [Walk]) -> List<Row> {
   rows = List.filled_by(trial.field.grasses.size, grass => Row {
     grass,
     name: trial.field.grasses[grass],
-    scores: by_trait.map(it => it.score(grass)),
+    typical_scores: by_trait.map(it => it.typical_score(grass)),
     ranks: by_trait.map(it => it.rank(grass)),
   })
 
@@ -65,7 +66,7 @@ pub fn spreadsheet(traits: [Trait], rows: [Row]) -> Text {
   var body = csv.Writer.for_people(',', columns: [:words])
   for row in rows {
     var cells: List<Text> = [row.name]
-    for at, score in row.scores {
+    for at, score in row.typical_scores {
       cells.push(score.map(it => "{it}") else "")
       cells.push(row.ranks[at].map(it => "{it}") else "")
     }

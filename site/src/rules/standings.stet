@@ -21,7 +21,9 @@ pub const min_walks = 2
 // `lead` is how far a grass is above the middle one. Only a ranked grass has any figure at all.
 pub type Verdict = ranked(lead: Points) | too_few_scores | unlinked
 
-pub data Standing { key grass: Int, scores: Int, walks: Int, verdict: Verdict }
+pub data Standing { key grass: Int, score_count: Int, walk_count: Int, verdict: Verdict }
+
+pub fn Standing.is_ranked(self) -> Bool { @verdict is :ranked(_) }
 
 pub fn Standing.lead(self) -> Points? {
   // The claims on ranks and seasons go by this, so a slip here would change them too.
@@ -34,11 +36,11 @@ pub fn Standing.lead(self) -> Points? {
 pub type Standings {
   pub readonly grasses: List<Standing>,
   pub readonly levels: List<Int?>,
-  scores: List<Points?>,
+  typical_scores: List<Points?>,
 }
-  // Just the ranked grasses have a score.
-  claim @scores.size == @grasses.size and every grass, standing in @grasses {
-    (@scores[grass] is not none) == (standing.verdict is :ranked(_))
+  // Just the ranked grasses have a typical score, which the page shows as their Score.
+  claim @typical_scores.size == @grasses.size and every grass, standing in @grasses {
+    (@typical_scores[grass] is not none) == (standing.verdict is :ranked(_))
   }
 
 pub fn Standings.of(ratings: Ratings) -> Standings {
@@ -61,8 +63,8 @@ pub fn Standings.of(ratings: Ratings) -> Standings {
 
   // A skip adds to no count, and "too few scores" is said of just the grasses that were struck out.
   claim every grass, standing in result.grasses {
-    standing.scores == ratings.cells[grass].sum(scores => scores.size)
-      and standing.walks == ratings.cells[grass].count(scores => not scores.is_empty())
+    standing.score_count == ratings.cells[grass].sum(scores => scores.size)
+      and standing.walk_count == ratings.cells[grass].count(scores => not scores.is_empty())
       and (standing.verdict is :too_few_scores) == not has_enough_scores(ratings, grass)
   }
 
@@ -76,7 +78,7 @@ pub fn Standings.of(ratings: Ratings) -> Standings {
 
   // A score is that lead before it's rounded, plus the median level. Only their sum is rounded.
   claim every grass, row in ratings.means().rows {
-    if result.score(grass) is some(score) {
+    if result.typical_score(grass) is some(score) {
       score.units == exact_tenths(gaps(row, result.levels), result.levels.filter_map(it => it))
     }
   }
@@ -103,18 +105,18 @@ pub fn Standings.of(ratings: Ratings) -> Standings {
     (grasses[grass].verdict is :ranked(_)) == is_ranked[grass]
   }
 
-  scores = List.filled_by(grasses.size, grass => if is_ranked[grass] {
-    typical_score(polish.differences(means.rows[grass], fit.levels), polish.present(fit.levels))
+  typical_scores = List.filled_by(grasses.size, grass => if is_ranked[grass] {
+    lead_plus_level(polish.differences(means.rows[grass], fit.levels), polish.present(fit.levels))
   } else {
     none
   })
 
-  Standings { grasses, levels: fit.levels, scores }
+  Standings { grasses, levels: fit.levels, typical_scores }
 }
 
 // A grass's median lead over the walks that scored it, plus the median walk's level. Even rounding
 // each of those to a whole part could cost a score that's halfway between two tenths.
-pub fn typical_score(leads: [Int], levels: [Int]) -> Points? {
+pub fn lead_plus_level(leads: [Int], levels: [Int]) -> Points? {
   claim (result is none) == (leads.is_empty() or levels.is_empty())
   claim if result is some(score) { score.units == exact_tenths(leads, levels) }
 
@@ -196,8 +198,8 @@ fn standing_of_each(ratings: Ratings, is_candidate: [Bool], effects: [Int?]) -> 
   proved require effects.size == ratings.cells.size and is_candidate.size == effects.size
   claim result.size == effects.size and every grass, standing in result {
     standing.grass == grass
-      and standing.scores == ratings.cells[grass].sum(scores => scores.size)
-      and standing.walks == ratings.cells[grass].count(scores => not scores.is_empty())
+      and standing.score_count == ratings.cells[grass].sum(scores => scores.size)
+      and standing.walk_count == ratings.cells[grass].count(scores => not scores.is_empty())
       and match standing.verdict {
         :ranked(lead) => effects[grass] is some(parts) and lead.units == tenths_in(parts)
         :too_few_scores => effects[grass] is none and not is_candidate[grass]
@@ -212,37 +214,43 @@ fn standing_of_each(ratings: Ratings, is_candidate: [Bool], effects: [Int?]) -> 
 }
 
 fn standing_of(grass: Int, row: [List<Score>], is_candidate: Bool, effect: Int?) -> Standing {
-  (scores, walks) = (row.sum(cell => cell.size), row.count(cell => not cell.is_empty()))
+  score_count = row.sum(cell => cell.size)
+  walk_count = row.count(cell => not cell.is_empty())
   verdict: Verdict = match effect {
     some(parts) => :ranked(from_parts(parts))
     none if is_candidate => :unlinked
     none => :too_few_scores
   }
 
-  Standing { grass, scores, walks, verdict }
+  Standing { grass, score_count, walk_count, verdict }
 }
 
 // What a grass would score on a typical one of these walks.
-pub fn Standings.score(self, grass: Int) -> Points? { @scores[grass] }
+pub fn Standings.typical_score(self, grass: Int) -> Points? { @typical_scores[grass] }
 
 // Grasses that show the same score share a rank.
 pub fn Standings.rank(self, grass: Int) -> Int? {
   claim (result is none) == (@grasses[grass].verdict is not :ranked(_))
 
-  score = try @score(grass)
-  1 + @scores.count(other => other is some(theirs) and theirs > score)
+  score = try @typical_score(grass)
+  1 + @typical_scores.count(other => other is some(theirs) and theirs > score)
 }
 
 // The ranked grasses from best to worst, and then the rest.
 pub fn Standings.in_order(self) -> List<Standing> {
   claim is_permutation(result, @grasses)
 
-  @grasses.sorted_by(it => if @score(it.grass) is some(score) { (0, -score.units) } else { (1, 0) })
+  @grasses.sorted_by(it => if @typical_score(it.grass) is some(score) {
+    (0, -score.units)
+  } else {
+    (1, 0)
+  })
 }
 
 pub proof fn ranks_go_by_score(standings: Standings, a: Size, b: Size) {
   require a < standings.grasses.size and b < standings.grasses.size
-  claim if standings.score(a) is some(first) and standings.score(b) is some(second) {
+  claim if standings.typical_score(a) is some(first)
+      and standings.typical_score(b) is some(second) {
     standings.rank(a) is some(its_rank)
       and standings.rank(b) is some(other_rank)
       and (first == second) == (its_rank == other_rank)
@@ -260,8 +268,8 @@ pub proof fn a_better_grass_is_never_behind(ratings: Ratings, a: Size, b: Size) 
       and standings.grasses[b].verdict is :ranked(low)
       and every walk in 0..means.width { is_no_lower(means.rows[a][walk], means.rows[b][walk]) } {
     high >= low
-      and standings.score(a) is some(higher)
-      and standings.score(b) is some(lower)
+      and standings.typical_score(a) is some(higher)
+      and standings.typical_score(b) is some(lower)
       and higher >= lower
   }
 
@@ -276,6 +284,6 @@ pub fn Standings.lead_on(self, means: Grid, grass: Int, walk: Int) -> Points? {
     means.rows[grass][walk] is not none and @grasses[grass].verdict is :ranked(_)
   }
 
-  if @grasses[grass].lead() is none { return none }
+  if not @grasses[grass].is_ranked() { return none }
   from_parts((try means.rows[grass][walk]) - (try @levels[walk]))
 }

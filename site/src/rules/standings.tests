@@ -16,13 +16,13 @@ test "a generous rater doesn't lift the grasses that only they scored" {
   // By plain averages, C's 6.5 would beat A's 6.
   standings = standings_for(trial_of(two_each), ["66 44 ..", "66 44 ..", ".. 77 67", ".. 77 76"])
   expect verdicts(standings) == "+2.0 0.0 −0.5"
-  expect [0, 1, 2].map(grass => standings.score(grass)) == [some(7.5), some(5.5), some(5.0)]
+  expect [0, 1, 2].map(grass => standings.typical_score(grass)) == [some(7.5), some(5.5), some(5.0)]
 }
 
 test "a skip doesn't lower its grass, or count as a score" {
   standings = standings_for(trial_of(two_each), ["8x 66 44", "x8 66 44", "88 66 44"])
   expect verdicts(standings) == "+2.0 0.0 −2.0"
-  expect standings.grasses.map(it => it.scores) == [4, 6, 6]
+  expect standings.grasses.map(it => it.score_count) == [4, 6, 6]
 }
 
 test "three scores are too few, and so is one walk" {
@@ -51,8 +51,7 @@ test "striking out one grass can leave the next one short, and so on" {
     == "+1.0 −1.0 too_few_scores too_few_scores too_few_scores"
 
   // Once the last has enough, so have they all.
-  expect standings_for(trial_of(five), chain + [".. .. .. 88 77"]).grasses
-    .all(it => it.lead() is not none)
+  expect standings_for(trial_of(five), chain + [".. .. .. 88 77"]).grasses.all(it => it.is_ranked())
 }
 
 test "the majority is of the grasses that are left" {
@@ -97,8 +96,7 @@ test "no rater's lean changes any verdict" (walks: [([Middling?; 8], Lean)]) {
 
 test "two full walks rank every grass" (first: [Middling; 6], second: [Middling; 6]) {
   sheets = [first, second].map(scores => scores.map(score => "{score}").join(""))
-  expect standings_for(trial_of(two_each), [sheets[0], sheets[1]]).grasses
-    .all(it => it.lead() is not none)
+  expect standings_for(trial_of(two_each), [sheets[0], sheets[1]]).grasses.all(it => it.is_ranked())
 }
 
 // A sheet says which of ten plots a walk scored, two to a grass.
@@ -153,8 +151,7 @@ test "just the grasses that a plain model ranks are ranked" (seed: Int) {
     plots => plots.map(is_scored => if is_scored { "{1 + rng.below(9)}" } else { "x" }).join("")
   )
   standings = standings_for(trial_of(five), texts.map(it => it[..]))
-  expect standings.grasses.filter(it => it.lead() is not none).map(it => it.grass)
-    == model_ranked(sheets)
+  expect standings.grasses.filter(it => it.is_ranked()).map(it => it.grass) == model_ranked(sheets)
   expect standings.grasses.filter(it => it.verdict is not :too_few_scores).map(it => it.grass)
     == model_enough(sheets)
 }
@@ -177,7 +174,7 @@ test "a grass that got the same scores on every walk has their mean as its score
   )
   standings =
     standings_for(trial_of("A,A,A,A\nB,B,B,B\nC,C,C,C\nD,D,D,D"), sheets.map(it => it[..]))
-  expect standings.score(0) == Points.units((steady.sum() * 10 + 2) / 4)
+  expect standings.typical_score(0) == Points.units((steady.sum() * 10 + 2) / 4)
 }
 
 test "a score that's exactly halfway goes up, though its lead and the level aren't whole parts" {
@@ -187,5 +184,6 @@ test "a score that's exactly halfway goes up, though its lead and the level aren
     "8568 8985 7679 7547",
     "8568 8333 9884 6334",
   ]
-  expect standings_for(trial_of("A,A,A,A\nB,B,B,B\nC,C,C,C\nD,D,D,D"), sheets).score(0) == 6.8
+  expect standings_for(trial_of("A,A,A,A\nB,B,B,B\nC,C,C,C\nD,D,D,D"), sheets).typical_score(0)
+    == 6.8
 }

@@ -52,15 +52,14 @@ pub view GrassScreen(trial: Trial, walks: [Sheet], grass: Size) {
 
 fn summary(overall: Standings, grass: Int) -> Text {
   standing = overall.grasses[grass]
-  evidence =
-    "{standing.scores.with_noun("score", "scores")} on {standing.walks.with_noun("walk", "walks")}"
-  ranked = overall.grasses.count(it => it.lead() is not none)
-  match (overall.rank(grass), overall.score(grass)) {
+  evidence = "{standing.score_count.with_noun("score", "scores")} on {standing.walk_count.with_noun("walk", "walks")}"
+  ranked = overall.grasses.count(it => it.is_ranked())
+  match (overall.rank(grass), overall.typical_score(grass)) {
     (some(rank), some(score)) =>
       "Ranked {rank} of {ranked}, with a typical score of {score}, from {evidence}."
     _ if standing.verdict is :unlinked =>
       "Not ranked. It has {evidence}, but too few shared walks link it to the rest."
-    _ if standing.scores >= min_scores and standing.walks >= min_walks => "Not ranked. It has {evidence}, but too few are from walks that also scored a grass with enough."
+    _ if standing.score_count >= min_scores and standing.walk_count >= min_walks => "Not ranked. It has {evidence}, but too few are from walks that also scored a grass with enough."
     else => "Not ranked, with only {evidence}."
   }
 }

@@ -31,7 +31,7 @@ pub view RatersScreen(trial: Trial, walks: [Sheet]) {
   <ul class="leans" id="leans">
     for rater in @people { <LeanBar rater={rater} full_tenths={max(@widest, 10)}/> }
   </ul>
-  if @overall.grasses.any(it => it.lead() is not none) {
+  if @overall.grasses.any(it => it.is_ranked()) {
     <PolishPicture trial={trial} walks={@counted} means={@ratings.means()} overall={@overall}/>
   }
 }
@@ -54,7 +54,7 @@ fn headline(people: [Rater]) -> Text {
 view LeanBar(rater: Rater, full_tenths: Int) {
   <li>
     <div>
-      <strong>{rater.name}</strong>" "<small>{rater.walks.with_noun("walk", "walks")}</small>
+      <strong>{rater.name}</strong>" "<small>{rater.walk_count.with_noun("walk", "walks")}</small>
     </div>
     if shown_lean(rater) is some(lean) {
       <div class="track">

@@ -31,17 +31,18 @@ fn score_command(score: Score) -> Command<Move> {
 }
 
 pub view ScoringScreen(trial: Trial, walk: Walk, first_plot: Int?, first_trait: Text?) {
-  live trials_traits = trial.traits([walk])
-  live traits = @trials_traits.filter(trait => walk.has(trait.id))
-  live names_traits = @trials_traits.size > 1
-  live steps = steps_along(trial.route.through(trial.field), @traits)
+  live trial_traits = trial.traits([walk])
+  live walk_traits = @trial_traits.filter(trait => walk.has(trait.id))
+  live shows_trait_name = @trial_traits.size > 1
+  live steps = steps_along(trial.route.through(trial.field), @walk_traits)
 
-  // These are none at the end of the route. Another tab may change the walk's traits, after which
-  // the same place among the steps would be another plot's, so it's the step that's kept.
-  var reached: Step? = @steps.first_where(
-    it => first_plot == it.plot.number() and it.trait.id == (first_trait else @traits[0].id)
+  // `place` is the rater's position in `steps`. Another tab may change the walk's traits, after
+  // which the same position would be another plot's, so it's the step that's kept. Both are none at
+  // the end of the route.
+  var kept_step: Step? = @steps.first_where(
+    it => first_plot == it.plot.number() and it.trait.id == (first_trait else @walk_traits[0].id)
   ) else resume_at(@steps, walk).map(at => @steps[at])
-  live step: Int? = if @reached is some(it) { place_of(it, @steps, walk) } else { none }
+  live place: Int? = if @kept_step is some(it) { place_of(it, @steps, walk) } else { none }
   var latest_news = ""
   var date_now = today()
   var listener = shortcuts.Listener()
@@ -49,7 +50,7 @@ pub view ScoringScreen(trial: Trial, walk: Walk, first_plot: Int?, first_trait: 
   // The address may be for a walk of another trial, and Done should lead back to that one.
   task open_its_trial { book.open(trial.id) }
 
-  fn move_to(place: Int?) { @reached = place.map(at => @steps[at]) }
+  fn move_to(new_place: Int?) { @kept_step = new_place.map(at => @steps[at]) }
 
   fn go_to(plot: Plot) {
     move_to(step_for(@steps, walk, plot.number()))
@@ -57,15 +58,15 @@ pub view ScoringScreen(trial: Trial, walk: Walk, first_plot: Int?, first_trait: 
   }
 
   fn enter(mark: Mark) {
-    at = @step else return
+    at = @place else return
     Step { plot, trait } = @steps[at]
     book.enter_mark(walk.id, trait.id, plot.number(), mark)
-    named = if @names_traits { ", {trait.name}" } else { "" }
+    named = if @shows_trait_name { ", {trait.name}" } else { "" }
     move_on(at, "Plot {plot.number()}{named}: {mark.describe()}")
   }
 
   fn skip_plot() {
-    at = @step else return
+    at = @place else return
     number = @steps[at].plot.number()
     book.skip_plot(walk.id, number)
     move_on(at, "Plot {number}: skipped whatever had no mark")
@@ -80,12 +81,12 @@ pub view ScoringScreen(trial: Trial, walk: Walk, first_plot: Int?, first_trait: 
   fn run(move: Move) {
     match move {
       :enter(mark) => enter(mark)
-      :back => move_to(max((@step else @steps.size) - 1, 0))
-      :forward => if @step is some(at) {
+      :back => move_to(max((@place else @steps.size) - 1, 0))
+      :forward => if @place is some(at) {
         move_to(if at + 1 < @steps.size { at + 1 } else { none })
       }
       :refuse_zero => {
-        asked = @step.map(at => @steps[at].trait) else @traits[0]
+        asked = @place.map(at => @steps[at].trait) else @walk_traits[0]
         lowest = if asked == quality { "Dead turf" } else { "The worst" }
         @latest_news =
           "There's no zero. {lowest} is a 1, and a plot that you can't judge is a skip."
@@ -114,7 +115,7 @@ pub view ScoringScreen(trial: Trial, walk: Walk, first_plot: Int?, first_trait: 
       </p>
     }
     <section class="pad card" id="pad">
-      if @step is some(at) {
+      if @place is some(at) {
         Step { plot, trait } = @steps[at]
         <Position
           plot={plot}
@@ -122,13 +123,13 @@ pub view ScoringScreen(trial: Trial, walk: Walk, first_plot: Int?, first_trait: 
           is_quality={trait == quality}
           history={walk.history(trait.id, plot.number())}
         />
-        if @names_traits {
-          <TraitBanner trait={trait} place={@trials_traits.find(trait) else 0}/>
+        if @shows_trait_name {
+          <TraitBanner trait={trait} color={@trial_traits.find(trait) else 0}/>
         }
         <Keypad
           chosen={@steps[at].mark(walk)}
           can_go_back={at > 0}
-          can_skip_plot={@traits.size > 1}
+          can_skip_plot={@walk_traits.size > 1}
           on.mark={enter(value)}
           on.skip_plot={skip_plot()}
           on.back={run(:back)}
@@ -137,7 +138,7 @@ pub view ScoringScreen(trial: Trial, walk: Walk, first_plot: Int?, first_trait: 
       } else {
         <RouteEnd
           missed={Set.of(@steps.filter(it => it.mark(walk) is none).map(it => it.plot)).size}
-          missed_as={if @traits.size > 1 { "not finished" } else { "not reached" }}
+          missed_as={if @walk_traits.size > 1 { "not finished" } else { "not reached" }}
           on.back={run(:back)}
           on.resume={move_to(next_unmarked(@steps, walk, 0))}
         />
@@ -147,8 +148,8 @@ pub view ScoringScreen(trial: Trial, walk: Walk, first_plot: Int?, first_trait: 
     <WalkMap
       field={trial.field}
       walk={walk}
-      traits={@traits}
-      current={@step.map(at => @steps[at].plot)}
+      traits={@walk_traits}
+      current={@place.map(at => @steps[at].plot)}
       on.choose={go_to(value)}
     />
   </main>
@@ -177,8 +178,8 @@ view Position(plot: Plot, is_first: Bool, is_quality: Bool, history: [Mark]) {
 }
 
 // The trial's first few traits each have a color of their own, so that a change catches the eye.
-view TraitBanner(trait: Trait, place: Int) {
-  <div class="trait color-{place % 5}">
+view TraitBanner(trait: Trait, color: Int) {
+  <div class="trait color-{color % 5}">
     <h2 id="trait" aria-live="polite">{trait.name}</h2>
     if trait != quality { <small>"1 is worst, and 9 is best"</small> }
   </div>

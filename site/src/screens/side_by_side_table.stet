@@ -82,7 +82,11 @@ fn figures_for(traits: [Trait]) -> List<Figure> {
 }
 
 fn Figure.text_in(self, row: Row) -> Text? {
-  if @is_rank { row.ranks[@trait].map(it => "{it}") } else { row.scores[@trait].map(it => "{it}") }
+  if @is_rank {
+    row.ranks[@trait].map(it => "{it}")
+  } else {
+    row.typical_scores[@trait].map(it => "{it}")
+  }
 }
 
 // The best have the highest scores, and the lowest ranks.

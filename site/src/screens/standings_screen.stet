@@ -16,8 +16,8 @@ import ./trait_choice { ShownTrait }
 pub view StandingsScreen(trial: Trial, trait: Trait, walks: [Sheet]) {
   live overall = Standings.of(Ratings.of(trial, walks))
   live by_season = Seasons.of(trial, walks)
-  live ranked = @overall.in_order().filter(it => it.lead() is not none)
-  live unranked = @overall.in_order().filter(it => it.lead() is none)
+  live ranked = @overall.in_order().filter(it => it.is_ranked())
+  live unranked = @overall.in_order().filter(it => not it.is_ranked())
   live holding = @ranked.filter(it => @by_season.form(it.grass) is :holds_up)
   live leaders = (if @holding.is_empty() { @ranked } else { @holding }).first_items(4).list()
 
@@ -67,7 +67,7 @@ fn headline(
 ) -> Text {
   names = holding.map(it => trial.field.grasses[it.grass])
   unranked_seasons = Season.all.filter(season => not by_season.has_ranks(season))
-  if overall.grasses.all(it => it.lead() is none) {
+  if not overall.grasses.any(it => it.is_ranked()) {
     "No grass can be ranked yet"
   } else if trait != quality {
     first_rank(trial, trait, overall)
@@ -96,7 +96,7 @@ fn first_rank(trial: Trial, trait: Trait, overall: Standings) -> Text {
 }
 
 fn summary(overall: Standings) -> Text {
-  scores = overall.grasses.sum(it => it.scores)
+  scores = overall.grasses.sum(it => it.score_count)
   if scores == 0 {
     return "Start a walk, and the page will lead you from plot to plot."
   }
@@ -120,7 +120,7 @@ view Unranked(trial: Trial, grasses: [Standing]) {
               {trial.field.grasses[standing.grass]}
             </a>
             <small>
-              "{standing.scores.with_noun("score", "scores")} on {standing.walks.with_noun("walk", "walks")}"
+              "{standing.score_count.with_noun("score", "scores")} on {standing.walk_count.with_noun("walk", "walks")}"
             </small>
           </div>
           <span class="badge">

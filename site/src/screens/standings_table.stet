@@ -11,13 +11,13 @@ data Row {
   grass: Int,
   rank: Int,
   name: Text,
-  score: Points?,
+  typical_score: Points?,
   spring: Points?,
   summer: Points?,
   autumn: Points?,
   winter: Points?,
   form: Text,
-  scores: Int,
+  score_count: Int,
 }
 
 pub Row is fields.Fields
@@ -26,13 +26,13 @@ pub view StandingsTable(trial: Trial, overall: Standings, by_season: Seasons) {
   live columns = [
     column("name", "Grass", cell_class: "title"),
     column("rank", "Rank"),
-    column("score", "Score"),
+    column("typical_score", "Score"),
     column("form", "Through the year", cell_class: "half"),
     column("spring", "Spring"),
     column("summer", "Summer"),
     column("autumn", "Autumn"),
     column("winter", "Winter"),
-    column("scores", "Scores", cell_class: "wide-only"),
+    column("score_count", "Scores", cell_class: "wide-only"),
   ]
   live table = data_table.table(
     rows(trial, overall, by_season),
@@ -67,13 +67,13 @@ fn rows(trial: Trial, overall: Standings, by_season: Seasons) -> List<Row> {
       grass,
       rank: try overall.rank(grass),
       name: trial.field.grasses[grass],
-      score: overall.score(grass),
+      typical_score: overall.typical_score(grass),
       spring: by_season.lead(grass, :spring),
       summer: by_season.lead(grass, :summer),
       autumn: by_season.lead(grass, :autumn),
       winter: by_season.lead(grass, :winter),
       form: describe(by_season.form(grass)),
-      scores: standing.scores,
+      score_count: standing.score_count,
     }
   })
 }

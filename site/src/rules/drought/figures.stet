@@ -4,7 +4,7 @@ import ../polish { gaps }
 import ../raters { Rater, lean_of }
 import ../ratings { Ratings }
 import ../sheet { Sheet }
-import ../standings { Standings, exact_tenths, typical_score }
+import ../standings { Standings, exact_tenths, lead_plus_level }
 import ../trial { Trial }
 import ../walk { Score }
 import ./readings { Reading, has_only_ones, lowest_score, readings_of }
@@ -44,8 +44,8 @@ pub fn typical_scores(trial: Trial, walks: [Sheet], leans: [Rater]) -> List<Poin
   (found, means) = (Standings.of(ratings), ratings.means())
   levels = without_leans(found.levels, walks, leans)
   List.filled_by(found.grasses.size, grass => {
-    if found.score(grass) is none { return none }
-    typical = try typical_score(polish.differences(means.rows[grass], found.levels), levels)
+    if not found.grasses[grass].is_ranked() { return none }
+    typical = try lead_plus_level(polish.differences(means.rows[grass], found.levels), levels)
     if are_all_ones(ratings.cells[grass]) { return min(typical, lowest_score) }
     if is_near(typical, readings_of(means.rows[grass], walks, leans)) { typical } else { none }
   })
