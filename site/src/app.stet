@@ -115,13 +115,13 @@ view Shell(trial: Trial) {
         :standings if asked_grass(trial) is some(grass) => <GrassScreen
           key={grass}
           trial={trial}
-          walks={@sheets}
+          sheets={@sheets}
           grass={grass}
         />
-        :standings => <StandingsScreen trial={trial} trait={book.shown_trait} walks={@sheets}/>
-        :drought => <DroughtScreen trial={trial} trait={book.shown_trait} walks={@sheets}/>
-        :plots => <PlotsScreen trial={trial} trait={book.shown_trait} walks={@sheets}/>
-        :raters => <RatersScreen trial={trial} walks={@sheets}/>
+        :standings => <StandingsScreen trial={trial} trait={book.shown_trait} sheets={@sheets}/>
+        :drought => <DroughtScreen trial={trial} trait={book.shown_trait} sheets={@sheets}/>
+        :plots => <PlotsScreen trial={trial} trait={book.shown_trait} sheets={@sheets}/>
+        :raters => <RatersScreen trial={trial} sheets={@sheets}/>
         :walks => <WalksScreen trial={trial} traits={book.traits} walks={book.walks}/>
         :trial => <TrialScreen trial={trial} walks={book.walks}/>
         :new_trial => <NewTrialScreen/>

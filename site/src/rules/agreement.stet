@@ -30,24 +30,24 @@ pub fn Finding.is_odd(self) -> Bool { self is :disagrees(_) | :disagrees_lately(
 pub data Report { plot: Plot, comparisons: List<Comparison>, finding: Finding }
 
 // The walks have to be in the order of their dates.
-pub fn reports(trial: Trial, walks: [Sheet]) -> List<Report> {
+pub fn reports(trial: Trial, sheets: [Sheet]) -> List<Report> {
   trial.field.plots.map(plot => {
     others = trial.counted_plots(plot.grass).filter(other => other != plot)
-    comparisons = walks.filter_map(walk => compare(walk, plot, others))
+    comparisons = sheets.filter_map(sheet => compare(sheet, plot, others))
     Report { plot, comparisons, finding: judge(comparisons.map(it => it.gap)) }
   })
 }
 
-fn compare(walk: Sheet, plot: Plot, others: [Plot]) -> Comparison? {
+fn compare(sheet: Sheet, plot: Plot, others: [Plot]) -> Comparison? {
   // A plot that was skipped is never compared, and so can't be blamed.
   claim if result is some(found) {
-    walk.score(plot.number()) == found.score and not walk.is_set_aside
+    sheet.score(plot.number()) == found.score and not sheet.is_set_aside
   }
 
-  if walk.is_set_aside { return none }
-  score = try walk.score(plot.number())
-  gap = try gap_from(score, others.filter_map(other => walk.score(other.number())))
-  Comparison { walk_id: walk.id, date: walk.date, rater: walk.rater, score, gap }
+  if sheet.is_set_aside { return none }
+  score = try sheet.score(plot.number())
+  gap = try gap_from(score, others.filter_map(other => sheet.score(other.number())))
+  Comparison { walk_id: sheet.id, date: sheet.date, rater: sheet.rater, score, gap }
 }
 
 // Among three or more, the plot itself counts toward the median. Otherwise one bad plot would pull

@@ -71,9 +71,9 @@ test "the faults that were planted in the sample are found" {
 
 test "what's set aside is no yardstick" {
   var trial = trial_of("A,A,A,B")
-  var walks = ["7555", "7555", "7555"].map(marks => sheet_of(trial, "2026-05-04", "Ada", marks))
+  var sheets = ["7555", "7555", "7555"].map(marks => sheet_of(trial, "2026-05-04", "Ada", marks))
   trial.set_plot_aside(103, true)
-  expect reports(trial, walks)[1].finding == :disagrees(-2)
-  walks[0].is_set_aside = true
-  expect reports(trial, walks)[1].finding == :too_few_walks
+  expect reports(trial, sheets)[1].finding == :disagrees(-2)
+  sheets[0].is_set_aside = true
+  expect reports(trial, sheets)[1].finding == :too_few_walks
 }

@@ -12,14 +12,14 @@ import ./sheet { Sheet }
 pub data Rater { key name: Text, walk_count: Int, lean: Int? }
 
 // Turf changes slowly enough that two raters who walk in the same week see much the same thing.
-pub fn raters_of(walks: [Sheet], levels: [Int?]) -> List<Rater> {
-  names = names_of(walks.map(walk => walk.rater))
-  rows = walks.map(walk => names.find_where(name => is_same_name(name, walk.rater)))
-  weeks = Set.of(walks.map(walk => walk.date.monday())).keys()
+pub fn raters_of(sheets: [Sheet], levels: [Int?]) -> List<Rater> {
+  names = names_of(sheets.map(sheet => sheet.rater))
+  rows = sheets.map(sheet => names.find_where(name => is_same_name(name, sheet.rater)))
+  weeks = Set.of(sheets.map(sheet => sheet.date.monday())).keys()
   var cells = Map<(Int?, Int?), List<Int>>()
-  for at, walk in walks {
+  for at, sheet in sheets {
     if levels[at] is some(level) {
-      cells.get_or_insert((rows[at], weeks.find(walk.date.monday())), []).push(level)
+      cells.get_or_insert((rows[at], weeks.find(sheet.date.monday())), []).push(level)
     }
   }
 

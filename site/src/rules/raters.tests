@@ -2,10 +2,10 @@ import ./helpers { sheet_of, trial_of }
 import ./ratings { Ratings }
 import ./standings { Standings }
 
-fn leans(sheets: [(Str, Str, Str)]) -> List<Text> {
+fn leans(walks: [(Str, Str, Str)]) -> List<Text> {
   trial = trial_of("A,A,B,B")
-  walks = sheets.map(((date, name, marks)) => sheet_of(trial, date, name, marks))
-  raters_of(walks, Standings.of(Ratings.of(trial, walks)).levels).map(rater => {
+  sheets = walks.map(((date, name, marks)) => sheet_of(trial, date, name, marks))
+  raters_of(sheets, Standings.of(Ratings.of(trial, sheets)).levels).map(rater => {
     lean = rater.lean.map(parts => points.signed(points.from_parts(parts))) else "?"
     "{rater.name} {rater.walk_count} {lean}"
   })

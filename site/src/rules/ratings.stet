@@ -9,36 +9,36 @@ import ./walk { Score }
 pub type Ratings { pub readonly cells: List<List<List<Score>>>, pub readonly walk_count: Size }
   claim every row in @cells { row.size == @walk_count }
 
-pub fn Ratings.of(trial: Trial, walks: [Sheet]) -> Ratings {
-  claim result.cells.size == trial.field.grasses.size and result.walk_count == walks.size
+pub fn Ratings.of(trial: Trial, sheets: [Sheet]) -> Ratings {
+  claim result.cells.size == trial.field.grasses.size and result.walk_count == sheets.size
   claim every grass in 0..result.cells.size {
-    every at, walk in walks { result.cells[grass][at] == as_entered(trial, walk, grass) }
+    every at, sheet in sheets { result.cells[grass][at] == as_entered(trial, sheet, grass) }
   }
 
-  cells = List.filled_by(trial.field.grasses.size, grass => row_for(trial, walks, grass))
-  Ratings { cells, walk_count: walks.size }
+  cells = List.filled_by(trial.field.grasses.size, grass => row_for(trial, sheets, grass))
+  Ratings { cells, walk_count: sheets.size }
 }
 
 // What the rater last entered for each of a grass's plots, wherever that was a score.
-pub spec fn as_entered(trial: Trial, walk: Sheet, grass: Int) -> [Score] {
-  if walk.is_set_aside { return [] }
+pub spec fn as_entered(trial: Trial, sheet: Sheet, grass: Int) -> [Score] {
+  if sheet.is_set_aside { return [] }
   trial.field.plots
     .filter(plot => plot.grass == grass and not trial.plots_set_aside.has(plot.number()))
-    .filter_map(plot => match walk.history(plot.number()).last() {
+    .filter_map(plot => match sheet.history(plot.number()).last() {
       some(:scored(score)) => some(score)
       else => none
     })
 }
 
-fn row_for(trial: Trial, walks: [Sheet], grass: Int) -> List<List<Score>> {
-  claim result.size == walks.size
-  claim every at, walk in walks { result[at] == as_entered(trial, walk, grass) }
+fn row_for(trial: Trial, sheets: [Sheet], grass: Int) -> List<List<Score>> {
+  claim result.size == sheets.size
+  claim every at, sheet in sheets { result[at] == as_entered(trial, sheet, grass) }
 
   plots = trial.counted_plots(grass)
-  walks.map(walk => if walk.is_set_aside {
+  sheets.map(sheet => if sheet.is_set_aside {
     []
   } else {
-    plots.filter_map(plot => walk.score(plot.number()))
+    plots.filter_map(plot => sheet.score(plot.number()))
   })
 }
 

@@ -81,52 +81,52 @@ pub data SeasonRecord { single: SingleSeason, ratings: Ratings, standings: Stand
 // bad year among good ones, so `records` has each season of each year too.
 pub data Seasons { standings: [Standings; 4], records: List<SeasonRecord> }
 
-pub fn Seasons.of(trial: Trial, walks: [Sheet]) -> Seasons {
+pub fn Seasons.of(trial: Trial, sheets: [Sheet]) -> Seasons {
   // Each season is ranked on all the walks of its three months, and on no others.
   claim every season: Season {
-    spec its_walks = walks.filter(walk => is_in_season(walk.date, season, trial.hemisphere))
-    result.standings[Int(season)] == Standings.of(Ratings.of(trial, its_walks))
+    spec its_sheets = sheets.filter(sheet => is_in_season(sheet.date, season, trial.hemisphere))
+    result.standings[Int(season)] == Standings.of(Ratings.of(trial, its_sheets))
   }
 
   claim every record in result.records {
-    spec its_walks = walks.filter(walk => is_during(walk.date, record.single))
+    spec its_sheets = sheets.filter(sheet => is_during(sheet.date, record.single))
     record.single.month == first_month(record.single.season, trial.hemisphere)
-      and record.ratings == Ratings.of(trial, its_walks)
-      and record.standings == Standings.of(Ratings.of(trial, its_walks))
+      and record.ratings == Ratings.of(trial, its_sheets)
+      and record.standings == Standings.of(Ratings.of(trial, its_sheets))
   }
 
   // No single season that has a walk is missed.
-  claim every walk in walks {
-    any record in result.records { is_during(walk.date, record.single) }
+  claim every sheet in sheets {
+    any record in result.records { is_during(sheet.date, record.single) }
   }
 
-  singles = Set.of(walks.map(walk => single_season_of(walk.date, trial.hemisphere))).keys()
+  singles = Set.of(sheets.map(sheet => single_season_of(sheet.date, trial.hemisphere))).keys()
   Seasons {
     standings: [
-      standings_in(:spring, trial, walks), standings_in(:summer, trial, walks),
-      standings_in(:autumn, trial, walks), standings_in(:winter, trial, walks),
+      standings_in(:spring, trial, sheets), standings_in(:summer, trial, sheets),
+      standings_in(:autumn, trial, sheets), standings_in(:winter, trial, sheets),
     ],
-    records: singles.map(single => record_of(single, trial, walks)),
+    records: singles.map(single => record_of(single, trial, sheets)),
   }
 }
 
-fn standings_in(season: Season, trial: Trial, walks: [Sheet]) -> Standings {
-  spec its_walks = walks.filter(walk => is_in_season(walk.date, season, trial.hemisphere))
-  claim result == Standings.of(Ratings.of(trial, its_walks))
+fn standings_in(season: Season, trial: Trial, sheets: [Sheet]) -> Standings {
+  spec its_sheets = sheets.filter(sheet => is_in_season(sheet.date, season, trial.hemisphere))
+  claim result == Standings.of(Ratings.of(trial, its_sheets))
 
-  in_season = walks.filter(walk => season_of(walk.date.month, trial.hemisphere) == season)
+  in_season = sheets.filter(sheet => season_of(sheet.date.month, trial.hemisphere) == season)
   Standings.of(Ratings.of(trial, in_season))
 }
 
-fn record_of(single: SingleSeason, trial: Trial, walks: [Sheet]) -> SeasonRecord {
+fn record_of(single: SingleSeason, trial: Trial, sheets: [Sheet]) -> SeasonRecord {
   proved require single.month == first_month(single.season, trial.hemisphere)
-  spec its_walks = walks.filter(walk => is_during(walk.date, single))
+  spec its_sheets = sheets.filter(sheet => is_during(sheet.date, single))
   claim result.single == single
-    and result.ratings == Ratings.of(trial, its_walks)
-    and result.standings == Standings.of(Ratings.of(trial, its_walks))
+    and result.ratings == Ratings.of(trial, its_sheets)
+    and result.standings == Standings.of(Ratings.of(trial, its_sheets))
 
-  in_single = walks.filter(walk => single_season_of(walk.date, trial.hemisphere) == single)
-  prove identical(in_single, its_walks)
+  in_single = sheets.filter(sheet => single_season_of(sheet.date, trial.hemisphere) == single)
+  prove identical(in_single, its_sheets)
   ratings = Ratings.of(trial, in_single)
   SeasonRecord { single, ratings, standings: Standings.of(ratings) }
 }
@@ -251,30 +251,30 @@ pub fn Seasons.form(self, grass: Int) -> Form {
 // point behind there. Ranked or not, nor has it two or more scores with a plain mean under 2.0.
 pub proof fn no_bad_season_is_hidden(
   trial: Trial,
-  walks: [Sheet],
+  sheets: [Sheet],
   grass: Size,
   single: SingleSeason,
 ) {
   require grass < trial.field.grasses.size
   require single.month == first_month(single.season, trial.hemisphere)
 
-  spec its_walks = walks.filter(walk => is_during(walk.date, single))
-  claim if Seasons.of(trial, walks) returns seasons
+  spec its_sheets = sheets.filter(sheet => is_during(sheet.date, single))
+  claim if Seasons.of(trial, sheets) returns seasons
       and seasons.form(grass) returns :holds_up
-      and Standings.of(Ratings.of(trial, its_walks)) returns own
+      and Standings.of(Ratings.of(trial, its_sheets)) returns own
       and own.grasses[grass].verdict is :ranked(lead) {
     lead > -1.0
   }
 
-  claim if Seasons.of(trial, walks) returns seasons
+  claim if Seasons.of(trial, sheets) returns seasons
       and seasons.form(grass) returns :holds_up
-      and Ratings.of(trial, its_walks) returns ratings
+      and Ratings.of(trial, its_sheets) returns ratings
       and ratings.cells[grass].sum(scores => scores.size) >= 2 {
     not is_under_two(ratings.cells[grass])
   }
 
-  if Seasons.of(trial, walks) returns seasons and Ratings.of(trial, its_walks) returns ratings {
-    if walks.first_where(walk => is_during(walk.date, single)) is some(first) {
+  if Seasons.of(trial, sheets) returns seasons and Ratings.of(trial, its_sheets) returns ratings {
+    if sheets.first_where(sheet => is_during(sheet.date, single)) is some(first) {
       prove every record in seasons.records {
         if is_during(first.date, record.single) {
           record.single == single and record.ratings == ratings
@@ -294,28 +294,28 @@ pub proof fn no_bad_season_is_hidden(
 // A grass whose two or more scores in one season of one year are all 1s never holds up.
 pub proof fn dead_turf_never_holds_up(
   trial: Trial,
-  walks: [Sheet],
+  sheets: [Sheet],
   grass: Size,
   single: SingleSeason,
 ) {
   require grass < trial.field.grasses.size
   require single.month == first_month(single.season, trial.hemisphere)
 
-  spec its_walks = walks.filter(walk => is_during(walk.date, single))
-  claim if Seasons.of(trial, walks) returns seasons
+  spec its_sheets = sheets.filter(sheet => is_during(sheet.date, single))
+  claim if Seasons.of(trial, sheets) returns seasons
       and seasons.form(grass) returns :holds_up
-      and Ratings.of(trial, its_walks) returns ratings
+      and Ratings.of(trial, its_sheets) returns ratings
       and ratings.cells[grass].sum(scores => scores.size) >= 2 {
-    any walk in its_walks { as_entered(trial, walk, grass).any(score => score > 1) }
+    any sheet in its_sheets { as_entered(trial, sheet, grass).any(score => score > 1) }
   }
 
-  no_bad_season_is_hidden(trial, walks, grass, single)
-  if Ratings.of(trial, its_walks) returns ratings {
+  no_bad_season_is_hidden(trial, sheets, grass, single)
+  if Ratings.of(trial, its_sheets) returns ratings {
     only_ones_are_under_two(ratings.cells[grass])
 
     if ratings.cells[grass].sum(scores => scores.size) >= 2 {
       prove is_under_two(ratings.cells[grass])
-        or any walk in its_walks { as_entered(trial, walk, grass).any(score => score > 1) }
+        or any sheet in its_sheets { as_entered(trial, sheet, grass).any(score => score > 1) }
     }
   }
 }

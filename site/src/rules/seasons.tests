@@ -1,9 +1,9 @@
 import random
 import ./helpers { day, sheet_of, trial_of }
 
-fn forms(trial: Trial, sheets: [(Str, Str)]) -> List<Form> {
-  walks = sheets.map(((date, marks)) => sheet_of(trial, date, "Ada", marks))
-  seasons = Seasons.of(trial, walks + walks)
+fn forms(trial: Trial, walks: [(Str, Str)]) -> List<Form> {
+  sheets = walks.map(((date, marks)) => sheet_of(trial, date, "Ada", marks))
+  seasons = Seasons.of(trial, sheets + sheets)
   List.filled_by(trial.field.grasses.size, grass => seasons.form(grass))
 }
 
@@ -34,8 +34,8 @@ test "each season has three months" {
 // Up to three years of walks, from December 2023. A grass's worth mostly stays the same, but for
 // the odd bad stretch, which may kill them all. Some months have no walk, and some plots are
 // skipped.
-fn drawn_walks(trial: Trial, seed: Int) -> List<Sheet> {
-  var rng = random.new(seed), walks = List<Sheet>()
+fn drawn_sheets(trial: Trial, seed: Int) -> List<Sheet> {
+  var rng = random.new(seed), sheets = List<Sheet>()
   usual = List.filled_by(4, _ => 5 + rng.below(4))
   var worth = copy usual
   for month in 11..12 + rng.below(37) {
@@ -48,12 +48,12 @@ fn drawn_walks(trial: Trial, seed: Int) -> List<Sheet> {
     for _ in 0..rng.below(3) {
       date = "{2023 + month / 12}-{(month % 12 + 1).zero_pad(2)}-{["01", "28"][rng.below(2)]}"
       marks = (worth + worth).map(it => if rng.chance(0.1) { "x" } else { "{it + rng.below(2)}" })
-      walks.push(sheet_of(trial, date, "Ada", marks.join("")))
+      sheets.push(sheet_of(trial, date, "Ada", marks.join("")))
     }
   }
 
-  rng.shuffle(edit walks)
-  walks
+  rng.shuffle(edit sheets)
+  sheets
 }
 
 // The first day of each season that those walks can reach.
@@ -62,22 +62,22 @@ fn first_days() -> List<time.Date> {
 }
 
 // Each of those in which a grass is ranked, and its lead on that season's walks alone.
-fn single_leads(trial: Trial, walks: [Sheet], grass: Int) -> List<(time.Date, Points)> {
+fn single_leads(trial: Trial, sheets: [Sheet], grass: Int) -> List<(time.Date, Points)> {
   first_days().filter_map(first => {
-    own = Standings.of(Ratings.of(trial, three_months_from(first, walks)))
+    own = Standings.of(Ratings.of(trial, three_months_from(first, sheets)))
     (first, try own.grasses[grass].lead())
   })
 }
 
 fn next_season(first: time.Date) -> time.Date { first.plus_months(3) else panic("that's by 2027") }
 
-fn three_months_from(first: time.Date, walks: [Sheet]) -> List<Sheet> {
-  walks.filter(walk => first <= walk.date < next_season(first))
+fn three_months_from(first: time.Date, sheets: [Sheet]) -> List<Sheet> {
+  sheets.filter(sheet => first <= sheet.date < next_season(first))
 }
 
 // Each grass has a plot in the same column of both rows.
-fn is_low_on(walks: [Sheet], grass: Int) -> Bool {
-  scores = walks.flat_map(walk => [101, 201].filter_map(plot => walk.score(plot + grass)))
+fn is_low_on(sheets: [Sheet], grass: Int) -> Bool {
+  scores = sheets.flat_map(sheet => [101, 201].filter_map(plot => sheet.score(plot + grass)))
   scores.size >= 2 and F64(scores.sum(it => Int(it))) / F64(scores.size) < 2.0
 }
 
@@ -90,11 +90,11 @@ test "no grass holds up if it was a point below the middle in any one season" (
   hemisphere: Hemisphere,
 ) {
   trial = Trial { ..trial_of("A,B,C,D\nA,B,C,D"), hemisphere }
-  walks = drawn_walks(trial, seed)
-  seasons = Seasons.of(trial, walks)
+  sheets = drawn_sheets(trial, seed)
+  seasons = Seasons.of(trial, sheets)
   for grass in 0..4 {
     if seasons.form(grass) is :holds_up {
-      expect single_leads(trial, walks, grass).all(((_, lead)) => lead > -1.0)
+      expect single_leads(trial, sheets, grass).all(((_, lead)) => lead > -1.0)
     }
   }
 }
@@ -104,13 +104,13 @@ test "a grass that doesn't slip fell away in its worst single season, or else ma
   hemisphere: Hemisphere,
 ) {
   trial = Trial { ..trial_of("A,B,C,D\nA,B,C,D"), hemisphere }
-  walks = drawn_walks(trial, seed)
-  seasons = Seasons.of(trial, walks)
+  sheets = drawn_sheets(trial, seed)
+  seasons = Seasons.of(trial, sheets)
   for grass in 0..4 {
     pooled = Season.all.filter_map(season => seasons.lead(grass, season))
-    falls = single_leads(trial, walks, grass).filter(((_, lead)) => lead <= -1.0)
+    falls = single_leads(trial, sheets, grass).filter(((_, lead)) => lead <= -1.0)
     worst = falls.first_where(fall => falls.all(other => fall.1 <= other.1))
-    low = first_days().first_where(first => is_low_on(three_months_from(first, walks), grass))
+    low = first_days().first_where(first => is_low_on(three_months_from(first, sheets), grass))
     form = seasons.form(grass)
     if pooled.any(lead => lead < 0) {
       expect form is :slips(_)

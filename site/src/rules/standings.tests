@@ -66,11 +66,11 @@ test "the majority is of the grasses that are left" {
 
 test "what's set aside isn't counted" {
   var trial = trial_of("A,A,A,B,B,B")
-  var walks =
+  var sheets =
     ["881 666", "881 666", "111 999"].map(marks => sheet_of(trial, "2026-05-04", "Ada", marks))
-  walks[2].is_set_aside = true
+  sheets[2].is_set_aside = true
   trial.plots_set_aside.push(103)
-  expect verdicts(Standings.of(Ratings.of(trial, walks))) == "+1.0 −1.0"
+  expect verdicts(Standings.of(Ratings.of(trial, sheets))) == "+1.0 −1.0"
 }
 
 test "equal grasses share a rank, and unranked ones come last" {

@@ -20,11 +20,11 @@ import ./drought_form { DroughtForm, describe_drought }
 import ./recovery_table { RecoveryTable }
 import ./trait_choice { ShownTrait }
 
-pub view DroughtScreen(trial: Trial, trait: Trait, walks: [Sheet]) {
+pub view DroughtScreen(trial: Trial, trait: Trait, sheets: [Sheet]) {
   var chosen: Drought? = none
   var is_adding = false
   live drought = trial.droughts.first_where(it => it == @chosen) else trial.droughts.last()
-  live study = @drought.map(it => Study.of(trial, walks, it))
+  live study = @drought.map(it => Study.of(trial, sheets, it))
 
   <header>
     <hgroup>

@@ -18,10 +18,10 @@ import ./trait_choice { ShownTrait }
 data Row { id: Text, at: Int, date: time.Date, rater: Text, lead: Points? }
 pub Row is fields.Fields
 
-pub view GrassScreen(trial: Trial, walks: [Sheet], grass: Size) {
-  live ratings = Ratings.of(trial, walks)
+pub view GrassScreen(trial: Trial, sheets: [Sheet], grass: Size) {
+  live ratings = Ratings.of(trial, sheets)
   live overall = Standings.of(@ratings)
-  live rows = rows_for(trial, walks, @overall, @ratings.means(), grass)
+  live rows = rows_for(trial, sheets, @overall, @ratings.means(), grass)
   live name = trial.field.grasses[grass]
 
   <header>
@@ -46,7 +46,7 @@ pub view GrassScreen(trial: Trial, walks: [Sheet], grass: Size) {
   }
   <section>
     <h2>"Its scores, as they were entered"</h2>
-    <ScoreTable trial={trial} walks={walks} grass={grass} rows={@rows}/>
+    <ScoreTable trial={trial} sheets={sheets} grass={grass} rows={@rows}/>
   </section>
 }
 
@@ -67,20 +67,20 @@ fn summary(overall: Standings, grass: Int) -> Text {
 // There's a row for each walk that reached any of the grass's plots.
 fn rows_for(
   trial: Trial,
-  walks: [Sheet],
+  sheets: [Sheet],
   overall: Standings,
   means: Grid,
   grass: Int,
 ) -> List<Row> {
   plots = trial.field.plots_of(grass)
   var rows = List<Row>()
-  for at, walk in walks {
-    if plots.all(plot => walk.history(plot.number()).is_empty()) { continue }
+  for at, sheet in sheets {
+    if plots.all(plot => sheet.history(plot.number()).is_empty()) { continue }
     rows.push(Row {
-      id: walk.id,
+      id: sheet.id,
       at,
-      date: walk.date,
-      rater: walk.rater,
+      date: sheet.date,
+      rater: sheet.rater,
       lead: overall.lead_on(means, grass, at),
     })
   }
@@ -101,7 +101,7 @@ fn dots(rows: [Row], span: Timeline) -> List<Dot?> {
     .map(dot => some(dot))
 }
 
-view ScoreTable(trial: Trial, walks: [Sheet], grass: Size, rows: List<Row>) {
+view ScoreTable(trial: Trial, sheets: [Sheet], grass: Size, rows: List<Row>) {
   live plot_columns = trial.field.plots_of(grass).map(plot => {
     suffix = if trial.plots_set_aside.has(plot.number()) { " (set aside)" } else { "" }
     column("{plot.number()}", "Plot {plot.number()}{suffix}", has_data: false)
@@ -120,13 +120,13 @@ view ScoreTable(trial: Trial, walks: [Sheet], grass: Size, rows: List<Row>) {
     empty="Nobody has reached its plots yet."
   >
     view cell(row, field) {
-      walk = walks.get(row.at) else return
+      sheet = sheets.get(row.at) else return
       match field {
         "date" => <a href="?walk={row.id}">{locale.date(row.date)}</a>
         "rater" => "{row.rater}"
-        "lead" if walk.is_set_aside => <span class="badge">"Set aside"</span>
+        "lead" if sheet.is_set_aside => <span class="badge">"Set aside"</span>
         "lead" => <Lead points={row.lead}/>
-        else => if field.to_int() is some(plot) { <History marks={walk.history(plot)}/> }
+        else => if field.to_int() is some(plot) { <History marks={sheet.history(plot)}/> }
       }
     }
   </data_table.Table>

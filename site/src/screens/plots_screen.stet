@@ -13,9 +13,9 @@ import ../rules/trial { Trial }
 import ./plot_detail { PlotDetail, describe_finding }
 import ./trait_choice { ShownTrait }
 
-pub view PlotsScreen(trial: Trial, trait: Trait, walks: [Sheet]) {
+pub view PlotsScreen(trial: Trial, trait: Trait, sheets: [Sheet]) {
   var chosen: Int? = none
-  live reports = agreement.reports(trial, walks)
+  live reports = agreement.reports(trial, sheets)
   live odd = agreement.odd_ones(@reports)
   live shown = @reports.first_where(it => @chosen == it.plot.number()) else @odd.first()
 

@@ -18,18 +18,18 @@ table Stage | label: Str        | caption: Str {
   left_over | "Left over"       | "With each grass's typical lead taken away too, what's left is seasons, drought and chance."
 }
 
-pub view PolishPicture(trial: Trial, walks: [Sheet], means: Grid, overall: Standings) {
+pub view PolishPicture(trial: Trial, sheets: [Sheet], means: Grid, overall: Standings) {
   var stage = Stage.scored
-  live first = max(walks.size - max_walks, 0)
+  live first = max(sheets.size - max_walks, 0)
   live grasses = overall.in_order()
 
   // The cell that the keyboard is on. Columns are counted from the first that's shown.
   var row: Size = 0
   var visited: Size = 0
-  live column: Size = if @first + @visited < walks.size { @visited } else { 0 }
+  live column: Size = if @first + @visited < sheets.size { @visited } else { 0 }
 
   fn move(key: KeyEvent) {
-    if place_after(key.key, :row, @column, walks.size - @first) is some(next) {
+    if place_after(key.key, :row, @column, sheets.size - @first) is some(next) {
       @visited = next
     } else {
       @row = place_after(key.key, :column, @row, @grasses.size) else return
@@ -52,23 +52,23 @@ pub view PolishPicture(trial: Trial, walks: [Sheet], means: Grid, overall: Stand
     </tabs.Tabs>
     <tabs.Panel id="stages">
       <p class="muted">{@stage.caption} " A blank is never filled in."</p>
-      <div class="heat" style.--walks="{walks.size - @first}" on.keydown={move(event)}>
+      <div class="heat" style.--walks="{sheets.size - @first}" on.keydown={move(event)}>
         <div class="line initials" aria-hidden="true">
           <b>
             if @first > 0 { "Last {max_walks} walks" } else { "Rater" }
           </b>
-          for walk in walks[@first..] {
-            <span data-tip={describe(walk)}>{initial(walk.rater)}</span>
+          for sheet in sheets[@first..] {
+            <span data-tip={describe(sheet)}>{initial(sheet.rater)}</span>
           }
         </div>
         for place, standing in @grasses {
           name = trial.field.grasses[standing.grass]
           <div class="line">
             <b>{name}</b>
-            for at in @first..walks.size {
+            for at in @first..sheets.size {
               <Cell
                 stage={@stage}
-                about="{name}, {describe(walks[at])}"
+                about="{name}, {describe(sheets[at])}"
                 value={value_at(@stage, means, overall, standing.grass, at)}
                 is_current={place == @row and at == @first + @column}
               />
@@ -80,7 +80,7 @@ pub view PolishPicture(trial: Trial, walks: [Sheet], means: Grid, overall: Stand
   </section>
 }
 
-fn describe(walk: Sheet) -> Text { "{walk.rater} on {locale.date(walk.date)}" }
+fn describe(sheet: Sheet) -> Text { "{sheet.rater} on {locale.date(sheet.date)}" }
 
 fn initial(name: Str) -> Text {
   for letter in name.chars { return "{letter}" }

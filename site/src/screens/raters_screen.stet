@@ -9,8 +9,8 @@ import ../rules/trial { Trial }
 import ./polish_picture { PolishPicture }
 import ./trait_choice { ShownTrait }
 
-pub view RatersScreen(trial: Trial, walks: [Sheet]) {
-  live counted = walks.filter(walk => not walk.is_set_aside)
+pub view RatersScreen(trial: Trial, sheets: [Sheet]) {
+  live counted = sheets.filter(sheet => not sheet.is_set_aside)
   live ratings = Ratings.of(trial, @counted)
   live overall = Standings.of(@ratings)
   live people =
@@ -32,7 +32,7 @@ pub view RatersScreen(trial: Trial, walks: [Sheet]) {
     for rater in @people { <LeanBar rater={rater} full_tenths={max(@widest, 10)}/> }
   </ul>
   if @overall.grasses.any(it => it.is_ranked()) {
-    <PolishPicture trial={trial} walks={@counted} means={@ratings.means()} overall={@overall}/>
+    <PolishPicture trial={trial} sheets={@counted} means={@ratings.means()} overall={@overall}/>
   }
 }
 

@@ -13,9 +13,9 @@ import ./side_by_side_table { SideBySideTable }
 import ./standings_table { StandingsTable }
 import ./trait_choice { ShownTrait }
 
-pub view StandingsScreen(trial: Trial, trait: Trait, walks: [Sheet]) {
-  live overall = Standings.of(Ratings.of(trial, walks))
-  live by_season = Seasons.of(trial, walks)
+pub view StandingsScreen(trial: Trial, trait: Trait, sheets: [Sheet]) {
+  live overall = Standings.of(Ratings.of(trial, sheets))
+  live by_season = Seasons.of(trial, sheets)
   live ranked = @overall.in_order().filter(it => it.is_ranked())
   live unranked = @overall.in_order().filter(it => not it.is_ranked())
   live holding = @ranked.filter(it => @by_season.form(it.grass) is :holds_up)

@@ -19,9 +19,9 @@ spec fn falls_in(period: Period, date: time.Date, drought: Drought, all: [Drough
   }
 }
 
-pub spec fn counts_in(period: Period, walk: Sheet, trial: Trial, drought: Drought) -> Bool {
-  (any grass in 0..trial.field.grasses.size { not as_entered(trial, walk, grass).is_empty() })
-    and falls_in(period, walk.date, drought, trial.droughts)
+pub spec fn counts_in(period: Period, sheet: Sheet, trial: Trial, drought: Drought) -> Bool {
+  (any grass in 0..trial.field.grasses.size { not as_entered(trial, sheet, grass).is_empty() })
+    and falls_in(period, sheet.date, drought, trial.droughts)
 }
 
 // A walk doesn't count as before or after one drought if another lies in between.
@@ -49,28 +49,28 @@ pub fn period_of(date: time.Date, drought: Drought, all: [Drought]) -> Period? {
   }
 }
 
-pub fn walks_around(trial: Trial, walks: [Sheet], drought: Drought) -> List<Sheet> {
-  claim identical(result, walks.filter(walk => any period: Period {
-    counts_in(period, walk, trial, drought)
+pub fn sheets_around(trial: Trial, sheets: [Sheet], drought: Drought) -> List<Sheet> {
+  claim identical(result, sheets.filter(sheet => any period: Period {
+    counts_in(period, sheet, trial, drought)
   }))
 
-  walks.filter(walk => period_of_walk(walk, trial, drought) is not none)
+  sheets.filter(sheet => period_of_sheet(sheet, trial, drought) is not none)
 }
 
-pub fn walks_in(period: Period, trial: Trial, walks: [Sheet], drought: Drought) -> List<Sheet> {
-  claim identical(result, walks.filter(walk => counts_in(period, walk, trial, drought)))
+pub fn sheets_for(period: Period, trial: Trial, sheets: [Sheet], drought: Drought) -> List<Sheet> {
+  claim identical(result, sheets.filter(sheet => counts_in(period, sheet, trial, drought)))
 
-  walks.filter(walk => period_of_walk(walk, trial, drought) == period)
+  sheets.filter(sheet => period_of_sheet(sheet, trial, drought) == period)
 }
 
-fn period_of_walk(walk: Sheet, trial: Trial, drought: Drought) -> Period? {
-  period = try period_of(walk.date, drought, trial.droughts)
-  if has_counted_score(walk, trial) { period } else { none }
+fn period_of_sheet(sheet: Sheet, trial: Trial, drought: Drought) -> Period? {
+  period = try period_of(sheet.date, drought, trial.droughts)
+  if has_counted_score(sheet, trial) { period } else { none }
 }
 
-fn has_counted_score(walk: Sheet, trial: Trial) -> Bool {
+fn has_counted_score(sheet: Sheet, trial: Trial) -> Bool {
   claim result
-    == any grass in 0..trial.field.grasses.size { not as_entered(trial, walk, grass).is_empty() }
+    == any grass in 0..trial.field.grasses.size { not as_entered(trial, sheet, grass).is_empty() }
 
-  Ratings.of(trial, [walk]).cells.any(row => not row[0].is_empty())
+  Ratings.of(trial, [sheet]).cells.any(row => not row[0].is_empty())
 }

@@ -11,25 +11,26 @@ import ./readings { ends_on_ones, has_only_ones }
 import ./recovery { Recovery, Study }
 
 // A grass that got nothing but 1s after a drought is never back, or the best.
-pub proof fn only_ones_never_recover(trial: Trial, walks: [Sheet], drought: Drought) {
-  spec walks_after = walks.filter(walk => counts_in(:after, walk, trial, drought))
-  claim if Study.of(trial, walks, drought) returns study
+pub proof fn only_ones_never_recover(trial: Trial, sheets: [Sheet], drought: Drought) {
+  spec sheets_after = sheets.filter(sheet => counts_in(:after, sheet, trial, drought))
+  claim if Study.of(trial, sheets, drought) returns study
       and best_of(study.recoveries) returns best {
     every row in study.recoveries {
-      if walks_after.all(it => has_only_ones(trial, it, row.grass)) {
+      if sheets_after.all(it => has_only_ones(trial, it, row.grass)) {
         row.comeback is not :by_day(_) and not best.has(row)
       }
     }
   }
 
-  spec around = walks.filter(walk => any period: Period { counts_in(period, walk, trial, drought) })
-  if Study.of(trial, walks, drought) returns study {
+  spec around =
+    sheets.filter(sheet => any period: Period { counts_in(period, sheet, trial, drought) })
+  if Study.of(trial, sheets, drought) returns study {
     prove every row in study.recoveries {
-      if walks_after.all(it => has_only_ones(trial, it, row.grass)) {
+      if sheets_after.all(it => has_only_ones(trial, it, row.grass)) {
         row.comeback is not :by_day(_)
       }
     } by {
-      if walks_after.all(it => has_only_ones(trial, it, row.grass)) {
+      if sheets_after.all(it => has_only_ones(trial, it, row.grass)) {
         prove around.all(it => it.date <= drought.last_day or has_only_ones(trial, it, row.grass))
         ones_are_not_back(row, drought, study.uncorrected.is_empty())
       }
@@ -39,9 +40,10 @@ pub proof fn only_ones_never_recover(trial: Trial, walks: [Sheet], drought: Drou
 
 // However well a grass did until then, and whoever scored it, one that ended on 1s is never the
 // best.
-pub proof fn ending_on_ones_is_never_best(trial: Trial, walks: [Sheet], drought: Drought) {
-  spec around = walks.filter(walk => any period: Period { counts_in(period, walk, trial, drought) })
-  claim if Study.of(trial, walks, drought) returns study
+pub proof fn ending_on_ones_is_never_best(trial: Trial, sheets: [Sheet], drought: Drought) {
+  spec around =
+    sheets.filter(sheet => any period: Period { counts_in(period, sheet, trial, drought) })
+  claim if Study.of(trial, sheets, drought) returns study
       and best_of(study.recoveries) returns best {
     every winner in best { not ends_on_ones(trial, around, winner.grass) }
   }

@@ -43,7 +43,7 @@ fn drawn_study(seed: Int) -> (Study, List<List<Bool>>) {
   var rng = random.new(seed)
   trial = Trial { ..trial_of("A,B,C\nA,B,C"), droughts: [july()] }
   people: List<Str> = ["Ada", "Bo", "Cy"]
-  var walks =
+  var sheets =
     people.map(name => sheet_of(trial, "2025-04-01", name, "{2 + rng.below(7)}".repeat(6)))
   is_dead = List.filled_by(3, _ => List.filled_by(3, _ => rng.chance(0.5)))
   for at, month in ["06", "07", "08"] {
@@ -54,11 +54,11 @@ fn drawn_study(seed: Int) -> (Study, List<List<Bool>>) {
         "{if it { 1 } else { 1 + rng.below(5) }}"
       })
 
-      walks.push(sheet_of(trial, date, people[rng.below(3)], marks.join("")))
+      sheets.push(sheet_of(trial, date, people[rng.below(3)], marks.join("")))
     }
   }
 
-  (Study.of(trial, walks, july()), is_dead)
+  (Study.of(trial, sheets, july()), is_dead)
 }
 
 test "whoever scores it, dead turf has no figure over 1.0, and is never back or the best" (

@@ -20,34 +20,34 @@ spec fn is_borne_out(tenths: Int, readings: [Reading]) -> Bool {
     and any reading in readings { tenths >= reading.score.units - 5 }
 }
 
-pub fn typical_scores(trial: Trial, walks: [Sheet], leans: [Rater]) -> List<Points?> {
-  spec own = Standings.of(Ratings.of(trial, walks))
+pub fn typical_scores(trial: Trial, sheets: [Sheet], leans: [Rater]) -> List<Points?> {
+  spec own = Standings.of(Ratings.of(trial, sheets))
   claim result.size == trial.field.grasses.size
 
   // A grass has a figure for a period just when that period's walks rank it, and either it got
   // nothing but 1s, or its own readings bear the figure out. Nothing but 1s is 10 tenths at most,
   // whoever gave them.
-  claim every grass, row in Ratings.of(trial, walks).means().rows {
-    spec tenths = exact_tenths(gaps(row, own.levels), without_leans(own.levels, walks, leans))
+  claim every grass, row in Ratings.of(trial, sheets).means().rows {
+    spec tenths = exact_tenths(gaps(row, own.levels), without_leans(own.levels, sheets, leans))
     if own.grasses[grass].verdict is not :ranked(_) {
       result[grass] is none
-    } else if walks.all(it => has_only_ones(trial, it, grass)) {
+    } else if sheets.all(it => has_only_ones(trial, it, grass)) {
       result[grass] is some(score) and score.units == min(tenths, 10)
-    } else if is_borne_out(tenths, readings_of(row, walks, leans)) {
+    } else if is_borne_out(tenths, readings_of(row, sheets, leans)) {
       result[grass] is some(score) and score.units == tenths
     } else {
       result[grass] is none
     }
   }
 
-  ratings = Ratings.of(trial, walks)
+  ratings = Ratings.of(trial, sheets)
   (found, means) = (Standings.of(ratings), ratings.means())
-  levels = without_leans(found.levels, walks, leans)
+  levels = without_leans(found.levels, sheets, leans)
   List.filled_by(found.grasses.size, grass => {
     if not found.grasses[grass].is_ranked() { return none }
     typical = try lead_plus_level(polish.differences(means.rows[grass], found.levels), levels)
     if are_all_ones(ratings.cells[grass]) { return min(typical, lowest_score) }
-    if is_near(typical, readings_of(means.rows[grass], walks, leans)) { typical } else { none }
+    if is_near(typical, readings_of(means.rows[grass], sheets, leans)) { typical } else { none }
   })
 }
 
@@ -65,11 +65,11 @@ fn is_near(figure: Points, readings: [Reading]) -> Bool {
 }
 
 // The levels that are known, each less its rater's lean.
-fn without_leans(levels: [Int?], walks: [Sheet], leans: [Rater]) -> List<Int> {
-  proved require levels.size == walks.size
+fn without_leans(levels: [Int?], sheets: [Sheet], leans: [Rater]) -> List<Int> {
+  proved require levels.size == sheets.size
   claim result.is_empty() == levels.all(it => it is none)
 
   polish.present(
-    List.filled_by(walks.size, at => (try levels[at]) - (lean_of(leans, walks[at].rater) else 0))
+    List.filled_by(sheets.size, at => (try levels[at]) - (lean_of(leans, sheets[at].rater) else 0))
   )
 }

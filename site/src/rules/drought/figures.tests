@@ -6,12 +6,12 @@ import ./recovery { Study }
 // the others `later`.
 fn during_with_skips(seen: Str, later: Str) -> Points? {
   trial = Trial { ..trial_of("A,A,B,B,C,C"), droughts: [july()] }
-  walks = List.filled_by(5, at => {
+  sheets = List.filled_by(5, at => {
     marks = if at < 2 { "{seen} 55 55" } else { "xx {later} {later}" }
     sheet_of(trial, "2025-07-0{at + 1}", "Ada", marks)
   })
 
-  Study.of(trial, walks, july()).recoveries.first_where(it => it.grass == 0)?.during
+  Study.of(trial, sheets, july()).recoveries.first_where(it => it.grass == 0)?.during
 }
 
 test during_with_skips {
@@ -29,17 +29,17 @@ fn study_with_skips(seed: Int) -> Study {
   var rng = random.new(seed)
   trial = Trial { ..trial_of("A,B,C\nA,B,C"), droughts: [july()] }
   people: List<Str> = ["Ada", "Bo"]
-  var walks =
+  var sheets =
     people.map(name => sheet_of(trial, "2025-04-01", name, "{4 + rng.below(3)}".repeat(6)))
   for month in ["06", "07", "08"] {
     for date in ["01", "08", "15", "22", "29"] {
       (level, is_skipped) = (2 + rng.below(6), List.filled_by(3, _ => rng.chance(0.35)))
       marks = (is_skipped + is_skipped).map(it => if it { "x" } else { "{level + rng.below(3)}" })
-      walks.push(sheet_of(trial, "2025-{month}-{date}", people[rng.below(2)], marks.join("")))
+      sheets.push(sheet_of(trial, "2025-{month}-{date}", people[rng.below(2)], marks.join("")))
     }
   }
 
-  Study.of(trial, walks, july())
+  Study.of(trial, sheets, july())
 }
 
 test "no figure is more than 0.5 outside the readings that are charted for its period" (seed: Int) {

@@ -6,7 +6,7 @@ import ../ratings { Ratings }
 import ../sheet { Sheet }
 import ../standings { Standings }
 import ../trial { Drought, Trial }
-import ./calendar { Period, counts_in, walks_around, walks_in }
+import ./calendar { Period, counts_in, sheets_around, sheets_for }
 import ./comeback { Comeback, comeback_of, fits }
 import ./figures { typical_scores }
 import ./readings {
@@ -64,15 +64,16 @@ spec fn shows(rows: [Recovery], period: Period, scores: [Points?]) -> Bool {
   }) and every grass, score in scores { score is none or rows.any(row => row.grass == grass) }
 }
 
-pub fn Study.of(trial: Trial, all_walks: [Sheet], drought: Drought) -> Study {
-  spec their_leans = raters.raters_of(all_walks, Standings.of(Ratings.of(trial, all_walks)).levels)
+pub fn Study.of(trial: Trial, all_sheets: [Sheet], drought: Drought) -> Study {
+  spec their_leans =
+    raters.raters_of(all_sheets, Standings.of(Ratings.of(trial, all_sheets)).levels)
   spec around =
-    all_walks.filter(walk => any period: Period { counts_in(period, walk, trial, drought) })
+    all_sheets.filter(sheet => any period: Period { counts_in(period, sheet, trial, drought) })
 
   // Each figure is from just its own period's walks, and every grass that has one has a row.
   claim every period: Period {
-    spec its_walks = all_walks.filter(walk => counts_in(period, walk, trial, drought))
-    shows(result.recoveries, period, typical_scores(trial, its_walks, their_leans))
+    spec its_sheets = all_sheets.filter(sheet => counts_in(period, sheet, trial, drought))
+    shows(result.recoveries, period, typical_scores(trial, its_sheets, their_leans))
   }
 
   claim result.uncorrected == unknown_leans(around, their_leans)
@@ -95,13 +96,13 @@ pub fn Study.of(trial: Trial, all_walks: [Sheet], drought: Drought) -> Study {
     fits(row.comeback, row.before, row.readings, drought, result.uncorrected.is_empty())
   }
 
-  leans = raters.raters_of(all_walks, Standings.of(Ratings.of(trial, all_walks)).levels)
-  walks = walks_around(trial, all_walks, drought)
-  before = typical_scores(trial, walks_in(:before, trial, all_walks, drought), leans)
-  during = typical_scores(trial, walks_in(:during, trial, all_walks, drought), leans)
-  after = typical_scores(trial, walks_in(:after, trial, all_walks, drought), leans)
-  readings = readings_of_each(trial, walks, leans)
-  uncorrected = unknown_leans(walks, leans)
+  leans = raters.raters_of(all_sheets, Standings.of(Ratings.of(trial, all_sheets)).levels)
+  sheets = sheets_around(trial, all_sheets, drought)
+  before = typical_scores(trial, sheets_for(:before, trial, all_sheets, drought), leans)
+  during = typical_scores(trial, sheets_for(:during, trial, all_sheets, drought), leans)
+  after = typical_scores(trial, sheets_for(:after, trial, all_sheets, drought), leans)
+  readings = readings_of_each(trial, sheets, leans)
+  uncorrected = unknown_leans(sheets, leans)
   rows = List.filled_by(readings.size, grass => Recovery {
     grass,
     before: before[grass],
