@@ -6,7 +6,9 @@ import widgets/dialog
 import widgets/toasts
 import widgets/tooltips
 import ./book
+import ./intake
 import ./keeping { BrowserKeeper, Keeper }
+import ./overwrites
 import ./rules/sample
 import ./rules/sheet { sheets_in }
 import ./rules/traits { AddedTraits }
@@ -25,6 +27,7 @@ import ./screens/trial_menu { TrialMenu }
 import ./screens/trial_screen { TrialScreen }
 import ./screens/walks_screen { WalksScreen }
 import ./shelf
+import ./showing
 
 // Screens are chosen by the query string, so the page works from any folder of any static host.
 // It also opens without a network, as it has to in a field.
@@ -39,7 +42,12 @@ claim never uses shelf.write_trial except [book.add_trial, book.change_trial]
 claim never uses shelf.erase_trial except [book.discard_trial]
 claim never uses AddedTraits.remove except [book.remove_trait]
 claim never uses Walk.set_details except [book.amend_walk]
-claim never uses Walk.set_traits except [book.amend_walk, book.forget_unticked]
+claim never uses Walk.set_traits except [book.amend_walk, overwrites.forget_unticked]
+
+// Only a backup, or what this tab has itself scored, is merged into the book.
+claim never uses book.merge_walk except [intake.take_in, overwrites.restore_scores]
+claim never uses overwrites.remember except [book.mark_here]
+claim never uses overwrites.forget_unticked except [book.amend_walk, overwrites.restore_scores]
 
 view Page() {
   if shelf.is_loading {
@@ -56,7 +64,7 @@ view Page() {
       first_plot={router.query("plot")?.to_int()}
       first_trait={router.query("trait")}
     />
-  } else if book.open_trial is some(trial) {
+  } else if showing.trial is some(trial) {
     <Shell trial={trial}/>
   } else {
     <main class="flow"><StorageWarnings/><NewTrialScreen/></main>
@@ -86,7 +94,7 @@ table Screen | label: Str {
 live screen = Screen.from_name(router.query("view") else "") else :standings
 
 view Shell(trial: Trial) {
-  live sheets = sheets_in(book.shown_trait.id, book.walks)
+  live sheets = sheets_in(showing.trait.id, showing.walks)
 
   <div class="shell">
     <title>"{@screen.label} · Turf Plot Score Book"</title>
@@ -118,12 +126,12 @@ view Shell(trial: Trial) {
           sheets={@sheets}
           grass={grass}
         />
-        :standings => <StandingsScreen trial={trial} trait={book.shown_trait} sheets={@sheets}/>
-        :drought => <DroughtScreen trial={trial} trait={book.shown_trait} sheets={@sheets}/>
-        :plots => <PlotsScreen trial={trial} trait={book.shown_trait} sheets={@sheets}/>
+        :standings => <StandingsScreen trial={trial} trait={showing.trait} sheets={@sheets}/>
+        :drought => <DroughtScreen trial={trial} trait={showing.trait} sheets={@sheets}/>
+        :plots => <PlotsScreen trial={trial} trait={showing.trait} sheets={@sheets}/>
         :raters => <RatersScreen trial={trial} sheets={@sheets}/>
-        :walks => <WalksScreen trial={trial} traits={book.traits} walks={book.walks}/>
-        :trial => <TrialScreen trial={trial} walks={book.walks}/>
+        :walks => <WalksScreen trial={trial} traits={showing.traits} walks={showing.walks}/>
+        :trial => <TrialScreen trial={trial} walks={showing.walks}/>
         :new_trial => <NewTrialScreen/>
       }
     </main>

@@ -1,33 +1,20 @@
 // The trials and walks that this browser has saved. Nothing else on the page changes them.
 // The claims here cover every handler, since app.stet rules out any other way to write or erase.
 // They go by what was read, so each also says that the browser had handed over its records.
-import ./rules/backup { Backup, spare_of }
+import ./overwrites
+import ./rules/backup { spare_of }
 import ./rules/field { keeps_layout }
-import ./rules/left_behind { Difference, differences }
 import ./rules/sample
-import ./rules/traits { Refusal, Trait, quality }
+import ./rules/traits { Refusal }
 import ./rules/trial { Drought, Trial }
 import ./rules/walk { Mark, Walk, keeps_scores, was_never_scored }
 import ./rules/walk_draft { Changes, Details }
 import ./shelf
 
-// These are only read as the page opens, so that two tabs can show different trials and traits.
-var open_id = shelf.read_open_id() else sample.id
-var chosen_trait = shelf.read_shown_trait() else quality.id
-
-// Each walk that was scored in this tab, as it stood after the last mark here, less the traits that
-// have been unticked since.
-var scored_here = Map<Text, Walk>()
-
 pub live trials = shelf.trials().sorted_by(trial => trial.name)
-pub live open_trial: Trial? = trial(@open_id) else @trials.first()
-
-pub live walks: List<Walk> = if @open_trial is some(shown) { walks_of(shown.id) } else { [] }
-pub live traits: List<Trait> = @open_trial?.traits(@walks) else []
-pub live shown_trait: Trait = @traits.first_where(it => it.id == @chosen_trait) else quality
 
 // A trial's walks, oldest first.
-fn walks_of(trial_id: Str) -> List<Walk> {
+pub fn walks_of(trial_id: Str) -> List<Walk> {
   shelf.walks().filter(it => it.trial_id == trial_id).sorted_by(it => (it.date, it.rater, it.id))
 }
 
@@ -124,26 +111,8 @@ pub fn skip_plot(walk_id: Str, plot: Int) { mark_here(walk_id, it => it.skip_res
 fn mark_here(walk_id: Str, change: fn(edit Walk)) {
   change_walk(walk_id, it => {
     change(edit it)
-    if not it.is_blank() { @scored_here[walk_id] = it }
+    overwrites.remember(walk_id, it)
   })
-}
-
-// A walk is saved whole, so a tab that hadn't heard of this one's scores may have saved over them.
-// They're taken back in as a backup's would be.
-pub fn restore_scores() {
-  forget_unticked()
-  for _, mine in @scored_here { _ = take_in_walk(mine) }
-}
-
-// The skips of a trait that has been unticked would otherwise be taken back in if it were ticked
-// again. A trait that has had a score here isn't forgotten.
-fn forget_unticked() {
-  for id in @scored_here.keys() {
-    ticked = walk(id)?.marks.keys() else continue
-    if edit @scored_here.get(id) is some(mine) {
-      mine.set_traits(ticked.filter(trait => mine.has(trait)))
-    }
-  }
 }
 
 // Saves what was changed in a walk's form.
@@ -168,7 +137,7 @@ pub fn amend_walk(id: Str, changes: Changes) {
     it.set_traits(details.traits)
   })
 
-  forget_unticked()
+  overwrites.forget_unticked()
 }
 
 pub fn set_walk_aside(id: Str, is_set_aside: Bool) {
@@ -237,49 +206,11 @@ pub fn remove_trait(trial_id: Str, trait: Str) -> Bool {
   true
 }
 
-pub fn open(id: Str) {
-  @open_id = id
-  shelf.write_open_id(id)
-}
-
-pub fn show_trait(id: Str) {
-  @chosen_trait = id
-  shelf.write_shown_trait(id)
-}
-
 // A copy is `partly_taken` if it differs in one trait, and had further marks in another.
 pub type Arrival = added | extended | unchanged | differing | partly_taken
 
-pub type Intake =
-  | taken(arrivals: List<Arrival>, left_behind: List<Difference>)
-  | other_layout
-  | unreadable_trial
-
-// Adds the traits, walks and marks that a backup has and this browser lacks, and says what's left
-// behind.
-pub fn take_in(file: Backup) -> Intake {
-  // It's taken if its trial is here with the same layout, and only blamed if that's different.
-  claim shelf.read_trial(file.trial.id) called
-  claim (result is :taken(_, _))
-    == (last shelf.read_trial(file.trial.id) returned :found(here)
-      and here.field.plots == file.trial.field.plots)
-  claim (result is :other_layout)
-    == (last shelf.read_trial(file.trial.id) returned :found(here)
-      and here.field.plots != file.trial.field.plots)
-
-  add_trial(file.trial)
-  change_trial(file.trial.id, here => {
-    if here.field.plots != file.trial.field.plots { return }
-    for name in file.trial.added_traits.names { _ = here.added_traits.add(name) }
-  })
-
-  saved = trial(file.trial.id) else return :unreadable_trial
-  if saved.field.plots != file.trial.field.plots { return :other_layout }
-  arrivals = file.walks.map(theirs => take_in_walk(theirs))
-  :taken(arrivals, differences(file, saved, walks_of(saved.id)))
-}
-
-fn take_in_walk(theirs: Walk) -> Arrival {
+// Adds another copy of a walk, or its further marks. If it differs, it's also kept as a spare.
+pub fn merge_walk(theirs: Walk) -> Arrival {
   if add_walk(theirs) { return :added }
   var arrival = Arrival.differing
   change_walk(theirs.id, mine => {

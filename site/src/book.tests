@@ -1,6 +1,7 @@
 import json
 import test_tabs { BrowserTab, css }
 import ./helpers { heading, open_with, small_trial }
+import ./rules/backup { Backup }
 import ./rules/helpers as rules_helpers { walk_of }
 
 with test_tabs

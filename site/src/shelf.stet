@@ -2,13 +2,13 @@
 // It decides nothing, so a new kind of change belongs in book.stet, and not here.
 import browser
 import storage
-import ./book
+import ./overwrites
 import ./rules/trial { Trial }
 import ./rules/walk { Walk }
 
 // Each walk is a record of its own, so that saving one can't disturb another.
 live saved_trials = storage.records<Trial>("trials")
-live saved_walks = storage.records<Walk>("walks", on.outside_change: book.restore_scores())
+live saved_walks = storage.records<Walk>("walks", on.outside_change: overwrites.restore_scores())
 
 pub live is_loading = @saved_trials.is_loading or @saved_walks.is_loading
 pub live has_save_failed = @saved_trials.has_failed or @saved_walks.has_failed

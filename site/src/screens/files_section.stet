@@ -5,11 +5,13 @@ import json
 import uploads { FileButton }
 import widgets/toasts
 import ../book { Arrival }
+import ../intake
 import ../keeping
 import ../parts/today { today }
 import ../rules/backup { Backup, read_backup, spreadsheet }
 import ../rules/trial { Trial }
 import ../rules/walk { Walk }
+import ../showing
 import ./left_behind_lists { LeftBehindLists }
 
 pub view FilesSection(trial: Trial, walks: [Walk]) {
@@ -58,9 +60,9 @@ action open_backup(file: File) {
   text = await Files.read_text(file)
   found = read_backup(text else "")
     else return toasts.show("That file isn't a score book's backup.", kind: :error)
-  match book.take_in(found) {
+  match intake.take_in(found) {
     :taken(arrivals, left_behind) => {
-      book.open(found.trial.id)
+      showing.open_trial(found.trial.id)
       keeping.ask()
       toasts.show(summary(arrivals), duration: 15s)
       left_behind_lists.show(

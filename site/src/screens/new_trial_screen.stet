@@ -12,6 +12,7 @@ import ../rules/field { Column, Field, max_columns, max_rows }
 import ../rules/layout
 import ../rules/trial { Trial }
 import ../shelf
+import ../showing
 
 table Source | label: Str {
   map        | "I have a field map"
@@ -71,7 +72,7 @@ pub view NewTrialScreen() {
     if @problem is not none { return }
     trial = Trial { id: page.uuid(), name: unicode.trim(@draft.name), field }
     book.add_trial(trial)
-    book.open(trial.id)
+    showing.open_trial(trial.id)
     shelf.write_draft(none)
     router.push("?view=trial")
     keeping.ask()

@@ -10,6 +10,7 @@ import ../rules/route { Step, next_unmarked, place_of, resume_at, step_for, step
 import ../rules/traits { Trait, quality }
 import ../rules/trial { Trial }
 import ../rules/walk { Mark, Score, Walk }
+import ../showing
 import ./keypad { Keypad }
 import ./walk_map { WalkMap }
 
@@ -48,7 +49,7 @@ pub view ScoringScreen(trial: Trial, walk: Walk, first_plot: Int?, first_trait: 
   var listener = shortcuts.Listener()
 
   // The address may be for a walk of another trial, and Done should lead back to that one.
-  task open_its_trial { book.open(trial.id) }
+  task open_its_trial { showing.open_trial(trial.id) }
 
   fn move_to(new_place: Int?) { @kept_step = new_place.map(at => @steps[at]) }
 

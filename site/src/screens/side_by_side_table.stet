@@ -1,11 +1,11 @@
 import browser
 import icons { Icon }
 import extra/data_table { Query, Sort, column }
-import ../book
 import ../parts/today { today }
 import ../rules/side_by_side { Row, rows_for, sorted_by_trait, spreadsheet }
 import ../rules/traits { Trait }
 import ../rules/trial { Trial }
+import ../showing
 
 // A column of scores or of ranks. `trait` is a position among the trial's traits.
 data Figure { field: Text, label: Text, trait: Size, is_rank: Bool }
@@ -14,8 +14,8 @@ const by_quality = "rank.0"
 
 pub view SideBySideTable(trial: Trial) {
   var query = Query {}
-  live rows = rows_for(trial, book.traits, book.walks)
-  live figures = figures_for(book.traits)
+  live rows = rows_for(trial, showing.traits, showing.walks)
+  live figures = figures_for(showing.traits)
   live columns = [column("name", "Grass", sortable: false)]
     + @figures.map(it => column(it.field, it.label, numeric: true))
 
@@ -34,7 +34,7 @@ pub view SideBySideTable(trial: Trial) {
 
   fn download() {
     Files.download(
-      File([spreadsheet(book.traits, @rows)], "{trial.name} side by side {today()}.csv")
+      File([spreadsheet(showing.traits, @rows)], "{trial.name} side by side {today()}.csv")
     )
   }
 

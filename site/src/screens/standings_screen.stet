@@ -1,6 +1,5 @@
 // The first screen, which says which grasses hold up through every season.
 import locale
-import ../book
 import ../rules/ratings { Ratings }
 import ../rules/seasons { Season, Seasons, far_behind, min_low_scores }
 import ../rules/sheet { Sheet }
@@ -8,6 +7,7 @@ import ../rules/standings { Standing, Standings, min_scores, min_walks }
 import ../rules/traits { Trait, quality }
 import ../rules/trial { Trial }
 import ../rules/walk { least_alive }
+import ../showing
 import ./season_chart { SeasonChart }
 import ./side_by_side_table { SideBySideTable }
 import ./standings_table { StandingsTable }
@@ -53,7 +53,7 @@ pub view StandingsScreen(trial: Trial, trait: Trait, sheets: [Sheet]) {
     </section>
   }
   if not @unranked.is_empty() { <Unranked trial={trial} grasses={@unranked}/> }
-  if book.traits.size > 1 {
+  if showing.traits.size > 1 {
     <SideBySideTable trial={trial}/>
   }
 }

@@ -9,6 +9,7 @@ import ../rules/raters
 import ../rules/traits { quality }
 import ../rules/walk { Walk }
 import ../rules/walk_draft { Details }
+import ../showing
 import ./walk_form { WalkForm }
 
 pub view StartWalk(trial_id: Str) {
@@ -31,8 +32,8 @@ pub view StartWalk(trial_id: Str) {
       title="A new walk"
       button="Start"
       current={blank}
-      known_raters={raters.names_of(book.walks.map(walk => walk.rater))}
-      offered={book.traits}
+      known_raters={raters.names_of(showing.walks.map(walk => walk.rater))}
+      offered={showing.traits}
       on.save={start(blank.after(value))}
       on.close={@asked_on = none}
     />

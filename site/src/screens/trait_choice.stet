@@ -1,11 +1,11 @@
 // The results show one trait at a time. A trial with only Quality has none to choose or to name.
-import ../book
+import ../showing
 
 pub view TraitChoice() {
-  if book.traits.size > 1 {
+  if showing.traits.size > 1 {
     <div class="segmented" role="group" aria-label="Trait to show">
-      for trait in book.traits {
-        <button aria-pressed={trait == book.shown_trait} on.click={book.show_trait(trait.id)}>
+      for trait in showing.traits {
+        <button aria-pressed={trait == showing.trait} on.click={showing.choose_trait(trait.id)}>
           {trait.name}
         </button>
       }
@@ -15,5 +15,5 @@ pub view TraitChoice() {
 
 // It follows a screen's name.
 pub view ShownTrait() {
-  if book.traits.size > 1 { " · {book.shown_trait.name}" }
+  if showing.traits.size > 1 { " · {showing.trait.name}" }
 }

@@ -3,6 +3,7 @@ import router
 import widgets/menus { Menu, MenuLink, RadioItem }
 import ../book
 import ../rules/trial { Trial }
+import ../showing
 
 pub view TrialMenu(open: Trial) {
   <Menu class="ghost trial-menu" aria-label="Trials">
@@ -13,7 +14,7 @@ pub view TrialMenu(open: Trial) {
       <RadioItem
         checked={trial.id == open.id}
         on.click={
-          book.open(trial.id)
+          showing.open_trial(trial.id)
           router.push("?")
         }
       >

@@ -8,6 +8,7 @@ import ../rules/route { Route }
 import ../rules/trial { Hemisphere, Trial }
 import ../rules/walk { Walk }
 import ../shelf
+import ../showing
 import ./files_section { FilesSection }
 import ./new_trial_screen { FieldPlan }
 import ./traits_section { TraitsSection }
@@ -27,7 +28,7 @@ pub view TrialScreen(trial: Trial, walks: [Walk]) {
   </header>
   <FieldPlan field={trial.field}/>
   <FilesSection trial={trial} walks={walks}/>
-  <TraitsSection trial_id={trial.id} traits={book.traits} walks={walks}/>
+  <TraitsSection trial_id={trial.id} traits={showing.traits} walks={walks}/>
   <section>
     <h2>"Settings"</h2>
     <div class="columns">
