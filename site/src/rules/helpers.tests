@@ -43,6 +43,9 @@ pub fn walk_of(trial: Trial, date: Str, rater: Str, marks: Str) -> Walk {
   walk
 }
 
+// A walk through one plot each of three grasses.
+pub fn walk_with(marks: Str) -> Walk { walk_of(trial_of("A,B,C"), "2026-05-04", "Ada", marks) }
+
 pub fn sheet_of(trial: Trial, date: Str, rater: Str, marks: Str) -> Sheet {
   Sheet.of(walk_of(trial, date, rater, marks), quality.id) else panic("the marks are Quality's")
 }

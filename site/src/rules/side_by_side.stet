@@ -1,5 +1,4 @@
 // Each grass's score and rank in every trait. Nothing combines them.
-import csv
 import fields
 import ./points { Points }
 import ./ratings { Ratings }
@@ -55,25 +54,4 @@ pub fn sorted_by_trait(rows: [Row], trait: Size, is_best_first: Bool) -> List<Ro
     some(rank) => (0, if is_best_first { rank } else { -rank })
     none => (1, 0)
   })
-}
-
-pub fn spreadsheet(traits: [Trait], rows: [Row]) -> Text {
-  // What people typed is written as :words, so that a name such as 3-4 isn't read as a date.
-  titles: List<Text> = ["grass"] + traits.flat_map(it => [it.name, "{it.name} rank"].list())
-  var header = csv.Writer.for_people(',', columns: titles.map(_ => csv.ColumnFormat.words))
-  header.write_row(titles)
-
-  var body = csv.Writer.for_people(',', columns: [:words])
-  for row in rows {
-    var cells: List<Text> = [row.name]
-    for at, score in row.typical_scores {
-      cells.push(score.map(it => "{it}") else "")
-      cells.push(row.ranks[at].map(it => "{it}") else "")
-    }
-
-    body.write_row(cells)
-  }
-
-  // Excel needs this mark to read accents.
-  "\u{feff}{header.take_text()}{body.take_text()}"
 }

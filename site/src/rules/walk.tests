@@ -1,5 +1,5 @@
 import json
-import ./helpers { day, trial_of, walk_of }
+import ./helpers { day, walk_with }
 import ./sheet { Sheet }
 
 fn new_walk() -> Walk {
@@ -69,8 +69,6 @@ test "a walk that was saved before there were traits is Quality, and keeps all t
 test "the page from before traits can't read a walk, and so can't save it without them" {
   expect json.try_decode<WalkV1>(json.encode(new_walk())) is none
 }
-
-fn walk_with(marks: Str) -> Walk { walk_of(trial_of("A,B,C"), "2026-05-04", "Ada", marks) }
 
 test "a ticked trait has no marks, and an unticked one takes its skips with it" {
   var walk = walk_with("Quality: 8x., Color: xx.")

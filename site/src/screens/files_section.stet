@@ -8,7 +8,8 @@ import ../book { Arrival }
 import ../intake
 import ../keeping
 import ../parts/today { today }
-import ../rules/backup { Backup, read_backup, spreadsheet }
+import ../rules/backup { Backup, read_backup }
+import ../rules/spreadsheets { scores_csv }
 import ../rules/trial { Trial }
 import ../rules/walk { Walk }
 import ../showing
@@ -46,7 +47,7 @@ pub view FilesSection(trial: Trial, walks: [Walk]) {
       >
         <Icon name={icons.upload}/>"Open a backup"
       </FileButton>
-      <button on.click={download(spreadsheet(trial, walks), "csv")}>
+      <button on.click={download(scores_csv(trial, walks), "csv")}>
         <Icon name={icons.sheet}/>"Export scores as CSV"
       </button>
     </div>

@@ -2,7 +2,8 @@ import browser
 import icons { Icon }
 import extra/data_table { Query, Sort, column }
 import ../parts/today { today }
-import ../rules/side_by_side { Row, rows_for, sorted_by_trait, spreadsheet }
+import ../rules/side_by_side { Row, rows_for, sorted_by_trait }
+import ../rules/spreadsheets { side_by_side_csv }
 import ../rules/traits { Trait }
 import ../rules/trial { Trial }
 import ../showing
@@ -34,7 +35,7 @@ pub view SideBySideTable(trial: Trial) {
 
   fn download() {
     Files.download(
-      File([spreadsheet(showing.traits, @rows)], "{trial.name} side by side {today()}.csv")
+      File([side_by_side_csv(showing.traits, @rows)], "{trial.name} side by side {today()}.csv")
     )
   }
 
