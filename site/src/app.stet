@@ -20,6 +20,7 @@ import ./screens/new_trial_screen { NewTrialScreen }
 import ./screens/plots_screen { PlotsScreen }
 import ./screens/raters_screen { RatersScreen }
 import ./screens/scoring_screen { ScoringScreen }
+import ./screens/side_by_side_table { SideBySideTable }
 import ./screens/standings_screen { StandingsScreen }
 import ./screens/start_walk { StartWalk }
 import ./screens/trait_choice { TraitChoice }
@@ -126,12 +127,17 @@ view Shell(trial: Trial) {
           sheets={@sheets}
           grass={grass}
         />
-        :standings => <StandingsScreen trial={trial} trait={showing.trait} sheets={@sheets}/>
+        :standings => {
+          <StandingsScreen trial={trial} trait={showing.trait} sheets={@sheets}/>
+          if showing.traits.size > 1 {
+            <SideBySideTable trial={trial} traits={showing.traits} walks={showing.walks}/>
+          }
+        }
         :drought => <DroughtScreen trial={trial} trait={showing.trait} sheets={@sheets}/>
         :plots => <PlotsScreen trial={trial} trait={showing.trait} sheets={@sheets}/>
         :raters => <RatersScreen trial={trial} sheets={@sheets}/>
         :walks => <WalksScreen trial={trial} traits={showing.traits} walks={showing.walks}/>
-        :trial => <TrialScreen trial={trial} walks={showing.walks}/>
+        :trial => <TrialScreen trial={trial} traits={showing.traits} walks={showing.walks}/>
         :new_trial => <NewTrialScreen/>
       }
     </main>

@@ -7,7 +7,7 @@ import widgets/toasts
 import ../book { Arrival }
 import ../intake
 import ../keeping
-import ../parts/today { today }
+import ../parts/download { download }
 import ../rules/backup { Backup, read_backup }
 import ../rules/spreadsheets { scores_csv }
 import ../rules/trial { Trial }
@@ -16,10 +16,6 @@ import ../showing
 import ./left_behind_lists { LeftBehindLists }
 
 pub view FilesSection(trial: Trial, walks: [Walk]) {
-  fn download(text: Str, extension: Str) {
-    Files.download(File([text], "{trial.name} {today()}.{extension}"))
-  }
-
   task check_keeping { keeping.check() }
 
   <section>
@@ -38,7 +34,9 @@ pub view FilesSection(trial: Trial, walks: [Walk]) {
       }
     </p>
     <div class="row">
-      <button on.click={download(json.encode(Backup { trial, walks: walks.list() }), "json")}>
+      <button
+        on.click={download(json.encode(Backup { trial, walks: walks.list() }), trial.name, "json")}
+      >
         <Icon name={icons.download}/>"Save a backup"
       </button>
       <FileButton
@@ -47,7 +45,7 @@ pub view FilesSection(trial: Trial, walks: [Walk]) {
       >
         <Icon name={icons.upload}/>"Open a backup"
       </FileButton>
-      <button on.click={download(scores_csv(trial, walks), "csv")}>
+      <button on.click={download(scores_csv(trial, walks), trial.name, "csv")}>
         <Icon name={icons.sheet}/>"Export scores as CSV"
       </button>
     </div>

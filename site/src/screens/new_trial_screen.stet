@@ -1,13 +1,12 @@
 // Sets up a trial, from a map of a field that's already sown or by drawing lots for a new one.
 import json { Json }
-import locale
 import page
 import router
 import unicode
 import widgets/tabs
 import ../book
 import ../keeping
-import ../parts/field_map { FieldMap }
+import ../parts/field_plan { FieldPlan }
 import ../rules/field { Column, Field, max_columns, max_rows }
 import ../rules/layout
 import ../rules/trial { Trial }
@@ -143,25 +142,4 @@ fn plan_by_lots(names: Str, blocks: Blocks?, columns: Column?, seed: Int) -> Pla
   :ready(layout.draw_lots(names, count, width, seed) catch problem {
     return :refused(problem.message())
   })
-}
-
-pub view FieldPlan(field: Field) {
-  live singles = List
-    .filled_by(field.grasses.size, grass => grass)
-    .filter(grass => field.plots_of(grass).size == 1)
-
-  <p id="plan-summary" class="muted">
-    "{field.grasses.size} grasses in {field.plots.size} plots."
-    // A name that appears only once is often a misspelling.
-    if 1 <= @singles.size <= 5 {
-      " There's only one plot of {locale.list(@singles.map(grass => field.grasses[grass]))}."
-    }
-  </p>
-  <FieldMap field={field} label="The layout" class="roomy">
-    view tile(plot) {
-      <div class="tile sown">
-        <small>"{plot.number()}"</small><span>{field.grasses[plot.grass]}</span>
-      </div>
-    }
-  </FieldMap>
 }

@@ -1,22 +1,21 @@
-import browser
 import icons { Icon }
 import extra/data_table { Query, Sort, column }
-import ../parts/today { today }
+import ../parts/download { download }
 import ../rules/side_by_side { Row, rows_for, sorted_by_trait }
 import ../rules/spreadsheets { side_by_side_csv }
 import ../rules/traits { Trait }
 import ../rules/trial { Trial }
-import ../showing
+import ../rules/walk { Walk }
 
 // A column of scores or of ranks. `trait` is a position among the trial's traits.
 data Figure { field: Text, label: Text, trait: Size, is_rank: Bool }
 
 const by_quality = "rank.0"
 
-pub view SideBySideTable(trial: Trial) {
+pub view SideBySideTable(trial: Trial, traits: [Trait], walks: [Walk]) {
   var query = Query {}
-  live rows = rows_for(trial, showing.traits, showing.walks)
-  live figures = figures_for(showing.traits)
+  live rows = rows_for(trial, traits, walks)
+  live figures = figures_for(traits)
   live columns = [column("name", "Grass", sortable: false)]
     + @figures.map(it => column(it.field, it.label, numeric: true))
 
@@ -33,10 +32,8 @@ pub view SideBySideTable(trial: Trial) {
     on.query: @query = value,
   )
 
-  fn download() {
-    Files.download(
-      File([side_by_side_csv(showing.traits, @rows)], "{trial.name} side by side {today()}.csv")
-    )
+  fn export() {
+    download(side_by_side_csv(traits, @rows), "{trial.name} side by side", "csv")
   }
 
   <section>
@@ -45,7 +42,7 @@ pub view SideBySideTable(trial: Trial) {
         <h2>"Side by side"</h2>
         <p>"Each grass's Score and rank in every trait. A dash is where it's unranked."</p>
       </hgroup>
-      <button on.click={download()}><Icon name={icons.sheet}/>"Export as CSV"</button>
+      <button on.click={export()}><Icon name={icons.sheet}/>"Export as CSV"</button>
     </header>
     <data_table.Table
       table={@table}

@@ -7,9 +7,7 @@ import ../rules/standings { Standing, Standings, min_scores, min_walks }
 import ../rules/traits { Trait, quality }
 import ../rules/trial { Trial }
 import ../rules/walk { least_alive }
-import ../showing
 import ./season_chart { SeasonChart }
-import ./side_by_side_table { SideBySideTable }
 import ./standings_table { StandingsTable }
 import ./trait_choice { ShownTrait }
 
@@ -53,9 +51,6 @@ pub view StandingsScreen(trial: Trial, trait: Trait, sheets: [Sheet]) {
     </section>
   }
   if not @unranked.is_empty() { <Unranked trial={trial} grasses={@unranked}/> }
-  if showing.traits.size > 1 {
-    <SideBySideTable trial={trial}/>
-  }
 }
 
 fn headline(

@@ -4,16 +4,16 @@ import unicode
 import widgets/dialog
 import widgets/toasts
 import ../book
+import ../parts/field_plan { FieldPlan }
 import ../rules/route { Route }
+import ../rules/traits { Trait }
 import ../rules/trial { Hemisphere, Trial }
 import ../rules/walk { Walk }
 import ../shelf
-import ../showing
 import ./files_section { FilesSection }
-import ./new_trial_screen { FieldPlan }
 import ./traits_section { TraitsSection }
 
-pub view TrialScreen(trial: Trial, walks: [Walk]) {
+pub view TrialScreen(trial: Trial, traits: [Trait], walks: [Walk]) {
   fn rename(name: Str) {
     if not name.is_blank() {
       book.change_trial(trial.id, it => it.name = unicode.trim(name))
@@ -28,7 +28,7 @@ pub view TrialScreen(trial: Trial, walks: [Walk]) {
   </header>
   <FieldPlan field={trial.field}/>
   <FilesSection trial={trial} walks={walks}/>
-  <TraitsSection trial_id={trial.id} traits={showing.traits} walks={walks}/>
+  <TraitsSection trial_id={trial.id} traits={traits} walks={walks}/>
   <section>
     <h2>"Settings"</h2>
     <div class="columns">
