@@ -1,9 +1,8 @@
 import test_tabs { BrowserTab, css, open_tab, role }
 import ./helpers {
-  heading, open_with, rows, small_trial, small_year, start_walk, style, with_traits,
+  Walked, heading, open_with, rows, small_trial, small_year, start_walk, style, with_traits,
 }
-import ./rules/helpers as rule_helpers { day }
-import ./rules/trial { Drought }
+import ./rules/helpers as rule_helpers { july }
 
 with test_tabs
 
@@ -100,7 +99,7 @@ test "every screen fits a phone and a tablet" {
 test "many traits, one with a long name, still fit a phone" {
   set_time_limit(3m)
   long = "Resistance".repeat(6)
-  walks: List<(Str, Str, Str)> = [("2025-04-01", "Ada", "Quality: 8, Color: 3")]
+  walks: List<Walked> = [("2025-04-01", "Ada", "Quality: 8, Color: 3")]
   tab = open_with(with_traits(["Color", "Density", "Brown patch", long]), walks)
   tab.resize(360, 740)
   tab.click(css(".segmented button", text: long))
@@ -119,7 +118,7 @@ test "many traits, one with a long name, still fit a phone" {
 
 test "nothing that's clicked or typed at random breaks a trial with several traits" {
   set_time_limit(3m)
-  walks: List<(Str, Str, Str)> = [
+  walks: List<Walked> = [
     ("2025-04-01", "Ada", "Quality: 864 864, Color: 357 357"),
     ("2025-04-02", "Bo", "Color: 357 35x"),
   ]
@@ -159,9 +158,8 @@ fn focused_tip(tab: BrowserTab) -> Text {
 
 test "whatever a tooltip says, the keyboard can reach it" {
   set_time_limit(3m)
-  drought = Drought { first_day: day("2025-07-01"), last_day: day("2025-07-31") }
   tab = open_with(
-    Trial { ..small_trial(), droughts: [drought] },
+    Trial { ..small_trial(), droughts: [july()] },
     small_year[..4] + [("2025-08-10", "Ada", "x42 2x4")],
     each("/", "/?view=drought", "/?view=plots", "/?view=raters", "/?grass=0"),
   )

@@ -3,12 +3,14 @@ import test_tabs { BrowserTab, css, open_tab, role }
 import ./rules/helpers { trial_of, walk_of }
 import ./rules/trial { Trial }
 
-// Opens the page in a browser that has already saved this trial. Each sheet is a walk's date, its
-// rater and its marks, as `walk_of` takes them.
-pub fn open_with(trial: Trial, sheets: [(Str, Str, Str)], address: Str = "/") -> BrowserTab {
+// A walk's date, its rater and its marks, as `walk_of` takes them.
+pub type Walked = (Text, Text, Text)
+
+// Opens the page in a browser that has already saved this trial and these walks.
+pub fn open_with(trial: Trial, walks: [Walked], address: Str = "/") -> BrowserTab {
   tab = open_tab("/")
   tab.store_file("trials/{trial.id}", json.encode(trial).bytes)
-  for (date, rater, marks) in sheets {
+  for (date, rater, marks) in walks {
     walk = walk_of(trial, date, rater, marks)
     tab.store_file("walks/{walk.id}", json.encode(walk).bytes)
   }
@@ -32,10 +34,22 @@ pub fn with_traits(names: [Str]) -> Trial {
   trial
 }
 
-// Ada walks `two_like_rows` on each date. Scores such as "871" go to both of its rows.
-pub fn open_with_ada(trial: Trial, walks: [(Text, Text)], address: Str = "/") -> BrowserTab {
-  marks = walks.map(((date, scores)) => (date, scores.repeat(2)))
-  open_with(trial, marks.map(it => (it.0[..], "Ada", it.1[..])), address)
+// Ada's walks. Each stretch has some dates, which are in 2025 unless they give a year, and the
+// marks that she gave on each of them.
+pub fn by_ada(stretches: [(Text, Text)]) -> List<Walked> {
+  var walks = List<Walked>()
+  for (dates, marks) in stretches {
+    for date in dates.words() {
+      walks.push((if date.size == "MM-DD".size { "2025-{date}" } else { date }, "Ada", marks))
+    }
+  }
+
+  walks
+}
+
+// Ada walks a trial that has Color too, on 1 and 8 April.
+pub fn open_april(first: Str, second: Str) -> BrowserTab {
+  open_with(with_traits(["Color"]), by_ada([("04-01", first), ("04-08", second)]))
 }
 
 // The names of the lines that the chart has picked out.
@@ -44,7 +58,7 @@ pub fn picked(tab: BrowserTab) -> List<Text> { tab.texts(css(".chip[aria-pressed
 // Two walks in each season, of which Bo's is always two points more generous than Ada's. On Ada's,
 // Bent, Fescue and Rye get 6, 5 and 7 in spring, 6, 4 and 2 in summer, 7, 5 and 6 in autumn, and 5,
 // 4 and 3 in winter.
-pub const small_year: [(Str, Str, Str)] = [
+pub const small_year: List<Walked> = [
   ("2025-04-07", "Ada", "657 765"), ("2025-04-08", "Bo", "879 987"),
   ("2025-07-07", "Ada", "642 264"), ("2025-07-08", "Bo", "864 486"),
   ("2025-10-06", "Ada", "756 675"), ("2025-10-07", "Bo", "978 897"),

@@ -1,14 +1,16 @@
 import test_tabs { BrowserTab, becomes_true, css, role }
 import ../helpers {
-  heading, open_with, open_with_ada, picked, rows, style, two_like_rows, with_traits,
+  Walked, by_ada, heading, open_with, picked, rows, style, two_like_rows, with_traits,
 }
-import ../rules/helpers as rule_helpers { day, trial_of }
-import ../rules/trial { Drought, Trial }
+import ../rules/helpers as rule_helpers { trial_of }
+import ../rules/trial { Trial }
 
 with test_tabs
 
-// The first two walks show that Bo gives two points more than Ada.
-const sheets: [(Str, Str, Str)] = [
+fn bent_and_rye() -> Trial { trial_of("Bent, Bent, Rye, Rye") }
+
+// These are walks of `bent_and_rye`. The first two show that Bo gives two points more than Ada.
+const ada_then_bo: List<Walked> = [
   ("2025-03-03", "Ada", "55 33"), ("2025-03-04", "Bo", "77 55"),
   ("2025-06-01", "Ada", "77 55"), ("2025-06-21", "Ada", "77 55"),
   ("2025-07-11", "Ada", "33 44"), ("2025-07-21", "Ada", "33 44"),
@@ -22,15 +24,22 @@ fn record(tab: BrowserTab, first: Str, last: Str) {
   tab.click("Record")
 }
 
-fn after_july(walks: [(Str, Str, Str)]) -> BrowserTab {
-  tab = open_with(trial_of("Bent, Bent, Rye, Rye"), walks, "/?view=drought")
+// Opens Drought, and records one that begins on 1 July 2025.
+fn open_drought(
+  walks: [Walked],
+  trial: Trial = two_like_rows(),
+  until: Str = "2025-07-31",
+) -> BrowserTab {
+  tab = open_with(trial, walks, "/?view=drought")
   expect heading(tab) == "No drought has been recorded"
-  record(tab, "2025-07-01", "2025-07-31")
+  record(tab, "2025-07-01", until)
   tab
 }
 
+const mid_august = "2025-08-15"
+
 test "the table and the chart show recovery with the raters' leans taken out" {
-  tab = after_july(sheets)
+  tab = open_drought(ada_then_bo, trial: bent_and_rye())
   tab.reload()
   expect heading(tab) == "Bent and Rye came out of the drought best"
   expect tab.count(css(".alert")) == 0
@@ -44,12 +53,12 @@ test "the table and the chart show recovery with the raters' leans taken out" {
 }
 
 test "raters who can't be compared get a warning" {
-  tab = after_july(sheets[2..])
+  tab = open_drought(ada_then_bo[2..], trial: bent_and_rye())
   expect tab.has_text(css(".alert"), "There's no lean yet for Ada and Bo")
 }
 
 test "a drought that has just ended, or that nobody walked, isn't judged" {
-  tab = after_july(sheets[..7])
+  tab = open_drought(ada_then_bo[..7], trial: bent_and_rye())
   expect heading(tab) == "Too few walks to judge this drought yet"
   expect rows(tab, "recovery")[0] == "Bent 8.0 4.0 – – −4.0 Not by day 10"
   expect picked(tab).is_empty()
@@ -60,7 +69,7 @@ test "a drought that has just ended, or that nobody walked, isn't judged" {
 }
 
 test "a drought needs two days in order, which no other has" {
-  tab = after_july(sheets)
+  tab = open_drought(ada_then_bo, trial: bent_and_rye())
   for (first, last, problem) in [
     ("2025-09-01", "", "Give both days."),
     ("2025-09-02", "2025-09-01", "A drought can't end before it begins."),
@@ -73,7 +82,7 @@ test "a drought needs two days in order, which no other has" {
 }
 
 test "forgetting a drought can be undone" {
-  tab = after_july(sheets)
+  tab = open_drought(ada_then_bo, trial: bent_and_rye())
   tab.click("Forget this drought")
   expect heading(tab) == "No drought has been recorded"
   tab.click("Undo")
@@ -85,22 +94,16 @@ const dates: [Str] = [
   "2025-06-10", "2025-06-24", "2025-07-15", "2025-07-29", "2025-08-14", "2025-08-28", "2025-08-01",
 ]
 
-// `walks` has a word for each of those dates, with the scores of Bent, Fescue and Rye.
-fn around_july(walks: Str) -> BrowserTab {
-  scores = walks.split(' ').list()
-  tab = open_with_ada(
-    two_like_rows(),
-    List.filled_by(scores.size, at => (Text(dates[at]), Text(scores[at]))),
-    "/?view=drought",
-  )
-  record(tab, "2025-07-01", "2025-07-31")
-  tab
+// `scores` has a word for each of those dates, with what Ada gave the grasses in both rows.
+fn on_dates(scores: Str) -> List<Walked> {
+  words = scores.words().list()
+  by_ada(List.filled_by(words.size, at => (dates[at], words[at].repeat(2))))
 }
 
 fn names(tab: BrowserTab) -> List<Text> { tab.texts(css("#recovery a.grass")) }
 
 test "the best grass has the highest After, and isn't the one that had nothing to lose" {
-  tab = around_july("871 871 641 641 751 761")
+  tab = open_drought(on_dates("871 871 641 641 751 761"))
   expect heading(tab) == "Bent came out of the drought best"
   expect names(tab) == ["Bent", "Fescue", "Rye"]
   expect picked(tab) == ["Bent", "Rye"]
@@ -109,31 +112,29 @@ test "the best grass has the highest After, and isn't the one that had nothing t
 }
 
 test "grasses with the same After share the heading" {
-  tab = around_july("872 872 642 642 772 772")
+  tab = open_drought(on_dates("872 872 642 642 772 772"))
   expect heading(tab) == "Bent and Fescue came out of the drought best"
   expect names(tab) == ["Bent", "Fescue", "Rye"]
 }
 
 test "a grass needs no Before to be the best" {
-  tab = around_july("xxx xxx 641 641 578 578")
+  tab = open_drought(on_dates("xxx xxx 641 641 578 578"))
   expect heading(tab) == "Rye came out of the drought best"
 }
 
 test "a grass with no After comes last, and isn't picked out as the lowest" {
-  tab = around_july("875 875 643 643 x46 x46")
+  tab = open_drought(on_dates("875 875 643 643 x46 x46"))
   expect names(tab) == ["Rye", "Fescue", "Bent"]
   expect picked(tab) == ["Rye", "Fescue"]
 }
 
 test "more than three grasses that tie are counted" {
-  sheets_of_four = dates[..6].map(date => (date, "Ada", "5555 5555"))
-  tab = open_with(trial_of("A,B,C,D\nA,B,C,D"), sheets_of_four, "/?view=drought")
-  record(tab, "2025-07-01", "2025-07-31")
+  tab = open_drought(on_dates("5555 ".repeat(6)), trial: trial_of("A,B,C,D\nA,B,C,D"))
   expect heading(tab) == "4 grasses came out of the drought equally well"
 }
 
 test "a grass that was dead before the drought isn't said to be back" {
-  expect rows(around_july("871 871 641 641 751 761"), "recovery") == [
+  expect rows(open_drought(on_dates("871 871 641 641 751 761")), "recovery") == [
     "Bent 8.0 6.0 7.0 −1.0 −2.0 Not by day 28",
     "Fescue 7.0 4.0 5.5 −1.5 −3.0 Not by day 28",
     "Rye 1.0 1.0 1.0 0.0 0.0 Dead before it",
@@ -141,7 +142,7 @@ test "a grass that was dead before the drought isn't said to be back" {
 }
 
 test "a Before of exactly 2.0 isn't dead" {
-  expect rows(around_july("872 872 642 642 772 772"), "recovery") == [
+  expect rows(open_drought(on_dates("872 872 642 642 772 772")), "recovery") == [
     "Bent 8.0 6.0 7.0 −1.0 −2.0 Not by day 28",
     "Fescue 7.0 4.0 7.0 0.0 −3.0 By day 14",
     "Rye 2.0 2.0 2.0 0.0 0.0 By day 14",
@@ -149,7 +150,7 @@ test "a Before of exactly 2.0 isn't dead" {
 }
 
 test "a grass that came back and ended 2.0 or more below its Before fell again" {
-  expect rows(around_july("777 777 755 755 266 156 777"), "recovery") == [
+  expect rows(open_drought(on_dates("777 777 755 755 266 156 777")), "recovery") == [
     "Fescue 7.0 5.0 6.0 −1.0 −2.0 Fell again by day 28",
     "Rye 7.0 5.0 6.0 −1.0 −2.0 By day 1",
     "Bent 7.0 7.0 2.0 −5.0 0.0 Fell again by day 28",
@@ -157,38 +158,33 @@ test "a grass that came back and ended 2.0 or more below its Before fell again" 
 }
 
 test "dead grasses and those that fell again sort with those that have no day of recovery" {
-  tab = around_july("771 771 551 551 751 171")
+  tab = open_drought(on_dates("771 771 551 551 751 171"))
   tab.click("Back to within 0.5")
   expect names(tab) == ["Fescue", "Bent", "Rye"]
   expect tab.texts(css("#recovery td .muted")) == ["Fell again by day 28", "Dead before it"]
 }
 
 test "a drought's readings can be read without a mouse" {
-  tab = after_july(sheets)
+  tab = open_drought(ada_then_bo, trial: bent_and_rye())
   tab.press_in(role(:img, "Bent on Jun 1, 2025 (Ada): 8.0"), "end")
   expect tab.is_focused(role(:img, "Bent on Sep 9, 2025 (Bo): 6.0"))
   expect becomes_true(2s, () => tab.texts(role(:tooltip)) == ["Bent on Sep 9, 2025 (Bo): 6.0"])
 }
 
 test "if every grass died, none came out best" {
-  tab = around_july("876 876 111 111 111 111")
+  tab = open_drought(on_dates("876 876 111 111 111 111"))
   expect heading(tab) == "No grass came through the drought"
   expect names(tab) == ["Bent", "Fescue", "Rye"]
 }
 
 test "an After of exactly 2.0 can be the best" {
-  expect heading(around_july("876 876 111 111 211 211")) == "Bent came out of the drought best"
-}
-
-fn two_rows_around_july(walks: [(Str, Str, Str)]) -> BrowserTab {
-  tab = open_with(two_like_rows(), walks, "/?view=drought")
-  record(tab, "2025-07-01", "2025-07-31")
-  tab
+  expect heading(open_drought(on_dates("876 876 111 111 211 211")))
+    == "Bent came out of the drought best"
 }
 
 test "a strict rater's 1s don't make a living Before" {
   // April shows that Bo's lean is −2.0.
-  tab = two_rows_around_july([
+  tab = open_drought([
     ("2025-04-01", "Ada", "874 874"), ("2025-04-02", "Bo", "652 652"),
     ("2025-04-03", "Cy", "874 874"),
     (dates[0], "Bo", "651 651"), (dates[1], "Bo", "651 651"),
@@ -203,7 +199,7 @@ test "a strict rater's 1s don't make a living Before" {
 }
 
 test "a grass that came back and ended dead fell again, however small the drop" {
-  tab = two_rows_around_july([
+  tab = open_drought([
     (dates[0], "Ada", "873 872"), (dates[1], "Ada", "873 872"),
     (dates[2], "Ada", "652 652"), (dates[3], "Ada", "652 652"),
     (dates[4], "Ada", "872 872"), (dates[5], "Ada", "871 871"),
@@ -211,24 +207,11 @@ test "a grass that came back and ended dead fell again, however small the drop" 
   expect rows(tab, "recovery")[2] == "Rye 2.5 2.0 1.5 −1.0 −0.5 Fell again by day 28"
 }
 
-// The drought is from 1 July to 15 August 2025. Each stretch has some days of that year, and the
-// marks that Ada gave on each of them.
-fn long_drought(stretches: [(Str, Str)], trial: Trial = two_like_rows()) -> BrowserTab {
-  var walks = List<(Text, Text)>()
-  for (days, marks) in stretches {
-    for date in days.words() { walks.push(("2025-{date}", marks)) }
-  }
-
-  drought = Drought { first_day: day("2025-07-01"), last_day: day("2025-08-15") }
-  open_with(
-    Trial { ..trial, droughts: [drought] },
-    walks.map(it => (it.0[..], "Ada", it.1[..])),
-    "/?view=drought",
-  )
-}
-
 fn ending_with(october: Str) -> BrowserTab {
-  long_drought([("06-10 06-20 08-20 08-27 09-03", "864 864"), ("10-04 10-11", october)])
+  open_drought(
+    by_ada([("06-10 06-20 08-20 08-27 09-03", "864 864"), ("10-04 10-11", october)]),
+    until: mid_august,
+  )
 }
 
 test "a grass that ended dead isn't the best, and keeps its place in the table and the chart" {
@@ -248,26 +231,29 @@ test "if every grass ended dead, none came through, whatever its After" {
 }
 
 test "nothing but 8s is a Before of 8.0, so a reading of 7.5 is back" {
-  tab = long_drought(
-    [("06-10 06-20", "85 84"), ("08-20 09-08", "85 74")],
+  tab = open_drought(
+    by_ada([("06-10 06-20", "85 84"), ("08-20 09-08", "85 74")]),
     trial: trial_of("Bent, Fescue\nBent, Fescue"),
+    until: mid_august,
   )
   expect rows(tab, "recovery")[0] == "Bent 8.0 – 7.5 −0.5 – By day 5"
 }
 
 test "a grass that was skipped on the bad days isn't dead before the drought" {
-  tab = long_drought([("05-05 05-12 08-20 08-27", "576 576"), ("06-10 06-17 06-24", "x32 x32")])
+  tab = open_drought(
+    by_ada([("05-05 05-12 08-20 08-27", "576 576"), ("06-10 06-17 06-24", "x32 x32")]),
+    until: mid_august,
+  )
   expect rows(tab, "recovery")
     == ["Fescue 3.0 – 7.0 +4.0 – By day 5", "Rye 2.0 – 6.0 +4.0 – By day 5", "Bent – – 5.0 – – –"]
   expect tab.screen().contains("or that the figure would be more than 0.5 outside its own readings")
 }
 
 fn skipping_bent(autumn: Str) -> BrowserTab {
-  long_drought([
-    ("06-10 06-20", "765 765"),
-    ("08-20 08-27", "322 322"),
-    ("09-20 09-27 10-04", autumn),
-  ])
+  open_drought(
+    by_ada([("06-10 06-20", "765 765"), ("08-20 08-27", "322 322"), ("09-20 09-27 10-04", autumn)]),
+    until: mid_august,
+  )
 }
 
 test "a grass that was skipped on the good days isn't the best" {
@@ -287,19 +273,23 @@ test "a figure that's just 0.5 above the grass's readings is given" {
 }
 
 test "a grass that skips leave with no figure has no row and no line" {
-  tab = long_drought([("08-20 08-27", "576 576"), ("09-03 09-10 09-17", "x32 x32")])
+  tab = open_drought(
+    by_ada([("08-20 08-27", "576 576"), ("09-03 09-10 09-17", "x32 x32")]),
+    until: mid_august,
+  )
   expect heading(tab) == "Fescue came out of the drought best"
   expect rows(tab, "recovery") == ["Fescue – – 3.0 – – –", "Rye – – 2.0 – – –"]
   expect tab.texts(css(".chip")) == ["Fescue", "Rye"] and tab.count(css(".trace")) == 2
 }
 
 test "each trait has its own best grass, and one that ended under 2.0 in it isn't that" {
-  tab = long_drought(
-    [
+  tab = open_drought(
+    by_ada([
       ("06-10 06-20 08-20 08-27 09-03", "Quality: 468 468, Color: 861 861"),
       ("10-04 10-11", "Quality: 468 468, Color: 161 161"),
-    ],
+    ]),
     trial: with_traits(["Color"]),
+    until: mid_august,
   )
   expect heading(tab) == "Rye came out of the drought best"
   tab.click(css(".segmented button", text: "Color"))
@@ -312,7 +302,7 @@ test "each trait has its own best grass, and one that ended under 2.0 in it isn'
 }
 
 test "a forgotten drought doesn't come back over one that was recorded since" {
-  tab = long_drought([])
+  tab = open_drought([], until: mid_august)
   tab.click("Forget this drought")
   record(tab, "2025-08-10", "2025-08-20")
   tab.click("Undo")

@@ -2,11 +2,10 @@ import csv
 import json
 import test_tabs { BrowserTab, css, open_tab, wait }
 import ../helpers {
-  choose_file, heading, old_trial, old_walk, open_file, open_with, rows, save_backup, small_trial,
-  small_year, start_walk, with_traits,
+  Walked, choose_file, heading, old_trial, old_walk, open_file, open_with, rows, save_backup,
+  small_trial, small_year, start_walk, with_traits,
 }
-import ../rules/helpers as rule_helpers { day, walk_of }
-import ../rules/trial { Drought }
+import ../rules/helpers as rule_helpers { day, july, walk_of }
 
 with test_tabs
 
@@ -68,16 +67,15 @@ test "the spreadsheet has a row for each mark" {
   expect file.text().lines()[3] == "2025-04-07,Ada,103,1,3,Rye,7,7,no,,Quality"
 }
 
-const june: [(Str, Str, Str)] = [("2025-06-10", "Ada", "657 765"), ("2025-06-24", "Ada", "642 264")]
+const june: List<Walked> = [("2025-06-10", "Ada", "657 765"), ("2025-06-24", "Ada", "642 264")]
 
 // It has June's scores, and differs from `small_trial` in each way that's listed.
 fn phones_backup() -> Text {
   var walks = june.map(((date, rater, marks)) => walk_of(small_trial(), date, rater, marks))
   walks[0].set_aside(true)
   walks[1].set_details(day("2025-06-24"), "Bo", "")
-  july = Drought { first_day: day("2025-07-01"), last_day: day("2025-07-31") }
   json.encode(Backup {
-    trial: Trial { ..small_trial(), droughts: [july], plots_set_aside: [203] },
+    trial: Trial { ..small_trial(), droughts: [july()], plots_set_aside: [203] },
     walks,
   })
 }

@@ -1,6 +1,6 @@
 import csv
 import test_tabs { css }
-import ../helpers { heading, open_with, rows, small_trial, small_year, two_like_rows }
+import ../helpers { by_ada, heading, open_with, rows, small_trial, small_year, two_like_rows }
 
 with test_tabs
 
@@ -46,9 +46,7 @@ test "an address that names nothing shows the standings" {
 }
 
 test "a plot that's set aside counts for nothing, and its scores are still shown and exported" {
-  walks: List<(Str, Str, Str)> =
-    ["2025-04-01", "2025-04-08", "2025-04-15"].map(date => (date, "Ada", "864 864"))
-  tab = open_with(two_like_rows(), walks, "/?view=plots")
+  tab = open_with(two_like_rows(), by_ada([("04-01 04-08 04-15", "864 864")]), "/?view=plots")
   tab.click("Plot 201")
   tab.click("Set this plot aside")
   tab.visit("/?grass=0")

@@ -1,16 +1,16 @@
 import test_tabs { BrowserTab, css, role }
-import ../helpers { heading, open_with, rows }
+import ../helpers { Walked, by_ada, heading, open_with, rows }
 import ../rules/helpers as rule_helpers { trial_of }
 
 with test_tabs
 
 // Plot 103 is 3, 2 and 4 points below the other Bent, and plot 202 has one wild score.
-fn open_plots(walks: Size = 3) -> BrowserTab {
-  sheets: List<(Str, Str, Str)> = [
+fn open_plots(count: Size = 3) -> BrowserTab {
+  walks: List<Walked> = [
     ("2025-04-01", "Ada", "774 555"), ("2025-04-06", "Bo", "997 727"),
     ("2025-04-21", "Ada", "773 555"),
   ]
-  open_with(trial_of("Bent, Bent, Bent\nRye, Rye, Rye"), sheets[..walks], "/?view=plots")
+  open_with(trial_of("Bent, Bent, Bent\nRye, Rye, Rye"), walks[..count], "/?view=plots")
 }
 
 test "the map, the list and the chart show the plot that disagrees" {
@@ -47,26 +47,23 @@ test "a plot that's set aside leaves the standings, and can come back" {
 }
 
 test "no plot is judged on two walks, or on none" {
-  tab = open_plots(walks: each(0, 2))
+  tab = open_plots(count: each(0, 2))
   expect heading(tab) == "Plots can be compared after 3 walks"
   tab.click(css(".tile", showing: "103"))
   expect tab.has_text(css("#plot-detail"), "Too few walks")
 }
 
-// There's a walk each week from 1 April, with scores for Bent's plots 101, 201 and 301.
-fn weekly(bent: [Str]) -> BrowserTab {
-  walks = List.filled_by(
-    bent.size,
-    at => ("2025-04-{(1 + 7 * at).zero_pad(2)}", bent[at].replace(" ", "5") + "5"),
-  )
+// Ada walks three rows of Bent and Fescue each week from 1 April.
+fn weekly(marks: [Str]) -> BrowserTab {
+  dates = ["04-01", "04-08", "04-15", "04-22", "04-29", "05-06", "05-13"]
   open_with(
     trial_of("Bent, Fescue\n".repeat(3)),
-    walks.map(it => (it.0[..], "Ada", it.1[..])),
+    by_ada(List.filled_by(marks.size, at => (dates[at], marks[at]))),
     "/?view=plots",
   )
 }
 
-const a_slip: [Str] = ["8 8 6", "8 8 6", "8 8 6", "1 8 6"]
+const a_slip: [Str] = ["85 85 65", "85 85 65", "85 85 65", "15 85 65"]
 
 test "a slip of the thumb is listed, though another plot of its grass disagrees" {
   tab = weekly(a_slip)
@@ -77,27 +74,20 @@ test "a slip of the thumb is listed, though another plot of its grass disagrees"
 }
 
 test "so is one on the plot that disagrees, if it's far from that plot's usual gap" {
-  expect weekly(a_slip + ["8 8 1"]).texts(css("#strays li")) == [
+  expect weekly(a_slip + ["85 85 15"]).texts(css("#strays li")) == [
     "Plot 101 got 1 from Ada Bent, Apr 22, 2025 −5.0",
     "Plot 301 got 1 from Ada Bent, Apr 29, 2025 −7.0",
   ]
 }
 
 test "a plot that's always far out has no scores to check" {
-  tab = weekly(["8 8 4"; 4])
+  tab = weekly(["85 85 45"; 4])
   expect tab.texts(css("#odd .lead")) == ["−4.0"] and tab.count(css("#strays li")) == 0
   expect tab.screen().contains("a score is only listed if it's also 3.0 from that plot's own gap")
 }
 
 test "a plot that has lately gone wrong is listed above one with a smaller gap" {
-  dates = ["04-01", "04-08", "04-15", "04-22", "04-29", "05-06", "05-13"]
-  walks =
-    List.filled_by(7, at => ("2025-{dates[at]}", if at < 4 { "75 75 73" } else { "75 75 43" }))
-  tab = open_with(
-    trial_of("Bent, Fescue\n".repeat(3)),
-    walks.map(it => (it.0[..], "Ada", it.1[..])),
-    "/?view=plots",
-  )
+  tab = weekly(List.filled(4, "75 75 73") + List.filled(3, "75 75 43"))
   expect heading(tab) == "2 plots disagree with the others of their grass"
   expect tab.texts(css("#odd li")) == [
     "Plot 301, Bent Lately it's been 3.0 points below the others. −3.0",

@@ -1,5 +1,5 @@
 import test_tabs { css, role }
-import ../helpers { heading, open_with, small_trial, small_year, style, two_like_rows }
+import ../helpers { Walked, heading, open_with, small_trial, small_year, style, two_like_rows }
 
 with test_tabs
 
@@ -39,7 +39,7 @@ test "with no walks, there's nobody to compare" {
 }
 
 test "two crews that never share a week have no leans" {
-  crews: List<(Str, Str, Str)> = [("2026-04-06", "Cy", "657 765"), ("2026-04-07", "Di", "879 987")]
+  crews: List<Walked> = [("2026-04-06", "Cy", "657 765"), ("2026-04-07", "Di", "879 987")]
   expect heading(open_with(small_trial(), small_year + crews, "/?view=raters"))
     == "No rater has a lean yet"
 }

@@ -1,15 +1,11 @@
 import json
 import test_tabs { BrowserTab, becomes_true, css }
-import ../helpers { open_with, rows, small_trial, small_year, with_traits }
+import ../helpers { by_ada, open_april, open_with, rows, small_trial, small_year, with_traits }
 import ../rules/helpers as rule_helpers { trial_of }
 
 with test_tabs
 
 const usual = "Quality: 864 864, Color: 357 357"
-
-fn open_april(second: Str) -> BrowserTab {
-  open_with(with_traits(["Color"]), [("2025-04-01", "Ada", usual), ("2025-04-08", "Ada", second)])
-}
 
 fn exported(tab: BrowserTab) -> List<Text> {
   tab.click("Export as CSV")
@@ -23,7 +19,7 @@ fn sort_by(tab: BrowserTab, title: Str) -> List<Text> {
 }
 
 test "every grass has its score and rank in each trait, whichever is shown" {
-  tab = open_april(usual)
+  tab = open_april(usual, usual)
   tab.click(css(".segmented button", text: each("Quality", "Color")))
   expect rows(tab, "side-by-side") == ["Bent 8.0 1 3.0 3", "Fescue 6.0 2 5.0 2", "Rye 4.0 3 7.0 1"]
   expect exported(tab) == [
@@ -35,7 +31,7 @@ test "every grass has its score and rank in each trait, whichever is shown" {
 }
 
 test "an unranked grass has a dash, is last in either direction, and is blank in the CSV" {
-  tab = open_april("Quality: 864 864, Color: 357 35x")
+  tab = open_april(usual, "Quality: 864 864, Color: 357 35x")
   expect rows(tab, "side-by-side") == ["Bent 8.0 1 3.0 2", "Fescue 6.0 2 5.0 1", "Rye 4.0 3 – –"]
   expect sort_by(tab, "Color") == ["Bent", "Fescue", "Rye"]
   expect sort_by(tab, "Color") == ["Fescue", "Bent", "Rye"]
@@ -45,7 +41,7 @@ test "an unranked grass has a dash, is last in either direction, and is blank in
 }
 
 test "it opens in Quality's order, with the unranked last" {
-  tab = open_april("Quality: x49 x49, Color: 357 357")
+  tab = open_april(usual, "Quality: x49 x49, Color: 357 357")
   expect tab.texts(css("#side-by-side a")) == ["Rye", "Fescue", "Bent"]
 }
 
@@ -59,10 +55,7 @@ test "a long table is sorted as a whole, and exported as a whole" {
   var trial = trial_of(List.filled_by(30, at => "G{at.zero_pad(2)}").join(","))
   _ = trial.added_traits.add("Color")
   marks = "Quality: {"5".repeat(30)}, Color: x{"4".repeat(27)}93"
-  tab = open_with(
-    trial,
-    ["2025-04-01", "2025-04-02", "2025-04-03", "2025-04-04"].map(date => (date, "Ada", marks[..])),
-  )
+  tab = open_with(trial, by_ada([("04-01 04-02 04-03 04-04", marks)]))
   expect sort_by(tab, "Color rank")[..2] == ["G28", "G01"]
   tab.click(css("[aria-label='Pages of Side by side'] [aria-label='Next page']"))
   expect rows(tab, "side-by-side")[3..] == ["G29 5.0 1 3.0 29", "G00 5.0 1 – –"]
@@ -70,10 +63,7 @@ test "a long table is sorted as a whole, and exported as a whole" {
 }
 
 test "the columns follow the traits as another tab changes them" {
-  tab = open_with(with_traits(["Disease", "Color"]), [
-    ("2025-04-01", "Ada", usual),
-    ("2025-04-08", "Ada", usual),
-  ])
+  tab = open_with(with_traits(["Disease", "Color"]), by_ada([("04-01 04-08", usual)]))
   expect sort_by(tab, "Color rank") == ["Rye", "Fescue", "Bent"]
   tab.store_file("trials/trial", json.encode(with_traits(["Color"])).bytes)
   expect becomes_true(10s, () => rows(tab, "side-by-side").has("Rye 4.0 3 7.0 1"))

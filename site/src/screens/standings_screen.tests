@@ -1,6 +1,6 @@
 import json
 import test_tabs { BrowserTab, css, open_tab }
-import ../helpers { heading, open_with, open_with_ada, picked, rows, two_like_rows }
+import ../helpers { by_ada, heading, open_with, picked, rows, two_like_rows }
 import ../rules/helpers as rule_helpers { trial_of, walk_of }
 import ../rules/trial { Hemisphere, Trial }
 
@@ -10,9 +10,13 @@ with test_tabs
 // and 5, except from the month `first` to the month `last`, where it gives `scores`.
 fn three_years(first: Str, last: Str, scores: Str, hemisphere: Hemisphere = :north) -> BrowserTab {
   months = List.filled_by(36, at => "{2024 + at / 12}-{(at % 12 + 1).zero_pad(2)}")
-  open_with_ada(
+  open_with(
     Trial { ..two_like_rows(), hemisphere },
-    months.map(month => ("{month}-15", Text(if first <= month <= last { scores } else { "865" }))),
+    by_ada(
+      months.map(
+        month => ("{month}-15", (if first <= month <= last { scores } else { "865" }).repeat(2))
+      )
+    ),
   )
 }
 
@@ -70,13 +74,11 @@ test "the middle of a single season is that of the grasses that it ranks" {
 
 // There's a walk on the 15th of each month from January 2025, for each of these scores in turn.
 fn monthly(scores: [Str]) -> BrowserTab {
-  open_with_ada(
-    two_like_rows(),
-    List.filled_by(
-      scores.size,
-      at => ("{2025 + at / 12}-{(at % 12 + 1).zero_pad(2)}-15", Text(scores[at])),
-    ),
+  months = List.filled_by(
+    scores.size,
+    at => ("{2025 + at / 12}-{(at % 12 + 1).zero_pad(2)}-15", scores[at].repeat(2)),
   )
+  open_with(two_like_rows(), by_ada(months))
 }
 
 test "grasses that scored 1 all year don't hold up, though they're level with the middle" {
@@ -112,35 +114,27 @@ test "if the whole trial dies, no grass holds up, and each keeps its figures" {
   ]
 }
 
-// Each season from spring 2025 to winter 2025–26 has two walks that give 8, 6 and 4.
-fn a_good_year_and(later: [(Str, Str, Str)]) -> BrowserTab {
-  dates = [
-    "2025-04-01", "2025-04-15", "2025-07-01", "2025-07-15", "2025-10-01", "2025-10-15",
-    "2026-01-05", "2026-01-15",
-  ]
-  good: List<(Str, Str, Str)> = dates.map(date => (date, "Ada", "864 864"))
-  open_with(two_like_rows(), good + later)
+// Two days in each season from spring 2025 to winter 2025–26.
+const all_year = "04-01 04-15 07-01 07-15 10-01 10-15 2026-01-05 2026-01-15"
+
+fn a_good_year_and(dates: Str, marks: Str) -> BrowserTab {
+  open_with(two_like_rows(), by_ada([(all_year, "864 864"), (dates, marks)]))
 }
 
 test "a grass that's dead on a season's only walk doesn't hold up, and keeps its rank" {
-  tab = a_good_year_and(
-    ["2026-04-01", "2026-07-01", "2026-10-01"].map(date => (date, "Ada", "164 164"))
-  )
+  tab = a_good_year_and("2026-04-01 2026-07-01 2026-10-01", "164 164")
   expect heading(tab) == "Fescue holds up through every season"
   expect rows(tab, "standings")[0].starts_with("Bent 1 8.0 Under 2.0 in spring 2026 +")
 }
 
 test "one score in a season is too few to be under 2.0" {
-  tab = a_good_year_and([("2026-04-01", "Ada", "164 ...")])
+  tab = a_good_year_and("2026-04-01", "164 ...")
   expect heading(tab) == "Bent and Fescue hold up through every season"
   expect rows(tab, "standings")[0].starts_with("Bent 1 8.0 Holds up +")
 }
 
 test "nothing but 9s is a Score of 9.0" {
-  tab = open_with(
-    trial_of("Bent, Fescue\nBent, Fescue"),
-    ["2025-06-10", "2025-06-20"].map(date => (date, "Ada", "95 94")),
-  )
+  tab = open_with(trial_of("Bent, Fescue\nBent, Fescue"), by_ada([("06-10 06-20", "95 94")]))
   expect rows(tab, "standings")
     == ["Bent 1 9.0 Not yet proven – +2.3 – – 4", "Fescue 2 4.5 Weakest in summer – −2.3 – – 4"]
 }
@@ -189,13 +183,9 @@ test "grasses with enough scores that no walk links to the rest are said to be u
 }
 
 fn five_grasses_all_year(scores: Str) -> BrowserTab {
-  dates = [
-    "2025-04-01", "2025-04-15", "2025-07-01", "2025-07-15", "2025-10-01", "2025-10-15",
-    "2026-01-05", "2026-01-15",
-  ]
-  open_with_ada(
+  open_with(
     trial_of("Bent, Fescue, Poa, Rye, Zoysia\n".repeat(2)),
-    dates.map(date => (Text(date), Text(scores))),
+    by_ada([(all_year, scores.repeat(2))]),
   )
 }
 

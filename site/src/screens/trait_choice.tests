@@ -1,9 +1,12 @@
 import json
 import random
 import test_tabs { BrowserTab, css, open_tab, role }
-import ../helpers { heading, old_trial, old_walk, open_with, rows, start_walk, with_traits }
-import ../rules/helpers as rule_helpers { day, walk_of }
-import ../rules/trial { Drought, Trial }
+import ../helpers {
+  Walked, by_ada, heading, old_trial, old_walk, open_april, open_with, rows, start_walk,
+  with_traits,
+}
+import ../rules/helpers as rule_helpers { july, walk_of }
+import ../rules/trial { Trial }
 
 with test_tabs
 
@@ -13,10 +16,6 @@ fn eyebrow(tab: BrowserTab) -> Text { tab.texts(css(".eyebrow")).join("") }
 
 // The marks for both rows, in Quality and in Color.
 fn both(quality: Str, color: Str) -> Text { "Quality: {quality} {quality}, Color: {color} {color}" }
-
-fn open_april(first: Str, second: Str) -> BrowserTab {
-  open_with(with_traits(["Color"]), [("2025-04-01", "Ada", first), ("2025-04-08", "Ada", second)])
-}
 
 fn ranks(tab: BrowserTab) -> List<Text> {
   rows(tab, "standings").map(row => Text(row.cut_text(" Not yet").0.cut_text(" Weakest").0))
@@ -70,7 +69,7 @@ test "the ranks, their order and the heading go by the Score as shown, and not b
     ),
   )
   walks = List.filled_by(4, at => ("2025-04-0{at + 1}", "Color: {colors[at]}"))
-  tab = open_with(with_traits(["Color"]), walks.map(it => (it.0[..], "Ada", it.1[..])))
+  tab = open_with(with_traits(["Color"]), by_ada(walks))
   choose(tab, "Color")
   expect ranks(tab).join(", ") == expected and heading(tab) == headline
 }
@@ -110,14 +109,13 @@ test "each trait has its own leans, and the choice lasts except in a trial that 
 fn comebacks(tab: BrowserTab) -> List<Text> { tab.texts(css("#recovery tbody td:last-child")) }
 
 test "a drought is judged in each trait, and a walk for one leaves the other as it was" {
-  july = Drought { first_day: day("2025-07-01"), last_day: day("2025-07-31") }
-  trial = Trial { ..with_traits(["Color"]), droughts: [july] }
-  walks = [
+  trial = Trial { ..with_traits(["Color"]), droughts: [july()] }
+  walks: List<(Text, Text)> = [
     ("2025-06-10", both("876", "761")), ("2025-06-24", both("876", "761")),
     ("2025-07-15", both("654", "431")), ("2025-07-29", both("654", "431")),
     ("2025-08-14", both("876", "741")), ("2025-08-28", both("876", "761")),
   ]
-  tab = open_with(trial, walks.map(it => (it.0[..], "Ada", it.1[..])), "/?view=drought")
+  tab = open_with(trial, by_ada(walks), "/?view=drought")
   expect comebacks(tab) == ["By day 14", "By day 14", "By day 14"]
   in_quality = tab.screen()
   choose(tab, "Color")
@@ -133,12 +131,7 @@ test "a drought is judged in each trait, and a walk for one leaves the other as 
 }
 
 fn open_three_walks(last: Str) -> BrowserTab {
-  marks = "Quality: 864 864, Color: 353 357"
-  walks: List<(Str, Str, Str)> = [
-    ("2025-04-01", "Ada", marks),
-    ("2025-04-08", "Ada", marks),
-    ("2025-04-15", "Ada", last),
-  ]
+  walks = by_ada([("04-01 04-08", "Quality: 864 864, Color: 353 357"), ("04-15", last)])
   open_with(with_traits(["Color"]), walks, "/?view=plots")
 }
 
@@ -180,9 +173,8 @@ fn figures(tab: BrowserTab) -> List<Text> {
 test "each trait's figures are those of a trial that was scored for it alone" {
   set_time_limit(3m)
   var rng = random.new(each(0..3))
-  july = Drought { first_day: day("2025-07-01"), last_day: day("2025-07-31") }
   dates = ["06-10", "06-11", "06-24", "07-15", "07-16", "07-29", "08-14", "08-15", "08-28"]
-  var together = List<(Text, Text, Text)>(), apart = Map<Text, List<(Text, Text, Text)>>()
+  var together = List<Walked>(), apart = Map<Text, List<Walked>>()
   for date in dates {
     (rater, left_out) = (["Ada", "Bo"][rng.below(2)], rng.below(6))
     var parts = List<Text>()
@@ -199,15 +191,9 @@ test "each trait's figures are those of a trial that was scored for it alone" {
   }
 
   trait = each("Quality", "Color")
-  alone = open_with(
-    Trial { ..with_traits([]), id: "alone", droughts: [july] },
-    apart[trait].map(it => (it.0[..], it.1[..], it.2[..])),
-  )
+  alone = open_with(Trial { ..with_traits([]), id: "alone", droughts: [july()] }, apart[trait])
   expected = figures(alone)
-  tab = open_with(
-    Trial { ..with_traits(["Color"]), droughts: [july] },
-    together.map(it => (it.0[..], it.1[..], it.2[..])),
-  )
+  tab = open_with(Trial { ..with_traits(["Color"]), droughts: [july()] }, together)
   choose(tab, trait)
   expect figures(tab) == expected and expected.size > 20
 }

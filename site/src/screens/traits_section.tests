@@ -1,5 +1,5 @@
 import test_tabs { BrowserTab, css, role }
-import ../helpers { open_with, two_like_rows, with_traits }
+import ../helpers { Walked, open_with, two_like_rows, with_traits }
 
 with test_tabs
 
@@ -30,7 +30,7 @@ test "traits keep the order they were added in, and a blank or repeated name is 
 
 test "a trait can't be removed once a walk has it, even one that's set aside" {
   set_time_limit(2m)
-  walks: List<(Str, Str, Str)> = [("2025-04-01", "Ada", "Color: ...")]
+  walks: List<Walked> = [("2025-04-01", "Ada", "Color: ...")]
   tab = open_with(with_traits(["Color", "Disease"]), walks, "/?view=walks")
   tab.click("Actions for Ada on Apr 1, 2025")
   tab.click("Set it aside")

@@ -2,7 +2,7 @@ import csv
 import json
 import test_tabs { BrowserTab, becomes_true, css, open_tab, role }
 import ../helpers {
-  asked, open_file, open_with, press_each, rows, save_backup, start_walk, two_like_rows,
+  Walked, asked, open_file, open_with, press_each, rows, save_backup, start_walk, two_like_rows,
   with_traits,
 }
 import ../rules/helpers as rule_helpers { day }
@@ -124,9 +124,7 @@ test "the ticks take effect on Save, and at least one must be ticked" {
 
 test "ticking a trait changes no other walk, and no figure" {
   set_time_limit(2m)
-  walks: List<(Str, Str, Str)> = [
-    ("2025-04-01", "Ada", "864 864"), ("2025-04-08", "Ada", "864 864"),
-  ]
+  walks: List<Walked> = [("2025-04-01", "Ada", "864 864"), ("2025-04-08", "Ada", "864 864")]
   tab = open_with(with_traits(["Color", "Disease"]), walks)
   before = rows(tab, "standings")
   toggle(tab, "Color", "Apr 1, 2025")

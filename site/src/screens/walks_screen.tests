@@ -1,13 +1,11 @@
 import test_tabs { BrowserTab, css }
-import ../helpers { heading, open_with, rows, small_trial, small_year, start_walk }
+import ../helpers { Walked, heading, open_with, rows, small_trial, small_year, start_walk }
 
 with test_tabs
 
 fn open_log() -> BrowserTab {
-  sheets: List<(Str, Str, Str)> = [
-    ("2025-04-07", "Ada", "657 7x5"), ("2025-05-01", "Bo", "8x. ..."),
-  ]
-  open_with(small_trial(), sheets, "/?view=walks")
+  walks: List<Walked> = [("2025-04-07", "Ada", "657 7x5"), ("2025-05-01", "Bo", "8x. ...")]
+  open_with(small_trial(), walks, "/?view=walks")
 }
 
 test "the log has every walk, newest first, and opens one to carry on" {
