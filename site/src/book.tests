@@ -1,6 +1,6 @@
 import json
 import test_tabs { BrowserTab, css }
-import ./helpers { heading, open_with, small_trial }
+import ./helpers { choose_file, heading, open_with, small_trial }
 import ./rules/backup { Backup }
 import ./rules/helpers as rules_helpers { walk_of }
 
@@ -30,8 +30,7 @@ test "a backup doesn't write over a walk that can't be read" {
   tab = open_with(small_trial(), [], "/?view=trial")
   tear_walk(tab)
   file = json.encode(Backup { trial: small_trial(), walks: [scored_walk()] })
-  tab.add_file("backup.json", "application/json", file.bytes)
-  tab.type(css("input[type=file]"), "backup.json")
+  choose_file(tab, "backup.json", file)
   expect tab.has_text(css(".toast"), "the file's version is kept too, set aside.")
   expect tab.stored_file("walks/{scored_walk().id}")?.text() == torn_record()
 }
@@ -41,8 +40,7 @@ test "a backup of a trial that can't be read here isn't blamed for it" {
   tab.store_file("trials/trial", "\{".bytes)
   tab.visit("/?view=trial")
   file = json.encode(Backup { trial: small_trial(), walks: [scored_walk()] })
-  tab.add_file("backup.json", "application/json", file.bytes)
-  tab.type(css("input[type=file]"), "backup.json")
+  choose_file(tab, "backup.json", file)
   expect tab.has_text(css(".toast"), "This browser's own copy of that trial can't be read")
   expect tab.stored_file("trials/trial")?.text() == "\{"
 }

@@ -73,6 +73,19 @@ pub fn start_walk(tab: BrowserTab, rater: Str, toggled: [Str] = []) {
   tab.click("Start")
 }
 
+// Picks from a walk's menu in the log. The walk goes by a name such as "Ada on Apr 1, 2025".
+pub fn pick_action(tab: BrowserTab, walk: Str, item: Str) {
+  tab.click("Actions for {walk}")
+  tab.click(item)
+}
+
+// The tab has to be on New trial.
+pub fn create_trial(tab: BrowserTab, name: Str, map: Str) {
+  tab.type("Name", name)
+  tab.type(css("textarea"), map)
+  tab.click("Create the trial")
+}
+
 pub fn text(tab: BrowserTab, id: Str) -> Text { tab.texts(css("#{id}")).join("") }
 
 pub fn press_each(tab: BrowserTab, keys: Str) {

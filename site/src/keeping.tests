@@ -1,7 +1,7 @@
 import json
 import sim
 import test_tabs { BrowserTab, css, open_tab, wait }
-import ./helpers { heading, rows, small_trial, start_walk }
+import ./helpers { create_trial, heading, open_file, rows, small_trial, start_walk }
 import ./rules/backup { Backup }
 
 type Reply = agrees | refuses | stays_silent
@@ -19,23 +19,6 @@ FakeKeeper is Keeper {
     @is_agreed = @reply is :agrees
     if @is_agreed { :yes } else { :no }
   }
-}
-
-fn create_trial(tab: BrowserTab) {
-  tab.visit("/?view=new_trial")
-  tab.type("Name", "North field")
-  tab.type(css("textarea"), "Rye, Bent")
-  tab.click("Create the trial")
-}
-
-fn open_backup(tab: BrowserTab) {
-  tab.visit("/?view=trial")
-  tab.add_file(
-    "a.json",
-    "application/json",
-    json.encode(Backup { trial: small_trial(), walks: [] }).bytes,
-  )
-  tab.type(css("input[type=file]"), "a.json")
 }
 
 fn words(tab: BrowserTab) -> Text { tab.texts(css("#keeping")).join("") }
@@ -58,8 +41,11 @@ type Occasion = new_trial | backup | walk
 
 fn act(tab: BrowserTab, occasion: Occasion) {
   match occasion {
-    :new_trial => create_trial(tab)
-    :backup => open_backup(tab)
+    :new_trial => {
+      tab.visit("/?view=new_trial")
+      create_trial(tab, "North field", "Rye, Bent")
+    }
+    :backup => _ = open_file(tab, json.encode(Backup { trial: small_trial(), walks: [] }))
     :walk => {
       start_walk(tab, "Ada")
       tab.visit("/?view=trial")
@@ -84,7 +70,7 @@ test "a refusal or no answer holds nothing up, and it asks again next time"
     with test_tabs, Keeper = FakeKeeper { reply: each(Reply.refuses, :stays_silent) } {
   set_time_limit(2m)
   tab = open_tab("/")
-  create_trial(tab)
+  act(tab, :new_trial)
   expect heading(tab) == "North field" and words(tab).starts_with(not_agreed)
   start_walk(tab, "Ada")
   tab.press("7")

@@ -82,14 +82,14 @@ test "equal grasses share a rank, and unranked ones come last" {
 type Middling = Int where 3 <= it <= 7
 type Lean = Int where -2 <= it <= 2
 
-fn sheet(scores: [Middling?], lean: Int) -> Text {
+fn marks_for(scores: [Middling?], lean: Int) -> Text {
   scores.map(score => score.map(it => "{it + lean}") else "x").join("")
 }
 
 test "no rater's lean changes any verdict" (walks: [([Middling?; 8], Lean)]) {
   trial = trial_of("A,B,C,D\nD,A,B,C")
-  fair = walks.map(((scores, _)) => sheet(scores, 0))
-  leaning = walks.map(((scores, lean)) => sheet(scores, lean))
+  fair = walks.map(((scores, _)) => marks_for(scores, 0))
+  leaning = walks.map(((scores, lean)) => marks_for(scores, lean))
   expect standings_for(trial, leaning.map(it => it[..])).grasses
     == standings_for(trial, fair.map(it => it[..])).grasses
 }

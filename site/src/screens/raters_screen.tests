@@ -1,5 +1,7 @@
 import test_tabs { css, role }
-import ../helpers { Walked, heading, open_with, small_trial, small_year, style, two_like_rows }
+import ../helpers {
+  Walked, heading, open_with, pick_action, small_trial, small_year, style, two_like_rows,
+}
 
 with test_tabs
 
@@ -46,8 +48,7 @@ test "two crews that never share a week have no leans" {
 
 test "a walk that's set aside isn't one of its rater's" {
   tab = open_with(small_trial(), small_year, "/?view=walks")
-  tab.click("Actions for Bo on Dec 2, 2025")
-  tab.click("Set it aside")
+  pick_action(tab, "Bo on Dec 2, 2025", "Set it aside")
   tab.click("Raters")
   expect tab.texts(css("#leans li")) == ["Ada 4 walks −1.0", "Bo 3 walks +1.0"]
 }

@@ -1,5 +1,5 @@
 import test_tabs { BrowserTab, css, role }
-import ../helpers { Walked, open_with, two_like_rows, with_traits }
+import ../helpers { Walked, open_with, pick_action, two_like_rows, with_traits }
 
 with test_tabs
 
@@ -32,8 +32,7 @@ test "a trait can't be removed once a walk has it, even one that's set aside" {
   set_time_limit(2m)
   walks: List<Walked> = [("2025-04-01", "Ada", "Color: ...")]
   tab = open_with(with_traits(["Color", "Disease"]), walks, "/?view=walks")
-  tab.click("Actions for Ada on Apr 1, 2025")
-  tab.click("Set it aside")
+  pick_action(tab, "Ada on Apr 1, 2025", "Set it aside")
   tab.visit("/?view=trial")
   expect listed(tab) == ["Quality 0 walks", "Color 1 walk", "Disease 0 walks Remove"]
   tab.click("Remove Disease")

@@ -1,18 +1,12 @@
 import test_tabs { BrowserTab, css, open_tab, role }
-import ../helpers { heading, open_with, rows, small_trial, small_year, start_walk }
+import ../helpers { create_trial, heading, open_with, rows, small_trial, small_year, start_walk }
 
 with test_tabs
-
-fn create(tab: BrowserTab, name: Str, map: Str) {
-  tab.type("Name", name)
-  tab.type(css("textarea"), map)
-  tab.click("Create the trial")
-}
 
 test "a trial made from a map is empty, is kept, and leaves the sample alone" {
   tab = open_tab("/")
   tab.click("set up your own")
-  create(tab, "North field", "Rye, Bent\nbent, Rie")
+  create_trial(tab, "North field", "Rye, Bent\nbent, Rie")
   tab.reload()
   expect heading(tab) == "North field"
   expect tab.texts(css(".tile")) == ["101 Rye", "102 Bent", "201 Bent", "202 Rie"]
@@ -28,9 +22,9 @@ test "a trial made from a map is empty, is kept, and leaves the sample alone" {
 
 test "a trial needs a name and two grasses, and what was typed is kept" {
   tab = open_tab("/?view=new_trial")
-  create(tab, "North field", "Rye")
+  create_trial(tab, "North field", "Rye")
   expect tab.has_text(role(:alert), "at least two grasses")
-  create(tab, " ", "Rye, Bent")
+  create_trial(tab, " ", "Rye, Bent")
   expect tab.has_text(role(:alert), "Give the trial a name.")
   expect tab.value(css("textarea")) == "Rye, Bent"
 }

@@ -2,8 +2,8 @@ import csv
 import json
 import test_tabs { BrowserTab, becomes_true, css, open_tab, role }
 import ../helpers {
-  Walked, asked, open_file, open_with, press_each, rows, save_backup, start_walk, two_like_rows,
-  with_traits,
+  Walked, asked, by_ada, open_file, open_with, pick_action, press_each, rows, save_backup,
+  start_walk, two_like_rows, with_traits,
 }
 import ../rules/helpers as rule_helpers { day }
 import ../rules/walk { Walk }
@@ -11,6 +11,7 @@ import ../rules/walk { Walk }
 with test_tabs
 
 const start_date = "Mar 1, 2027"
+const april = "Ada on Apr 1, 2025"
 
 fn three_traits() -> BrowserTab { open_with(with_traits(["Color", "Disease"]), []) }
 
@@ -19,10 +20,18 @@ fn log(tab: BrowserTab) -> List<Text> {
   rows(tab, "walks")
 }
 
-fn open_form(tab: BrowserTab, date: Str = start_date) {
-  tab.visit("/?view=walks")
-  tab.click("Actions for Ada on {date}")
-  tab.click("Change the rater, date, traits or note")
+// The tab has to be on the log. Nothing here reloads the page, so a tab still knows what was scored
+// in it.
+fn open_form(tab: BrowserTab, walk: Str = "Ada on Mar 1, 2027", has_traits: Bool = true) {
+  pick_action(
+    tab,
+    walk,
+    if has_traits {
+      "Change the rater, date, traits or note"
+    } else {
+      "Change the rater, date or note"
+    },
+  )
 }
 
 fn box(tab: BrowserTab, trait: Str) { tab.click(role(:checkbox, trait)) }
@@ -31,8 +40,8 @@ fn ticks(tab: BrowserTab) -> List<Str> {
   ["Quality", "Color", "Disease"].filter(trait => tab.is_checked(role(:checkbox, trait)))
 }
 
-fn toggle(tab: BrowserTab, trait: Str, date: Str = start_date) {
-  open_form(tab, date)
+fn toggle(tab: BrowserTab, trait: Str, walk: Str = "Ada on Mar 1, 2027") {
+  open_form(tab, walk)
   box(tab, trait)
   tab.click("Save")
 }
@@ -43,6 +52,7 @@ test "a trait that's ticked halfway joins the walk, and then joins an older copy
   start_walk(tab, "Ada")
   press_each(tab, "8 6 4")
   older = save_backup(tab)
+  tab.visit("/?view=walks")
   toggle(tab, "Disease")
   tab.click(start_date)
   expect asked(tab) == "Disease at Plot 103"
@@ -79,6 +89,7 @@ fn walk_that_skips_color() -> BrowserTab {
 test "a trait that's unticked comes off the walk, and can then be removed from the trial" {
   set_time_limit(2m)
   tab = walk_that_skips_color()
+  tab.visit("/?view=walks")
   toggle(tab, "Color")
   tab.reload()
   expect rows(tab, "walks") == ["Mar 1, 2027 Ada Quality 2 0 Partial"]
@@ -96,6 +107,7 @@ test "a backup doesn't bring back a trait that was unticked" {
   set_time_limit(2m)
   tab = walk_that_skips_color()
   before = save_backup(tab)
+  tab.visit("/?view=walks")
   toggle(tab, "Color")
   expect open_file(tab, before) == "0 walks added, and 0 brought up to date. ×"
   expect log(tab) == ["Mar 1, 2027 Ada Quality 2 0 Partial"]
@@ -105,6 +117,7 @@ test "the ticks take effect on Save, and at least one must be ticked" {
   set_time_limit(2m)
   tab = three_traits()
   start_walk(tab, "Ada")
+  tab.visit("/?view=walks")
   open_form(tab)
   box(tab, "Quality")
   tab.click("Save")
@@ -113,8 +126,7 @@ test "the ticks take effect on Save, and at least one must be ticked" {
   tab.click("Cancel")
   expect rows(tab, "walks") == ["Mar 1, 2027 Ada Quality 0 0 Partial"]
 
-  tab.click("Actions for Ada on {start_date}")
-  tab.click("Change the rater, date, traits or note")
+  open_form(tab)
   expect ticks(tab) == ["Quality"] and tab.count(css("#scored-traits")) == 0
   for trait in ["Color", "Quality"] { box(tab, trait) }
   tab.click("Save")
@@ -127,7 +139,8 @@ test "ticking a trait changes no other walk, and no figure" {
   walks: List<Walked> = [("2025-04-01", "Ada", "864 864"), ("2025-04-08", "Ada", "864 864")]
   tab = open_with(with_traits(["Color", "Disease"]), walks)
   before = rows(tab, "standings")
-  toggle(tab, "Color", "Apr 1, 2025")
+  tab.visit("/?view=walks")
+  toggle(tab, "Color", april)
   expect rows(tab, "walks")
     == ["Apr 8, 2025 Ada Quality 6 0 Complete", "Apr 1, 2025 Ada Quality, Color 6 0 Partial"]
   tab.click("Standings")
@@ -142,6 +155,7 @@ test "a trait that has had a score can't be unticked, even if that was corrected
   tab = three_traits()
   start_walk(tab, "Ada", ["Quality", "Color", "Disease"])
   press_each(tab, "5 left s s")
+  tab.visit("/?view=walks")
   open_form(tab)
   expect ticks(tab) == ["Color", "Disease"]
   expect tab.is_disabled(role(:checkbox, "Color"))
@@ -154,8 +168,7 @@ test "a trait that has had a score can't be unticked, even if that was corrected
 test "a trial with only Quality has nothing to tick, and its walks stay Quality's" {
   set_time_limit(2m)
   tab = open_with(two_like_rows(), [("2025-04-01", "Ada", each("864", "x.."))], "/?view=walks")
-  tab.click("Actions for Ada on Apr 1, 2025")
-  tab.click("Change the rater, date or note")
+  open_form(tab, april, has_traits: false)
   expect tab.count(css("dialog input[type=checkbox]")) == 0
     and not tab.screen().lower_ascii().contains("trait")
   tab.type("Note", "Dew")
@@ -163,14 +176,6 @@ test "a trial with only Quality has nothing to tick, and its walks stay Quality'
   expect rows(tab, "walks")[0].ends_with("Partial Dew")
   tab.visit("/?view=trial")
   expect tab.texts(css("#traits li")) == ["Quality 1 walk"]
-}
-
-// It doesn't reload the page, so the tab still knows what was scored in it.
-fn toggle_from_log(tab: BrowserTab, trait: Str) {
-  tab.click("Actions for Ada on {start_date}")
-  tab.click("Change the rater, date, traits or note")
-  box(tab, trait)
-  tab.click("Save")
 }
 
 fn comes_to_log(tab: BrowserTab, row: Str) -> Bool {
@@ -184,7 +189,7 @@ test "the tab that skipped a trait doesn't bring its skips back once it has been
   other = open_tab("/?view=walks")
   editor = if each(true, false) { scorer } else { other }
   for row in ["Quality 2 0 Partial", "Quality, Color 2 0 Partial"] {
-    toggle_from_log(editor, "Color")
+    toggle(editor, "Color")
     expect comes_to_log(scorer, row) and comes_to_log(other, row)
   }
 
@@ -199,13 +204,13 @@ test "a score that another tab unticked without having heard of it comes back" {
   scorer = walk_that_skips_color()
   editor = open_tab("/?view=walks")
   editor.set_storage_full(true)
-  toggle_from_log(editor, "Color")
+  toggle(editor, "Color")
   editor.set_storage_full(false)
   press_each(scorer, "4 7")
   expect comes_to_log(editor, "Quality 2 0 Partial")
 
   // This save works, and has no Color.
-  toggle_from_log(editor, "Disease")
+  toggle(editor, "Disease")
   expect comes_to_log(editor, "Quality, Color, Disease 4 2 Partial")
   expect becomes_true(
     10s,
@@ -217,11 +222,12 @@ test "a score that another tab unticked without having heard of it comes back" {
 test "an open form follows what other tabs score and tick" {
   set_time_limit(2m)
   scorer = walk_that_skips_color()
-  (editor, other) = (open_tab("/"), open_tab("/"))
+  (editor, other) = (open_tab("/?view=walks"), open_tab("/"))
   open_form(editor)
   box(editor, "Color")
   press_each(scorer, "4 7")
   expect becomes_true(10s, () => ticks(editor) == ["Quality", "Color"])
+  other.visit("/?view=walks")
   toggle(other, "Disease")
   expect becomes_true(10s, () => ticks(editor) == ["Quality", "Color", "Disease"])
   editor.type("Note", "Dew")
@@ -229,17 +235,17 @@ test "an open form follows what other tabs score and tick" {
   expect comes_to_log(other, "Quality, Color, Disease 4 2 Partial Dew")
 }
 
-fn open_april(tab: BrowserTab) {
-  tab.click("Actions for Ada on Apr 1, 2025")
-  tab.click("Change the rater, date or note")
+// Two tabs on the log of a trial that has only Quality, and Ada's walk of 1 April.
+fn two_logs() -> (BrowserTab, BrowserTab) {
+  first = open_with(two_like_rows(), by_ada([("04-01", "864 864")]), "/?view=walks")
+  (first, open_tab("/?view=walks"))
 }
 
 test "saving a form keeps the rater, date and note that another tab has changed meanwhile" {
   set_time_limit(2m)
-  first = open_with(two_like_rows(), [("2025-04-01", "Ada", "864 864")], "/?view=walks")
-  second = open_tab("/?view=walks")
-  open_april(first)
-  open_april(second)
+  (first, second) = two_logs()
+  open_form(first, april, has_traits: false)
+  open_form(second, april, has_traits: false)
   second.type("Rater", "Bo")
   second.type("Date", "2025-05-05")
   second.type("Note", "Scalped by the mower")
@@ -255,12 +261,10 @@ test "saving a form keeps the rater, date and note that another tab has changed 
 
 test "saving a form leaves a walk set aside, if another tab did that meanwhile" {
   set_time_limit(2m)
-  first = open_with(two_like_rows(), [("2025-04-01", "Ada", "864 864")], "/?view=walks")
-  second = open_tab("/?view=walks")
-  open_april(first)
+  (first, second) = two_logs()
+  open_form(first, april, has_traits: false)
   first.type("Note", "Dew")
-  second.click("Actions for Ada on Apr 1, 2025")
-  second.click("Set it aside")
+  pick_action(second, april, "Set it aside")
   expect becomes_true(10s, () => rows(first, "walks") == ["Apr 1, 2025 Ada 6 0 Set aside"])
   first.click("Save")
   expect log(first) == ["Apr 1, 2025 Ada 6 0 Set aside Dew"]
@@ -268,12 +272,11 @@ test "saving a form leaves a walk set aside, if another tab did that meanwhile" 
 
 test "a name or a note that's tidied back to what it was isn't a change" {
   set_time_limit(2m)
-  first = open_with(two_like_rows(), [("2025-04-01", "Ada", "864 864")], "/?view=walks")
-  second = open_tab("/?view=walks")
-  open_april(first)
+  (first, second) = two_logs()
+  open_form(first, april, has_traits: false)
   first.type("Rater", " Ada ")
   first.type("Note", " ")
-  open_april(second)
+  open_form(second, april, has_traits: false)
   second.type("Rater", "Bo")
   second.type("Note", "Mown")
   second.click("Save")
@@ -286,6 +289,7 @@ test "a tick is dropped if another tab removes its trait from the trial" {
   set_time_limit(2m)
   tab = three_traits()
   start_walk(tab, "Ada")
+  tab.visit("/?view=walks")
   open_form(tab)
   box(tab, "Color")
   open_tab("/?view=trial").click("Remove Color")
@@ -326,8 +330,7 @@ test "a form saves just the field that was changed in it, and not one that was p
   tab = open_with(with_traits(["Color"]), [("2025-03-01", "Ada", "864")], "/?view=walks")
   tab.store_file("walks/walk", json.encode(walk_from(opened)).bytes)
   tab.reload()
-  tab.click("Actions for ADA on Apr 1, 2025")
-  tab.click("Change the rater, date, traits or note")
+  open_form(tab, "ADA on Apr 1, 2025")
   enter(tab, field, mine)
   if is_put_back { enter(tab, field, opened) }
   tab.store_file("walks/walk", json.encode(walk_from(theirs)).bytes)

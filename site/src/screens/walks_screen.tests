@@ -1,5 +1,7 @@
 import test_tabs { BrowserTab, css }
-import ../helpers { Walked, heading, open_with, rows, small_trial, small_year, start_walk }
+import ../helpers {
+  Walked, heading, open_with, pick_action, rows, small_trial, small_year, start_walk,
+}
 
 with test_tabs
 
@@ -18,8 +20,7 @@ test "the log has every walk, newest first, and opens one to carry on" {
 
 test "a rater's name can be put right, and takes its usual spelling" {
   tab = open_log()
-  tab.click("Actions for Bo on May 1, 2025")
-  tab.click("Change the rater, date or note")
+  pick_action(tab, "Bo on May 1, 2025", "Change the rater, date or note")
   tab.type("Rater", " ADA ")
   tab.type("Date", "2025-03-01")
   tab.type("Note", "Dew")
@@ -35,8 +36,7 @@ test "a walk that's set aside keeps its scores, and doesn't count until it's bro
     ("Count it again", "Complete", "Bent holds up through every season"),
   ] {
     tab.click("Walks")
-    tab.click("Actions for Bo on Dec 2, 2025")
-    tab.click(choice)
+    pick_action(tab, "Bo on Dec 2, 2025", choice)
     expect rows(tab, "walks")[0] == "Dec 2, 2025 Bo 6 0 {status}"
     tab.click("Standings")
     expect heading(tab) == headline
@@ -54,8 +54,7 @@ test "only a walk that never had a score can be discarded" {
   tab.click("Actions for Cy on Mar 1, 2027")
   expect not tab.is_visible("Discard this empty walk")
   tab.press("escape")
-  tab.click("Actions for Di on Mar 1, 2027")
-  tab.click("Discard this empty walk")
+  pick_action(tab, "Di on Mar 1, 2027", "Discard this empty walk")
   tab.reload()
   expect heading(tab) == "3 walks by 3 raters"
 }
