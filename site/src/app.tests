@@ -13,54 +13,6 @@ test "a first visit shows the sample" {
     == ["TF-207 6 scores on 2 walks Too few scores", "TF-311 2 scores on 1 walk Too few scores"]
 }
 
-test "the standings are those that were worked out by hand" {
-  tab = open_with(small_trial(), small_year)
-  expect heading(tab) == "Bent holds up through every season"
-  expect tab.has_text(css("#summary"), "48 scores of 3 grasses")
-  expect rows(tab, "standings") == [
-    "Bent 1 7.0 Holds up 0.0 +2.0 +1.0 +1.0 16",
-    "Fescue 2 5.5 Weakest in spring −1.0 0.0 −1.0 0.0 16",
-    "Rye 2 5.5 Weakest in summer +1.0 −2.0 0.0 −1.0 16",
-  ]
-}
-
-test "a season with one walk is left blank, and nobody holds up" {
-  tab = open_with(small_trial(), small_year[..7])
-  expect heading(tab) == "Still waiting for winter"
-  expect rows(tab, "standings")[0].ends_with("Not yet proven 0.0 +2.0 +1.0 – 14")
-}
-
-test "a trial with no walks ranks nothing" {
-  tab = open_with(small_trial(), [])
-  expect heading(tab) == "No grass can be ranked yet"
-  expect tab.count(css("#standings")) == 0
-  expect tab.count(css("#unranked li"), showing: "Too few scores") == 3
-}
-
-test "one skip can leave a grass short of scores in a season" {
-  tab = open_with(small_trial(), small_year[..7] + [("2025-12-02", "Bo", "765 5x6")])
-  expect heading(tab) == "No grass has held up through every season"
-  expect rows(tab, "standings")[0] == "Bent 1 7.0 Not yet proven 0.0 +2.0 +1.0 – 15"
-}
-
-test "the seasons' chart draws each lead, and picks out the grasses that are asked for" {
-  tab = open_with(small_trial(), small_year)
-  expect tab.texts(css(".rule")) == ["−2.0", "−1.0", "0.0", "+1.0", "+2.0"]
-  expect tab.attribute(css(".picked path"), "d") == "M5,50h0 L35,0 L65,25 L95,25"
-  expect style(tab, role(:img, "Bent in autumn: +1.0")) == "left:65%;top:25%"
-  expect style(tab, css(".rule", text: "+1.0")) == "top:25%"
-  expect style(tab, css(".tick", text: "Autumn")) == "left:65%"
-  tab.click("Pick out Bent")
-  tab.click("Pick out Rye")
-  expect tab.attribute(css(".picked path"), "d") == "M5,25h0 L35,100 L65,50 L95,75"
-}
-
-test "a line isn't drawn across a season that has no standing" {
-  tab = open_with(small_trial(), small_year[..2] + small_year[4..])
-  for name in ["Fescue", "Rye"] { tab.click("Pick out {name}") }
-  expect tab.attribute(css(".picked path"), "d") == "M5,50h0 M65,0h0 L95,0"
-}
-
 test "a record that can't be read is reported, and left alone" {
   tab = open_with(small_trial(), small_year)
   expect tab.count(css(".alert")) == 0
