@@ -1,6 +1,7 @@
 import test_tabs { BrowserTab, css, open_tab, role }
 import ./helpers {
-  Walked, heading, open_with, rows, small_trial, small_year, start_walk, style, with_traits,
+  Walked, create_trial, heading, open_with, press_each, rows, small_trial, small_year, start_walk,
+  style, with_traits,
 }
 import ./rules/helpers as rule_helpers { july }
 
@@ -11,6 +12,34 @@ test "a first visit shows the sample" {
   expect heading(tab) == "Bellwether, Ironside, and Tamarack hold up through every season"
   expect tab.texts(css("#unranked li"))
     == ["TF-207 6 scores on 2 walks Too few scores", "TF-311 2 scores on 1 walk Too few scores"]
+}
+
+test "the example in README.md runs as it's shown" {
+  set_time_limit(2m)
+  tab = open_tab("/")
+  tab.click("Trials")
+  tab.click("New trial")
+  create_trial(tab, "North field", "Bent, Fescue, Rye\nRye, Bent, Fescue")
+  for (rater, date, keys, headline) in [
+    ("Ada", "2025-04-07", "6 4 2 4 6 2", "No grass can be ranked yet"),
+    ("Bo", "2025-04-08", "9 7 5 7 9 5", "Still waiting for summer, autumn, and winter"),
+  ] {
+    tab.click("Start a walk")
+    tab.type("Rater", rater)
+    tab.type("Date", date)
+    tab.click("Start")
+    press_each(tab, keys)
+    tab.click("See the standings")
+    expect heading(tab) == headline
+  }
+
+  expect rows(tab, "standings") == [
+    "Bent 1 7.5 Not yet proven +2.0 – – – 4",
+    "Fescue 2 5.5 Not yet proven 0.0 – – – 4",
+    "Rye 3 3.5 Weakest in spring −2.0 – – – 4",
+  ]
+  tab.click("Raters")
+  expect heading(tab) == "Bo gives 3.0 points more than Ada"
 }
 
 test "a record that can't be read is reported, and left alone" {
